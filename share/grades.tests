@@ -1,0 +1,27 @@
+// Small under 15 g at $4, Medium under 20 g at $5, and Large at $6.50.
+pub fn three_grades() -> Ladder {
+  Ladder {
+    grades: [
+      Grade { name: "Small", from: 0, price: 4 },
+      Grade { name: "Medium", from: 15, price: 5 },
+      Grade { name: "Large", from: 20, price: 6.5 },
+    ],
+  }
+}
+
+test "a size on a boundary is in the larger grade" {
+  ladder = three_grades()
+  expect ladder.grade_of(each(0, 14.9)).name == "Small"
+  expect ladder.grade_of(each(15, 19.9)).name == "Medium"
+  expect ladder.grade_of(each(20, 200)).name == "Large"
+}
+
+test "grades with a gap, an overlap or a falling price aren't a ladder" {
+  [small, medium, large] = three_grades().grades else panic("there are three")
+  expect is_ladder([small]) and is_ladder([small, large])
+  expect not is_ladder([])
+  expect not is_ladder([medium, large])
+  expect not is_ladder([small, large, medium])
+  expect not is_ladder([small, medium, Grade { ..large, from: 15 }])
+  expect not is_ladder([small, medium, Grade { ..large, price: 5 }])
+}
