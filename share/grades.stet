@@ -6,8 +6,9 @@ pub const max_grades = 20
 pub type GradeName = Text
   where not it.is_blank() and it.char_count() <= 16, "Enter a name of up to 16 characters."
 
-// A grade runs from its own weight up to, but not including, the next grade's.
-pub data Grade { name: GradeName, from: Weight, price: Price }
+// A grade runs from its own weight up to, but not including, the next grade's. Its id lets
+// the editor match up two buyers' changes.
+pub data Grade { key id: Int, name: GradeName, from: Weight, price: Price }
 
 // The grades begin at 0 g and the last has no upper end, so they leave no gap and can't overlap.
 pub data Ladder { grades: List<Grade> } where is_ladder(grades)

@@ -2,9 +2,9 @@
 pub fn three_grades() -> Ladder {
   Ladder {
     grades: [
-      Grade { name: "Small", from: 0, price: 4 },
-      Grade { name: "Medium", from: 15, price: 5 },
-      Grade { name: "Large", from: 20, price: 6.5 },
+      Grade { id: 1, name: "Small", from: 0, price: 4 },
+      Grade { id: 2, name: "Medium", from: 15, price: 5 },
+      Grade { id: 3, name: "Large", from: 20, price: 6.5 },
     ],
   }
 }

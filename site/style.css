@@ -28,3 +28,10 @@
 .sign-in-again > .row { order: -1 }
 .sign-in-again::backdrop { background: var(--background) }
 fieldset[name=code] { display: contents }
+
+/* The price editor */
+.price-editor { max-width: 44rem }
+.grade-rows { display: grid; gap: 0.5rem }
+.grade-row { display: grid; grid-template-columns: 1fr 1fr 1fr 2.25rem; gap: 0.5rem; align-items: start }
+.grade-row > * { min-width: 0 }
+.grade-row input { width: 100%; min-width: 0 }

@@ -1,5 +1,6 @@
 // Who may do what. Queries and mutations get their rows from these functions, and don't test the
 // user themselves.
+import calls
 import server/backend { User }
 import ./roles { Role }
 
@@ -7,3 +8,9 @@ import ./roles { Role }
 pub fn is_buyer(user: User) -> Bool { user.role >= Role.buyer.rank() }
 
 pub fn is_admin(user: User) -> Bool { user.role >= Role.admin.rank() }
+
+pub fn check_buyer(user: User) {
+  if not is_buyer(user) {
+    fail calls.forbidden("Only the packing house's buyers can do that.")
+  }
+}

@@ -1,7 +1,10 @@
 // The packing house's price list, which everyone who is signed in may read.
-import server/backend { User }
-import ../share/grades { Ladder }
-import ./state { State }
+import calls { Edit }
+import unicode
+import server/backend { Now, User }
+import ../share/grades { Grade, Ladder, max_grades }
+import ./access
+import ./state { PriceList, State }
 
 // `previous` is the list that this one replaced.
 pub data Prices { ladder: Ladder, posted_at: Moment, previous: Ladder? }
@@ -11,4 +14,60 @@ export query current(_user: User, db: State) -> Prices? {
   newest = db.price_lists.all().reversed().limit(2).values()
   latest = try newest.first()
   Prices { ladder: latest.ladder, posted_at: latest.posted_at, previous: newest.get(1)?.ladder }
+}
+
+// The grades as a buyer types them, in any order.
+pub data Sheet { grades: List<Grade> }
+
+pub fn ladder_in(db: State) -> Ladder? {
+  db.price_lists.all().reversed().limit(1).values().first()?.ladder
+}
+
+fn sheet_in(db: State) -> Sheet { Sheet { grades: ladder_in(db)?.grades else [] } }
+
+export query to_edit(user: User, db: State) -> Sheet {
+  access.check_buyer(user)
+  sheet_in(db)
+}
+
+export mutation post(user: User, edit db: State, now: Now, change: Edit<Sheet>) -> Sheet {
+  access.check_buyer(user)
+  ladder = to_ladder(change.over(sheet_in(db)))
+  if ladder_in(db) != ladder {
+    db.price_lists.insert(db.price_lists.size() + 1, PriceList { ladder, posted_at: now })
+  }
+
+  Sheet { grades: ladder.grades }
+}
+
+// Sorts the grades by size, or says what's wrong with them.
+fn to_ladder(sheet: Sheet) -> Ladder {
+  if not (1 <= sheet.grades.size <= max_grades) {
+    fail calls.invalid("A price list has from 1 to {max_grades} grades.")
+  }
+
+  sorted = sheet.grades.sorted_by(grade => grade.from)
+  if sorted[0].from != 0 {
+    fail calls.invalid("Start the smallest grade at 0 g, so that every size has a grade.")
+  }
+
+  for position, larger in sorted {
+    for smaller in sorted[..position] { check_pair(smaller, larger) }
+  }
+
+  Ladder { grades: sorted }
+}
+
+fn check_pair(smaller: Grade, larger: Grade) {
+  if smaller.id == larger.id or unicode.name_key(smaller.name) == unicode.name_key(larger.name) {
+    fail calls.invalid("{larger.name} is listed twice.")
+  }
+
+  if smaller.from == larger.from {
+    fail calls.invalid("{smaller.name} and {larger.name} both start at {larger.from} g.")
+  }
+
+  if smaller.price >= larger.price {
+    fail calls.invalid("{larger.name} is larger than {smaller.name}, so it has to pay more.")
+  }
 }

@@ -1,7 +1,112 @@
-import test_tabs { open_tab }
-import server/scenarios { anonymous }
-import ./account { join_by_form }
+import test_tabs { BrowserTab, css, open_tab }
+import server/scenarios { TestClient, anonymous, becomes_true }
+import ../share/grades { three_grades }
+import ../share/units { Price }
+import ./account { join_by_form, joined, signed_in }
 import ./main { play }
+import ./people { invited }
+
+// Posts Small, Medium and Large, which start at 0, 15 and 20 g.
+pub fn post_prices(buyer: TestClient, medium: Price = 5, large: Price = 6.5) {
+  var sheet = Sheet { grades: three_grades().grades }
+  sheet.grades[1].price = medium
+  sheet.grades[2].price = large
+  _ = buyer.send(Server.prices.post(Edit.of(buyer.send(Server.prices.to_edit()), sheet)))
+}
+
+fn refusal_of(grades: List<Grade>) -> Text {
+  _ = to_ladder(Sheet { grades }) catch refusal { return refusal.message }
+  "accepted"
+}
+
+test "a list that would leave a size with no grade, or with two, is refused in plain words" {
+  [small, medium, large] = three_grades().grades else panic("there are three")
+  expect to_ladder(Sheet { grades: [large, small, medium] }) == three_grades()
+  expect refusal_of([]) == "A price list has from 1 to 20 grades."
+  expect refusal_of(List.filled(21, small)) == "A price list has from 1 to 20 grades."
+  expect refusal_of([medium, large])
+    == "Start the smallest grade at 0 g, so that every size has a grade."
+  expect refusal_of([small, medium, Grade { ..large, from: 15 }])
+    == "Medium and Large both start at 15.0 g."
+  expect refusal_of([small, medium, Grade { ..large, price: 5 }])
+    == "Large is larger than Medium, so it has to pay more."
+  expect refusal_of([small, medium, Grade { ..large, name: "small" }]) == "small is listed twice."
+}
+
+test "a farmer can't post prices, and isn't offered the editor" with scenarios, test_tabs {
+  play(() => {
+    ann = joined("ann")
+    change = Edit.of(Sheet { grades: [] }, Sheet { grades: three_grades().grades })
+    expect ann.send(Server.prices.post(change)) fails e and e.kind is :forbidden
+    expect not ann.open_tab("/prices").is_visible("Post new prices")
+    expect ann.open_tab("/prices/edit").is_visible("Only the packing house's buyers can do that.")
+  })
+}
+
+test "a buyer can't overwrite prices that they haven't seen" with scenarios {
+  play(() => {
+    (admin, (bea, _)) = (signed_in("admin"), invited("bea", :buyer))
+    post_prices(admin)
+    seen = bea.send(Server.prices.to_edit())
+    post_prices(admin, large: 7)
+    expect bea.send(Server.prices.post(Edit.of(seen, seen))) fails e
+      and e.code == "changed_elsewhere"
+  })
+}
+
+// ## Through the page
+
+fn fill_grade(tab: BrowserTab, number: Int, name: Str, from: Str, price: Str) {
+  tab.click("Add a grade")
+  tab.type("Name of grade {number}", name)
+  tab.type("Starting weight of grade {number}", from)
+  tab.type("Price of grade {number}", price)
+}
+
+test "a buyer writes the first list, and mends a mistake in it" with scenarios, test_tabs {
+  play(() => {
+    tab = signed_in("admin").open_tab("/prices")
+    tab.click("Post new prices")
+    fill_grade(tab, 1, "Big", "18.5", "3")
+    fill_grade(tab, 2, "Little", "0", "3.25")
+    fill_grade(tab, 3, "Unwanted", "30", "9")
+    tab.click("Remove grade 3")
+    tab.click("Post prices")
+    expect tab.is_visible("Big is larger than Little, so it has to pay more.")
+    tab.type("Price of grade 1", "5.10")
+    tab.click("Post prices")
+    expect tab.texts(css("tbody td")) == [
+      "Big", "18.5 g and over", "$5.10", "No change", "Little", "Under 18.5 g", "$3.25",
+      "No change",
+    ]
+  })
+}
+
+test "the usual count grades only need their prices" with scenarios, test_tabs {
+  play(() => {
+    tab = signed_in("admin").open_tab("/prices/edit")
+    tab.click("Start from the usual count grades")
+    for number in 1..=8 { tab.type("Price of grade {number}", "{number}") }
+    tab.click("Post prices")
+    expect tab.texts(css("tbody td"))[4..7] == ["30/40", "25.0 g to 33.3 g", "$7.00"]
+  })
+}
+
+test "a farmer's open screen shows new prices, and how each has moved" with scenarios, test_tabs {
+  play(() => {
+    admin = signed_in("admin")
+    post_prices(admin)
+    tab = joined("ann").open_tab("/prices")
+    post_prices(admin, medium: 4.8, large: 7)
+    post_prices(admin, medium: 4.8, large: 7)  // The same list again isn't a new one.
+    expect becomes_true(15s, () => tab.is_visible("$7.00"))
+    expect tab.texts(css("tbody td")).chunks(4).map(row => row.join(" | ")) == [
+      "Large | 20.0 g and over | $7.00 | Up $0.50",
+      "Medium | 15.0 g to 19.9 g | $4.80 | Down $0.20",
+      "Small | Under 15.0 g | $4.00 | No change",
+    ]
+  })
+}
 
 test "a new farm is told that there are no prices yet, and a visitor is told nothing"
     with scenarios, test_tabs {

@@ -3,11 +3,13 @@ import fields
 import locale
 import extra/data_table
 import ../../share/units { Money, Price, Weight }
+import ../../src/account
 import ../../src/prices { Prices }
 import ./format
 import ./layout { Shell }
 
 view PricesScreen() at "/prices" in Shell {
+  live me = await Server.account.me()
   live current = await Server.prices.current()
 
   <title>"Prices"</title>
@@ -20,6 +22,9 @@ view PricesScreen() at "/prices" in Shell {
         </p>
       }
     </hgroup>
+    if @me.is_buyer {
+      <a class="button primary" href="/prices/edit">"Post new prices"</a>
+    }
   </header>
   if @current is some(posted) {
     <PriceTable posted={posted}/>
