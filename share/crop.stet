@@ -1,0 +1,16 @@
+// What a farmer tells the app about the shrimp in a pond.
+import time
+import ./units { Grams, Money, Percent }
+
+pub type SampleWeight = Grams where 0.1 <= it <= 200, "Enter a weight from 0.1 to 200 grams."
+pub type Headcount = Int where 0 <= it <= 100_000_000, "Enter a number from 0 to 100,000,000."
+pub type Loss = Percent where 0 <= it <= 100, "Enter a percentage from 0 to 100."
+pub type FeedCost = Money where 0 <= it <= 1_000_000, "Enter a cost from 0 to 1,000,000."
+
+// The average weight of the shrimp that were netted on one day.
+pub data Sample { key day: time.Date, weight: SampleWeight }
+
+pub data Stock { alive: Headcount, counted_on: time.Date, weekly_loss: Loss }
+
+// The feed cost is kept apart, so that whatever is worked out for the buyer needn't be given it.
+pub data Estimates { stock: Stock, daily_feed: FeedCost }

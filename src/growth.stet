@@ -1,0 +1,59 @@
+// How a pond's shrimp grow, and how many of them live.
+import time
+import ../share/crop { Headcount, Sample, Stock }
+import ../share/units { Grams, Weight }
+
+// One week's sample can easily be half a gram out, so growth is measured over at least this many
+// days where the samples allow.
+const baseline_days = 14
+
+const heaviest: Weight = 200
+
+// The two samples that a pond's growth is measured between.
+pub data Growth { earlier: Sample, latest: Sample } where earlier.day < latest.day
+
+// `samples` are oldest first, with at most one for each day.
+pub fn recent_growth(samples: [Sample]) -> Growth? {
+  claim (result is none) == (samples.size < 2)
+  claim if result is some(growth) {
+    samples.has(growth.earlier) and samples.last() == growth.latest
+  }
+
+  if samples.size < 2 { return none }
+  latest = samples[samples.size - 1]
+  position = samples.find_last_where(it => time.days_between(it.day, latest.day) >= baseline_days)
+  Growth { earlier: samples[position else 0], latest }
+}
+
+pub fn Growth.days(self) -> Int { time.days_between(@earlier.day, @latest.day) }
+
+// Shrimp don't shrink, so a lighter sample counts as no growth.
+fn Growth.gain_in(self, days: Int) -> Grams {
+  claim result >= 0
+
+  gained = @latest.weight - @earlier.weight
+  if gained <= 0 or days <= 0 { return 0 }
+  (gained * days).div(@days(), :half_up)
+}
+
+pub fn Growth.per_week(self) -> Grams { @gain_in(7) }
+
+// This is rounded to the tenth of a gram that the page shows, so the size that a farmer reads is
+// the one that's graded.
+pub fn Growth.size_on(self, day: time.Date) -> Weight {
+  claim result >= @latest.weight
+
+  min(@latest.weight + @gain_in(time.days_between(@latest.day, day)), heaviest)
+}
+
+// Each full week since the count loses its share of those left, and part of a week loses part.
+pub fn alive_on(stock: Stock, day: time.Date) -> Headcount {
+  claim result <= stock.alive
+  claim if stock.weekly_loss == 0 { result == stock.alive }
+
+  days = max(0, time.days_between(stock.counted_on, day))
+  lost_per_thousand = stock.weekly_loss.units
+  var alive: Int = stock.alive
+  for _ in 0..days / 7 { alive -= alive * lost_per_thousand / 1_000 }
+  alive - alive * lost_per_thousand * (days % 7) / 7_000
+}
