@@ -1,0 +1,139 @@
+// What a pond is worth this week and in each of the next few, after the feed that it takes to get
+// there. Feed that has already been eaten costs the same whichever week is chosen, so it's left
+// out.
+import time
+import ../share/crop { Estimates, FeedCost, Headcount, Sample, Stock }
+import ../share/grades { Ladder }
+import ../share/units { Kilos, Money, Price, Weight }
+import ./growth { alive_on, Growth, recent_growth }
+
+pub const week_count = 6
+
+// A straight line says little about shrimp that haven't been weighed for longer than this.
+const max_sample_age = 28
+
+// What a harvest would bring in. `week` is its Monday, and `day` is the day that it's valued on.
+// The buyer is shown this, so nothing in it may depend on feed costs.
+pub data Projection {
+  week: time.Date,
+  day: time.Date,
+  size: Weight,
+  kilos: Kilos,
+  grade: Text,
+  list_price: Price,
+}
+
+// A price that the buyer has confirmed for a week.
+pub data Deal { week: time.Date, price: Price }
+
+pub data Week {
+  projection: Projection,
+  alive: Headcount,
+  price: Price,
+  is_confirmed: Bool,
+  feed: Money,
+  value: Money,
+}
+
+// `best` is the position of the week that's worth most.
+pub data Forecast { growth: Growth, weeks: List<Week>, best: Size }
+
+pub type Outlook = too_few_samples | samples_too_old | no_prices | ready(Forecast)
+
+// Everything that a forecast is worked out from.
+pub data Facts {
+  samples: List<Sample>,
+  estimates: Estimates,
+  ladder: Ladder?,
+  deal: Deal? = none,
+  today: time.Date,
+}
+
+pub fn outlook(facts: Facts) -> Outlook {
+  claim (result is :too_few_samples) == (facts.samples.size < 2)
+  claim (result is :ready(_))
+    == (facts.samples.size >= 2
+      and facts.ladder is not none
+      and time.days_between(facts.samples[facts.samples.size - 1].day, facts.today) <= 28)
+
+  growth = recent_growth(facts.samples) else return :too_few_samples
+  if time.days_between(growth.latest.day, facts.today) > max_sample_age { return :samples_too_old }
+  ladder = facts.ladder else return :no_prices
+  weeks = List.filled_by(week_count, ahead => {
+    week_on(harvest_day(facts.today, ahead), facts, growth, ladder)
+  })
+
+  :ready(Forecast { growth, weeks, best: best_of(weeks) })
+}
+
+// This week is valued today, and each later one on its Monday. The shrimp have then reached their
+// grade whichever day of that week they're harvested.
+fn harvest_day(today: time.Date, weeks_ahead: Size) -> time.Date {
+  if weeks_ahead == 0 { return today }
+  today.monday().plus_days(7 * weeks_ahead) else panic("that's before the year 10000")
+}
+
+fn week_on(day: time.Date, facts: Facts, growth: Growth, ladder: Ladder) -> Week {
+  // A confirmed week is valued at its confirmed price, whatever the list says.
+  claim if facts.deal is some(deal) and deal.week == day.monday() {
+    result.price == deal.price
+  } else {
+    result.price == ladder.grade_of(result.projection.size).price
+  }
+
+  claim result.feed == facts.estimates.daily_feed * time.days_between(facts.today, day)
+  claim result.value == result.price * result.projection.kilos - result.feed
+
+  Estimates { stock, daily_feed } = facts.estimates
+  projection = project(day, growth, stock, ladder)
+  confirmed = if facts.deal?.week == projection.week { facts.deal?.price } else { none }
+  price = confirmed else projection.list_price
+  feed = daily_feed * time.days_between(facts.today, day)
+  Week {
+    projection,
+    alive: alive_on(stock, day),
+    price,
+    is_confirmed: confirmed is not none,
+    feed,
+    value: price * projection.kilos - feed,
+  }
+}
+
+fn project(day: time.Date, growth: Growth, stock: Stock, ladder: Ladder) -> Projection {
+  size = growth.size_on(day)
+  grade = ladder.grade_of(size)
+  kilos = (size * alive_on(stock, day)).to_int(:down) / 1_000
+  Projection { week: day.monday(), day, size, kilos, grade: grade.name, list_price: grade.price }
+}
+
+// Waiting has risks that no forecast knows about, so a tie goes to the earlier week.
+fn best_of(weeks: [Week]) -> Size {
+  require not weeks.is_empty()
+  claim result < weeks.size
+  claim every week in weeks { week.value <= weeks[result].value }
+  claim every earlier in 0..result { weeks[earlier].value < weeks[result].value }
+
+  var best: Size = 0
+  for position, week in weeks {
+    if week.value > weeks[best].value { best = position }
+  }
+
+  best
+}
+
+// What a request tells the buyer is the same whatever the feed costs.
+pub proof fn projections_hide_feed(
+  day: time.Date,
+  facts: Facts,
+  growth: Growth,
+  ladder: Ladder,
+  other_feed: FeedCost,
+) {
+  claim week_on(day, facts, growth, ladder).projection
+    == week_on(
+      day,
+      Facts { ..facts, estimates: Estimates { ..facts.estimates, daily_feed: other_feed } },
+      growth,
+      ladder,
+    ).projection
+}

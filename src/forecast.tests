@@ -1,0 +1,81 @@
+import ../share/crop { Loss }
+import ../share/grades { three_grades }
+import ./growth { march, sample }
+
+// On March 1 there are 100,000 shrimp of 17 g, which gain 1.5 g a week.
+pub fn facts_with(weekly_loss: Loss = 2, daily_feed: FeedCost = 100) -> Facts {
+  stock = Stock { alive: 100_000, counted_on: march(1), weekly_loss }
+  Facts {
+    samples: [sample(-6, 15.5), sample(1, 17)],
+    estimates: Estimates { stock, daily_feed },
+    ladder: three_grades(),
+    today: march(1),
+  }
+}
+
+pub fn forecast_of(facts: Facts) -> Forecast {
+  :ready(forecast) = outlook(facts) else panic("there's no forecast")
+  forecast
+}
+
+test "each week is worth its kilograms at its grade's price, less the feed until then" {
+  forecast = forecast_of(facts_with())
+  lines = forecast.weeks.map(week => {
+    Projection { day, size, kilos, grade, .. } = week.projection
+    "{day} {size} {week.alive} {kilos} {grade} {week.feed} {week.value}"
+  })
+
+  expect lines == [
+    "2027-03-01 17.0 100000 1700 Medium 0.00 8500.00",
+    "2027-03-08 18.5 98000 1813 Medium 700.00 8365.00",
+    "2027-03-15 20.0 96040 1920 Large 1400.00 11080.00",
+    "2027-03-22 21.5 94120 2023 Large 2100.00 11049.50",
+    "2027-03-29 23.0 92238 2121 Large 2800.00 10986.50",
+    "2027-04-05 24.5 90394 2214 Large 3500.00 10891.00",
+  ]
+  expect forecast.best == 2
+}
+
+test "on a Friday, this week is today and next week is three days of feed away" {
+  [this_week, next_week, ..] =
+    forecast_of(Facts { ..facts_with(), today: march(5) }).weeks else panic("there are six")
+  expect this_week.projection.week == march(1) and this_week.projection.size == 17.9
+  expect this_week.feed == 0
+  expect next_week.projection.day == march(8) and next_week.feed == 300
+}
+
+test "costly feed makes today the best week, and can make a later one a loss" {
+  forecast = forecast_of(facts_with(daily_feed: 1_000))
+  expect forecast.best == 0 and forecast.weeks[2].value == -1_520
+}
+
+test "a tie goes to the earlier week" {
+  stalled = Facts { ..facts_with(0, 0), samples: [sample(-6, 17), sample(1, 17)] }
+  expect forecast_of(stalled).best == 0
+}
+
+test "only the confirmed week has the confirmed price" {
+  weeks = forecast_of(Facts { ..facts_with(), deal: Deal { week: march(8), price: 6 } }).weeks
+  expect weeks[..3].map(week => "{week.price} {week.is_confirmed}")
+    == ["5.00 false", "6.00 true", "6.50 false"]
+  expect weeks[1].value == 10_178
+}
+
+test "there's no forecast without two samples, a recent one and a price list" {
+  expect outlook(Facts { ..facts_with(), samples: [] }) is :too_few_samples
+  expect outlook(Facts { ..facts_with(), samples: [sample(1, 17)] }) is :too_few_samples
+  expect outlook(Facts { ..facts_with(), today: march(29) }) is :ready(_)
+  expect outlook(Facts { ..facts_with(), today: march(30) }) is :samples_too_old
+  expect outlook(Facts { ..facts_with(), ladder: none }) is :no_prices
+}
+
+test "the largest pond that can be entered is valued without overflow" {
+  stock = Stock { alive: 100_000_000, counted_on: march(1), weekly_loss: 0 }
+  facts = Facts {
+    ..facts_with(),
+    samples: [sample(0, 0.1), sample(1, 200)],
+    estimates: Estimates { stock, daily_feed: 1_000_000 },
+  }
+
+  expect forecast_of(facts).weeks[5].value == 95_000_000
+}
