@@ -35,3 +35,18 @@ fieldset[name=code] { display: contents }
 .grade-row { display: grid; grid-template-columns: 1fr 1fr 1fr 2.25rem; gap: 0.5rem; align-items: start }
 .grade-row > * { min-width: 0 }
 .grade-row input { width: 100%; min-width: 0 }
+
+/* Forms */
+.field { display: grid; gap: 0.25rem; align-content: start }
+.field-pair { display: grid; grid-template-columns: repeat(auto-fit, minmax(11rem, 1fr)); gap: 1rem }
+.form-dialog { width: 34rem }
+
+/* A farm's ponds */
+.pond-cards { display: grid; grid-template-columns: repeat(auto-fill, minmax(min(19rem, 100%), 1fr)); gap: 1rem; margin: 0; padding: 0; list-style: none }
+.pond-card { position: relative; display: flex; flex-direction: column; gap: 0.75rem }
+.pond-card:hover { border-color: var(--ring) }
+.pond-card h2 { margin: 0; font-size: 1.125rem; overflow-wrap: anywhere }
+.pond-card h2 a { color: inherit; text-decoration: none }
+.pond-card h2 a::after { content: ""; position: absolute; inset: 0 }
+.pond-card .figure { font-size: 1.75rem; font-weight: 650; line-height: 1.15; font-variant-numeric: tabular-nums }
+.pond-card .verdict { margin-top: auto; padding-top: 0.75rem; border-top: 1px solid var(--border); font-weight: 550 }

@@ -2,7 +2,9 @@
 // user themselves.
 import calls
 import server/backend { User }
+import server/private_rows { Private }
 import ./roles { Role }
+import ./state { Pond, State }
 
 // An admin is a buyer too.
 pub fn is_buyer(user: User) -> Bool { user.role >= Role.buyer.rank() }
@@ -13,4 +15,30 @@ pub fn check_buyer(user: User) {
   if not is_buyer(user) {
     fail calls.forbidden("Only the packing house's buyers can do that.")
   }
+}
+
+pub fn check_farmer(user: User) {
+  if is_buyer(user) {
+    fail calls.forbidden("Ponds are private to the farms that have them.")
+  }
+}
+
+// ## Ponds
+
+// This is the only way to look inside a pond, and so to reach a feed cost.
+pub fn read_pond(user: User, stored: Private<Pond>) -> Pond? {
+  claim (result is not none) == (stored.owner == user.id)
+
+  stored.read(private_rows.read_as(user.id))
+}
+
+// The user's own ponds, by id.
+pub fn ponds(db: State, user: User) -> Map<Text, Pond> {
+  check_farmer(user)
+  var found = Map<Text, Pond>()
+  for row in db.ponds.all().under(user.id) {
+    if read_pond(user, row.value()) is some(own) { found[row.key().1] = own }
+  }
+
+  found
 }

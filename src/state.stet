@@ -1,8 +1,10 @@
 // What the server saves, and the rules that it follows. Rows are held in memory, and each change is
 // synced to a log on disk before the reply is sent.
 import server/members
+import server/private_rows { Private }
 import server/saved_state
 import server/store
+import ../share/crop { Estimates, PondName, Samples }
 import ../share/grades { Ladder }
 import ./roles { Role }
 
@@ -12,12 +14,17 @@ pub type UserName = Text
 
 pub data PriceList { ladder: Ladder, posted_at: Moment }
 
+pub data Pond { name: PondName, estimates: Estimates, samples: Samples = [] }
+
 pub type State {
   // By user id. A farmer's name is their farm's.
   pub names: store.Table<Text, UserName> = store.Table(),
 
   // Numbered from 1. The last one is in force.
   pub price_lists: store.Table<Int, PriceList> = store.Table(),
+
+  // By farm and id.
+  pub ponds: store.Table<(Text, Text), Private<Pond>> = store.Table(),
 }
 
 pub State is store.Tables
@@ -44,7 +51,7 @@ pub State is saved_state.Stored {
   // nothing is saved.
   fn rules(before: State, after: State, edit tx: saved_state.Tx) {
     // A new table won't compile until it's listed here. Give it a rule, or write `name: _`.
-    State { names, price_lists } = after
+    State { names, price_lists, ponds } = after
     is_buyer = tx.role >= Role.buyer.rank()
 
     only_own_name = names.all_changes(before.names, (member_id, _, _) => member_id == tx.user_id)
@@ -57,5 +64,12 @@ pub State is saved_state.Stored {
     lists_stay = price_lists.all_old_rows(before.price_lists, _ => false)
     kept_lists_stay = tx.keeps_rule("a posted price list is never rewritten", lists_stay)
     proved require kept_lists_stay
+
+    only_own_ponds = ponds.all_changes(before.ponds, ((farm_id, _), _, pond) => {
+      farm_id == tx.user_id and (pond is none or pond?.owner == farm_id)
+    })
+
+    kept_only_own_ponds = tx.keeps_rule("only its farmer changes a pond", only_own_ponds)
+    proved require kept_only_own_ponds
   }
 }

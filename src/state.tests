@@ -1,14 +1,21 @@
 // These tests break each rule in `State.rules` on purpose. The mutations never do, so nothing else
 // would notice if a rule were weakened or removed.
 import ../share/grades { three_grades }
+import ./forecast { facts_with }
 
 fn price_list() -> PriceList {
   PriceList { ladder: three_grades(), posted_at: Moment.epoch() }
 }
 
+fn pond_of(farm_id: Str, name: PondName = "North") -> Private<Pond> {
+  facts = facts_with()
+  Private(farm_id, Pond { name, estimates: facts.estimates, samples: facts.samples })
+}
+
 fn sample_state() -> State {
   var sample = State {}
   sample.price_lists.insert(1, price_list())
+  sample.ponds.insert(("ann", "north"), pond_of("ann"))
   sample
 }
 
@@ -39,4 +46,15 @@ test "a posted price list is never rewritten" {
   backdated = PriceList { ..price_list(), posted_at: Moment.epoch() + 1h }
   expect broken_rule("bea", db => db.price_lists.put(1, backdated)) == rule
   expect broken_rule("bea", db => db.price_lists.remove(1)) == rule
+}
+
+test "only its farmer changes a pond" {
+  rule = "only its farmer changes a pond"
+  north: (Text, Text) = ("ann", "north")
+  other = each("bo", "bea")
+  expect broken_rule("ann", db => db.ponds.put(north, pond_of("ann", "Renamed"))) is none
+  expect broken_rule(other, db => db.ponds.put(north, pond_of("ann", "Renamed"))) == rule
+  expect broken_rule(other, db => db.ponds.put(north, pond_of(other))) == rule
+  expect broken_rule(other, db => db.ponds.remove(north)) == rule
+  expect broken_rule("ann", db => db.ponds.put(north, pond_of(other))) == rule
 }

@@ -1,7 +1,13 @@
 // How the page writes each kind of quantity.
 import locale
+import time
 import ../../share/units { currency, Grams, Money }
 
 pub fn money(amount: Money) -> Text { locale.money(amount, currency) }
 
 pub fn grams(weight: Grams) -> Text { "{locale.number(weight, decimals: 1)} g" }
+
+// A forecast is an estimate, so it's shown without cents.
+pub fn whole_money(amount: Money) -> Text { locale.money(amount, currency, decimals: 0) }
+
+pub fn day(date: time.Date) -> Text { locale.date(date, :month_and_day) }

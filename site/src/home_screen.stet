@@ -1,6 +1,12 @@
-// The first screen.
+// The first address leads each kind of person to their own work.
+import router
+import ../../src/account
 import ./layout { Shell }
 
 view Home() at "/" in Shell {
-  <a href="/prices">"See the prices"</a>
+  live me = await Server.account.me()
+
+  task lead_on {
+    if @me.is_buyer { router.replace("/prices") } else { router.replace("/ponds") }
+  }
 }

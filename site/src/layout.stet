@@ -35,6 +35,9 @@ pub view Shell(children: view()) in Layout {
     <header>
       <a class="brand" href="/"><Icon name={icons.shrimp}/>"Harvest"</a>
       <nav>
+        if not @me.is_buyer {
+          <NavLink section="ponds" icon={icons.waves} href="/ponds">"Ponds"</NavLink>
+        }
         <NavLink section="prices" icon={icons.tags} href="/prices">"Prices"</NavLink>
         if @me.is_buyer {
           <NavLink section="people" icon={icons.users} href="/people">"People"</NavLink>
@@ -59,4 +62,9 @@ view NavLink(section: Str, icon: icons.Drawing, children: view(), ...a) {
 
 // An input and its label. If what's typed is refused, Stet puts the reason after the label, inside
 // the div.
-pub view Field(label: Str, ...input) {<div><label>{label} <input .../></label></div>}
+pub view Field(label: Str, hint: Str = "", ...input) {
+  <div class="field">
+    <label>{label} <input .../></label>
+    if not hint.is_empty() { <small class="muted">{hint}</small> }
+  </div>
+}

@@ -1,0 +1,67 @@
+// The forms for a pond's name and estimates.
+import editing { Draft }
+import time
+import widgets/dialog
+import ../../share/crop { Estimates }
+import ../../src/ponds { Details }
+import ./layout { Field }
+
+pub view NewPondDialog(today: time.Date, on.close) {
+  var draft = Draft<Details>.blank().preset((edit new) => new.estimates.stock.counted_on.set(today))
+
+  <dialog.Dialog class="form-dialog" aria-label="Add a pond" on.close={on.close()}>
+    <form
+      edits={edit @draft}
+      key={1}
+      on.submit={
+        _ = await Server.ponds.add(form)
+        await on.close()
+      }
+    >
+      <h2>"Add a pond"</h2>
+      <Field label="Pond name" value={edit @draft.name} required autofocus/>
+      <EstimateFields estimates={edit @draft.estimates} today={today}/>
+      <footer>
+        <button class="primary">"Add"</button>
+        <button type="button" on.click={on.close()}>"Cancel"</button>
+      </footer>
+    </form>
+  </dialog.Dialog>
+}
+
+view EstimateFields(edit estimates: Draft<Estimates>, today: time.Date) {
+  <div class="field-pair">
+    // A new count with the old date would have its losses taken off twice.
+    <Field
+      label="Shrimp alive"
+      hint="Your best estimate."
+      inputmode="numeric"
+      value={edit @estimates.stock.alive}
+      on.change={@estimates.stock.counted_on.set(today)}
+      required
+    />
+    <Field
+      label="Estimated on"
+      hint="Losses are counted from this day."
+      type="date"
+      value={edit @estimates.stock.counted_on}
+      required
+    />
+  </div>
+  <div class="field-pair">
+    <Field
+      label="Losses per week (%)"
+      hint="The share that you expect to die."
+      inputmode="decimal"
+      value={edit @estimates.stock.weekly_loss}
+      required
+    />
+    <Field
+      label="Feed per day ($)"
+      hint="The buyer never sees this."
+      inputmode="decimal"
+      value={edit @estimates.daily_feed}
+      required
+    />
+  </div>
+}
