@@ -50,3 +50,23 @@ fieldset[name=code] { display: contents }
 .pond-card h2 a::after { content: ""; position: absolute; inset: 0 }
 .pond-card .figure { font-size: 1.75rem; font-weight: 650; line-height: 1.15; font-variant-numeric: tabular-nums }
 .pond-card .verdict { margin-top: auto; padding-top: 0.75rem; border-top: 1px solid var(--border); font-weight: 550 }
+
+/* One pond */
+h1 { overflow-wrap: anywhere }
+.panels { display: grid; grid-template-columns: minmax(0, 3fr) minmax(0, 2fr); gap: 1rem; align-items: start }
+.panel-top { display: flex; align-items: center; justify-content: space-between; gap: 1rem }
+.card h2 { margin: 0 }
+.sample-form { display: grid; grid-template-columns: 1fr 1fr auto; gap: 0.75rem; align-items: start }
+.sample-form > button { margin-top: 1.6rem }
+.facts { display: grid; margin: 0 }
+.facts > div { display: flex; justify-content: space-between; gap: 1rem; padding-block: 0.6rem; border-top: 1px solid var(--border) }
+.facts > div:first-child { border-top: 0 }
+.facts dt { color: var(--muted-foreground); font-weight: 400 }
+.facts dd { margin: 0; font-weight: 550; text-align: end; font-variant-numeric: tabular-nums }
+.private { display: flex; align-items: center; gap: 0.5rem; color: var(--muted-foreground); font-size: 0.85rem }
+
+@media (max-width: 52rem) {
+  .panels { grid-template-columns: minmax(0, 1fr) }
+  .sample-form { grid-template-columns: 1fr 1fr }
+  .sample-form > button { grid-column: 1 / -1; margin-top: 0 }
+}

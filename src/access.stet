@@ -42,3 +42,13 @@ pub fn ponds(db: State, user: User) -> Map<Text, Pond> {
 
   found
 }
+
+// Another farm's pond is refused just as a missing one is.
+pub fn pond(db: State, user: User, id: Str) -> Pond {
+  check_farmer(user)
+  if db.ponds.get((user.id, id)) is some(stored) and read_pond(user, stored) is some(own) {
+    return own
+  }
+
+  fail calls.not_found("You don't have that pond. It may have been removed.")
+}

@@ -4,7 +4,7 @@ import server/two_worlds
 import ./account { joined, signed_in }
 import ./main { play }
 import ./people { invited }
-import ./ponds { details_for }
+import ./ponds { add_sampled_pond, details_for }
 import ./prices { post_prices }
 
 // This fails if a user can see or change what's another's, or use what's only for staff. It finds
@@ -47,7 +47,7 @@ fn set_up_users(name: Str) -> Customer {
   ((clerk, _), (leaver, leaver_id)) =
     (invited("clerk-{name}", :buyer), invited("left-{name}", :buyer))
   post_prices(admin)
-  _ = user.send(Server.ponds.add(details_for("Pond of {name}")))
+  _ = add_sampled_pond(user, details_for("Pond of {name}"))
   Customer {
     people: [user],
     staff: [copy admin, copy clerk],  // They may see every user's data.

@@ -1,5 +1,5 @@
 // A farmer's own ponds.
-import calls
+import calls { Edit, Seen }
 import time
 import unicode
 import server/backend { Now, ServerZone, Tx, User }
@@ -16,11 +16,17 @@ const max_ponds = 200
 // What the form for a pond has.
 pub data Details { name: PondName, estimates: Estimates }
 
-pub data PondReport { key id: Text, details: Details, samples: List<Sample>, outlook: Outlook }
+pub data OwnPond { key id: Text, details: Details, samples: List<Sample> }
 
-pub data Farm { today: time.Date, ponds: List<PondReport> }
+pub data PondReport { pond: OwnPond, today: time.Date, outlook: Outlook }
+
+pub data Farm { today: time.Date, reports: List<PondReport> }
 
 fn details_of(pond: Pond) -> Details { Details { name: pond.name, estimates: pond.estimates } }
+
+fn shown(id: Str, pond: Pond) -> OwnPond {
+  OwnPond { id, details: details_of(pond), samples: pond.samples }
+}
 
 fn report(db: State, id: Str, pond: Pond, today: time.Date) -> PondReport {
   facts = Facts {
@@ -30,18 +36,17 @@ fn report(db: State, id: Str, pond: Pond, today: time.Date) -> PondReport {
     today,
   }
 
-  PondReport {
-    id,
-    details: details_of(pond),
-    samples: pond.samples,
-    outlook: forecast.outlook(facts),
-  }
+  PondReport { pond: shown(id, pond), today, outlook: forecast.outlook(facts) }
 }
 
 // Gives the ponds in the order that they were added.
 export query list(user: User, db: State, now: Now, zone: ServerZone) -> Farm {
   today = calendar.today(now, zone)
-  Farm { today, ponds: access.ponds(db, user).map((id, pond) => report(db, id, pond, today)) }
+  Farm { today, reports: access.ponds(db, user).map((id, pond) => report(db, id, pond, today)) }
+}
+
+export query one(user: User, db: State, now: Now, zone: ServerZone, id: Text) -> PondReport {
+  report(db, id, access.pond(db, user, id), calendar.today(now, zone))
 }
 
 export mutation add(
@@ -57,27 +62,45 @@ export mutation add(
   }
 
   id = tx.new_id()
-  check_name_is_free(db, user, id, details.name)
-  calendar.check_recent(
-    details.estimates.stock.counted_on,
-    calendar.today(now, zone),
-    "estimates.stock.counted_on",
-  )
+  check_details(db, user, id, details, calendar.today(now, zone))
   save(edit db, user, id, Pond { name: details.name, estimates: details.estimates })
   id
 }
 
-// The buyer tells a farm's ponds apart by their names.
-fn check_name_is_free(db: State, user: User, id: Str, name: Str) {
+export mutation update(
+  user: User,
+  edit db: State,
+  now: Now,
+  zone: ServerZone,
+  id: Text,
+  change: Edit<Details>,
+) -> Details {
+  pond = access.pond(db, user, id)
+  details = change.over(details_of(pond))
+  check_details(db, user, id, details, calendar.today(now, zone))
+  save(edit db, user, id, Pond { ..pond, name: details.name, estimates: details.estimates })
+  details
+}
+
+export mutation remove(user: User, edit db: State, seen: Seen<OwnPond>) {
+  id = seen.value.id
+  seen.check_unchanged(shown(id, access.pond(db, user, id)))
+  db.ponds.remove((user.id, id))
+}
+
+fn check_details(db: State, user: User, id: Str, details: Details, today: time.Date) {
+  // The buyer tells a farm's ponds apart by their names.
   is_taken = access.ponds(db, user).any((other_id, other) => {
-    other_id != id and unicode.name_key(other.name) == unicode.name_key(name)
+    other_id != id and unicode.name_key(other.name) == unicode.name_key(details.name)
   })
 
   if is_taken {
     fail calls.invalid("You already have a pond with that name.", field: "name")
   }
+
+  calendar.check_recent(details.estimates.stock.counted_on, today, "estimates.stock.counted_on")
 }
 
-fn save(edit db: State, user: User, id: Str, take pond: Pond) {
+pub fn save(edit db: State, user: User, id: Str, take pond: Pond) {
   db.ponds.put((user.id, id), Private(user.id, pond))
 }

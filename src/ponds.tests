@@ -1,14 +1,58 @@
 import test_tabs { BrowserTab, css }
-import server/scenarios { anonymous }
+import server/scenarios { TestClient, anonymous }
 import ../share/crop { FeedCost, Loss }
 import ./account { joined, signed_in }
 import ./forecast { facts_with }
-import ./growth { march }
+import ./growth { march, sample }
 import ./main { play }
+import ./samples
 
 // 100,000 shrimp, counted on March 1.
 pub fn details_for(name: Str, weekly_loss: Loss = 2, daily_feed: FeedCost = 100) -> Details {
   Details { name, estimates: facts_with(weekly_loss, daily_feed).estimates }
+}
+
+// Adds the pond of forecast.tests, whose shrimp weighed 15.5 g last week and weigh 17 g today.
+pub fn add_sampled_pond(farm: TestClient, details: Details = details_for("North")) -> Text {
+  id = farm.send(Server.ponds.add(details))
+  for each_sample in facts_with().samples { farm.send(Server.samples.add(id, each_sample)) }
+  id
+}
+
+pub fn own_pond(farm: TestClient, id: Str) -> OwnPond { farm.send(Server.ponds.one(id)).pond }
+
+test "nobody else can open, edit or remove a farm's pond" with scenarios {
+  play(() => {
+    ann = joined("ann")
+    id = add_sampled_pond(ann)
+    pond = own_pond(ann, id)
+    for (other, kind) in [
+      (joined("bo"), calls.CallErrorKind.not_found),
+      (signed_in("admin"), calls.CallErrorKind.forbidden),
+    ] {
+      change = Edit.of(pond.details, details_for("Mine"))
+      expect other.send(Server.ponds.one(id)) fails e and e.kind == kind
+      expect other.send(Server.ponds.update(id, change)) fails e and e.kind == kind
+      expect other.send(Server.ponds.remove(Seen.of(pond))) fails e and e.kind == kind
+      expect other.send(Server.samples.add(id, sample(0, 9))) fails e and e.kind == kind
+      expect other.send(Server.samples.remove(id, Seen.of(pond.samples[0]))) fails e
+        and e.kind == kind
+    }
+
+    expect own_pond(ann, id) == pond
+  })
+}
+
+test "a screen that's out of date can't overwrite or remove a pond" with scenarios {
+  play(() => {
+    ann = joined("ann")
+    id = add_sampled_pond(ann)
+    seen = own_pond(ann, id)
+    _ = ann.send(Server.ponds.update(id, Edit.of(seen.details, details_for("North", 3))))
+    expect ann.send(Server.ponds.update(id, Edit.of(seen.details, details_for("North", 4)))) fails e
+      and e.code == "changed_elsewhere"
+    expect ann.send(Server.ponds.remove(Seen.of(seen))) fails e and e.code == "changed_elsewhere"
+  })
 }
 
 test "a farm's list has only its own ponds, and a buyer has none" with scenarios {
@@ -16,8 +60,9 @@ test "a farm's list has only its own ponds, and a buyer has none" with scenarios
     (ann, bo, admin) = (joined("ann"), joined("bo"), signed_in("admin"))
     for name in ["North", "East"] { _ = ann.send(Server.ponds.add(details_for(name))) }
     _ = bo.send(Server.ponds.add(details_for("North")))
-    expect ann.send(Server.ponds.list()).ponds.map(it => it.details.name) == ["North", "East"]
-    expect bo.send(Server.ponds.list()).ponds.size == 1
+    expect ann.send(Server.ponds.list()).reports.map(it => it.pond.details.name)
+      == ["North", "East"]
+    expect bo.send(Server.ponds.list()).reports.size == 1
     expect admin.send(Server.ponds.list()) fails e and e.kind is :forbidden
     expect admin.send(Server.ponds.add(details_for("West"))) fails e and e.kind is :forbidden
     expect anonymous().send(Server.ponds.list()) fails e and e.kind is :signed_out
@@ -52,8 +97,8 @@ test "a pond is added once, whatever the network does" with scenarios, test_tabs
     tab.set_network(each(:ok, :lost_request(1), :lost_reply(1)))
     tab.click("Add")
     scenarios.wait(45s)
-    [pond] = ann.send(Server.ponds.list()).ponds else panic("there should be one")
-    Estimates { stock, daily_feed } = pond.details.estimates
+    [report] = ann.send(Server.ponds.list()).reports else panic("there should be one")
+    Estimates { stock, daily_feed } = report.pond.details.estimates
     expect stock.alive == 80_000 and stock.counted_on == march(1) and stock.weekly_loss == 1.5
     expect daily_feed == 92.5
     expect tab.has_text(css("main"), "A forecast needs two samples")
@@ -75,5 +120,37 @@ test "each mistake in a new pond is explained" with scenarios, test_tabs {
     tab.type(field, typed)
     tab.click("Add")
     expect tab.is_visible(message) and tab.value(field) == typed
+  })
+}
+
+test "a new count is dated today, and a new feed cost keeps the count's date"
+    with scenarios, test_tabs {
+  play(() => {
+    ann = joined("ann")
+    id = add_sampled_pond(ann)
+    scenarios.wait(72h)
+    tab = ann.open_tab("/ponds/{id}")
+    tab.click("Edit")
+    tab.type("Feed per day ($)", "110")
+    tab.click("Save")
+    expect tab.texts(css(".estimates dd")) == ["100,000 on Mar 1", "2.0% a week", "$110.00 a day"]
+    tab.click("Edit")
+    tab.type("Shrimp alive", "90000")
+    tab.click("Save")
+    expect tab.texts(css(".estimates dd")) == ["90,000 on Mar 4", "2.0% a week", "$110.00 a day"]
+  })
+}
+
+test "a farmer removes a pond once they've said that they're sure" with scenarios, test_tabs {
+  play(() => {
+    ann = joined("ann")
+    _ = add_sampled_pond(ann)
+    tab = ann.open_tab("/ponds")
+    tab.click("North")
+    tab.click("More for this pond")
+    tab.click("Remove this pond")
+    tab.click("Remove")
+    expect tab.address() == "/ponds" and tab.count(css(".pond-card")) == 0
+    expect tab.has_text(css("main"), "Add your first pond.")
   })
 }

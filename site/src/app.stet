@@ -7,6 +7,7 @@ import ./account_screen
 import ./farm_screen
 import ./home_screen
 import ./people_screen
+import ./pond_screen
 import ./price_editor
 import ./prices_screen
 import ./reset_screens

@@ -17,23 +17,23 @@ view FarmScreen() at "/ponds" in Shell {
       <Icon name={icons.plus}/>"Add a pond"
     </button>
   </header>
-  if @farm.ponds.is_empty() {
+  if @farm.reports.is_empty() {
     <div class="empty">
       <Icon name={icons.waves}/>
       <p>"Add your first pond. Once it has two sample weights, you'll see what it's worth."</p>
     </div>
   }
   <ul class="pond-cards">
-    for pond in @farm.ponds { <PondCard pond={pond}/> }
+    for report in @farm.reports key report.pond.id { <PondCard report={report}/> }
   </ul>
   if @is_adding {
     <NewPondDialog today={@farm.today} on.close={@is_adding = false}/>
   }
 }
 
-view PondCard(pond: PondReport) {
+view PondCard(report: PondReport) {
   <li class="card pond-card">
-    <h2>{pond.details.name}</h2>
-    <p class="verdict">{advice.headline(pond.outlook)}</p>
+    <h2><a href="/ponds/{report.pond.id}">{report.pond.details.name}</a></h2>
+    <p class="verdict">{advice.headline(report.outlook)}</p>
   </li>
 }

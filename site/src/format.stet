@@ -1,7 +1,7 @@
 // How the page writes each kind of quantity.
 import locale
 import time
-import ../../share/units { currency, Grams, Money }
+import ../../share/units { currency, Grams, Money, Percent }
 
 pub fn money(amount: Money) -> Text { locale.money(amount, currency) }
 
@@ -11,3 +11,5 @@ pub fn grams(weight: Grams) -> Text { "{locale.number(weight, decimals: 1)} g" }
 pub fn whole_money(amount: Money) -> Text { locale.money(amount, currency, decimals: 0) }
 
 pub fn day(date: time.Date) -> Text { locale.date(date, :month_and_day) }
+
+pub fn percent(share: Percent) -> Text { "{locale.number(share, decimals: 1)}%" }

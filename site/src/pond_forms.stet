@@ -1,9 +1,10 @@
 // The forms for a pond's name and estimates.
 import editing { Draft }
+import router
 import time
 import widgets/dialog
 import ../../share/crop { Estimates }
-import ../../src/ponds { Details }
+import ../../src/ponds { Details, OwnPond }
 import ./layout { Field }
 
 pub view NewPondDialog(today: time.Date, on.close) {
@@ -14,8 +15,8 @@ pub view NewPondDialog(today: time.Date, on.close) {
       edits={edit @draft}
       key={1}
       on.submit={
-        _ = await Server.ponds.add(form)
-        await on.close()
+        id = await Server.ponds.add(form)
+        router.push("/ponds/{id}")
       }
     >
       <h2>"Add a pond"</h2>
@@ -23,6 +24,29 @@ pub view NewPondDialog(today: time.Date, on.close) {
       <EstimateFields estimates={edit @draft.estimates} today={today}/>
       <footer>
         <button class="primary">"Add"</button>
+        <button type="button" on.click={on.close()}>"Cancel"</button>
+      </footer>
+    </form>
+  </dialog.Dialog>
+}
+
+pub view EditPondDialog(pond: OwnPond, today: time.Date, on.close) {
+  var draft = Draft.of(pond.details)
+
+  <dialog.Dialog class="form-dialog" aria-label="Edit this pond" on.close={on.close()}>
+    <form
+      edits={edit @draft}
+      key={pond.id}
+      on.submit={
+        await Server.ponds.update(pond.id, form)
+        await on.close()
+      }
+    >
+      <h2>"Edit this pond"</h2>
+      <Field label="Pond name" value={edit @draft.name} required/>
+      <EstimateFields estimates={edit @draft.estimates} today={today}/>
+      <footer>
+        <button class="primary">"Save"</button>
         <button type="button" on.click={on.close()}>"Cancel"</button>
       </footer>
     </form>

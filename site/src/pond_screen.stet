@@ -1,0 +1,76 @@
+// One pond, as its farmer sees it.
+import calls
+import icons { Icon }
+import locale
+import router
+import time
+import widgets/dialog
+import widgets/menus
+import ../../src/ponds { OwnPond }
+import ./advice
+import ./format
+import ./layout { Shell }
+import ./pond_forms { EditPondDialog }
+import ./samples_panel { SamplesPanel }
+
+view PondScreen(id: Text) at "/ponds/{id}" in Shell {
+  live report = await Server.ponds.one(id)
+  live pond = @report.pond
+
+  <title>{@pond.details.name}</title>
+  <header>
+    <h1>{@pond.details.name}</h1>
+    <PondMenu pond={@pond}/>
+  </header>
+  <p>{advice.headline(@report.outlook)}</p>
+  <div class="panels">
+    <SamplesPanel pond={@pond} today={@report.today}/>
+    <EstimatesPanel pond={@pond} today={@report.today}/>
+  </div>
+}
+
+view PondMenu(pond: OwnPond) {
+  live decision = calls.deciding_on(pond)
+
+  action remove() {
+    skip if running
+
+    is_sure = await dialog.confirm(
+      "Remove {pond.details.name}?",
+      detail: "Its samples and estimates go with it.",
+      accept: "Remove",
+      is_destructive: true,
+    )
+    if not is_sure { return }
+    await Server.ponds.remove(@decision.seen)
+    router.replace("/ponds")
+  }
+
+  <menus.Menu class="ghost icon" aria-label="More for this pond">
+    view label() { <Icon name={icons.ellipsis}/> }
+    <menus.MenuItem on.click={remove()}>"Remove this pond"</menus.MenuItem>
+  </menus.Menu>
+}
+
+view EstimatesPanel(pond: OwnPond, today: time.Date) {
+  live stock = pond.details.estimates.stock
+  var is_editing = false
+
+  <div class="card stack">
+    <div class="panel-top">
+      <h2>"Your estimates"</h2>
+      <button class="small" on.click={@is_editing = true}><Icon name={icons.pencil}/>"Edit"</button>
+    </div>
+    <dl class="facts estimates">
+      <div>
+        <dt>"Alive"</dt><dd>"{locale.number(@stock.alive)} on {format.day(@stock.counted_on)}"</dd>
+      </div>
+      <div><dt>"Losses"</dt><dd>"{format.percent(@stock.weekly_loss)} a week"</dd></div>
+      <div><dt>"Feed"</dt><dd>"{format.money(pond.details.estimates.daily_feed)} a day"</dd></div>
+    </dl>
+    <p class="private"><Icon name={icons.lock}/>"Only you can see these."</p>
+  </div>
+  if @is_editing {
+    <EditPondDialog pond={pond} today={today} on.close={@is_editing = false}/>
+  }
+}
