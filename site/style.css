@@ -54,6 +54,9 @@ fieldset[name=code] { display: contents }
 /* One pond */
 h1 { overflow-wrap: anywhere }
 .panels { display: grid; grid-template-columns: minmax(0, 3fr) minmax(0, 2fr); gap: 1rem; align-items: start }
+.forecast h2 { font-size: 1.5rem }
+.footnote { font-size: 0.85rem }
+tr:has(.best-week) { --row-background: var(--coral-soft) }
 .panel-top { display: flex; align-items: center; justify-content: space-between; gap: 1rem }
 .card h2 { margin: 0 }
 .sample-form { display: grid; grid-template-columns: 1fr 1fr auto; gap: 0.75rem; align-items: start }

@@ -1,5 +1,6 @@
 // A forecast in a farmer's words.
 import ../../src/forecast { Forecast, Outlook }
+import ../../src/ponds { PondReport }
 import ./format
 
 // What to do next, in a few words.
@@ -20,4 +21,28 @@ fn best_week(ready: Forecast) -> Text {
     1 => "Wait until next week for {gain} more"
     else => "Wait until {format.day(best.projection.week)} for {gain} more"
   }
+}
+
+// The reason for the headline.
+pub fn explanation(report: PondReport) -> Text {
+  match report.outlook {
+    :too_few_samples if report.pond.samples.is_empty() =>
+      "Add this week's sample weight below, and last week's if you have it."
+    :too_few_samples => "Add one more below, so that there's some growth to go by."
+    :samples_too_old => "The last one is over four weeks old, which is too long ago to go by."
+    :no_prices => "The forecast will appear as soon as the packing house posts its prices."
+    :ready(ready) => why_best(ready)
+  }
+}
+
+fn why_best(ready: Forecast) -> Text {
+  (now, best) = (ready.weeks[0], ready.weeks[ready.best])
+  worth = "The pond is worth {format.whole_money(now.value)} today"
+  if ready.best == 0 {
+    return "{worth}. No later week pays for its feed and losses."
+  }
+
+  later = "{format.whole_money(best.value)} then, after {format.whole_money(best.feed)} of feed"
+  if best.projection.grade == now.projection.grade { return "{worth} and {later}." }
+  "{worth} and {later}, as the shrimp move up from {now.projection.grade} to {best.projection.grade}."
 }

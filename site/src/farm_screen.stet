@@ -3,8 +3,10 @@ import icons { Icon }
 import locale
 import ../../src/ponds { PondReport }
 import ./advice
+import ./format
 import ./layout { Shell }
 import ./pond_forms { NewPondDialog }
+import ./value_chart { Sparkline }
 
 view FarmScreen() at "/ponds" in Shell {
   live farm = await Server.ponds.list()
@@ -34,6 +36,18 @@ view FarmScreen() at "/ponds" in Shell {
 view PondCard(report: PondReport) {
   <li class="card pond-card">
     <h2><a href="/ponds/{report.pond.id}">{report.pond.details.name}</a></h2>
+    if report.outlook is :ready(ready) {
+      now = ready.weeks[0]
+      <div>
+        <p class="figure">{format.whole_money(now.value)}</p>
+        <p class="muted">
+          "Today: {format.kilos(now.projection.kilos)} at {format.grams(now.projection.size)}, grade {now.projection.grade}"
+        </p>
+      </div>
+      <Sparkline forecast={ready}/>
+    } else {
+      <p class="muted">{report.pond.samples.size.with_noun("sample", "samples")}</p>
+    }
     <p class="verdict">{advice.headline(report.outlook)}</p>
   </li>
 }

@@ -13,3 +13,14 @@ pub fn whole_money(amount: Money) -> Text { locale.money(amount, currency, decim
 pub fn day(date: time.Date) -> Text { locale.date(date, :month_and_day) }
 
 pub fn percent(share: Percent) -> Text { "{locale.number(share, decimals: 1)}%" }
+
+pub fn change(amount: Money) -> Text {
+  if amount == 0 { return "–" }
+  "{if amount > 0 { "+" } else { "−" }}{whole_money(amount.abs())}"
+}
+
+pub fn kilos(weight: Int) -> Text { "{locale.number(weight)} kg" }
+
+pub fn week_name(weeks_ahead: Int, monday: time.Date) -> Text {
+  if weeks_ahead == 0 { "This week" } else { day(monday) }
+}

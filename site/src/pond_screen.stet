@@ -7,7 +7,7 @@ import time
 import widgets/dialog
 import widgets/menus
 import ../../src/ponds { OwnPond }
-import ./advice
+import ./forecast_panel { ForecastPanel }
 import ./format
 import ./layout { Shell }
 import ./pond_forms { EditPondDialog }
@@ -22,7 +22,7 @@ view PondScreen(id: Text) at "/ponds/{id}" in Shell {
     <h1>{@pond.details.name}</h1>
     <PondMenu pond={@pond}/>
   </header>
-  <p>{advice.headline(@report.outlook)}</p>
+  <ForecastPanel report={@report}/>
   <div class="panels">
     <SamplesPanel pond={@pond} today={@report.today}/>
     <EstimatesPanel pond={@pond} today={@report.today}/>

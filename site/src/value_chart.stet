@@ -1,0 +1,77 @@
+// The chart of a pond's value after feed. Each week is a column, and pressing one chooses it.
+import icons { Icon }
+import locale
+import ../../share/units { currency }
+import ../../src/forecast { Forecast, Week }
+import ./chart_layout { Band }
+import ./format
+
+pub view ValueChart(forecast: Forecast, chosen: Size, on.choose: Size) {
+  live weeks = forecast.weeks
+  live depths = chart_layout.depths(@weeks)
+
+  <div class="chart" role="group" aria-label="Value after feed, week by week">
+    <div class="bands">
+      for band in chart_layout.bands(@weeks) { <GradeBand band={band} week={@weeks[band.first]}/> }
+    </div>
+    <svg
+      class="line"
+      viewBox="0 0 {@weeks.size * 100} 100"
+      preserveAspectRatio="none"
+      aria-hidden="true"
+    >
+      <line class="today" x1="0" x2="{@weeks.size * 100}" y1="{@depths[0]}" y2="{@depths[0]}"/>
+      <polyline points={chart_layout.line_points(@weeks)}/>
+    </svg>
+    <div class="weeks">
+      for position, week in @weeks key position {
+        <button
+          class="plain week"
+          class.best={position == forecast.best}
+          aria-pressed={position == chosen}
+          aria-label="{format.week_name(position, week.projection.week)}: {format.whole_money(week.value)}"
+          on.click={on.choose(position)}
+        >
+          <span class="plot">
+            <span class="point" style.top="{@depths[position]}%">
+              <span class="tag">
+                if position == forecast.best { <small>"Best"</small> }
+                <b class="wide-only">{format.whole_money(week.value)}</b>
+                <b class="narrow-only">{locale.money(week.value, currency, compact: true)}</b>
+              </span>
+            </span>
+          </span>
+          <span class="when">{format.week_name(position, week.projection.week)}</span>
+          <small class="size">{format.grams(week.projection.size)}</small>
+        </button>
+      }
+    </div>
+  </div>
+}
+
+view GradeBand(band: Band, week: Week) {
+  <div class="band" class.step-up={band.first > 0} style.flex-grow="{band.week_count}">
+    <b>
+      if band.first > 0 { <Icon name={icons.arrow_up}/> }
+      {week.projection.grade}
+    </b>
+    <small>"{format.money(week.projection.list_price)}/kg"</small>
+  </div>
+}
+
+// The same line, small enough for a pond's card.
+pub view Sparkline(forecast: Forecast) {
+  live weeks = forecast.weeks
+  live x = forecast.best * 100 + 50
+  live y = chart_layout.depths(@weeks)[forecast.best]
+
+  <svg
+    class="sparkline"
+    viewBox="40 0 {@weeks.size * 100 - 80} 100"
+    preserveAspectRatio="none"
+    aria-hidden="true"
+  >
+    <polyline points={chart_layout.line_points(@weeks)}/>
+    <line x1="{@x}" x2="{@x}" y1="{@y}" y2="{@y}"/>
+  </svg>
+}

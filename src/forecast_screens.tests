@@ -1,0 +1,86 @@
+// Reads the forecast back from the page. Its sums are worked out in forecast.tests.
+import test_tabs { BrowserTab, css }
+import server/scenarios { becomes_true, wait }
+import ../share/units
+import ./account { joined, signed_in }
+import ./growth { sample }
+import ./main { play }
+import ./ponds { add_sampled_pond, details_for }
+import ./prices { post_prices }
+import ./samples
+
+with scenarios, test_tabs
+
+fn open_pond(details: ponds.Details = details_for("North")) -> BrowserTab {
+  post_prices(signed_in("admin"))
+  ann = joined("ann")
+  ann.open_tab("/ponds/{add_sampled_pond(ann, details)}")
+}
+
+test "the chart has each week's value, and shows where the grade changes" {
+  play(() => {
+    tab = open_pond()
+    expect tab.texts(css(".week .when"))
+      == ["This week", "Mar 8", "Mar 15", "Mar 22", "Mar 29", "Apr 5"]
+    expect tab.texts(css(".week .wide-only"))
+      == ["$8,500", "$8,365", "$11,080", "$11,050", "$10,987", "$10,891"]
+    expect tab.texts(css(".best .when")) == ["Mar 15"]
+
+    // The line spans $2,715, from $11,080 down to $8,365.
+    expect tab.attribute(css(".chart polyline"), "points")
+      == "50,95 150,100 250,0 350,1 450,3 550,6"
+    expect tab.texts(css(".band b")) == ["Medium", "Large"]
+    expect tab.texts(css(".band small")) == ["$5.00/kg", "$6.50/kg"]
+    expect tab.attribute(css(".band.step-up"), "style")?.contains("flex-grow: 4") == true
+  })
+}
+
+test "the table has the sums behind each week" {
+  play(() => {
+    rows = open_pond().texts(css(".week-table tbody td")).chunks(9).map(row => row.join(" | "))
+    expect rows[..3] == [
+      "This week | Medium | 17.0 g | 100,000 | 1,700 kg | $5.00 | $0 | $8,500 | –",
+      "Mar 8 | Medium | 18.5 g | 98,000 | 1,813 kg | $5.00 | $700 | $8,365 | −$135",
+      "Mar 15 | Large | 20.0 g | 96,040 | 1,920 kg | $6.50 | $1,400 | $11,080 | +$2,580",
+    ]
+  })
+}
+
+test "the advice says which week is best, and why" {
+  play(() => {
+    (daily_feed, headline, reason) = each(
+      (
+        100,
+        "Wait until Mar 15 for $2,580 more",
+        "The pond is worth $8,500 today and $11,080 then, after $1,400 of feed, as the shrimp move up from Medium to Large.",
+      ),
+      (
+        300,
+        "Harvest this week",
+        "The pond is worth $8,500 today. No later week pays for its feed and losses.",
+      ),
+    )
+    tab = open_pond(details_for("North", 2, units.Money.units(daily_feed * 100)))
+    expect tab.is_visible(headline) and tab.is_visible(reason)
+    tab.click("Ponds")
+    expect tab.texts(css(".pond-card p"))
+      == ["$8,500", "Today: 1,700 kg at 17.0 g, grade Medium", headline]
+  })
+}
+
+test "there's no chart without two samples, prices and a recent sample" {
+  play(() => {
+    ann = joined("ann")
+    id = ann.send(Server.ponds.add(details_for("North")))
+    ann.send(Server.samples.add(id, sample(-27, 15)))
+    tab = ann.open_tab("/ponds/{id}")
+    expect tab.is_visible("A forecast needs two samples") and tab.count(css(".chart")) == 0
+    ann.send(Server.samples.add(id, sample(-27 - 7, 14)))
+    expect becomes_true(15s, () => tab.is_visible("Waiting for the price list"))
+    post_prices(signed_in("admin"))
+    expect becomes_true(15s, () => tab.count(css(".chart")) == 1)
+    tab.close()
+    wait(24h)
+    expect ann.open_tab("/ponds/{id}").is_visible("A forecast needs a new sample")
+  })
+}
