@@ -4,21 +4,20 @@
 @palette { color: #0b6478 }
 
 :root {
-  --radius: 0.75rem;
+  --radius: 0.5rem;
   --coral: light-dark(#c2410c, #fb9468);
   --coral-soft: light-dark(#fff1e8, #3a2318);
 }
 
-.brand svg { color: var(--coral) }
 .account a { max-width: 34vw; overflow: hidden; text-overflow: ellipsis; white-space: nowrap }
 .short-form { max-width: 28rem }
 
 /* Signing in */
 .welcome { display: grid; grid-template-columns: repeat(auto-fit, minmax(min(24rem, 100%), 1fr)); align-items: center; min-height: 100dvh }
 .welcome > .sign-in { width: calc(100% - 2rem); margin-block: 2rem }
-.pitch { align-self: stretch; display: grid; align-content: center; gap: 1.25rem; padding: clamp(1.5rem, 6vw, 5rem); color: #fff; background: linear-gradient(160deg, #0b6478, #07323f); font-size: 1.125rem }
+.pitch { align-self: stretch; display: grid; align-content: center; gap: 1rem; padding: clamp(1.5rem, 6vw, 5rem); color: #fff; background: linear-gradient(160deg, #0b6478, #07323f); font-size: 1.125rem }
 .pitch > svg { width: 3.5rem; height: 3.5rem; color: #fb9468 }
-.pitch h1 { font-size: clamp(1.9rem, 4vw, 3rem); line-height: 1.1; color: inherit }
+.pitch h1 { margin: 0; font-size: clamp(1.9rem, 4vw, 3rem); line-height: 1.1; color: inherit }
 .pitch ol { display: grid; gap: 0.4rem; margin: 0; padding-inline-start: 1.4rem }
 .pitch small { color: #c3dfe6 }
 .sign-in { width: 100%; max-width: 24rem; margin-inline: auto }
@@ -48,6 +47,7 @@ fieldset[name=code] { display: contents }
 .pond-card h2 { margin: 0; font-size: 1.125rem; overflow-wrap: anywhere }
 .pond-card h2 a { color: inherit; text-decoration: none }
 .pond-card h2 a::after { content: ""; position: absolute; inset: 0 }
+.pond-card p { margin: 0 }
 .pond-card .figure { font-size: 1.75rem; font-weight: 650; line-height: 1.15; font-variant-numeric: tabular-nums }
 .pond-card .verdict { margin-top: auto; padding-top: 0.75rem; border-top: 1px solid var(--border); font-weight: 550 }
 
@@ -62,7 +62,7 @@ tr:has(.best-week) { --row-background: var(--coral-soft) }
 .sample-form { display: grid; grid-template-columns: 1fr 1fr auto; gap: 0.75rem; align-items: start }
 .sample-form > button { margin-top: 1.6rem }
 .facts { display: grid; margin: 0 }
-.facts > div { display: flex; justify-content: space-between; gap: 1rem; padding-block: 0.6rem; border-top: 1px solid var(--border) }
+.facts > div { display: flex; align-items: baseline; justify-content: space-between; gap: 1rem; padding-block: 0.6rem; border-top: 1px solid var(--border) }
 .facts > div:first-child { border-top: 0 }
 .facts dt { color: var(--muted-foreground); font-weight: 400 }
 .facts dd { margin: 0; font-weight: 550; text-align: end; font-variant-numeric: tabular-nums }

@@ -4,7 +4,7 @@
 import time
 import ../share/crop { Estimates, FeedCost, Headcount, Sample, Stock }
 import ../share/grades { Ladder }
-import ../share/units { Kilos, Money, Price, Weight }
+import ../share/units { Grams, Kilos, Money, Price, Weight }
 import ./growth { alive_on, Growth, recent_growth }
 
 pub const week_count = 6
@@ -36,7 +36,7 @@ pub data Week {
 }
 
 // `best` is the position of the week that's worth most.
-pub data Forecast { growth: Growth, weeks: List<Week>, best: Size }
+pub data Forecast { growth: Growth, weekly_gain: Grams, weeks: List<Week>, best: Size }
 
 pub type Outlook = too_few_samples | samples_too_old | no_prices | ready(Forecast)
 
@@ -63,7 +63,7 @@ pub fn outlook(facts: Facts) -> Outlook {
     week_on(harvest_day(facts.today, ahead), facts, growth, ladder)
   })
 
-  :ready(Forecast { growth, weeks, best: best_of(weeks) })
+  :ready(Forecast { growth, weekly_gain: growth.per_week(), weeks, best: best_of(weeks) })
 }
 
 // This week is valued today, and each later one on its Monday. The shrimp have then reached their
@@ -73,7 +73,7 @@ fn harvest_day(today: time.Date, weeks_ahead: Size) -> time.Date {
   today.monday().plus_days(7 * weeks_ahead) else panic("that's before the year 10000")
 }
 
-fn week_on(day: time.Date, facts: Facts, growth: Growth, ladder: Ladder) -> Week {
+pub fn week_on(day: time.Date, facts: Facts, growth: Growth, ladder: Ladder) -> Week {
   // A confirmed week is valued at its confirmed price, whatever the list says.
   claim if facts.deal is some(deal) and deal.week == day.monday() {
     result.price == deal.price

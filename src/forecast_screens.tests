@@ -46,6 +46,25 @@ test "the table has the sums behind each week" {
   })
 }
 
+test "the key figures give the growth, the next grade and the losses that waiting can stand" {
+  play(() => {
+    expect open_pond().texts(css(".key-figures dd")) == [
+      "1.5 g a week", "From Feb 22 to Mar 1",
+      "Around Mar 15", "Large pays $6.50 a kg",
+      "12.8% a week", "Lose that many, and today beats Mar 15",
+    ]
+  })
+}
+
+test "the chart fits a phone, with shorter amounts" {
+  play(() => {
+    tab = open_pond()
+    tab.resize(390, 800)
+    expect tab.texts(css(".week .narrow-only"))[..3] == ["$8,500", "$8,365", "$11.1k"]
+    expect not tab.overflows_horizontally(css("html"))
+  })
+}
+
 test "the advice says which week is best, and why" {
   play(() => {
     (daily_feed, headline, reason) = each(
@@ -79,6 +98,8 @@ test "there's no chart without two samples, prices and a recent sample" {
     expect becomes_true(15s, () => tab.is_visible("Waiting for the price list"))
     post_prices(signed_in("admin"))
     expect becomes_true(15s, () => tab.count(css(".chart")) == 1)
+    expect tab.texts(css(".alert"))
+      == ["The last sample is over ten days old. A new one would make this surer."]
     tab.close()
     wait(24h)
     expect ann.open_tab("/ponds/{id}").is_visible("A forecast needs a new sample")

@@ -8,6 +8,7 @@ import ../share/crop { Estimates, PondName, Sample }
 import ./access
 import ./calendar
 import ./forecast { Facts, Outlook }
+import ./insights { Insights }
 import ./prices
 import ./state { Pond, State }
 
@@ -18,7 +19,7 @@ pub data Details { name: PondName, estimates: Estimates }
 
 pub data OwnPond { key id: Text, details: Details, samples: List<Sample> }
 
-pub data PondReport { pond: OwnPond, today: time.Date, outlook: Outlook }
+pub data PondReport { pond: OwnPond, today: time.Date, outlook: Outlook, insights: Insights }
 
 pub data Farm { today: time.Date, reports: List<PondReport> }
 
@@ -36,7 +37,9 @@ fn report(db: State, id: Str, pond: Pond, today: time.Date) -> PondReport {
     today,
   }
 
-  PondReport { pond: shown(id, pond), today, outlook: forecast.outlook(facts) }
+  outlook = forecast.outlook(facts)
+  found = if outlook is :ready(ready) { insights.about(ready, facts) } else { Insights {} }
+  PondReport { pond: shown(id, pond), today, outlook, insights: found }
 }
 
 // Gives the ponds in the order that they were added.

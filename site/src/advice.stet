@@ -19,6 +19,8 @@ fn best_week(ready: Forecast) -> Text {
   match ready.best {
     0 => "Harvest this week"
     1 => "Wait until next week for {gain} more"
+    _ if ready.best == ready.weeks.size - 1 =>
+      "Keep growing, for {gain} more by {format.day(best.projection.week)}"
     else => "Wait until {format.day(best.projection.week)} for {gain} more"
   }
 }

@@ -3,12 +3,15 @@ import icons { Icon }
 import ../../src/forecast { Forecast }
 import ../../src/ponds { PondReport }
 import ./advice
+import ./insights_view { Cautions, KeyFigures }
 import ./value_chart { ValueChart }
 import ./week_table { WeekTable }
 
 pub view ForecastPanel(report: PondReport) {
   if report.outlook is :ready(ready) {
+    <Cautions insights={report.insights}/>
     <Choices report={report} ready={ready}/>
+    <KeyFigures ready={ready} insights={report.insights}/>
     <WeekTable forecast={ready}/>
     <p class="muted footnote">
       "This week is valued today, and later weeks on their Mondays. Feed that's already eaten is left out. The dashed line is today's value."

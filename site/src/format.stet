@@ -10,6 +10,12 @@ pub fn grams(weight: Grams) -> Text { "{locale.number(weight, decimals: 1)} g" }
 // A forecast is an estimate, so it's shown without cents.
 pub fn whole_money(amount: Money) -> Text { locale.money(amount, currency, decimals: 0) }
 
+// For a phone's narrow columns, as in 31.8k.
+pub fn short_money(amount: Money) -> Text {
+  if amount.abs() < 10_000 { return whole_money(amount) }
+  "{locale.money(amount.div(1_000, :half_up), currency, decimals: 1)}k"
+}
+
 pub fn day(date: time.Date) -> Text { locale.date(date, :month_and_day) }
 
 pub fn percent(share: Percent) -> Text { "{locale.number(share, decimals: 1)}%" }

@@ -23,8 +23,8 @@ pub view NewPondDialog(today: time.Date, on.close) {
       <Field label="Pond name" value={edit @draft.name} required autofocus/>
       <EstimateFields estimates={edit @draft.estimates} today={today}/>
       <footer>
-        <button class="primary">"Add"</button>
         <button type="button" on.click={on.close()}>"Cancel"</button>
+        <button class="primary">"Add"</button>
       </footer>
     </form>
   </dialog.Dialog>
@@ -46,8 +46,8 @@ pub view EditPondDialog(pond: OwnPond, today: time.Date, on.close) {
       <Field label="Pond name" value={edit @draft.name} required/>
       <EstimateFields estimates={edit @draft.estimates} today={today}/>
       <footer>
-        <button class="primary">"Save"</button>
         <button type="button" on.click={on.close()}>"Cancel"</button>
+        <button class="primary">"Save"</button>
       </footer>
     </form>
   </dialog.Dialog>

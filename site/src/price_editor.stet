@@ -86,8 +86,8 @@ view PriceEditor() at "/prices/edit" in Shell {
     </div>
     <p class="muted">"Every farm's forecasts change at once. Confirmed prices stay as they are."</p>
     <footer>
-      <button class="primary">"Post prices"</button>
       <button type="button" on.click={router.push("/prices")}>"Cancel"</button>
+      <button class="primary">"Post prices"</button>
     </footer>
   </form>
 }

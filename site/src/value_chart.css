@@ -16,7 +16,7 @@ polyline, line { fill: none; stroke: var(--chart-1); stroke-width: 2.5; stroke-l
 .today { stroke: var(--muted-foreground); stroke-width: 1; stroke-dasharray: 3 5 }
 
 .weeks { position: relative; display: flex }
-.week { flex: 1 1 0; min-width: 0; display: flex; flex-direction: column; align-items: center; gap: 0; height: auto; padding: var(--above) 0 0.5rem; border-radius: 0.5rem; text-align: center }
+.week { flex: 1 1 0; min-width: 0; display: flex; flex-direction: column; align-items: center; justify-content: start; gap: 0; height: auto; padding: var(--above) 0 0.5rem; border-radius: 0.5rem; text-align: center }
 .week:hover { background: color-mix(in oklab, var(--chart-1) 8%, transparent) }
 .week[aria-pressed=true] { background: none; box-shadow: inset 0 0 0 2px var(--ring) }
 .plot { position: relative; width: 100%; height: var(--plot); margin-bottom: calc(var(--below) + 0.5rem) }
@@ -24,14 +24,14 @@ polyline, line { fill: none; stroke: var(--chart-1); stroke-width: 2.5; stroke-l
 .tag { position: absolute; bottom: 1.15rem; left: 50%; translate: -50%; display: grid; padding: 0.1rem 0.4rem; border-radius: 0.4rem; background: var(--card); line-height: 1.2; white-space: nowrap; font-variant-numeric: tabular-nums }
 .best .point { background: var(--coral) }
 .best .tag { color: var(--coral); background: var(--coral-soft) }
-.when { font-weight: 550 }
+.when { font-weight: 550; white-space: nowrap }
 .size { color: var(--muted-foreground) }
 
 .sparkline { width: 100%; height: 2.75rem; margin-block: 0.5rem; overflow: visible }
 .sparkline line { stroke: var(--coral); stroke-width: 11 }
 
 @media (max-width: 40rem) {
-  .chart { --above: 5.5rem; --plot: 7rem; font-size: 0.72rem }
+  .chart { --above: 5.5rem; --plot: 7rem; font-size: 0.68rem }
   .week, .chart small { font-size: inherit }
   .band > * { margin-inline: 0.3rem 0 }
   .tag { padding-inline: 0.2rem }

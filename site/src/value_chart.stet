@@ -1,7 +1,5 @@
 // The chart of a pond's value after feed. Each week is a column, and pressing one chooses it.
 import icons { Icon }
-import locale
-import ../../share/units { currency }
 import ../../src/forecast { Forecast, Week }
 import ./chart_layout { Band }
 import ./format
@@ -37,7 +35,7 @@ pub view ValueChart(forecast: Forecast, chosen: Size, on.choose: Size) {
               <span class="tag">
                 if position == forecast.best { <small>"Best"</small> }
                 <b class="wide-only">{format.whole_money(week.value)}</b>
-                <b class="narrow-only">{locale.money(week.value, currency, compact: true)}</b>
+                <b class="narrow-only">{format.short_money(week.value)}</b>
               </span>
             </span>
           </span>

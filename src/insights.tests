@@ -1,0 +1,32 @@
+import ../share/crop { Sample }
+import ./forecast { facts_with, forecast_of }
+import ./growth { march, sample }
+
+fn insights_of(facts: Facts) -> Insights { about(forecast_of(facts), facts) }
+
+fn with_samples(samples: List<Sample>) -> Insights {
+  insights_of(Facts { ..facts_with(), samples })
+}
+
+test "the next grade is reached on a day, which needn't be a Monday" {
+  // At 2 g a week, 17 g becomes 19.9 g in ten days and 20.1 g in eleven.
+  expect with_samples([sample(-6, 15), sample(1, 17)]).next_grade
+    == Crossing { day: march(12), grade: "Large", price: 6.5 }
+  expect with_samples([sample(-6, 16.5), sample(1, 17)]).next_grade is none
+  expect with_samples([sample(-6, 20), sample(1, 22)]).next_grade is none
+}
+
+test "waiting stops paying at the break-even loss, and not before" {
+  // Two weeks on, 2,000 kg less losses at $6.50 has to cover $8,500 and $1,400 of feed. That takes
+  // 1,524 kg, and losing 12.7% twice leaves 1,524 kg.
+  expect insights_of(facts_with()).break_even_loss == 12.8
+  expect insights_of(facts_with(daily_feed: 1_000)).break_even_loss is none
+}
+
+test "doubtful samples get a caution" {
+  expect with_samples([sample(-16, 15), sample(-9, 17)]).cautions == []
+  expect with_samples([sample(-17, 15), sample(-10, 17)]).cautions == [:old_sample]
+  expect with_samples([sample(-3, 16), sample(1, 17)]).cautions == [:close_samples]
+  expect with_samples([sample(-6, 17), sample(1, 17)]).cautions == [:no_growth]
+  expect with_samples([sample(-6, 7.1), sample(1, 17)]).cautions == [:fast_growth]
+}
