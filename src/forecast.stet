@@ -81,23 +81,30 @@ pub fn week_on(day: time.Date, facts: Facts, growth: Growth, ladder: Ladder) -> 
     result.price == ladder.grade_of(result.projection.size).price
   }
 
-  claim result.feed == facts.estimates.daily_feed * time.days_between(facts.today, day)
-  claim result.value == result.price * result.projection.kilos - result.feed
+  claim is_rounded(result.feed, facts.estimates.daily_feed * time.days_between(facts.today, day))
+  claim is_rounded(result.value + result.feed, result.price * result.projection.kilos)
 
   Estimates { stock, daily_feed } = facts.estimates
   projection = project(day, growth, stock, ladder)
   confirmed = if facts.deal?.week == projection.week { facts.deal?.price } else { none }
   price = confirmed else projection.list_price
-  feed = daily_feed * time.days_between(facts.today, day)
+  feed = to_dollars(daily_feed * time.days_between(facts.today, day))
   Week {
     projection,
     alive: alive_on(stock, day),
     price,
     is_confirmed: confirmed is not none,
     feed,
-    value: price * projection.kilos - feed,
+    value: to_dollars(price * projection.kilos) - feed,
   }
 }
+
+// The page shows no cents. Rounding here keeps the differences between its figures exact.
+fn to_dollars(amount: Money) -> Money {
+  amount.round(0, :half_up) else panic("it's far from overflow")
+}
+
+spec fn is_rounded(shown: Money, exact: Money) -> Bool { exact - 0.5 <= shown <= exact + 0.5 }
 
 fn project(day: time.Date, growth: Growth, stock: Stock, ladder: Ladder) -> Projection {
   size = growth.size_on(day)

@@ -29,8 +29,8 @@ test "each week is worth its kilograms at its grade's price, less the feed until
     "2027-03-01 17.0 100000 1700 Medium 0.00 8500.00",
     "2027-03-08 18.5 98000 1813 Medium 700.00 8365.00",
     "2027-03-15 20.0 96040 1920 Large 1400.00 11080.00",
-    "2027-03-22 21.5 94120 2023 Large 2100.00 11049.50",
-    "2027-03-29 23.0 92238 2121 Large 2800.00 10986.50",
+    "2027-03-22 21.5 94120 2023 Large 2100.00 11050.00",
+    "2027-03-29 23.0 92238 2121 Large 2800.00 10987.00",
     "2027-04-05 24.5 90394 2214 Large 3500.00 10891.00",
   ]
   expect forecast.best == 2

@@ -68,7 +68,7 @@ view EstimatesPanel(pond: OwnPond, today: time.Date) {
       <div><dt>"Losses"</dt><dd>"{format.percent(@stock.weekly_loss)} a week"</dd></div>
       <div><dt>"Feed"</dt><dd>"{format.money(pond.details.estimates.daily_feed)} a day"</dd></div>
     </dl>
-    <p class="private"><Icon name={icons.lock}/>"Only you can see these."</p>
+    <p class="private"><Icon name={icons.lock}/>"The buyer never sees what your feed costs."</p>
   </div>
   if @is_editing {
     <EditPondDialog pond={pond} today={today} on.close={@is_editing = false}/>

@@ -15,6 +15,7 @@ import ./layout { Field }
 pub view SamplesPanel(pond: OwnPond, today: time.Date) {
   <div class="card stack samples">
     <h2>"Samples"</h2>
+    // allow(unchecked-edit): This only adds a sample, and suggests today's date for it.
     <form
       class="sample-form"
       on.submit={
