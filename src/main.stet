@@ -17,8 +17,8 @@ import ./people
 import ./routes
 import ./state { database }
 
-// No other code can look inside a saved pond.
-claim never uses private_rows.read_as except [access.read_pond]
+// No other code can look inside a saved pond or request.
+claim never uses private_rows.read_as except [access.read_pond, state.State.rules]
 
 fn main() {
   system.private_file_modes()  // so that this machine's other users can't read what it saves

@@ -6,7 +6,9 @@ import server/saved_state
 import server/store
 import ../share/crop { Estimates, PondName, Samples }
 import ../share/grades { Ladder }
+import ./request { Request }
 import ./roles { Role }
+import ./rules
 
 // A form shows the message that follows each `where`.
 pub type UserName = Text
@@ -14,7 +16,19 @@ pub type UserName = Text
 
 pub data PriceList { ladder: Ladder, posted_at: Moment }
 
-pub data Pond { name: PondName, estimates: Estimates, samples: Samples = [] }
+pub data Pond { name: PondName, estimates: Estimates, crop: Int = 1, samples: Samples = [] }
+
+pub data RequestIndexes { farm: store.Index<Text>, crop: store.Index<(Text, Int)> }
+
+pub RequestIndexes is store.Indexes<Text, Private<Request>> {
+  fn add_keys(edit self, _id: Text, stored: Private<Request>) {
+    @farm.add(stored.owner)
+
+    // The store refuses a second row with this key, so a crop is never sold twice.
+    saved = stored.read_for_index(@crop)
+    if saved.status.holds_crop { @crop.add_unique((saved.pond_id, saved.crop)) }
+  }
+}
 
 pub type State {
   // By user id. A farmer's name is their farm's.
@@ -25,6 +39,9 @@ pub type State {
 
   // By farm and id.
   pub ponds: store.Table<(Text, Text), Private<Pond>> = store.Table(),
+
+  // By id. Each is owned by the farm that made it.
+  pub requests: store.Table<Text, Private<Request>, store.InMemory, RequestIndexes> = store.Table(),
 }
 
 pub State is store.Tables
@@ -51,7 +68,7 @@ pub State is saved_state.Stored {
   // nothing is saved.
   fn rules(before: State, after: State, edit tx: saved_state.Tx) {
     // A new table won't compile until it's listed here. Give it a rule, or write `name: _`.
-    State { names, price_lists, ponds } = after
+    State { names, price_lists, ponds, requests } = after
     is_buyer = tx.role >= Role.buyer.rank()
 
     only_own_name = names.all_changes(before.names, (member_id, _, _) => member_id == tx.user_id)
@@ -71,5 +88,49 @@ pub State is saved_state.Stored {
 
     kept_only_own_ponds = tx.keeps_rule("only its farmer changes a pond", only_own_ponds)
     proved require kept_only_own_ponds
+
+    prices_stay = requests.all_changes(before.requests, (_, was, now) => {
+      rules.keeps_confirmed_price(inside(was), inside(now))
+    })
+
+    kept_prices_stay = tx.keeps_rule("a confirmed price never changes", prices_stay)
+    proved require kept_prices_stay
+
+    terms_stay = requests.all_changes(before.requests, (_, was, now) => {
+      rules.keeps_terms(inside(was), inside(now)) and (was is none or now?.owner == was?.owner)
+    })
+
+    kept_terms_stay = tx.keeps_rule("what was asked for is never changed or erased", terms_stay)
+    proved require kept_terms_stay
+
+    in_order = requests.all_changes(before.requests, (_, was, now) => {
+      rules.moves_in_order(inside(was), inside(now))
+    })
+
+    kept_in_order = tx.keeps_rule("a request's steps come in order", in_order)
+    proved require kept_in_order
+
+    by_right_side = requests.all_changes(before.requests, (_, _, now) => {
+      status = inside(now)?.status else return true
+      rules.may_set(status, is_own: now?.owner == tx.user_id, is_buyer: is_buyer)
+    })
+
+    kept_by_right_side =
+      tx.keeps_rule("only its farmer asks, and only a buyer answers", by_right_side)
+    proved require kept_by_right_side
+
+    has_samples = requests.all_changes(before.requests, (_, was, now) => {
+      asked = inside(now) else return true
+      was is not none or (inside(ponds.get((tx.user_id, asked.pond_id)))?.samples.size else 0) >= 2
+    })
+
+    kept_has_samples = tx.keeps_rule("a request is for a pond with two samples", has_samples)
+    proved require kept_has_samples
   }
+}
+
+// Only the rules may use this, which a claim in main.stet checks.
+fn inside<T: Copy + Owned>(stored: Private<T>?) -> T? {
+  row = try stored
+  row.read(private_rows.read_as(row.owner))
 }

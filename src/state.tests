@@ -1,7 +1,9 @@
 // These tests break each rule in `State.rules` on purpose. The mutations never do, so nothing else
 // would notice if a rule were weakened or removed.
 import ../share/grades { three_grades }
-import ./forecast { facts_with }
+import ../share/units { Price }
+import ./forecast { Facts, facts_with, forecast_of }
+import ./request { Status, Terms }
 
 fn price_list() -> PriceList {
   PriceList { ladder: three_grades(), posted_at: Moment.epoch() }
@@ -12,17 +14,34 @@ fn pond_of(farm_id: Str, name: PondName = "North") -> Private<Pond> {
   Private(farm_id, Pond { name, estimates: facts.estimates, samples: facts.samples })
 }
 
-fn sample_state() -> State {
+fn request_of(farm_id: Str, status: Status, price: Price = 5, week: Size = 0) -> Private<Request> {
+  forecast = forecast_of(facts_with())
+  projection = forecast.weeks[week].projection
+  terms = Terms { pond_name: "North", projection, last_sample: forecast.growth.latest }
+  confirmed = if status.has_price { some(price) } else { none }
+  Private(farm_id, Request {
+    pond_id: "north",
+    crop: 1,
+    terms,
+    status,
+    price: confirmed,
+    history: [],
+  })
+}
+
+// Ann has one pond, and one request with this status.
+fn sample_state(status: Status) -> State {
   var sample = State {}
   sample.price_lists.insert(1, price_list())
   sample.ponds.insert(("ann", "north"), pond_of("ann"))
+  sample.requests.insert("first", request_of("ann", status))
   sample
 }
 
 // Returns the name of the rule that refuses this edit, or none. Bea is a buyer, and the rest farm.
-fn broken_rule(user_id: Str, make_edit: fn(edit State)) -> Text? {
+fn broken_rule(user_id: Str, status: Status = :waiting, make_edit: fn(edit State)) -> Text? {
   role: Role = if user_id == "bea" { :buyer } else { :farmer }
-  before = sample_state()
+  before = sample_state(status)
   var after = copy before, tx = saved_state.fake_tx(user_id, Moment.epoch(), role.rank())
   make_edit(edit after)
   saved_state.run_rules(before, after, edit tx)
@@ -57,4 +76,67 @@ test "only its farmer changes a pond" {
   expect broken_rule(other, db => db.ponds.put(north, pond_of(other))) == rule
   expect broken_rule(other, db => db.ponds.remove(north)) == rule
   expect broken_rule("ann", db => db.ponds.put(north, pond_of(other))) == rule
+}
+
+// The rule that's broken if this user replaces Ann's request.
+fn broken_by(user_id: Str, status: Status, replacement: Private<Request>) -> Text? {
+  broken_rule(user_id, status, db => db.requests.put("first", replacement))
+}
+
+test "a confirmed price never changes" {
+  rule = "a confirmed price never changes"
+  later: Status = each(:confirmed, :delivered, :canceled)
+  expect broken_by("bea", :confirmed, request_of("ann", later)) is none
+  expect broken_by("bea", :confirmed, request_of("ann", later, price: 4.99)) == rule
+  expect broken_by("bea", :confirmed, request_of("ann", :declined)) == rule
+  expect broken_rule("bea", later, db => db.requests.remove("first")) == rule
+}
+
+test "what was asked for is never changed or erased" {
+  rule = "what was asked for is never changed or erased"
+  expect broken_by("bea", :waiting, request_of("ann", :confirmed, week: 1)) == rule
+  expect broken_by("bo", :waiting, request_of("bo", :waiting)) == rule
+  expect broken_rule("ann", db => db.requests.remove("first")) == rule
+}
+
+test "a request's steps come in order" {
+  rule = "a request's steps come in order"
+  expect broken_by("bea", :waiting, request_of("ann", :delivered)) == rule
+  expect broken_by(
+    "bea",
+    each(:withdrawn, :declined, :expired, :canceled),
+    request_of("ann", :confirmed),
+  ) == rule
+  expect broken_by("ann", :delivered, request_of("ann", :canceled)) == rule
+  expect broken_rule("bea", :declined, db => db.requests.put("new", request_of("ann", :confirmed)))
+    == rule
+}
+
+test "only its farmer asks, and only a buyer answers" {
+  rule = "only its farmer asks, and only a buyer answers"
+  expect broken_by("ann", :waiting, request_of("ann", :withdrawn)) is none
+  expect broken_by(each("bo", "bea"), :waiting, request_of("ann", :withdrawn)) == rule
+  expect broken_by("bea", :waiting, request_of("ann", :confirmed)) is none
+  expect broken_by(each("ann", "bo"), :waiting, request_of("ann", :confirmed)) == rule
+  expect not rules.may_set(:confirmed, is_own: true, is_buyer: true)
+}
+
+test "a request is for a pond with two samples" {
+  count = each(0, 1, 2)
+  broken = broken_rule("ann", :declined, db => {
+    Facts { estimates, samples, .. } = facts_with()
+    db.ponds.put(("ann", "north"), Private("ann", Pond {
+      name: "North",
+      estimates,
+      samples: samples[..count],
+    }))
+
+    db.requests.put("new", request_of("ann", :waiting))
+  })
+
+  if count == 2 {
+    expect broken is none
+  } else {
+    expect broken == "a request is for a pond with two samples"
+  }
 }

@@ -1,0 +1,53 @@
+// A farmer's request to harvest in a certain week, and what becomes of it.
+import time
+import ../share/crop { Sample }
+import ../share/units { Kilos, Price }
+import ./forecast { Projection }
+
+pub type Note = Text where it.char_count() <= 500, "Keep this to 500 characters."
+
+// A request that `holds_crop` keeps that crop from being offered again.
+pub table Status | has_price: Bool | holds_crop: Bool {
+  waiting        | false           | true
+  confirmed      | true            | true
+  delivered      | true            | true
+  declined       | false           | false
+  withdrawn      | false           | false
+  expired        | false           | false
+  canceled       | true            | false
+}
+
+pub table may_follow(earlier: Status, later: Status) -> Bool {
+  :waiting   | :confirmed or :declined or :withdrawn or :expired => true
+  :confirmed | :delivered or :canceled => true
+  _          | _                       => false
+}
+
+// All that the buyer learns about a pond. It's copied when the farmer asks, and never changes.
+pub data Terms { pond_name: Text, projection: Projection, last_sample: Sample }
+
+// One line of a request's history. `by` is a name, and `kilos` is a delivery's weight.
+pub data Step { status: Status, by: Text, at: Moment, note: Note = "", kilos: Kilos? = none }
+
+// A pond's crops are numbered from 1.
+pub data Request {
+  pond_id: Text,
+  crop: Int,
+  terms: Terms,
+  status: Status = :waiting,
+  price: Price? = none,
+  history: List<Step>,
+} where (price is not none) == status.has_price
+
+pub fn Request.week(self) -> time.Date { @terms.projection.week }
+
+// A request expires if its week ends with no answer. That's only saved once its crop is offered
+// again, so this is the status to go by.
+pub fn Request.status_on(self, today: time.Date) -> Status {
+  if @status is :waiting and @week() < today.monday() { :expired } else { @status }
+}
+
+// The request after a step that leaves its price alone.
+pub fn Request.after(self, step: Step) -> Request {
+  Request { ..self, status: step.status, history: @history + [step] }
+}
