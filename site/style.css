@@ -73,3 +73,10 @@ tr:has(.best-week) { --row-background: var(--coral-soft) }
   .sample-form { grid-template-columns: 1fr 1fr }
   .sample-form > button { grid-column: 1 / -1; margin-top: 0 }
 }
+
+/* Requests */
+.choice p, .harvest-banner p { margin: 0 }
+.harvest-banner { display: flex; flex-wrap: wrap; align-items: center; gap: 0.75rem 1rem; background: var(--muted) }
+.harvest-banner > div:first-child { flex: 1 1 18rem; display: grid; gap: 0.35rem; justify-items: start; overflow-wrap: anywhere }
+.harvest-banner.status-waiting { background: var(--warning-soft) }
+.harvest-banner.status-confirmed { background: var(--success-soft) }

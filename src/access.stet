@@ -1,8 +1,10 @@
 // Who may do what. Queries and mutations get their rows from these functions, and don't test the
 // user themselves.
 import calls
+import time
 import server/backend { User }
 import server/private_rows { Private }
+import ./request { Request, Status }
 import ./roles { Role }
 import ./state { Pond, State }
 
@@ -51,4 +53,60 @@ pub fn pond(db: State, user: User, id: Str) -> Pond {
   }
 
   fail calls.not_found("You don't have that pond. It may have been removed.")
+}
+
+// ## Requests
+
+pub data FarmRequest { id: Text, farm_id: Text, request: Request }
+
+// This is the only way for a query to look inside a request.
+pub fn read_request(user: User, id: Str, stored: Private<Request>) -> FarmRequest? {
+  claim (result is not none) == (stored.owner == user.id or user.role >= Role.buyer.rank())
+
+  if stored.owner != user.id and not is_buyer(user) { return none }
+  FarmRequest {
+    id,
+    farm_id: stored.owner,
+    request: try stored.read(private_rows.read_as(stored.owner)),
+  }
+}
+
+pub fn request(db: State, user: User, id: Str) -> FarmRequest {
+  if db.requests.get(id) is some(stored) and read_request(user, id, stored) is some(found) {
+    return found
+  }
+
+  fail calls.not_found("There's no such request.")
+}
+
+// If any request holds a crop, it's this one.
+pub fn latest_request(db: State, user: User, pond_id: Str, crop: Int) -> FarmRequest? {
+  id = try db.requests
+    .all_with_key(it => it.crop, (pond_id, crop))
+    .reversed()
+    .limit(1)
+    .keys()
+    .first()
+  read_request(user, id, try db.requests.get(id))
+}
+
+pub type Action = | withdraw
+
+// Returns why the user may not do this, or none if they may. The page is sent the same answers, so
+// it offers only what the server would allow.
+pub fn refusal(user: User, found: FarmRequest, action: Action, today: time.Date) -> Str? {
+  reason_against(action, found.farm_id == user.id, found.request.status_on(today))
+}
+
+// The first row that matches wins. A request that isn't the user's own is one that they see as a
+// buyer.
+table reason_against(action: Action, is_own: Bool, status: Status) -> Str? {
+  :withdraw | false | _          => "Only the farm can withdraw its request."
+  :withdraw | true  | :waiting   => none
+  _         | _     | :confirmed => "A price has already been confirmed."
+  _         | _     | :delivered => "This harvest has already been delivered."
+  _         | _     | :declined  => "This request has been declined."
+  _         | _     | :withdrawn => "The farm has withdrawn this request."
+  _         | _     | :expired   => "The week of this request has passed."
+  _         | _     | :canceled  => "This harvest has been called off."
 }

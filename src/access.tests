@@ -2,6 +2,7 @@ import server/access_test { Customer }
 import server/scenarios { anonymous }
 import server/two_worlds
 import ./account { joined, signed_in }
+import ./deals { asking }
 import ./main { play }
 import ./people { invited }
 import ./ponds { add_sampled_pond, details_for }
@@ -47,7 +48,9 @@ fn set_up_users(name: Str) -> Customer {
   ((clerk, _), (leaver, leaver_id)) =
     (invited("clerk-{name}", :buyer), invited("left-{name}", :buyer))
   post_prices(admin)
-  _ = add_sampled_pond(user, details_for("Pond of {name}"))
+  _ = add_sampled_pond(user, details_for("Idle pond of {name}"))
+  offered = add_sampled_pond(user, details_for("Pond of {name}"))
+  _ = user.send(asking(user, offered, 0))
   Customer {
     people: [user],
     staff: [copy admin, copy clerk],  // They may see every user's data.

@@ -8,6 +8,7 @@ import ../share/crop { Estimates, PondName, Sample }
 import ./access
 import ./calendar
 import ./forecast { Facts, Outlook }
+import ./harvests { Harvest }
 import ./insights { Insights }
 import ./prices
 import ./state { Pond, State }
@@ -19,7 +20,14 @@ pub data Details { name: PondName, estimates: Estimates }
 
 pub data OwnPond { key id: Text, details: Details, samples: List<Sample> }
 
-pub data PondReport { pond: OwnPond, today: time.Date, outlook: Outlook, insights: Insights }
+// `harvest` is the latest request for the crop that's in the pond.
+pub data PondReport {
+  pond: OwnPond,
+  today: time.Date,
+  outlook: Outlook,
+  insights: Insights,
+  harvest: Harvest?,
+}
 
 pub data Farm { today: time.Date, reports: List<PondReport> }
 
@@ -29,27 +37,34 @@ fn shown(id: Str, pond: Pond) -> OwnPond {
   OwnPond { id, details: details_of(pond), samples: pond.samples }
 }
 
-fn report(db: State, id: Str, pond: Pond, today: time.Date) -> PondReport {
-  facts = Facts {
-    samples: pond.samples,
-    estimates: pond.estimates,
-    ladder: prices.ladder_in(db),
-    today,
-  }
+pub fn facts_of(db: State, pond: Pond, today: time.Date) -> Facts {
+  Facts { samples: pond.samples, estimates: pond.estimates, ladder: prices.ladder_in(db), today }
+}
 
+fn report(db: State, user: User, id: Str, pond: Pond, today: time.Date) -> PondReport {
+  latest = access.latest_request(db, user, id, pond.crop)
+  facts = facts_of(db, pond, today)
   outlook = forecast.outlook(facts)
-  found = if outlook is :ready(ready) { insights.about(ready, facts) } else { Insights {} }
-  PondReport { pond: shown(id, pond), today, outlook, insights: found }
+  PondReport {
+    pond: shown(id, pond),
+    today,
+    outlook,
+    insights: if outlook is :ready(ready) { insights.about(ready, facts) } else { Insights {} },
+    harvest: latest.map(found => harvests.shown(db, user, found, today)),
+  }
 }
 
 // Gives the ponds in the order that they were added.
 export query list(user: User, db: State, now: Now, zone: ServerZone) -> Farm {
   today = calendar.today(now, zone)
-  Farm { today, reports: access.ponds(db, user).map((id, pond) => report(db, id, pond, today)) }
+  Farm {
+    today,
+    reports: access.ponds(db, user).map((id, pond) => report(db, user, id, pond, today)),
+  }
 }
 
 export query one(user: User, db: State, now: Now, zone: ServerZone, id: Text) -> PondReport {
-  report(db, id, access.pond(db, user, id), calendar.today(now, zone))
+  report(db, user, id, access.pond(db, user, id), calendar.today(now, zone))
 }
 
 export mutation add(
@@ -85,10 +100,25 @@ export mutation update(
   details
 }
 
-export mutation remove(user: User, edit db: State, seen: Seen<OwnPond>) {
+export mutation remove(
+  user: User,
+  edit db: State,
+  now: Now,
+  zone: ServerZone,
+  seen: Seen<OwnPond>,
+) {
   id = seen.value.id
-  seen.check_unchanged(shown(id, access.pond(db, user, id)))
+  pond = access.pond(db, user, id)
+  check_no_open_request(db, user, id, pond, calendar.today(now, zone))
+  seen.check_unchanged(shown(id, pond))
   db.ponds.remove((user.id, id))
+}
+
+fn check_no_open_request(db: State, user: User, id: Str, pond: Pond, today: time.Date) {
+  latest = access.latest_request(db, user, id, pond.crop) else return
+  if latest.request.status_on(today) is :waiting | :confirmed {
+    fail calls.invalid("The buyer is expecting this crop. Withdraw it or call it off first.")
+  }
 }
 
 fn check_details(db: State, user: User, id: Str, details: Details, today: time.Date) {

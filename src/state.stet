@@ -18,15 +18,20 @@ pub data PriceList { ladder: Ladder, posted_at: Moment }
 
 pub data Pond { name: PondName, estimates: Estimates, crop: Int = 1, samples: Samples = [] }
 
-pub data RequestIndexes { farm: store.Index<Text>, crop: store.Index<(Text, Int)> }
+pub data RequestIndexes {
+  farm: store.Index<Text>,
+  crop: store.Index<(Text, Int)>,
+  held_crop: store.Index<(Text, Int)>,
+}
 
 pub RequestIndexes is store.Indexes<Text, Private<Request>> {
   fn add_keys(edit self, _id: Text, stored: Private<Request>) {
     @farm.add(stored.owner)
+    saved = stored.read_for_index(@crop)
+    @crop.add((saved.pond_id, saved.crop))
 
     // The store refuses a second row with this key, so a crop is never sold twice.
-    saved = stored.read_for_index(@crop)
-    if saved.status.holds_crop { @crop.add_unique((saved.pond_id, saved.crop)) }
+    if saved.status.holds_crop { @held_crop.add_unique((saved.pond_id, saved.crop)) }
   }
 }
 

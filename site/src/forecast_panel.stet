@@ -3,6 +3,8 @@ import icons { Icon }
 import ../../src/forecast { Forecast }
 import ../../src/ponds { PondReport }
 import ./advice
+import ./ask_dialog { AskDialog }
+import ./format
 import ./insights_view { Cautions, KeyFigures }
 import ./value_chart { ValueChart }
 import ./week_table { WeekTable }
@@ -28,7 +30,10 @@ pub view ForecastPanel(report: PondReport) {
 view Choices(report: PondReport, ready: Forecast) {
   // Until the farmer picks a week, the choice follows the best one.
   var picked: Size? = none
+  var is_asking = false
   live chosen = @picked else ready.best
+  live week = ready.weeks[@chosen]
+  live may_ask = report.harvest?.standing.status is not some(:waiting | :confirmed | :delivered)
 
   <div class="card stack forecast">
     <hgroup>
@@ -36,5 +41,17 @@ view Choices(report: PondReport, ready: Forecast) {
       <p>{advice.explanation(report)}</p>
     </hgroup>
     <ValueChart forecast={ready} chosen={@chosen} on.choose={@picked = value}/>
+    if @may_ask {
+      <div class="row choice">
+        <p>
+          <strong>"Week of {format.day(@week.projection.week)}: "</strong>
+          "about {format.kilos(@week.projection.kilos)} of {@week.projection.grade} at {format.money(@week.price)} a kg"
+        </p>
+        <button class="primary end" on.click={@is_asking = true}>"Request this harvest"</button>
+      </div>
+    }
   </div>
+  if @is_asking {
+    <AskDialog pond={report.pond} projection={@week.projection} on.close={@is_asking = false}/>
+  }
 }

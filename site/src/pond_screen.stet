@@ -9,6 +9,7 @@ import widgets/menus
 import ../../src/ponds { OwnPond }
 import ./forecast_panel { ForecastPanel }
 import ./format
+import ./harvest_banner { HarvestBanner }
 import ./layout { Shell }
 import ./pond_forms { EditPondDialog }
 import ./samples_panel { SamplesPanel }
@@ -22,6 +23,9 @@ view PondScreen(id: Text) at "/ponds/{id}" in Shell {
     <h1>{@pond.details.name}</h1>
     <PondMenu pond={@pond}/>
   </header>
+  if @report.harvest is some(harvest) {
+    <HarvestBanner key={harvest.standing.id} harvest={harvest}/>
+  }
   <ForecastPanel report={@report}/>
   <div class="panels">
     <SamplesPanel pond={@pond} today={@report.today}/>

@@ -1,0 +1,41 @@
+// Shows a farmer just what the buyer will be told, and sends it.
+import calls
+import widgets/dialog
+import widgets/toasts
+import ../../src/deals
+import ../../src/forecast { Projection }
+import ../../src/ponds { OwnPond }
+import ./format
+
+pub view AskDialog(pond: OwnPond, projection: Projection, on.close) {
+  live decision = calls.deciding_on(projection)
+
+  <dialog.Dialog class="form-dialog" aria-label="Request a harvest" on.close={on.close()}>
+    <form
+      on.submit={
+        _ = await Server.deals.ask(pond.id, @decision.seen, form)
+        toasts.show("Your request has been sent.", kind: :success)
+        await on.close()
+      }
+    >
+      <h2>"Request a harvest of {pond.details.name}"</h2>
+      <dl class="facts">
+        <div><dt>"Week of"</dt><dd>{format.day(projection.week)}</dd></div>
+        <div>
+          <dt>"Projected size"</dt>
+          <dd>"{format.grams(projection.size)}, grade {projection.grade}"</dd>
+        </div>
+        <div><dt>"Projected weight"</dt><dd>{format.kilos(projection.kilos)}</dd></div>
+        <div><dt>"List price"</dt><dd>"{format.money(projection.list_price)} a kg"</dd></div>
+      </dl>
+      <label>"Note to the buyer (optional)" <textarea name="note" rows="2"></textarea></label>
+      <p class="muted">
+        "The buyer sees these and your last sample, and answers with a price. Your feed cost stays private."
+      </p>
+      <footer>
+        <button type="button" on.click={on.close()}>"Cancel"</button>
+        <button class="primary">"Send request"</button>
+      </footer>
+    </form>
+  </dialog.Dialog>
+}

@@ -1,0 +1,92 @@
+// The steps by which a farmer and a buyer agree on a harvest.
+import calls { Seen }
+import time
+import server/backend { Now, ServerZone, Tx, User }
+import server/private_rows { Private }
+import ./access { Action, FarmRequest }
+import ./account
+import ./calendar
+import ./forecast { Projection }
+import ./harvests { Standing }
+import ./ponds
+import ./request { Note, Request, Status, Step, Terms }
+import ./state { Pond, State }
+
+// `seen` is the week as the farmer's screen had it. The buyer gets the server's own figures, once
+// they've been found to be the same.
+export mutation ask(
+  user: User,
+  edit db: State,
+  edit tx: Tx,
+  zone: ServerZone,
+  pond_id: Text,
+  seen: Seen<Projection>,
+  note: Note,
+) -> Text {
+  today = calendar.today(tx.now, zone)
+  pond = access.pond(db, user, pond_id)
+  free_crop(edit db, user, pond_id, pond, today)
+  terms = terms_for(db, pond, seen, today)
+  history: List<Step> = [step(db, user, :waiting, tx.now, note)]
+  id = tx.new_id()
+  db.requests.insert(id, Private(user.id, Request { pond_id, crop: pond.crop, terms, history }))
+  id
+}
+
+// Lets go of a request that has expired, and refuses if the crop is still spoken for.
+fn free_crop(edit db: State, user: User, pond_id: Str, pond: Pond, today: time.Date) {
+  latest = access.latest_request(db, user, pond_id, pond.crop) else return
+  if latest.request.status_on(today).holds_crop {
+    fail calls.invalid("A harvest has already been requested for this crop.")
+  }
+
+  if latest.request.status is :waiting {
+    save(edit db, latest, Request { ..latest.request, status: :expired })
+  }
+}
+
+fn terms_for(db: State, pond: Pond, seen: Seen<Projection>, today: time.Date) -> Terms {
+  :ready(ready) = forecast.outlook(ponds.facts_of(db, pond, today))
+    else fail calls.invalid("This pond has no forecast, so a harvest can't be requested yet.")
+  week = ready.weeks.first_where(it => it.projection.week == seen.value.week)
+    else fail calls.invalid("That week has passed, or is too far ahead. Choose another.")
+  seen.check_unchanged(week.projection, "The forecast has changed. Check it, and ask again.")
+  if week.projection.kilos == 0 {
+    fail calls.invalid("There would be nothing to harvest then.")
+  }
+
+  Terms { pond_name: pond.name, projection: week.projection, last_sample: ready.growth.latest }
+}
+
+export mutation withdraw(
+  user: User,
+  edit db: State,
+  now: Now,
+  zone: ServerZone,
+  seen: Seen<Standing>,
+) {
+  found = to_decide(db, user, seen, :withdraw, calendar.today(now, zone))
+  save(edit db, found, found.request.after(step(db, user, :withdrawn, now)))
+}
+
+// Finds the request that the user saw, if they may do this to it and it's still as they saw it.
+fn to_decide(
+  db: State,
+  user: User,
+  seen: Seen<Standing>,
+  action: Action,
+  today: time.Date,
+) -> FarmRequest {
+  found = access.request(db, user, seen.value.id)
+  if access.refusal(user, found, action, today) is some(reason) { fail calls.forbidden(reason) }
+  seen.check_unchanged(harvests.standing_of(found, today))
+  found
+}
+
+fn step(db: State, user: User, status: Status, at: Moment, note: Note = "") -> Step {
+  Step { status, by: account.name_of(db, user.id), at, note }
+}
+
+fn save(edit db: State, found: FarmRequest, take changed: Request) {
+  db.requests.put(found.id, Private(found.farm_id, changed))
+}

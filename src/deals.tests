@@ -1,0 +1,127 @@
+import calls { ExportCall }
+import tasks
+import test_tabs { css }
+import server/scenarios { TestClient, wait }
+import ./account { joined, signed_in }
+import ./growth { march, sample }
+import ./harvests { Harvest }
+import ./main { play }
+import ./ponds { add_sampled_pond, own_pond }
+import ./prices { post_prices }
+import ./samples
+
+with scenarios
+
+// A buyer who has posted prices, and Ann with the pond of forecast.tests.
+pub data Cast { buyer: TestClient, ann: TestClient, pond_id: Text }
+
+pub fn cast() -> Cast {
+  (buyer, ann) = (signed_in("admin"), joined("ann"))
+  post_prices(buyer)
+  pond_id = add_sampled_pond(ann)
+  Cast { buyer, ann, pond_id }
+}
+
+fn projection_of(farm: TestClient, pond_id: Str, weeks_ahead: Size) -> Projection {
+  :ready(ready) = farm.send(Server.ponds.one(pond_id)).outlook else panic("there's no forecast")
+  ready.weeks[weeks_ahead].projection
+}
+
+pub fn asking(farm: TestClient, pond_id: Str, weeks_ahead: Size) -> ExportCall<Text> {
+  Server.deals.ask(pond_id, Seen.of(projection_of(farm, pond_id, weeks_ahead)), "")
+}
+
+pub fn Cast.latest(self) -> Harvest {
+  @ann.send(Server.ponds.one(@pond_id)).harvest else panic("nothing was requested")
+}
+
+pub fn Cast.seen(self) -> Seen<Standing> { Seen.of(@latest().standing) }
+
+// Has Ann ask for a week, and returns the request's id.
+pub fn Cast.ask(self, weeks_ahead: Size) -> Text { @ann.send(asking(@ann, @pond_id, weeks_ahead)) }
+
+test "of several requests for one crop at once, exactly one is saved" {
+  play(() => {
+    simulate(only: [], () => {
+      Cast { ann, pond_id, .. } = cast()
+      racing = [0, 1, 2].map(week => asking(ann, pond_id, week))
+      replies = tasks.map_index(racing.size, i => ann.post_call(racing[i]))
+      expect replies.count(reply => reply.status() == 200) == 1
+      expect replies.count(reply => reply.contains("already been requested")) == 2
+    })
+  })
+}
+
+test "a request is refused if its figures are made up, or out of date" {
+  play(() => {
+    Cast { buyer, ann, pond_id } = cast()
+    seen = projection_of(ann, pond_id, 1)
+    inflated = Seen.of(Projection { ..seen, kilos: 9_000 })
+    expect ann.send(Server.deals.ask(pond_id, inflated, "")) fails e
+      and e.code == "changed_elsewhere"
+    post_prices(buyer, medium: 4.5)
+    expect ann.send(Server.deals.ask(pond_id, Seen.of(seen), "")) fails e
+      and e.message == "The forecast has changed. Check it, and ask again."
+  })
+}
+
+test "a request needs the farm's own pond, a forecast, and a week that hasn't passed" {
+  play(() => {
+    Cast { buyer, ann, pond_id } = cast()
+    first_week = asking(ann, pond_id, 0)
+    expect joined("bo").send(first_week) fails e and e.kind is :not_found
+    expect buyer.send(first_week) fails e and e.kind is :forbidden
+    wait(168h)
+    expect ann.send(first_week) fails e and e.message.starts_with("That week has passed")
+    second_week = asking(ann, pond_id, 0)
+    ann.send(Server.samples.remove(pond_id, Seen.of(sample(1, 17))))
+    expect ann.send(second_week) fails e and e.message.starts_with("This pond has no forecast")
+  })
+}
+
+test "a request that nobody answers expires when its week ends, and frees the crop" {
+  play(() => {
+    scene = cast()
+    _ = scene.ask(0)
+    wait(158h)  // until Sunday night
+    expect scene.latest().standing.status is :waiting
+    wait(2h)
+    expect scene.latest().standing.status is :expired
+    _ = scene.ask(0)
+    expect scene.latest().terms.projection.week == march(8)
+  })
+}
+
+test "only its farm can withdraw a request, and the pond can't be removed until then" {
+  play(() => {
+    scene = cast()
+    _ = scene.ask(1)
+    removal = Server.ponds.remove(Seen.of(own_pond(scene.ann, scene.pond_id)))
+    withdrawal = Server.deals.withdraw(scene.seen())
+    expect scene.ann.send(removal) fails e and e.message.starts_with("The buyer is expecting")
+    expect joined("bo").send(withdrawal) fails e and e.kind is :not_found
+    expect scene.buyer.send(withdrawal) fails e and e.kind is :forbidden
+    scene.ann.send(withdrawal)
+    scene.ann.send(removal)
+  })
+}
+
+test "a farmer requests the best week, withdraws, and requests another" with test_tabs {
+  play(() => {
+    scene = cast()
+    tab = scene.ann.open_tab("/ponds/{scene.pond_id}")
+    expect tab.is_visible("Week of Mar 15: about 1,920 kg of Large at $6.50 a kg")
+    tab.click("Request this harvest")
+    expect tab.texts(css("dialog dd"))
+      == ["Mar 15", "20.0 g, grade Large", "1,920 kg", "$6.50 a kg"]
+    tab.click("Send request")
+    expect tab.is_visible("Waiting for a price") and not tab.is_visible("Request this harvest")
+
+    tab.click("Withdraw")
+    tab.click("Withdraw it")
+    tab.click("Mar 8: $8,365")
+    tab.click("Request this harvest")
+    tab.click("Send request")
+    expect tab.is_visible("You asked to harvest about 1,813 kg in the week of Mar 8.")
+  })
+}
