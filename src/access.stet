@@ -79,6 +79,20 @@ pub fn request(db: State, user: User, id: Str) -> FarmRequest {
   fail calls.not_found("There's no such request.")
 }
 
+// A buyer gets every farm's requests, and a farmer their own. Some that were saved as open may have
+// expired since, so `open_only` only saves work.
+pub fn requests(db: State, user: User, open_only: Bool) -> List<FarmRequest> {
+  rows = if not is_buyer(user) {
+    db.requests.all_with_key(it => it.farm, user.id).to_list()
+  } else if open_only {
+    db.requests.all_with_key(it => it.is_open, true).to_list()
+  } else {
+    db.requests.all().to_list()
+  }
+
+  rows.filter_map(((id, stored)) => read_request(user, id, stored))
+}
+
 // If any request holds a crop, it's this one.
 pub fn latest_request(db: State, user: User, pond_id: Str, crop: Int) -> FarmRequest? {
   id = try db.requests
@@ -88,6 +102,10 @@ pub fn latest_request(db: State, user: User, pond_id: Str, crop: Int) -> FarmReq
     .keys()
     .first()
   read_request(user, id, try db.requests.get(id))
+}
+
+pub fn own_pond_id(user: User, found: FarmRequest) -> Text? {
+  if found.farm_id == user.id { found.request.pond_id } else { none }
 }
 
 pub type Action = | withdraw

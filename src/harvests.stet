@@ -1,22 +1,27 @@
 // Harvest requests as the page shows them, to their farm and to buyers alike.
 import time
-import server/backend { User }
+import server/backend { Now, ServerZone, User }
 import ../share/units { Price }
 import ./access { Action, FarmRequest }
 import ./account
+import ./calendar
+import ./prices
 import ./request { Status, Step, Terms }
 import ./state { State }
 
 // The part of a request that can change, and so what a decision about it depends on.
 pub data Standing { key id: Text, status: Status, price: Price? }
 
-// `actions` are those that the user may take.
+// `actions` are those that the user may take. `list_price_now` is what the list in force pays for
+// the projected size.
 pub data Harvest {
   standing: Standing,
   farm: Text,
   terms: Terms,
   history: List<Step>,
   actions: List<Action>,
+  own_pond_id: Text?,
+  list_price_now: Price?,
 }
 
 pub fn standing_of(found: FarmRequest, today: time.Date) -> Standing {
@@ -30,5 +35,32 @@ pub fn shown(db: State, user: User, found: FarmRequest, today: time.Date) -> Har
     terms: found.request.terms,
     history: found.request.history,
     actions: Action.all.filter(action => access.refusal(user, found, action, today) is none),
+    own_pond_id: access.own_pond_id(user, found),
+    list_price_now: prices.ladder_in(db)?.grade_of(found.request.terms.projection.size).price,
   }
+}
+
+pub type Shelf = open | closed
+
+export query list(
+  user: User,
+  db: State,
+  now: Now,
+  zone: ServerZone,
+  shelf: Shelf,
+) -> List<Harvest> {
+  today = calendar.today(now, zone)
+  wants_open = shelf is :open
+  access.requests(db, user, open_only: wants_open)
+    .filter(found => found.request.status_on(today).is_open() == wants_open)
+    .map(found => shown(db, user, found, today))
+}
+
+export query one(user: User, db: State, now: Now, zone: ServerZone, id: Text) -> Harvest {
+  shown(db, user, access.request(db, user, id), calendar.today(now, zone))
+}
+
+export query waiting_count(user: User, db: State, now: Now, zone: ServerZone) -> Int {
+  today = calendar.today(now, zone)
+  access.requests(db, user, open_only: true).count(it => it.request.status_on(today) is :waiting)
 }

@@ -116,7 +116,7 @@ export mutation remove(
 
 fn check_no_open_request(db: State, user: User, id: Str, pond: Pond, today: time.Date) {
   latest = access.latest_request(db, user, id, pond.crop) else return
-  if latest.request.status_on(today) is :waiting | :confirmed {
+  if latest.request.status_on(today).is_open() {
     fail calls.invalid("The buyer is expecting this crop. Withdraw it or call it off first.")
   }
 }

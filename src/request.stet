@@ -17,6 +17,8 @@ pub table Status | has_price: Bool | holds_crop: Bool {
   canceled       | true            | false
 }
 
+pub fn Status.is_open(self) -> Bool { self is :waiting | :confirmed }
+
 pub table may_follow(earlier: Status, later: Status) -> Bool {
   :waiting   | :confirmed or :declined or :withdrawn or :expired => true
   :confirmed | :delivered or :canceled => true

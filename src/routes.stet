@@ -4,6 +4,7 @@ import server/http
 import ./account
 import ./account_mail
 import ./deals
+import ./harvests
 import ./people
 import ./ponds
 import ./prices
@@ -22,6 +23,7 @@ pub fn config() -> http.Config {
 pub fn add(edit router: backend.Router) {
   account.add_routes(edit router)
   deals.add_routes(edit router)
+  harvests.add_routes(edit router)
   people.add_routes(edit router)
   ponds.add_routes(edit router)
   prices.add_routes(edit router)

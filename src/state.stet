@@ -20,6 +20,7 @@ pub data Pond { name: PondName, estimates: Estimates, crop: Int = 1, samples: Sa
 
 pub data RequestIndexes {
   farm: store.Index<Text>,
+  is_open: store.Index<Bool>,
   crop: store.Index<(Text, Int)>,
   held_crop: store.Index<(Text, Int)>,
 }
@@ -28,6 +29,7 @@ pub RequestIndexes is store.Indexes<Text, Private<Request>> {
   fn add_keys(edit self, _id: Text, stored: Private<Request>) {
     @farm.add(stored.owner)
     saved = stored.read_for_index(@crop)
+    @is_open.add(saved.status.is_open())
     @crop.add((saved.pond_id, saved.crop))
 
     // The store refuses a second row with this key, so a crop is never sold twice.

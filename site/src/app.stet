@@ -5,6 +5,8 @@ import site
 import ./layout { Layout }
 import ./account_screen
 import ./farm_screen
+import ./harvest_screen
+import ./harvests_screen
 import ./home_screen
 import ./people_screen
 import ./pond_screen

@@ -13,7 +13,9 @@ pub view HarvestBanner(harvest: Harvest) {
       <StatusBadge status={harvest.standing.status}/>
       <p>{summary(harvest)}</p>
     </div>
-    <div class="row"><HarvestActions harvest={harvest}/></div>
+    <div class="row">
+      <a href="/harvests/{harvest.standing.id}">"Details"</a><HarvestActions harvest={harvest}/>
+    </div>
   </div>
 }
 

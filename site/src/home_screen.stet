@@ -7,6 +7,6 @@ view Home() at "/" in Shell {
   live me = await Server.account.me()
 
   task lead_on {
-    if @me.is_buyer { router.replace("/prices") } else { router.replace("/ponds") }
+    if @me.is_buyer { router.replace("/harvests") } else { router.replace("/ponds") }
   }
 }

@@ -4,6 +4,7 @@ import router
 import widgets/dialog
 import widgets/toasts
 import ../../src/account
+import ../../src/harvests
 import ./sign_in { SignInAgain }
 
 // Goes around every screen.
@@ -28,6 +29,7 @@ pub view Lobby(children: view()) in Layout { <main class="flow narrow">children(
 // Goes around the screens that need an account.
 pub view Shell(children: view()) in Layout {
   live me = await Server.account.me()
+  live waiting = await Server.harvests.waiting_count()
 
   task live { await Server.follow_changes() }
 
@@ -38,6 +40,12 @@ pub view Shell(children: view()) in Layout {
         if not @me.is_buyer {
           <NavLink section="ponds" icon={icons.waves} href="/ponds">"Ponds"</NavLink>
         }
+        <NavLink section="harvests" icon={icons.truck} href="/harvests">
+          "Harvests"
+          if @me.is_buyer and @waiting > 0 {
+            <span class="badge warning waiting-count">"{@waiting}"</span>
+          }
+        </NavLink>
         <NavLink section="prices" icon={icons.tags} href="/prices">"Prices"</NavLink>
         if @me.is_buyer {
           <NavLink section="people" icon={icons.users} href="/people">"People"</NavLink>

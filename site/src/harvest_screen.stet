@@ -1,0 +1,80 @@
+// One request, which its farmer and the buyers see alike.
+import locale
+import ../../src/harvests { Harvest }
+import ../../src/request { Step, Terms }
+import ./format
+import ./harvest_actions { HarvestActions }
+import ./layout { Shell }
+import ./status { StatusBadge }
+
+view HarvestScreen(id: Text) at "/harvests/{id}" in Shell {
+  live harvest = await Server.harvests.one(id)
+  live terms = @harvest.terms
+
+  <title>"{@harvest.farm}, {@terms.pond_name}"</title>
+  <header>
+    <hgroup>
+      <h1>"{@harvest.farm}, {@terms.pond_name}"</h1>
+      <p class="row">
+        "Week of {locale.date(@terms.projection.week, :long)}"
+        <StatusBadge status={@harvest.standing.status}/>
+      </p>
+    </hgroup>
+    <div class="row">
+      if @harvest.own_pond_id is some(pond_id) { <a href="/ponds/{pond_id}">"Open the pond"</a> }
+      <HarvestActions harvest={@harvest}/>
+    </div>
+  </header>
+  <Figures harvest={@harvest}/>
+  <div class="panels">
+    <Requested terms={@terms}/>
+    <div class="card stack">
+      <h2>"History"</h2>
+      <ol class="history">
+        for i, step in @harvest.history key i { <HistoryLine step={step}/> }
+      </ol>
+    </div>
+  </div>
+}
+
+view Figures(harvest: Harvest) {
+  projection = harvest.terms.projection
+  price = harvest.list_price_now else projection.list_price
+
+  <dl class="stats">
+    <div><dt>"Projected weight"</dt><dd>{format.kilos(projection.kilos)}</dd></div>
+    <div><dt>"List price today"</dt><dd>"{format.money(price)} a kg"</dd></div>
+    <div><dt>"Projected total"</dt><dd>{format.money(price * projection.kilos)}</dd></div>
+  </dl>
+}
+
+view Requested(terms: Terms) {
+  projection = terms.projection
+
+  <div class="card stack">
+    <h2>"When it was requested"</h2>
+    <dl class="facts">
+      <div>
+        <dt>"Last sample"</dt>
+        <dd>"{format.grams(terms.last_sample.weight)} on {format.day(terms.last_sample.day)}"</dd>
+      </div>
+      <div>
+        <dt>"Projected size"</dt>
+        <dd>"{format.grams(projection.size)} on {format.day(projection.day)}"</dd>
+      </div>
+      <div><dt>"Projected weight"</dt><dd>{format.kilos(projection.kilos)}</dd></div>
+      <div><dt>"Grade"</dt><dd>{projection.grade}</dd></div>
+      <div><dt>"List price"</dt><dd>"{format.money(projection.list_price)} a kg"</dd></div>
+    </dl>
+  </div>
+}
+
+view HistoryLine(step: Step) {
+  live what = if step.status is :waiting { "Requested" } else { status.label(step.status) }
+
+  <li>
+    <strong>"{@what} by {step.by}"</strong>
+    if not step.note.is_blank() { <p>"“{step.note}”"</p> }
+    <small class="muted">{locale.date_time(step.at)}</small>
+  </li>
+}

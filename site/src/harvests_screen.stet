@@ -1,0 +1,112 @@
+// The list of requests: every farm's for a buyer, and their own for a farmer.
+import fields
+import locale
+import time
+import extra/data_table
+import widgets/tabs
+import ../../share/units { Kilos, Money, Price }
+import ../../src/account
+import ../../src/harvests { Harvest, Shelf }
+import ../../src/request { Status }
+import ./format
+import ./layout { Shell }
+import ./status { StatusBadge }
+
+view HarvestsScreen(edit shelf: Shelf = :open) at "/harvests" in Shell {
+  live me = await Server.account.me()
+  live listed = await Server.harvests.list(@shelf)
+
+  <title>"Harvests"</title>
+  <header>
+    <hgroup>
+      <h1>"Harvests"</h1>
+      <p>
+        if @me.is_buyer {
+          "What the farms have offered. Open a request to answer it."
+        } else {
+          "What you've requested. To request a harvest, open one of your ponds."
+        }
+      </p>
+    </hgroup>
+  </header>
+  <tabs.Tabs
+    id="shelves"
+    aria-label="Harvests"
+    items={Shelf.all}
+    selected={@shelf}
+    on.select={@shelf = value}
+  >
+    view label(tab) {
+      if tab is :open { "Open" } else { "Closed" }
+    }
+  </tabs.Tabs>
+  <tabs.Panel id="shelves">
+    <HarvestTable key={@shelf} listed={@listed} shelf={@shelf} shows_farm={@me.is_buyer}/>
+  </tabs.Panel>
+}
+
+data HarvestRow {
+  id: Text,
+  farm: Text,
+  pond: Text,
+  week: time.Date,
+  grade: Text,
+  kilos: Kilos,
+  price: Price?,
+  total: Money?,
+  status: Status,
+}
+
+HarvestRow is fields.Fields
+
+fn row_of(harvest: Harvest) -> HarvestRow {
+  projection = harvest.terms.projection
+  kilos = projection.kilos
+  HarvestRow {
+    id: harvest.standing.id,
+    farm: harvest.farm,
+    pond: harvest.terms.pond_name,
+    week: projection.week,
+    grade: projection.grade,
+    kilos,
+    price: harvest.standing.price,
+    total: harvest.standing.price.map(price => price * kilos),
+    status: harvest.standing.status,
+  }
+}
+
+view HarvestTable(listed: [Harvest], shelf: Shelf, shows_farm: Bool) {
+  live columns = [
+    data_table.column("farm", "Farm"),
+    data_table.column("pond", "Pond"),
+    data_table.column("week", "Week of"),
+    data_table.column("grade", "Grade"),
+    data_table.column("kilos", "Weight"),
+    data_table.column("price", "Price per kg"),
+    data_table.column("total", "Total"),
+    data_table.column("status", "Status", cell_class: "card-top"),
+  ].filter(column => shows_farm or column.field != "farm")
+  live order = if shelf is :open { "status,week" } else { "-week" }
+  live table = data_table.table(listed.map(row_of), row => row.id, @columns, default_sort: @order)
+
+  <div class="stack">
+    if listed.size > 8 { <data_table.Search table={@table}/> }
+    <data_table.Table table={@table} label="Harvests" empty="There are no {shelf.name} requests.">
+      view cell(row, field) { <Cell row={row} field={field}/> }
+    </data_table.Table>
+    if @table.page_count > 1 { <data_table.Footer table={@table}/> }
+  </div>
+}
+
+view Cell(row: HarvestRow, field: Str) {
+  match field {
+    "farm" => <strong>{row.farm}</strong>
+    "pond" => <a class="row-link" href="/harvests/{row.id}">{row.pond}</a>
+    "week" => "{locale.date(row.week)}"
+    "grade" => "{row.grade}"
+    "kilos" => "{format.kilos(row.kilos)}"
+    "price" => "{row.price.map(price => format.money(price)) else "–"}"
+    "total" => "{row.total.map(format.money) else "–"}"
+    else => <StatusBadge status={row.status}/>
+  }
+}

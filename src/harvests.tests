@@ -1,0 +1,71 @@
+import calls { Seen }
+import test_tabs { BrowserTab, css }
+import server/scenarios { anonymous, wait }
+import ./account { joined }
+import ./deals { asking, cast }
+import ./main { play }
+import ./ponds { add_sampled_pond, details_for }
+
+with scenarios, test_tabs
+
+pub fn table_rows(tab: BrowserTab, columns: Size) -> List<Text> {
+  tab.texts(css("tbody td")).chunks(columns).map(row => row.join(" | "))
+}
+
+test "a buyer sees every farm's requests, soonest first, and a farmer only their own" {
+  play(() => {
+    (scene, bo) = (cast(), joined("bo"))
+    anns = scene.ask(2)
+    _ = bo.send(asking(bo, add_sampled_pond(bo, details_for("Lagoon")), 1))
+
+    office = scene.buyer.open_tab("/")
+    expect table_rows(office, 8) == [
+      "bo | Lagoon | Mar 8, 2027 | Medium | 1,813 kg | – | – | Waiting for a price",
+      "ann | North | Mar 15, 2027 | Large | 1,920 kg | – | – | Waiting for a price",
+    ]
+    expect office.texts(css(".waiting-count")) == ["2"]
+    expect table_rows(bo.open_tab("/harvests"), 7)
+      == ["Lagoon | Mar 8, 2027 | Medium | 1,813 kg | – | – | Waiting for a price"]
+    expect bo.send(Server.harvests.one(anns)) fails e and e.kind is :not_found
+    expect anonymous().send(Server.harvests.one(anns)) fails e and e.kind is :signed_out
+  })
+}
+
+test "a request that's withdrawn or has expired is listed as closed" {
+  play(() => {
+    scene = cast()
+    _ = scene.ask(1)
+    scene.ann.send(Server.deals.withdraw(scene.seen()))
+    _ = scene.ask(0)
+    wait(168h)
+    office = scene.buyer.open_tab("/harvests")
+    expect office.is_visible("There are no open requests.")
+      and office.count(css(".waiting-count")) == 0
+    office.click("Closed")
+    expect table_rows(office, 8) == [
+      "ann | North | Mar 8, 2027 | Medium | 1,813 kg | – | – | Withdrawn",
+      "ann | North | Mar 1, 2027 | Medium | 1,700 kg | – | – | Expired",
+    ]
+  })
+}
+
+test "a buyer reads what was requested, which later samples don't change" {
+  play(() => {
+    scene = cast()
+    tab = scene.ann.open_tab("/ponds/{scene.pond_id}")
+    tab.click("Request this harvest")
+    tab.type("Note to the buyer (optional)", "Trucks by the north gate.")
+    tab.click("Send request")
+    tab.click("Remove the sample of Mar 1")
+    tab.click("Remove")
+
+    office = scene.buyer.open_tab("/harvests")
+    office.click("North")
+    expect office.texts(css(".stats dd")) == ["1,920 kg", "$6.50 a kg", "$12,480.00"]
+    expect office.texts(css(".facts dd"))
+      == ["17.0 g on Mar 1", "20.0 g on Mar 15", "1,920 kg", "Large", "$6.50 a kg"]
+    expect office.texts(css(".history strong")) == ["Requested by ann"]
+    expect office.is_visible("“Trucks by the north gate.”")
+    expect not office.is_visible("Withdraw") and not office.is_visible("Open the pond")
+  })
+}
