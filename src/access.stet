@@ -108,7 +108,7 @@ pub fn own_pond_id(user: User, found: FarmRequest) -> Text? {
   if found.farm_id == user.id { found.request.pond_id } else { none }
 }
 
-pub type Action = | withdraw
+pub type Action = withdraw | confirm | decline
 
 // Returns why the user may not do this, or none if they may. The page is sent the same answers, so
 // it offers only what the server would allow.
@@ -119,12 +119,13 @@ pub fn refusal(user: User, found: FarmRequest, action: Action, today: time.Date)
 // The first row that matches wins. A request that isn't the user's own is one that they see as a
 // buyer.
 table reason_against(action: Action, is_own: Bool, status: Status) -> Str? {
-  :withdraw | false | _          => "Only the farm can withdraw its request."
-  :withdraw | true  | :waiting   => none
-  _         | _     | :confirmed => "A price has already been confirmed."
-  _         | _     | :delivered => "This harvest has already been delivered."
-  _         | _     | :declined  => "This request has been declined."
-  _         | _     | :withdrawn => "The farm has withdrawn this request."
-  _         | _     | :expired   => "The week of this request has passed."
-  _         | _     | :canceled  => "This harvest has been called off."
+  :withdraw            | false | _          => "Only the farm can withdraw its request."
+  :confirm or :decline | true  | _          => "You can't answer your own request."
+  _                    | _     | :waiting   => none
+  _                    | _     | :confirmed => "A price has already been confirmed."
+  _                    | _     | :delivered => "This harvest has already been delivered."
+  _                    | _     | :declined  => "This request has been declined."
+  _                    | _     | :withdrawn => "The farm has withdrawn this request."
+  _                    | _     | :expired   => "The week of this request has passed."
+  _                    | _     | :canceled  => "This harvest has been called off."
 }

@@ -54,7 +54,10 @@ fn set_up_users(name: Str) -> Customer {
   Customer {
     people: [user],
     staff: [copy admin, copy clerk],  // They may see every user's data.
-    staff_only: ["/_calls/people/*", "/_calls/prices/post", "/_calls/prices/to_edit"],
+    staff_only: [
+      "/_calls/people/*", "/_calls/prices/post", "/_calls/prices/to_edit", "/_calls/deals/confirm",
+      "/_calls/deals/decline",
+    ],
     refused: [(signed_out, "/_calls/account/me"), (clerk, only_for_admins)],
     leavers: [(leaver, admin.new_call(Server.people.set_disabled(leaver_id, true)))],
   }

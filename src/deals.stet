@@ -3,13 +3,14 @@ import calls { Seen }
 import time
 import server/backend { Now, ServerZone, Tx, User }
 import server/private_rows { Private }
+import ../share/units { Price }
 import ./access { Action, FarmRequest }
 import ./account
 import ./calendar
 import ./forecast { Projection }
 import ./harvests { Standing }
 import ./ponds
-import ./request { Note, Request, Status, Step, Terms }
+import ./request { Note, Reason, Request, Status, Step, Terms }
 import ./state { Pond, State }
 
 // `seen` is the week as the farmer's screen had it. The buyer gets the server's own figures, once
@@ -67,6 +68,35 @@ export mutation withdraw(
 ) {
   found = to_decide(db, user, seen, :withdraw, calendar.today(now, zone))
   save(edit db, found, found.request.after(step(db, user, :withdrawn, now)))
+}
+
+// The price is saved in the request, and nothing reads it from the price list again.
+export mutation confirm(
+  user: User,
+  edit db: State,
+  now: Now,
+  zone: ServerZone,
+  seen: Seen<Standing>,
+  price: Price,
+  note: Note,
+) {
+  access.check_buyer(user)
+  found = to_decide(db, user, seen, :confirm, calendar.today(now, zone))
+  history = found.request.history + [step(db, user, :confirmed, now, note)]
+  save(edit db, found, Request { ..found.request, status: :confirmed, price, history })
+}
+
+export mutation decline(
+  user: User,
+  edit db: State,
+  now: Now,
+  zone: ServerZone,
+  seen: Seen<Standing>,
+  reason: Reason,
+) {
+  access.check_buyer(user)
+  found = to_decide(db, user, seen, :decline, calendar.today(now, zone))
+  save(edit db, found, found.request.after(step(db, user, :declined, now, reason)))
 }
 
 // Finds the request that the user saw, if they may do this to it and it's still as they saw it.

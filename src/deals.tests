@@ -40,6 +40,13 @@ pub fn Cast.seen(self) -> Seen<Standing> { Seen.of(@latest().standing) }
 // Has Ann ask for a week, and returns the request's id.
 pub fn Cast.ask(self, weeks_ahead: Size) -> Text { @ann.send(asking(@ann, @pond_id, weeks_ahead)) }
 
+// Has Ann ask for a week and the buyer confirm $6.40, and returns the request's id.
+pub fn Cast.agree(self, weeks_ahead: Size) -> Text {
+  id = @ask(weeks_ahead)
+  @buyer.send(Server.deals.confirm(@seen(), 6.4, ""))
+  id
+}
+
 test "of several requests for one crop at once, exactly one is saved" {
   play(() => {
     simulate(only: [], () => {

@@ -21,7 +21,7 @@ pub data Harvest {
   history: List<Step>,
   actions: List<Action>,
   own_pond_id: Text?,
-  list_price_now: Price?,
+  list_price_now: Price,
 }
 
 pub fn standing_of(found: FarmRequest, today: time.Date) -> Standing {
@@ -36,7 +36,8 @@ pub fn shown(db: State, user: User, found: FarmRequest, today: time.Date) -> Har
     history: found.request.history,
     actions: Action.all.filter(action => access.refusal(user, found, action, today) is none),
     own_pond_id: access.own_pond_id(user, found),
-    list_price_now: prices.ladder_in(db)?.grade_of(found.request.terms.projection.size).price,
+    list_price_now: prices.ladder_in(db)?.grade_of(found.request.terms.projection.size).price
+      else panic("a request needs a price list"),
   }
 }
 

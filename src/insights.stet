@@ -39,7 +39,7 @@ fn next_grade(ready: Forecast, facts: Facts) -> Crossing? {
 }
 
 fn break_even_loss(ready: Forecast, facts: Facts) -> Loss? {
-  if ready.best == 0 { return none }
+  if ready.best == 0 or facts.deal is not none { return none }
   ladder = try facts.ladder
   best_day = ready.weeks[ready.best].projection.day
   var worse = copy facts

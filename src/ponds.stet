@@ -43,7 +43,7 @@ pub fn facts_of(db: State, pond: Pond, today: time.Date) -> Facts {
 
 fn report(db: State, user: User, id: Str, pond: Pond, today: time.Date) -> PondReport {
   latest = access.latest_request(db, user, id, pond.crop)
-  facts = facts_of(db, pond, today)
+  facts = Facts { ..facts_of(db, pond, today), deal: latest?.request.deal() }
   outlook = forecast.outlook(facts)
   PondReport {
     pond: shown(id, pond),

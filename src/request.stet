@@ -2,9 +2,12 @@
 import time
 import ../share/crop { Sample }
 import ../share/units { Kilos, Price }
-import ./forecast { Projection }
+import ./forecast { Deal, Projection }
 
 pub type Note = Text where it.char_count() <= 500, "Keep this to 500 characters."
+
+pub type Reason = Text
+  where not it.is_blank() and it.char_count() <= 500, "Say why, in up to 500 characters."
 
 // A request that `holds_crop` keeps that crop from being offered again.
 pub table Status | has_price: Bool | holds_crop: Bool {
@@ -47,6 +50,10 @@ pub fn Request.week(self) -> time.Date { @terms.projection.week }
 // again, so this is the status to go by.
 pub fn Request.status_on(self, today: time.Date) -> Status {
   if @status is :waiting and @week() < today.monday() { :expired } else { @status }
+}
+
+pub fn Request.deal(self) -> Deal? {
+  if @status is :confirmed { Deal { week: @week(), price: try @price } } else { none }
 }
 
 // The request after a step that leaves its price alone.

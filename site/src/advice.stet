@@ -1,16 +1,23 @@
 // A forecast in a farmer's words.
-import ../../src/forecast { Forecast, Outlook }
+import time
+import ../../src/forecast { Forecast }
 import ../../src/ponds { PondReport }
 import ./format
 
 // What to do next, in a few words.
-pub fn headline(outlook: Outlook) -> Text {
-  match outlook {
+pub fn headline(report: PondReport) -> Text {
+  if confirmed_week(report) is some(monday) { return "Harvest in the week of {format.day(monday)}" }
+  match report.outlook {
     :too_few_samples => "A forecast needs two samples"
     :samples_too_old => "A forecast needs a new sample"
     :no_prices => "Waiting for the price list"
     :ready(ready) => best_week(ready)
   }
+}
+
+fn confirmed_week(report: PondReport) -> time.Date? {
+  harvest = try report.harvest
+  if harvest.standing.status is :confirmed { harvest.terms.projection.week } else { none }
 }
 
 fn best_week(ready: Forecast) -> Text {
@@ -33,6 +40,8 @@ pub fn explanation(report: PondReport) -> Text {
     :too_few_samples => "Add one more below, so that there's some growth to go by."
     :samples_too_old => "The last one is over four weeks old, which is too long ago to go by."
     :no_prices => "The forecast will appear as soon as the packing house posts its prices."
+    :ready(_) if confirmed_week(report) is not none =>
+      "That week has your confirmed price. The others have today's list prices."
     :ready(ready) => why_best(ready)
   }
 }

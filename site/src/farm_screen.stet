@@ -6,6 +6,7 @@ import ./advice
 import ./format
 import ./layout { Shell }
 import ./pond_forms { NewPondDialog }
+import ./status { StatusBadge }
 import ./value_chart { Sparkline }
 
 view FarmScreen() at "/ponds" in Shell {
@@ -35,7 +36,12 @@ view FarmScreen() at "/ponds" in Shell {
 
 view PondCard(report: PondReport) {
   <li class="card pond-card">
-    <h2><a href="/ponds/{report.pond.id}">{report.pond.details.name}</a></h2>
+    <div class="panel-top">
+      <h2><a href="/ponds/{report.pond.id}">{report.pond.details.name}</a></h2>
+      if report.harvest?.standing.status is some(status) and status is not :withdrawn {
+        <StatusBadge status={status}/>
+      }
+    </div>
     if report.outlook is :ready(ready) {
       now = ready.weeks[0]
       <div>
@@ -48,6 +54,6 @@ view PondCard(report: PondReport) {
     } else {
       <p class="muted">{report.pond.samples.size.with_noun("sample", "samples")}</p>
     }
-    <p class="verdict">{advice.headline(report.outlook)}</p>
+    <p class="verdict">{advice.headline(report)}</p>
   </li>
 }

@@ -21,7 +21,7 @@ pub view ForecastPanel(report: PondReport) {
   } else {
     <div class="empty no-forecast">
       <Icon name={icons.chart_line}/>
-      <h2>{advice.headline(report.outlook)}</h2>
+      <h2>{advice.headline(report)}</h2>
       <p>{advice.explanation(report)}</p>
     </div>
   }
@@ -31,16 +31,23 @@ view Choices(report: PondReport, ready: Forecast) {
   // Until the farmer picks a week, the choice follows the best one.
   var picked: Size? = none
   var is_asking = false
-  live chosen = @picked else ready.best
-  live week = ready.weeks[@chosen]
   live may_ask = report.harvest?.standing.status is not some(:waiting | :confirmed | :delivered)
+  live requested =
+    ready.weeks.find_where(it => report.harvest?.terms.projection.week == it.projection.week)
+  live chosen = if @may_ask { some(@picked else ready.best) } else { @requested }
+  live week = ready.weeks[@picked else ready.best]
 
   <div class="card stack forecast">
     <hgroup>
-      <h2>{advice.headline(report.outlook)}</h2>
+      <h2>{advice.headline(report)}</h2>
       <p>{advice.explanation(report)}</p>
     </hgroup>
-    <ValueChart forecast={ready} chosen={@chosen} on.choose={@picked = value}/>
+    <ValueChart
+      forecast={ready}
+      chosen={@chosen}
+      may_choose={@may_ask}
+      on.choose={@picked = value}
+    />
     if @may_ask {
       <div class="row choice">
         <p>

@@ -12,6 +12,9 @@ pub view HarvestBanner(harvest: Harvest) {
     <div>
       <StatusBadge status={harvest.standing.status}/>
       <p>{summary(harvest)}</p>
+      if harvest.history.last() is some(step) and not step.note.is_blank() {
+        <p class="muted">"{step.by}: “{step.note}”"</p>
+      }
     </div>
     <div class="row">
       <a href="/harvests/{harvest.standing.id}">"Details"</a><HarvestActions harvest={harvest}/>
@@ -21,5 +24,12 @@ pub view HarvestBanner(harvest: Harvest) {
 
 fn summary(harvest: Harvest) -> Text {
   projection = harvest.terms.projection
-  "You asked to harvest about {format.kilos(projection.kilos)} in the week of {format.day(projection.week)}."
+  week = "the week of {format.day(projection.week)}"
+  price = format.money(harvest.standing.price else 0)
+  match harvest.standing.status {
+    :confirmed => "The buyer will pay {price} a kg in {week}, whatever happens to the price list."
+    :declined => "The buyer declined {week}. You can ask for another."
+    :expired => "There was no answer before {week} ended. You can ask again."
+    else => "You asked to harvest about {format.kilos(projection.kilos)} in {week}."
+  }
 }

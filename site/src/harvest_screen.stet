@@ -38,13 +38,19 @@ view HarvestScreen(id: Text) at "/harvests/{id}" in Shell {
 }
 
 view Figures(harvest: Harvest) {
-  projection = harvest.terms.projection
-  price = harvest.list_price_now else projection.list_price
+  kilos = harvest.terms.projection.kilos
+  confirmed = harvest.standing.price
+  price = confirmed else harvest.list_price_now
 
   <dl class="stats">
-    <div><dt>"Projected weight"</dt><dd>{format.kilos(projection.kilos)}</dd></div>
-    <div><dt>"List price today"</dt><dd>"{format.money(price)} a kg"</dd></div>
-    <div><dt>"Projected total"</dt><dd>{format.money(price * projection.kilos)}</dd></div>
+    <div><dt>"Projected weight"</dt><dd>{format.kilos(kilos)}</dd></div>
+    <div>
+      <dt>
+        if confirmed is none { "List price today" } else { "Confirmed price" }
+      </dt>
+      <dd>"{format.money(price)} a kg"</dd>
+    </div>
+    <div><dt>"Projected total"</dt><dd>{format.money(price * kilos)}</dd></div>
   </dl>
 }
 

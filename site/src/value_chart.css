@@ -17,7 +17,8 @@ polyline, line { fill: none; stroke: var(--chart-1); stroke-width: 2.5; stroke-l
 
 .weeks { position: relative; display: flex }
 .week { flex: 1 1 0; min-width: 0; display: flex; flex-direction: column; align-items: center; justify-content: start; gap: 0; height: auto; padding: var(--above) 0 0.5rem; border-radius: 0.5rem; text-align: center }
-.week:hover { background: color-mix(in oklab, var(--chart-1) 8%, transparent) }
+.week:disabled { opacity: 1; color: inherit; cursor: default }
+.week:enabled:hover { background: color-mix(in oklab, var(--chart-1) 8%, transparent) }
 .week[aria-pressed=true] { background: none; box-shadow: inset 0 0 0 2px var(--ring) }
 .plot { position: relative; width: 100%; height: var(--plot); margin-bottom: calc(var(--below) + 0.5rem) }
 .point { position: absolute; left: 50%; width: 0.8rem; height: 0.8rem; translate: -50% -50%; border: 2px solid var(--card); border-radius: 50%; background: var(--chart-1); box-sizing: content-box }

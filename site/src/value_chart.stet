@@ -4,7 +4,7 @@ import ../../src/forecast { Forecast, Week }
 import ./chart_layout { Band }
 import ./format
 
-pub view ValueChart(forecast: Forecast, chosen: Size, on.choose: Size) {
+pub view ValueChart(forecast: Forecast, chosen: Size?, may_choose: Bool, on.choose: Size) {
   live weeks = forecast.weeks
   live depths = chart_layout.depths(@weeks)
 
@@ -26,14 +26,19 @@ pub view ValueChart(forecast: Forecast, chosen: Size, on.choose: Size) {
         <button
           class="plain week"
           class.best={position == forecast.best}
-          aria-pressed={position == chosen}
+          disabled={not may_choose}
+          aria-pressed={chosen == position}
           aria-label="{format.week_name(position, week.projection.week)}: {format.whole_money(week.value)}"
           on.click={on.choose(position)}
         >
           <span class="plot">
             <span class="point" style.top="{@depths[position]}%">
               <span class="tag">
-                if position == forecast.best { <small>"Best"</small> }
+                if week.is_confirmed {
+                  <small>"Agreed"</small>
+                } else if position == forecast.best {
+                  <small>"Best"</small>
+                }
                 <b class="wide-only">{format.whole_money(week.value)}</b>
                 <b class="narrow-only">{format.short_money(week.value)}</b>
               </span>

@@ -1,0 +1,75 @@
+// The forms in which a request is answered.
+import calls { Seen }
+import ../../share/units { Price }
+import ../../src/deals
+import ../../src/harvests { Harvest, Standing }
+import ./format
+import ./layout { Field }
+
+pub view PriceForm(harvest: Harvest, seen: Seen<Standing>, on.close) {
+  var offered: Price? = harvest.list_price_now
+  live projection = harvest.terms.projection
+
+  // allow(unchecked-edit): The list price is only a suggestion, and `seen` guards the request.
+  <form
+    on.submit={
+      await Server.deals.confirm(seen, form)
+      await on.close()
+    }
+  >
+    <hgroup>
+      <h2>"Confirm a price"</h2>
+      <p>
+        "About {format.kilos(@projection.kilos)} of {@projection.grade}, in the week of {format.day(@projection.week)}"
+      </p>
+    </hgroup>
+    <Field
+      label="Price per kg ($)"
+      name="price"
+      inputmode="decimal"
+      value={edit @offered}
+      required
+      autofocus
+    />
+    if @offered is some(price) {
+      <p class="alert" class.warning={price != harvest.list_price_now} role="status">
+        "That's {against_list(price, harvest.list_price_now)}, and about {format.whole_money(price * @projection.kilos)} in all."
+      </p>
+    }
+    <label>"Note to the farm (optional)" <textarea name="note" rows="2"></textarea></label>
+    <p class="muted">"Once it's confirmed, this price can't be changed."</p>
+    <Buttons submit="Confirm" on.cancel={on.close()}/>
+  </form>
+}
+
+fn against_list(price: Price, listed: Price) -> Text {
+  if price == listed { return "today's list price" }
+  "{format.money((price - listed).abs())} {if price > listed { "above" } else { "below" }} the list price"
+}
+
+pub view DeclineForm(seen: Seen<Standing>, on.close) {
+  <form
+    on.submit={
+      await Server.deals.decline(seen, form)
+      await on.close()
+    }
+  >
+    <h2>"Decline this request"</h2>
+    <ReasonField hint="The farm will read this, so name a week that would suit you if there is one."/>
+    <Buttons submit="Decline it" on.cancel={on.close()}/>
+  </form>
+}
+
+view ReasonField(hint: Str) {
+  <div class="field">
+    <label>"Reason" <textarea name="reason" rows="2" required autofocus></textarea></label>
+    <small class="muted">{hint}</small>
+  </div>
+}
+
+view Buttons(submit: Str, on.cancel) {
+  <footer>
+    <button type="button" on.click={on.cancel()}>"Cancel"</button>
+    <button class="primary">{submit}</button>
+  </footer>
+}

@@ -1,0 +1,160 @@
+// A buyer's answers to a request, which are in deals.stet.
+import calls { Edit }
+import tasks
+import test_tabs { css }
+import server/scenarios { becomes_true, kill, start, wait }
+import ../share/grades { Grade }
+import ./account { joined, signed_in }
+import ./deals { asking, cast }
+import ./harvests { table_rows }
+import ./main { play }
+import ./people { invited }
+import ./ponds { add_sampled_pond }
+import ./prices { Sheet, post_prices }
+
+with scenarios
+
+test "a confirmed price survives new prices, new grades and a restart" with test_tabs {
+  play(() => {
+    scene = cast()
+    id = scene.agree(2)
+    one_grade = Sheet { grades: [Grade { id: 9, name: "Any", from: 0, price: 3 }] }
+    _ = scene.buyer.send(
+      Server.prices.post(Edit.of(scene.buyer.send(Server.prices.to_edit()), one_grade))
+    )
+    kill()
+    start([])
+
+    expect table_rows(scene.buyer.open_tab("/harvests"), 8)
+      == ["ann | North | Mar 15, 2027 | Large | 1,920 kg | $6.40 | $12,288.00 | Confirmed"]
+    tab = scene.ann.open_tab("/harvests/{id}")
+    expect tab.texts(css(".stats dd")) == ["1,920 kg", "$6.40 a kg", "$12,288.00"]
+    tab.click("Open the pond")
+    expect tab.is_visible("Harvest in the week of Mar 15")
+    expect tab.texts(css(".week .wide-only"))[..4] == ["$5,100", "$4,739", "$10,888", "$3,969"]
+  })
+}
+
+test "a price can't be confirmed twice, or declined afterward" {
+  play(() => {
+    scene = cast()
+    _ = scene.agree(1)
+    message = "A price has already been confirmed."
+    expect scene.buyer.send(Server.deals.confirm(scene.seen(), 3, "")) fails e
+      and e.message == message
+    expect scene.buyer.send(Server.deals.decline(scene.seen(), "Full")) fails e
+      and e.message == message
+    expect scene.ann.send(Server.deals.withdraw(scene.seen())) fails e and e.message == message
+    expect scene.latest().standing.price == 6.4
+  })
+}
+
+test "when two buyers answer as the farmer withdraws, just one of them succeeds" {
+  play(() => {
+    (scene, (bea, _)) = (cast(), invited("bea", :buyer))
+    _ = scene.ask(1)
+    seen = scene.seen()
+    callers = [copy scene.buyer, bea, copy scene.ann]
+    racing = [
+      Server.deals.confirm(seen, 5, ""),
+      Server.deals.confirm(seen, 5.5, ""),
+      Server.deals.withdraw(seen),
+    ]
+    simulate(only: [], () => {
+      won = tasks.map_index(3, i => callers[i].post_call(racing[i]).status() < 300)
+      expect won.count(it => it) == 1
+      price = scene.latest().standing.price
+      expect won == [price == 5, price == 5.5, price is none]
+    })
+  })
+}
+
+test "a price is confirmed once, even if the server crashes or its disk fails" {
+  play(() => {
+    scene = cast()
+    _ = scene.ask(1)
+    (same_call, confirming) = (
+      scene.buyer.with_header("idempotency-key", "k1"),
+      Server.deals.confirm(scene.seen(), 5.1, ""),
+    )
+    _ = simulate(() => same_call.post_call(confirming))
+    same_call.send(confirming)
+    expect scene.latest().standing.price == 5.1 and scene.latest().history.size == 2
+  })
+}
+
+test "no farmer can answer a request, and nobody can once its week has passed" {
+  play(() => {
+    scene = cast()
+    _ = scene.ask(0)
+    answer =
+      each(Server.deals.confirm(scene.seen(), 9, ""), Server.deals.decline(scene.seen(), "No"))
+    expect scene.ann.send(answer) fails e and e.kind is :forbidden
+    expect joined("bo").send(answer) fails e and e.kind is :forbidden
+    wait(168h)
+    expect scene.buyer.send(answer) fails e and e.message == "The week of this request has passed."
+  })
+}
+
+test "a farmer who is made a buyer can't price their own request" {
+  play(() => {
+    (admin, (bo, bo_id)) = (signed_in("admin"), invited("bo"))
+    post_prices(admin)
+    id = bo.send(asking(bo, add_sampled_pond(bo), 1))
+    admin.send(Server.people.set_role(bo_id, :buyer))
+    harvest = bo.send(Server.harvests.one(id))
+    expect harvest.actions == [:withdraw]
+    expect bo.send(Server.deals.confirm(calls.Seen.of(harvest.standing), 99, "")) fails e
+      and e.kind is :forbidden
+  })
+}
+
+// ## Through the page
+
+test "a buyer confirms a price, and the farmer's open screen shows it" with test_tabs {
+  play(() => {
+    scene = cast()
+    id = scene.ask(2)
+    post_prices(scene.buyer, large: 6.6)
+    (farm, office) =
+      (scene.ann.open_tab("/ponds/{scene.pond_id}"), scene.buyer.open_tab("/harvests/{id}"))
+    office.click("Confirm a price")
+    expect office.is_visible("That's today's list price, and about $12,672 in all.")
+    office.type("Price per kg ($)", "6.25")
+    expect office.is_visible("That's $0.35 below the list price, and about $12,000 in all.")
+    office.click("Confirm")
+    expect office.texts(css(".history strong")) == ["Requested by ann", "Confirmed by Admin"]
+    promise =
+      "The buyer will pay $6.25 a kg in the week of Mar 15, whatever happens to the price list."
+    expect becomes_true(15s, () => farm.is_visible(promise))
+  })
+}
+
+test "a buyer declines with a reason, and the farmer can ask again" with test_tabs {
+  play(() => {
+    scene = cast()
+    office = scene.buyer.open_tab("/harvests/{scene.ask(2)}")
+    office.click("Decline")
+    office.type("Reason", " ")
+    office.click("Decline it")
+    expect office.is_visible("Say why, in up to 500 characters.")
+    office.type("Reason", "We're full. Try Mar 22.")
+    office.click("Decline it")
+    farm = scene.ann.open_tab("/ponds/{scene.pond_id}")
+    expect farm.is_visible("Admin: “We're full. Try Mar 22.”")
+      and farm.is_enabled("Request this harvest")
+  })
+}
+
+test "a buyer is told if the farmer withdraws while they're typing a price" with test_tabs {
+  play(() => {
+    scene = cast()
+    office = scene.buyer.open_tab("/harvests/{scene.ask(2)}")
+    office.click("Confirm a price")
+    office.set_network(:late_request(2s))
+    office.click("Confirm")
+    scene.ann.send(Server.deals.withdraw(scene.seen()))
+    expect becomes_true(10s, () => office.is_visible("The farm has withdrawn this request."))
+    expect scene.latest().standing.price is none
+  })
+}
