@@ -93,39 +93,60 @@ pub fn requests(db: State, user: User, open_only: Bool) -> List<FarmRequest> {
   rows.filter_map(((id, stored)) => read_request(user, id, stored))
 }
 
-// If any request holds a crop, it's this one.
+// The user's latest request for one of their crops. If any request holds that crop, it's this one.
 pub fn latest_request(db: State, user: User, pond_id: Str, crop: Int) -> FarmRequest? {
-  id = try db.requests
-    .all_with_key(it => it.crop, (pond_id, crop))
-    .reversed()
-    .limit(1)
-    .keys()
-    .first()
-  read_request(user, id, try db.requests.get(id))
+  newest_first = db.requests.all_with_key(it => it.crop, (pond_id, crop)).reversed()
+  id = try newest_first.limit(1).keys().first()
+  found = try read_request(user, id, try db.requests.get(id))
+  if found.farm_id == user.id { found } else { none }
 }
 
 pub fn own_pond_id(user: User, found: FarmRequest) -> Text? {
   if found.farm_id == user.id { found.request.pond_id } else { none }
 }
 
-pub type Action = withdraw | confirm | decline
+pub type Action = withdraw | decline | call_off | confirm | weigh
+
+// Where a request's week is, compared with today.
+type Timing = ahead | this_week | past
 
 // Returns why the user may not do this, or none if they may. The page is sent the same answers, so
 // it offers only what the server would allow.
 pub fn refusal(user: User, found: FarmRequest, action: Action, today: time.Date) -> Str? {
-  reason_against(action, found.farm_id == user.id, found.request.status_on(today))
+  (week, monday) = (found.request.week(), today.monday())
+  timing: Timing = if week > monday { :ahead } else if week == monday { :this_week } else { :past }
+  reason_against(action, found.farm_id == user.id, found.request.status_on(today), timing)
 }
 
 // The first row that matches wins. A request that isn't the user's own is one that they see as a
 // buyer.
-table reason_against(action: Action, is_own: Bool, status: Status) -> Str? {
-  :withdraw            | false | _          => "Only the farm can withdraw its request."
-  :confirm or :decline | true  | _          => "You can't answer your own request."
-  _                    | _     | :waiting   => none
-  _                    | _     | :confirmed => "A price has already been confirmed."
-  _                    | _     | :delivered => "This harvest has already been delivered."
-  _                    | _     | :declined  => "This request has been declined."
-  _                    | _     | :withdrawn => "The farm has withdrawn this request."
-  _                    | _     | :expired   => "The week of this request has passed."
-  _                    | _     | :canceled  => "This harvest has been called off."
+table reason_against(action: Action, is_own: Bool, status: Status, timing: Timing) -> Str? {
+  :withdraw                         | false | _                        | _      => "Only the farm can withdraw it."
+  :confirm or :decline or :weigh    | true  | _                        | _      => "You can't answer your own request."
+  :withdraw or :confirm or :decline | _     | :waiting                 | _      => none
+  :weigh                            | _     | :confirmed               | :ahead => "Its week hasn't begun yet."
+  :weigh                            | _     | :confirmed or :delivered | _      => none
+  :call_off                         | true  | :confirmed               | _      => none
+  :call_off                         | false | :confirmed               | :past  => none
+  :call_off                         | false | :confirmed               | _      => "The price holds until its week ends."
+  _                                 | _     | _                        | _      => too_late_or_soon(status)
+}
+
+// A buyer can't get out of a confirmed price while the farm could still deliver.
+claim every action: Action {
+  every timing: Timing {
+    action is :weigh
+      or timing is :past
+      or reason_against(action, false, :confirmed, timing) is not none
+  }
+}
+
+table too_late_or_soon(status: Status) -> Str {
+  :waiting   => "No price has been confirmed yet."
+  :confirmed => "A price has already been confirmed."
+  :delivered => "This harvest has already been delivered."
+  :declined  => "This request has been declined."
+  :withdrawn => "The farm has withdrawn this request."
+  :expired   => "The week of this request has passed."
+  :canceled  => "This harvest has been called off."
 }

@@ -1,8 +1,8 @@
 import server/access_test { Customer }
-import server/scenarios { anonymous }
+import server/scenarios { TestClient, anonymous }
 import server/two_worlds
 import ./account { joined, signed_in }
-import ./deals { asking }
+import ./deals { Cast }
 import ./main { play }
 import ./people { invited }
 import ./ponds { add_sampled_pond, details_for }
@@ -48,17 +48,32 @@ fn set_up_users(name: Str) -> Customer {
   ((clerk, _), (leaver, leaver_id)) =
     (invited("clerk-{name}", :buyer), invited("left-{name}", :buyer))
   post_prices(admin)
-  _ = add_sampled_pond(user, details_for("Idle pond of {name}"))
-  offered = add_sampled_pond(user, details_for("Pond of {name}"))
-  _ = user.send(asking(user, offered, 0))
+  add_ponds(admin, user, name)
   Customer {
     people: [user],
     staff: [copy admin, copy clerk],  // They may see every user's data.
     staff_only: [
       "/_calls/people/*", "/_calls/prices/post", "/_calls/prices/to_edit", "/_calls/deals/confirm",
-      "/_calls/deals/decline",
+      "/_calls/deals/decline", "/_calls/deals/weigh",
     ],
     refused: [(signed_out, "/_calls/account/me"), (clerk, only_for_admins)],
     leavers: [(leaver, admin.new_call(Server.people.set_disabled(leaver_id, true)))],
   }
+}
+
+// Gives a farm a pond at each stage, so that every export has something to work on.
+fn add_ponds(buyer: TestClient, farm: TestClient, name: Str) {
+  [_, offered, sold, dropped, delivered] = ["Idle", "Offered", "Sold", "Dropped", "Delivered"].map(
+    stage => {
+      Cast {
+        buyer,
+        ann: farm,
+        pond_id: add_sampled_pond(farm, details_for("{stage} pond of {name}")),
+      }
+    }
+  ) else panic("there are five")
+
+  _ = (offered.ask(0), sold.agree(0), dropped.agree(0), delivered.agree(0))
+  farm.send(Server.deals.call_off(dropped.seen(), "Called off by {name}"))
+  buyer.send(Server.deals.weigh(delivered.seen(), 1_600))
 }

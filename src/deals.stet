@@ -3,7 +3,7 @@ import calls { Seen }
 import time
 import server/backend { Now, ServerZone, Tx, User }
 import server/private_rows { Private }
-import ../share/units { Price }
+import ../share/units { Kilos, Price }
 import ./access { Action, FarmRequest }
 import ./account
 import ./calendar
@@ -97,6 +97,33 @@ export mutation decline(
   access.check_buyer(user)
   found = to_decide(db, user, seen, :decline, calendar.today(now, zone))
   save(edit db, found, found.request.after(step(db, user, :declined, now, reason)))
+}
+
+// Records what was delivered, or corrects that.
+export mutation weigh(
+  user: User,
+  edit db: State,
+  now: Now,
+  zone: ServerZone,
+  seen: Seen<Standing>,
+  kilos: Kilos,
+) {
+  access.check_buyer(user)
+  found = to_decide(db, user, seen, :weigh, calendar.today(now, zone))
+  if kilos == 0 { fail calls.invalid("Enter at least 1 kg.", field: "kilos") }
+  save(edit db, found, found.request.after(Step { ..step(db, user, :delivered, now), kilos }))
+}
+
+export mutation call_off(
+  user: User,
+  edit db: State,
+  now: Now,
+  zone: ServerZone,
+  seen: Seen<Standing>,
+  reason: Reason,
+) {
+  found = to_decide(db, user, seen, :call_off, calendar.today(now, zone))
+  save(edit db, found, found.request.after(step(db, user, :canceled, now, reason)))
 }
 
 // Finds the request that the user saw, if they may do this to it and it's still as they saw it.

@@ -1,7 +1,7 @@
 // Harvest requests as the page shows them, to their farm and to buyers alike.
 import time
 import server/backend { Now, ServerZone, User }
-import ../share/units { Price }
+import ../share/units { Kilos, Price }
 import ./access { Action, FarmRequest }
 import ./account
 import ./calendar
@@ -10,7 +10,7 @@ import ./request { Status, Step, Terms }
 import ./state { State }
 
 // The part of a request that can change, and so what a decision about it depends on.
-pub data Standing { key id: Text, status: Status, price: Price? }
+pub data Standing { key id: Text, status: Status, price: Price?, delivered: Kilos? }
 
 // `actions` are those that the user may take. `list_price_now` is what the list in force pays for
 // the projected size.
@@ -25,7 +25,12 @@ pub data Harvest {
 }
 
 pub fn standing_of(found: FarmRequest, today: time.Date) -> Standing {
-  Standing { id: found.id, status: found.request.status_on(today), price: found.request.price }
+  Standing {
+    id: found.id,
+    status: found.request.status_on(today),
+    price: found.request.price,
+    delivered: found.request.delivered(),
+  }
 }
 
 pub fn shown(db: State, user: User, found: FarmRequest, today: time.Date) -> Harvest {

@@ -52,6 +52,9 @@ pub fn Request.status_on(self, today: time.Date) -> Status {
   if @status is :waiting and @week() < today.monday() { :expired } else { @status }
 }
 
+// A weight can be corrected, so the last one counts.
+pub fn Request.delivered(self) -> Kilos? { @history.last()?.kilos }
+
 pub fn Request.deal(self) -> Deal? {
   if @status is :confirmed { Deal { week: @week(), price: try @price } } else { none }
 }

@@ -1,6 +1,6 @@
 // The forms in which a request is answered.
 import calls { Seen }
-import ../../share/units { Price }
+import ../../share/units { Kilos, Price }
 import ../../src/deals
 import ../../src/harvests { Harvest, Standing }
 import ./format
@@ -57,6 +57,64 @@ pub view DeclineForm(seen: Seen<Standing>, on.close) {
     <h2>"Decline this request"</h2>
     <ReasonField hint="The farm will read this, so name a week that would suit you if there is one."/>
     <Buttons submit="Decline it" on.cancel={on.close()}/>
+  </form>
+}
+
+pub view WithdrawForm(seen: Seen<Standing>, on.close) {
+  <form
+    on.submit={
+      await Server.deals.withdraw(seen)
+      await on.close()
+    }
+  >
+    <hgroup><h2>"Withdraw this request?"</h2><p>"You can then ask for another week."</p></hgroup>
+    <Buttons submit="Withdraw it" on.cancel={on.close()}/>
+  </form>
+}
+
+pub view CallOffForm(seen: Seen<Standing>, on.close) {
+  <form
+    on.submit={
+      await Server.deals.call_off(seen, form)
+      await on.close()
+    }
+  >
+    <hgroup>
+      <h2>"Call off this harvest?"</h2>
+      <p>"That gives up the confirmed price, and can't be undone."</p>
+    </hgroup>
+    <ReasonField hint="The farm and the buyer can both read this."/>
+    <Buttons submit="Call it off" on.cancel={on.close()}/>
+  </form>
+}
+
+pub view WeighForm(harvest: Harvest, seen: Seen<Standing>, on.close) {
+  var weighed: Kilos? = none
+
+  <form
+    on.submit={
+      await Server.deals.weigh(seen, form)
+      await on.close()
+    }
+  >
+    <hgroup>
+      <h2>"What was delivered?"</h2>
+      <p>"The farm projected {format.kilos(harvest.terms.projection.kilos)}."</p>
+    </hgroup>
+    <Field
+      label="Weight (kg)"
+      name="kilos"
+      inputmode="numeric"
+      value={edit @weighed}
+      required
+      autofocus
+    />
+    if @weighed is some(kilos) and harvest.standing.price is some(price) {
+      <p class="alert" role="status">
+        "At {format.money(price)} a kg, that comes to {format.money(price * kilos)}."
+      </p>
+    }
+    <Buttons submit="Record it" on.cancel={on.close()}/>
   </form>
 }
 

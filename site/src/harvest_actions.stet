@@ -4,48 +4,42 @@ import widgets/dialog
 import ../../src/access { Action }
 import ../../src/deals
 import ../../src/harvests { Harvest }
-import ./answer_forms { DeclineForm, PriceForm }
+import ./answer_forms { CallOffForm, DeclineForm, PriceForm, WeighForm, WithdrawForm }
+
+table label(action: Action, is_delivered: Bool) -> Str {
+  :withdraw | _     => "Withdraw"
+  :decline  | _     => "Decline"
+  :call_off | _     => "Call off"
+  :confirm  | _     => "Confirm a price"
+  :weigh    | false => "Record the delivery"
+  :weigh    | true  => "Correct the weight"
+}
 
 pub view HarvestActions(harvest: Harvest) {
   live decision = calls.deciding_on(harvest.standing)
-  var answering: Action? = none
+  live is_delivered = harvest.standing.status is :delivered
+  var chosen: Action? = none
 
-  if harvest.actions.has(:withdraw) {
+  fn close() { @chosen = none }
+
+  for offered in harvest.actions key offered {
     <button
-      on.click={
-        if await dialog.confirm(
-          "Withdraw this request?",
-          detail: "You can then ask for another week.",
-          accept: "Withdraw it",
-        ) {
-          await Server.deals.withdraw(@decision.seen)
-        }
-      }
+      class.primary={offered is :confirm | :weigh and not @is_delivered}
+      on.click={@chosen = offered}
     >
-      "Withdraw"
+      {label(offered, @is_delivered)}
     </button>
   }
-  if harvest.actions.has(:decline) {
-    <button on.click={@answering = :decline}>"Decline"</button>
-  }
-  if harvest.actions.has(:confirm) {
-    <button class="primary" on.click={@answering = :confirm}>"Confirm a price"</button>
-  }
 
-  // The dialog stays if its action is no longer allowed, so that the server can say why not.
-  if @answering is some(chosen) {
-    <dialog.Dialog
-      class="form-dialog"
-      aria-label="Answer this request"
-      on.close={@answering = none}
-    >
-      match chosen {
-        :confirm => <PriceForm
-          harvest={harvest}
-          seen={@decision.seen}
-          on.close={@answering = none}
-        />
-        else => <DeclineForm seen={@decision.seen} on.close={@answering = none}/>
+  // The dialog stays if its action is no longer allowed, so that nothing typed just vanishes.
+  if @chosen is some(begun) {
+    <dialog.Dialog class="form-dialog" aria-label={label(begun, @is_delivered)} on.close={close()}>
+      match begun {
+        :withdraw => <WithdrawForm seen={@decision.seen} on.close={close()}/>
+        :decline => <DeclineForm seen={@decision.seen} on.close={close()}/>
+        :call_off => <CallOffForm seen={@decision.seen} on.close={close()}/>
+        :confirm => <PriceForm harvest={harvest} seen={@decision.seen} on.close={close()}/>
+        :weigh => <WeighForm harvest={harvest} seen={@decision.seen} on.close={close()}/>
       }
     </dialog.Dialog>
   }

@@ -25,9 +25,12 @@ pub view HarvestBanner(harvest: Harvest) {
 fn summary(harvest: Harvest) -> Text {
   projection = harvest.terms.projection
   week = "the week of {format.day(projection.week)}"
-  price = format.money(harvest.standing.price else 0)
+  (per_kilo, delivered) = (harvest.standing.price else 0, harvest.standing.delivered else 0)
+  (price, total) = (format.money(per_kilo), format.money(per_kilo * delivered))
   match harvest.standing.status {
     :confirmed => "The buyer will pay {price} a kg in {week}, whatever happens to the price list."
+    :delivered => "You delivered {format.kilos(delivered)} at {price} a kg, which comes to {total}."
+    :canceled => "The harvest in {week} was called off. You can ask for another."
     :declined => "The buyer declined {week}. You can ask for another."
     :expired => "There was no answer before {week} ended. You can ask again."
     else => "You asked to harvest about {format.kilos(projection.kilos)} in {week}."

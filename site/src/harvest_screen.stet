@@ -38,19 +38,21 @@ view HarvestScreen(id: Text) at "/harvests/{id}" in Shell {
 }
 
 view Figures(harvest: Harvest) {
-  kilos = harvest.terms.projection.kilos
+  delivered = harvest.standing.delivered
+  kilos = delivered else harvest.terms.projection.kilos
+  kind = if delivered is none { "Projected" } else { "Delivered" }
   confirmed = harvest.standing.price
   price = confirmed else harvest.list_price_now
 
   <dl class="stats">
-    <div><dt>"Projected weight"</dt><dd>{format.kilos(kilos)}</dd></div>
+    <div><dt>"{kind} weight"</dt><dd>{format.kilos(kilos)}</dd></div>
     <div>
       <dt>
         if confirmed is none { "List price today" } else { "Confirmed price" }
       </dt>
       <dd>"{format.money(price)} a kg"</dd>
     </div>
-    <div><dt>"Projected total"</dt><dd>{format.money(price * kilos)}</dd></div>
+    <div><dt>"{kind} total"</dt><dd>{format.money(price * kilos)}</dd></div>
   </dl>
 }
 
@@ -79,7 +81,13 @@ view HistoryLine(step: Step) {
   live what = if step.status is :waiting { "Requested" } else { status.label(step.status) }
 
   <li>
-    <strong>"{@what} by {step.by}"</strong>
+    <strong>
+      if step.kilos is some(kilos) {
+        "Weighed at {format.kilos(kilos)} by {step.by}"
+      } else {
+        "{@what} by {step.by}"
+      }
+    </strong>
     if not step.note.is_blank() { <p>"“{step.note}”"</p> }
     <small class="muted">{locale.date_time(step.at)}</small>
   </li>

@@ -61,7 +61,7 @@ HarvestRow is fields.Fields
 
 fn row_of(harvest: Harvest) -> HarvestRow {
   projection = harvest.terms.projection
-  kilos = projection.kilos
+  kilos = harvest.standing.delivered else projection.kilos
   HarvestRow {
     id: harvest.standing.id,
     farm: harvest.farm,
@@ -70,7 +70,11 @@ fn row_of(harvest: Harvest) -> HarvestRow {
     grade: projection.grade,
     kilos,
     price: harvest.standing.price,
-    total: harvest.standing.price.map(price => price * kilos),
+    total: if harvest.standing.status is :canceled {
+      none
+    } else {
+      harvest.standing.price.map(price => price * kilos)
+    },
     status: harvest.standing.status,
   }
 }

@@ -1,0 +1,97 @@
+// What becomes of a confirmed harvest, in deals.stet.
+import test_tabs { css }
+import server/scenarios { wait }
+import ./account { joined }
+import ./deals { asking, cast }
+import ./harvests { table_rows }
+import ./main { play }
+import ./prices { post_prices }
+
+with scenarios
+
+test "only a buyer records a delivery, once there's a price and its week has begun" {
+  play(() => {
+    scene = cast()
+    _ = scene.ask(1)
+    expect scene.buyer.send(Server.deals.weigh(scene.seen(), 1_800)) fails e
+      and e.message == "No price has been confirmed yet."
+    scene.buyer.send(Server.deals.confirm(scene.seen(), 5, ""))
+    weighing = Server.deals.weigh(scene.seen(), 1_800)
+    expect scene.buyer.send(weighing) fails e and e.message == "Its week hasn't begun yet."
+    wait(168h)
+    expect scene.ann.send(weighing) fails e and e.kind is :forbidden
+    expect scene.buyer.send(Server.deals.weigh(scene.seen(), 0)) fails e and e.kind is :invalid
+    scene.buyer.send(weighing)
+
+    // A second buyer, whose screen doesn't have that weight yet, can't replace it unawares.
+    expect scene.buyer.send(weighing) fails e and e.code == "changed_elsewhere"
+  })
+}
+
+test "a crop that has been delivered can't be offered again, or called off" {
+  play(() => {
+    scene = cast()
+    again = asking(scene.ann, scene.pond_id, 1)
+    _ = scene.agree(0)
+    scene.buyer.send(Server.deals.weigh(scene.seen(), 1_650))
+    expect scene.ann.send(again) fails e and e.message.contains("already been requested")
+    expect scene.ann.send(Server.deals.call_off(scene.seen(), "Oops")) fails e
+      and e.message == "This harvest has already been delivered."
+  })
+}
+
+test "a buyer can only call off a harvest once its week has passed" {
+  play(() => {
+    scene = cast()
+    _ = scene.agree(1)
+    calling_off = Server.deals.call_off(scene.seen(), "Nothing came.")
+    expect joined("bo").send(calling_off) fails e and e.kind is :not_found
+    for _ in 0..2 {
+      expect scene.buyer.send(calling_off) fails e
+        and e.message == "The price holds until its week ends."
+      wait(168h)
+    }
+
+    scene.buyer.send(calling_off)
+    expect scene.latest().standing.status is :canceled
+  })
+}
+
+test "a farmer calls off a harvest, and the pond is valued at list prices again" with test_tabs {
+  play(() => {
+    scene = cast()
+    _ = scene.agree(2)
+    tab = scene.ann.open_tab("/ponds/{scene.pond_id}")
+    tab.click("Call off")
+    tab.type("Reason", "They're molting.")
+    tab.click("Call it off")
+    expect tab.is_visible(
+      "The harvest in the week of Mar 15 was called off. You can ask for another."
+    )
+    expect tab.is_enabled("Mar 15: $11,080") and tab.is_enabled("Request this harvest")
+    expect table_rows(scene.buyer.open_tab("/harvests?shelf=closed"), 8)
+      == ["ann | North | Mar 15, 2027 | Large | 1,920 kg | $6.40 | – | Called off"]
+  })
+}
+
+test "a delivery is paid at the confirmed price, and its weight can be corrected" with test_tabs {
+  play(() => {
+    scene = cast()
+    office = scene.buyer.open_tab("/harvests/{scene.agree(0)}")
+    post_prices(scene.buyer, medium: 4.1)
+    for (button, kilos) in [("Record the delivery", "165"), ("Correct the weight", "1651")] {
+      office.click(button)
+      office.type("Weight (kg)", kilos)
+      office.click("Record it")
+    }
+
+    expect office.texts(css(".stats dd")) == ["1,651 kg", "$6.40 a kg", "$10,566.40"]
+    expect office.texts(css(".history strong"))[2..]
+      == ["Weighed at 165 kg by Admin", "Weighed at 1,651 kg by Admin"]
+    farm = scene.ann.open_tab("/ponds/{scene.pond_id}")
+    expect farm.is_visible("You delivered 1,651 kg at $6.40 a kg, which comes to $10,566.40.")
+    farm.visit("/harvests?shelf=closed")
+    expect table_rows(farm, 7)
+      == ["North | Mar 1, 2027 | Medium | 1,651 kg | $6.40 | $10,566.40 | Delivered"]
+  })
+}
