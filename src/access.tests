@@ -1,3 +1,4 @@
+import calls { Seen }
 import server/access_test { Customer }
 import server/scenarios { TestClient, anonymous }
 import server/two_worlds
@@ -5,7 +6,7 @@ import ./account { joined, signed_in }
 import ./deals { Cast }
 import ./main { play }
 import ./people { invited }
-import ./ponds { add_sampled_pond, details_for }
+import ./ponds { add_sampled_pond, details_for, own_pond }
 import ./prices { post_prices }
 
 // This fails if a user can see or change what's another's, or use what's only for staff. It finds
@@ -76,4 +77,6 @@ fn add_ponds(buyer: TestClient, farm: TestClient, name: Str) {
   _ = (offered.ask(0), sold.agree(0), dropped.agree(0), delivered.agree(0))
   farm.send(Server.deals.call_off(dropped.seen(), "Called off by {name}"))
   buyer.send(Server.deals.weigh(delivered.seen(), 1_600))
+  emptied = Seen.of(own_pond(farm, delivered.pond_id))
+  farm.send(Server.ponds.restock(emptied, details_for("Restocked pond of {name}")))
 }

@@ -1,10 +1,14 @@
 // What becomes of a confirmed harvest, in deals.stet.
+import calls { Seen }
 import test_tabs { css }
 import server/scenarios { wait }
 import ./account { joined }
-import ./deals { asking, cast }
+import ./deals { Cast, asking, cast }
+import ./growth { sample }
 import ./harvests { table_rows }
 import ./main { play }
+import ./ponds { details_for, own_pond }
+import ./samples
 import ./prices { post_prices }
 
 with scenarios
@@ -93,5 +97,33 @@ test "a delivery is paid at the confirmed price, and its weight can be corrected
     farm.visit("/harvests?shelf=closed")
     expect table_rows(farm, 7)
       == ["North | Mar 1, 2027 | Medium | 1,651 kg | $6.40 | $10,566.40 | Delivered"]
+  })
+}
+
+test "a harvested pond has no forecast until a new crop has its own two samples" with test_tabs {
+  play(() => {
+    scene = cast()
+    Cast { buyer, ann, pond_id } = scene
+    first = scene.agree(0)
+    restocking = Server.ponds.restock(Seen.of(own_pond(ann, pond_id)), details_for("North"))
+    expect ann.send(restocking) fails e and e.message.starts_with("The buyer is expecting")
+    buyer.send(Server.deals.weigh(scene.seen(), 1_650))
+    expect ann.send(Server.samples.add(pond_id, sample(0, 2))) fails e
+      and e.message == "This pond has been harvested. Start a new crop first."
+
+    tab = ann.open_tab("/ponds/{pond_id}")
+    expect tab.is_visible("Ready for a new crop") and tab.count(css(".chart")) == 0
+    tab.click("Start a new crop")
+    tab.type("Shrimp alive", "150000")
+    tab.type("Losses per week (%)", "0")
+    tab.type("Feed per day ($)", "20")
+    tab.click("Start")
+    expect tab.is_visible("A forecast needs two samples") and not tab.is_visible("Delivered")
+    expect ann.send(restocking) fails e and e.code == "changed_elsewhere"
+
+    for small in [sample(-6, 1), sample(1, 2)] { ann.send(Server.samples.add(pond_id, small)) }
+    _ = scene.ask(0)
+    expect scene.latest().terms.projection.kilos == 300
+    expect ann.send(Server.harvests.one(first)).standing.delivered == 1_650
   })
 }

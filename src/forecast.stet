@@ -38,7 +38,7 @@ pub data Week {
 // `best` is the position of the week that's worth most.
 pub data Forecast { growth: Growth, weekly_gain: Grams, weeks: List<Week>, best: Size }
 
-pub type Outlook = too_few_samples | samples_too_old | no_prices | ready(Forecast)
+pub type Outlook = harvested | too_few_samples | samples_too_old | no_prices | ready(Forecast)
 
 // Everything that a forecast is worked out from.
 pub data Facts {

@@ -44,7 +44,8 @@ pub fn facts_of(db: State, pond: Pond, today: time.Date) -> Facts {
 fn report(db: State, user: User, id: Str, pond: Pond, today: time.Date) -> PondReport {
   latest = access.latest_request(db, user, id, pond.crop)
   facts = Facts { ..facts_of(db, pond, today), deal: latest?.request.deal() }
-  outlook = forecast.outlook(facts)
+  is_harvested = latest?.request.status == :delivered
+  outlook: Outlook = if is_harvested { :harvested } else { forecast.outlook(facts) }
   PondReport {
     pond: shown(id, pond),
     today,
@@ -93,11 +94,32 @@ export mutation update(
   id: Text,
   change: Edit<Details>,
 ) -> Details {
-  pond = access.pond(db, user, id)
+  pond = growing(db, user, id)
   details = change.over(details_of(pond))
   check_details(db, user, id, details, calendar.today(now, zone))
   save(edit db, user, id, Pond { ..pond, name: details.name, estimates: details.estimates })
   details
+}
+
+// Starts the pond's next crop. Its samples go, and its requests stay in the list of harvests.
+export mutation restock(
+  user: User,
+  edit db: State,
+  now: Now,
+  zone: ServerZone,
+  seen: Seen<OwnPond>,
+  details: Details,
+) {
+  (id, today) = (seen.value.id, calendar.today(now, zone))
+  pond = access.pond(db, user, id)
+  check_no_open_request(db, user, id, pond, today)
+  seen.check_unchanged(shown(id, pond))
+  check_details(db, user, id, details, today)
+  save(edit db, user, id, Pond {
+    name: details.name,
+    estimates: details.estimates,
+    crop: pond.crop + 1,
+  })
 }
 
 export mutation remove(
@@ -112,6 +134,16 @@ export mutation remove(
   check_no_open_request(db, user, id, pond, calendar.today(now, zone))
   seen.check_unchanged(shown(id, pond))
   db.ponds.remove((user.id, id))
+}
+
+// The user's pond, for a change that only makes sense while there are shrimp in it.
+pub fn growing(db: State, user: User, id: Str) -> Pond {
+  pond = access.pond(db, user, id)
+  if access.latest_request(db, user, id, pond.crop)?.request.status == :delivered {
+    fail calls.invalid("This pond has been harvested. Start a new crop first.")
+  }
+
+  pond
 }
 
 fn check_no_open_request(db: State, user: User, id: Str, pond: Pond, today: time.Date) {

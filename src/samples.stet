@@ -2,7 +2,6 @@
 import calls { Seen }
 import server/backend { Now, ServerZone, User }
 import ../share/crop { Sample }
-import ./access
 import ./calendar
 import ./ponds
 import ./state { Pond, State }
@@ -16,7 +15,7 @@ export mutation add(
   pond_id: Text,
   sample: Sample,
 ) {
-  pond = access.pond(db, user, pond_id)
+  pond = ponds.growing(db, user, pond_id)
   calendar.check_recent(sample.day, calendar.today(now, zone), "day")
   if pond.samples.any(it => it.day == sample.day) {
     fail calls.invalid("That day has a sample. To change it, remove it first.", field: "day")
@@ -27,7 +26,7 @@ export mutation add(
 }
 
 export mutation remove(user: User, edit db: State, pond_id: Text, seen: Seen<Sample>) {
-  pond = access.pond(db, user, pond_id)
+  pond = ponds.growing(db, user, pond_id)
   saved = pond.samples.first_where(it => it.day == seen.value.day) else return
   seen.check_unchanged(saved)
   samples = pond.samples.filter(it => it.day != saved.day)

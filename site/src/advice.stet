@@ -8,6 +8,7 @@ import ./format
 pub fn headline(report: PondReport) -> Text {
   if confirmed_week(report) is some(monday) { return "Harvest in the week of {format.day(monday)}" }
   match report.outlook {
+    :harvested => "Ready for a new crop"
     :too_few_samples => "A forecast needs two samples"
     :samples_too_old => "A forecast needs a new sample"
     :no_prices => "Waiting for the price list"
@@ -35,9 +36,11 @@ fn best_week(ready: Forecast) -> Text {
 // The reason for the headline.
 pub fn explanation(report: PondReport) -> Text {
   match report.outlook {
+    :harvested =>
+      "This crop has been delivered. Start a new one when you've stocked the pond again."
     :too_few_samples if report.pond.samples.is_empty() =>
-      "Add this week's sample weight below, and last week's if you have it."
-    :too_few_samples => "Add one more below, so that there's some growth to go by."
+      "Add this week's sample weight, and last week's if you have it."
+    :too_few_samples => "Add one more, so that there's some growth to go by."
     :samples_too_old => "The last one is over four weeks old, which is too long ago to go by."
     :no_prices => "The forecast will appear as soon as the packing house posts its prices."
     :ready(_) if confirmed_week(report) is not none =>

@@ -52,7 +52,7 @@ view PondCard(report: PondReport) {
       </div>
       <Sparkline forecast={ready}/>
     } else {
-      <p class="muted">{report.pond.samples.size.with_noun("sample", "samples")}</p>
+      <p class="muted">{advice.explanation(report)}</p>
     }
     <p class="verdict">{advice.headline(report)}</p>
   </li>

@@ -1,4 +1,5 @@
 // The forms for a pond's name and estimates.
+import calls
 import editing { Draft }
 import router
 import time
@@ -48,6 +49,36 @@ pub view EditPondDialog(pond: OwnPond, today: time.Date, on.close) {
       <footer>
         <button type="button" on.click={on.close()}>"Cancel"</button>
         <button class="primary">"Save"</button>
+      </footer>
+    </form>
+  </dialog.Dialog>
+}
+
+pub view NewCropDialog(pond: OwnPond, today: time.Date, on.close) {
+  live decision = calls.deciding_on(pond)
+  var draft = Draft<Details>.blank().preset((edit new) => {
+    new.name.set(pond.details.name)
+    new.estimates.stock.counted_on.set(today)
+  })
+
+  <dialog.Dialog class="form-dialog" aria-label="Start a new crop" on.close={on.close()}>
+    <form
+      edits={edit @draft}
+      key={pond.id}
+      on.submit={
+        await Server.ponds.restock(@decision.seen, form)
+        await on.close()
+      }
+    >
+      <hgroup>
+        <h2>"Start a new crop"</h2>
+        <p>"The last crop's samples are cleared. Its harvest stays in your list."</p>
+      </hgroup>
+      <Field label="Pond name" value={edit @draft.name} required/>
+      <EstimateFields estimates={edit @draft.estimates} today={today}/>
+      <footer>
+        <button type="button" on.click={on.close()}>"Cancel"</button>
+        <button class="primary">"Start"</button>
       </footer>
     </form>
   </dialog.Dialog>

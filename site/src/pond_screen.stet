@@ -11,29 +11,41 @@ import ./forecast_panel { ForecastPanel }
 import ./format
 import ./harvest_banner { HarvestBanner }
 import ./layout { Shell }
-import ./pond_forms { EditPondDialog }
+import ./pond_forms { EditPondDialog, NewCropDialog }
 import ./samples_panel { SamplesPanel }
 
 view PondScreen(id: Text) at "/ponds/{id}" in Shell {
   live report = await Server.ponds.one(id)
   live pond = @report.pond
+  live is_harvested = @report.outlook is :harvested
+  var is_restocking = false
 
   <title>{@pond.details.name}</title>
   <header>
     <h1>{@pond.details.name}</h1>
-    <PondMenu pond={@pond}/>
+    <div class="row">
+      if @is_harvested {
+        <button class="primary" on.click={@is_restocking = true}>"Start a new crop"</button>
+      }
+      <PondMenu pond={@pond} on.restock={@is_restocking = true}/>
+    </div>
   </header>
   if @report.harvest is some(harvest) {
     <HarvestBanner key={harvest.standing.id} harvest={harvest}/>
   }
   <ForecastPanel report={@report}/>
-  <div class="panels">
-    <SamplesPanel pond={@pond} today={@report.today}/>
-    <EstimatesPanel pond={@pond} today={@report.today}/>
-  </div>
+  if not @is_harvested {
+    <div class="panels">
+      <SamplesPanel pond={@pond} today={@report.today}/>
+      <EstimatesPanel pond={@pond} today={@report.today}/>
+    </div>
+  }
+  if @is_restocking {
+    <NewCropDialog key={id} pond={@pond} today={@report.today} on.close={@is_restocking = false}/>
+  }
 }
 
-view PondMenu(pond: OwnPond) {
+view PondMenu(pond: OwnPond, on.restock) {
   live decision = calls.deciding_on(pond)
 
   action remove() {
@@ -52,6 +64,7 @@ view PondMenu(pond: OwnPond) {
 
   <menus.Menu class="ghost icon" aria-label="More for this pond">
     view label() { <Icon name={icons.ellipsis}/> }
+    <menus.MenuItem on.click={on.restock()}>"Start a new crop"</menus.MenuItem>
     <menus.MenuItem on.click={remove()}>"Remove this pond"</menus.MenuItem>
   </menus.Menu>
 }
