@@ -55,7 +55,7 @@ fn set_up_users(name: Str) -> Customer {
     staff: [copy admin, copy clerk],  // They may see every user's data.
     staff_only: [
       "/_calls/people/*", "/_calls/prices/post", "/_calls/prices/to_edit", "/_calls/deals/confirm",
-      "/_calls/deals/decline", "/_calls/deals/weigh",
+      "/_calls/deals/decline", "/_calls/deals/weigh", "/_calls/intake/*",
     ],
     refused: [(signed_out, "/_calls/account/me"), (clerk, only_for_admins)],
     leavers: [(leaver, admin.new_call(Server.people.set_disabled(leaver_id, true)))],

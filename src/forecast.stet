@@ -68,7 +68,7 @@ pub fn outlook(facts: Facts) -> Outlook {
 
 // This week is valued today, and each later one on its Monday. The shrimp have then reached their
 // grade whichever day of that week they're harvested.
-fn harvest_day(today: time.Date, weeks_ahead: Size) -> time.Date {
+pub fn harvest_day(today: time.Date, weeks_ahead: Size) -> time.Date {
   if weeks_ahead == 0 { return today }
   today.monday().plus_days(7 * weeks_ahead) else panic("that's before the year 10000")
 }

@@ -5,6 +5,7 @@ import ./account
 import ./account_mail
 import ./deals
 import ./harvests
+import ./intake
 import ./people
 import ./ponds
 import ./prices
@@ -24,6 +25,7 @@ pub fn add(edit router: backend.Router) {
   account.add_routes(edit router)
   deals.add_routes(edit router)
   harvests.add_routes(edit router)
+  intake.add_routes(edit router)
   people.add_routes(edit router)
   ponds.add_routes(edit router)
   prices.add_routes(edit router)

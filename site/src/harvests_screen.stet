@@ -9,6 +9,7 @@ import ../../src/account
 import ../../src/harvests { Harvest, Shelf }
 import ../../src/request { Status }
 import ./format
+import ./intake_chart { IntakeChart }
 import ./layout { Shell }
 import ./status { StatusBadge }
 
@@ -29,6 +30,7 @@ view HarvestsScreen(edit shelf: Shelf = :open) at "/harvests" in Shell {
       </p>
     </hgroup>
   </header>
+  if @me.is_buyer { <IntakeChart/> }
   <tabs.Tabs
     id="shelves"
     aria-label="Harvests"
