@@ -10,6 +10,9 @@
 }
 
 .account a { max-width: 34vw; overflow: hidden; text-overflow: ellipsis; white-space: nowrap }
+.stats { margin-block: 0.5rem }
+.stats > div > dd:first-of-type { font-size: clamp(1.1rem, 2.6vw, 1.5rem) }
+form > p { margin-block: 0 }
 .short-form { max-width: 28rem }
 
 /* Signing in */
@@ -28,7 +31,8 @@
 .sign-in-again::backdrop { background: var(--background) }
 fieldset[name=code] { display: contents }
 
-/* The price editor */
+/* Prices */
+.price-table { max-width: 44rem }
 .price-editor { max-width: 44rem }
 .grade-rows { display: grid; gap: 0.5rem }
 .grade-row { display: grid; grid-template-columns: 1fr 1fr 1fr 2.25rem; gap: 0.5rem; align-items: start }
@@ -55,7 +59,7 @@ fieldset[name=code] { display: contents }
 h1 { overflow-wrap: anywhere }
 .panels { display: grid; grid-template-columns: minmax(0, 3fr) minmax(0, 2fr); gap: 1rem; align-items: start }
 .forecast h2 { font-size: 1.5rem }
-.footnote { font-size: 0.85rem }
+.footnote { max-width: none; margin-block: 0; font-size: 0.85rem }
 tr:has(.best-week) { --row-background: var(--coral-soft) }
 .panel-top { display: flex; align-items: center; justify-content: space-between; gap: 1rem }
 .card h2 { margin: 0 }
@@ -71,6 +75,7 @@ tr:has(.best-week) { --row-background: var(--coral-soft) }
 @media (max-width: 52rem) {
   .panels { grid-template-columns: minmax(0, 1fr) }
   .sample-form { grid-template-columns: 1fr 1fr }
+  .choice > button { width: 100% }
   .sample-form > button { grid-column: 1 / -1; margin-top: 0 }
 }
 
@@ -78,6 +83,7 @@ tr:has(.best-week) { --row-background: var(--coral-soft) }
 .choice p, .harvest-banner p { margin: 0 }
 .harvest-banner { display: flex; flex-wrap: wrap; align-items: center; gap: 0.75rem 1rem; background: var(--muted) }
 .harvest-banner > div:first-child { flex: 1 1 18rem; display: grid; gap: 0.35rem; justify-items: start; overflow-wrap: anywhere }
+.harvest-banner .badge { background: var(--card) }
 .harvest-banner.status-waiting { background: var(--warning-soft) }
 .harvest-banner.status-confirmed { background: var(--success-soft) }
 .history { display: grid; gap: 1rem; margin: 0; padding: 0; list-style: none }

@@ -127,3 +127,16 @@ test "a harvested pond has no forecast until a new crop has its own two samples"
     expect ann.send(Server.harvests.one(first)).standing.delivered == 1_650
   })
 }
+
+test "a confirmed harvest whose week has passed keeps its price, and says what to do"
+    with test_tabs {
+  play(() => {
+    scene = cast()
+    _ = scene.agree(0)
+    wait(168h)
+    tab = scene.ann.open_tab("/ponds/{scene.pond_id}")
+    expect tab.is_visible("The delivery hasn't been recorded yet") and not tab.is_visible("Agreed")
+    scene.buyer.send(Server.deals.weigh(scene.seen(), 1_700))
+    expect scene.latest().standing.price == 6.4
+  })
+}

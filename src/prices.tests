@@ -65,8 +65,8 @@ fn fill_grade(tab: BrowserTab, number: Int, name: Str, from: Str, price: Str) {
 
 test "a buyer writes the first list, and mends a mistake in it" with scenarios, test_tabs {
   play(() => {
-    tab = signed_in("admin").open_tab("/prices")
-    tab.click("Post new prices")
+    tab = signed_in("admin").open_tab("/")
+    tab.click("post your prices")
     fill_grade(tab, 1, "Big", "18.5", "3")
     fill_grade(tab, 2, "Little", "0", "3.25")
     fill_grade(tab, 3, "Unwanted", "30", "9")
@@ -84,7 +84,8 @@ test "a buyer writes the first list, and mends a mistake in it" with scenarios, 
 
 test "the usual count grades only need their prices" with scenarios, test_tabs {
   play(() => {
-    tab = signed_in("admin").open_tab("/prices/edit")
+    tab = signed_in("admin").open_tab("/prices")
+    tab.click("Post new prices")
     tab.click("Start from the usual count grades")
     for number in 1..=8 { tab.type("Price of grade {number}", "{number}") }
     tab.click("Post prices")

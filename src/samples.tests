@@ -20,6 +20,8 @@ test "samples are listed newest first with their gains, however they were entere
   play(() => {
     ann = joined("ann")
     tab = ann.open_tab("/ponds/{ann.send(Server.ponds.add(details_for("North")))}")
+    tab.click("New sample")
+    expect tab.is_focused("Average weight (g)")
     expect tab.value("Sampled on") == "2027-03-01"
     add_by_form(tab, 1, "13.8")
     add_by_form(tab, -20, "11")

@@ -6,7 +6,11 @@ import ./format
 
 // What to do next, in a few words.
 pub fn headline(report: PondReport) -> Text {
-  if confirmed_week(report) is some(monday) { return "Harvest in the week of {format.day(monday)}" }
+  if confirmed_week(report) is some(monday) {
+    if monday < report.today.monday() { return "The delivery hasn't been recorded yet" }
+    return "Harvest in the week of {format.day(monday)}"
+  }
+
   match report.outlook {
     :harvested => "Ready for a new crop"
     :too_few_samples => "A forecast needs two samples"
@@ -40,11 +44,13 @@ pub fn explanation(report: PondReport) -> Text {
       "This crop has been delivered. Start a new one when you've stocked the pond again."
     :too_few_samples if report.pond.samples.is_empty() =>
       "Add this week's sample weight, and last week's if you have it."
-    :too_few_samples => "Add one more, so that there's some growth to go by."
-    :samples_too_old => "The last one is over four weeks old, which is too long ago to go by."
+    :too_few_samples => "Add one more sample, so that there's some growth to go by."
+    :samples_too_old => "The last sample is over four weeks old, which is too long ago to go by."
     :no_prices => "The forecast will appear as soon as the packing house posts its prices."
-    :ready(_) if confirmed_week(report) is not none =>
+    :ready(ready) if ready.weeks.any(week => week.is_confirmed) =>
       "That week has your confirmed price. The others have today's list prices."
+    :ready(_) if confirmed_week(report) is not none =>
+      "If the shrimp are still in the pond, call that harvest off and request a new week."
     :ready(ready) => why_best(ready)
   }
 }

@@ -42,6 +42,10 @@ view Choices(report: PondReport, ready: Forecast) {
       <h2>{advice.headline(report)}</h2>
       <p>{advice.explanation(report)}</p>
     </hgroup>
+    <p class="muted footnote">
+      <strong>"Value after feed, by harvest week."</strong>
+      if @may_ask { " Pick a week to request it." }
+    </p>
     <ValueChart
       forecast={ready}
       chosen={@chosen}

@@ -7,6 +7,7 @@ import widgets/tabs
 import ../../share/units { Kilos, Money, Price }
 import ../../src/account
 import ../../src/harvests { Harvest, Shelf }
+import ../../src/prices
 import ../../src/request { Status }
 import ./format
 import ./intake_chart { IntakeChart }
@@ -15,6 +16,7 @@ import ./status { StatusBadge }
 
 view HarvestsScreen(edit shelf: Shelf = :open) at "/harvests" in Shell {
   live me = await Server.account.me()
+  live posted = await Server.prices.current()
   live listed = await Server.harvests.list(@shelf)
 
   <title>"Harvests"</title>
@@ -30,7 +32,16 @@ view HarvestsScreen(edit shelf: Shelf = :open) at "/harvests" in Shell {
       </p>
     </hgroup>
   </header>
-  if @me.is_buyer { <IntakeChart/> }
+  if @me.is_buyer and @posted is none {
+    <p class="alert warning">
+      <span>
+        "Farms can't see a forecast or request a harvest until you "
+        <a href="/prices/edit">"post your prices"</a> "."
+      </span>
+    </p>
+  } else if @me.is_buyer {
+    <IntakeChart/>
+  }
   <tabs.Tabs
     id="shelves"
     aria-label="Harvests"
@@ -89,7 +100,7 @@ view HarvestTable(listed: [Harvest], shelf: Shelf, shows_farm: Bool) {
     data_table.column("grade", "Grade"),
     data_table.column("kilos", "Weight"),
     data_table.column("price", "Price per kg"),
-    data_table.column("total", "Total"),
+    data_table.column("total", "Total", cell_class: "wide-only"),
     data_table.column("status", "Status", cell_class: "card-top"),
   ].filter(column => shows_farm or column.field != "farm")
   live order = if shelf is :open { "status,week" } else { "-week" }

@@ -14,7 +14,9 @@ pub view IntakeChart() {
       <span class="legend"><i class="waiting"></i>"Waiting for a price"</span>
     </div>
     <ol>
-      for position, week in @weeks { <WeekBar week={week} position={position} scale={max(@busiest, 1)}/> }
+      for position, week in @weeks {
+        <WeekBar week={week} position={position} scale={max(@busiest, 1)}/>
+      }
     </ol>
   </div>
 }
@@ -33,7 +35,10 @@ view WeekBar(week: IntakeWeek, position: Size, scale: Int) {
 
 fn summary(week: IntakeWeek) -> Text {
   var parts = List<Text>()
-  if week.confirmed > 0 { parts.push("{format.kilos(week.confirmed)} for {format.whole_money(week.cost)}") }
+  if week.confirmed > 0 {
+    parts.push("{format.kilos(week.confirmed)} for {format.whole_money(week.cost)}")
+  }
+
   if week.waiting > 0 { parts.push("{format.kilos(week.waiting)} waiting") }
   if parts.is_empty() { "Nothing yet" } else { parts.join(", ") }
 }

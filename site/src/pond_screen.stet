@@ -22,10 +22,19 @@ view PondScreen(id: Text) at "/ponds/{id}" in Shell {
 
   <title>{@pond.details.name}</title>
   <header>
-    <h1>{@pond.details.name}</h1>
+    <hgroup>
+      <h1>{@pond.details.name}</h1>
+      if @pond.samples.last() is some(last) {
+        <p>"Last sampled on {format.day(last.day)}, at {format.grams(last.weight)}"</p>
+      }
+    </hgroup>
     <div class="row">
       if @is_harvested {
         <button class="primary" on.click={@is_restocking = true}>"Start a new crop"</button>
+      } else {
+        <button on.click={Window.focus("sample-weight")}>
+          <Icon name={icons.scale}/>"New sample"
+        </button>
       }
       <PondMenu pond={@pond} on.restock={@is_restocking = true}/>
     </div>

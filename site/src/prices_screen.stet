@@ -56,13 +56,13 @@ fn largest_first(posted: Prices) -> List<GradeRow> {
 view PriceTable(posted: Prices) {
   live columns = [
     data_table.column("name", "Grade", sortable: false),
-    data_table.column("from", "Average weight", sortable: false),
-    data_table.column("price", "Price per kg", sortable: false),
-    data_table.column("change", "Since the last list", sortable: false),
+    data_table.column("from", "Size", sortable: false),
+    data_table.column("price", "Per kg", sortable: false),
+    data_table.column("change", "Change", sortable: false),
   ]
   live table = data_table.table(largest_first(posted), row => "{row.from}", @columns)
 
-  <data_table.Table table={@table} label="Prices by grade">
+  <data_table.Table table={@table} label="Prices by grade" class="price-table" cards={false}>
     view cell(row, field) {
       match field {
         "name" => <strong>{row.name}</strong>

@@ -26,6 +26,7 @@ pub view SamplesPanel(pond: OwnPond, today: time.Date) {
       <Field label="Sampled on" name="day" type="date" value={today} required/>
       <Field
         label="Average weight (g)"
+        id="sample-weight"
         name="weight"
         inputmode="decimal"
         autocomplete="off"
