@@ -10,7 +10,8 @@
 }
 
 .account a { max-width: 34vw; overflow: hidden; text-overflow: ellipsis; white-space: nowrap }
-.stats { margin-block: 0.5rem }
+.flow > .stats { margin-block: 1.5rem }
+.list > li { align-items: center; column-gap: 0.75rem }
 .stats > div > dd:first-of-type { font-size: clamp(1.1rem, 2.6vw, 1.5rem) }
 form > p { margin-block: 0 }
 .short-form { max-width: 28rem }
@@ -61,6 +62,7 @@ h1 { overflow-wrap: anywhere }
 .forecast h2 { font-size: 1.5rem }
 .footnote { max-width: none; margin-block: 0; font-size: 0.85rem }
 tr:has(.best-week) { --row-background: var(--coral-soft) }
+.week-table { min-width: 0 }
 .panel-top { display: flex; align-items: center; justify-content: space-between; gap: 1rem }
 .card h2 { margin: 0 }
 .sample-form { display: grid; grid-template-columns: 1fr 1fr auto; gap: 0.75rem; align-items: start }
@@ -69,7 +71,7 @@ tr:has(.best-week) { --row-background: var(--coral-soft) }
 .facts > div { display: flex; align-items: baseline; justify-content: space-between; gap: 1rem; padding-block: 0.6rem; border-top: 1px solid var(--border) }
 .facts > div:first-child { border-top: 0 }
 .facts dt { color: var(--muted-foreground); font-weight: 400 }
-.facts dd { margin: 0; font-weight: 550; text-align: end; font-variant-numeric: tabular-nums }
+.facts dd { margin: 0; font-weight: 550; text-align: end; overflow-wrap: anywhere; font-variant-numeric: tabular-nums }
 .private { display: flex; align-items: center; gap: 0.5rem; color: var(--muted-foreground); font-size: 0.85rem }
 
 @media (max-width: 52rem) {

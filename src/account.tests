@@ -80,3 +80,13 @@ test "nobody joins without the code that was mailed to their address" with scena
     expect anonymous().send(Server.account.sign_in("bo@example.com", "a-password")) fails _
   })
 }
+
+test "a farmer renames their farm" with scenarios, test_tabs {
+  play(() => {
+    ann = joined("ann")
+    tab = ann.open_tab("/account")
+    tab.type("Farm name", "Laguna Azul")
+    tab.click("Change name")
+    expect ann.send(Server.account.me()).name == "Laguna Azul"
+  })
+}

@@ -27,7 +27,8 @@ export mutation ask(
   today = calendar.today(tx.now, zone)
   pond = access.pond(db, user, pond_id)
   free_crop(edit db, user, pond_id, pond, today)
-  terms = terms_for(db, pond, seen, today)
+  farm_email = tx.members.get(user.id)?.name else panic("the user is signed in")
+  terms = terms_for(db, farm_email, pond, seen, today)
   history: List<Step> = [step(db, user, :waiting, tx.now, note)]
   id = tx.new_id()
   db.requests.insert(id, Private(user.id, Request { pond_id, crop: pond.crop, terms, history }))
@@ -46,7 +47,13 @@ fn free_crop(edit db: State, user: User, pond_id: Str, pond: Pond, today: time.D
   }
 }
 
-fn terms_for(db: State, pond: Pond, seen: Seen<Projection>, today: time.Date) -> Terms {
+fn terms_for(
+  db: State,
+  farm_email: Str,
+  pond: Pond,
+  seen: Seen<Projection>,
+  today: time.Date,
+) -> Terms {
   :ready(ready) = forecast.outlook(ponds.facts_of(db, pond, today))
     else fail calls.invalid("This pond has no forecast, so a harvest can't be requested yet.")
   week = ready.weeks.first_where(it => it.projection.week == seen.value.week)
@@ -56,7 +63,12 @@ fn terms_for(db: State, pond: Pond, seen: Seen<Projection>, today: time.Date) ->
     fail calls.invalid("There would be nothing to harvest then.")
   }
 
-  Terms { pond_name: pond.name, projection: week.projection, last_sample: ready.growth.latest }
+  Terms {
+    farm_email,
+    pond_name: pond.name,
+    projection: week.projection,
+    last_sample: ready.growth.latest,
+  }
 }
 
 export mutation withdraw(

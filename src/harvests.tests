@@ -62,8 +62,9 @@ test "a buyer reads what was requested, which later samples don't change" {
     office = scene.buyer.open_tab("/harvests")
     office.click("North")
     expect office.texts(css(".stats dd")) == ["1,920 kg", "$6.50 a kg", "$12,480.00"]
-    expect office.texts(css(".facts dd"))
-      == ["17.0 g on Mar 1", "20.0 g on Mar 15", "1,920 kg", "Large", "$6.50 a kg"]
+    expect office.texts(css(".facts dd")) == [
+      "ann@example.com", "17.0 g on Mar 1", "20.0 g on Mar 15", "1,920 kg", "Large", "$6.50 a kg",
+    ]
     expect office.texts(css(".history strong")) == ["Requested by ann"]
     expect office.is_visible("“Trucks by the north gate.”")
     expect not office.is_visible("Withdraw") and not office.is_visible("Open the pond")

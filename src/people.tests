@@ -32,9 +32,9 @@ test "an admin invites someone as a buyer, demotes them, and disables them"
 
     ann = signed_in("ann")
     expect ann.send(Server.people.list()).size == 2
-    office.click("Make ann@example.com farmer")
+    for step in ["Change ann@example.com", "Make farmer", "Change role"] { office.click(step) }
     expect ann.send(Server.people.list()) fails e and e.kind is :forbidden
-    office.click("Disable ann@example.com")
+    for step in ["Change ann@example.com", "Disable"] { office.click(step) }
     expect ann.send(Server.people.list()) fails e and e.kind is :signed_out
   })
 }

@@ -29,7 +29,8 @@ pub table may_follow(earlier: Status, later: Status) -> Bool {
 }
 
 // All that the buyer learns about a pond. It's copied when the farmer asks, and never changes.
-pub data Terms { pond_name: Text, projection: Projection, last_sample: Sample }
+// Anyone can give their farm any name, so the email address says whose it is.
+pub data Terms { farm_email: Text, pond_name: Text, projection: Projection, last_sample: Sample }
 
 // One line of a request's history. `by` is a name, and `kilos` is a delivery's weight.
 pub data Step { status: Status, by: Text, at: Moment, note: Note = "", kilos: Kilos? = none }

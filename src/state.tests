@@ -17,7 +17,13 @@ fn pond_of(farm_id: Str, name: PondName = "North") -> Private<Pond> {
 fn request_of(farm_id: Str, status: Status, price: Price = 5, week: Size = 0) -> Private<Request> {
   forecast = forecast_of(facts_with())
   projection = forecast.weeks[week].projection
-  terms = Terms { pond_name: "North", projection, last_sample: forecast.growth.latest }
+  terms = Terms {
+    farm_email: "",
+    pond_name: "North",
+    projection,
+    last_sample: forecast.growth.latest,
+  }
+
   confirmed = if status.has_price { some(price) } else { none }
   Private(farm_id, Request {
     pond_id: "north",

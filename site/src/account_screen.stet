@@ -1,5 +1,7 @@
 // A user's own account.
-import ../../src/account
+import editing { Draft }
+import widgets/toasts
+import ../../src/account { Me }
 import ./layout { Field, Shell }
 
 view AccountScreen() at "/account" in Shell {
@@ -8,8 +10,9 @@ view AccountScreen() at "/account" in Shell {
 
   <title>"Your account"</title>
   <header>
-    <hgroup><h1>"Your account"</h1><p>{@me.name}</p></hgroup>
+    <h1>"Your account"</h1>
   </header>
+  <NameForm me={@me}/>
   <form
     class="card short-form"
     on.submit={
@@ -37,5 +40,26 @@ view AccountScreen() at "/account" in Shell {
     <p role="status">
       if @is_changed { "Your password has been changed." }
     </p>
+  </form>
+}
+
+view NameForm(me: Me) {
+  var draft = Draft.of(me.name)
+
+  <form
+    class="card short-form"
+    edits={edit @draft}
+    key={1}
+    on.submit={
+      await Server.account.rename(form)
+      toasts.show("The name has been changed.", kind: :success)
+    }
+  >
+    <Field
+      label={if me.is_buyer { "Your name" } else { "Farm name" }}
+      value={edit @draft}
+      required
+    />
+    <button>"Change name"</button>
   </form>
 }

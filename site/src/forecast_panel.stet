@@ -14,10 +14,13 @@ pub view ForecastPanel(report: PondReport) {
     <Cautions insights={report.insights}/>
     <Choices report={report} ready={ready}/>
     <KeyFigures ready={ready} insights={report.insights}/>
-    <WeekTable forecast={ready}/>
-    <p class="muted footnote">
-      "This week is valued today, and later weeks on their Mondays. Feed that's already eaten is left out. The dashed line is today's value."
-    </p>
+    <div class="card stack">
+      <h2>"Week by week"</h2>
+      <WeekTable forecast={ready}/>
+      <p class="muted footnote">
+        "This week is valued today, and later weeks on their Mondays. Feed that's already eaten is left out. The chart's dashed line is today's value."
+      </p>
+    </div>
   } else {
     <div class="empty no-forecast">
       <Icon name={icons.chart_line}/>

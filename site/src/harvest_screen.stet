@@ -62,6 +62,7 @@ view Requested(terms: Terms) {
   <div class="card stack">
     <h2>"When it was requested"</h2>
     <dl class="facts">
+      <div><dt>"Contact"</dt><dd>{terms.farm_email}</dd></div>
       <div>
         <dt>"Last sample"</dt>
         <dd>"{format.grams(terms.last_sample.weight)} on {format.day(terms.last_sample.day)}"</dd>
