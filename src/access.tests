@@ -1,13 +1,18 @@
-import calls { Seen }
+import calls { Edit, Seen }
 import server/access_test { Customer }
-import server/scenarios { TestClient, anonymous }
+import server/scenarios { Reply, TestClient, anonymous }
 import server/two_worlds
+import ../share/crop { SampleWeight }
+import ../share/grades { three_grades }
 import ./account { joined, signed_in }
-import ./deals { Cast }
+import ./deals { Cast, asking, cast }
+import ./growth { sample }
+import ./samples
 import ./main { play }
 import ./people { invited }
 import ./ponds { add_sampled_pond, details_for, own_pond }
-import ./prices { post_prices }
+import ./prices { Sheet, post_prices }
+import ./reset
 
 // This fails if a user can see or change what's another's, or use what's only for staff. It finds
 // each export by itself. What the app is meant to share is listed here.
@@ -20,9 +25,9 @@ test "each route keeps users apart" with scenarios {
   ])
 }
 
-// The test above lets a `:shared` route send anything. This one plays a scene twice, changing only
-// a secret, and fails if any route then sends an outsider something different.
-test "only staff can tell what a member's email address is" with scenarios {
+// Each of these plays a scene twice, changing only a secret, and fails if any route then sends an
+// outsider something different.
+test "only buyers can tell what a member's email address is" with scenarios {
   set_time_limit(5m)
   two_worlds.run(play, worlds => {
     (admin, (bo, _)) = (signed_in("admin"), invited("bo"))
@@ -32,7 +37,65 @@ test "only staff can tell what a member's email address is" with scenarios {
       () => admin.post_call(Server.people.invite("Ann", "ann@example.com", :farmer)),
       () => admin.post_call(Server.people.invite("Ann", "amy@example.com", :farmer)),
     )
+    try_awkward_calls(bo)
   })
+}
+
+test "nothing tells the buyer a feed cost, from the request to the delivery" with scenarios {
+  set_time_limit(5m)
+  two_worlds.run(play, worlds => {
+    scene = cast()
+    change_feed(edit worlds, scene)
+    _ = scene.agree(0)
+    post_prices(scene.buyer, large: 7)
+    scene.buyer.send(Server.deals.weigh(scene.seen(), 1_600))
+    try_awkward_calls(scene.buyer)
+  })
+}
+
+// The two costs are so far apart that they make different weeks the best.
+fn change_feed(edit worlds: two_worlds.Worlds, scene: Cast) {
+  changes = [
+    Edit.of(details_for("North"), details_for("North", 2, 90)),
+    Edit.of(details_for("North"), details_for("North", 2, 900)),
+  ]
+  _ = worlds.secretly_either(
+    owner: scene.ann,
+    outsiders: [copy scene.buyer],
+    () => scene.ann.post_call(Server.ponds.update(scene.pond_id, changes[0])),
+    () => scene.ann.post_call(Server.ponds.update(scene.pond_id, changes[1])),
+  )
+}
+
+test "nothing tells one farm what another has sampled or requested" with scenarios {
+  set_time_limit(5m)
+  two_worlds.run(play, worlds => {
+    (Cast { ann, pond_id, .. }, bo) = (cast(), joined("bo"))
+    _ = worlds.secretly_either(
+      owner: ann,
+      outsiders: [copy bo, anonymous()],
+      () => sample_and_ask(ann, pond_id, 16.5, weeks_ahead: 1),
+      () => sample_and_ask(ann, pond_id, 16.9, weeks_ahead: 2),
+    )
+    try_awkward_calls(bo)
+  })
+}
+
+fn sample_and_ask(
+  farm: TestClient,
+  pond_id: Str,
+  weight: SampleWeight,
+  weeks_ahead: Size,
+) -> Reply {
+  farm.send(Server.samples.add(pond_id, sample(0, weight)))
+  farm.post_call(asking(farm, pond_id, weeks_ahead))
+}
+
+// two_worlds can't make these calls up by itself.
+fn try_awkward_calls(outsider: TestClient) {
+  change = Edit.of(Sheet { grades: [] }, Sheet { grades: three_grades().grades })
+  _ = outsider.post_call(Server.prices.post(change))
+  _ = outsider.post_call(Server.reset.set_password("a-guess", "a-password"))
 }
 
 // List what a lower role may use after `except`, so that a route that's added later is refused too.
