@@ -9,6 +9,7 @@ import ./account
 import ./calendar
 import ./forecast { Projection }
 import ./harvests { Standing }
+import ./notices
 import ./ponds
 import ./request { Note, Reason, Request, Status, Step, Terms }
 import ./state { Pond, State }
@@ -86,6 +87,7 @@ export mutation withdraw(
 export mutation confirm(
   user: User,
   edit db: State,
+  edit tx: Tx,
   now: Now,
   zone: ServerZone,
   seen: Seen<Standing>,
@@ -96,11 +98,13 @@ export mutation confirm(
   found = to_decide(db, user, seen, :confirm, calendar.today(now, zone))
   history = found.request.history + [step(db, user, :confirmed, now, note)]
   save(edit db, found, Request { ..found.request, status: :confirmed, price, history })
+  notices.tell_farm(edit tx, found)
 }
 
 export mutation decline(
   user: User,
   edit db: State,
+  edit tx: Tx,
   now: Now,
   zone: ServerZone,
   seen: Seen<Standing>,
@@ -109,6 +113,7 @@ export mutation decline(
   access.check_buyer(user)
   found = to_decide(db, user, seen, :decline, calendar.today(now, zone))
   save(edit db, found, found.request.after(step(db, user, :declined, now, reason)))
+  notices.tell_farm(edit tx, found)
 }
 
 // Records what was delivered, or corrects that.
