@@ -36,13 +36,18 @@ pub fn Ladder.end_of(self, position: Size) -> Weight? { @grades.get(position + 1
 
 // The position of the one grade that a size belongs to.
 pub fn Ladder.position_of(self, size: Weight) -> Size {
+  claim never panics
   claim result < @grades.size
   claim every position in 0..@grades.size { @covers(position, size) == (position == result) }
 
   @grades.find_last_where(grade => grade.from <= size) else panic("the first grade begins at 0 g")
 }
 
-pub fn Ladder.grade_of(self, size: Weight) -> Grade { @grades[@position_of(size)] }
+pub fn Ladder.grade_of(self, size: Weight) -> Grade {
+  claim any position in 0..@grades.size { @covers(position, size) and result == @grades[position] }
+
+  @grades[@position_of(size)]
+}
 
 spec fn Ladder.covers(self, position: Int, size: Weight) -> Bool {
   @grades[position].from <= size

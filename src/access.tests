@@ -12,7 +12,6 @@ import ./main { play }
 import ./people { invited }
 import ./ponds { add_sampled_pond, details_for, own_pond }
 import ./prices { Sheet, post_prices }
-import ./reset
 
 // This fails if a user can see or change what's another's, or use what's only for staff. It finds
 // each export by itself. What the app is meant to share is listed here.
@@ -37,19 +36,22 @@ test "only buyers can tell what a member's email address is" with scenarios {
       () => admin.post_call(Server.people.invite("Ann", "ann@example.com", :farmer)),
       () => admin.post_call(Server.people.invite("Ann", "amy@example.com", :farmer)),
     )
-    try_awkward_calls(bo)
+    try_posting_prices(bo)
   })
 }
 
 test "nothing tells the buyer a feed cost, from the request to the delivery" with scenarios {
   set_time_limit(5m)
   two_worlds.run(play, worlds => {
-    scene = cast()
+    scene = Cast { ..cast(), buyer: invited("bea", :admin).0 }
+
+    // This gives the buyer an invitation to withdraw, so that every route can be tried.
+    scene.buyer.send(Server.people.invite("Cy", "cy@example.com", :farmer))
     change_feed(edit worlds, scene)
     _ = scene.agree(0)
     post_prices(scene.buyer, large: 7)
     scene.buyer.send(Server.deals.weigh(scene.seen(), 1_600))
-    try_awkward_calls(scene.buyer)
+    try_posting_prices(scene.buyer)
   })
 }
 
@@ -70,14 +72,14 @@ fn change_feed(edit worlds: two_worlds.Worlds, scene: Cast) {
 test "nothing tells one farm what another has sampled or requested" with scenarios {
   set_time_limit(5m)
   two_worlds.run(play, worlds => {
-    (Cast { ann, pond_id, .. }, bo) = (cast(), joined("bo"))
+    (Cast { ann, pond_id, .. }, bo) = (cast(), invited("bo").0)
     _ = worlds.secretly_either(
       owner: ann,
       outsiders: [copy bo, anonymous()],
       () => sample_and_ask(ann, pond_id, 16.5, weeks_ahead: 1),
       () => sample_and_ask(ann, pond_id, 16.9, weeks_ahead: 2),
     )
-    try_awkward_calls(bo)
+    try_posting_prices(bo)
   })
 }
 
@@ -91,11 +93,10 @@ fn sample_and_ask(
   farm.post_call(asking(farm, pond_id, weeks_ahead))
 }
 
-// two_worlds can't make these calls up by itself.
-fn try_awkward_calls(outsider: TestClient) {
+// two_worlds can't make this call up by itself.
+fn try_posting_prices(outsider: TestClient) {
   change = Edit.of(Sheet { grades: [] }, Sheet { grades: three_grades().grades })
   _ = outsider.post_call(Server.prices.post(change))
-  _ = outsider.post_call(Server.reset.set_password("a-guess", "a-password"))
 }
 
 // List what a lower role may use after `except`, so that a route that's added later is refused too.

@@ -56,6 +56,12 @@ pub fn outlook(facts: Facts) -> Outlook {
       and facts.ladder is not none
       and time.days_between(facts.samples[facts.samples.size - 1].day, facts.today) <= 28)
 
+  // Nobody is told to wait for a week that's worth no more than today, or less than another.
+  claim if result is :ready(ready) {
+    (ready.best == 0 or ready.weeks[ready.best].value > ready.weeks[0].value)
+      and every week in ready.weeks { week.value <= ready.weeks[ready.best].value }
+  }
+
   growth = recent_growth(facts.samples) else return :too_few_samples
   if time.days_between(growth.latest.day, facts.today) > max_sample_age { return :samples_too_old }
   ladder = facts.ladder else return :no_prices
@@ -74,6 +80,8 @@ pub fn harvest_day(today: time.Date, weeks_ahead: Size) -> time.Date {
 }
 
 pub fn week_on(day: time.Date, facts: Facts, growth: Growth, ladder: Ladder) -> Week {
+  claim result.projection.grade == ladder.grade_of(result.projection.size).name
+
   // A confirmed week is valued at its confirmed price, whatever the list says.
   claim if facts.deal is some(deal) and deal.week == day.monday() {
     result.price == deal.price

@@ -70,3 +70,18 @@ test "a buyer reads what was requested, which later samples don't change" {
     expect not office.is_visible("Withdraw") and not office.is_visible("Open the pond")
   })
 }
+
+test "no screen breaks, whatever a farmer or a buyer presses" {
+  set_time_limit(2m)
+  play(() => {
+    scene = cast()
+    if each(false, true) { _ = scene.ask(0) }
+    tab = if each(false, true) {
+      scene.ann.open_tab("/ponds/{scene.pond_id}")
+    } else {
+      scene.buyer.open_tab("/")
+    }
+
+    tab.run_random_steps(60)
+  })
+}

@@ -138,6 +138,8 @@ pub State is saved_state.Stored {
 
 // Only the rules may use this, which a claim in main.stet checks.
 fn inside<T: Copy + Owned>(stored: Private<T>?) -> T? {
+  claim (result is none) == (stored is none)
+
   row = try stored
   row.read(private_rows.read_as(row.owner))
 }
