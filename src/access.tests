@@ -9,7 +9,7 @@ import ./deals { Cast, asking, cast }
 import ./growth { sample }
 import ./samples
 import ./main { play }
-import ./people { invited }
+import ./people { id_of, invited }
 import ./ponds { add_sampled_pond, details_for, own_pond }
 import ./prices { Sheet, post_prices }
 
@@ -45,13 +45,14 @@ test "nothing tells the buyer a feed cost, from the request to the delivery" wit
   two_worlds.run(play, worlds => {
     scene = Cast { ..cast(), buyer: invited("bea", :admin).0 }
 
-    // This gives the buyer an invitation to withdraw, so that every route can be tried.
-    scene.buyer.send(Server.people.invite("Cy", "cy@example.com", :farmer))
     change_feed(edit worlds, scene)
     _ = scene.agree(0)
     post_prices(scene.buyer, large: 7)
     scene.buyer.send(Server.deals.weigh(scene.seen(), 1_600))
-    try_posting_prices(scene.buyer)
+
+    // two_worlds can't make this call up by itself.
+    scene.buyer.send(Server.people.invite("Cy", "cy@example.com", :farmer))
+    scene.buyer.send(Server.people.withdraw(id_of(scene.buyer, "cy")))
   })
 }
 

@@ -1,0 +1,76 @@
+#!/usr/bin/env node
+// Fills the built server with the largest farm that it allows, and checks the answers at that size.
+import assert from "node:assert/strict"
+import { spawn } from "node:child_process"
+import { setTimeout as sleep } from "node:timers/promises"
+
+const password = "a-password"
+const settings = { SMTP: "log", TZ: "UTC0", ADMIN_EMAIL: "admin@example.com", ADMIN_PASSWORD: password }
+const server = spawn(process.env.PROGRAM, { env: { ...process.env, ...settings }, timeout: 240_000 })
+let log = ""
+for (const stream of [server.stdout, server.stderr]) stream.on("data", text => (log += text))
+
+async function logged(pattern) {
+  for (let tries = 0; tries < 600 && !pattern.test(log); tries++) await sleep(100)
+  return log.match(pattern) ?? assert.fail(`the log has no ${pattern}:\n${log}`)
+}
+
+// Returns a function that calls an export as one person, and keeps their cookies.
+function newClient() {
+  let cookie = ""
+  return async (path, input = {}) => {
+    const reply = await fetch(`${process.env.URL}/_calls/${path}`, {
+      method: "POST",
+      headers: { "content-type": "application/json", cookie },
+      body: JSON.stringify(input),
+    })
+    cookie = reply.headers.getSetCookie().map(line => line.split(";")[0]).join("; ") || cookie
+    const body = await reply.json()
+    if (!reply.ok) throw new Error(body.message)
+    return body
+  }
+}
+
+const started = Date.now()
+const daysAgo = days => new Date(started - days * 86_400_000).toISOString().slice(0, 10)
+
+async function addPond(farm, name) {
+  const stock = { alive: 100_000_000, counted_on: daysAgo(360), weekly_loss: 0 }
+  const pond_id = await farm("ponds/add", { details: { name, estimates: { stock, daily_feed: 0 } } })
+  const samples = [{ day: daysAgo(8), weight: 190 }, { day: daysAgo(1), weight: 200 }]
+  for (const sample of samples) await farm("samples/add", { pond_id, sample })
+}
+
+try {
+  await logged(/^ready/m)
+  const [buyer, farm] = [newClient(), newClient()]
+  await buyer("account/sign_in", { email: settings.ADMIN_EMAIL, password })
+  const grades = Array.from({ length: 20 }, (_, i) => ({ id: i, name: `G${i}`, from: i * 10, price: 50 * (i + 1) }))
+  await buyer("prices/post", { change: { was: { grades: [] }, now: { grades } } })
+
+  await buyer("people/invite", { name: "Big", email: "big@example.com", role: "farmer" })
+  await farm("reset/set_password", { code: (await logged(/\/reset#([\w-]+)/))[1], password })
+  await farm("account/sign_in", { email: "big@example.com", password })
+  for (let number = 1; number <= 200; number++) await addPond(farm, `Pond ${number}`)
+  await assert.rejects(addPond(farm, "One more"), /A farm can have up to 200 ponds/)
+
+  // Each pond has 20,000,000 kg at $1,000.
+  console.time("listing 200 ponds")
+  const { reports } = await farm("ponds/list")
+  console.timeEnd("listing 200 ponds")
+  assert.equal(reports.length, 200)
+  for (const { pond, outlook } of reports) {
+    const week = outlook.ready.weeks[2]
+    assert.equal(week.value, 20_000_000_000)
+    await farm("deals/ask", { pond_id: pond.id, seen: week.projection, note: "" })
+  }
+
+  for (const { standing } of await buyer("harvests/list", { shelf: "open" })) {
+    await buyer("deals/confirm", { seen: standing, price: 1_000, note: "" })
+  }
+
+  const intake = await buyer("intake/by_week")
+  assert.equal(intake.reduce((sum, week) => sum + week.cost, 0), 4_000_000_000_000)
+} finally {
+  server.kill()
+}
