@@ -25,4 +25,27 @@ The rules:
 7. Only a buyer posts prices, and a list that has been posted is never rewritten.
 8. Only a buyer confirms a price, and never on a request of their own.
 9. What a farmer asked for is never changed or erased.
-10. A crop is never sold twice.
+10. A crop is never sold twice: it has at most one request that's waiting, confirmed or delivered.
+
+## Other rules
+Prices:
+- A list has 1 to 20 grades with different names. The smallest starts at 0 g, the largest has no upper end, and a size on a boundary is in the larger grade.
+
+Ponds:
+- A farm has up to 200 ponds with different names. One can't be removed or restocked while a request for it is waiting or confirmed.
+- Weights are in tenths of a gram. A day has at most one sample. A sample or a count can't be dated in the future, or over a year ago.
+- Once a crop is delivered, its pond has no forecast and takes no samples until a new crop is started, which clears the old samples.
+- A farmer who is made a buyer can't open their ponds until they're made a farmer again.
+
+Forecasts:
+- Growth is a straight line to the latest sample, from the newest one that's at least 14 days older, or else from the oldest. Shrimp never shrink, and stop at 200 g.
+- There's no forecast if the latest sample is over 28 days old. There's a caution if it's over 10 days old, if growth was measured over fewer than 5 days, or if it's nil or over 4 g a week.
+- Losses compound weekly from the day of the count, and part of a week loses its share.
+- Weeks begin on Monday. This week is valued today, and each of the next five on its Monday, at today's list prices. A confirmed week is valued at its confirmed price.
+- A week's value is its whole kilograms times the price, less the feed from today until then. Of two equal weeks, the earlier is advised.
+
+Requests:
+- A request is for one of the forecast's six weeks. It tells the buyer the farm's name and email, the pond's name, the last sample, and that week's projected size, grade and weight. Later samples don't change it, so to update it the farmer withdraws and asks again.
+- A request that has no answer when its week ends has expired.
+- Declining and calling off need a reason. The farm is mailed a link when a buyer confirms or declines.
+- A delivery can be recorded from the Monday of its week on. A buyer can correct its weight, and the history keeps both.
