@@ -6,7 +6,7 @@ import ./account { joined, signed_in }
 import ./growth { march, sample }
 import ./harvests { Harvest }
 import ./main { play }
-import ./ponds { add_sampled_pond, own_pond }
+import ./ponds { add_sampled_pond, details_for, own_pond }
 import ./prices { post_prices }
 import ./samples
 
@@ -83,6 +83,15 @@ test "a request needs the farm's own pond, a forecast, and a week that hasn't pa
     second_week = asking(ann, pond_id, 0)
     ann.send(Server.samples.remove(pond_id, Seen.of(sample(1, 17))))
     expect ann.send(second_week) fails e and e.message.starts_with("This pond has no forecast")
+  })
+}
+
+test "a week with no shrimp left can't be requested" {
+  play(() => {
+    ann = cast().ann
+    doomed = add_sampled_pond(ann, details_for("Doomed", 100))
+    expect ann.send(asking(ann, doomed, 1)) fails e
+      and e.message == "There would be nothing to harvest then."
   })
 }
 

@@ -87,6 +87,26 @@ test "the advice says which week is best, and why" {
   })
 }
 
+test "the advice tells next week, and a peak that's out of sight, from other waits" {
+  play(() => {
+    post_prices(signed_in("admin"))
+    ann = joined("ann")
+    _ = add_sampled_pond(ann, details_for("Cheap", 0, 0))
+    large = ann.send(Server.ponds.add(details_for("Large", 0, 150)))
+    for weighed in [sample(-6, 18.5), sample(1, 19.5)] {
+      ann.send(Server.samples.add(large, weighed))
+    }
+
+    // Cheap goes from 1,700 kg at $5 to 2,450 kg at $6.50. Large goes from 1,950 kg at $5 to
+    // 2,050 kg at $6.50, and then gains $650 a week but eats $1,050.
+    tab = ann.open_tab("/ponds")
+    expect tab.texts(css(".verdict"))
+      == ["Keep growing, for $7,425 more by Apr 5", "Wait until next week for $2,525 more"]
+    expect tab.attribute(css(".pond-card:nth-child(1) .sparkline line"), "x1") == "550"
+    expect tab.attribute(css(".pond-card:nth-child(2) .sparkline line"), "x1") == "150"
+  })
+}
+
 test "there's no chart without two samples, prices and a recent sample" {
   play(() => {
     ann = joined("ann")
