@@ -139,5 +139,6 @@ test "a farmer requests the best week, withdraws, and requests another" with tes
     tab.click("Request this harvest")
     tab.click("Send request")
     expect tab.is_visible("You asked to harvest about 1,813 kg in the week of Mar 8.")
+    expect tab.texts(css(".week[aria-pressed=true] .when")) == ["Mar 8"]
   })
 }

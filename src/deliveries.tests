@@ -83,9 +83,14 @@ test "a delivery is paid at the confirmed price, and its weight can be corrected
     scene = cast()
     office = scene.buyer.open_tab("/harvests/{scene.agree(0)}")
     post_prices(scene.buyer, medium: 4.1)
-    for (button, kilos) in [("Record the delivery", "165"), ("Correct the weight", "1651")] {
+    entries = [
+      ("Record the delivery", "165", "$1,056.00"),
+      ("Correct the weight", "1651", "$10,566.40"),
+    ]
+    for (button, kilos, total) in entries {
       office.click(button)
       office.type("Weight (kg)", kilos)
+      expect office.is_visible("At $6.40 a kg, that comes to {total}.")
       office.click("Record it")
     }
 

@@ -29,6 +29,7 @@ test "the chart has each week's value, and shows where the grade changes" {
     // The line spans $2,715, from $11,080 down to $8,365.
     expect tab.attribute(css(".chart polyline"), "points")
       == "50,95 150,100 250,0 350,1 450,3 550,6"
+    expect tab.attribute(css(".week:nth-child(1) .point"), "style")?.contains("top: 95%") == true
     expect tab.texts(css(".band b")) == ["Medium", "Large"]
     expect tab.texts(css(".band small")) == ["$5.00/kg", "$6.50/kg"]
     expect tab.attribute(css(".band.step-up"), "style")?.contains("flex-grow: 4") == true
