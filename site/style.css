@@ -92,3 +92,8 @@ tr:has(.best-week) { --row-background: var(--coral-soft) }
 .history li { display: grid; gap: 0.15rem; margin: 0; padding-inline-start: 0.85rem; border-inline-start: 3px solid var(--border); overflow-wrap: anywhere }
 .history li:last-child { border-color: var(--chart-1) }
 .history p { margin: 0; white-space: pre-line }
+
+/* On a phone, the table of weeks keeps only the columns that the chart doesn't show. */
+@media (max-width: 40rem) {
+  .week-table tr > :is(:nth-child(-n + 4):not(:first-child), :nth-child(6), :nth-child(8)) { display: none }
+}

@@ -62,7 +62,7 @@ test "the chart fits a phone, with shorter amounts" {
     tab = open_pond()
     tab.resize(390, 800)
     expect tab.texts(css(".week .narrow-only"))[..3] == ["$8,500", "$8,365", "$11.1k"]
-    expect not tab.overflows_horizontally(css("html"))
+    expect not tab.overflows_horizontally(each(css("html"), css(".week-table")))
   })
 }
 

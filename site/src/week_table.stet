@@ -32,9 +32,9 @@ pub view WeekTable(forecast: Forecast) {
     data_table.column("week.alive", "Alive", sortable: false),
     data_table.column("week.projection.kilos", "Weight", sortable: false),
     data_table.column("week.price", "Per kg", sortable: false),
-    data_table.column("week.feed", "Feed until then", sortable: false),
+    data_table.column("week.feed", "More feed", sortable: false),
     data_table.column("week.value", "After feed", sortable: false),
-    data_table.column("gain", "Against today", sortable: false),
+    data_table.column("gain", "Vs today", sortable: false),
   ]
   live table = data_table.table(rows_of(forecast), row => row.name, @columns)
 
