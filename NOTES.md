@@ -25,7 +25,7 @@ The rules:
 7. Only a buyer posts prices, and a list that has been posted is never rewritten.
 8. Only a buyer confirms a price, and never on a request of their own.
 9. What a farmer asked for is never changed or erased.
-10. A crop is never sold twice: it has at most one request that's waiting, confirmed or delivered.
+10. A crop is never sold twice.
 
 ## Other rules
 Prices:
@@ -46,6 +46,7 @@ Forecasts:
 
 Requests:
 - A request is for one of the forecast's six weeks. It tells the buyer the farm's name and email, the pond's name, the last sample, and that week's projected size, grade and weight. Later samples don't change it, so to update it the farmer withdraws and asks again.
+- A crop can't be requested again while a request for it is waiting, confirmed or delivered.
 - A request that has no answer when its week ends has expired.
 - Declining and calling off need a reason. The farm is mailed a link when a buyer confirms or declines.
 - A delivery can be recorded from the Monday of its week on. A buyer can correct its weight, and the history keeps both.

@@ -27,7 +27,7 @@ export mutation ask(
 ) -> Text {
   today = calendar.today(tx.now, zone)
   pond = access.pond(db, user, pond_id)
-  free_crop(edit db, user, pond_id, pond, today)
+  check_crop_is_free(db, user, pond_id, pond, today)
   farm_email = tx.members.get(user.id)?.name else panic("the user is signed in")
   terms = terms_for(db, farm_email, pond, seen, today)
   history: List<Step> = [step(db, user, :waiting, tx.now, note)]
@@ -36,15 +36,10 @@ export mutation ask(
   id
 }
 
-// Lets go of a request that has expired, and refuses if the crop is still spoken for.
-fn free_crop(edit db: State, user: User, pond_id: Str, pond: Pond, today: time.Date) {
+fn check_crop_is_free(db: State, user: User, pond_id: Str, pond: Pond, today: time.Date) {
   latest = access.latest_request(db, user, pond_id, pond.crop) else return
   if latest.request.status_on(today).holds_crop {
     fail calls.invalid("A harvest has already been requested for this crop.")
-  }
-
-  if latest.request.status is :waiting {
-    save(edit db, latest, Request { ..latest.request, status: :expired })
   }
 }
 
@@ -55,6 +50,8 @@ fn terms_for(
   seen: Seen<Projection>,
   today: time.Date,
 ) -> Terms {
+  claim if succeeds { pond.samples.size >= 2 }
+
   :ready(ready) = forecast.outlook(ponds.facts_of(db, pond, today))
     else fail calls.invalid("This pond has no forecast, so a harvest can't be requested yet.")
   week = ready.weeks.first_where(it => it.projection.week == seen.value.week)

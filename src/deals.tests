@@ -98,13 +98,15 @@ test "a week with no shrimp left can't be requested" {
 test "a request that nobody answers expires when its week ends, and frees the crop" {
   play(() => {
     scene = cast()
-    _ = scene.ask(0)
+    first = scene.ask(0)
     wait(158h)  // until Sunday night
     expect scene.latest().standing.status is :waiting
     wait(2h)
     expect scene.latest().standing.status is :expired
     _ = scene.ask(0)
     expect scene.latest().terms.projection.week == march(8)
+    too_late = Seen.of(scene.buyer.send(Server.harvests.one(first)).standing)
+    expect scene.buyer.send(Server.deals.confirm(too_late, 5, "")) fails e and e.kind is :forbidden
   })
 }
 

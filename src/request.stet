@@ -23,9 +23,9 @@ pub table Status | has_price: Bool | holds_crop: Bool {
 pub fn Status.is_open(self) -> Bool { self is :waiting | :confirmed }
 
 pub table may_follow(earlier: Status, later: Status) -> Bool {
-  :waiting   | :confirmed or :declined or :withdrawn or :expired => true
-  :confirmed | :delivered or :canceled => true
-  _          | _                       => false
+  :waiting   | :confirmed or :declined or :withdrawn => true
+  :confirmed | :delivered or :canceled               => true
+  _          | _                                     => false
 }
 
 // All that the buyer learns about a pond. It's copied when the farmer asks, and never changes.
@@ -47,8 +47,8 @@ pub data Request {
 
 pub fn Request.week(self) -> time.Date { @terms.projection.week }
 
-// A request expires if its week ends with no answer. That's only saved once its crop is offered
-// again, so this is the status to go by.
+// A request expires if its week ends with no answer. Nothing is saved when that happens, so this
+// is the status to go by.
 pub fn Request.status_on(self, today: time.Date) -> Status {
   if @status is :waiting and @week() < today.monday() { :expired } else { @status }
 }

@@ -20,7 +20,7 @@ pub fn moves_in_order(was: Request?, now: Request?) -> Bool {
 
 // Who may save a request with this status.
 pub table may_set(status: Status, is_own: Bool, is_buyer: Bool) -> Bool {
-  :waiting or :withdrawn or :expired or :canceled | true | _ => true
+  :waiting or :withdrawn or :canceled | true                 | _    => true
   :confirmed or :declined or :delivered or :canceled | false | true => true
-  _ | _ | _ => false
+  _                                   | _                    | _    => false
 }

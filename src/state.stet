@@ -22,7 +22,7 @@ pub data RequestIndexes {
   farm: store.Index<Text>,
   is_open: store.Index<Bool>,
   crop: store.Index<(Text, Int)>,
-  held_crop: store.Index<(Text, Int)>,
+  sold_crop: store.Index<(Text, Int)>,
 }
 
 pub RequestIndexes is store.Indexes<Text, Private<Request>> {
@@ -33,7 +33,9 @@ pub RequestIndexes is store.Indexes<Text, Private<Request>> {
     @crop.add((saved.pond_id, saved.crop))
 
     // The store refuses a second row with this key, so a crop is never sold twice.
-    if saved.status.holds_crop { @held_crop.add_unique((saved.pond_id, saved.crop)) }
+    if saved.status is :confirmed | :delivered {
+      @sold_crop.add_unique((saved.pond_id, saved.crop))
+    }
   }
 }
 
@@ -138,8 +140,12 @@ pub State is saved_state.Stored {
 
 // Only the rules may use this, which a claim in main.stet checks.
 fn inside<T: Copy + Owned>(stored: Private<T>?) -> T? {
-  claim (result is none) == (stored is none)
-
   row = try stored
   row.read(private_rows.read_as(row.owner))
+}
+
+// If `inside` lost a row, the rules would let anything be done to it. This is a lemma because a
+// claim on `inside` itself makes their proofs far slower.
+pub proof fn rules_see_every_request(owner: Text, saved: Request) {
+  claim inside(some(Private(owner, saved))) is some(found) and identical(found, saved)
 }

@@ -147,10 +147,10 @@ test "a request is for a pond with two samples" {
   }
 }
 
-test "a crop is held by a request that's waiting, confirmed or delivered, and by no other" {
-  holding = Status.all.filter(status => {
-    sample_state(status).requests.find(it => it.held_crop, ("north", 1)) is not none
+test "a crop counts as sold while its request is confirmed or delivered" {
+  selling = Status.all.filter(status => {
+    sample_state(status).requests.find(it => it.sold_crop, ("north", 1)) is not none
   })
 
-  expect holding == [:waiting, :confirmed, :delivered]
+  expect selling == [:confirmed, :delivered]
 }
