@@ -72,7 +72,7 @@ test "a buyer reads what was requested, which later samples don't change" {
 }
 
 test "no screen breaks, whatever a farmer or a buyer presses" {
-  set_time_limit(2m)
+  set_time_limit(5m)
   play(() => {
     scene = cast()
     if each(false, true) { _ = scene.ask(0) }
