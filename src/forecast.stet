@@ -56,6 +56,17 @@ pub fn outlook(facts: Facts) -> Outlook {
       and facts.ladder is not none
       and time.days_between(facts.samples[facts.samples.size - 1].day, facts.today) <= 28)
 
+  claim if result is :ready(ready) { is_forecast_of(ready, facts) }
+
+  // No week is valued on a day that has gone, or is credited with feed, or with uncounted shrimp.
+  claim if result is :ready(ready) {
+    every week in ready.weeks {
+      week.projection.day >= facts.today
+        and week.feed >= 0
+        and week.alive <= facts.estimates.stock.alive
+    }
+  }
+
   // Nobody is told to wait for a week that's worth no more than today, or less than another.
   claim if result is :ready(ready) {
     (ready.best == 0 or ready.weeks[ready.best].value > ready.weeks[0].value)
@@ -75,22 +86,16 @@ pub fn outlook(facts: Facts) -> Outlook {
 // This week is valued today, and each later one on its Monday. The shrimp have then reached their
 // grade whichever day of that week they're harvested.
 pub fn harvest_day(today: time.Date, weeks_ahead: Size) -> time.Date {
+  claim is_valued_on(result, today, weeks_ahead)
+
   if weeks_ahead == 0 { return today }
   today.monday().plus_days(7 * weeks_ahead) else panic("that's before the year 10000")
 }
 
 pub fn week_on(day: time.Date, facts: Facts, growth: Growth, ladder: Ladder) -> Week {
-  claim result.projection.grade == ladder.grade_of(result.projection.size).name
-
-  // A confirmed week is valued at its confirmed price, whatever the list says.
-  claim if facts.deal is some(deal) and deal.week == day.monday() {
-    result.price == deal.price
-  } else {
-    result.price == ladder.grade_of(result.projection.size).price
-  }
-
-  claim is_rounded(result.feed, facts.estimates.daily_feed * time.days_between(facts.today, day))
-  claim is_rounded(result.value + result.feed, result.price * result.projection.kilos)
+  claim result.projection.day == day
+  claim is_projected(result.projection, growth, facts.estimates.stock, ladder)
+  claim is_valued(result, facts)
 
   Estimates { stock, daily_feed } = facts.estimates
   projection = project(day, growth, stock, ladder)
@@ -111,8 +116,6 @@ pub fn week_on(day: time.Date, facts: Facts, growth: Growth, ladder: Ladder) -> 
 fn to_dollars(amount: Money) -> Money {
   amount.round(0, :half_up) else panic("it's far from overflow")
 }
-
-spec fn is_rounded(shown: Money, exact: Money) -> Bool { exact - 0.5 <= shown <= exact + 0.5 }
 
 fn project(day: time.Date, growth: Growth, stock: Stock, ladder: Ladder) -> Projection {
   size = growth.size_on(day)
@@ -135,6 +138,55 @@ fn best_of(weeks: [Week]) -> Size {
 
   best
 }
+
+// ## What a forecast has to say
+
+// The six weeks from today's, each worked out from these facts and no others.
+pub spec fn is_forecast_of(ready: Forecast, facts: Facts) -> Bool {
+  recent_growth(facts.samples) == ready.growth
+    and ready.weeks.size == 6
+    and facts.ladder is some(ladder)
+    and every ahead, week in ready.weeks {
+      is_valued_on(week.projection.day, facts.today, ahead)
+        and is_projected(week.projection, ready.growth, facts.estimates.stock, ladder)
+        and is_valued(week, facts)
+    }
+}
+
+spec fn is_valued_on(day: time.Date, today: time.Date, weeks_ahead: Int) -> Bool {
+  if weeks_ahead == 0 {
+    day == today
+  } else {
+    time.days_between(today.monday(), day) == 7 * weeks_ahead
+  }
+}
+
+// The weight is the size times the number alive, in whole kilograms. A size's units are tenths of a
+// gram, so a kilogram has 10,000.
+pub spec fn is_projected(shown: Projection, growth: Growth, stock: Stock, ladder: Ladder) -> Bool {
+  shown.week == shown.day.monday()
+    and shown.size == growth.size_on(shown.day)
+    and shown.kilos == shown.size.units * alive_on(stock, shown.day) / 10_000
+    and shown.grade == ladder.grade_of(shown.size).name
+    and shown.list_price == ladder.grade_of(shown.size).price
+}
+
+// A confirmed week is valued at its confirmed price, whatever the list says.
+spec fn is_valued(week: Week, facts: Facts) -> Bool {
+  Projection { day, kilos, list_price, .. } = week.projection
+  has_right_price = if facts.deal is some(deal) and deal.week == day.monday() {
+    week.is_confirmed and week.price == deal.price
+  } else {
+    not week.is_confirmed and week.price == list_price
+  }
+
+  has_right_price
+    and week.alive == alive_on(facts.estimates.stock, day)
+    and is_rounded(week.feed, facts.estimates.daily_feed * time.days_between(facts.today, day))
+    and is_rounded(week.value + week.feed, week.price * kilos)
+}
+
+spec fn is_rounded(shown: Money, exact: Money) -> Bool { exact - 0.5 <= shown <= exact + 0.5 }
 
 // What a request tells the buyer is the same whatever the feed costs.
 pub proof fn projections_hide_feed(
