@@ -26,6 +26,7 @@ The rules:
 8. Only a buyer confirms a price, and never on a request of their own.
 9. What a farmer asked for is never changed or erased.
 10. A crop is never sold twice.
+11. Each step of a request is added to its history, with who took it and when, and is never rewritten. Only a buyer records a weight.
 
 ## Other rules
 Prices:

@@ -12,6 +12,24 @@ pub fn keeps_terms(was: Request?, now: Request?) -> Bool {
   later.terms == earlier.terms and later.pond_id == earlier.pond_id and later.crop == earlier.crop
 }
 
+pub fn keeps_history(was: Request?, now: Request?) -> Bool {
+  earlier = was else return true
+  later = now else return false
+  later.history.size >= earlier.history.size
+    and later.history[..earlier.history.size] == earlier.history
+}
+
+// A farm is paid by the weight in the last step, so a delivery has one and no other step does.
+pub fn records_step(was: Request?, now: Request?, by: Str, at: Moment) -> Bool {
+  later = now else return true
+  step = later.history.last() else return false
+  later.history.size == (was?.history.size else 0) + 1
+    and step.status == later.status
+    and step.by == by
+    and step.at == at
+    and if later.status is :delivered { (step.kilos else 0) > 0 } else { step.kilos is none }
+}
+
 pub fn moves_in_order(was: Request?, now: Request?) -> Bool {
   later = now else return true
   earlier = was else return later.status is :waiting

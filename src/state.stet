@@ -135,6 +135,20 @@ pub State is saved_state.Stored {
 
     kept_has_samples = tx.keeps_rule("a request is for a pond with two samples", has_samples)
     proved require kept_has_samples
+
+    history_stays = requests.all_changes(before.requests, (_, was, now) => {
+      rules.keeps_history(inside(was), inside(now))
+    })
+
+    kept_history_stays = tx.keeps_rule("a request's history is never rewritten", history_stays)
+    proved require kept_history_stays
+
+    is_recorded = requests.all_changes(before.requests, (_, was, now) => {
+      rules.records_step(inside(was), inside(now), by: names.get(tx.user_id) else "", at: tx.now)
+    })
+
+    kept_is_recorded = tx.keeps_rule("each step is added to the history", is_recorded)
+    proved require kept_is_recorded
   }
 }
 

@@ -3,7 +3,10 @@
 import ../share/grades { three_grades }
 import ../share/units { Price }
 import ./forecast { Facts, facts_with, forecast_of }
-import ./request { Status, Terms }
+import ./growth { march }
+import ./request { Status, Step, Terms }
+
+const monday_morning: Moment = march(1).start_of_day() + 9h
 
 fn price_list() -> PriceList {
   PriceList { ladder: three_grades(), posted_at: Moment.epoch() }
@@ -12,6 +15,15 @@ fn price_list() -> PriceList {
 fn pond_of(farm_id: Str, name: PondName = "North") -> Private<Pond> {
   facts = facts_with()
   Private(farm_id, Pond { name, estimates: facts.estimates, samples: facts.samples })
+}
+
+fn step_of(by: Str, status: Status) -> Step {
+  Step {
+    status,
+    by,
+    at: monday_morning,
+    kilos: if status is :delivered { some(1_650) } else { none },
+  }
 }
 
 fn request_of(farm_id: Str, status: Status, price: Price = 5, week: Size = 0) -> Private<Request> {
@@ -31,13 +43,20 @@ fn request_of(farm_id: Str, status: Status, price: Price = 5, week: Size = 0) ->
     terms,
     status,
     price: confirmed,
-    history: [],
+    history: [step_of(farm_id, status)],
   })
+}
+
+fn opened(stored: Private<Request>) -> Request { inside(stored) else panic("it has a row") }
+
+fn with_history(stored: Private<Request>, history: List<Step>) -> Private<Request> {
+  Private(stored.owner, Request { ..opened(stored), history })
 }
 
 // Ann has one pond, and one request with this status.
 fn sample_state(status: Status) -> State {
   var sample = State {}
+  for user_id in ["ann", "bo", "bea"] { sample.names.insert(user_id, user_id) }
   sample.price_lists.insert(1, price_list())
   sample.ponds.insert(("ann", "north"), pond_of("ann"))
   sample.requests.insert("first", request_of("ann", status))
@@ -48,7 +67,7 @@ fn sample_state(status: Status) -> State {
 fn broken_rule(user_id: Str, status: Status = :waiting, make_edit: fn(edit State)) -> Text? {
   role: Role = if user_id == "bea" { :buyer } else { :farmer }
   before = sample_state(status)
-  var after = copy before, tx = saved_state.fake_tx(user_id, Moment.epoch(), role.rank())
+  var after = copy before, tx = saved_state.fake_tx(user_id, monday_morning, role.rank())
   make_edit(edit after)
   saved_state.run_rules(before, after, edit tx)
   tx.broken_rule.map(rule => Text(rule.text()))
@@ -84,9 +103,10 @@ test "only its farmer changes a pond" {
   expect broken_rule("ann", db => db.ponds.put(north, pond_of(other))) == rule
 }
 
-// The rule that's broken if this user replaces Ann's request.
+// The rule that's broken if this user replaces Ann's request, and adds that step to its history.
 fn broken_by(user_id: Str, status: Status, replacement: Private<Request>) -> Text? {
-  broken_rule(user_id, status, db => db.requests.put("first", replacement))
+  history: List<Step> = [step_of("ann", status), step_of(user_id, opened(replacement).status)]
+  broken_rule(user_id, status, db => db.requests.put("first", with_history(replacement, history)))
 }
 
 test "a confirmed price never changes" {
@@ -145,6 +165,52 @@ test "a request is for a pond with two samples" {
   } else {
     expect broken == "a request is for a pond with two samples"
   }
+}
+
+// The rule that's broken if Bea gives Ann's request this history.
+fn broken_history(status: Status, later: Status, history: List<Step>) -> Text? {
+  replacement = with_history(request_of("ann", later), history)
+  broken_rule("bea", status, db => db.requests.put("first", replacement))
+}
+
+test "a request's history is never rewritten" {
+  rule = "a request's history is never rewritten"
+  (weighed, corrected) =
+    (step_of("ann", :delivered), Step { ..step_of("bea", :delivered), kilos: 9 })
+  expect broken_history(:delivered, :delivered, [weighed, corrected]) is none
+  expect broken_history(:delivered, :delivered, []) == rule
+  expect broken_history(:delivered, :delivered, [corrected]) == rule
+  expect broken_history(:delivered, :delivered, [corrected, weighed]) == rule
+  altered = each(
+    Step { ..weighed, kilos: 9 },
+    Step { ..weighed, note: "Spoiled" },
+    Step { ..weighed, by: "bo" },
+    Step { ..weighed, at: monday_morning - 1h },
+  )
+  expect broken_history(:delivered, :delivered, [altered, corrected]) == rule
+}
+
+test "each step is added to the history, with its own status, name and time" {
+  rule = "each step is added to the history"
+  (asked, confirmed) = (step_of("ann", :waiting), step_of("bea", :confirmed))
+  expect broken_history(:waiting, :confirmed, [asked, confirmed]) is none
+  expect broken_history(:waiting, :confirmed, [asked]) == rule
+  expect broken_history(:waiting, :confirmed, [asked, asked, confirmed]) == rule
+  untrue = each(
+    Step { ..confirmed, status: :declined },
+    Step { ..confirmed, by: "ann" },
+    Step { ..confirmed, at: monday_morning - 1h },
+    Step { ..confirmed, kilos: 1_650 },
+  )
+  expect broken_history(:waiting, :confirmed, [asked, untrue]) == rule
+}
+
+test "only a buyer can change what a delivery weighed, and never to nothing" {
+  unweighed = Step { ..step_of("bea", :delivered), kilos: each(none, some(0)) }
+  expect broken_history(:delivered, :delivered, [step_of("ann", :delivered), unweighed])
+    == "each step is added to the history"
+  expect broken_by(each("ann", "bo"), :delivered, request_of("ann", :delivered))
+    == "only its farmer asks, and only a buyer answers"
 }
 
 test "a crop counts as sold while its request is confirmed or delivered" {
