@@ -27,6 +27,7 @@ The rules:
 9. What a farmer asked for is never changed or erased.
 10. A crop is never sold twice.
 11. Each step of a request is added to its history, with who took it and when, and is never rewritten. Only a buyer records a weight.
+12. A buyer can't call off a confirmed harvest before its week ends, or confirm a request after that.
 
 ## Other rules
 Prices:

@@ -4,6 +4,7 @@ import calls
 import time
 import server/backend { User }
 import server/private_rows { Private }
+import ./calendar { day_number, monday_number }
 import ./request { Request, Status }
 import ./roles { Role }
 import ./state { Pond, State }
@@ -113,9 +114,23 @@ type Timing = ahead | this_week | past
 // Returns why the user may not do this, or none if they may. The page is sent the same answers, so
 // it offers only what the server would allow.
 pub fn refusal(user: User, found: FarmRequest, action: Action, today: time.Date) -> Str? {
+  claim (result is none) == is_allowed(user, found, action, today)
+
   (week, monday) = (found.request.week(), today.monday())
   timing: Timing = if week > monday { :ahead } else if week == monday { :this_week } else { :past }
   reason_against(action, found.farm_id == user.id, found.request.status_on(today), timing)
+}
+
+pub spec fn is_allowed(user: User, found: FarmRequest, action: Action, today: time.Date) -> Bool {
+  (is_own, status) = (found.farm_id == user.id, found.request.status)
+  days_until = day_number(found.request.terms.projection.week) - monday_number(today)
+  (has_begun, has_ended) = (days_until <= 0, days_until < 0)
+  match action {
+    :withdraw => is_own and status is :waiting and not has_ended
+    :confirm | :decline => not is_own and status is :waiting and not has_ended
+    :call_off => status is :confirmed and (is_own or has_ended)
+    :weigh => not is_own and (status is :delivered or (status is :confirmed and has_begun))
+  }
 }
 
 // The first row that matches wins. A request that isn't the user's own is one that they see as a

@@ -6,7 +6,7 @@ import server/private_rows { Private }
 import ../share/units { Kilos, Price }
 import ./access { Action, FarmRequest }
 import ./account
-import ./calendar
+import ./calendar { local_date }
 import ./forecast { Projection }
 import ./harvests { Standing }
 import ./notices
@@ -76,6 +76,8 @@ export mutation withdraw(
   zone: ServerZone,
   seen: Seen<Standing>,
 ) {
+  claim succeeds == may_decide(old db, user, seen, :withdraw, local_date(now, zone))
+
   found = to_decide(db, user, seen, :withdraw, calendar.today(now, zone))
   save(edit db, found, found.request.after(step(db, user, :withdrawn, now)))
 }
@@ -91,6 +93,9 @@ export mutation confirm(
   price: Price,
   note: Note,
 ) {
+  claim succeeds == may_decide(old db, user, seen, :confirm, local_date(now, zone))
+  claim if succeeds { db.request(seen.value.id)?.price == price }
+
   access.check_buyer(user)
   found = to_decide(db, user, seen, :confirm, calendar.today(now, zone))
   history = found.request.history + [step(db, user, :confirmed, now, note)]
@@ -107,6 +112,8 @@ export mutation decline(
   seen: Seen<Standing>,
   reason: Reason,
 ) {
+  claim succeeds == may_decide(old db, user, seen, :decline, local_date(now, zone))
+
   access.check_buyer(user)
   found = to_decide(db, user, seen, :decline, calendar.today(now, zone))
   save(edit db, found, found.request.after(step(db, user, :declined, now, reason)))
@@ -122,6 +129,9 @@ export mutation weigh(
   seen: Seen<Standing>,
   kilos: Kilos,
 ) {
+  claim succeeds == (kilos > 0 and may_decide(old db, user, seen, :weigh, local_date(now, zone)))
+  claim if succeeds { db.request(seen.value.id)?.delivered() == kilos }
+
   access.check_buyer(user)
   found = to_decide(db, user, seen, :weigh, calendar.today(now, zone))
   if kilos == 0 { fail calls.invalid("Enter at least 1 kg.", field: "kilos") }
@@ -136,6 +146,8 @@ export mutation call_off(
   seen: Seen<Standing>,
   reason: Reason,
 ) {
+  claim succeeds == may_decide(old db, user, seen, :call_off, local_date(now, zone))
+
   found = to_decide(db, user, seen, :call_off, calendar.today(now, zone))
   save(edit db, found, found.request.after(step(db, user, :canceled, now, reason)))
 }
@@ -148,10 +160,38 @@ fn to_decide(
   action: Action,
   today: time.Date,
 ) -> FarmRequest {
+  claim succeeds == may_decide(db, user, seen, action, today)
+  claim if succeeds {
+    result.id == seen.value.id
+      and identical(db.requests.row(result.id), some(Private(result.farm_id, result.request)))
+      and (result.farm_id == user.id or access.is_buyer(user))
+      and access.is_allowed(user, result, action, today)
+  }
+
   found = access.request(db, user, seen.value.id)
   if access.refusal(user, found, action, today) is some(reason) { fail calls.forbidden(reason) }
   seen.check_unchanged(harvests.standing_of(found, today))
   found
+}
+
+// The store's rules would all hold if every step were refused, so each step claims exactly when
+// it's taken: the user may see the request and do this to it today, and it's still as they saw it.
+spec fn may_decide(
+  db: State,
+  user: User,
+  seen: Seen<Standing>,
+  action: Action,
+  today: time.Date,
+) -> Bool {
+  opaque
+
+  id = seen.value.id
+  stored = db.requests.row(id) else return false
+  saved = db.request(id) else return false
+  found = FarmRequest { id, farm_id: stored.owner, request: saved }
+  (stored.owner == user.id or access.is_buyer(user))
+    and access.is_allowed(user, found, action, today)
+    and seen.value == harvests.standing_of(found, today)
 }
 
 fn step(db: State, user: User, status: Status, at: Moment, note: Note = "") -> Step {
@@ -159,5 +199,7 @@ fn step(db: State, user: User, status: Status, at: Moment, note: Note = "") -> S
 }
 
 fn save(edit db: State, found: FarmRequest, take changed: Request) {
+  claim identical(db.request(found.id), some(old changed))
+
   db.requests.put(found.id, Private(found.farm_id, changed))
 }

@@ -1,13 +1,13 @@
 // What becomes of a confirmed harvest, in deals.stet.
 import calls { Seen }
 import test_tabs { css }
-import server/scenarios { wait }
+import server/scenarios { kill, start, wait }
 import ./account { joined }
 import ./deals { Cast, asking, cast }
-import ./growth { sample }
+import ./growth { march, sample }
 import ./harvests { table_rows }
 import ./main { play }
-import ./ponds { details_for, own_pond }
+import ./ponds { add_sampled_pond, details_for, own_pond }
 import ./samples
 import ./prices { post_prices }
 
@@ -58,6 +58,24 @@ test "a buyer can only call off a harvest once its week has passed" {
 
     scene.buyer.send(calling_off)
     expect scene.latest().standing.status is :canceled
+  })
+}
+
+test "a week ends at the packing house's midnight, however far east or west that is" {
+  play(() => {
+    sold = cast()
+    offered = Cast { ..sold, pond_id: add_sampled_pond(sold.ann, details_for("South")) }
+    _ = (sold.agree(0), offered.ask(0))
+    (zone, offset) = each(("TZ=LINT-14", 14h), ("TZ=AOE12", -12h))
+    kill()
+    start([zone])
+
+    wait(march(8).start_of_day() - offset - 1m - Clock.now())
+    calling_off = Server.deals.call_off(sold.seen(), "Nothing came.")
+    expect sold.buyer.send(calling_off) fails e and e.kind is :forbidden
+    sold.buyer.send(Server.deals.confirm(offered.seen(), 5, ""))
+    wait(2m)
+    sold.buyer.send(calling_off)
   })
 }
 

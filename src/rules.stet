@@ -1,5 +1,7 @@
 // The tests that `State.rules` makes of each request that a change touches. `was` is none for a new
 // request, and `now` for one that's removed.
+import time
+import ./calendar { day_number, monday_number_at }
 import ./request { may_follow, Request, Status }
 
 pub fn keeps_confirmed_price(was: Request?, now: Request?) -> Bool {
@@ -34,6 +36,28 @@ pub fn moves_in_order(was: Request?, now: Request?) -> Bool {
   later = now else return true
   earlier = was else return later.status is :waiting
   later.status == earlier.status or may_follow(earlier.status, later.status)
+}
+
+// A rule knows the time but not the packing house's zone, and clocks run from 12 hours behind UTC
+// to 14 ahead. So the next two refuse what's too late or too soon wherever it is. The claims in
+// deals.stet have the exact day.
+pub fn is_answered_in_time(was: Request?, now: Request?, at: Moment) -> Bool {
+  later = now else return true
+  was?.status != :waiting or later.status is :waiting or days_until(later, at - 12h) >= 0
+}
+
+pub fn binds_buyer(was: Request?, now: Request?, is_own: Bool, at: Moment) -> Bool {
+  later = now else return true
+  if is_own or was?.status != :confirmed { return true }
+  if later.status is :canceled { return days_until(later, at + 14h) < 0 }
+  later.status is not :delivered or days_until(later, at + 14h) <= 0
+}
+
+// This is 0 during the request's week, and negative after it.
+fn days_until(asked: Request, clock: Moment) -> Int {
+  claim result == day_number(asked.terms.projection.week) - monday_number_at(clock)
+
+  time.days_between(time.date(clock).monday(), asked.week())
 }
 
 // Who may save a request with this status.

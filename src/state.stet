@@ -149,6 +149,20 @@ pub State is saved_state.Stored {
 
     kept_is_recorded = tx.keeps_rule("each step is added to the history", is_recorded)
     proved require kept_is_recorded
+
+    in_time = requests.all_changes(before.requests, (_, was, now) => {
+      rules.is_answered_in_time(inside(was), inside(now), tx.now)
+    })
+
+    kept_in_time = tx.keeps_rule("a request that has expired stays expired", in_time)
+    proved require kept_in_time
+
+    is_bound = requests.all_changes(before.requests, (_, was, now) => {
+      rules.binds_buyer(inside(was), inside(now), is_own: now?.owner == tx.user_id, at: tx.now)
+    })
+
+    kept_is_bound = tx.keeps_rule("a buyer can't close a confirmed harvest early", is_bound)
+    proved require kept_is_bound
   }
 }
 
@@ -157,6 +171,9 @@ fn inside<T: Copy + Owned>(stored: Private<T>?) -> T? {
   row = try stored
   row.read(private_rows.read_as(row.owner))
 }
+
+// What's saved, for claims.
+pub spec fn State.request(self, id: Str) -> Request? { inside(@requests.row(id)) }
 
 // If `inside` lost a row, the rules would let anything be done to it. This is a lemma because a
 // claim on `inside` itself makes their proofs far slower.

@@ -64,10 +64,15 @@ fn sample_state(status: Status) -> State {
 }
 
 // Returns the name of the rule that refuses this edit, or none. Bea is a buyer, and the rest farm.
-fn broken_rule(user_id: Str, status: Status = :waiting, make_edit: fn(edit State)) -> Text? {
+fn broken_rule(
+  user_id: Str,
+  status: Status = :waiting,
+  at: Moment = monday_morning,
+  make_edit: fn(edit State),
+) -> Text? {
   role: Role = if user_id == "bea" { :buyer } else { :farmer }
   before = sample_state(status)
-  var after = copy before, tx = saved_state.fake_tx(user_id, monday_morning, role.rank())
+  var after = copy before, tx = saved_state.fake_tx(user_id, at, role.rank())
   make_edit(edit after)
   saved_state.run_rules(before, after, edit tx)
   tx.broken_rule.map(rule => Text(rule.text()))
@@ -104,15 +109,27 @@ test "only its farmer changes a pond" {
 }
 
 // The rule that's broken if this user replaces Ann's request, and adds that step to its history.
-fn broken_by(user_id: Str, status: Status, replacement: Private<Request>) -> Text? {
-  history: List<Step> = [step_of("ann", status), step_of(user_id, opened(replacement).status)]
-  broken_rule(user_id, status, db => db.requests.put("first", with_history(replacement, history)))
+fn broken_by(
+  user_id: Str,
+  status: Status,
+  replacement: Private<Request>,
+  at: Moment = monday_morning,
+) -> Text? {
+  step = Step { ..step_of(user_id, opened(replacement).status), at }
+  history: List<Step> = [step_of("ann", status), step]
+  broken_rule(
+    user_id,
+    status,
+    at,
+    db => db.requests.put("first", with_history(replacement, history)),
+  )
 }
 
 test "a confirmed price never changes" {
   rule = "a confirmed price never changes"
   later: Status = each(:confirmed, :delivered, :canceled)
-  expect broken_by("bea", :confirmed, request_of("ann", later)) is none
+  at = march(8).start_of_day()  // A buyer may call it off once its week has ended.
+  expect broken_by("bea", :confirmed, request_of("ann", later), at) is none
   expect broken_by("bea", :confirmed, request_of("ann", later, price: 4.99)) == rule
   expect broken_by("bea", :confirmed, request_of("ann", :declined)) == rule
   expect broken_rule("bea", later, db => db.requests.remove("first")) == rule
@@ -211,6 +228,31 @@ test "only a buyer can change what a delivery weighed, and never to nothing" {
     == "each step is added to the history"
   expect broken_by(each("ann", "bo"), :delivered, request_of("ann", :delivered))
     == "only its farmer asks, and only a buyer answers"
+}
+
+// Ann's request is for the week of March 1. These are when that begins and ends somewhere on Earth.
+const first_begins: Moment = march(0).start_of_day() + 10h
+const first_ends: Moment = march(7).start_of_day() + 10h
+const last_ends: Moment = march(8).start_of_day() + 12h
+
+test "a request that has expired stays expired" {
+  (user_id, answer) =
+    each(("bea", Status.confirmed), ("bea", Status.declined), ("ann", Status.withdrawn))
+  answered = request_of("ann", answer)
+  expect broken_by(user_id, :waiting, answered, at: last_ends - 1s) is none
+  expect broken_by(user_id, :waiting, answered, at: last_ends + each(0s, 8_760h))
+    == "a request that has expired stays expired"
+}
+
+test "a buyer can't call a harvest off before its week ends, or weigh it before that begins" {
+  rule = "a buyer can't close a confirmed harvest early"
+  (canceled, delivered) = (request_of("ann", :canceled), request_of("ann", :delivered))
+  expect broken_by("bea", :confirmed, canceled, at: each(first_begins - 1h, first_ends - 1s))
+    == rule
+  expect broken_by("bea", :confirmed, canceled, at: first_ends) is none
+  expect broken_by("ann", :confirmed, canceled) is none
+  expect broken_by("bea", :confirmed, delivered, at: first_begins - 1s) == rule
+  expect broken_by("bea", :confirmed, delivered, at: first_begins) is none
 }
 
 test "a crop counts as sold while its request is confirmed or delivered" {
