@@ -94,7 +94,73 @@ pub fn requests(db: State, user: User, open_only: Bool) -> List<FarmRequest> {
   rows.filter_map(((id, stored)) => read_request(user, id, stored))
 }
 
-// The user's latest request for one of their crops. If any request holds that crop, it's this one.
+// The user's request that's confirmed or delivered for one of their crops.
+pub fn sale(db: State, user: User, pond_id: Str, crop: Int) -> FarmRequest? {
+  claim if result is some(found) {
+    db.crop_request(found.id, user.id, pond_id, crop) is some(saved)
+      and identical(saved, found.request)
+      and saved.status is :confirmed | :delivered
+  }
+
+  claim every id: Text {
+    if db.crop_request(id, user.id, pond_id, crop)?.status is some(:confirmed | :delivered) {
+      result?.id == id
+    }
+  }
+
+  (id, stored) = try db.requests.find(it => it.sold_crop, (pond_id, crop))
+  if stored.owner == user.id { read_request(user, id, stored) } else { none }
+}
+
+// The user's newest request that's waiting or confirmed for one of their crops. It needn't be their
+// latest, since one that has expired waits again if the clock or the time zone is set back.
+pub fn open_request(
+  db: State,
+  user: User,
+  pond_id: Str,
+  crop: Int,
+  today: time.Date,
+) -> FarmRequest? {
+  claim if result is none {
+    every id: Text {
+      not is_open_on(db.crop_request(id, user.id, pond_id, crop), today)
+    }
+  }
+
+  ids = db.requests.all_with_key(it => it.open_crop, (pond_id, crop)).reversed().keys()
+  prove every id: Text {
+    if db.crop_request(id, user.id, pond_id, crop) is some(saved) and saved.status.is_open() {
+      ids.has(id)
+    }
+  }
+
+  for done, id in ids {
+    invariant every i in 0..done {
+      not is_open_on(db.crop_request(ids[i], user.id, pond_id, crop), today)
+    }
+
+    if own_if_open(db, user, id, today) is some(found) { return found }
+  }
+
+  none
+}
+
+fn own_if_open(db: State, user: User, id: Str, today: time.Date) -> FarmRequest? {
+  claim (result is not none)
+    == (db.requests.row(id)?.owner == user.id and is_open_on(db.request(id), today))
+
+  found = try read_request(user, id, try db.requests.get(id))
+  if found.farm_id == user.id and found.request.status_on(today).is_open() { found } else { none }
+}
+
+pub spec fn is_open_on(saved: Request?, today: time.Date) -> Bool {
+  asked = saved else return false
+  asked.status is :confirmed
+    or (asked.status is :waiting
+      and day_number(asked.terms.projection.week) >= monday_number(today))
+}
+
+// The user's latest request for one of their crops.
 pub fn latest_request(db: State, user: User, pond_id: Str, crop: Int) -> FarmRequest? {
   newest_first = db.requests.all_with_key(it => it.crop, (pond_id, crop)).reversed()
   id = try newest_first.limit(1).keys().first()

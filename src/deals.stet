@@ -37,8 +37,8 @@ export mutation ask(
 }
 
 fn check_crop_is_free(db: State, user: User, pond_id: Str, pond: Pond, today: time.Date) {
-  latest = access.latest_request(db, user, pond_id, pond.crop) else return
-  if latest.request.status_on(today).holds_crop {
+  if access.sale(db, user, pond_id, pond.crop) is not none
+      or access.open_request(db, user, pond_id, pond.crop, today) is not none {
     fail calls.invalid("A harvest has already been requested for this crop.")
   }
 }

@@ -5,7 +5,7 @@ import unicode
 import server/backend { Now, ServerZone, Tx, User }
 import server/private_rows { Private }
 import ../share/crop { Estimates, PondName, Sample }
-import ./access
+import ./access { FarmRequest }
 import ./calendar
 import ./forecast { Facts, Outlook }
 import ./harvests { Harvest }
@@ -20,7 +20,7 @@ pub data Details { name: PondName, estimates: Estimates }
 
 pub data OwnPond { key id: Text, details: Details, samples: List<Sample> }
 
-// `harvest` is the latest request for the crop that's in the pond.
+// `harvest` is the request that holds the crop that's in the pond, or else the latest one for it.
 pub data PondReport {
   pond: OwnPond,
   today: time.Date,
@@ -42,17 +42,24 @@ pub fn facts_of(db: State, pond: Pond, today: time.Date) -> Facts {
 }
 
 fn report(db: State, user: User, id: Str, pond: Pond, today: time.Date) -> PondReport {
-  latest = access.latest_request(db, user, id, pond.crop)
-  facts = Facts { ..facts_of(db, pond, today), deal: latest?.request.deal() }
-  is_harvested = latest?.request.status == :delivered
+  sale = access.sale(db, user, id, pond.crop)
+  facts = Facts { ..facts_of(db, pond, today), deal: sale?.request.deal() }
+  is_harvested = sale?.request.status == :delivered
   outlook: Outlook = if is_harvested { :harvested } else { forecast.outlook(facts) }
   PondReport {
     pond: shown(id, pond),
     today,
     outlook,
     insights: if outlook is :ready(ready) { insights.about(ready, facts) } else { Insights {} },
-    harvest: latest.map(found => harvests.shown(db, user, found, today)),
+    harvest: current_request(db, user, id, pond, today)
+      .map(found => harvests.shown(db, user, found, today)),
   }
+}
+
+fn current_request(db: State, user: User, id: Str, pond: Pond, today: time.Date) -> FarmRequest? {
+  if access.sale(db, user, id, pond.crop) is some(sold) { return sold }
+  if access.open_request(db, user, id, pond.crop, today) is some(waiting) { return waiting }
+  access.latest_request(db, user, id, pond.crop)
 }
 
 // Gives the ponds in the order that they were added.
@@ -139,7 +146,7 @@ export mutation remove(
 // The user's pond, for a change that only makes sense while there are shrimp in it.
 pub fn growing(db: State, user: User, id: Str) -> Pond {
   pond = access.pond(db, user, id)
-  if access.latest_request(db, user, id, pond.crop)?.request.status == :delivered {
+  if access.sale(db, user, id, pond.crop)?.request.status == :delivered {
     fail calls.invalid("This pond has been harvested. Start a new crop first.")
   }
 
@@ -147,8 +154,7 @@ pub fn growing(db: State, user: User, id: Str) -> Pond {
 }
 
 fn check_no_open_request(db: State, user: User, id: Str, pond: Pond, today: time.Date) {
-  latest = access.latest_request(db, user, id, pond.crop) else return
-  if latest.request.status_on(today).is_open() {
+  if access.open_request(db, user, id, pond.crop, today) is not none {
     fail calls.invalid("The buyer is expecting this crop. Withdraw it or call it off first.")
   }
 }

@@ -9,15 +9,14 @@ pub type Note = Text where it.char_count() <= 500, "Keep this to 500 characters.
 pub type Reason = Text
   where not it.is_blank() and it.char_count() <= 500, "Say why, in up to 500 characters."
 
-// A request that `holds_crop` keeps that crop from being offered again.
-pub table Status | has_price: Bool | holds_crop: Bool {
-  waiting        | false           | true
-  confirmed      | true            | true
-  delivered      | true            | true
-  declined       | false           | false
-  withdrawn      | false           | false
-  expired        | false           | false
-  canceled       | true            | false
+pub table Status | has_price: Bool {
+  waiting        | false
+  confirmed      | true
+  delivered      | true
+  declined       | false
+  withdrawn      | false
+  expired        | false
+  canceled       | true
 }
 
 pub fn Status.is_open(self) -> Bool { self is :waiting | :confirmed }

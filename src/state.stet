@@ -22,6 +22,7 @@ pub data RequestIndexes {
   farm: store.Index<Text>,
   is_open: store.Index<Bool>,
   crop: store.Index<(Text, Int)>,
+  open_crop: store.Index<(Text, Int)>,
   sold_crop: store.Index<(Text, Int)>,
 }
 
@@ -31,6 +32,7 @@ pub RequestIndexes is store.Indexes<Text, Private<Request>> {
     saved = stored.read_for_index(@crop)
     @is_open.add(saved.status.is_open())
     @crop.add((saved.pond_id, saved.crop))
+    if saved.status.is_open() { @open_crop.add((saved.pond_id, saved.crop)) }
 
     // The store refuses a second row with this key, so a crop is never sold twice.
     if saved.status is :confirmed | :delivered {
@@ -174,6 +176,13 @@ fn inside<T: Copy + Owned>(stored: Private<T>?) -> T? {
 
 // What's saved, for claims.
 pub spec fn State.request(self, id: Str) -> Request? { inside(@requests.row(id)) }
+
+// The request with this id, if it's this farm's and for this crop.
+pub spec fn State.crop_request(self, id: Str, farm_id: Str, pond_id: Str, crop: Int) -> Request? {
+  saved = @request(id) else return none
+  is_for_crop = saved.pond_id == pond_id and saved.crop == crop
+  if @requests.row(id)?.owner == farm_id and is_for_crop { saved } else { none }
+}
 
 // If `inside` lost a row, the rules would let anything be done to it. This is a lemma because a
 // claim on `inside` itself makes their proofs far slower.
