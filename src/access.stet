@@ -5,7 +5,7 @@ import time
 import server/backend { User }
 import server/private_rows { Private }
 import ./calendar { day_number, monday_number }
-import ./request { Request, Status }
+import ./request { is_open_in, Request, Status }
 import ./roles { Role }
 import ./state { Pond, State }
 
@@ -48,6 +48,9 @@ pub fn ponds(db: State, user: User) -> Map<Text, Pond> {
 
 // Another farm's pond is refused just as a missing one is.
 pub fn pond(db: State, user: User, id: Str) -> Pond {
+  claim succeeds == (not is_buyer(user) and db.ponds.row((user.id, id))?.owner == user.id)
+  claim if succeeds { identical(db.pond(user.id, id), some(result)) }
+
   check_farmer(user)
   if db.ponds.get((user.id, id)) is some(stored) and read_pond(user, stored) is some(own) {
     return own
@@ -123,7 +126,7 @@ pub fn open_request(
 ) -> FarmRequest? {
   claim if result is none {
     every id: Text {
-      not is_open_on(db.crop_request(id, user.id, pond_id, crop), today)
+      not is_open_in(db.crop_request(id, user.id, pond_id, crop), monday_number(today))
     }
   }
 
@@ -136,7 +139,7 @@ pub fn open_request(
 
   for done, id in ids {
     invariant every i in 0..done {
-      not is_open_on(db.crop_request(ids[i], user.id, pond_id, crop), today)
+      not is_open_in(db.crop_request(ids[i], user.id, pond_id, crop), monday_number(today))
     }
 
     if own_if_open(db, user, id, today) is some(found) { return found }
@@ -147,17 +150,10 @@ pub fn open_request(
 
 fn own_if_open(db: State, user: User, id: Str, today: time.Date) -> FarmRequest? {
   claim (result is not none)
-    == (db.requests.row(id)?.owner == user.id and is_open_on(db.request(id), today))
+    == (db.requests.row(id)?.owner == user.id and is_open_in(db.request(id), monday_number(today)))
 
   found = try read_request(user, id, try db.requests.get(id))
   if found.farm_id == user.id and found.request.status_on(today).is_open() { found } else { none }
-}
-
-pub spec fn is_open_on(saved: Request?, today: time.Date) -> Bool {
-  asked = saved else return false
-  asked.status is :confirmed
-    or (asked.status is :waiting
-      and day_number(asked.terms.projection.week) >= monday_number(today))
 }
 
 // The user's latest request for one of their crops.

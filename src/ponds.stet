@@ -89,7 +89,8 @@ export mutation add(
 
   id = tx.new_id()
   check_details(db, user, id, details, calendar.today(now, zone))
-  save(edit db, user, id, Pond { name: details.name, estimates: details.estimates })
+  pond = Pond { name: details.name, estimates: details.estimates }
+  db.ponds.insert((user.id, id), Private(user.id, pond))
   id
 }
 
@@ -173,5 +174,7 @@ fn check_details(db: State, user: User, id: Str, details: Details, today: time.D
 }
 
 pub fn save(edit db: State, user: User, id: Str, take pond: Pond) {
+  claim identical(db.pond(user.id, id), some(old pond))
+
   db.ponds.put((user.id, id), Private(user.id, pond))
 }

@@ -2,6 +2,7 @@
 import time
 import ../share/crop { Sample }
 import ../share/units { Kilos, Price }
+import ./calendar { day_number }
 import ./forecast { Deal, Projection }
 
 pub type Note = Text where it.char_count() <= 500, "Keep this to 500 characters."
@@ -50,6 +51,13 @@ pub fn Request.week(self) -> time.Date { @terms.projection.week }
 // is the status to go by.
 pub fn Request.status_on(self, today: time.Date) -> Status {
   if @status is :waiting and @week() < today.monday() { :expired } else { @status }
+}
+
+// Whether there's a request, and it's still open in the week whose Monday has this number.
+pub spec fn is_open_in(saved: Request?, monday: Int) -> Bool {
+  asked = saved else return false
+  asked.status is :confirmed
+    or (asked.status is :waiting and day_number(asked.terms.projection.week) >= monday)
 }
 
 // A weight can be corrected, so the last one counts.

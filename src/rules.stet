@@ -2,7 +2,7 @@
 // request, and `now` for one that's removed.
 import time
 import ./calendar { day_number, monday_number_at }
-import ./request { may_follow, Request, Status }
+import ./request { is_open_in, may_follow, Request, Status }
 
 pub fn keeps_confirmed_price(was: Request?, now: Request?) -> Bool {
   was?.price is none or now?.price == was?.price
@@ -51,6 +51,13 @@ pub fn binds_buyer(was: Request?, now: Request?, is_own: Bool, at: Moment) -> Bo
   if is_own or was?.status != :confirmed { return true }
   if later.status is :canceled { return days_until(later, at + 14h) < 0 }
   later.status is not :delivered or days_until(later, at + 14h) <= 0
+}
+
+pub fn is_surely_open(saved: Request?, at: Moment) -> Bool {
+  claim result == is_open_in(saved, monday_number_at(at + 14h))
+
+  asked = saved else return false
+  asked.status is :confirmed or (asked.status is :waiting and days_until(asked, at + 14h) >= 0)
 }
 
 // This is 0 during the request's week, and negative after it.

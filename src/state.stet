@@ -6,7 +6,8 @@ import server/saved_state
 import server/store
 import ../share/crop { Estimates, PondName, Samples }
 import ../share/grades { Ladder }
-import ./request { Request }
+import ./calendar { monday_number_at }
+import ./request { is_open_in, Request }
 import ./roles { Role }
 import ./rules
 
@@ -165,7 +166,98 @@ pub State is saved_state.Stored {
 
     kept_is_bound = tx.keeps_rule("a buyer can't close a confirmed harvest early", is_bound)
     proved require kept_is_bound
+
+    // The index `sold_crop` goes by crop numbers, so the rest keep those true to what's in the
+    // pond.
+    is_current = requests.all_changes(before.requests, (_, was, now) => {
+      asked = inside(now) else return true
+      was is not none or inside(ponds.get((tx.user_id, asked.pond_id)))?.crop == asked.crop
+    })
+
+    kept_is_current = tx.keeps_rule("a request is for the crop that's in its pond", is_current)
+    proved require kept_is_current
+
+    is_free = requests.all_changes(before.requests, (_, was, now) => {
+      asked = inside(now) else return true
+      was is not none
+        or (before.expecting(tx.user_id, asked.pond_id, asked.crop, tx.now) is none
+          and before.delivery(tx.user_id, asked.pond_id, asked.crop) is none)
+    })
+
+    kept_is_free = tx.keeps_rule("a crop that's spoken for isn't requested again", is_free)
+    proved require kept_is_free
+
+    starts_afresh = ponds.all_changes(before.ponds, (_, was, now) => {
+      pond = inside(now) else return true
+      earlier = inside(was)?.crop
+      earlier == pond.crop or (pond.crop == (earlier else 0) + 1 and pond.samples.is_empty())
+    })
+
+    kept_starts_afresh =
+      tx.keeps_rule("a new crop has the next number and no samples", starts_afresh)
+    proved require kept_starts_afresh
+
+    crop_stays = ponds.all_changes(before.ponds, ((farm_id, id), was, now) => {
+      crop = inside(was)?.crop else return true
+      inside(now)?.crop == crop or after.expecting(farm_id, id, crop, tx.now) is none
+    })
+
+    kept_crop_stays = tx.keeps_rule("a crop stays in its pond while it's expected", crop_stays)
+    proved require kept_crop_stays
+
+    is_growing = ponds.all_changes(before.ponds, ((farm_id, id), was, now) => {
+      crop = inside(was)?.crop else return true
+      inside(now)?.crop != crop or before.delivery(farm_id, id, crop) is none
+    })
+
+    kept_is_growing = tx.keeps_rule("a crop that has been delivered isn't edited", is_growing)
+    proved require kept_is_growing
   }
+}
+
+// The id of a request for this crop that's open in every time zone. The rules don't use access.stet
+// for this or the next, since a mistake there would then be in the rules too.
+fn State.expecting(self, farm_id: Str, pond_id: Str, crop: Int, at: Moment) -> Text? {
+  claim if result is some(id) {
+    is_open_in(@crop_request(id, farm_id, pond_id, crop), monday_number_at(at + 14h))
+  }
+
+  claim if result is none {
+    every id: Text {
+      not is_open_in(@crop_request(id, farm_id, pond_id, crop), monday_number_at(at + 14h))
+    }
+  }
+
+  ids = @requests.all_with_key(it => it.open_crop, (pond_id, crop)).keys()
+  prove every id: Text {
+    if @crop_request(id, farm_id, pond_id, crop) is some(saved) and saved.status.is_open() {
+      ids.has(id)
+    }
+  }
+
+  for done, id in ids {
+    invariant every i in 0..done {
+      not is_open_in(@crop_request(ids[i], farm_id, pond_id, crop), monday_number_at(at + 14h))
+    }
+
+    stored = @requests.get(id)
+    is_for_crop = inside(stored)?.pond_id == pond_id and inside(stored)?.crop == crop
+    if stored?.owner == farm_id and is_for_crop and rules.is_surely_open(inside(stored), at) {
+      return id
+    }
+  }
+
+  none
+}
+
+// The id of the request by which this crop was delivered.
+fn State.delivery(self, farm_id: Str, pond_id: Str, crop: Int) -> Text? {
+  claim every id: Text {
+    (result == id) == (@crop_request(id, farm_id, pond_id, crop)?.status == :delivered)
+  }
+
+  (id, stored) = try @requests.find(it => it.sold_crop, (pond_id, crop))
+  if stored.owner == farm_id and inside(stored)?.status == :delivered { id } else { none }
 }
 
 // Only the rules may use this, which a claim in main.stet checks.
@@ -176,6 +268,8 @@ fn inside<T: Copy + Owned>(stored: Private<T>?) -> T? {
 
 // What's saved, for claims.
 pub spec fn State.request(self, id: Str) -> Request? { inside(@requests.row(id)) }
+
+pub spec fn State.pond(self, farm_id: Str, id: Str) -> Pond? { inside(@ponds.row((farm_id, id))) }
 
 // The request with this id, if it's this farm's and for this crop.
 pub spec fn State.crop_request(self, id: Str, farm_id: Str, pond_id: Str, crop: Int) -> Request? {

@@ -6,6 +6,7 @@ import ./forecast { Facts, facts_with, forecast_of }
 import ./growth { march }
 import ./request { Status, Step, Terms }
 
+const north: (Text, Text) = ("ann", "north")
 const monday_morning: Moment = march(1).start_of_day() + 9h
 
 fn price_list() -> PriceList {
@@ -99,7 +100,6 @@ test "a posted price list is never rewritten" {
 
 test "only its farmer changes a pond" {
   rule = "only its farmer changes a pond"
-  north: (Text, Text) = ("ann", "north")
   other = each("bo", "bea")
   expect broken_rule("ann", db => db.ponds.put(north, pond_of("ann", "Renamed"))) is none
   expect broken_rule(other, db => db.ponds.put(north, pond_of("ann", "Renamed"))) == rule
@@ -253,6 +253,66 @@ test "a buyer can't call a harvest off before its week ends, or weigh it before 
   expect broken_by("ann", :confirmed, canceled) is none
   expect broken_by("bea", :confirmed, delivered, at: first_begins - 1s) == rule
   expect broken_by("bea", :confirmed, delivered, at: first_begins) is none
+}
+
+// The rule that's broken if Ann asks for this crop of her pond, when her first request has this
+// status.
+fn broken_by_asking(crop: Int, status: Status, at: Moment = monday_morning) -> Text? {
+  history: List<Step> = [Step { ..step_of("ann", :waiting), at }]
+  asked = Request { ..opened(request_of("ann", :waiting, week: 1)), crop, history }
+  broken_rule("ann", status, at, db => db.requests.put("new", Private("ann", asked)))
+}
+
+test "a request is for the crop that's in its pond" {
+  expect broken_by_asking(each(0, 2), each(:declined, :delivered))
+    == "a request is for the crop that's in its pond"
+}
+
+test "a crop that's spoken for isn't requested again" {
+  rule = "a crop that's spoken for isn't requested again"
+  expect broken_by_asking(1, each(:declined, :withdrawn, :canceled)) is none
+  expect broken_by_asking(1, :waiting, at: first_ends) is none
+  expect broken_by_asking(1, :waiting, at: first_ends - 1s) == rule
+  expect broken_by_asking(1, each(:confirmed, :delivered), at: last_ends) == rule
+}
+
+// Ann's pond with this crop, and this many of the first crop's samples.
+fn stocked(crop: Int, sample_count: Size) -> Private<Pond> {
+  Facts { estimates, samples, .. } = facts_with()
+  Private("ann", Pond { name: "North", estimates, crop, samples: samples[..sample_count] })
+}
+
+test "a new crop has the next number and no samples" {
+  rule = "a new crop has the next number and no samples"
+  expect broken_rule("ann", :delivered, db => db.ponds.put(north, stocked(2, 0))) is none
+  untrue = each(stocked(2, 1), stocked(2, 2), stocked(0, 0), stocked(3, 0))
+  expect broken_rule("ann", :delivered, db => db.ponds.put(north, untrue)) == rule
+
+  // Nor can the samples go by way of a new pond.
+  expect broken_rule("ann", db => db.ponds.put(("ann", "south"), stocked(1, 0))) is none
+  expect broken_rule("ann", db => db.ponds.put(("ann", "south"), stocked(1, 2))) == rule
+}
+
+// The rule that's broken if Ann restocks her pond, or removes it.
+fn broken_by_emptying(status: Status, at: Moment, is_removed: Bool) -> Text? {
+  broken_rule("ann", status, at, db => {
+    if is_removed { db.ponds.remove(north) } else { db.ponds.put(north, stocked(2, 0)) }
+  })
+}
+
+test "a crop stays in its pond while it's expected" {
+  (rule, is_removed) = ("a crop stays in its pond while it's expected", each(false, true))
+  expect broken_by_emptying(:waiting, first_ends - 1s, is_removed) == rule
+  expect broken_by_emptying(:confirmed, last_ends, is_removed) == rule
+  expect broken_by_emptying(:waiting, first_ends, is_removed) is none
+  closed: Status = each(:declined, :withdrawn, :canceled, :delivered)
+  expect broken_by_emptying(closed, monday_morning, is_removed) is none
+}
+
+test "a crop that has been delivered isn't edited" {
+  expect broken_rule("ann", :confirmed, db => db.ponds.put(north, stocked(1, 1))) is none
+  expect broken_rule("ann", :delivered, db => db.ponds.put(north, stocked(1, 1)))
+    == "a crop that has been delivered isn't edited"
 }
 
 test "a crop counts as sold while its request is confirmed or delivered" {
