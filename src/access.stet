@@ -37,6 +37,11 @@ pub fn read_pond(user: User, stored: Private<Pond>) -> Pond? {
 
 // The user's own ponds, by id.
 pub fn ponds(db: State, user: User) -> Map<Text, Pond> {
+  claim succeeds == not is_buyer(user)
+  claim if succeeds {
+    every id, own in result { identical(db.pond(user.id, id), some(own)) }
+  }
+
   check_farmer(user)
   var found = Map<Text, Pond>()
   for row in db.ponds.all().under(user.id) {

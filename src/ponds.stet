@@ -6,8 +6,8 @@ import server/backend { Now, ServerZone, Tx, User }
 import server/private_rows { Private }
 import ../share/crop { Estimates, PondName, Sample }
 import ./access { FarmRequest }
-import ./calendar
-import ./forecast { Facts, Outlook }
+import ./calendar { local_date }
+import ./forecast { Deal, Facts, Outlook }
 import ./harvests { Harvest }
 import ./insights { Insights }
 import ./prices
@@ -42,10 +42,13 @@ pub fn facts_of(db: State, pond: Pond, today: time.Date) -> Facts {
 }
 
 fn report(db: State, user: User, id: Str, pond: Pond, today: time.Date) -> PondReport {
+  claim result.pond.id == id and is_report_on(result, db, user.id, pond, today)
+
   sale = access.sale(db, user, id, pond.crop)
   facts = Facts { ..facts_of(db, pond, today), deal: sale?.request.deal() }
   is_harvested = sale?.request.status == :delivered
   outlook: Outlook = if is_harvested { :harvested } else { forecast.outlook(facts) }
+  prove is_harvested or is_outlook_of(outlook, db, pond, facts.deal, today)
   PondReport {
     pond: shown(id, pond),
     today,
@@ -64,6 +67,14 @@ fn current_request(db: State, user: User, id: Str, pond: Pond, today: time.Date)
 
 // Gives the ponds in the order that they were added.
 export query list(user: User, db: State, now: Now, zone: ServerZone) -> Farm {
+  claim succeeds == not access.is_buyer(user)
+  claim if succeeds {
+    every it in result.reports {
+      db.pond(user.id, it.pond.id) is some(pond)
+        and is_report_on(it, db, user.id, pond, local_date(now, zone))
+    }
+  }
+
   today = calendar.today(now, zone)
   Farm {
     today,
@@ -72,6 +83,12 @@ export query list(user: User, db: State, now: Now, zone: ServerZone) -> Farm {
 }
 
 export query one(user: User, db: State, now: Now, zone: ServerZone, id: Text) -> PondReport {
+  claim if succeeds {
+    result.pond.id == id
+      and db.pond(user.id, id) is some(pond)
+      and is_report_on(result, db, user.id, pond, local_date(now, zone))
+  }
+
   report(db, user, id, access.pond(db, user, id), calendar.today(now, zone))
 }
 
@@ -177,4 +194,62 @@ pub fn save(edit db: State, user: User, id: Str, take pond: Pond) {
   claim identical(db.pond(user.id, id), some(old pond))
 
   db.ponds.put((user.id, id), Private(user.id, pond))
+}
+
+// ## What a report has to say
+
+// A pond is valued from its own samples and estimates, today, by the list in force and by the price
+// that's confirmed for its crop. Once that crop is delivered, it has no forecast.
+spec fn is_report_on(
+  report: PondReport,
+  db: State,
+  farm_id: Str,
+  pond: Pond,
+  today: time.Date,
+) -> Bool {
+  opaque
+
+  Pond { name, estimates, samples, .. } = pond
+  report.today == today
+    and report.pond.details == Details { name, estimates }
+    and report.pond.samples == samples
+    and every id: Text {
+      if db.crop_request(id, farm_id, report.pond.id, pond.crop) is some(saved) {
+        match saved.status {
+          :delivered => report.outlook is :harvested
+          :confirmed => saved.price is some(price)
+            and is_outlook_of(
+              report.outlook,
+              db,
+              pond,
+              Deal { week: saved.terms.projection.week, price },
+              today,
+            )
+          else => true
+        }
+      }
+    }
+    and (is_outlook_of(report.outlook, db, pond, none, today) or any id: Text {
+      db.crop_request(id, farm_id, report.pond.id, pond.crop)?.status
+        is some(:confirmed | :delivered)
+    })
+}
+
+spec fn is_outlook_of(
+  outlook: Outlook,
+  db: State,
+  pond: Pond,
+  deal: Deal?,
+  today: time.Date,
+) -> Bool {
+  opaque
+
+  Pond { samples, estimates, .. } = pond
+  identical(outlook, forecast.outlook(Facts {
+    samples,
+    estimates,
+    ladder: prices.ladder_in(db),
+    deal,
+    today,
+  }))
 }

@@ -11,17 +11,18 @@ pub data Prices { ladder: Ladder, posted_at: Moment, previous: Ladder? }
 
 // Gives none until the first list is posted.
 export query current(_user: User, db: State) -> Prices? {
-  newest = db.price_lists.all().reversed().limit(2).values()
-  latest = try newest.first()
-  Prices { ladder: latest.ladder, posted_at: latest.posted_at, previous: newest.get(1)?.ladder }
+  claim succeeds and result?.ladder == ladder_in(db)
+
+  count = db.price_lists.size()
+  PriceList { ladder, posted_at } = try db.price_lists.get(count)
+  Prices { ladder, posted_at, previous: db.price_lists.get(count - 1)?.ladder }
 }
 
 // The grades as a buyer types them, in any order.
 pub data Sheet { grades: List<Grade> }
 
-pub fn ladder_in(db: State) -> Ladder? {
-  db.price_lists.all().reversed().limit(1).values().first()?.ladder
-}
+// The list in force. A rule of the store numbers the lists from 1, so it's the last one posted.
+pub fn ladder_in(db: State) -> Ladder? { db.price_lists.get(db.price_lists.size())?.ladder }
 
 fn sheet_in(db: State) -> Sheet { Sheet { grades: ladder_in(db)?.grades else [] } }
 
@@ -31,6 +32,9 @@ export query to_edit(user: User, db: State) -> Sheet {
 }
 
 export mutation post(user: User, edit db: State, now: Now, change: Edit<Sheet>) -> Sheet {
+  // What the buyer is told was posted is the list that every pond is then valued by.
+  claim if succeeds { ladder_in(db)?.grades == result.grades }
+
   access.check_buyer(user)
   ladder = to_ladder(change.over(sheet_in(db)))
   if ladder_in(db) != ladder {

@@ -94,6 +94,13 @@ pub State is saved_state.Stored {
     kept_lists_stay = tx.keeps_rule("a posted price list is never rewritten", lists_stay)
     proved require kept_lists_stay
 
+    is_next = price_lists.all_changes(before.price_lists, (number, _, _) => {
+      before.price_lists.size() < number <= price_lists.size()
+    })
+
+    kept_is_next = tx.keeps_rule("a new price list takes the next number", is_next)
+    proved require kept_is_next
+
     only_own_ponds = ponds.all_changes(before.ponds, ((farm_id, _), _, pond) => {
       farm_id == tx.user_id and (pond is none or pond?.owner == farm_id)
     })

@@ -98,6 +98,11 @@ test "a posted price list is never rewritten" {
   expect broken_rule("bea", db => db.price_lists.remove(1)) == rule
 }
 
+test "a new price list takes the next number" {
+  expect broken_rule("bea", db => db.price_lists.put(each(0, 3), price_list()))
+    == "a new price list takes the next number"
+}
+
 test "only its farmer changes a pond" {
   rule = "only its farmer changes a pond"
   other = each("bo", "bea")
