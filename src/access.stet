@@ -21,9 +21,11 @@ pub fn check_buyer(user: User) {
 }
 
 pub fn check_farmer(user: User) {
-  if is_buyer(user) {
-    fail calls.forbidden("Ponds are private to the farms that have them.")
-  }
+  if is_buyer(user) { fail not_for_buyers() }
+}
+
+pub fn not_for_buyers() -> calls.CallError {
+  calls.forbidden("Ponds are private to the farms that have them.")
 }
 
 // ## Ponds
@@ -38,6 +40,10 @@ pub fn read_pond(user: User, stored: Private<Pond>) -> Pond? {
 // The user's own ponds, by id.
 pub fn ponds(db: State, user: User) -> Map<Text, Pond> {
   claim succeeds == not is_buyer(user)
+  claim if fails {
+    fails calls.CallError(refusal) and identical(refusal, not_for_buyers())
+  }
+
   claim if succeeds {
     every id, own in result { identical(db.pond(user.id, id), some(own)) }
   }

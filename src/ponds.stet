@@ -68,6 +68,10 @@ fn current_request(db: State, user: User, id: Str, pond: Pond, today: time.Date)
 // Gives the ponds in the order that they were added.
 export query list(user: User, db: State, now: Now, zone: ServerZone) -> Farm {
   claim succeeds == not access.is_buyer(user)
+  claim if fails {
+    fails calls.CallError(refusal) and identical(refusal, access.not_for_buyers())
+  }
+
   claim if succeeds {
     every it in result.reports {
       db.pond(user.id, it.pond.id) is some(pond)

@@ -1,0 +1,86 @@
+// Proves that no query's reply depends on a pond that isn't the user's, and so on its feed cost.
+// Nothing calls this code. main.stet imports it so that it's proved.
+import calls { CallError }
+import error
+import server/backend { Now, ServerZone, User }
+import server/private_rows { Private }
+import ./account { Me }
+import ./harvests { Harvest, Shelf }
+import ./intake { IntakeWeek }
+import ./ponds { Farm, PondReport }
+import ./prices { Prices, Sheet }
+import ./state { Pond, State }
+
+// Every query that takes the State, with its parameters. Add a case for each new one.
+pub type Query =
+  | me
+  | prices
+  | prices_to_edit
+  | harvests(Shelf)
+  | harvest(id: Text)
+  | waiting_count
+  | intake
+  | ponds
+  | pond(id: Text)
+
+type Reply =
+  | me(Me)
+  | prices(Prices?)
+  | sheet(Sheet)
+  | harvests(List<Harvest>)
+  | harvest(Harvest)
+  | count(Int)
+  | intake(List<IntakeWeek>)
+  | farm(Farm)
+  | pond(PondReport)
+  | refused(CallError)
+  | failed(error.Error)
+
+fn reply_to(query: Query, user: User, db: State, now: Now, zone: ServerZone) -> Reply {
+  match query {
+    :me => :me(account.me(user, db))
+    :prices => :prices(prices.current(user, db))
+    :prices_to_edit => :sheet(prices.to_edit(user, db))
+    :harvests(shelf) => :harvests(harvests.list(user, db, now, zone, shelf))
+    :harvest(id) => :harvest(harvests.one(user, db, now, zone, id))
+    :waiting_count => :count(harvests.waiting_count(user, db, now, zone))
+    :intake => :intake(intake.by_week(user, db, now, zone))
+    :ponds => :farm(ponds.list(user, db, now, zone))
+    :pond(id) => :pond(ponds.one(user, db, now, zone, id))
+  } catch failure {
+    match failure {
+      CallError(refusal) => :refused(refusal)
+      error.Error(fault) => :failed(fault)
+    }
+  }
+}
+
+// Adding, changing or removing a pond makes no difference to any reply or refusal, unless the user
+// is its farmer. A proof can't compare two walks of the table, so this leaves out a farmer's own
+// list of ponds, which claims instead that each report in it is on one of theirs.
+pub fn hidden_pond_changes_no_reply(
+  edit db: State,
+  user: User,
+  now: Now,
+  zone: ServerZone,
+  query: Query,
+  farm_id: Text,
+  pond_id: Text,
+  other: Pond?,
+) -> ProofOnly<Bool> fails nothing {
+  claim result
+
+  // This doesn't call `access.is_buyer`, or a mistake there would change the rule with the code.
+  is_farmer = user.role < 1
+  if is_farmer and (farm_id == user.id or query is :ponds) { return proof_only(true) }
+
+  before = reply_to(query, user, db, now, zone)
+  if other is some(pond) {
+    db.ponds.put((farm_id, pond_id), Private(farm_id, pond))
+  } else {
+    db.ponds.remove((farm_id, pond_id))
+  }
+
+  after = reply_to(query, user, db, now, zone)
+  proof_only(identical(before, after))
+}
