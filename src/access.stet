@@ -135,6 +135,10 @@ pub fn open_request(
   crop: Int,
   today: time.Date,
 ) -> FarmRequest? {
+  claim if result is some(found) {
+    is_open_in(db.crop_request(found.id, user.id, pond_id, crop), monday_number(today))
+  }
+
   claim if result is none {
     every id: Text {
       not is_open_in(db.crop_request(id, user.id, pond_id, crop), monday_number(today))
@@ -153,18 +157,28 @@ pub fn open_request(
       not is_open_in(db.crop_request(ids[i], user.id, pond_id, crop), monday_number(today))
     }
 
-    if own_if_open(db, user, id, today) is some(found) { return found }
+    if if_open(db, user, id, pond_id, crop, today) is some(found) { return found }
   }
 
   none
 }
 
-fn own_if_open(db: State, user: User, id: Str, today: time.Date) -> FarmRequest? {
+fn if_open(
+  db: State,
+  user: User,
+  id: Str,
+  pond_id: Str,
+  crop: Int,
+  today: time.Date,
+) -> FarmRequest? {
   claim (result is not none)
-    == (db.requests.row(id)?.owner == user.id and is_open_in(db.request(id), monday_number(today)))
+    == is_open_in(db.crop_request(id, user.id, pond_id, crop), monday_number(today))
+  claim if result is some(found) { found.id == id }
 
   found = try read_request(user, id, try db.requests.get(id))
-  if found.farm_id == user.id and found.request.status_on(today).is_open() { found } else { none }
+  is_for_crop =
+    found.farm_id == user.id and found.request.pond_id == pond_id and found.request.crop == crop
+  if is_for_crop and found.request.status_on(today).is_open() { found } else { none }
 }
 
 // The user's latest request for one of their crops.

@@ -6,12 +6,14 @@ import server/private_rows { Private }
 import ../share/units { Kilos, Price }
 import ./access { Action, FarmRequest }
 import ./account
-import ./calendar { local_date }
+import ./calendar { local_date, monday_number }
 import ./forecast { Projection }
+import ./growth { recent_growth }
 import ./harvests { Standing }
 import ./notices
 import ./ponds
-import ./request { Note, Reason, Request, Status, Step, Terms }
+import ./prices
+import ./request { is_open_in, Note, Reason, Request, Status, Step, Terms }
 import ./state { Pond, State }
 
 // `seen` is the week as the farmer's screen had it. The buyer gets the server's own figures, once
@@ -25,6 +27,25 @@ export mutation ask(
   seen: Seen<Projection>,
   note: Note,
 ) -> Text {
+  claim succeeds == may_ask(old db, user, pond_id, seen.value, local_date(tx.now, zone))
+
+  // One request is all that's saved, and nothing in it comes from a feed cost.
+  claim identical(db, State { ..old db, requests: db.requests })
+  claim if succeeds { db.requests.differs_only_at(old db.requests, result) }
+  claim if succeeds {
+    (old db).pond(user.id, pond_id) is some(pond)
+      and db.crop_request(result, user.id, pond_id, pond.crop) is some(saved)
+      and are_terms_of(saved.terms, pond, seen.value)
+  }
+
+  claim if succeeds {
+    db.request(result)?.terms.farm_email == (old tx.members).get(user.id)?.name
+  }
+
+  claim if succeeds {
+    db.request(result) is some(saved) and saved.history.size == 1 and saved.history[0].note == note
+  }
+
   today = calendar.today(tx.now, zone)
   pond = access.pond(db, user, pond_id)
   check_crop_is_free(db, user, pond_id, pond, today)
@@ -32,11 +53,13 @@ export mutation ask(
   terms = terms_for(db, farm_email, pond, seen, today)
   history: List<Step> = [step(db, user, :waiting, tx.now, note)]
   id = tx.new_id()
-  db.requests.insert(id, Private(user.id, Request { pond_id, crop: pond.crop, terms, history }))
+  insert(edit db, id, user.id, Request { pond_id, crop: pond.crop, terms, history })
   id
 }
 
 fn check_crop_is_free(db: State, user: User, pond_id: Str, pond: Pond, today: time.Date) {
+  claim succeeds == is_free(db, user.id, pond_id, pond.crop, today)
+
   if access.sale(db, user, pond_id, pond.crop) is not none
       or access.open_request(db, user, pond_id, pond.crop, today) is not none {
     fail calls.invalid("A harvest has already been requested for this crop.")
@@ -51,6 +74,10 @@ fn terms_for(
   today: time.Date,
 ) -> Terms {
   claim if succeeds { pond.samples.size >= 2 }
+  claim succeeds == may_offer(db, pond, seen.value, today)
+  claim if succeeds {
+    result.farm_email == farm_email and are_terms_of(result, pond, seen.value)
+  }
 
   :ready(ready) = forecast.outlook(ponds.facts_of(db, pond, today))
     else fail calls.invalid("This pond has no forecast, so a harvest can't be requested yet.")
@@ -67,6 +94,43 @@ fn terms_for(
     projection: week.projection,
     last_sample: ready.growth.latest,
   }
+}
+
+spec fn may_ask(db: State, user: User, pond_id: Str, offer: Projection, today: time.Date) -> Bool {
+  opaque
+
+  pond = db.pond(user.id, pond_id) else return false
+  not access.is_buyer(user)
+    and db.ponds.row((user.id, pond_id))?.owner == user.id
+    and is_free(db, user.id, pond_id, pond.crop, today)
+    and may_offer(db, pond, offer, today)
+}
+
+spec fn is_free(db: State, farm_id: Str, pond_id: Str, crop: Int, today: time.Date) -> Bool {
+  opaque
+
+  every id: Text {
+    not is_open_in(db.crop_request(id, farm_id, pond_id, crop), monday_number(today))
+      and db.crop_request(id, farm_id, pond_id, crop)?.status != :delivered
+  }
+}
+
+// The pond has a forecast, and this is what one of its six weeks would bring in. The feed cost
+// plays no part in that.
+spec fn may_offer(db: State, pond: Pond, offer: Projection, today: time.Date) -> Bool {
+  opaque
+
+  growth = recent_growth(pond.samples) else return false
+  ladder = prices.ladder_in(db) else return false
+  time.days_between(growth.latest.day, today) <= 28
+    and offer.kilos > 0
+    and forecast.is_projected(offer, growth, pond.estimates.stock, ladder)
+    and any ahead in 0..6 { forecast.is_valued_on(offer.day, today, ahead) }
+}
+
+spec fn are_terms_of(terms: Terms, pond: Pond, offer: Projection) -> Bool {
+  Terms { farm_email: _, pond_name, projection, last_sample } = terms  // A new field needs a claim.
+  pond_name == pond.name and projection == offer and pond.samples.last() == last_sample
 }
 
 export mutation withdraw(
@@ -196,6 +260,12 @@ spec fn may_decide(
 
 fn step(db: State, user: User, status: Status, at: Moment, note: Note = "") -> Step {
   Step { status, by: account.name_of(db, user.id), at, note }
+}
+
+fn insert(edit db: State, id: Str, farm_id: Str, take asked: Request) {
+  claim identical(db.request(id), some(old asked)) and db.requests.row(id)?.owner == farm_id
+
+  db.requests.insert(id, Private(farm_id, asked))
 }
 
 fn save(edit db: State, found: FarmRequest, take changed: Request) {

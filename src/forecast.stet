@@ -153,7 +153,7 @@ pub spec fn is_forecast_of(ready: Forecast, facts: Facts) -> Bool {
     }
 }
 
-spec fn is_valued_on(day: time.Date, today: time.Date, weeks_ahead: Int) -> Bool {
+pub spec fn is_valued_on(day: time.Date, today: time.Date, weeks_ahead: Int) -> Bool {
   if weeks_ahead == 0 {
     day == today
   } else {

@@ -13,9 +13,12 @@ import server/http
 import server/private_rows
 import server/saved_state
 import ./access
+import ./deals
 import ./people
+import ./ponds
 import ./privacy
 import ./routes
+import ./samples
 import ./state { database }
 
 // No other code can look inside a saved pond or request.
@@ -23,6 +26,21 @@ claim never uses private_rows.read_as except [
   access.read_pond,
   access.read_request,
   state.State.rules,
+]
+
+// Only these can open a pond, and so reach a feed cost. Before you add one, prove where that can
+// go: privacy.stet covers the two queries, `ask` claims all that it saves, and the rest save only
+// ponds.
+claim never uses access.read_pond except [
+  ponds.list,
+  ponds.one,
+  deals.ask,
+  ponds.add,
+  ponds.update,
+  ponds.restock,
+  ponds.remove,
+  samples.add,
+  samples.remove,
 ]
 
 fn main() {

@@ -104,6 +104,8 @@ export mutation add(
   zone: ServerZone,
   details: Details,
 ) -> Text {
+  claim db.differs_only_in_ponds(old db)
+
   if access.ponds(db, user).size >= max_ponds {
     fail calls.invalid("A farm can have up to {max_ponds} ponds.")
   }
@@ -123,6 +125,8 @@ export mutation update(
   id: Text,
   change: Edit<Details>,
 ) -> Details {
+  claim db.differs_only_in_ponds(old db)
+
   pond = growing(db, user, id)
   details = change.over(details_of(pond))
   check_details(db, user, id, details, calendar.today(now, zone))
@@ -139,6 +143,8 @@ export mutation restock(
   seen: Seen<OwnPond>,
   details: Details,
 ) {
+  claim db.differs_only_in_ponds(old db)
+
   (id, today) = (seen.value.id, calendar.today(now, zone))
   pond = access.pond(db, user, id)
   check_no_open_request(db, user, id, pond, today)
@@ -158,6 +164,8 @@ export mutation remove(
   zone: ServerZone,
   seen: Seen<OwnPond>,
 ) {
+  claim db.differs_only_in_ponds(old db)
+
   id = seen.value.id
   pond = access.pond(db, user, id)
   check_no_open_request(db, user, id, pond, calendar.today(now, zone))

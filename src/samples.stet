@@ -15,6 +15,8 @@ export mutation add(
   pond_id: Text,
   sample: Sample,
 ) {
+  claim db.differs_only_in_ponds(old db)
+
   pond = ponds.growing(db, user, pond_id)
   calendar.check_recent(sample.day, calendar.today(now, zone), "day")
   if pond.samples.any(it => it.day == sample.day) {
@@ -26,6 +28,8 @@ export mutation add(
 }
 
 export mutation remove(user: User, edit db: State, pond_id: Text, seen: Seen<Sample>) {
+  claim db.differs_only_in_ponds(old db)
+
   pond = ponds.growing(db, user, pond_id)
   saved = pond.samples.first_where(it => it.day == seen.value.day) else return
   seen.check_unchanged(saved)

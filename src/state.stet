@@ -278,6 +278,11 @@ pub spec fn State.request(self, id: Str) -> Request? { inside(@requests.row(id))
 
 pub spec fn State.pond(self, farm_id: Str, id: Str) -> Pond? { inside(@ponds.row((farm_id, id))) }
 
+// A change that does no more than this leaves no copy of a pond where a buyer could read it.
+pub spec fn State.differs_only_in_ponds(self, was: State) -> Bool {
+  identical(self, State { ..was, ponds: @ponds })
+}
+
 // The request with this id, if it's this farm's and for this crop.
 pub spec fn State.crop_request(self, id: Str, farm_id: Str, pond_id: Str, crop: Int) -> Request? {
   saved = @request(id) else return none
