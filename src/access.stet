@@ -97,6 +97,12 @@ pub fn request(db: State, user: User, id: Str) -> FarmRequest {
 // A buyer gets every farm's requests, and a farmer their own. Some that were saved as open may have
 // expired since, so `open_only` only saves work.
 pub fn requests(db: State, user: User, open_only: Bool) -> List<FarmRequest> {
+  claim every found in result {
+    db.requests.row(found.id)?.owner == found.farm_id
+      and identical(db.request(found.id), some(found.request))
+      and (found.farm_id == user.id or is_buyer(user))
+  }
+
   rows = if not is_buyer(user) {
     db.requests.all_with_key(it => it.farm, user.id).to_list()
   } else if open_only {

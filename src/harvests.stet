@@ -4,9 +4,9 @@ import server/backend { Now, ServerZone, User }
 import ../share/units { Kilos, Price }
 import ./access { Action, FarmRequest }
 import ./account
-import ./calendar
+import ./calendar { local_date }
 import ./prices
-import ./request { Status, Step, Terms }
+import ./request { Request, Status, Step, Terms }
 import ./state { State }
 
 // The part of a request that can change, and so what a decision about it depends on.
@@ -34,6 +34,8 @@ pub fn standing_of(found: FarmRequest, today: time.Date) -> Standing {
 }
 
 pub fn shown(db: State, user: User, found: FarmRequest, today: time.Date) -> Harvest {
+  claim result.standing.id == found.id and tells_of(result, found.request, today)
+
   Harvest {
     standing: standing_of(found, today),
     farm: account.name_of(db, found.farm_id),
@@ -55,6 +57,9 @@ export query list(
   zone: ServerZone,
   shelf: Shelf,
 ) -> List<Harvest> {
+  claim succeeds
+    and every harvest in result { may_be_sent(harvest, db, user, local_date(now, zone)) }
+
   today = calendar.today(now, zone)
   wants_open = shelf is :open
   access.requests(db, user, open_only: wants_open)
@@ -63,10 +68,41 @@ export query list(
 }
 
 export query one(user: User, db: State, now: Now, zone: ServerZone, id: Text) -> Harvest {
+  claim succeeds == may_see(db, user, id)
+  claim if succeeds {
+    result.standing.id == id and may_be_sent(result, db, user, local_date(now, zone))
+  }
+
   shown(db, user, access.request(db, user, id), calendar.today(now, zone))
 }
 
 export query waiting_count(user: User, db: State, now: Now, zone: ServerZone) -> Int {
   today = calendar.today(now, zone)
   access.requests(db, user, open_only: true).count(it => it.request.status_on(today) is :waiting)
+}
+
+// ## What a reply has to say
+
+// A request is only sent to its farm or to a buyer, and as it's saved, whatever the price list
+// says.
+spec fn may_be_sent(harvest: Harvest, db: State, user: User, today: time.Date) -> Bool {
+  may_see(db, user, harvest.standing.id)
+    and db.request(harvest.standing.id) is some(saved)
+    and tells_of(harvest, saved, today)
+}
+
+// A farmer's rank is 0. This doesn't ask access.stet, or it would share a mistake there.
+spec fn may_see(db: State, user: User, id: Str) -> Bool {
+  db.requests.row(id) is some(stored) and (stored.owner == user.id or user.role >= 1)
+}
+
+spec fn tells_of(harvest: Harvest, saved: Request, today: time.Date) -> Bool {
+  opaque
+
+  has_expired = saved.status is :waiting and saved.terms.projection.week < today.monday()
+  harvest.standing.status == (if has_expired { :expired } else { saved.status })
+    and harvest.standing.price == saved.price
+    and harvest.standing.delivered == saved.history.last()?.kilos
+    and harvest.terms == saved.terms
+    and harvest.history == saved.history
 }

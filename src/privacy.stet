@@ -70,7 +70,7 @@ pub fn hidden_pond_changes_no_reply(
 ) -> ProofOnly<Bool> fails nothing {
   claim result
 
-  // This doesn't call `access.is_buyer`, or a mistake there would change the rule with the code.
+  // A farmer's rank is 0. This doesn't ask access.stet, or it would share a mistake there.
   is_farmer = user.role < 1
   if is_farmer and (farm_id == user.id or query is :ponds) { return proof_only(true) }
 
