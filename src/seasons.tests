@@ -1,0 +1,189 @@
+// Runs one pond through any order of events, beside a plain model that's written from NOTES.md.
+// This checks what the claims leave out: that the lists miss nothing, and when a pond can be
+// restocked.
+import calls { Seen }
+import tasks
+import server/scenarios { kill, start, wait }
+import ../share/units { Money }
+import ./deals { Cast, asking, cast }
+import ./growth { march, sample }
+import ./harvests { Standing }
+import ./main { play }
+import ./ponds { details_for, own_pond }
+import ./prices { post_prices }
+import ./request { Status }
+import ./samples
+
+with scenarios
+
+type Event =
+  | ask_for_this_week
+  | ask_for_next_week
+  | withdraw
+  | confirm
+  | decline
+  | weigh
+  | farm_calls_off
+  | buyer_calls_off
+  | restock
+  | new_prices
+  | week_passes
+  | restart
+
+// Four weeks is as long as a sample lasts.
+type Season = List<Event> where it.size <= 14 and it.count(event => event is :week_passes) <= 3
+
+// `asked` has every request, oldest first. Weeks count from the start of the scene.
+data Model { week: Int = 0, crop: Int = 1, asked: List<Asked> = [] }
+data Asked { crop: Int, week: Int, status: Status, has_price: Bool = false }
+
+// Returns whether the event is allowed.
+fn Model.apply(edit self, event: Event) -> Bool {
+  current = @asked.filter(it => it.crop == @crop).map(it => it.status)
+  is_expected = current.has(:waiting) or current.has(:confirmed)
+  match event {
+    :ask_for_this_week | :ask_for_next_week => {
+      if is_expected or current.has(:delivered) { return false }
+      week = if event is :ask_for_this_week { @week } else { @week + 1 }
+      @asked.push(Asked { crop: @crop, week, status: :waiting })
+    }
+    :restock => {
+      if is_expected { return false }
+      @crop += 1
+    }
+    :week_passes => {
+      @week += 1
+      week = @week
+      for edit it in @asked {
+        if it.status is :waiting and it.week < week { it.status = :expired }
+      }
+    }
+    :new_prices | :restart => {}
+    else => {
+      last = @asked.last() else return false
+      status = status_after(event, last.status, weeks_until: last.week - @week) else return false
+      @asked[@asked.size - 1] = Asked {
+        ..last,
+        status,
+        has_price: last.has_price or event is :confirm,
+      }
+    }
+  }
+
+  true
+}
+
+fn status_after(event: Event, status: Status, weeks_until: Int) -> Status? {
+  match (event, status) {
+    (:withdraw, :waiting) => :withdrawn
+    (:confirm, :waiting) => :confirmed
+    (:decline, :waiting) => :declined
+    (:weigh, :confirmed | :delivered) if weeks_until <= 0 => :delivered
+    (:farm_calls_off, :confirmed) => :canceled
+    (:buyer_calls_off, :confirmed) if weeks_until < 0 => :canceled
+    else => none
+  }
+}
+
+// What's on both of the farm's shelves, oldest first.
+fn standings(scene: Cast) -> List<Standing> {
+  harvests =
+    scene.ann.send(Server.harvests.list(:open)) + scene.ann.send(Server.harvests.list(:closed))
+  harvests.map(it => it.standing).sorted_by(it => it.id[..])
+}
+
+// Returns whether the server accepted the event.
+fn perform(scene: Cast, event: Event, step: Size) -> Bool {
+  Cast { buyer, ann, pond_id } = scene
+  match event {
+    :ask_for_this_week | :ask_for_next_week => {
+      if ann.send(Server.ponds.one(pond_id)).outlook is :harvested { return false }
+      return ann.post_call(asking(ann, pond_id, if event is :ask_for_this_week { 0 } else { 1 }))
+          .status()
+        == 200
+    }
+    :restock => {
+      restocking = Server.ponds.restock(Seen.of(own_pond(ann, pond_id)), details_for("North"))
+      if ann.post_call(restocking).status() != 200 { return false }
+      for it in [sample(-6, 15.5), sample(1, 17)] { ann.send(Server.samples.add(pond_id, it)) }
+    }
+    :new_prices => post_prices(buyer, medium: 4.5, large: Money.units(700 + step))
+    :week_passes => wait(168h)
+    :restart => {
+      kill()
+      start([])
+    }
+    else => return decide(scene, event, Seen.of(standings(scene).last() else return false))
+  }
+
+  true
+}
+
+fn decide(scene: Cast, event: Event, seen: Seen<Standing>) -> Bool {
+  reply = match event {
+    :withdraw => scene.ann.post_call(Server.deals.withdraw(seen))
+    :confirm => scene.buyer.post_call(Server.deals.confirm(seen, 6.4, ""))
+    :decline => scene.buyer.post_call(Server.deals.decline(seen, "Full"))
+    :weigh => scene.buyer.post_call(Server.deals.weigh(seen, 1_650))
+    :farm_calls_off => scene.ann.post_call(Server.deals.call_off(seen, "Molting"))
+    else => scene.buyer.post_call(Server.deals.call_off(seen, "Nothing came"))
+  }
+
+  expect reply.status() is 200 | 403
+  reply.status() == 200
+}
+
+fn check_season(events: [Event]) {
+  play(() => {
+    scene = cast()
+    var model = Model {}
+    for step, event in events {
+      expect perform(scene, event, step) == model.apply(event)
+      shown = standings(scene)
+      expect shown.map(it => it.status) == model.asked.map(it => it.status)
+      expect shown.map(it => it.price == 6.4) == model.asked.map(it => it.has_price)
+      expect scene.buyer.send(Server.harvests.list(:open)).size
+        == model.asked.count(it => it.status is :waiting | :confirmed)
+      expect scene.buyer.send(Server.harvests.list(:closed)).size
+        == model.asked.count(it => it.status is not :waiting | :confirmed)
+      expect scene.buyer.send(Server.harvests.waiting_count())
+        == model.asked.count(it => it.status is :waiting)
+    }
+  })
+}
+
+test "the server agrees with a plain model of a pond's season" (events: Season) {
+  set_time_limit(5m)
+  check_season(events)
+}
+
+// A generated season seldom gets as far as a sale.
+test "the server agrees with the model, whatever follows a confirmed price" (events: Season) {
+  set_time_limit(5m)
+  check_season([Event.ask_for_next_week, :confirm] + events)
+}
+
+test "the server agrees with the model over three crops" {
+  check_season([
+    :ask_for_this_week, :restock, :week_passes, :confirm, :restock, :ask_for_next_week, :confirm,
+    :weigh, :new_prices, :week_passes, :buyer_calls_off, :restart, :weigh, :ask_for_this_week,
+    :restock, :weigh, :ask_for_this_week, :confirm, :week_passes, :buyer_calls_off, :restock,
+  ])
+}
+
+test "a request and a new crop at once never leave the buyer expecting a crop that has gone" {
+  play(() => {
+    scene = cast()
+    Cast { ann, pond_id, .. } = scene
+    asked = asking(ann, pond_id, 1)
+    restocking = Server.ponds.restock(Seen.of(own_pond(ann, pond_id)), details_for("North"))
+    simulate(only: [], () => {
+      won = tasks.map_index(2, i => {
+        (if i == 0 { ann.post_call(asked) } else { ann.post_call(restocking) }).status() == 200
+      })
+
+      expect won == [standings(scene).size == 1, own_pond(ann, pond_id).samples.is_empty()]
+      expect won[0] != won[1]
+    })
+  })
+}
