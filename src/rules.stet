@@ -53,6 +53,7 @@ pub fn binds_buyer(was: Request?, now: Request?, is_own: Bool, at: Moment) -> Bo
   later.status is not :delivered or days_until(later, at + 14h) <= 0
 }
 
+// A request that may have expired somewhere doesn't count.
 pub fn is_surely_open(saved: Request?, at: Moment) -> Bool {
   claim result == is_open_in(saved, monday_number_at(at + 14h))
 

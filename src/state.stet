@@ -164,7 +164,7 @@ pub State is saved_state.Stored {
       rules.is_answered_in_time(inside(was), inside(now), tx.now)
     })
 
-    kept_in_time = tx.keeps_rule("a request that has expired stays expired", in_time)
+    kept_in_time = tx.keeps_rule("a request isn't answered once its week has ended", in_time)
     proved require kept_in_time
 
     is_bound = requests.all_changes(before.requests, (_, was, now) => {
@@ -174,8 +174,7 @@ pub State is saved_state.Stored {
     kept_is_bound = tx.keeps_rule("a buyer can't close a confirmed harvest early", is_bound)
     proved require kept_is_bound
 
-    // The index `sold_crop` goes by crop numbers, so the rest keep those true to what's in the
-    // pond.
+    // The index `sold_crop` goes by crop numbers, so the rest keep those true to the pond.
     is_current = requests.all_changes(before.requests, (_, was, now) => {
       asked = inside(now) else return true
       was is not none or inside(ponds.get((tx.user_id, asked.pond_id)))?.crop == asked.crop
@@ -290,8 +289,12 @@ pub spec fn State.crop_request(self, id: Str, farm_id: Str, pond_id: Str, crop: 
   if @requests.row(id)?.owner == farm_id and is_for_crop { saved } else { none }
 }
 
-// If `inside` lost a row, the rules would let anything be done to it. This is a lemma because a
+// If `inside` lost a row, the rules would let anything be done to it. These are lemmas because a
 // claim on `inside` itself makes their proofs far slower.
 pub proof fn rules_see_every_request(owner: Text, saved: Request) {
+  claim inside(some(Private(owner, saved))) is some(found) and identical(found, saved)
+}
+
+pub proof fn rules_see_every_pond(owner: Text, saved: Pond) {
   claim inside(some(Private(owner, saved))) is some(found) and identical(found, saved)
 }

@@ -240,13 +240,13 @@ const first_begins: Moment = march(0).start_of_day() + 10h
 const first_ends: Moment = march(7).start_of_day() + 10h
 const last_ends: Moment = march(8).start_of_day() + 12h
 
-test "a request that has expired stays expired" {
+test "a request isn't answered once its week has ended" {
   (user_id, answer) =
     each(("bea", Status.confirmed), ("bea", Status.declined), ("ann", Status.withdrawn))
   answered = request_of("ann", answer)
   expect broken_by(user_id, :waiting, answered, at: last_ends - 1s) is none
   expect broken_by(user_id, :waiting, answered, at: last_ends + each(0s, 8_760h))
-    == "a request that has expired stays expired"
+    == "a request isn't answered once its week has ended"
 }
 
 test "a buyer can't call a harvest off before its week ends, or weigh it before that begins" {
