@@ -5,6 +5,7 @@ The brief is silent on these. Each has the answer that the app gives today.
 
 - **Is a farmer bound by a price that the buyer confirms?** No. The buyer may confirm any price, so the farmer can call the harvest off until it's delivered. The buyer is bound, and can only call it off once its week has passed.
 - **Does a confirmed price hold if the shrimp land in another grade?** Yes. It's one price per kilogram for the whole harvest.
+- **Can a farm dispute a delivered weight?** No. Any buyer can correct it at any time, even to 1 kg, which changes what the farm is paid. The history shows each weight and who entered it.
 - **Which currency?** US dollars.
 - **Can several people share a farm?** No. One account is one farm, and anyone may join as a farm.
 
@@ -49,6 +50,6 @@ Forecasts:
 Requests:
 - A request is for one of the forecast's six weeks. It tells the buyer the farm's name and email, the pond's name, the last sample, and that week's projected size, grade and weight. Later samples don't change it, so to update it the farmer withdraws and asks again.
 - A crop can't be requested again while a request for it is waiting, confirmed or delivered.
-- A request that has no answer when its week ends has expired.
+- A request that has no answer when its week ends has expired. If the server's clock or TZ is set back into that week, it waits again. A crop can then have two that are waiting, and only one can be confirmed.
 - Declining and calling off need a reason. The farm is mailed a link when a buyer confirms or declines.
 - A delivery can be recorded from the Monday of its week on. A buyer can correct its weight, and the history keeps both.
