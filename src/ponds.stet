@@ -6,11 +6,12 @@ import server/backend { Now, ServerZone, Tx, User }
 import server/private_rows { Private }
 import ../share/crop { Estimates, PondName, Sample }
 import ./access { FarmRequest }
-import ./calendar { local_date }
+import ./calendar { local_date, monday_number }
 import ./forecast { Deal, Facts, Outlook }
 import ./harvests { Harvest }
 import ./insights { Insights }
 import ./prices
+import ./request { is_open_in }
 import ./state { Pond, State }
 
 const max_ponds = 200
@@ -144,6 +145,9 @@ export mutation restock(
   details: Details,
 ) {
   claim db.differs_only_in_ponds(old db)
+  claim if succeeds {
+    is_unexpected(old db, user.id, seen.value.id, local_date(now, zone))
+  }
 
   (id, today) = (seen.value.id, calendar.today(now, zone))
   pond = access.pond(db, user, id)
@@ -165,6 +169,9 @@ export mutation remove(
   seen: Seen<OwnPond>,
 ) {
   claim db.differs_only_in_ponds(old db)
+  claim if succeeds {
+    is_unexpected(old db, user.id, seen.value.id, local_date(now, zone))
+  }
 
   id = seen.value.id
   pond = access.pond(db, user, id)
@@ -186,6 +193,15 @@ pub fn growing(db: State, user: User, id: Str) -> Pond {
 fn check_no_open_request(db: State, user: User, id: Str, pond: Pond, today: time.Date) {
   if access.open_request(db, user, id, pond.crop, today) is not none {
     fail calls.invalid("The buyer is expecting this crop. Withdraw it or call it off first.")
+  }
+}
+
+// No request for the crop that's in this pond is open today.
+spec fn is_unexpected(db: State, farm_id: Str, pond_id: Str, today: time.Date) -> Bool {
+  opaque
+
+  db.pond(farm_id, pond_id) is some(pond) and every id: Text {
+    not is_open_in(db.crop_request(id, farm_id, pond_id, pond.crop), monday_number(today))
   }
 }
 
