@@ -141,6 +141,18 @@ test "a new count is dated today, and a new feed cost keeps the count's date"
   })
 }
 
+test "a count keeps the date that the farmer gave it, when its number is corrected"
+    with scenarios, test_tabs {
+  play(() => {
+    tab = joined("ann").open_tab("/ponds")
+    fill_pond(tab, "North")
+    tab.type("Estimated on", "2026-12-07")
+    tab.type("Shrimp alive", "800000")
+    tab.press("enter")
+    expect tab.texts(css(".estimates dd"))[0] == "800,000 on Dec 7"
+  })
+}
+
 test "a farmer removes a pond once they've said that they're sure" with scenarios, test_tabs {
   play(() => {
     ann = joined("ann")
