@@ -1,6 +1,7 @@
 import test_tabs { BrowserTab, css }
 import server/scenarios { TestClient, anonymous }
 import ../share/crop { FeedCost, Loss }
+import ../share/units { Money, Percent }
 import ./account { joined, signed_in }
 import ./forecast { facts_with }
 import ./growth { march, sample }
@@ -150,6 +151,60 @@ test "a count keeps the date that the farmer gave it, when its number is correct
     tab.type("Shrimp alive", "800000")
     tab.press("enter")
     expect tab.texts(css(".estimates dd"))[0] == "800,000 on Dec 7"
+  })
+}
+
+type Entry = alive | date | losses | feed
+
+// Types a new value in a field, and returns what the pond should then be saved with.
+fn enter(tab: BrowserTab, entry: Entry, step: Size, so_far: Estimates) -> Estimates {
+  var typed = copy so_far
+  match entry {
+    :alive => {
+      typed.stock.alive = 70_000 + step
+      tab.type("Shrimp alive", "{typed.stock.alive}")
+    }
+    :date => {
+      typed.stock.counted_on = march(-step)
+      tab.type("Estimated on", "{typed.stock.counted_on}")
+    }
+    :losses => {
+      typed.stock.weekly_loss = Percent.units(30 + step)
+      tab.type("Losses per week (%)", "{typed.stock.weekly_loss}")
+    }
+    :feed => {
+      typed.daily_feed = Money.units(5_000 + step)
+      tab.type("Feed per day ($)", "{typed.daily_feed}")
+    }
+  }
+
+  typed
+}
+
+test "each form for a pond saves what was typed, in whatever order" with scenarios, test_tabs {
+  set_time_limit(2m)
+  play(() => {
+    ann = joined("ann")
+    id = add_sampled_pond(ann)
+    scenarios.wait(72h)
+    (address, opening, submit) = each(
+      ("/ponds/{id}", ["More for this pond", "Start a new crop"][..], "Start"),
+      ("/ponds/{id}", ["Edit"][..], "Save"),
+      ("/ponds", ["Add a pond"][..], "Add"),
+    )
+    tab = ann.open_tab(address)
+    for button in opening { tab.click(button) }
+    tab.type("Pond name", "South")
+    blanks: List<Entry> = if submit == "Save" { [] } else { [:alive, :losses, :feed] }
+    entries = blanks + [each(Entry.all), each(Entry.all)]
+    var typed = details_for("North").estimates
+    for step, entry in entries { typed = enter(tab, entry, step, typed) }
+    tab.click(submit)
+
+    // A new count is taken to be today's, unless the farmer says when it's from.
+    if entries.has(:alive) and not entries.has(:date) { typed.stock.counted_on = march(4) }
+    expect ann.send(Server.ponds.list()).reports.last()?.pond.details
+      == Details { name: "South", estimates: typed }
   })
 }
 
