@@ -37,6 +37,7 @@ Prices:
 Ponds:
 - A farm has up to 200 ponds with different names. One can't be removed or restocked while a request for it is waiting or confirmed.
 - Weights are in tenths of a gram. A day has at most one sample. A sample or a count can't be dated in the future, or over a year ago.
+- Changing the number alive dates the count today, unless the farmer enters a date in the same form.
 - Once a crop is delivered, its pond has no forecast and takes no samples until a new crop is started, which clears the old samples.
 - A farmer who is made a buyer can't open their ponds until they're made a farmer again.
 

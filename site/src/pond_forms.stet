@@ -85,14 +85,17 @@ pub view NewCropDialog(pond: OwnPond, today: time.Date, on.close) {
 }
 
 view EstimateFields(edit estimates: Draft<Estimates>, today: time.Date) {
+  var has_own_date = false
+
   <div class="field-pair">
-    // A new count with the old date would have its losses taken off twice.
+    // A new count with the old date would have its losses taken off twice. So it's dated today,
+    // unless the farmer has said when it's from.
     <Field
       label="Shrimp alive"
       hint="Your best estimate."
       inputmode="numeric"
       value={edit @estimates.stock.alive}
-      on.change={@estimates.stock.counted_on.set(today)}
+      on.change={if not @has_own_date { @estimates.stock.counted_on.set(today) }}
       required
     />
     <Field
@@ -100,6 +103,7 @@ view EstimateFields(edit estimates: Draft<Estimates>, today: time.Date) {
       hint="Losses are counted from this day."
       type="date"
       value={edit @estimates.stock.counted_on}
+      on.change={@has_own_date = true}
       required
     />
   </div>
