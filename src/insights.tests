@@ -1,4 +1,4 @@
-import ../share/crop { Sample }
+import ../share/crop { Sample, Stock }
 import ./forecast { facts_with, forecast_of }
 import ./growth { march, sample }
 
@@ -21,6 +21,14 @@ test "waiting stops paying at the break-even loss, and not before" {
   // 1,524 kg, and losing 12.7% twice leaves 1,524 kg.
   expect insights_of(facts_with()).break_even_loss == 12.8
   expect insights_of(facts_with(daily_feed: 1_000)).break_even_loss is none
+}
+
+test "the break-even loss doesn't depend on when the shrimp were counted" {
+  // Twelve weeks at 2% leave the same 100,000 shrimp today.
+  var facts = facts_with()
+  facts.estimates.stock = Stock { alive: 127_426, counted_on: march(1 - 84), weekly_loss: 2 }
+  expect forecast_of(facts).weeks[0].alive == 100_000
+  expect insights_of(facts).break_even_loss == 12.8
 }
 
 test "doubtful samples get a caution" {
