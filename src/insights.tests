@@ -1,4 +1,5 @@
 import ../share/crop { Sample, Stock }
+import ../share/units { Money }
 import ./forecast { facts_with, forecast_of }
 import ./growth { march, sample }
 
@@ -29,6 +30,38 @@ test "the break-even loss doesn't depend on when the shrimp were counted" {
   facts.estimates.stock = Stock { alive: 127_426, counted_on: march(1 - 84), weekly_loss: 2 }
   expect forecast_of(facts).weeks[0].alive == 100_000
   expect insights_of(facts).break_even_loss == 12.8
+}
+
+// Whether the best week is still worth more than today is shown to be, if today's shrimp die at
+// this rate from now on.
+fn waiting_pays(facts: Facts, weekly_loss: Loss) -> Bool {
+  shown = forecast_of(facts)
+  var recounted = copy facts
+  recounted.estimates.stock = Stock {
+    alive: shown.weeks[0].alive,
+    counted_on: facts.today,
+    weekly_loss,
+  }
+
+  forecast_of(recounted).weeks[shown.best].value > shown.weeks[0].value
+}
+
+data Outset { weekday: Int, count_age: Int, loss_tenths: Int, feed_dollars: Int }
+  where 1 <= weekday <= 7
+    and 0 <= count_age <= 365
+    and 0 <= loss_tenths <= 50
+    and 0 <= feed_dollars <= 200
+
+test "the break-even loss is the least at which today's shrimp aren't worth keeping" (it: Outset) {
+  var facts = facts_with(Percent.units(it.loss_tenths), Money.units(100 * it.feed_dollars))
+  facts.today = march(it.weekday)
+  facts.estimates.stock.counted_on = march(it.weekday - it.count_age)
+  if insights_of(facts).break_even_loss is some(loss) {
+    expect not waiting_pays(facts, loss)
+    expect loss == facts.estimates.stock.weekly_loss or waiting_pays(facts, loss - 0.1)
+  } else {
+    expect forecast_of(facts).best == 0 or waiting_pays(facts, 100)
+  }
 }
 
 test "doubtful samples get a caution" {
