@@ -47,6 +47,7 @@ Forecasts:
 - Losses compound weekly from the day of the count, and part of a week loses its share.
 - Weeks begin on Monday. This week is valued today, and each of the next five on its Monday, at today's list prices. A confirmed week is valued at its confirmed price.
 - A week's value is its whole kilograms times the price, less the feed from today until then. Of two equal weeks, the earlier is advised.
+- The break-even loss is the least weekly loss, from today on, at which the best week is worth no more than today.
 
 Requests:
 - A request is for one of the forecast's six weeks. It tells the buyer the farm's name and email, the pond's name, the last sample, and that week's projected size, grade and weight. Later samples don't change it, so to update it the farmer withdraws and asks again.

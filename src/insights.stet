@@ -13,7 +13,8 @@ pub data Crossing { day: time.Date, grade: Text, price: Price }
 
 pub type Caution = old_sample | close_samples | no_growth | fast_growth
 
-// `break_even_loss` is the weekly loss at which the best week stops being better than today.
+// `break_even_loss` is the weekly loss, from today on, at which the best week is no better than
+// today.
 pub data Insights {
   next_grade: Crossing? = none,
   break_even_loss: Loss? = none,
@@ -41,12 +42,15 @@ fn next_grade(ready: Forecast, facts: Facts) -> Crossing? {
 fn break_even_loss(ready: Forecast, facts: Facts) -> Loss? {
   if ready.best == 0 or facts.deal is not none { return none }
   ladder = try facts.ladder
-  best_day = ready.weeks[ready.best].projection.day
+  (now, best_day) = (ready.weeks[0], ready.weeks[ready.best].projection.day)
+
+  // Waiting only risks the losses that are still to come, so start from the shrimp alive today.
   var worse = copy facts
+  worse.estimates.stock.alive = now.alive
+  worse.estimates.stock.counted_on = facts.today
   for tenths in facts.estimates.stock.weekly_loss.units..=1_000 {
     worse.estimates.stock.weekly_loss = Percent.units(tenths)
     later = forecast.week_on(best_day, worse, ready.growth, ladder)
-    now = forecast.week_on(facts.today, worse, ready.growth, ladder)
     if later.value <= now.value { return worse.estimates.stock.weekly_loss }
   }
 
