@@ -109,6 +109,24 @@ test "a farmer's open screen shows new prices, and how each has moved" with scen
   })
 }
 
+// Posts the usual three grades and then these, and returns what the page says of each one's change,
+// smallest first.
+fn changes_shown(grades: List<Grade>) -> List<Text> {
+  admin = signed_in("admin")
+  post_prices(admin)
+  _ = admin.send(Server.prices.post(Edit.of(admin.send(Server.prices.to_edit()), Sheet { grades })))
+  admin.open_tab("/prices").texts(css("tbody td:last-child")).reversed()
+}
+
+test "a price cut isn't shown as a rise when its grade starts a little sooner"
+    with scenarios, test_tabs {
+  play(() => {
+    [small, medium, large] = three_grades().grades else panic("there are three")
+    expect changes_shown([small, medium, Grade { ..large, from: 19.5, price: 6 }])
+      == ["No change", "No change", "From −$0.50 to +$1.00, by size"]
+  })
+}
+
 test "a new farm is told that there are no prices yet, and a visitor is told nothing"
     with scenarios, test_tabs {
   play(() => {
