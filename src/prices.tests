@@ -1,7 +1,7 @@
 import test_tabs { BrowserTab, css, open_tab }
 import server/scenarios { TestClient, anonymous, becomes_true }
 import ../share/grades { three_grades }
-import ../share/units { Price }
+import ../share/units { Grams, Money, Price }
 import ./account { join_by_form, joined, signed_in }
 import ./main { play }
 import ./people { invited }
@@ -124,6 +124,39 @@ test "a price cut isn't shown as a rise when its grade starts a little sooner"
     [small, medium, large] = three_grades().grades else panic("there are three")
     expect changes_shown([small, medium, Grade { ..large, from: 19.5, price: 6 }])
       == ["No change", "No change", "From −$0.50 to +$1.00, by size"]
+  })
+}
+
+fn signed(change: Money) -> Text {
+  "{if change > 0 { "+" } else if change < 0 { "−" } else { "" }}${change.abs()}"
+}
+
+test "the change that's shown for a grade is true of every size in it" with scenarios, test_tabs {
+  play(() => {
+    [small, medium, large] = three_grades().grades else panic("there are three")
+    now = Ladder {
+      grades: [
+        small,
+        Grade { ..medium, from: each(14.9, 15, 15.1) },
+        Grade { ..large, from: each(19.9, 20, 20.1), price: each(6, 7) },
+      ],
+    }
+
+    sizes = List.filled_by(2_001, tenths => Grams.units(tenths))
+    for position, shown in changes_shown(now.grades) {
+      changes = sizes
+        .filter(size => now.position_of(size) == position)
+        .map(size => now.grade_of(size).price - three_grades().grade_of(size).price)
+      (least, most) = (changes.sorted()[0], changes.sorted()[changes.size - 1])
+      expect shown
+        == if least != most {
+          "From {signed(least)} to {signed(most)}, by size"
+        } else if most == 0 {
+          "No change"
+        } else {
+          "{if most > 0 { "Up" } else { "Down" }} ${most.abs()}"
+        }
+    }
   })
 }
 
