@@ -33,6 +33,7 @@ The rules:
 ## Other rules
 Prices:
 - A list has 1 to 20 grades with different names. The smallest starts at 0 g, the largest has no upper end, and a size on a boundary is in the larger grade.
+- Each grade shows its change since the last list. If its sizes have changed by different amounts, as when a boundary moves, it shows the range.
 
 Ponds:
 - A farm has up to 200 ponds with different names. One can't be removed or restocked while a request for it is waiting or confirmed.

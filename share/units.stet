@@ -12,6 +12,8 @@ pub type Grams = Decimal(1)
 // The average weight of one shrimp.
 pub type Weight = Grams where 0 <= it <= 200, "Enter a weight from 0 to 200 grams."
 
+pub const heaviest: Weight = 200
+
 pub type Kilos = Int where 0 <= it <= 20_000_000, "Enter a weight of up to 20,000,000 kg."
 
 pub type Percent = Decimal(1)

@@ -34,6 +34,7 @@ fieldset[name=code] { display: contents }
 
 /* Prices */
 .price-table { max-width: 44rem }
+.price-table .varies { white-space: normal }
 .price-editor { max-width: 44rem }
 .grade-rows { display: grid; gap: 0.5rem }
 .grade-row { display: grid; grid-template-columns: 1fr 1fr 1fr 2.25rem; gap: 0.5rem; align-items: start }

@@ -1,13 +1,11 @@
 // How a pond's shrimp grow, and how many of them live.
 import time
 import ../share/crop { Headcount, Sample, Stock }
-import ../share/units { Grams, Weight }
+import ../share/units { Grams, heaviest, Weight }
 
 // One week's sample can easily be half a gram out, so growth is measured over at least this many
 // days where the samples allow.
 const baseline_days = 14
-
-const heaviest: Weight = 200
 
 // The two samples that a pond's growth is measured between.
 pub data Growth { earlier: Sample, latest: Sample } where earlier.day < latest.day

@@ -2,7 +2,7 @@
 import fields
 import locale
 import extra/data_table
-import ../../share/units { Money, Price, Weight }
+import ../../share/units { heaviest, Money, Price, Weight }
 import ../../src/account
 import ../../src/prices { Prices }
 import ./format
@@ -33,20 +33,27 @@ view PricesScreen() at "/prices" in Shell {
   }
 }
 
-// `change` compares with what the last list paid for the smallest shrimp of this grade.
-data GradeRow { name: Text, from: Weight, end: Weight?, price: Price, change: Money }
+// How much more a grade's sizes fetch than by the last list. They differ if a boundary has moved.
+data Change { least: Money, most: Money }
+
+data GradeRow { name: Text, from: Weight, end: Weight?, price: Price, change: Change }
 GradeRow is fields.Fields
 
 fn largest_first(posted: Prices) -> List<GradeRow> {
+  earlier = posted.previous else posted.ladder
   var rows = List<GradeRow>()
   for position, grade in reverse posted.ladder.grades {
-    earlier = posted.previous?.grade_of(grade.from).price else grade.price
+    end = posted.ladder.end_of(position)
+    largest: Weight = if end is some(next) { next - 0.1 } else { heaviest }
     rows.push(GradeRow {
       name: grade.name,
       from: grade.from,
-      end: posted.ladder.end_of(position),
+      end,
       price: grade.price,
-      change: grade.price - earlier,
+      change: Change {
+        least: grade.price - earlier.grade_of(largest).price,
+        most: grade.price - earlier.grade_of(grade.from).price,
+      },
     })
   }
 
@@ -58,7 +65,7 @@ view PriceTable(posted: Prices) {
     data_table.column("name", "Grade", sortable: false),
     data_table.column("from", "Size", sortable: false),
     data_table.column("price", "Per kg", sortable: false),
-    data_table.column("change", "Change", sortable: false),
+    data_table.column("change.most", "Change", sortable: false),
   ]
   live table = data_table.table(largest_first(posted), row => "{row.from}", @columns)
 
@@ -80,12 +87,19 @@ fn size_range(from: Weight, end: Weight?) -> Text {
   "{format.grams(from)} to {format.grams(next - 0.1)}"
 }
 
-view PriceChange(change: Money) {
-  if change == 0 {
+view PriceChange(change: Change) {
+  if change.least != change.most {
+    <span class="varies">"From {signed(change.least)} to {signed(change.most)}, by size"</span>
+  } else if change.most == 0 {
     <span class="muted">"No change"</span>
-  } else if change > 0 {
-    <span class="success">"Up {format.money(change)}"</span>
+  } else if change.most > 0 {
+    <span class="success">"Up {format.money(change.most)}"</span>
   } else {
-    <span class="danger">"Down {format.money(change.abs())}"</span>
+    <span class="danger">"Down {format.money(change.most.abs())}"</span>
   }
+}
+
+fn signed(amount: Money) -> Text {
+  sign = if amount > 0 { "+" } else if amount < 0 { "−" } else { "" }
+  "{sign}{format.money(amount.abs())}"
 }
