@@ -1,5 +1,4 @@
-import ../share/crop { Sample, Stock }
-import ../share/units { Money }
+import ../share/crop { FeedCost, Sample, Stock }
 import ./forecast { facts_with, forecast_of }
 import ./growth { march, sample }
 
@@ -46,19 +45,23 @@ fn waiting_pays(facts: Facts, weekly_loss: Loss) -> Bool {
   forecast_of(recounted).weeks[shown.best].value > shown.weeks[0].value
 }
 
-data Outset { weekday: Int, count_age: Int, loss_tenths: Int, feed_dollars: Int }
-  where 1 <= weekday <= 7
-    and 0 <= count_age <= 365
-    and 0 <= loss_tenths <= 50
-    and 0 <= feed_dollars <= 200
+type Weekday = Int where 1 <= it <= 7
+type Age = Int where 0 <= it <= 365
+type UsualLoss = Loss where it <= 5
+type UsualFeed = FeedCost where it <= 400
 
-test "the break-even loss is the least at which today's shrimp aren't worth keeping" (it: Outset) {
-  var facts = facts_with(Percent.units(it.loss_tenths), Money.units(100 * it.feed_dollars))
-  facts.today = march(it.weekday)
-  facts.estimates.stock.counted_on = march(it.weekday - it.count_age)
+test "the break-even loss is the least at which today's shrimp aren't worth keeping" (
+  weekday: Weekday,
+  count_age: Age,
+  weekly_loss: UsualLoss,
+  daily_feed: UsualFeed,
+) {
+  var facts = facts_with(weekly_loss, daily_feed)
+  facts.today = march(weekday)
+  facts.estimates.stock.counted_on = march(weekday - count_age)
   if insights_of(facts).break_even_loss is some(loss) {
     expect not waiting_pays(facts, loss)
-    expect loss == facts.estimates.stock.weekly_loss or waiting_pays(facts, loss - 0.1)
+    expect loss == weekly_loss or waiting_pays(facts, loss - 0.1)
   } else {
     expect forecast_of(facts).best == 0 or waiting_pays(facts, 100)
   }
