@@ -66,6 +66,17 @@ test "the chart fits a phone, with shorter amounts" {
   })
 }
 
+test "a phone's shorter amount is the nearest one" {
+  play(() => {
+    var details = details_for("North")
+    details.estimates.stock.alive = 129_942
+    tab = open_pond(details)
+    expect tab.texts(css(".week .wide-only"))[0] == "$11,045"
+    tab.resize(390, 800)
+    expect tab.texts(css(".week .narrow-only"))[0] == "$11.0k"
+  })
+}
+
 test "the advice says which week is best, and why" {
   play(() => {
     (daily_feed, headline, reason) = each(
