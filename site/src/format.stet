@@ -13,7 +13,8 @@ pub fn whole_money(amount: Money) -> Text { locale.money(amount, currency, decim
 // For a phone's narrow columns, as in 31.8k.
 pub fn short_money(amount: Money) -> Text {
   if amount.abs() < 10_000 { return whole_money(amount) }
-  "{locale.money(amount.div(1_000, :half_up), currency, decimals: 1)}k"
+  thousands = amount.div(1_000, :down)  // Rounding here too would turn 11,045 into 11.1k.
+  "{locale.money(thousands, currency, decimals: 1)}k"
 }
 
 pub fn day(date: time.Date) -> Text { locale.date(date, :month_and_day) }
