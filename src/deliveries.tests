@@ -1,5 +1,5 @@
 // What becomes of a confirmed harvest, in deals.stet.
-import calls { Seen }
+import calls { Edit, Seen }
 import test_tabs { css }
 import server/scenarios { kill, start, wait }
 import ./account { joined }
@@ -94,6 +94,18 @@ test "a farmer calls off a harvest, and the pond is valued at list prices again"
     expect tab.is_enabled("Mar 15: $11,080") and tab.is_enabled("Request this harvest")
     expect table_rows(scene.buyer.open_tab("/harvests?shelf=closed"), 8)
       == ["ann | North | Mar 15, 2027 | Large | 1,920 kg | $6.40 | – | Called off"]
+  })
+}
+
+test "a farm can't call a harvest off in the buyer's name" with test_tabs {
+  play(() => {
+    scene = cast()
+    id = scene.agree(0)
+    _ = scene.ann.send(Server.account.rename(Edit.of("ann", "Admin")))
+    scene.ann.send(Server.deals.call_off(scene.seen(), "We're full."))
+    _ = scene.ann.send(Server.account.rename(Edit.of("Admin", "ann")))
+    office = scene.buyer.open_tab("/harvests/{id}")
+    expect office.texts(css(".history li"))[2].contains("For the farm")
   })
 }
 
