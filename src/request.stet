@@ -32,8 +32,9 @@ pub table may_follow(earlier: Status, later: Status) -> Bool {
 // Anyone can give their farm any name, so the email address says whose it is.
 pub data Terms { farm_email: Text, pond_name: Text, projection: Projection, last_sample: Sample }
 
-// One line of a request's history. `by` is a name, and `kilos` is a delivery's weight.
-pub data Step { status: Status, by: Text, at: Moment, note: Note = "", kilos: Kilos? = none }
+// One line of a request's history. `by` is a name, and `kilos` is a delivery's weight. Anyone can
+// take any name, so `by_id` says whose account it was. An earlier release's steps don't have that.
+pub data Step { status: Status, by: Text, at: Moment, note: Note = "", kilos: Kilos? = none, by_id: Text? = none }
 
 // A pond's crops are numbered from 1.
 pub data Request {

@@ -22,12 +22,13 @@ pub fn keeps_history(was: Request?, now: Request?) -> Bool {
 }
 
 // A farm is paid by the weight in the last step, so a delivery has one and no other step does.
-pub fn records_step(was: Request?, now: Request?, by: Str, at: Moment) -> Bool {
+pub fn records_step(was: Request?, now: Request?, by: Str, by_id: Str, at: Moment) -> Bool {
   later = now else return true
   step = later.history.last() else return false
   later.history.size == (was?.history.size else 0) + 1
     and step.status == later.status
     and step.by == by
+    and step.by_id == by_id
     and step.at == at
     and if later.status is :delivered { (step.kilos else 0) > 0 } else { step.kilos is none }
 }

@@ -154,7 +154,13 @@ pub State is saved_state.Stored {
     proved require kept_history_stays
 
     is_recorded = requests.all_changes(before.requests, (_, was, now) => {
-      rules.records_step(inside(was), inside(now), by: names.get(tx.user_id) else "", at: tx.now)
+      rules.records_step(
+        inside(was),
+        inside(now),
+        by: names.get(tx.user_id) else "",
+        by_id: tx.user_id,
+        at: tx.now,
+      )
     })
 
     kept_is_recorded = tx.keeps_rule("each step is added to the history", is_recorded)

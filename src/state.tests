@@ -22,6 +22,7 @@ fn step_of(by: Str, status: Status) -> Step {
   Step {
     status,
     by,
+    by_id: by,
     at: monday_morning,
     kilos: if status is :delivered { some(1_650) } else { none },
   }
@@ -212,7 +213,7 @@ test "a request's history is never rewritten" {
   expect broken_history(:delivered, :delivered, [altered, corrected]) == rule
 }
 
-test "each step is added to the history, with its own status, name and time" {
+test "each step is added to the history, with its own status, name, account and time" {
   rule = "each step is added to the history"
   (asked, confirmed) = (step_of("ann", :waiting), step_of("bea", :confirmed))
   expect broken_history(:waiting, :confirmed, [asked, confirmed]) is none
@@ -221,6 +222,8 @@ test "each step is added to the history, with its own status, name and time" {
   untrue = each(
     Step { ..confirmed, status: :declined },
     Step { ..confirmed, by: "ann" },
+    Step { ..confirmed, by_id: "ann" },
+    Step { ..confirmed, by_id: none },
     Step { ..confirmed, at: monday_morning - 1h },
     Step { ..confirmed, kilos: 1_650 },
   )
