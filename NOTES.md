@@ -54,5 +54,6 @@ Requests:
 - A request is for one of the forecast's six weeks. It tells the buyer the farm's name and email, the pond's name, the last sample, and that week's projected size, grade and weight. Later samples don't change it, so to update it the farmer withdraws and asks again.
 - A crop can't be requested again while a request for it is waiting, confirmed or delivered.
 - A request that has no answer when its week ends has expired. If the server's clock or TZ is set back into that week, it waits again. A crop can then have two that are waiting, and only one can be confirmed.
+- Anyone can take any name, so each step in a history also says whether it was the farm's or the packing house's. Buyers also see which buyer's address it was. Steps that an earlier release saved have only the name.
 - Declining and calling off need a reason. The farm is mailed a link when a buyer confirms or declines.
 - A delivery can be recorded from the Monday of its week on. A buyer can correct its weight, and the history keeps both.

@@ -259,7 +259,7 @@ spec fn may_decide(
 }
 
 fn step(db: State, user: User, status: Status, at: Moment, note: Note = "") -> Step {
-  Step { status, by: account.name_of(db, user.id), at, note }
+  Step { status, by: account.name_of(db, user.id), by_id: user.id, at, note }
 }
 
 fn insert(edit db: State, id: Str, farm_id: Str, take asked: Request) {

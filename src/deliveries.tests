@@ -8,6 +8,7 @@ import ./growth { march, sample }
 import ./harvests { table_rows }
 import ./harvests { Standing }
 import ./main { play }
+import ./people { invited }
 import ./ponds { add_sampled_pond, details_for, own_pond }
 import ./samples
 import ./prices { post_prices }
@@ -106,6 +107,23 @@ test "a farm can't call a harvest off in the buyer's name" with test_tabs {
     _ = scene.ann.send(Server.account.rename(Edit.of("Admin", "ann")))
     office = scene.buyer.open_tab("/harvests/{id}")
     expect office.texts(css(".history li"))[2].contains("For the farm")
+  })
+}
+
+test "a buyer can't pass as a colleague or as the farm, and farms aren't told addresses"
+    with test_tabs {
+  play(() => {
+    (scene, (bea, _)) = (cast(), invited("bea", :buyer))
+    id = scene.agree(0)
+    _ = bea.send(Server.account.rename(Edit.of("bea", each("Admin", "ann"))))
+    bea.send(Server.deals.weigh(scene.seen(), 1))
+    expect scene.buyer.open_tab("/harvests/{id}").texts(css(".history .side")) == [
+      "For the farm",
+      "For the packing house, admin@example.com",
+      "For the packing house, bea@example.com",
+    ]
+    expect scene.ann.open_tab("/harvests/{id}").texts(css(".history .side"))
+      == ["For the farm", "For the packing house", "For the packing house"]
   })
 }
 

@@ -17,6 +17,7 @@ pub data Standing { key id: Text, status: Status, price: Price?, delivered: Kilo
 pub data Harvest {
   standing: Standing,
   farm: Text,
+  farm_id: Text,
   terms: Terms,
   history: List<Step>,
   actions: List<Action>,
@@ -34,11 +35,13 @@ pub fn standing_of(found: FarmRequest, today: time.Date) -> Standing {
 }
 
 pub fn shown(db: State, user: User, found: FarmRequest, today: time.Date) -> Harvest {
-  claim result.standing.id == found.id and tells_of(result, found.request, today)
+  claim result.standing.id == found.id and result.farm_id == found.farm_id
+  claim tells_of(result, found.request, today)
 
   Harvest {
     standing: standing_of(found, today),
     farm: account.name_of(db, found.farm_id),
+    farm_id: found.farm_id,
     terms: found.request.terms,
     history: found.request.history,
     actions: Action.all.filter(action => access.refusal(user, found, action, today) is none),
@@ -87,6 +90,7 @@ export query waiting_count(user: User, db: State, now: Now, zone: ServerZone) ->
 // says.
 spec fn may_be_sent(harvest: Harvest, db: State, user: User, today: time.Date) -> Bool {
   may_see(db, user, harvest.standing.id)
+    and db.requests.row(harvest.standing.id)?.owner == harvest.farm_id
     and db.request(harvest.standing.id) is some(saved)
     and tells_of(harvest, saved, today)
 }

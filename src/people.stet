@@ -49,6 +49,9 @@ export query list(staff: Staff) -> List<Person> {
   })
 }
 
+// People choose their own names, so this is how a buyer tells who took a step in a request.
+export query email_of(_: Staff, id: Text) -> Text? { database.members().get(id)?.name }
+
 // Adds a member, and mails them a link. Until they've used it, inviting them again sends a new one.
 // Checking the mail settings needs a port, which a transaction can't use. So this returns `After`,
 // and Invitation's `save` is the transaction.

@@ -34,7 +34,14 @@ pub data Terms { farm_email: Text, pond_name: Text, projection: Projection, last
 
 // One line of a request's history. `by` is a name, and `kilos` is a delivery's weight. Anyone can
 // take any name, so `by_id` says whose account it was. An earlier release's steps don't have that.
-pub data Step { status: Status, by: Text, at: Moment, note: Note = "", kilos: Kilos? = none, by_id: Text? = none }
+pub data Step {
+  status: Status,
+  by: Text,
+  at: Moment,
+  note: Note = "",
+  kilos: Kilos? = none,
+  by_id: Text? = none,
+}
 
 // A pond's crops are numbered from 1.
 pub data Request {

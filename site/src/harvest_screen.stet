@@ -1,6 +1,8 @@
 // One request, which its farmer and the buyers see alike.
 import locale
+import ../../src/account
 import ../../src/harvests { Harvest }
+import ../../src/people
 import ../../src/request { Step, Terms }
 import ./format
 import ./harvest_actions { HarvestActions }
@@ -8,6 +10,7 @@ import ./layout { Shell }
 import ./status { StatusBadge }
 
 view HarvestScreen(id: Text) at "/harvests/{id}" in Shell {
+  live me = await Server.account.me()
   live harvest = await Server.harvests.one(id)
   live terms = @harvest.terms
 
@@ -31,7 +34,9 @@ view HarvestScreen(id: Text) at "/harvests/{id}" in Shell {
     <div class="card stack">
       <h2>"History"</h2>
       <ol class="history">
-        for i, step in @harvest.history key i { <HistoryLine step={step}/> }
+        for i, step in @harvest.history key i {
+          <HistoryLine step={step} farm_id={@harvest.farm_id} is_for_buyer={@me.is_buyer}/>
+        }
       </ol>
     </div>
   </div>
@@ -78,7 +83,7 @@ view Requested(terms: Terms) {
   </div>
 }
 
-view HistoryLine(step: Step) {
+view HistoryLine(step: Step, farm_id: Str, is_for_buyer: Bool) {
   live what = if step.status is :waiting { "Requested" } else { status.label(step.status) }
 
   <li>
@@ -90,6 +95,24 @@ view HistoryLine(step: Step) {
       }
     </strong>
     if not step.note.is_blank() { <p>"“{step.note}”"</p> }
+
+    // Anyone can take any name, so this goes by the account.
+    if step.by_id is some(by_id) {
+      <small class="muted side">
+        if by_id == farm_id {
+          "For the farm"
+        } else {
+          "For the packing house"
+          if is_for_buyer { <Email member_id={by_id}/> }
+        }
+      </small>
+    }
     <small class="muted">{locale.date_time(step.at)}</small>
   </li>
+}
+
+view Email(member_id: Str) {
+  live found = Server.people.email_of(member_id)
+
+  if @found is some(some(email)) { ", {email}" }
 }
