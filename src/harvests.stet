@@ -63,6 +63,9 @@ export query list(
   claim succeeds
     and every harvest in result { may_be_sent(harvest, db, user, local_date(now, zone)) }
 
+  // Requests are never erased, so a reply mustn't grow with them.
+  claim if succeeds { result.size <= 1_000 }
+
   today = calendar.today(now, zone)
   wants_open = shelf is :open
   access.requests(db, user, open_only: wants_open)
