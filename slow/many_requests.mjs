@@ -51,7 +51,7 @@ try {
     }
   }))
 
-  const closed = await timed("harvests/list", { shelf: "closed" })
+  const closed = await timed("harvests/list", { shelf: "closed", query: {} })
 
   // Then 300 farms leave 60,000 waiting.
   for (let number = 0; number < 300; number++) {
@@ -59,11 +59,13 @@ try {
     await Promise.all(asks.map(ask => farm("deals/ask", ask)))
   }
 
-  const open = await timed("harvests/list", { shelf: "open" })
+  const open = await timed("harvests/list", { shelf: "open", query: { page_size: 1e9 } })
+  const found = await timed("harvests/list", { shelf: "open", query: { search: "farm-299", sort: "-pond,farm" } })
   const waiting = await timed("harvests/waiting_count")
   const intake = await timed("intake/by_week")
   assert.deepEqual(refused, [])
-  assert.deepEqual([closed.length, open.length, waiting], [50_000, 60_000, 60_000])
+  assert.deepEqual([closed.total, open.total, waiting], [50_000, 60_000, 60_000])
+  assert.deepEqual([found.total, found.rows[0].terms.pond_name], [200, "Pond 199"])
   assert.equal(intake.reduce((sum, week) => sum + week.waiting, 0), 600_000)
 } finally {
   server.kill()

@@ -86,32 +86,33 @@ pub fn read_request(user: User, id: Str, stored: Private<Request>) -> FarmReques
   }
 }
 
-pub fn request(db: State, user: User, id: Str) -> FarmRequest {
-  if db.requests.get(id) is some(stored) and read_request(user, id, stored) is some(found) {
-    return found
+pub fn find_request(db: State, user: User, id: Str) -> FarmRequest? {
+  claim (result is not none)
+    == (db.requests.row(id) is some(stored) and (stored.owner == user.id or is_buyer(user)))
+  claim if result is some(found) {
+    found.id == id
+      and identical(db.requests.row(id), some(Private(found.farm_id, found.request)))
+      and identical(db.request(id), some(found.request))
   }
 
-  fail calls.not_found("There's no such request.")
+  read_request(user, id, try db.requests.get(id))
 }
 
-// A buyer gets every farm's requests, and a farmer their own. Some that were saved as open may have
-// expired since, so `open_only` only saves work.
-pub fn requests(db: State, user: User, open_only: Bool) -> List<FarmRequest> {
-  claim every found in result {
-    db.requests.row(found.id)?.owner == found.farm_id
-      and identical(db.request(found.id), some(found.request))
-      and (found.farm_id == user.id or is_buyer(user))
-  }
+pub fn request(db: State, user: User, id: Str) -> FarmRequest {
+  find_request(db, user, id) else fail calls.not_found("There's no such request.")
+}
 
-  rows = if not is_buyer(user) {
-    db.requests.all_with_key(it => it.farm, user.id).to_list()
+// A buyer gets every farm's requests, and a farmer their own, oldest first. Some that were saved as
+// open may have expired since, so `open_only` only saves work. This gives ids because the requests
+// themselves may not all fit in one call's memory.
+pub fn request_ids(db: State, user: User, open_only: Bool) -> List<Text> {
+  if not is_buyer(user) {
+    db.requests.all_with_key(it => it.farm, user.id).keys()
   } else if open_only {
-    db.requests.all_with_key(it => it.is_open, true).to_list()
+    db.requests.all_with_key(it => it.is_open, true).keys()
   } else {
-    db.requests.all().to_list()
+    db.requests.all().keys()
   }
-
-  rows.filter_map(((id, stored)) => read_request(user, id, stored))
 }
 
 // The user's request that's confirmed or delivered for one of their crops.
@@ -181,7 +182,7 @@ fn if_open(
     == is_open_in(db.crop_request(id, user.id, pond_id, crop), monday_number(today))
   claim if result is some(found) { found.id == id }
 
-  found = try read_request(user, id, try db.requests.get(id))
+  found = try find_request(db, user, id)
   is_for_crop =
     found.farm_id == user.id and found.request.pond_id == pond_id and found.request.crop == crop
   if is_for_crop and found.request.status_on(today).is_open() { found } else { none }
@@ -191,7 +192,7 @@ fn if_open(
 pub fn latest_request(db: State, user: User, pond_id: Str, crop: Int) -> FarmRequest? {
   newest_first = db.requests.all_with_key(it => it.crop, (pond_id, crop)).reversed()
   id = try newest_first.limit(1).keys().first()
-  found = try read_request(user, id, try db.requests.get(id))
+  found = try find_request(db, user, id)
   if found.farm_id == user.id { found } else { none }
 }
 

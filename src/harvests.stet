@@ -1,12 +1,15 @@
 // Harvest requests as the page shows them, to their farm and to buyers alike.
 import time
+import extra/data_table { Query, ServerPage }
 import server/backend { Now, ServerZone, User }
-import ../share/units { Kilos, Price }
+import ../share/shelf { Shelf }
+import ../share/units { Kilos, Money, Price }
 import ./access { Action, FarmRequest }
 import ./account
 import ./calendar { local_date }
 import ./prices
 import ./request { Request, Status, Step, Terms }
+import ./shelves
 import ./state { State }
 
 // The part of a request that can change, and so what a decision about it depends on.
@@ -23,6 +26,8 @@ pub data Harvest {
   actions: List<Action>,
   own_pond_id: Text?,
   list_price_now: Price,
+  kilos: Kilos,
+  total: Money?,
 }
 
 pub fn standing_of(found: FarmRequest, today: time.Date) -> Standing {
@@ -48,10 +53,10 @@ pub fn shown(db: State, user: User, found: FarmRequest, today: time.Date) -> Har
     own_pond_id: access.own_pond_id(user, found),
     list_price_now: prices.ladder_in(db)?.grade_of(found.request.terms.projection.size).price
       else panic("a request needs a price list"),
+    kilos: found.request.kilos(),
+    total: found.request.total(),
   }
 }
-
-pub type Shelf = open | closed
 
 export query list(
   user: User,
@@ -59,18 +64,21 @@ export query list(
   now: Now,
   zone: ServerZone,
   shelf: Shelf,
-) -> List<Harvest> {
+  query: Query,
+) -> ServerPage<Harvest> {
   claim succeeds
-    and every harvest in result { may_be_sent(harvest, db, user, local_date(now, zone)) }
+    and every harvest in result.rows { may_be_sent(harvest, db, user, local_date(now, zone)) }
 
   // Requests are never erased, so a reply mustn't grow with them.
-  claim if succeeds { result.size <= 1_000 }
+  claim if succeeds { result.rows.size <= 1_000 }
 
   today = calendar.today(now, zone)
-  wants_open = shelf is :open
-  access.requests(db, user, open_only: wants_open)
-    .filter(found => found.request.status_on(today).is_open() == wants_open)
-    .map(found => shown(db, user, found, today))
+  page = query.page_of(shelves.matching_ids(db, user, today, shelf, query))
+  rows = page.rows.filter_map(id => {
+    access.find_request(db, user, id).map(found => shown(db, user, found, today))
+  })
+
+  ServerPage { rows, total: page.total, query: page.query }
 }
 
 export query one(user: User, db: State, now: Now, zone: ServerZone, id: Text) -> Harvest {
@@ -84,7 +92,8 @@ export query one(user: User, db: State, now: Now, zone: ServerZone, id: Text) ->
 
 export query waiting_count(user: User, db: State, now: Now, zone: ServerZone) -> Int {
   today = calendar.today(now, zone)
-  access.requests(db, user, open_only: true).count(it => it.request.status_on(today) is :waiting)
+  access.request_ids(db, user, open_only: true)
+    .count(id => access.find_request(db, user, id)?.request.status_on(today) == :waiting)
 }
 
 // ## What a reply has to say

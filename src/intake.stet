@@ -14,22 +14,24 @@ pub data IntakeWeek { key monday: time.Date, confirmed: Int = 0, waiting: Int = 
 export query by_week(user: User, db: State, now: Now, zone: ServerZone) -> List<IntakeWeek> {
   access.check_buyer(user)
   today = calendar.today(now, zone)
-  open = access.requests(db, user, open_only: true).map(found => found.request)
-  List.filled_by(week_count, ahead => add_up(open, harvest_day(today, ahead).monday()))
-}
-
-fn add_up(open: [Request], monday: time.Date) -> IntakeWeek {
-  var week = IntakeWeek { monday }
-  for request in open {
-    if request.week() != monday { continue }
-    kilos = request.terms.projection.kilos
-    if request.price is some(price) {
-      week.confirmed += kilos
-      week.cost += price * kilos
-    } else {
-      week.waiting += kilos
+  var weeks =
+    List.filled_by(week_count, ahead => IntakeWeek { monday: harvest_day(today, ahead).monday() })
+  for id in access.request_ids(db, user, open_only: true) {
+    found = access.find_request(db, user, id) else continue
+    for edit week in weeks {
+      if week.monday == found.request.week() { week.add(found.request) }
     }
   }
 
-  week
+  weeks
+}
+
+fn IntakeWeek.add(edit self, request: Request) {
+  kilos = request.terms.projection.kilos
+  if request.price is some(price) {
+    @confirmed += kilos
+    @cost += price * kilos
+  } else {
+    @waiting += kilos
+  }
 }

@@ -2,10 +2,12 @@
 // Nothing calls this code. main.stet imports it so that it's proved.
 import calls { CallError }
 import error
+import extra/data_table
 import server/backend { Now, ServerZone, User }
 import server/private_rows { Private }
+import ../share/shelf { Shelf }
 import ./account { Me }
-import ./harvests { Harvest, Shelf }
+import ./harvests { Harvest }
 import ./intake { IntakeWeek }
 import ./ponds { Farm, PondReport }
 import ./prices { Prices, Sheet }
@@ -16,7 +18,7 @@ pub type Query =
   | me
   | prices
   | prices_to_edit
-  | harvests(Shelf)
+  | harvests(Shelf, data_table.Query)
   | harvest(id: Text)
   | waiting_count
   | intake
@@ -27,7 +29,7 @@ type Reply =
   | me(Me)
   | prices(Prices?)
   | sheet(Sheet)
-  | harvests(List<Harvest>)
+  | harvests(data_table.ServerPage<Harvest>)
   | harvest(Harvest)
   | count(Int)
   | intake(List<IntakeWeek>)
@@ -41,7 +43,7 @@ fn reply_to(query: Query, user: User, db: State, now: Now, zone: ServerZone) -> 
     :me => :me(account.me(user, db))
     :prices => :prices(prices.current(user, db))
     :prices_to_edit => :sheet(prices.to_edit(user, db))
-    :harvests(shelf) => :harvests(harvests.list(user, db, now, zone, shelf))
+    :harvests(shelf, wanted) => :harvests(harvests.list(user, db, now, zone, shelf, wanted))
     :harvest(id) => :harvest(harvests.one(user, db, now, zone, id))
     :waiting_count => :count(harvests.waiting_count(user, db, now, zone))
     :intake => :intake(intake.by_week(user, db, now, zone))

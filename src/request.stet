@@ -1,7 +1,7 @@
 // A farmer's request to harvest in a certain week, and what becomes of it.
 import time
 import ../share/crop { Sample }
-import ../share/units { Kilos, Price }
+import ../share/units { Kilos, Money, Price }
 import ./calendar { day_number }
 import ./forecast { Deal, Projection }
 
@@ -70,6 +70,14 @@ pub spec fn is_open_in(saved: Request?, monday: Int) -> Bool {
 
 // A weight can be corrected, so the last one counts.
 pub fn Request.delivered(self) -> Kilos? { @history.last()?.kilos }
+
+// What was delivered, or until then what's projected.
+pub fn Request.kilos(self) -> Kilos { @delivered() else @terms.projection.kilos }
+
+// What that comes to at the confirmed price, unless the harvest was called off.
+pub fn Request.total(self) -> Money? {
+  if @status is :canceled { none } else { (try @price) * @kilos() }
+}
 
 pub fn Request.deal(self) -> Deal? {
   if @status is :confirmed { Deal { week: @week(), price: try @price } } else { none }

@@ -3,6 +3,7 @@
 // restocked.
 import calls { Seen }
 import tasks
+import extra/data_table { Query }
 import server/scenarios { kill, start, wait }
 import ../share/units { Money }
 import ./deals { Cast, asking, cast }
@@ -87,8 +88,8 @@ fn status_after(event: Event, status: Status, weeks_until: Int) -> Status? {
 
 // What's on both of the farm's shelves, oldest first.
 fn standings(scene: Cast) -> List<Standing> {
-  harvests =
-    scene.ann.send(Server.harvests.list(:open)) + scene.ann.send(Server.harvests.list(:closed))
+  harvests = scene.ann.send(Server.harvests.list(:open, Query {})).rows
+    + scene.ann.send(Server.harvests.list(:closed, Query {})).rows
   harvests.map(it => it.standing).sorted_by(it => it.id[..])
 }
 
@@ -142,9 +143,9 @@ fn check_season(events: [Event]) {
       shown = standings(scene)
       expect shown.map(it => it.status) == model.asked.map(it => it.status)
       expect shown.map(it => it.price == 6.4) == model.asked.map(it => it.has_price)
-      expect scene.buyer.send(Server.harvests.list(:open)).size
+      expect scene.buyer.send(Server.harvests.list(:open, Query {})).total
         == model.asked.count(it => it.status is :waiting | :confirmed)
-      expect scene.buyer.send(Server.harvests.list(:closed)).size
+      expect scene.buyer.send(Server.harvests.list(:closed, Query {})).total
         == model.asked.count(it => it.status is not :waiting | :confirmed)
       expect scene.buyer.send(Server.harvests.waiting_count())
         == model.asked.count(it => it.status is :waiting)

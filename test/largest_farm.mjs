@@ -34,7 +34,8 @@ try {
     await farm("deals/ask", { pond_id: pond.id, seen: week.projection, note: "" })
   }
 
-  for (const { standing } of await buyer("harvests/list", { shelf: "open" })) {
+  const { rows } = await buyer("harvests/list", { shelf: "open", query: { page_size: 200 } })
+  for (const { standing } of rows) {
     await buyer("deals/confirm", { seen: standing, price: 1_000, note: "" })
   }
 

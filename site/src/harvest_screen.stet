@@ -43,9 +43,8 @@ view HarvestScreen(id: Text) at "/harvests/{id}" in Shell {
 }
 
 view Figures(harvest: Harvest) {
-  delivered = harvest.standing.delivered
-  kilos = delivered else harvest.terms.projection.kilos
-  kind = if delivered is none { "Projected" } else { "Delivered" }
+  kilos = harvest.kilos
+  kind = if harvest.standing.delivered is none { "Projected" } else { "Delivered" }
   confirmed = harvest.standing.price
   price = confirmed else harvest.list_price_now
 

@@ -2,11 +2,12 @@
 import fields
 import locale
 import time
-import extra/data_table
+import extra/data_table { Query, ServerPage }
 import widgets/tabs
+import ../../share/shelf { max_sorts, Shelf }
 import ../../share/units { Kilos, Money, Price }
 import ../../src/account
-import ../../src/harvests { Harvest, Shelf }
+import ../../src/harvests { Harvest }
 import ../../src/prices
 import ../../src/request { Status }
 import ./format
@@ -14,10 +15,26 @@ import ./intake_chart { IntakeChart }
 import ./layout { Shell }
 import ./status { StatusBadge }
 
-view HarvestsScreen(edit shelf: Shelf = :open) at "/harvests" in Shell {
+view HarvestsScreen(
+  edit shelf: Shelf = :open,
+  edit search: Text = "",
+  edit sort: Text = "",
+  edit page: Int = 1,
+  edit page_size: Int = 25,
+) at "/harvests" in Shell {
   live me = await Server.account.me()
   live posted = await Server.prices.current()
-  live listed = await Server.harvests.list(@shelf)
+  live query = Query { search: @search, sort: @sort, page: @page, page_size: @page_size }
+  live listed = await Server.harvests.list(@shelf, Query {
+    search: @search,
+    sort: @sort,
+    page: @page,
+    page_size: @page_size,
+  })
+
+  fn show(next: Query) {
+    (@search, @sort, @page, @page_size) = (next.search, next.sort, next.page, next.page_size)
+  }
 
   <title>"Harvests"</title>
   <header>
@@ -47,14 +64,24 @@ view HarvestsScreen(edit shelf: Shelf = :open) at "/harvests" in Shell {
     aria-label="Harvests"
     items={Shelf.all}
     selected={@shelf}
-    on.select={@shelf = value}
+    on.select={
+      @shelf = value
+      show(Query {})
+    }
   >
     view label(tab) {
       if tab is :open { "Open" } else { "Closed" }
     }
   </tabs.Tabs>
   <tabs.Panel id="shelves">
-    <HarvestTable key={@shelf} listed={@listed} shelf={@shelf} shows_farm={@me.is_buyer}/>
+    <HarvestTable
+      key={@shelf}
+      listed={@listed}
+      shelf={@shelf}
+      query={@query}
+      shows_farm={@me.is_buyer}
+      on.query={show(value)}
+    />
   </tabs.Panel>
 }
 
@@ -74,25 +101,26 @@ HarvestRow is fields.Fields
 
 fn row_of(harvest: Harvest) -> HarvestRow {
   projection = harvest.terms.projection
-  kilos = harvest.standing.delivered else projection.kilos
   HarvestRow {
     id: harvest.standing.id,
     farm: harvest.farm,
     pond: harvest.terms.pond_name,
     week: projection.week,
     grade: projection.grade,
-    kilos,
+    kilos: harvest.kilos,
     price: harvest.standing.price,
-    total: if harvest.standing.status is :canceled {
-      none
-    } else {
-      harvest.standing.price.map(price => price * kilos)
-    },
+    total: harvest.total,
     status: harvest.standing.status,
   }
 }
 
-view HarvestTable(listed: [Harvest], shelf: Shelf, shows_farm: Bool) {
+view HarvestTable(
+  listed: ServerPage<Harvest>,
+  shelf: Shelf,
+  query: Query,
+  shows_farm: Bool,
+  on.query: Query,
+) {
   live columns = [
     data_table.column("farm", "Farm"),
     data_table.column("pond", "Pond"),
@@ -103,11 +131,22 @@ view HarvestTable(listed: [Harvest], shelf: Shelf, shows_farm: Bool) {
     data_table.column("total", "Total", cell_class: "wide-only"),
     data_table.column("status", "Status", cell_class: "card-top"),
   ].filter(column => shows_farm or column.field != "farm")
-  live order = if shelf is :open { "status,week" } else { "-week" }
-  live table = data_table.table(listed.map(row_of), row => row.id, @columns, default_sort: @order)
+  live table = data_table.table(
+    listed.rows.map(row_of),
+    row => row.id,
+    @columns,
+    query,
+    default_sort: shelf.default_sort,
+    server_total: listed.total,
+    is_loading: listed.query != query,
+    server_sorts: max_sorts,
+    on.query: on.query(value),
+  )
 
   <div class="stack">
-    if listed.size > 8 { <data_table.Search table={@table}/> }
+    if listed.total > 8 or not listed.query.search.is_empty() {
+      <data_table.Search table={@table}/>
+    }
     <data_table.Table table={@table} label="Harvests" empty="There are no {shelf.name} requests.">
       view cell(row, field) { <Cell row={row} field={field}/> }
     </data_table.Table>

@@ -1,0 +1,106 @@
+import test_tabs { css }
+import server/scenarios { becomes_true }
+import ../share/units { Money }
+import ./account { joined }
+import ./deals { Cast, cast }
+import ./harvests { table_rows }
+import ./main { play }
+import ./ponds { add_sampled_pond, details_for }
+
+with scenarios, test_tabs
+
+test "a buyer pages through the closed requests, and searches all of them" {
+  play(() => {
+    scene = cast()
+    for _ in 0..26 {
+      _ = scene.ask(1)
+      scene.ann.send(Server.deals.withdraw(scene.seen()))
+    }
+
+    _ = scene.agree(0)
+    scene.buyer.send(Server.deals.weigh(scene.seen(), 1_650))
+    delivered = "ann | North | Mar 1, 2027 | Medium | 1,650 kg | $6.40 | $10,560.00 | Delivered"
+
+    tab = scene.buyer.open_tab("/harvests?shelf=closed")
+    expect table_rows(tab, 8).size == 25 and not table_rows(tab, 8).has(delivered)
+    tab.click("Next page")
+    expect table_rows(tab, 8).size == 2 and table_rows(tab, 8)[1] == delivered
+    tab.type(css("input[type=search]"), "NORTH deliv")
+    expect becomes_true(5s, () => table_rows(tab, 8) == [delivered])
+
+    // The search doesn't follow them to the other tab.
+    _ = Cast { ..scene, pond_id: add_sampled_pond(scene.ann, details_for("South")) }.ask(0)
+    tab.click("Open")
+    expect tab.texts(css("tbody .row-link")) == ["South"]
+  })
+}
+
+// Makes these requests, in this order:
+//
+//   ann  Pond 10  Mar 15  Large   1,920 kg  $1.00  $1,920  confirmed
+//   Bo   Pond 9   Mar 1   Medium  1,700 kg  $3.00  $5,100  confirmed
+//   ann  Pond 11  Mar 22  Large   2,023 kg                 waiting
+fn three_requests() -> Cast {
+  scene = cast()
+  bo = joined("Bo")
+  for (farm, name, weeks_ahead, cents) in [
+    (copy scene.ann, "Pond 10", 2, 100),
+    (bo, "Pond 9", 0, 300),
+    (copy scene.ann, "Pond 11", 3, 0),
+  ] {
+    one = Cast { buyer: scene.buyer, ann: farm, pond_id: add_sampled_pond(farm, details_for(name)) }
+    _ = one.ask(weeks_ahead)
+    if cents > 0 {
+      scene.buyer.send(Server.deals.confirm(one.seen(), Money.units(cents), ""))
+    }
+  }
+
+  scene
+}
+
+fn ponds_listed(scene: Cast, query: Query) -> Text {
+  listed = scene.buyer.send(Server.harvests.list(:open, query))
+  listed.rows.map(it => it.terms.pond_name.replace("Pond ", "")).join(" ")
+}
+
+test "the list is sorted by any column, either way, and then by a second" {
+  play(() => {
+    scene = three_requests()
+    for (sort, order) in [
+      ("", "11 9 10"), ("farm", "10 11 9"), ("-farm", "9 10 11"), ("farm,-week", "11 10 9"),
+      ("pond", "9 10 11"), ("-pond", "11 10 9"), ("week", "9 10 11"), ("grade", "10 11 9"),
+      ("-kilos", "11 10 9"), ("price", "11 10 9"), ("-total", "9 10 11"), ("status", "11 10 9"),
+      ("nonsense", "9 10 11"),
+    ] {
+      expect (sort, ponds_listed(scene, Query { sort })) == (sort, order)
+    }
+
+    tab = scene.buyer.open_tab("/harvests")
+    tab.click("Pond")
+    expect tab.texts(css("tbody .row-link")) == ["Pond 9", "Pond 10", "Pond 11"]
+  })
+}
+
+test "a search finds any column, and a farm's finds only its own requests" {
+  play(() => {
+    scene = three_requests()
+    for (search, found) in [
+      ("bo", "9"), ("ann large", "11 10"), ("mar 15", "10"), ("2027-03-22", "11"), ("1700", "9"),
+      ("3.00", "9"), ("5100", "9"), ("waiting", "11"), ("ann medium", ""),
+    ] {
+      expect (search, ponds_listed(scene, Query { search })) == (search, found)
+    }
+
+    expect scene.ann.send(Server.harvests.list(:open, Query { search: "bo" })).total == 0
+    expect scene.ann.send(Server.harvests.list(:open, Query {})).total == 2
+  })
+}
+
+test "a page past the end gives the last one, and an impossible one gives the first" {
+  play(() => {
+    scene = three_requests()
+    expect ponds_listed(scene, Query { page: 99, page_size: 2 }) == "10"
+    page = each(Int.min_value(), 0, Int.max_value())
+    expect ponds_listed(scene, Query { page, page_size: 2 }) == "11 9"
+  })
+}
