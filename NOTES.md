@@ -5,7 +5,12 @@ The brief is silent on these. Each has the answer that the app gives today.
 
 - **Is a farmer bound by a price that the buyer confirms?** No. The buyer may confirm any price, so the farmer can call the harvest off until it's delivered. The buyer is bound, and can only call it off once its week has passed.
 - **Does a confirmed price hold if the shrimp land in another grade?** Yes. It's one price per kilogram for the whole harvest.
-- **Can a farm dispute a delivered weight?** No. Any buyer can correct it at any time, even to 1 kg, which changes what the farm is paid. The history shows each weight and who entered it.
+- **Can a farm dispute a delivered weight?** No, and that's a way round a confirmed price. Any buyer can record 1 kg on the week's Monday, before anything has come, or correct a weight to that a year later. The farm isn't mailed, though the history shows each weight and who entered it. The alternative is for the farm to accept each weight.
+- **Can a delivery that was recorded by mistake be undone?** No. Its pond has no forecast from then on, and the farmer has to start a new crop, which clears the samples.
+- **What if shrimp arrive and nobody records them?** The harvest is still only confirmed, so the farm can call it off, and so can a buyer once its week has passed. Nobody is mailed about that.
+- **Should expiry be final?** It isn't, if the server's clock or TZ is set back into the request's week. A buyer can then confirm it even if its pond has since been restocked or removed. If the crop has since been sold, they're refused with "another row has that key". The alternative is to save the expiry when the farm moves on.
+- **Is there a limit on a farm's requests?** No. Anyone may join, ask and withdraw without end, and nothing is erased. Each 100,000 requests add up to about 0.2 s to a buyer's lists. A disabled farm's waiting requests still count in the weekly totals until they're declined or expire. The alternatives are a daily limit, or joining by invitation (share/joining.stet).
+- **Does the buyer need to tell ponds and farms apart by name?** They can't always. Two farms may have one name, and a farm that renames a pond can have two requests open under its old name. A request's own screen has the farm's email address.
 - **Which currency?** US dollars.
 - **Can several people share a farm?** No. One account is one farm, and anyone may join as a farm.
 
@@ -54,6 +59,7 @@ Requests:
 - A request is for one of the forecast's six weeks. It tells the buyer the farm's name and email, the pond's name, the last sample, and that week's projected size, grade and weight. Later samples don't change it, so to update it the farmer withdraws and asks again.
 - A crop can't be requested again while a request for it is waiting, confirmed or delivered.
 - A request that has no answer when its week ends has expired. If the server's clock or TZ is set back into that week, it waits again. A crop can then have two that are waiting, and only one can be confirmed.
+- The list of harvests comes a page at a time, and is sorted by up to two columns. Its search covers every page, and knows months only in English.
 - Anyone can take any name, so each step in a history also says whether it was the farm's or the packing house's. Buyers also see which buyer's address it was. Steps that an earlier release saved have only the name.
 - Declining and calling off need a reason. The farm is mailed a link when a buyer confirms or declines.
 - A delivery can be recorded from the Monday of its week on. A buyer can correct its weight, and the history keeps both.
