@@ -17,7 +17,7 @@ import ./prices { Sheet, post_prices }
 // each export by itself. What the app is meant to share is listed here.
 test "each route keeps users apart" with scenarios {
   set_time_limit(5m)
-  access_test.run(play, set_up_users, [
+  access_test.run(play_with_prices, set_up_users, [
     :shared("/_calls/account/join"),
     :shared("/_calls/reset/*"),
     :shared("/_calls/prices/current"),
@@ -50,7 +50,8 @@ test "nothing tells the buyer a feed cost, from the request to the delivery" wit
     post_prices(scene.buyer, large: 7)
     scene.buyer.send(Server.deals.weigh(scene.seen(), 1_600))
 
-    // two_worlds can't make this call up by itself.
+    // two_worlds can't make these calls up by itself.
+    _ = scene.buyer.send(Server.account.rename(Edit.of("bea", "Bea")))
     scene.buyer.send(Server.people.invite("Cy", "cy@example.com", :farmer))
     scene.buyer.send(Server.people.withdraw(id_of(scene.buyer, "cy")))
   })
@@ -105,6 +106,14 @@ const only_for_admins = """
   /_calls/people/* except /_calls/people/list /_calls/people/invite /_calls/people/withdraw
   /_calls/people/set_disabled /_calls/people/email_of
   """
+
+// The first list can only be posted once, so that's done before either user is set up.
+fn play_with_prices(scene: fn()) {
+  play(() => {
+    post_prices(signed_in("admin"))
+    scene()
+  })
+}
 
 // This is called for each of two users, on one server. If the test can't make an export work, it
 // prints a line to add here, and a release waits for that.
