@@ -22,6 +22,8 @@ pub table Status | has_price: Bool {
 
 pub fn Status.is_open(self) -> Bool { self is :waiting | :confirmed }
 
+pub fn Status.has_weight(self) -> Bool { self is :delivered }
+
 pub table may_follow(earlier: Status, later: Status) -> Bool {
   :waiting   | :confirmed or :declined or :withdrawn => true
   :confirmed | :delivered or :canceled               => true

@@ -54,6 +54,13 @@ pub fn binds_buyer(was: Request?, now: Request?, is_own: Bool, at: Moment) -> Bo
   later.status is not :delivered or days_until(later, at + 14h) <= 0
 }
 
+// Whatever others do to a harvest that has a weight, it keeps one, and stays open for its farm.
+pub fn leaves_weight_to_farm(was: Request?, now: Request?, is_own: Bool) -> Bool {
+  later = now else return true
+  is_weighed = was?.status.has_weight() == true or later.status.has_weight()
+  is_own or not is_weighed or (later.status.has_weight() and later.status.is_open())
+}
+
 // A request that may have expired somewhere doesn't count.
 pub fn is_surely_open(saved: Request?, at: Moment) -> Bool {
   claim result == is_open_in(saved, monday_number_at(at + 14h))

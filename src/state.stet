@@ -180,6 +180,13 @@ pub State is saved_state.Stored {
     kept_is_bound = tx.keeps_rule("a buyer can't close a confirmed harvest early", is_bound)
     proved require kept_is_bound
 
+    needs_farm = requests.all_changes(before.requests, (_, was, now) => {
+      rules.leaves_weight_to_farm(inside(was), inside(now), is_own: now?.owner == tx.user_id)
+    })
+
+    kept_needs_farm = tx.keeps_rule("only its farm settles or undoes a weight", needs_farm)
+    proved require kept_needs_farm
+
     // The index `sold_crop` goes by crop numbers, so the rest keep those true to the pond.
     is_current = requests.all_changes(before.requests, (_, was, now) => {
       asked = inside(now) else return true
