@@ -103,30 +103,28 @@ pub fn request(db: State, user: User, id: Str) -> FarmRequest {
 }
 
 // A buyer gets every farm's requests, and a farmer their own, oldest first. Some that were saved as
-// open may have expired since, so `open_only` only saves work. This gives ids because the requests
-// themselves may not all fit in one call's memory.
-pub fn request_ids(db: State, user: User, open_only: Bool) -> List<Text> {
+// waiting may have expired since, so `unsettled_only` only saves work. This gives ids because the
+// requests themselves may not all fit in one call's memory.
+pub fn request_ids(db: State, user: User, unsettled_only: Bool) -> List<Text> {
   if not is_buyer(user) {
     db.requests.all_with_key(it => it.farm, user.id).keys()
-  } else if open_only {
-    db.requests.all_with_key(it => it.is_open, true).keys()
+  } else if unsettled_only {
+    db.requests.all_with_key(it => it.is_settled, false).keys()
   } else {
     db.requests.all().keys()
   }
 }
 
-// The user's request that's confirmed or delivered for one of their crops.
+// The user's request that's confirmed or weighed for one of their crops.
 pub fn sale(db: State, user: User, pond_id: Str, crop: Int) -> FarmRequest? {
   claim if result is some(found) {
     db.crop_request(found.id, user.id, pond_id, crop) is some(saved)
       and identical(saved, found.request)
-      and saved.status is :confirmed | :delivered
+      and saved.status.is_sold()
   }
 
   claim every id: Text {
-    if db.crop_request(id, user.id, pond_id, crop)?.status is some(:confirmed | :delivered) {
-      result?.id == id
-    }
+    if db.crop_request(id, user.id, pond_id, crop)?.status.is_sold() == true { result?.id == id }
   }
 
   (id, stored) = try db.requests.find(it => it.sold_crop, (pond_id, crop))
@@ -200,7 +198,7 @@ pub fn own_pond_id(user: User, found: FarmRequest) -> Text? {
   if found.farm_id == user.id { found.request.pond_id } else { none }
 }
 
-pub type Action = withdraw | decline | call_off | confirm | weigh
+pub type Action = withdraw | decline | call_off | confirm | weigh | accept
 
 // Where a request's week is, compared with today.
 type Timing = ahead | this_week | past
@@ -223,22 +221,26 @@ pub spec fn is_allowed(user: User, found: FarmRequest, action: Action, today: ti
     :withdraw => is_own and status is :waiting and not has_ended
     :confirm | :decline => not is_own and status is :waiting and not has_ended
     :call_off => status is :confirmed and (is_own or has_ended)
-    :weigh => not is_own and (status is :delivered or (status is :confirmed and has_begun))
+    :weigh => not is_own and (status is :awaiting or (status is :confirmed and has_begun))
+    :accept => is_own and status is :awaiting
   }
 }
 
 // The first row that matches wins. A request that isn't the user's own is one that they see as a
 // buyer.
 table reason_against(action: Action, is_own: Bool, status: Status, timing: Timing) -> Str? {
-  :withdraw                         | false | _                        | _      => "Only the farm can withdraw it."
-  :confirm or :decline or :weigh    | true  | _                        | _      => "You can't answer your own request."
-  :withdraw or :confirm or :decline | _     | :waiting                 | _      => none
-  :weigh                            | _     | :confirmed               | :ahead => "Its week hasn't begun yet."
-  :weigh                            | _     | :confirmed or :delivered | _      => none
-  :call_off                         | true  | :confirmed               | _      => none
-  :call_off                         | false | :confirmed               | :past  => none
-  :call_off                         | false | :confirmed               | _      => "The price holds until its week ends."
-  _                                 | _     | _                        | _      => too_late_or_soon(status)
+  :withdraw                         | false | _                       | _      => "Only the farm can withdraw it."
+  :accept                           | false | _                       | _      => "Only the farm can answer a weight."
+  :confirm or :decline or :weigh    | true  | _                       | _      => "You can't answer your own request."
+  :withdraw or :confirm or :decline | _     | :waiting                | _      => none
+  :weigh                            | _     | :confirmed              | :ahead => "Its week hasn't begun yet."
+  :weigh                            | _     | :confirmed or :awaiting | _      => none
+  :accept                           | _     | :awaiting               | _      => none
+  :accept                           | _     | :confirmed              | _      => "There's no weight to answer."
+  :call_off                         | true  | :confirmed              | _      => none
+  :call_off                         | false | :confirmed              | :past  => none
+  :call_off                         | false | :confirmed              | _      => "The price holds until its week ends."
+  _                                 | _     | _                       | _      => too_late_or_soon(status)
 }
 
 // A buyer can't get out of a confirmed price while the farm could still deliver.
@@ -253,7 +255,8 @@ claim every action: Action {
 table too_late_or_soon(status: Status) -> Str {
   :waiting   => "No price has been confirmed yet."
   :confirmed => "A price has already been confirmed."
-  :delivered => "This harvest has already been delivered."
+  :awaiting  => "A weight has been recorded, and awaits the farm."
+  :accepted  => "The farm has accepted the weight, so it's final."
   :declined  => "This request has been declined."
   :withdrawn => "The farm has withdrawn this request."
   :expired   => "The week of this request has passed."

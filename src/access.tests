@@ -138,19 +138,19 @@ fn set_up_users(name: Str) -> Customer {
 
 // Gives a farm a pond at each stage, so that every export has something to work on.
 fn add_ponds(buyer: TestClient, farm: TestClient, name: Str) {
-  [_, offered, sold, dropped, delivered] = ["Idle", "Offered", "Sold", "Dropped", "Delivered"].map(
-    stage => {
-      Cast {
-        buyer,
-        ann: farm,
-        pond_id: add_sampled_pond(farm, details_for("{stage} pond of {name}")),
-      }
+  stages = ["Idle", "Offered", "Sold", "Dropped", "Weighed", "Delivered"]
+  [_, offered, sold, dropped, weighed, delivered] = stages.map(stage => {
+    Cast {
+      buyer,
+      ann: farm,
+      pond_id: add_sampled_pond(farm, details_for("{stage} pond of {name}")),
     }
-  ) else panic("there are five")
+  }) else panic("there are six")
 
-  _ = (offered.ask(0), sold.agree(0), dropped.agree(0), delivered.agree(0))
+  _ = (offered.ask(0), sold.agree(0), dropped.agree(0), weighed.agree(0), delivered.agree(0))
   farm.send(Server.deals.call_off(dropped.seen(), "Called off by {name}"))
-  buyer.send(Server.deals.weigh(delivered.seen(), 1_600))
+  for one in [weighed, copy delivered] { buyer.send(Server.deals.weigh(one.seen(), 1_600)) }
+  farm.send(Server.deals.accept(delivered.seen()))
   emptied = Seen.of(own_pond(farm, delivered.pond_id))
   farm.send(Server.ponds.restock(emptied, details_for("Restocked pond of {name}")))
 }

@@ -111,7 +111,7 @@ spec fn is_free(db: State, farm_id: Str, pond_id: Str, crop: Int, today: time.Da
 
   every id: Text {
     not is_open_in(db.crop_request(id, farm_id, pond_id, crop), monday_number(today))
-      and db.crop_request(id, farm_id, pond_id, crop)?.status != :delivered
+      and db.crop_request(id, farm_id, pond_id, crop)?.status.has_weight != true
   }
 }
 
@@ -164,7 +164,7 @@ export mutation confirm(
   found = to_decide(db, user, seen, :confirm, calendar.today(now, zone))
   history = found.request.history + [step(db, user, :confirmed, now, note)]
   save(edit db, found, Request { ..found.request, status: :confirmed, price, history })
-  notices.tell_farm(edit tx, found)
+  notices.tell_farm(edit tx, found, :answer)
 }
 
 export mutation decline(
@@ -181,13 +181,14 @@ export mutation decline(
   access.check_buyer(user)
   found = to_decide(db, user, seen, :decline, calendar.today(now, zone))
   save(edit db, found, found.request.after(step(db, user, :declined, now, reason)))
-  notices.tell_farm(edit tx, found)
+  notices.tell_farm(edit tx, found, :answer)
 }
 
-// Records what was delivered, or corrects that.
+// Records what was delivered, or corrects that. Either way, the weight then awaits the farm.
 export mutation weigh(
   user: User,
   edit db: State,
+  edit tx: Tx,
   now: Now,
   zone: ServerZone,
   seen: Seen<Standing>,
@@ -199,7 +200,30 @@ export mutation weigh(
   access.check_buyer(user)
   found = to_decide(db, user, seen, :weigh, calendar.today(now, zone))
   if kilos == 0 { fail calls.invalid("Enter at least 1 kg.", field: "kilos") }
-  save(edit db, found, found.request.after(Step { ..step(db, user, :delivered, now), kilos }))
+  save(edit db, found, found.request.after(Step { ..step(db, user, :awaiting, now), kilos }))
+  notices.tell_farm(edit tx, found, :weight)
+}
+
+export mutation accept(
+  user: User,
+  edit db: State,
+  now: Now,
+  zone: ServerZone,
+  seen: Seen<Standing>,
+) {
+  claim succeeds == may_decide(old db, user, seen, :accept, local_date(now, zone))
+
+  // A farm is only ever held to the weight and the price that its screen showed.
+  claim if succeeds {
+    db.request(seen.value.id) is some(saved)
+      and saved.status is :accepted
+      and saved.delivered() == seen.value.delivered
+      and saved.price == seen.value.price
+  }
+
+  found = to_decide(db, user, seen, :accept, calendar.today(now, zone))
+  kilos = found.request.delivered()
+  save(edit db, found, found.request.after(Step { ..step(db, user, :accepted, now), kilos }))
 }
 
 export mutation call_off(

@@ -42,7 +42,7 @@ test "a crop that has been delivered can't be offered again, or called off" {
     scene.buyer.send(Server.deals.weigh(scene.seen(), 1_650))
     expect scene.ann.send(again) fails e and e.message.contains("already been requested")
     expect scene.ann.send(Server.deals.call_off(scene.seen(), "Oops")) fails e
-      and e.message == "This harvest has already been delivered."
+      and e.message == "A weight has been recorded, and awaits the farm."
   })
 }
 
@@ -147,10 +147,12 @@ test "a delivery is paid at the confirmed price, and its weight can be corrected
     expect office.texts(css(".history strong"))[2..]
       == ["Weighed at 165 kg by Admin", "Weighed at 1,651 kg by Admin"]
     farm = scene.ann.open_tab("/ponds/{scene.pond_id}")
+    farm.click("Accept the weight")
+    farm.click("Accept it")
     expect farm.is_visible("You delivered 1,651 kg at $6.40 a kg, which comes to $10,566.40.")
     farm.visit("/harvests?shelf=closed")
     expect table_rows(farm, 7)
-      == ["North | Mar 1, 2027 | Medium | 1,651 kg | $6.40 | $10,566.40 | Delivered"]
+      == ["North | Mar 1, 2027 | Medium | 1,651 kg | $6.40 | $10,566.40 | Accepted"]
   })
 }
 
@@ -172,7 +174,8 @@ test "a harvested pond has no forecast until a new crop has its own two samples"
     tab.type("Losses per week (%)", "0")
     tab.type("Feed per day ($)", "20")
     tab.click("Start")
-    expect tab.is_visible("A forecast needs two samples") and not tab.is_visible("Delivered")
+    expect tab.is_visible("A forecast needs two samples")
+      and not tab.is_visible("Awaiting the farm")
     expect ann.send(restocking) fails e and e.code == "changed_elsewhere"
 
     for small in [sample(-6, 1), sample(1, 2)] { ann.send(Server.samples.add(pond_id, small)) }

@@ -12,8 +12,15 @@ import ./request { Request, Status, Step, Terms }
 import ./shelves
 import ./state { State }
 
-// The part of a request that can change, and so what a decision about it depends on.
-pub data Standing { key id: Text, status: Status, price: Price?, delivered: Kilos? }
+// The part of a request that can change, and so what a decision about it depends on. A weight can
+// be changed and changed back, which only `step_count` shows.
+pub data Standing {
+  key id: Text,
+  status: Status,
+  price: Price?,
+  delivered: Kilos?,
+  step_count: Int,
+}
 
 // `actions` are those that the user may take. `list_price_now` is what the list in force pays for
 // the projected size.
@@ -36,6 +43,7 @@ pub fn standing_of(found: FarmRequest, today: time.Date) -> Standing {
     status: found.request.status_on(today),
     price: found.request.price,
     delivered: found.request.delivered(),
+    step_count: found.request.history.size,
   }
 }
 
@@ -92,7 +100,7 @@ export query one(user: User, db: State, now: Now, zone: ServerZone, id: Text) ->
 
 export query waiting_count(user: User, db: State, now: Now, zone: ServerZone) -> Int {
   today = calendar.today(now, zone)
-  access.request_ids(db, user, open_only: true)
+  access.request_ids(db, user, unsettled_only: true)
     .count(id => access.find_request(db, user, id)?.request.status_on(today) == :waiting)
 }
 

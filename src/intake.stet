@@ -16,8 +16,9 @@ export query by_week(user: User, db: State, now: Now, zone: ServerZone) -> List<
   today = calendar.today(now, zone)
   var weeks =
     List.filled_by(week_count, ahead => IntakeWeek { monday: harvest_day(today, ahead).monday() })
-  for id in access.request_ids(db, user, open_only: true) {
+  for id in access.request_ids(db, user, unsettled_only: true) {
     found = access.find_request(db, user, id) else continue
+    if not found.request.status.is_open() { continue }
     for edit week in weeks {
       if week.monday == found.request.week() { week.add(found.request) }
     }

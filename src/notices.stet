@@ -1,5 +1,6 @@
-// Mails a farm when a buyer answers its request, since farmers are more often at a pond than at a
-// screen. The mail has only a link, so it's never out of date and has nothing private in it.
+// Mails a farm when a buyer takes a step in its request, since farmers are more often at a pond
+// than at a screen. The mail has only a link, so it's never out of date and has nothing private in
+// it.
 import error
 import json { Json }
 import smtp
@@ -10,7 +11,12 @@ import ./access { FarmRequest }
 import ./mail_settings { Mailer }
 import ./state { database }
 
-data Notice { to: Text, request_id: Text }
+pub table Topic | subject: Str                                       | purpose: Str {
+  answer        | "The buyer has answered your harvest request"      | "read the answer"
+  weight        | "The buyer has recorded a weight for your harvest" | "check the weight and answer it"
+}
+
+data Notice { to: Text, request_id: Text, topic: Topic = :answer }
 Notice is Json { is_saved = true }
 
 data Notices {}
@@ -21,8 +27,8 @@ Notices is jobs.Queue {
 }
 
 // The job is saved with the answer, so a crash can't lose one and keep the other.
-pub fn tell_farm(edit tx: Tx, found: FarmRequest) {
-  notice = Notice { to: found.request.terms.farm_email, request_id: found.id }
+pub fn tell_farm(edit tx: Tx, found: FarmRequest, topic: Topic) {
+  notice = Notice { to: found.request.terms.farm_email, request_id: found.id, topic }
   Notices {}.add(edit tx, found.farm_id, notice)
 }
 
@@ -41,8 +47,8 @@ fn send(mailer: Mailer, site_url: Href, job: jobs.Job<Notice>) {
   message = smtp.Mail {
     sender: smtp.Mailbox { name: "", address: mailer.sender },
     to: [smtp.Mailbox { name: "", address }],
-    subject: "The buyer has answered your harvest request",
-    text: "{link}\n\nOpen that link to read the answer.\n",
+    subject: job.value.topic.subject,
+    text: "{link}\n\nOpen that link to {job.value.topic.purpose}.\n",
   }
 
   with mail.Transport = mailer.relay {

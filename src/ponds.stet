@@ -47,7 +47,7 @@ fn report(db: State, user: User, id: Str, pond: Pond, today: time.Date) -> PondR
 
   sale = access.sale(db, user, id, pond.crop)
   facts = Facts { ..facts_of(db, pond, today), deal: sale?.request.deal() }
-  is_harvested = sale?.request.status == :delivered
+  is_harvested = sale?.request.status.has_weight == true
   outlook: Outlook = if is_harvested { :harvested } else { forecast.outlook(facts) }
   prove is_harvested or is_outlook_of(outlook, db, pond, facts.deal, today)
   PondReport {
@@ -183,7 +183,7 @@ export mutation remove(
 // The user's pond, for a change that only makes sense while there are shrimp in it.
 pub fn growing(db: State, user: User, id: Str) -> Pond {
   pond = access.pond(db, user, id)
-  if access.sale(db, user, id, pond.crop)?.request.status == :delivered {
+  if access.sale(db, user, id, pond.crop)?.request.status.has_weight == true {
     fail calls.invalid("This pond has been harvested. Start a new crop first.")
   }
 
@@ -227,7 +227,7 @@ pub fn save(edit db: State, user: User, id: Str, take pond: Pond) {
 // ## What a report has to say
 
 // A pond is valued from its own samples and estimates, today, by the list in force and by the price
-// that's confirmed for its crop. Once that crop is delivered, it has no forecast.
+// that's confirmed for its crop. Once that crop is weighed, it has no forecast.
 spec fn is_report_on(
   report: PondReport,
   db: State,
@@ -244,7 +244,7 @@ spec fn is_report_on(
     and every id: Text {
       if db.crop_request(id, farm_id, report.pond.id, pond.crop) is some(saved) {
         match saved.status {
-          :delivered => report.outlook is :harvested
+          :awaiting | :accepted => report.outlook is :harvested
           :confirmed => saved.price is some(price)
             and is_outlook_of(
               report.outlook,
@@ -258,8 +258,7 @@ spec fn is_report_on(
       }
     }
     and (is_outlook_of(report.outlook, db, pond, none, today) or any id: Text {
-      db.crop_request(id, farm_id, report.pond.id, pond.crop)?.status
-        is some(:confirmed | :delivered)
+      db.crop_request(id, farm_id, report.pond.id, pond.crop)?.status.is_sold() == true
     })
 }
 

@@ -1,5 +1,6 @@
 // A farmer's request to harvest in a certain week, and what becomes of it.
 import time
+import server/store
 import ../share/crop { Sample }
 import ../share/units { Kilos, Money, Price }
 import ./calendar { day_number }
@@ -10,23 +11,30 @@ pub type Note = Text where it.char_count() <= 500, "Keep this to 500 characters.
 pub type Reason = Text
   where not it.is_blank() and it.char_count() <= 500, "Say why, in up to 500 characters."
 
-pub table Status | has_price: Bool {
-  waiting        | false
-  confirmed      | true
-  delivered      | true
-  declined       | false
-  withdrawn      | false
-  expired        | false
-  canceled       | true
+// A request is `waiting` for a price, and later a weight is `awaiting` the farm. The Closed tab has
+// the requests that are settled.
+pub table Status | has_price: Bool | has_weight: Bool | is_settled: Bool {
+  waiting        | false           | false            | false
+  confirmed      | true            | false            | false
+  awaiting       | true            | true             | false
+  accepted       | true            | true             | true
+  declined       | false           | false            | true
+  withdrawn      | false           | false            | true
+  expired        | false           | false            | true
+  canceled       | true            | false            | true
 }
 
+pub Status is store.Row { awaiting as "delivered" }
+
+// Whether the buyer is still expecting the shrimp.
 pub fn Status.is_open(self) -> Bool { self is :waiting | :confirmed }
 
-pub fn Status.has_weight(self) -> Bool { self is :delivered }
+pub fn Status.is_sold(self) -> Bool { self is :confirmed or @has_weight }
 
 pub table may_follow(earlier: Status, later: Status) -> Bool {
   :waiting   | :confirmed or :declined or :withdrawn => true
-  :confirmed | :delivered or :canceled               => true
+  :confirmed | :awaiting or :canceled                => true
+  :awaiting  | :accepted                             => true
   _          | _                                     => false
 }
 
@@ -34,8 +42,9 @@ pub table may_follow(earlier: Status, later: Status) -> Bool {
 // Anyone can give their farm any name, so the email address says whose it is.
 pub data Terms { farm_email: Text, pond_name: Text, projection: Projection, last_sample: Sample }
 
-// One line of a request's history. `by` is a name, and `kilos` is a delivery's weight. Anyone can
-// take any name, so `by_id` says whose account it was. An earlier release's steps don't have that.
+// One line of a request's history. `by` is a name, and `kilos` is the weight that was recorded or
+// answered. Anyone can take any name, so `by_id` says whose account it was. An earlier release's
+// steps don't have that.
 pub data Step {
   status: Status,
   by: Text,

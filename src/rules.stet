@@ -21,7 +21,8 @@ pub fn keeps_history(was: Request?, now: Request?) -> Bool {
     and later.history[..earlier.history.size] == earlier.history
 }
 
-// A farm is paid by the weight in the last step, so a delivery has one and no other step does.
+// A farm is paid by the weight in the last step, so a weighing or an answer to it has one, and no
+// other step does.
 pub fn records_step(was: Request?, now: Request?, by: Str, by_id: Str, at: Moment) -> Bool {
   later = now else return true
   step = later.history.last() else return false
@@ -30,7 +31,7 @@ pub fn records_step(was: Request?, now: Request?, by: Str, by_id: Str, at: Momen
     and step.by == by
     and step.by_id == by_id
     and step.at == at
-    and if later.status is :delivered { (step.kilos else 0) > 0 } else { step.kilos is none }
+    and if later.status.has_weight { (step.kilos else 0) > 0 } else { step.kilos is none }
 }
 
 pub fn moves_in_order(was: Request?, now: Request?) -> Bool {
@@ -51,14 +52,23 @@ pub fn binds_buyer(was: Request?, now: Request?, is_own: Bool, at: Moment) -> Bo
   later = now else return true
   if is_own or was?.status != :confirmed { return true }
   if later.status is :canceled { return days_until(later, at + 14h) < 0 }
-  later.status is not :delivered or days_until(later, at + 14h) <= 0
+  later.status is not :awaiting or days_until(later, at + 14h) <= 0
 }
 
-// Whatever others do to a harvest that has a weight, it keeps one, and stays open for its farm.
+// Whatever others do to a harvest that has a weight, it keeps one, and only its farm can settle it.
 pub fn leaves_weight_to_farm(was: Request?, now: Request?, is_own: Bool) -> Bool {
   later = now else return true
-  is_weighed = was?.status.has_weight() == true or later.status.has_weight()
-  is_own or not is_weighed or (later.status.has_weight() and later.status.is_open())
+  is_weighed = was?.status.has_weight == true or later.status.has_weight
+  is_own or not is_weighed or (later.status.has_weight and not later.status.is_settled)
+}
+
+// A farm answers the very weight that a buyer recorded.
+pub fn answers_recorded_weight(was: Request?, now: Request?) -> Bool {
+  now?.status != :accepted or now?.delivered() == was?.delivered()
+}
+
+pub fn keeps_accepted(was: Request?, now: Request?) -> Bool {
+  was?.status != :accepted or now == was
 }
 
 // A request that may have expired somewhere doesn't count.
@@ -78,7 +88,7 @@ fn days_until(asked: Request, clock: Moment) -> Int {
 
 // Who may save a request with this status.
 pub table may_set(status: Status, is_own: Bool, is_buyer: Bool) -> Bool {
-  :waiting or :withdrawn or :canceled | true                 | _    => true
-  :confirmed or :declined or :delivered or :canceled | false | true => true
-  _                                   | _                    | _    => false
+  :waiting or :withdrawn or :canceled or :accepted | true | _ => true
+  :confirmed or :declined or :awaiting or :canceled | false | true => true
+  _ | _ | _ => false
 }

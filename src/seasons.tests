@@ -24,6 +24,7 @@ type Event =
   | confirm
   | decline
   | weigh
+  | accept
   | farm_calls_off
   | buyer_calls_off
   | restock
@@ -44,7 +45,7 @@ fn Model.apply(edit self, event: Event) -> Bool {
   is_expected = current.has(:waiting) or current.has(:confirmed)
   match event {
     :ask_for_this_week | :ask_for_next_week => {
-      if is_expected or current.has(:delivered) { return false }
+      if is_expected or current.any(it => it is :awaiting | :accepted) { return false }
       week = if event is :ask_for_this_week { @week } else { @week + 1 }
       @asked.push(Asked { crop: @crop, week, status: :waiting })
     }
@@ -79,7 +80,8 @@ fn status_after(event: Event, status: Status, weeks_until: Int) -> Status? {
     (:withdraw, :waiting) => :withdrawn
     (:confirm, :waiting) => :confirmed
     (:decline, :waiting) => :declined
-    (:weigh, :confirmed | :delivered) if weeks_until <= 0 => :delivered
+    (:weigh, :confirmed | :awaiting) if weeks_until <= 0 => :awaiting
+    (:accept, :awaiting) => :accepted
     (:farm_calls_off, :confirmed) => :canceled
     (:buyer_calls_off, :confirmed) if weeks_until < 0 => :canceled
     else => none
@@ -126,6 +128,7 @@ fn decide(scene: Cast, event: Event, seen: Seen<Standing>) -> Bool {
     :confirm => scene.buyer.post_call(Server.deals.confirm(seen, 6.4, ""))
     :decline => scene.buyer.post_call(Server.deals.decline(seen, "Full"))
     :weigh => scene.buyer.post_call(Server.deals.weigh(seen, 1_650))
+    :accept => scene.ann.post_call(Server.deals.accept(seen))
     :farm_calls_off => scene.ann.post_call(Server.deals.call_off(seen, "Molting"))
     else => scene.buyer.post_call(Server.deals.call_off(seen, "Nothing came"))
   }
@@ -144,9 +147,9 @@ fn check_season(events: [Event]) {
       expect shown.map(it => it.status) == model.asked.map(it => it.status)
       expect shown.map(it => it.price == 6.4) == model.asked.map(it => it.has_price)
       expect scene.buyer.send(Server.harvests.list(:open, Query {})).total
-        == model.asked.count(it => it.status is :waiting | :confirmed)
+        == model.asked.count(it => it.status is :waiting | :confirmed | :awaiting)
       expect scene.buyer.send(Server.harvests.list(:closed, Query {})).total
-        == model.asked.count(it => it.status is not :waiting | :confirmed)
+        == model.asked.count(it => it.status is not :waiting | :confirmed | :awaiting)
       expect scene.buyer.send(Server.harvests.waiting_count())
         == model.asked.count(it => it.status is :waiting)
     }

@@ -29,9 +29,9 @@ pub fn matching_ids(
   var sorts = query.orders(shelf.default_sort)
   sorts.truncate(max_sorts)
   var entries = List<Entry>()
-  for id in access.request_ids(db, user, open_only: wants_open) {
+  for id in access.request_ids(db, user, unsettled_only: wants_open) {
     found = access.find_request(db, user, id) else continue
-    if found.request.status_on(today).is_open() == wants_open
+    if found.request.status_on(today).is_settled != wants_open
         and has_words(db, found, today, words) {
       entries.push(Entry { id, keys: sorts.map(sort => sort_key(db, found, today, sort.field)) })
     }

@@ -19,13 +19,14 @@ test "a buyer pages through the closed requests, and searches all of them" {
 
     _ = scene.agree(0)
     scene.buyer.send(Server.deals.weigh(scene.seen(), 1_650))
-    delivered = "ann | North | Mar 1, 2027 | Medium | 1,650 kg | $6.40 | $10,560.00 | Delivered"
+    scene.ann.send(Server.deals.accept(scene.seen()))
+    delivered = "ann | North | Mar 1, 2027 | Medium | 1,650 kg | $6.40 | $10,560.00 | Accepted"
 
     tab = scene.buyer.open_tab("/harvests?shelf=closed")
     expect table_rows(tab, 8).size == 25 and not table_rows(tab, 8).has(delivered)
     tab.click("Next page")
     expect table_rows(tab, 8).size == 2 and table_rows(tab, 8)[1] == delivered
-    tab.type(css("input[type=search]"), "NORTH deliv")
+    tab.type(css("input[type=search]"), "NORTH accep")
     expect becomes_true(5s, () => table_rows(tab, 8) == [delivered])
 
     // The search doesn't follow them to the other tab.

@@ -21,7 +21,7 @@ pub data Pond { name: PondName, estimates: Estimates, crop: Int = 1, samples: Sa
 
 pub data RequestIndexes {
   farm: store.Index<Text>,
-  is_open: store.Index<Bool>,
+  is_settled: store.Index<Bool>,
   crop: store.Index<(Text, Int)>,
   open_crop: store.Index<(Text, Int)>,
   sold_crop: store.Index<(Text, Int)>,
@@ -31,14 +31,12 @@ pub RequestIndexes is store.Indexes<Text, Private<Request>> {
   fn add_keys(edit self, _id: Text, stored: Private<Request>) {
     @farm.add(stored.owner)
     saved = stored.read_for_index(@crop)
-    @is_open.add(saved.status.is_open())
+    @is_settled.add(saved.status.is_settled)
     @crop.add((saved.pond_id, saved.crop))
     if saved.status.is_open() { @open_crop.add((saved.pond_id, saved.crop)) }
 
     // The store refuses a second row with this key, so a crop is never sold twice.
-    if saved.status is :confirmed | :delivered {
-      @sold_crop.add_unique((saved.pond_id, saved.crop))
-    }
+    if saved.status.is_sold() { @sold_crop.add_unique((saved.pond_id, saved.crop)) }
   }
 }
 
@@ -187,6 +185,20 @@ pub State is saved_state.Stored {
     kept_needs_farm = tx.keeps_rule("only its farm settles or undoes a weight", needs_farm)
     proved require kept_needs_farm
 
+    same_weight = requests.all_changes(before.requests, (_, was, now) => {
+      rules.answers_recorded_weight(inside(was), inside(now))
+    })
+
+    kept_same_weight = tx.keeps_rule("a farm answers the weight that was recorded", same_weight)
+    proved require kept_same_weight
+
+    is_final = requests.all_changes(before.requests, (_, was, now) => {
+      rules.keeps_accepted(inside(was), inside(now))
+    })
+
+    kept_is_final = tx.keeps_rule("an accepted weight never changes", is_final)
+    proved require kept_is_final
+
     // The index `sold_crop` goes by crop numbers, so the rest keep those true to the pond.
     is_current = requests.all_changes(before.requests, (_, was, now) => {
       asked = inside(now) else return true
@@ -269,14 +281,14 @@ fn State.expecting(self, farm_id: Str, pond_id: Str, crop: Int, at: Moment) -> T
   none
 }
 
-// The id of the request by which this crop was delivered.
+// The id of the request that has a weight for this crop, whether or not the farm has accepted it.
 fn State.delivery(self, farm_id: Str, pond_id: Str, crop: Int) -> Text? {
   claim every id: Text {
-    (result == id) == (@crop_request(id, farm_id, pond_id, crop)?.status == :delivered)
+    (result == id) == (@crop_request(id, farm_id, pond_id, crop)?.status.has_weight == true)
   }
 
   (id, stored) = try @requests.find(it => it.sold_crop, (pond_id, crop))
-  if stored.owner == farm_id and inside(stored)?.status == :delivered { id } else { none }
+  if stored.owner == farm_id and inside(stored)?.status.has_weight == true { id } else { none }
 }
 
 // Only the rules may use this, which a claim in main.stet checks.

@@ -24,7 +24,7 @@ fn step_of(by: Str, status: Status) -> Step {
     by,
     by_id: by,
     at: monday_morning,
-    kilos: if status is :delivered { some(1_650) } else { none },
+    kilos: if status.has_weight { some(1_650) } else { none },
   }
 }
 
@@ -133,7 +133,7 @@ fn broken_by(
 
 test "a confirmed price never changes" {
   rule = "a confirmed price never changes"
-  later: Status = each(:confirmed, :delivered, :canceled)
+  later: Status = each(:confirmed, :awaiting, :canceled)
   at = march(8).start_of_day()  // A buyer may call it off once its week has ended.
   expect broken_by("bea", :confirmed, request_of("ann", later), at) is none
   expect broken_by("bea", :confirmed, request_of("ann", later, price: 4.99)) == rule
@@ -150,13 +150,13 @@ test "what was asked for is never changed or erased" {
 
 test "a request's steps come in order" {
   rule = "a request's steps come in order"
-  expect broken_by("bea", :waiting, request_of("ann", :delivered)) == rule
+  expect broken_by("bea", :waiting, request_of("ann", :awaiting)) == rule
   expect broken_by(
     "bea",
     each(:withdrawn, :declined, :expired, :canceled),
     request_of("ann", :confirmed),
   ) == rule
-  expect broken_by("ann", :delivered, request_of("ann", :canceled)) == rule
+  expect broken_by("ann", :awaiting, request_of("ann", :canceled)) == rule
   expect broken_rule("bea", :declined, db => db.requests.put("new", request_of("ann", :confirmed)))
     == rule
 }
@@ -198,19 +198,18 @@ fn broken_history(status: Status, later: Status, history: List<Step>) -> Text? {
 
 test "a request's history is never rewritten" {
   rule = "a request's history is never rewritten"
-  (weighed, corrected) =
-    (step_of("ann", :delivered), Step { ..step_of("bea", :delivered), kilos: 9 })
-  expect broken_history(:delivered, :delivered, [weighed, corrected]) is none
-  expect broken_history(:delivered, :delivered, []) == rule
-  expect broken_history(:delivered, :delivered, [corrected]) == rule
-  expect broken_history(:delivered, :delivered, [corrected, weighed]) == rule
+  (weighed, corrected) = (step_of("ann", :awaiting), Step { ..step_of("bea", :awaiting), kilos: 9 })
+  expect broken_history(:awaiting, :awaiting, [weighed, corrected]) is none
+  expect broken_history(:awaiting, :awaiting, []) == rule
+  expect broken_history(:awaiting, :awaiting, [corrected]) == rule
+  expect broken_history(:awaiting, :awaiting, [corrected, weighed]) == rule
   altered = each(
     Step { ..weighed, kilos: 9 },
     Step { ..weighed, note: "Spoiled" },
     Step { ..weighed, by: "bo" },
     Step { ..weighed, at: monday_morning - 1h },
   )
-  expect broken_history(:delivered, :delivered, [altered, corrected]) == rule
+  expect broken_history(:awaiting, :awaiting, [altered, corrected]) == rule
 }
 
 test "each step is added to the history, with its own status, name, account and time" {
@@ -231,11 +230,45 @@ test "each step is added to the history, with its own status, name, account and 
 }
 
 test "only a buyer can change what a delivery weighed, and never to nothing" {
-  unweighed = Step { ..step_of("bea", :delivered), kilos: each(none, some(0)) }
-  expect broken_history(:delivered, :delivered, [step_of("ann", :delivered), unweighed])
+  unweighed = Step { ..step_of("bea", :awaiting), kilos: each(none, some(0)) }
+  expect broken_history(:awaiting, :awaiting, [step_of("ann", :awaiting), unweighed])
     == "each step is added to the history"
-  expect broken_by(each("ann", "bo"), :delivered, request_of("ann", :delivered))
+  expect broken_by(each("ann", "bo"), :awaiting, request_of("ann", :awaiting))
     == "only its farmer asks, and only a buyer answers"
+}
+
+test "only its farm settles or undoes a weight" {
+  expect broken_by("ann", :awaiting, request_of("ann", :accepted)) is none
+  expect broken_by(each("bo", "bea"), :awaiting, request_of("ann", :accepted))
+    == "only its farmer asks, and only a buyer answers"
+
+  // Other rules refuse these first, so this one is also tried by itself.
+  weighed = opened(request_of("ann", :awaiting))
+  allowed = Status.all.filter(later => {
+    rules.leaves_weight_to_farm(weighed, opened(request_of("ann", later)), is_own: false)
+  })
+
+  expect allowed == [:awaiting]
+  expect not rules.leaves_weight_to_farm(
+    opened(request_of("ann", :confirmed)),
+    opened(request_of("ann", :accepted)),
+    is_own: false,
+  )
+}
+
+test "a farm answers the weight that was recorded" {
+  answer = Step { ..step_of("ann", :accepted), kilos: each(1_649, 1_651) }
+  answered = with_history(request_of("ann", answer.status), [step_of("ann", :awaiting), answer])
+  expect broken_rule("ann", :awaiting, db => db.requests.put("first", answered))
+    == "a farm answers the weight that was recorded"
+}
+
+test "an accepted weight never changes" {
+  expect broken_by("ann", :accepted, request_of("ann", :accepted))
+    == "an accepted weight never changes"
+  for later in Status.all {
+    expect broken_by(each("ann", "bea"), :accepted, request_of("ann", later)) is not none
+  }
 }
 
 // Ann's request is for the week of March 1. These are when that begins and ends somewhere on Earth.
@@ -254,7 +287,7 @@ test "a request isn't answered once its week has ended" {
 
 test "a buyer can't call a harvest off before its week ends, or weigh it before that begins" {
   rule = "a buyer can't close a confirmed harvest early"
-  (canceled, delivered) = (request_of("ann", :canceled), request_of("ann", :delivered))
+  (canceled, delivered) = (request_of("ann", :canceled), request_of("ann", :awaiting))
   expect broken_by("bea", :confirmed, canceled, at: each(first_begins - 1h, first_ends - 1s))
     == rule
   expect broken_by("bea", :confirmed, canceled, at: first_ends) is none
@@ -272,7 +305,7 @@ fn broken_by_asking(crop: Int, status: Status, at: Moment = monday_morning) -> T
 }
 
 test "a request is for the crop that's in its pond" {
-  expect broken_by_asking(each(0, 2), each(:declined, :delivered))
+  expect broken_by_asking(each(0, 2), each(:declined, :awaiting))
     == "a request is for the crop that's in its pond"
 }
 
@@ -281,7 +314,7 @@ test "a crop that's spoken for isn't requested again" {
   expect broken_by_asking(1, each(:declined, :withdrawn, :canceled)) is none
   expect broken_by_asking(1, :waiting, at: first_ends) is none
   expect broken_by_asking(1, :waiting, at: first_ends - 1s) == rule
-  expect broken_by_asking(1, each(:confirmed, :delivered), at: last_ends) == rule
+  expect broken_by_asking(1, each(:confirmed, :awaiting, :accepted), at: last_ends) == rule
 }
 
 // Ann's pond with this crop, and this many of the first crop's samples.
@@ -292,9 +325,9 @@ fn stocked(crop: Int, sample_count: Size) -> Private<Pond> {
 
 test "a new crop has the next number and no samples" {
   rule = "a new crop has the next number and no samples"
-  expect broken_rule("ann", :delivered, db => db.ponds.put(north, stocked(2, 0))) is none
+  expect broken_rule("ann", :awaiting, db => db.ponds.put(north, stocked(2, 0))) is none
   untrue = each(stocked(2, 1), stocked(2, 2), stocked(0, 0), stocked(3, 0))
-  expect broken_rule("ann", :delivered, db => db.ponds.put(north, untrue)) == rule
+  expect broken_rule("ann", :awaiting, db => db.ponds.put(north, untrue)) == rule
 
   // Nor can the samples go by way of a new pond.
   expect broken_rule("ann", db => db.ponds.put(("ann", "south"), stocked(1, 0))) is none
@@ -313,20 +346,20 @@ test "a crop stays in its pond while it's expected" {
   expect broken_by_emptying(:waiting, first_ends - 1s, is_removed) == rule
   expect broken_by_emptying(:confirmed, last_ends, is_removed) == rule
   expect broken_by_emptying(:waiting, first_ends, is_removed) is none
-  closed: Status = each(:declined, :withdrawn, :canceled, :delivered)
+  closed: Status = each(:declined, :withdrawn, :canceled, :awaiting, :accepted)
   expect broken_by_emptying(closed, monday_morning, is_removed) is none
 }
 
 test "a crop that has been delivered isn't edited" {
   expect broken_rule("ann", :confirmed, db => db.ponds.put(north, stocked(1, 1))) is none
-  expect broken_rule("ann", :delivered, db => db.ponds.put(north, stocked(1, 1)))
+  expect broken_rule("ann", each(:awaiting, :accepted), db => db.ponds.put(north, stocked(1, 1)))
     == "a crop that has been delivered isn't edited"
 }
 
-test "a crop counts as sold while its request is confirmed or delivered" {
+test "a crop counts as sold while its request is confirmed or has a weight" {
   selling = Status.all.filter(status => {
     sample_state(status).requests.find(it => it.sold_crop, ("north", 1)) is not none
   })
 
-  expect selling == [:confirmed, :delivered]
+  expect selling == [:confirmed, :awaiting, :accepted]
 }

@@ -1,11 +1,24 @@
 // A farm's answers to a weight, which are in deals.stet.
+import test_tabs { css }
 import extra/data_table { Query }
-import server/scenarios { checkpoint, wait }
-import ./deals { cast }
+import server/scenarios { becomes_true, checkpoint, kill, last_as_reply, start, wait }
+import ../share/units { Kilos }
+import ./account { joined }
+import ./deals { Cast, cast }
+import ./harvests { table_rows }
 import ./main { play }
-import ./harvests
+import ./people { invited }
 
 with scenarios
+
+const to_ann = "MAIL ann@example.com"
+
+// Has the buyer confirm this week at $6.40 and record a weight, and returns the request's id.
+fn weighed_at(scene: Cast, kilos: Kilos) -> Text {
+  id = scene.agree(0)
+  scene.buyer.send(Server.deals.weigh(scene.seen(), kilos))
+  id
+}
 
 test "a buyer can't settle a harvest at 1 kg without the farm" {
   play(() => {
@@ -22,6 +35,90 @@ test "a buyer can't settle a harvest at 1 kg without the farm" {
     wait(1m)
     expect scene.ann.send(Server.harvests.list(:open, Query {})).total == 1
     expect not scene.latest().actions.is_empty()
-    expect since.outgoing_calls("MAIL ann@example.com").size == 1
+    expect since.outgoing_calls(to_ann).size == 1
+  })
+}
+
+test "a weight awaits the farm, and is final once that farm accepts it" with test_tabs {
+  play(() => {
+    (scene, (bea, _)) = (cast(), invited("bea", :buyer))
+    id = scene.agree(0)
+    wait(1m)
+    since = checkpoint()
+    bea.send(Server.deals.weigh(scene.seen(), 1_650))
+    wait(1m)
+    expect last_as_reply(since.outgoing_calls(to_ann)).body.lines()[0]
+      == "https://app.example/harvests/{id}"
+    row = "North | Mar 1, 2027 | Medium | 1,650 kg | $6.40 | $10,560.00"
+    (office, farm) = (bea.open_tab("/harvests"), scene.ann.open_tab("/harvests"))
+    expect table_rows(office, 8) == ["ann | {row} | Awaiting the farm"]
+    expect table_rows(farm, 7) == ["{row} | Awaiting the farm"]
+    expect office.texts(css(".intake li span"))[0] == "Nothing yet"
+
+    accepting = Server.deals.accept(scene.seen())
+    for staff in [bea, copy scene.buyer] {
+      expect staff.send(accepting) fails e and e.message == "Only the farm can answer a weight."
+    }
+
+    expect joined("bo").send(accepting) fails e and e.kind is :not_found
+    for step in ["North", "Accept the weight"] { farm.click(step) }
+    expect farm.is_visible("1,650 kg at $6.40 a kg comes to $10,560.00.")
+    farm.click("Accept it")
+    expect farm.texts(css(".stats dt"))
+      == ["Delivered weight", "Confirmed price", "Delivered total"]
+    farm.visit("/harvests?shelf=closed")
+    expect table_rows(farm, 7) == ["{row} | Accepted"]
+    expect scene.buyer.send(Server.harvests.list(:open, Query {})).total == 0
+
+    for _ in 0..2 {
+      final = "The farm has accepted the weight, so it's final."
+      expect scene.buyer.send(Server.deals.weigh(scene.seen(), 1)) fails e and e.message == final
+      kill()
+      start([])
+    }
+  })
+}
+
+test "silence accepts nothing, and no screen says that the farm has delivered" with test_tabs {
+  play(() => {
+    scene = cast()
+    id = weighed_at(scene, 1_650)
+    wait(336h)
+    farm = scene.ann.open_tab("/")
+    for address in ["/ponds", "/ponds/{scene.pond_id}", "/harvests", "/harvests/{id}"] {
+      farm.visit(address)
+      expect farm.is_visible("Awaiting the farm")
+      for words in ["You delivered", "been delivered", "Delivered"] {
+        expect not farm.screen().contains(words)
+      }
+    }
+  })
+}
+
+test "an answer is refused if the weight has changed since it was shown" with test_tabs {
+  play(() => {
+    scene = cast()
+    farm = scene.ann.open_tab("/harvests/{weighed_at(scene, 1_650)}")
+    farm.click("Accept the weight")
+    stale = Server.deals.accept(scene.seen())
+    scene.buyer.send(Server.deals.weigh(scene.seen(), 1_600))
+    expect scene.ann.send(stale) fails e and e.code == "changed_elsewhere"
+
+    // The new weight reaches the open dialog, where she may not have noticed it.
+    expect becomes_true(15s, () => farm.is_visible("1,600 kg at $6.40 a kg comes to $10,240.00."))
+    farm.click("Accept it")
+    expect scene.latest().standing.status is :awaiting
+    farm.click("Accept it")
+    expect scene.latest().standing.status is :accepted and scene.latest().total == 10_240
+  })
+}
+
+test "an answer is refused if the weight was changed and changed back" {
+  play(() => {
+    scene = cast()
+    _ = weighed_at(scene, 1_650)
+    stale = Server.deals.accept(scene.seen())
+    for kilos in [1_600, 1_650] { scene.buyer.send(Server.deals.weigh(scene.seen(), kilos)) }
+    expect scene.ann.send(stale) fails e and e.code == "changed_elsewhere"
   })
 }

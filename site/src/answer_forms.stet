@@ -114,8 +114,33 @@ pub view WeighForm(harvest: Harvest, seen: Seen<Standing>, on.close) {
         "At {format.money(price)} a kg, that comes to {format.money(price * kilos)}."
       </p>
     }
+    <p class="muted">"The farm will be mailed. The weight isn't final until they accept it."</p>
     <Buttons submit="Record it" on.cancel={on.close()}/>
   </form>
+}
+
+pub view AcceptForm(harvest: Harvest, seen: Seen<Standing>, on.close) {
+  <form
+    on.submit={
+      await Server.deals.accept(seen)
+      await on.close()
+    }
+  >
+    <hgroup>
+      <h2>"Accept this weight?"</h2>
+      <p>"The weight and the total are then final, and nobody can change them."</p>
+    </hgroup>
+    <RecordedWeight harvest={harvest}/>
+    <Buttons submit="Accept it" on.cancel={on.close()}/>
+  </form>
+}
+
+view RecordedWeight(harvest: Harvest) {
+  if harvest.standing.delivered is some(kilos) and harvest.standing.price is some(price) {
+    <p class="alert" role="status">
+      "{format.kilos(kilos)} at {format.money(price)} a kg comes to {format.money(price * kilos)}."
+    </p>
+  }
 }
 
 view ReasonField(hint: Str) {

@@ -34,7 +34,7 @@ view Choices(report: PondReport, ready: Forecast) {
   // Until the farmer picks a week, the choice follows the best one.
   var picked: Size? = none
   var is_asking = false
-  live may_ask = report.harvest?.standing.status is not some(:waiting | :confirmed | :delivered)
+  live may_ask = report.harvest?.standing.status is not some(:waiting | :confirmed)
   live requested =
     ready.weeks.find_where(it => report.harvest?.terms.projection.week == it.projection.week)
   live chosen = if @may_ask { some(@picked else ready.best) } else { @requested }

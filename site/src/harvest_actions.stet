@@ -4,41 +4,43 @@ import widgets/dialog
 import ../../src/access { Action }
 import ../../src/deals
 import ../../src/harvests { Harvest }
-import ./answer_forms { CallOffForm, DeclineForm, PriceForm, WeighForm, WithdrawForm }
+import ./answer_forms { AcceptForm, CallOffForm, DeclineForm, PriceForm, WeighForm, WithdrawForm }
 
-table label(action: Action, is_delivered: Bool) -> Str {
+table label(action: Action, is_weighed: Bool) -> Str {
   :withdraw | _     => "Withdraw"
   :decline  | _     => "Decline"
   :call_off | _     => "Call off"
   :confirm  | _     => "Confirm a price"
   :weigh    | false => "Record the delivery"
   :weigh    | true  => "Correct the weight"
+  :accept   | _     => "Accept the weight"
 }
 
 pub view HarvestActions(harvest: Harvest) {
   live decision = calls.deciding_on(harvest.standing)
-  live is_delivered = harvest.standing.status is :delivered
+  live is_weighed = harvest.standing.delivered is not none
   var chosen: Action? = none
 
   fn close() { @chosen = none }
 
   for offered in harvest.actions key offered {
     <button
-      class.primary={offered is :confirm | :weigh and not @is_delivered}
+      class.primary={offered is :confirm | :accept or (offered is :weigh and not @is_weighed)}
       on.click={@chosen = offered}
     >
-      {label(offered, @is_delivered)}
+      {label(offered, @is_weighed)}
     </button>
   }
 
   // The dialog stays if its action is no longer allowed, so that nothing typed just vanishes.
   if @chosen is some(begun) {
-    <dialog.Dialog class="form-dialog" aria-label={label(begun, @is_delivered)} on.close={close()}>
+    <dialog.Dialog class="form-dialog" aria-label={label(begun, @is_weighed)} on.close={close()}>
       match begun {
         :withdraw => <WithdrawForm seen={@decision.seen} on.close={close()}/>
         :decline => <DeclineForm seen={@decision.seen} on.close={close()}/>
         :call_off => <CallOffForm seen={@decision.seen} on.close={close()}/>
         :confirm => <PriceForm harvest={harvest} seen={@decision.seen} on.close={close()}/>
+        :accept => <AcceptForm harvest={harvest} seen={@decision.seen} on.close={close()}/>
         :weigh => <WeighForm harvest={harvest} seen={@decision.seen} on.close={close()}/>
       }
     </dialog.Dialog>

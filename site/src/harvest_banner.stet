@@ -29,7 +29,8 @@ fn summary(harvest: Harvest) -> Text {
   (price, total) = (format.money(per_kilo), format.money(per_kilo * delivered))
   match harvest.standing.status {
     :confirmed => "The buyer will pay {price} a kg in {week}, whatever happens to the price list."
-    :delivered => "You delivered {format.kilos(delivered)} at {price} a kg, which comes to {total}."
+    :awaiting => "The buyer recorded {format.kilos(delivered)} at {price} a kg, which comes to {total}. It isn't final until you accept it."
+    :accepted => "You delivered {format.kilos(delivered)} at {price} a kg, which comes to {total}."
     :canceled => "The harvest in {week} was called off. You can ask for another."
     :declined => "The buyer declined {week}. You can ask for another."
     :expired => "There was no answer before {week} ended. You can ask again."

@@ -44,7 +44,12 @@ view HarvestScreen(id: Text) at "/harvests/{id}" in Shell {
 
 view Figures(harvest: Harvest) {
   kilos = harvest.kilos
-  kind = if harvest.standing.delivered is none { "Projected" } else { "Delivered" }
+  kind = match harvest.standing.status {
+    :awaiting => "Recorded"
+    :accepted => "Delivered"
+    else => "Projected"
+  }
+
   confirmed = harvest.standing.price
   price = confirmed else harvest.list_price_now
 
@@ -82,17 +87,18 @@ view Requested(terms: Terms) {
   </div>
 }
 
-view HistoryLine(step: Step, farm_id: Str, is_for_buyer: Bool) {
-  live what = if step.status is :waiting { "Requested" } else { status.label(step.status) }
+fn title_of(step: Step) -> Text {
+  weight = step.kilos.map(kilos => " at {format.kilos(kilos)}") else ""
+  match step.status {
+    :waiting => "Requested by {step.by}"
+    :awaiting => "Weighed{weight} by {step.by}"
+    else => "{status.label(step.status)}{weight} by {step.by}"
+  }
+}
 
+view HistoryLine(step: Step, farm_id: Str, is_for_buyer: Bool) {
   <li>
-    <strong>
-      if step.kilos is some(kilos) {
-        "Weighed at {format.kilos(kilos)} by {step.by}"
-      } else {
-        "{@what} by {step.by}"
-      }
-    </strong>
+    <strong>{title_of(step)}</strong>
     if not step.note.is_blank() { <p>"“{step.note}”"</p> }
 
     // Anyone can take any name, so this goes by the account.

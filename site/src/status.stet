@@ -4,7 +4,8 @@ import ../../src/request { Status }
 pub table label(status: Status) -> Str {
   :waiting   => "Waiting for a price"
   :confirmed => "Confirmed"
-  :delivered => "Delivered"
+  :awaiting  => "Awaiting the farm"
+  :accepted  => "Accepted"
   :declined  => "Declined"
   :withdrawn => "Withdrawn"
   :expired   => "Expired"
@@ -12,9 +13,9 @@ pub table label(status: Status) -> Str {
 }
 
 table tone(status: Status) -> Literal {
-  :waiting               => "warning"
+  :waiting or :awaiting  => "warning"
   :confirmed             => "success"
-  :delivered             => "primary"
+  :accepted              => "primary"
   :declined or :canceled => "danger"
   :withdrawn or :expired => ""
 }
