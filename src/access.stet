@@ -198,7 +198,7 @@ pub fn own_pond_id(user: User, found: FarmRequest) -> Text? {
   if found.farm_id == user.id { found.request.pond_id } else { none }
 }
 
-pub type Action = withdraw | decline | call_off | confirm | weigh | accept
+pub type Action = withdraw | decline | call_off | confirm | weigh | dispute | accept
 
 // Where a request's week is, compared with today.
 type Timing = ahead | this_week | past
@@ -217,30 +217,33 @@ pub spec fn is_allowed(user: User, found: FarmRequest, action: Action, today: ti
   (is_own, status) = (found.farm_id == user.id, found.request.status)
   days_until = day_number(found.request.terms.projection.week) - monday_number(today)
   (has_begun, has_ended) = (days_until <= 0, days_until < 0)
+  is_unsettled = status is :awaiting | :disputed
   match action {
     :withdraw => is_own and status is :waiting and not has_ended
     :confirm | :decline => not is_own and status is :waiting and not has_ended
     :call_off => status is :confirmed and (is_own or has_ended)
-    :weigh => not is_own and (status is :awaiting or (status is :confirmed and has_begun))
-    :accept => is_own and status is :awaiting
+    :weigh => not is_own and (is_unsettled or (status is :confirmed and has_begun))
+    :dispute => is_own and status is :awaiting
+    :accept => is_own and is_unsettled
   }
 }
 
 // The first row that matches wins. A request that isn't the user's own is one that they see as a
 // buyer.
 table reason_against(action: Action, is_own: Bool, status: Status, timing: Timing) -> Str? {
-  :withdraw                         | false | _                       | _      => "Only the farm can withdraw it."
-  :accept                           | false | _                       | _      => "Only the farm can answer a weight."
-  :confirm or :decline or :weigh    | true  | _                       | _      => "You can't answer your own request."
-  :withdraw or :confirm or :decline | _     | :waiting                | _      => none
-  :weigh                            | _     | :confirmed              | :ahead => "Its week hasn't begun yet."
-  :weigh                            | _     | :confirmed or :awaiting | _      => none
-  :accept                           | _     | :awaiting               | _      => none
-  :accept                           | _     | :confirmed              | _      => "There's no weight to answer."
-  :call_off                         | true  | :confirmed              | _      => none
-  :call_off                         | false | :confirmed              | :past  => none
-  :call_off                         | false | :confirmed              | _      => "The price holds until its week ends."
-  _                                 | _     | _                       | _      => too_late_or_soon(status)
+  :withdraw                         | false | _                                    | _      => "Only the farm can withdraw it."
+  :dispute or :accept               | false | _                                    | _      => "Only the farm can answer a weight."
+  :confirm or :decline or :weigh    | true  | _                                    | _      => "You can't answer your own request."
+  :withdraw or :confirm or :decline | _     | :waiting                             | _      => none
+  :weigh                            | _     | :confirmed                           | :ahead => "Its week hasn't begun yet."
+  :weigh                            | _     | :confirmed or :awaiting or :disputed | _      => none
+  :dispute                          | _     | :awaiting                            | _      => none
+  :accept                           | _     | :awaiting or :disputed               | _      => none
+  :dispute or :accept               | _     | :confirmed                           | _      => "There's no weight to answer."
+  :call_off                         | true  | :confirmed                           | _      => none
+  :call_off                         | false | :confirmed                           | :past  => none
+  :call_off                         | false | :confirmed                           | _      => "The price holds until its week ends."
+  _                                 | _     | _                                    | _      => too_late_or_soon(status)
 }
 
 // A buyer can't get out of a confirmed price while the farm could still deliver.
@@ -256,6 +259,7 @@ table too_late_or_soon(status: Status) -> Str {
   :waiting   => "No price has been confirmed yet."
   :confirmed => "A price has already been confirmed."
   :awaiting  => "A weight has been recorded, and awaits the farm."
+  :disputed  => "The farm has disputed the weight."
   :accepted  => "The farm has accepted the weight, so it's final."
   :declined  => "This request has been declined."
   :withdrawn => "The farm has withdrawn this request."

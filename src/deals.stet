@@ -226,6 +226,24 @@ export mutation accept(
   save(edit db, found, found.request.after(Step { ..step(db, user, :accepted, now), kilos }))
 }
 
+export mutation dispute(
+  user: User,
+  edit db: State,
+  now: Now,
+  zone: ServerZone,
+  seen: Seen<Standing>,
+  reason: Reason,
+) {
+  claim succeeds == may_decide(old db, user, seen, :dispute, local_date(now, zone))
+
+  found = to_decide(db, user, seen, :dispute, calendar.today(now, zone))
+  kilos = found.request.delivered()
+  save(edit db, found, found.request.after(Step {
+    ..step(db, user, :disputed, now, reason),
+    kilos,
+  }))
+}
+
 export mutation call_off(
   user: User,
   edit db: State,

@@ -244,7 +244,7 @@ spec fn is_report_on(
     and every id: Text {
       if db.crop_request(id, farm_id, report.pond.id, pond.crop) is some(saved) {
         match saved.status {
-          :awaiting | :accepted => report.outlook is :harvested
+          :awaiting | :disputed | :accepted => report.outlook is :harvested
           :confirmed => saved.price is some(price)
             and is_outlook_of(
               report.outlook,

@@ -17,6 +17,7 @@ pub table Status | has_price: Bool | has_weight: Bool | is_settled: Bool {
   waiting        | false           | false            | false
   confirmed      | true            | false            | false
   awaiting       | true            | true             | false
+  disputed       | true            | true             | false
   accepted       | true            | true             | true
   declined       | false           | false            | true
   withdrawn      | false           | false            | true
@@ -34,7 +35,8 @@ pub fn Status.is_sold(self) -> Bool { self is :confirmed or @has_weight }
 pub table may_follow(earlier: Status, later: Status) -> Bool {
   :waiting   | :confirmed or :declined or :withdrawn => true
   :confirmed | :awaiting or :canceled                => true
-  :awaiting  | :accepted                             => true
+  :awaiting  | :disputed or :accepted                => true
+  :disputed  | :awaiting or :accepted                => true
   _          | _                                     => false
 }
 

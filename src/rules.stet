@@ -64,7 +64,7 @@ pub fn leaves_weight_to_farm(was: Request?, now: Request?, is_own: Bool) -> Bool
 
 // A farm answers the very weight that a buyer recorded.
 pub fn answers_recorded_weight(was: Request?, now: Request?) -> Bool {
-  now?.status != :accepted or now?.delivered() == was?.delivered()
+  now?.status is not some(:disputed | :accepted) or now?.delivered() == was?.delivered()
 }
 
 pub fn keeps_accepted(was: Request?, now: Request?) -> Bool {
@@ -88,7 +88,7 @@ fn days_until(asked: Request, clock: Moment) -> Int {
 
 // Who may save a request with this status.
 pub table may_set(status: Status, is_own: Bool, is_buyer: Bool) -> Bool {
-  :waiting or :withdrawn or :canceled or :accepted | true | _ => true
+  :waiting or :withdrawn or :canceled or :disputed or :accepted | true | _ => true
   :confirmed or :declined or :awaiting or :canceled | false | true => true
   _ | _ | _ => false
 }

@@ -24,6 +24,7 @@ type Event =
   | confirm
   | decline
   | weigh
+  | dispute
   | accept
   | farm_calls_off
   | buyer_calls_off
@@ -45,7 +46,7 @@ fn Model.apply(edit self, event: Event) -> Bool {
   is_expected = current.has(:waiting) or current.has(:confirmed)
   match event {
     :ask_for_this_week | :ask_for_next_week => {
-      if is_expected or current.any(it => it is :awaiting | :accepted) { return false }
+      if is_expected or current.any(it => it is :awaiting | :disputed | :accepted) { return false }
       week = if event is :ask_for_this_week { @week } else { @week + 1 }
       @asked.push(Asked { crop: @crop, week, status: :waiting })
     }
@@ -80,8 +81,9 @@ fn status_after(event: Event, status: Status, weeks_until: Int) -> Status? {
     (:withdraw, :waiting) => :withdrawn
     (:confirm, :waiting) => :confirmed
     (:decline, :waiting) => :declined
-    (:weigh, :confirmed | :awaiting) if weeks_until <= 0 => :awaiting
-    (:accept, :awaiting) => :accepted
+    (:weigh, :confirmed | :awaiting | :disputed) if weeks_until <= 0 => :awaiting
+    (:dispute, :awaiting) => :disputed
+    (:accept, :awaiting | :disputed) => :accepted
     (:farm_calls_off, :confirmed) => :canceled
     (:buyer_calls_off, :confirmed) if weeks_until < 0 => :canceled
     else => none
@@ -128,6 +130,7 @@ fn decide(scene: Cast, event: Event, seen: Seen<Standing>) -> Bool {
     :confirm => scene.buyer.post_call(Server.deals.confirm(seen, 6.4, ""))
     :decline => scene.buyer.post_call(Server.deals.decline(seen, "Full"))
     :weigh => scene.buyer.post_call(Server.deals.weigh(seen, 1_650))
+    :dispute => scene.ann.post_call(Server.deals.dispute(seen, "Too light"))
     :accept => scene.ann.post_call(Server.deals.accept(seen))
     :farm_calls_off => scene.ann.post_call(Server.deals.call_off(seen, "Molting"))
     else => scene.buyer.post_call(Server.deals.call_off(seen, "Nothing came"))
@@ -147,9 +150,9 @@ fn check_season(events: [Event]) {
       expect shown.map(it => it.status) == model.asked.map(it => it.status)
       expect shown.map(it => it.price == 6.4) == model.asked.map(it => it.has_price)
       expect scene.buyer.send(Server.harvests.list(:open, Query {})).total
-        == model.asked.count(it => it.status is :waiting | :confirmed | :awaiting)
+        == model.asked.count(it => it.status is :waiting | :confirmed | :awaiting | :disputed)
       expect scene.buyer.send(Server.harvests.list(:closed, Query {})).total
-        == model.asked.count(it => it.status is not :waiting | :confirmed | :awaiting)
+        == model.asked.count(it => it.status is not :waiting | :confirmed | :awaiting | :disputed)
       expect scene.buyer.send(Server.harvests.waiting_count())
         == model.asked.count(it => it.status is :waiting)
     }
@@ -165,6 +168,11 @@ test "the server agrees with a plain model of a pond's season" (events: Season) 
 test "the server agrees with the model, whatever follows a confirmed price" (events: Season) {
   set_time_limit(5m)
   check_season([Event.ask_for_next_week, :confirm] + events)
+}
+
+test "the server agrees with the model, whatever follows a weight" (events: Season) {
+  set_time_limit(5m)
+  check_season([Event.ask_for_this_week, :confirm, :weigh] + events)
 }
 
 test "the server agrees with the model over three crops" {

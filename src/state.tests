@@ -156,7 +156,7 @@ test "a request's steps come in order" {
     each(:withdrawn, :declined, :expired, :canceled),
     request_of("ann", :confirmed),
   ) == rule
-  expect broken_by("ann", :awaiting, request_of("ann", :canceled)) == rule
+  expect broken_by("ann", each(:awaiting, :disputed), request_of("ann", :canceled)) == rule
   expect broken_rule("bea", :declined, db => db.requests.put("new", request_of("ann", :confirmed)))
     == rule
 }
@@ -238,8 +238,9 @@ test "only a buyer can change what a delivery weighed, and never to nothing" {
 }
 
 test "only its farm settles or undoes a weight" {
-  expect broken_by("ann", :awaiting, request_of("ann", :accepted)) is none
-  expect broken_by(each("bo", "bea"), :awaiting, request_of("ann", :accepted))
+  answered = request_of("ann", each(:disputed, :accepted))
+  expect broken_by("ann", :awaiting, answered) is none
+  expect broken_by(each("bo", "bea"), :awaiting, answered)
     == "only its farmer asks, and only a buyer answers"
 
   // Other rules refuse these first, so this one is also tried by itself.
@@ -248,7 +249,7 @@ test "only its farm settles or undoes a weight" {
     rules.leaves_weight_to_farm(weighed, opened(request_of("ann", later)), is_own: false)
   })
 
-  expect allowed == [:awaiting]
+  expect allowed == [:awaiting, :disputed]
   expect not rules.leaves_weight_to_farm(
     opened(request_of("ann", :confirmed)),
     opened(request_of("ann", :accepted)),
@@ -257,7 +258,7 @@ test "only its farm settles or undoes a weight" {
 }
 
 test "a farm answers the weight that was recorded" {
-  answer = Step { ..step_of("ann", :accepted), kilos: each(1_649, 1_651) }
+  answer = Step { ..step_of("ann", each(:disputed, :accepted)), kilos: each(1_649, 1_651) }
   answered = with_history(request_of("ann", answer.status), [step_of("ann", :awaiting), answer])
   expect broken_rule("ann", :awaiting, db => db.requests.put("first", answered))
     == "a farm answers the weight that was recorded"
@@ -314,7 +315,8 @@ test "a crop that's spoken for isn't requested again" {
   expect broken_by_asking(1, each(:declined, :withdrawn, :canceled)) is none
   expect broken_by_asking(1, :waiting, at: first_ends) is none
   expect broken_by_asking(1, :waiting, at: first_ends - 1s) == rule
-  expect broken_by_asking(1, each(:confirmed, :awaiting, :accepted), at: last_ends) == rule
+  expect broken_by_asking(1, each(:confirmed, :awaiting, :disputed, :accepted), at: last_ends)
+    == rule
 }
 
 // Ann's pond with this crop, and this many of the first crop's samples.
@@ -346,14 +348,17 @@ test "a crop stays in its pond while it's expected" {
   expect broken_by_emptying(:waiting, first_ends - 1s, is_removed) == rule
   expect broken_by_emptying(:confirmed, last_ends, is_removed) == rule
   expect broken_by_emptying(:waiting, first_ends, is_removed) is none
-  closed: Status = each(:declined, :withdrawn, :canceled, :awaiting, :accepted)
+  closed: Status = each(:declined, :withdrawn, :canceled, :awaiting, :disputed, :accepted)
   expect broken_by_emptying(closed, monday_morning, is_removed) is none
 }
 
 test "a crop that has been delivered isn't edited" {
   expect broken_rule("ann", :confirmed, db => db.ponds.put(north, stocked(1, 1))) is none
-  expect broken_rule("ann", each(:awaiting, :accepted), db => db.ponds.put(north, stocked(1, 1)))
-    == "a crop that has been delivered isn't edited"
+  expect broken_rule(
+    "ann",
+    each(:awaiting, :disputed, :accepted),
+    db => db.ponds.put(north, stocked(1, 1)),
+  ) == "a crop that has been delivered isn't edited"
 }
 
 test "a crop counts as sold while its request is confirmed or has a weight" {
@@ -361,5 +366,5 @@ test "a crop counts as sold while its request is confirmed or has a weight" {
     sample_state(status).requests.find(it => it.sold_crop, ("north", 1)) is not none
   })
 
-  expect selling == [:confirmed, :awaiting, :accepted]
+  expect selling == [:confirmed, :awaiting, :disputed, :accepted]
 }

@@ -73,6 +73,7 @@ test "a weight awaits the farm, and is final once that farm accepts it" with tes
     for _ in 0..2 {
       final = "The farm has accepted the weight, so it's final."
       expect scene.buyer.send(Server.deals.weigh(scene.seen(), 1)) fails e and e.message == final
+      expect scene.ann.send(Server.deals.dispute(scene.seen(), "No")) fails e and e.message == final
       kill()
       start([])
     }
@@ -83,11 +84,16 @@ test "silence accepts nothing, and no screen says that the farm has delivered" w
   play(() => {
     scene = cast()
     id = weighed_at(scene, 1_650)
+    is_disputed = each(false, true)
+    if is_disputed {
+      scene.ann.send(Server.deals.dispute(scene.seen(), "Too light"))
+    }
+
     wait(336h)
     farm = scene.ann.open_tab("/")
     for address in ["/ponds", "/ponds/{scene.pond_id}", "/harvests", "/harvests/{id}"] {
       farm.visit(address)
-      expect farm.is_visible("Awaiting the farm")
+      expect farm.is_visible(if is_disputed { "Disputed" } else { "Awaiting the farm" })
       for words in ["You delivered", "been delivered", "Delivered"] {
         expect not farm.screen().contains(words)
       }
@@ -120,5 +126,48 @@ test "an answer is refused if the weight was changed and changed back" {
     stale = Server.deals.accept(scene.seen())
     for kilos in [1_600, 1_650] { scene.buyer.send(Server.deals.weigh(scene.seen(), kilos)) }
     expect scene.ann.send(stale) fails e and e.code == "changed_elsewhere"
+  })
+}
+
+test "a farm disputes a weight, and accepts the next" with test_tabs {
+  play(() => {
+    scene = cast()
+    id = weighed_at(scene, 1)
+    farm = scene.ann.open_tab("/harvests/{id}")
+    farm.click("Dispute")
+    farm.type("Reason", " ")
+    farm.click("Dispute it")
+    expect farm.is_visible("Say why, in up to 500 characters.")
+    farm.type("Reason", "Our scale said 1,650")
+    farm.click("Dispute it")
+    row = "North | Mar 1, 2027 | Medium | 1 kg | $6.40 | $6.40 | Disputed"
+    expect table_rows(scene.ann.open_tab("/harvests"), 7) == [row]
+    expect table_rows(scene.buyer.open_tab("/harvests"), 8) == ["ann | {row}"]
+
+    wait(336h)
+    for side in [copy scene.ann, copy scene.buyer] {
+      expect side.send(Server.deals.call_off(scene.seen(), "Enough")) fails e
+        and e.message == "The farm has disputed the weight."
+    }
+
+    since = checkpoint()
+    office = scene.buyer.open_tab("/harvests/{id}")
+    expect office.is_visible("“Our scale said 1,650”")
+    office.click("Correct the weight")
+    office.type("Weight (kg)", "1650")
+    office.click("Record it")
+    wait(1m)
+    expect since.outgoing_calls(to_ann).size == 1
+    scene.ann.send(Server.deals.accept(scene.seen()))
+    farm.reload()
+    expect farm.texts(css(".stats dd")) == ["1,650 kg", "$6.40 a kg", "$10,560.00"]
+    expect farm.texts(css(".history strong")) == [
+      "Requested by ann",
+      "Confirmed by Admin",
+      "Weighed at 1 kg by Admin",
+      "Disputed at 1 kg by ann",
+      "Weighed at 1,650 kg by Admin",
+      "Accepted at 1,650 kg by ann",
+    ]
   })
 }

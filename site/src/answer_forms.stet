@@ -135,6 +135,23 @@ pub view AcceptForm(harvest: Harvest, seen: Seen<Standing>, on.close) {
   </form>
 }
 
+pub view DisputeForm(harvest: Harvest, seen: Seen<Standing>, on.close) {
+  <form
+    on.submit={
+      await Server.deals.dispute(seen, form)
+      await on.close()
+    }
+  >
+    <hgroup>
+      <h2>"Dispute this weight"</h2>
+      <p>"The buyer can then record it again. Until they do, you can still accept it."</p>
+    </hgroup>
+    <RecordedWeight harvest={harvest}/>
+    <ReasonField hint="The buyer will read this, so give your own weight if you have one."/>
+    <Buttons submit="Dispute it" on.cancel={on.close()}/>
+  </form>
+}
+
 view RecordedWeight(harvest: Harvest) {
   if harvest.standing.delivered is some(kilos) and harvest.standing.price is some(price) {
     <p class="alert" role="status">

@@ -4,7 +4,9 @@ import widgets/dialog
 import ../../src/access { Action }
 import ../../src/deals
 import ../../src/harvests { Harvest }
-import ./answer_forms { AcceptForm, CallOffForm, DeclineForm, PriceForm, WeighForm, WithdrawForm }
+import ./answer_forms {
+  AcceptForm, CallOffForm, DeclineForm, DisputeForm, PriceForm, WeighForm, WithdrawForm,
+}
 
 table label(action: Action, is_weighed: Bool) -> Str {
   :withdraw | _     => "Withdraw"
@@ -13,6 +15,7 @@ table label(action: Action, is_weighed: Bool) -> Str {
   :confirm  | _     => "Confirm a price"
   :weigh    | false => "Record the delivery"
   :weigh    | true  => "Correct the weight"
+  :dispute  | _     => "Dispute"
   :accept   | _     => "Accept the weight"
 }
 
@@ -40,6 +43,7 @@ pub view HarvestActions(harvest: Harvest) {
         :decline => <DeclineForm seen={@decision.seen} on.close={close()}/>
         :call_off => <CallOffForm seen={@decision.seen} on.close={close()}/>
         :confirm => <PriceForm harvest={harvest} seen={@decision.seen} on.close={close()}/>
+        :dispute => <DisputeForm harvest={harvest} seen={@decision.seen} on.close={close()}/>
         :accept => <AcceptForm harvest={harvest} seen={@decision.seen} on.close={close()}/>
         :weigh => <WeighForm harvest={harvest} seen={@decision.seen} on.close={close()}/>
       }

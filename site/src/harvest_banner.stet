@@ -30,6 +30,7 @@ fn summary(harvest: Harvest) -> Text {
   match harvest.standing.status {
     :confirmed => "The buyer will pay {price} a kg in {week}, whatever happens to the price list."
     :awaiting => "The buyer recorded {format.kilos(delivered)} at {price} a kg, which comes to {total}. It isn't final until you accept it."
+    :disputed => "You disputed {format.kilos(delivered)} at {price} a kg. The buyer can record the weight again, or you can still accept this one."
     :accepted => "You delivered {format.kilos(delivered)} at {price} a kg, which comes to {total}."
     :canceled => "The harvest in {week} was called off. You can ask for another."
     :declined => "The buyer declined {week}. You can ask for another."

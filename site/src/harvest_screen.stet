@@ -46,6 +46,7 @@ view Figures(harvest: Harvest) {
   kilos = harvest.kilos
   kind = match harvest.standing.status {
     :awaiting => "Recorded"
+    :disputed => "Disputed"
     :accepted => "Delivered"
     else => "Projected"
   }

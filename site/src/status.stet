@@ -5,6 +5,7 @@ pub table label(status: Status) -> Str {
   :waiting   => "Waiting for a price"
   :confirmed => "Confirmed"
   :awaiting  => "Awaiting the farm"
+  :disputed  => "Disputed"
   :accepted  => "Accepted"
   :declined  => "Declined"
   :withdrawn => "Withdrawn"
@@ -13,11 +14,11 @@ pub table label(status: Status) -> Str {
 }
 
 table tone(status: Status) -> Literal {
-  :waiting or :awaiting  => "warning"
-  :confirmed             => "success"
-  :accepted              => "primary"
-  :declined or :canceled => "danger"
-  :withdrawn or :expired => ""
+  :waiting or :awaiting               => "warning"
+  :confirmed                          => "success"
+  :accepted                           => "primary"
+  :disputed or :declined or :canceled => "danger"
+  :withdrawn or :expired              => ""
 }
 
 pub view StatusBadge(status: Status) { <span class="badge {tone(status)}">{label(status)}</span> }
