@@ -194,26 +194,52 @@ pub fn latest_request(db: State, user: User, pond_id: Str, crop: Int) -> FarmReq
   if found.farm_id == user.id { found } else { none }
 }
 
+// Whether the request's pond still has its crop. That's all that this tells of the pond.
+pub fn is_in_pond(db: State, found: FarmRequest) -> Bool {
+  claim result == (db.pond(found.farm_id, found.request.pond_id)?.crop == found.request.crop)
+
+  stored = db.ponds.get((found.farm_id, found.request.pond_id)) else return false
+  stored.read(private_rows.read_as(stored.owner))?.crop == found.request.crop
+}
+
 pub fn own_pond_id(user: User, found: FarmRequest) -> Text? {
   if found.farm_id == user.id { found.request.pond_id } else { none }
 }
 
-pub type Action = withdraw | decline | call_off | confirm | weigh | dispute | accept
+pub type Action = withdraw | decline | call_off | confirm | weigh | deny_delivery | dispute | accept
+
+// What a step depends on, apart from the user and the request itself.
+pub data Situation { today: time.Date, is_own_crop_in_pond: Bool }
+
+pub fn situation(db: State, user: User, found: FarmRequest, today: time.Date) -> Situation {
+  Situation { today, is_own_crop_in_pond: found.farm_id == user.id and is_in_pond(db, found) }
+}
+
+pub fn actions(user: User, found: FarmRequest, current: Situation) -> List<Action> {
+  Action.all.filter(action => refusal(user, found, action, current) is none)
+}
 
 // Where a request's week is, compared with today.
 type Timing = ahead | this_week | past
 
 // Returns why the user may not do this, or none if they may. The page is sent the same answers, so
 // it offers only what the server would allow.
-pub fn refusal(user: User, found: FarmRequest, action: Action, today: time.Date) -> Str? {
-  claim (result is none) == is_allowed(user, found, action, today)
+pub fn refusal(user: User, found: FarmRequest, action: Action, current: Situation) -> Str? {
+  claim (result is none) == is_allowed(user, found, action, current)
 
+  today = current.today
   (week, monday) = (found.request.week(), today.monday())
   timing: Timing = if week > monday { :ahead } else if week == monday { :this_week } else { :past }
-  reason_against(action, found.farm_id == user.id, found.request.status_on(today), timing)
+  reason = reason_against(action, found.farm_id == user.id, found.request.status_on(today), timing)
+  if reason is none and action is :deny_delivery and not current.is_own_crop_in_pond {
+    return "This pond has since been restocked or removed. You can still dispute the weight."
+  }
+
+  reason
 }
 
-pub spec fn is_allowed(user: User, found: FarmRequest, action: Action, today: time.Date) -> Bool {
+pub spec fn is_allowed(user: User, found: FarmRequest, action: Action, current: Situation) -> Bool {
+  today = current.today
   (is_own, status) = (found.farm_id == user.id, found.request.status)
   days_until = day_number(found.request.terms.projection.week) - monday_number(today)
   (has_begun, has_ended) = (days_until <= 0, days_until < 0)
@@ -225,25 +251,26 @@ pub spec fn is_allowed(user: User, found: FarmRequest, action: Action, today: ti
     :weigh => not is_own and (is_unsettled or (status is :confirmed and has_begun))
     :dispute => is_own and status is :awaiting
     :accept => is_own and is_unsettled
+    :deny_delivery => is_own and is_unsettled and current.is_own_crop_in_pond
   }
 }
 
 // The first row that matches wins. A request that isn't the user's own is one that they see as a
 // buyer.
 table reason_against(action: Action, is_own: Bool, status: Status, timing: Timing) -> Str? {
-  :withdraw                         | false | _                                    | _      => "Only the farm can withdraw it."
-  :dispute or :accept               | false | _                                    | _      => "Only the farm can answer a weight."
-  :confirm or :decline or :weigh    | true  | _                                    | _      => "You can't answer your own request."
-  :withdraw or :confirm or :decline | _     | :waiting                             | _      => none
-  :weigh                            | _     | :confirmed                           | :ahead => "Its week hasn't begun yet."
-  :weigh                            | _     | :confirmed or :awaiting or :disputed | _      => none
-  :dispute                          | _     | :awaiting                            | _      => none
-  :accept                           | _     | :awaiting or :disputed               | _      => none
-  :dispute or :accept               | _     | :confirmed                           | _      => "There's no weight to answer."
-  :call_off                         | true  | :confirmed                           | _      => none
-  :call_off                         | false | :confirmed                           | :past  => none
-  :call_off                         | false | :confirmed                           | _      => "The price holds until its week ends."
-  _                                 | _     | _                                    | _      => too_late_or_soon(status)
+  :withdraw                             | false | _                                    | _      => "Only the farm can withdraw it."
+  :deny_delivery or :dispute or :accept | false | _                                    | _      => "Only the farm can answer a weight."
+  :confirm or :decline or :weigh        | true  | _                                    | _      => "You can't answer your own request."
+  :withdraw or :confirm or :decline     | _     | :waiting                             | _      => none
+  :weigh                                | _     | :confirmed                           | :ahead => "Its week hasn't begun yet."
+  :weigh                                | _     | :confirmed or :awaiting or :disputed | _      => none
+  :dispute                              | _     | :awaiting                            | _      => none
+  :deny_delivery or :accept             | _     | :awaiting or :disputed               | _      => none
+  :deny_delivery or :dispute or :accept | _     | :confirmed                           | _      => "There's no weight to answer."
+  :call_off                             | true  | :confirmed                           | _      => none
+  :call_off                             | false | :confirmed                           | :past  => none
+  :call_off                             | false | :confirmed                           | _      => "The price holds until its week ends."
+  _                                     | _     | _                                    | _      => too_late_or_soon(status)
 }
 
 // A buyer can't get out of a confirmed price while the farm could still deliver.

@@ -149,9 +149,11 @@ fn add_ponds(buyer: TestClient, farm: TestClient, name: Str) {
 
   _ = (offered.ask(0), sold.agree(0), dropped.agree(0), weighed.agree(0), delivered.agree(0))
   farm.send(Server.deals.call_off(dropped.seen(), "Called off by {name}"))
-  for one in [weighed, copy delivered] { buyer.send(Server.deals.weigh(one.seen(), 1_600)) }
+  for one in [copy weighed, copy delivered] { buyer.send(Server.deals.weigh(one.seen(), 1_600)) }
   farm.send(Server.deals.dispute(delivered.seen(), "Disputed by {name}"))
   farm.send(Server.deals.accept(delivered.seen()))
+  farm.send(Server.deals.deny_delivery(weighed.seen(), "Denied by {name}"))
+  buyer.send(Server.deals.weigh(weighed.seen(), 1_500))
   emptied = Seen.of(own_pond(farm, delivered.pond_id))
   farm.send(Server.ponds.restock(emptied, details_for("Restocked pond of {name}")))
 }

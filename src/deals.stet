@@ -244,6 +244,23 @@ export mutation dispute(
   }))
 }
 
+// The farm says that nothing was delivered. A pond only counts as harvested while its request has a
+// weight, so this gives it back its forecast.
+export mutation deny_delivery(
+  user: User,
+  edit db: State,
+  now: Now,
+  zone: ServerZone,
+  seen: Seen<Standing>,
+  reason: Reason,
+) {
+  claim succeeds == may_decide(old db, user, seen, :deny_delivery, local_date(now, zone))
+  claim if succeeds { db.request(seen.value.id)?.status == :confirmed }
+
+  found = to_decide(db, user, seen, :deny_delivery, calendar.today(now, zone))
+  save(edit db, found, found.request.after(step(db, user, :confirmed, now, reason)))
+}
+
 export mutation call_off(
   user: User,
   edit db: State,
@@ -271,11 +288,14 @@ fn to_decide(
     result.id == seen.value.id
       and identical(db.requests.row(result.id), some(Private(result.farm_id, result.request)))
       and (result.farm_id == user.id or access.is_buyer(user))
-      and access.is_allowed(user, result, action, today)
+      and access.is_allowed(user, result, action, access.situation(db, user, result, today))
   }
 
   found = access.request(db, user, seen.value.id)
-  if access.refusal(user, found, action, today) is some(reason) { fail calls.forbidden(reason) }
+  if access.refusal(user, found, action, access.situation(db, user, found, today)) is some(reason) {
+    fail calls.forbidden(reason)
+  }
+
   seen.check_unchanged(harvests.standing_of(found, today))
   found
 }
@@ -296,7 +316,7 @@ spec fn may_decide(
   saved = db.request(id) else return false
   found = FarmRequest { id, farm_id: stored.owner, request: saved }
   (stored.owner == user.id or access.is_buyer(user))
-    and access.is_allowed(user, found, action, today)
+    and access.is_allowed(user, found, action, access.situation(db, user, found, today))
     and seen.value == harvests.standing_of(found, today)
 }
 

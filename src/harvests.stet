@@ -22,8 +22,8 @@ pub data Standing {
   step_count: Int,
 }
 
-// `actions` are those that the user may take. `list_price_now` is what the list in force pays for
-// the projected size.
+// `actions` are those that the screen offers the user, and a row of the list offers none.
+// `list_price_now` is what the list in force pays for the projected size.
 pub data Harvest {
   standing: Standing,
   farm: Text,
@@ -47,7 +47,13 @@ pub fn standing_of(found: FarmRequest, today: time.Date) -> Standing {
   }
 }
 
-pub fn shown(db: State, user: User, found: FarmRequest, today: time.Date) -> Harvest {
+pub fn shown(
+  db: State,
+  user: User,
+  found: FarmRequest,
+  today: time.Date,
+  actions: [Action],
+) -> Harvest {
   claim result.standing.id == found.id and result.farm_id == found.farm_id
   claim tells_of(result, found.request, today)
 
@@ -57,7 +63,7 @@ pub fn shown(db: State, user: User, found: FarmRequest, today: time.Date) -> Har
     farm_id: found.farm_id,
     terms: found.request.terms,
     history: found.request.history,
-    actions: Action.all.filter(action => access.refusal(user, found, action, today) is none),
+    actions,
     own_pond_id: access.own_pond_id(user, found),
     list_price_now: prices.ladder_in(db)?.grade_of(found.request.terms.projection.size).price
       else panic("a request needs a price list"),
@@ -83,7 +89,7 @@ export query list(
   today = calendar.today(now, zone)
   page = query.page_of(shelves.matching_ids(db, user, today, shelf, query))
   rows = page.rows.filter_map(id => {
-    access.find_request(db, user, id).map(found => shown(db, user, found, today))
+    access.find_request(db, user, id).map(found => shown(db, user, found, today, []))
   })
 
   ServerPage { rows, total: page.total, query: page.query }
@@ -95,7 +101,14 @@ export query one(user: User, db: State, now: Now, zone: ServerZone, id: Text) ->
     result.standing.id == id and may_be_sent(result, db, user, local_date(now, zone))
   }
 
-  shown(db, user, access.request(db, user, id), calendar.today(now, zone))
+  (found, today) = (access.request(db, user, id), calendar.today(now, zone))
+  shown(
+    db,
+    user,
+    found,
+    today,
+    access.actions(user, found, access.situation(db, user, found, today)),
+  )
 }
 
 export query waiting_count(user: User, db: State, now: Now, zone: ServerZone) -> Int {

@@ -25,6 +25,7 @@ import ./state { database }
 claim never uses private_rows.read_as except [
   access.read_pond,
   access.read_request,
+  access.is_in_pond,
   state.State.rules,
 ]
 

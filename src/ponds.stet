@@ -50,13 +50,14 @@ fn report(db: State, user: User, id: Str, pond: Pond, today: time.Date) -> PondR
   is_harvested = sale?.request.status.has_weight == true
   outlook: Outlook = if is_harvested { :harvested } else { forecast.outlook(facts) }
   prove is_harvested or is_outlook_of(outlook, db, pond, facts.deal, today)
+  situation = access.Situation { today, is_own_crop_in_pond: true }
   PondReport {
     pond: shown(id, pond),
     today,
     outlook,
     insights: if outlook is :ready(ready) { insights.about(ready, facts) } else { Insights {} },
     harvest: current_request(db, user, id, pond, today)
-      .map(found => harvests.shown(db, user, found, today)),
+      .map(found => harvests.shown(db, user, found, today, access.actions(user, found, situation))),
   }
 }
 

@@ -76,6 +76,10 @@ pub fn hidden_pond_changes_no_reply(
   is_farmer = user.role < 1
   if is_farmer and (farm_id == user.id or query is :ponds) { return proof_only(true) }
 
+  // A buyer who used to farm can still answer their own weights, so a request's own screen goes by
+  // whether its crop is still in their pond. The next claim covers that.
+  if farm_id == user.id and query is :harvest(_) { return proof_only(true) }
+
   before = reply_to(query, user, db, now, zone)
   if other is some(pond) {
     db.ponds.put((farm_id, pond_id), Private(farm_id, pond))
@@ -85,4 +89,30 @@ pub fn hidden_pond_changes_no_reply(
 
   after = reply_to(query, user, db, now, zone)
   proof_only(identical(before, after))
+}
+
+// A request's own screen goes by nothing in a pond but the number of its crop.
+pub fn same_crop_changes_no_harvest(
+  edit db: State,
+  user: User,
+  now: Now,
+  zone: ServerZone,
+  id: Text,
+  pond_id: Text,
+  other: Pond,
+) -> ProofOnly<Bool> fails nothing {
+  claim result
+
+  spec was = db
+  before = reply_to(:harvest(id), user, db, now, zone)
+  ponds.save(edit db, user, pond_id, other)
+  spec is_same_crop = was.pond(user.id, pond_id)?.crop == other.crop
+  prove every own_id: Text {
+    if is_same_crop {
+      db.pond(user.id, own_id)?.crop == was.pond(user.id, own_id)?.crop
+    }
+  }
+
+  after = reply_to(:harvest(id), user, db, now, zone)
+  proof_only(not is_same_crop or identical(before, after))
 }

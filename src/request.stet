@@ -35,8 +35,8 @@ pub fn Status.is_sold(self) -> Bool { self is :confirmed or @has_weight }
 pub table may_follow(earlier: Status, later: Status) -> Bool {
   :waiting   | :confirmed or :declined or :withdrawn => true
   :confirmed | :awaiting or :canceled                => true
-  :awaiting  | :disputed or :accepted                => true
-  :disputed  | :awaiting or :accepted                => true
+  :awaiting  | :confirmed or :disputed or :accepted  => true
+  :disputed  | :confirmed or :awaiting or :accepted  => true
   _          | _                                     => false
 }
 

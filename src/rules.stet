@@ -31,7 +31,11 @@ pub fn records_step(was: Request?, now: Request?, by: Str, by_id: Str, at: Momen
     and step.by == by
     and step.by_id == by_id
     and step.at == at
-    and if later.status.has_weight { (step.kilos else 0) > 0 } else { step.kilos is none }
+    and match later.status {
+      :awaiting => (step.kilos else 0) > 0
+      :disputed | :accepted => true  // `answers_recorded_weight` covers these.
+      else => step.kilos is none
+    }
 }
 
 pub fn moves_in_order(was: Request?, now: Request?) -> Bool {
@@ -86,9 +90,11 @@ fn days_until(asked: Request, clock: Moment) -> Int {
   time.days_between(time.date(clock).monday(), asked.week())
 }
 
-// Who may save a request with this status.
-pub table may_set(status: Status, is_own: Bool, is_buyer: Bool) -> Bool {
-  :waiting or :withdrawn or :canceled or :disputed or :accepted | true | _ => true
-  :confirmed or :declined or :awaiting or :canceled | false | true => true
-  _ | _ | _ => false
+// Who may take a request from the `earlier` status to this one. A farm only goes back to a price
+// that was confirmed, by saying that nothing was delivered.
+pub table may_set(earlier: Status?, status: Status, is_own: Bool, is_buyer: Bool) -> Bool {
+  some(:awaiting) or some(:disputed) | :confirmed | _ | _ => is_own
+  _                                  | :waiting or :withdrawn or :canceled or :disputed or :accepted | true | _ => true
+  _                                  | :confirmed or :declined or :awaiting or :canceled | false | true => true
+  _                                  | _          | _ | _ => false
 }

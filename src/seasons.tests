@@ -24,6 +24,7 @@ type Event =
   | confirm
   | decline
   | weigh
+  | deny_delivery
   | dispute
   | accept
   | farm_calls_off
@@ -64,6 +65,7 @@ fn Model.apply(edit self, event: Event) -> Bool {
     :new_prices | :restart => {}
     else => {
       last = @asked.last() else return false
+      if event is :deny_delivery and last.crop != @crop { return false }
       status = status_after(event, last.status, weeks_until: last.week - @week) else return false
       @asked[@asked.size - 1] = Asked {
         ..last,
@@ -82,6 +84,7 @@ fn status_after(event: Event, status: Status, weeks_until: Int) -> Status? {
     (:confirm, :waiting) => :confirmed
     (:decline, :waiting) => :declined
     (:weigh, :confirmed | :awaiting | :disputed) if weeks_until <= 0 => :awaiting
+    (:deny_delivery, :awaiting | :disputed) => :confirmed
     (:dispute, :awaiting) => :disputed
     (:accept, :awaiting | :disputed) => :accepted
     (:farm_calls_off, :confirmed) => :canceled
@@ -130,6 +133,7 @@ fn decide(scene: Cast, event: Event, seen: Seen<Standing>) -> Bool {
     :confirm => scene.buyer.post_call(Server.deals.confirm(seen, 6.4, ""))
     :decline => scene.buyer.post_call(Server.deals.decline(seen, "Full"))
     :weigh => scene.buyer.post_call(Server.deals.weigh(seen, 1_650))
+    :deny_delivery => scene.ann.post_call(Server.deals.deny_delivery(seen, "No truck"))
     :dispute => scene.ann.post_call(Server.deals.dispute(seen, "Too light"))
     :accept => scene.ann.post_call(Server.deals.accept(seen))
     :farm_calls_off => scene.ann.post_call(Server.deals.call_off(seen, "Molting"))

@@ -127,9 +127,14 @@ pub State is saved_state.Stored {
     kept_in_order = tx.keeps_rule("a request's steps come in order", in_order)
     proved require kept_in_order
 
-    by_right_side = requests.all_changes(before.requests, (_, _, now) => {
+    by_right_side = requests.all_changes(before.requests, (_, was, now) => {
       status = inside(now)?.status else return true
-      rules.may_set(status, is_own: now?.owner == tx.user_id, is_buyer: is_buyer)
+      rules.may_set(
+        inside(was)?.status,
+        status,
+        is_own: now?.owner == tx.user_id,
+        is_buyer: is_buyer,
+      )
     })
 
     kept_by_right_side =
@@ -207,6 +212,16 @@ pub State is saved_state.Stored {
 
     kept_is_current = tx.keeps_rule("a request is for the crop that's in its pond", is_current)
     proved require kept_is_current
+
+    is_there = requests.all_changes(before.requests, (_, was, now) => {
+      asked = inside(now) else return true
+      asked.status is not :confirmed
+        or inside(was)?.status.has_weight != true
+        or inside(ponds.get((now?.owner else "", asked.pond_id)))?.crop == asked.crop
+    })
+
+    kept_is_there = tx.keeps_rule("a price is confirmed for a crop that's in its pond", is_there)
+    proved require kept_is_there
 
     is_free = requests.all_changes(before.requests, (_, was, now) => {
       asked = inside(now) else return true

@@ -72,8 +72,11 @@ fn broken_rule(
   at: Moment = monday_morning,
   make_edit: fn(edit State),
 ) -> Text? {
+  broken_from(sample_state(status), user_id, at, make_edit)
+}
+
+fn broken_from(before: State, user_id: Str, at: Moment, make_edit: fn(edit State)) -> Text? {
   role: Role = if user_id == "bea" { :buyer } else { :farmer }
-  before = sample_state(status)
   var after = copy before, tx = saved_state.fake_tx(user_id, at, role.rank())
   make_edit(edit after)
   saved_state.run_rules(before, after, edit tx)
@@ -167,7 +170,7 @@ test "only its farmer asks, and only a buyer answers" {
   expect broken_by(each("bo", "bea"), :waiting, request_of("ann", :withdrawn)) == rule
   expect broken_by("bea", :waiting, request_of("ann", :confirmed)) is none
   expect broken_by(each("ann", "bo"), :waiting, request_of("ann", :confirmed)) == rule
-  expect not rules.may_set(:confirmed, is_own: true, is_buyer: true)
+  expect not rules.may_set(:waiting, :confirmed, is_own: true, is_buyer: true)
 }
 
 test "a request is for a pond with two samples" {
@@ -238,7 +241,7 @@ test "only a buyer can change what a delivery weighed, and never to nothing" {
 }
 
 test "only its farm settles or undoes a weight" {
-  answered = request_of("ann", each(:disputed, :accepted))
+  answered = request_of("ann", each(:confirmed, :disputed, :accepted))
   expect broken_by("ann", :awaiting, answered) is none
   expect broken_by(each("bo", "bea"), :awaiting, answered)
     == "only its farmer asks, and only a buyer answers"
@@ -367,4 +370,19 @@ test "a crop counts as sold while its request is confirmed or has a weight" {
   })
 
   expect selling == [:confirmed, :awaiting, :disputed, :accepted]
+}
+
+// The rule that's broken if this user confirms Ann's request, and its crop has gone from the pond.
+fn broken_by_selling_nothing(user_id: Str, status: Status, is_removed: Bool) -> Text? {
+  history: List<Step> = [step_of("ann", status), step_of(user_id, :confirmed)]
+  var before = sample_state(status)
+  if is_removed { before.ponds.remove(north) } else { before.ponds.put(north, stocked(2, 0)) }
+  broken_from(before, user_id, monday_morning, db => {
+    db.requests.put("first", with_history(request_of("ann", :confirmed), history))
+  })
+}
+
+test "a price is confirmed for a crop that's in its pond" {
+  expect broken_by_selling_nothing("ann", each(:awaiting, :disputed), each(false, true))
+    == "a price is confirmed for a crop that's in its pond"
 }

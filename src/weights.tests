@@ -1,13 +1,16 @@
 // A farm's answers to a weight, which are in deals.stet.
+import calls { Seen }
+import tasks
 import test_tabs { css }
 import extra/data_table { Query }
 import server/scenarios { becomes_true, checkpoint, kill, last_as_reply, start, wait }
 import ../share/units { Kilos }
 import ./account { joined }
-import ./deals { Cast, cast }
-import ./harvests { table_rows }
+import ./deals { Cast, asking, cast }
+import ./harvests { Standing, table_rows }
 import ./main { play }
 import ./people { invited }
+import ./ponds { details_for, own_pond }
 
 with scenarios
 
@@ -74,6 +77,8 @@ test "a weight awaits the farm, and is final once that farm accepts it" with tes
       final = "The farm has accepted the weight, so it's final."
       expect scene.buyer.send(Server.deals.weigh(scene.seen(), 1)) fails e and e.message == final
       expect scene.ann.send(Server.deals.dispute(scene.seen(), "No")) fails e and e.message == final
+      expect scene.ann.send(Server.deals.deny_delivery(scene.seen(), "No")) fails e
+        and e.message == final
       kill()
       start([])
     }
@@ -169,5 +174,105 @@ test "a farm disputes a weight, and accepts the next" with test_tabs {
       "Weighed at 1,650 kg by Admin",
       "Accepted at 1,650 kg by ann",
     ]
+  })
+}
+
+test "a farm says that nothing was delivered, and has its price and forecast back" with test_tabs {
+  play(() => {
+    scene = cast()
+    Cast { buyer, ann, pond_id } = scene
+    id = scene.agree(0)
+    before = ann.send(Server.ponds.one(pond_id))
+    buyer.send(Server.deals.weigh(scene.seen(), 1_650))
+    if each(false, true) { ann.send(Server.deals.dispute(scene.seen(), "Too heavy")) }
+    expect buyer.send(Server.deals.deny_delivery(scene.seen(), "Oops")) fails e
+      and e.kind is :forbidden
+
+    farm = ann.open_tab("/ponds/{pond_id}")
+    farm.click("Nothing was delivered")
+    farm.type("Reason", "No truck has come.")
+    farm.click("Remove the weight")
+    expect farm.is_visible("Harvest in the week of Mar 1")
+    after = ann.send(Server.ponds.one(pond_id))
+    expect after.pond == before.pond and after.outlook == before.outlook
+
+    office = buyer.open_tab("/harvests")
+    expect table_rows(office, 8)
+      == ["ann | North | Mar 1, 2027 | Medium | 1,700 kg | $6.40 | $10,880.00 | Confirmed"]
+    expect office.texts(css(".intake li span"))[0] == "1,700 kg for $10,880"
+    office.visit("/harvests/{id}")
+    history = office.texts(css(".history strong"))
+    expect history[1..3] == ["Confirmed by Admin", "Weighed at 1,650 kg by Admin"]
+    expect history.last() == "Reported as not delivered by ann"
+    expect ann.send(asking(ann, pond_id, 1)) fails e
+      and e.message.contains("already been requested")
+
+    wait(158h)  // until Sunday night
+    calling_off = Server.deals.call_off(scene.seen(), "Nothing came.")
+    expect buyer.send(calling_off) fails e and e.message == "The price holds until its week ends."
+    wait(2h)
+    buyer.send(calling_off)
+  })
+}
+
+test "once its pond is restocked or removed, a farm can only dispute or accept" with test_tabs {
+  play(() => {
+    scene = cast()
+    Cast { ann, pond_id, .. } = scene
+    id = weighed_at(scene, 1_650)
+    (seen, pond) = (scene.seen(), Seen.of(own_pond(ann, pond_id)))
+    ann.send(each(Server.ponds.restock(pond, details_for("North")), Server.ponds.remove(pond)))
+    before = ann.send(Server.ponds.list())
+    expect ann.send(Server.deals.deny_delivery(seen, "No truck")) fails e
+      and e.message.starts_with("This pond has since been restocked or removed.")
+
+    farm = ann.open_tab("/harvests/{id}")
+    expect not farm.is_visible("Nothing was delivered")
+    farm.click("Dispute")
+    farm.type("Reason", "Too light")
+    for step in ["Dispute it", "Accept the weight", "Accept it"] { farm.click(step) }
+    expect farm.is_visible("Accepted") and ann.send(Server.ponds.list()) == before
+  })
+}
+
+test "of a correction and the farm's three answers at once, just one succeeds" {
+  play(() => {
+    simulate(only: [], () => {
+      scene = cast()
+      _ = weighed_at(scene, 1_650)
+      seen = scene.seen()
+      callers = [copy scene.buyer, copy scene.ann, copy scene.ann, copy scene.ann]
+      racing = [
+        Server.deals.weigh(seen, 1),
+        Server.deals.accept(seen),
+        Server.deals.dispute(seen, "Too light"),
+        Server.deals.deny_delivery(seen, "No truck"),
+      ]
+      won = tasks.map_index(4, i => callers[i].post_call(racing[i]).status() < 300)
+      Standing { status, delivered, .. } = scene.latest().standing
+      expect won == [
+        status is :awaiting and delivered == 1,
+        status is :accepted and delivered == 1_650,
+        status is :disputed and delivered == 1_650,
+        status is :confirmed and delivered is none,
+      ]
+      expect won.count(it => it) == 1
+    })
+  })
+}
+
+test "a new crop and a denied delivery at once never leave a price on a crop that has gone" {
+  play(() => {
+    simulate(only: [], () => {
+      scene = cast()
+      Cast { ann, pond_id, .. } = scene
+      _ = weighed_at(scene, 1_650)
+      racing = [
+        Server.deals.deny_delivery(scene.seen(), "No truck"),
+        Server.ponds.restock(Seen.of(own_pond(ann, pond_id)), details_for("North")),
+      ]
+      won = tasks.map_index(2, i => ann.post_call(racing[i]).status() < 300)
+      expect won[0] != won[1]
+    })
   })
 }

@@ -40,7 +40,7 @@ fn best_week(ready: Forecast) -> Text {
 // The reason for the headline.
 pub fn explanation(report: PondReport) -> Text {
   match report.outlook {
-    :harvested if report.harvest?.standing.status != :accepted => "The buyer has recorded a weight for this crop. You can still answer it after you start a new one."
+    :harvested if report.harvest?.standing.status != :accepted => "The buyer has recorded a weight for this crop. If nothing was delivered, say so before you start a new one."
     :harvested =>
       "This crop has been delivered. Start a new one when you've stocked the pond again."
     :too_few_samples if report.pond.samples.is_empty() =>

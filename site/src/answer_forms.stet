@@ -152,6 +152,24 @@ pub view DisputeForm(harvest: Harvest, seen: Seen<Standing>, on.close) {
   </form>
 }
 
+pub view DenyDeliveryForm(seen: Seen<Standing>, on.close) {
+  <form
+    on.submit={
+      await Server.deals.deny_delivery(seen, form)
+      await on.close()
+    }
+  >
+    <hgroup>
+      <h2>"Was nothing delivered?"</h2>
+      <p>
+        "The harvest goes back to its confirmed price with no weight, and the pond has its forecast again."
+      </p>
+    </hgroup>
+    <ReasonField hint="The buyer will read this."/>
+    <Buttons submit="Remove the weight" on.cancel={on.close()}/>
+  </form>
+}
+
 view RecordedWeight(harvest: Harvest) {
   if harvest.standing.delivered is some(kilos) and harvest.standing.price is some(price) {
     <p class="alert" role="status">

@@ -5,18 +5,20 @@ import ../../src/access { Action }
 import ../../src/deals
 import ../../src/harvests { Harvest }
 import ./answer_forms {
-  AcceptForm, CallOffForm, DeclineForm, DisputeForm, PriceForm, WeighForm, WithdrawForm,
+  AcceptForm, CallOffForm, DeclineForm, DenyDeliveryForm, DisputeForm, PriceForm, WeighForm,
+  WithdrawForm,
 }
 
 table label(action: Action, is_weighed: Bool) -> Str {
-  :withdraw | _     => "Withdraw"
-  :decline  | _     => "Decline"
-  :call_off | _     => "Call off"
-  :confirm  | _     => "Confirm a price"
-  :weigh    | false => "Record the delivery"
-  :weigh    | true  => "Correct the weight"
-  :dispute  | _     => "Dispute"
-  :accept   | _     => "Accept the weight"
+  :withdraw      | _     => "Withdraw"
+  :decline       | _     => "Decline"
+  :call_off      | _     => "Call off"
+  :confirm       | _     => "Confirm a price"
+  :weigh         | false => "Record the delivery"
+  :weigh         | true  => "Correct the weight"
+  :deny_delivery | _     => "Nothing was delivered"
+  :dispute       | _     => "Dispute"
+  :accept        | _     => "Accept the weight"
 }
 
 pub view HarvestActions(harvest: Harvest) {
@@ -43,6 +45,7 @@ pub view HarvestActions(harvest: Harvest) {
         :decline => <DeclineForm seen={@decision.seen} on.close={close()}/>
         :call_off => <CallOffForm seen={@decision.seen} on.close={close()}/>
         :confirm => <PriceForm harvest={harvest} seen={@decision.seen} on.close={close()}/>
+        :deny_delivery => <DenyDeliveryForm seen={@decision.seen} on.close={close()}/>
         :dispute => <DisputeForm harvest={harvest} seen={@decision.seen} on.close={close()}/>
         :accept => <AcceptForm harvest={harvest} seen={@decision.seen} on.close={close()}/>
         :weigh => <WeighForm harvest={harvest} seen={@decision.seen} on.close={close()}/>

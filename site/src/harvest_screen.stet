@@ -35,7 +35,12 @@ view HarvestScreen(id: Text) at "/harvests/{id}" in Shell {
       <h2>"History"</h2>
       <ol class="history">
         for i, step in @harvest.history key i {
-          <HistoryLine step={step} farm_id={@harvest.farm_id} is_for_buyer={@me.is_buyer}/>
+          <HistoryLine
+            title={title_of(@harvest.history, i)}
+            step={step}
+            farm_id={@harvest.farm_id}
+            is_for_buyer={@me.is_buyer}
+          />
         }
       </ol>
     </div>
@@ -88,18 +93,21 @@ view Requested(terms: Terms) {
   </div>
 }
 
-fn title_of(step: Step) -> Text {
+fn title_of(history: [Step], position: Size) -> Text {
+  step = history[position]
+  was_weighed = position > 0 and history[position - 1].kilos is not none
   weight = step.kilos.map(kilos => " at {format.kilos(kilos)}") else ""
   match step.status {
     :waiting => "Requested by {step.by}"
+    :confirmed if was_weighed => "Reported as not delivered by {step.by}"
     :awaiting => "Weighed{weight} by {step.by}"
     else => "{status.label(step.status)}{weight} by {step.by}"
   }
 }
 
-view HistoryLine(step: Step, farm_id: Str, is_for_buyer: Bool) {
+view HistoryLine(title: Str, step: Step, farm_id: Str, is_for_buyer: Bool) {
   <li>
-    <strong>{title_of(step)}</strong>
+    <strong>{title}</strong>
     if not step.note.is_blank() { <p>"“{step.note}”"</p> }
 
     // Anyone can take any name, so this goes by the account.
