@@ -202,6 +202,8 @@ pub fn is_in_pond(db: State, found: FarmRequest) -> Bool {
   stored.read(private_rows.read_as(stored.owner))?.crop == found.request.crop
 }
 
+pub fn is_own(user: User, found: FarmRequest) -> Bool { found.farm_id == user.id }
+
 pub fn own_pond_id(user: User, found: FarmRequest) -> Text? {
   if found.farm_id == user.id { found.request.pond_id } else { none }
 }

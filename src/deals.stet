@@ -264,6 +264,7 @@ export mutation deny_delivery(
 export mutation call_off(
   user: User,
   edit db: State,
+  edit tx: Tx,
   now: Now,
   zone: ServerZone,
   seen: Seen<Standing>,
@@ -273,6 +274,7 @@ export mutation call_off(
 
   found = to_decide(db, user, seen, :call_off, calendar.today(now, zone))
   save(edit db, found, found.request.after(step(db, user, :canceled, now, reason)))
+  if not access.is_own(user, found) { notices.tell_farm(edit tx, found, :call_off) }
 }
 
 // Finds the request that the user saw, if they may do this to it and it's still as they saw it.

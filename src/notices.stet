@@ -14,6 +14,7 @@ import ./state { database }
 pub table Topic | subject: Str                                       | purpose: Str {
   answer        | "The buyer has answered your harvest request"      | "read the answer"
   weight        | "The buyer has recorded a weight for your harvest" | "check the weight and answer it"
+  call_off      | "The buyer has called off your harvest"            | "read why"
 }
 
 data Notice { to: Text, request_id: Text, topic: Topic = :answer }

@@ -17,3 +17,21 @@ test "a farm gets one mail, with a link, when a buyer confirms or declines" with
       == "https://app.example/harvests/{id}"
   })
 }
+
+test "a farm gets a link when a buyer calls a harvest off, but not when it does" with scenarios {
+  play(() => {
+    (scene, is_by_buyer) = (cast(), each(false, true))
+    id = scene.agree(0)
+    wait(168h)
+    since = checkpoint()
+    caller = if is_by_buyer { scene.buyer } else { scene.ann }
+    caller.send(Server.deals.call_off(scene.seen(), "Nothing came."))
+    wait(1m)
+    mails = since.outgoing_calls("MAIL ann@example.com")
+    expect mails.size == (if is_by_buyer { 1 } else { 0 })
+    if is_by_buyer {
+      expect last_as_reply(mails).body.lines()[..3]
+        == ["https://app.example/harvests/{id}", "", "Open that link to read why."]
+    }
+  })
+}

@@ -211,7 +211,10 @@ test "a farm says that nothing was delivered, and has its price and forecast bac
     calling_off = Server.deals.call_off(scene.seen(), "Nothing came.")
     expect buyer.send(calling_off) fails e and e.message == "The price holds until its week ends."
     wait(2h)
+    since = checkpoint()
     buyer.send(calling_off)
+    wait(1m)
+    expect since.outgoing_calls(to_ann).size == 1
   })
 }
 
