@@ -1,22 +1,11 @@
 # Notes
 
 ## Open questions
-The brief is silent on these. Each has the answer that the app gives today.
-
-- **Is a farmer bound by a price that the buyer confirms?** No. The buyer may confirm any price, so the farmer can call the harvest off until it's delivered. The buyer is bound, and can only call it off once its week has passed.
-- **Does a confirmed price hold if the shrimp land in another grade?** Yes. It's one price per kilogram for the whole harvest.
-- **Can a farm dispute a delivered weight?** No, and that's a way round a confirmed price. Any buyer can record 1 kg on the week's Monday, before anything has come, or correct a weight to that a year later. The farm isn't mailed, though the history shows each weight and who entered it. The alternative is for the farm to accept each weight.
-- **Can a delivery that was recorded by mistake be undone?** No. Its pond has no forecast from then on, and the farmer has to start a new crop, which clears the samples.
-- **What if shrimp arrive and nobody records them?** The harvest is still only confirmed, so the farm can call it off, and so can a buyer once its week has passed. Nobody is mailed about that.
-- **Should expiry be final?** It isn't, if the server's clock or TZ is set back into the request's week. A buyer can then confirm it even if its pond has since been restocked or removed. If the crop has since been sold, they're refused with "another row has that key". The alternative is to save the expiry when the farm moves on.
-- **Is there a limit on a farm's requests?** No. Anyone may join, ask and withdraw without end, and nothing is erased. Each 100,000 requests add up to about 0.2 s to a buyer's lists. A disabled farm's waiting requests still count in the weekly totals until they're declined or expire. The alternatives are a daily limit, or joining by invitation (share/joining.stet).
-- **Does the buyer need to tell ponds and farms apart by name?** They can't always. Two farms may have one name, and a farm that renames a pond can have two requests open under its old name. A request's own screen has the farm's email address.
-- **Which currency?** US dollars.
-- **Can several people share a farm?** No. One account is one farm, and anyone may join as a farm.
+None.
 
 ## Rules that must always hold
 Who may see and do what:
-- A **farmer** sees and changes only their own ponds and samples, and sees only their own requests. They read the price list, request a harvest week, withdraw a request and call off a confirmed harvest.
+- A **farmer** sees and changes only their own ponds and samples, and sees only their own requests. They read the price list, request a harvest week, withdraw a request, call off a confirmed harvest and answer a weight.
 - A **buyer** posts the price list, sees every request, confirms a price or declines, and records the weight that was delivered. They invite and disable farmers. They have no ponds, and see of a farm's pond only what its request says.
 - An **admin** is a buyer who also gives out roles.
 - A visitor sees nothing but the sign-in form.
@@ -34,9 +23,16 @@ The rules:
 10. A crop is never sold twice. A request is for the crop that's in its pond, which stays there while the request is open, and the next crop starts with no samples.
 11. Each step of a request is added to its history, with who took it and when, and is never rewritten. Only a buyer records a weight.
 12. A buyer can't call off a confirmed harvest before its week ends, or confirm a request after that.
+13. A weight is final only when its own farm has accepted that very weight, and then it never changes.
+14. Once a weight is recorded, nothing that buyers do alone can call the harvest off or undo the delivery.
 
 ## Other rules
+Farms:
+- One account is one farm, and anyone may join as a farm.
+- Two farms may have one name, and a farm that renames a pond can have two requests open under its old name. A request's own screen has the farm's email address.
+
 Prices:
+- Money is in US dollars.
 - A list has 1 to 20 grades with different names. The smallest starts at 0 g, the largest has no upper end, and a size on a boundary is in the larger grade.
 - Each grade shows its change since the last list. If its sizes have changed by different amounts, as when a boundary moves, it shows the range.
 
@@ -44,7 +40,7 @@ Ponds:
 - A farm has up to 200 ponds with different names. One can't be removed or restocked while a request for it is waiting or confirmed.
 - Weights are in tenths of a gram. A day has at most one sample. A sample or a count can't be dated in the future, or over a year ago.
 - Changing the number alive dates the count today, unless the farmer enters a date in the same form.
-- Once a crop is delivered, its pond has no forecast and takes no samples until a new crop is started, which clears the old samples.
+- While a crop has a weight, accepted or not, its pond has no forecast and takes no samples. Starting a new crop clears the old samples.
 - A farmer who is made a buyer can't open their ponds until they're made a farmer again.
 
 Forecasts:
@@ -57,9 +53,21 @@ Forecasts:
 
 Requests:
 - A request is for one of the forecast's six weeks. It tells the buyer the farm's name and email, the pond's name, the last sample, and that week's projected size, grade and weight. Later samples don't change it, so to update it the farmer withdraws and asks again.
-- A crop can't be requested again while a request for it is waiting, confirmed or delivered.
+- A crop can't be requested again while a request for it is waiting or confirmed, or has a weight.
+- There's no limit on a farm's requests, and nothing is erased. Each 100,000 add up to about 0.2 s to a buyer's lists.
+- A buyer may confirm any price. It's one price per kilogram for the whole harvest, even if the shrimp land in another grade.
+- Until a weight is recorded, even if the shrimp have arrived, the farm can call a confirmed harvest off, and so can a buyer once its week has passed.
 - A request that has no answer when its week ends has expired. If the server's clock or TZ is set back into that week, it waits again. A crop can then have two that are waiting, and only one can be confirmed.
 - The list of harvests comes a page at a time, and is sorted by up to two columns. Its search covers every page, and knows months only in English.
 - Anyone can take any name, so each step in a history also says whether it was the farm's or the packing house's. Buyers also see which buyer's address it was. Steps that an earlier release saved have only the name.
-- Declining and calling off need a reason. The farm is mailed a link when a buyer confirms or declines.
-- A delivery can be recorded from the Monday of its week on. A buyer can correct its weight, and the history keeps both.
+- Declining and calling off need a reason. The farm is mailed a link when a buyer confirms, declines, calls off, or records or corrects a weight. Buyers aren't mailed.
+
+Weights:
+- A buyer can record a weight from the Monday of its week on, and can record it again, the same or another, until it's accepted. Each one awaits the farm afresh, and the history keeps them all.
+- Only that farm answers, even if its account has since been made a buyer. There's no deadline, and silence accepts nothing.
+- It can accept, dispute with a reason, or say with a reason that nothing was delivered. After a dispute it can still give either other answer.
+- If nothing was delivered, the harvest is confirmed again at the same price, and the pond has its samples and forecast back. That answer is refused once the pond has been restocked or removed.
+- An answer is refused if any step has been taken since the screen showed the weight, even one that left it the same.
+- While a weight is awaiting or disputed, neither side can call the harvest off. It stays on both Open tabs, and isn't in the buyer's totals of what's still to come.
+- Each screen that shows it says whether it's awaiting, disputed or accepted, and none says "You delivered" until it's accepted.
+- A delivery that an earlier release saved is awaiting, and nobody is mailed about it.
