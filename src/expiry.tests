@@ -1,0 +1,49 @@
+// What becomes of an expired request when the clock or the time zone goes back.
+import calls { Seen }
+import server/scenarios { kill, start, wait }
+import ./deals { Cast, cast }
+import ./growth { march }
+import ./harvests { Standing }
+import ./intake
+import ./main { play }
+import ./ponds { details_for, own_pond }
+
+with scenarios
+
+type Move = remove | restock | ask_again
+
+// Ann's request for the week of March 1 goes unanswered, and at 01:00 on March 8 she may move on.
+// The server then goes from UTC to Ecuador's time, where it's still Sunday. Returns the request as
+// it was when it was waiting.
+fn expire_and_go_back(scene: Cast, move: Move?) -> Seen<Standing> {
+  _ = scene.ask(0)
+  (waiting, pond) = (scene.seen(), Seen.of(own_pond(scene.ann, scene.pond_id)))
+  wait(160h)
+  match move {
+    some(:remove) => scene.ann.send(Server.ponds.remove(pond))
+    some(:restock) => scene.ann.send(Server.ponds.restock(pond, details_for("North")))
+    some(:ask_again) => _ = scene.ask(0)
+    none => {}
+  }
+
+  kill()
+  start(["TZ=ECT5"])
+  waiting
+}
+
+test "an expired request stays expired once the farm has moved on" {
+  play(() => {
+    (scene, move) = (cast(), each(Move.remove, :restock, :ask_again))
+    first = expire_and_go_back(scene, move)
+    expect scene.buyer.send(Server.deals.confirm(first, 6.4, "")) fails e
+      and e.message == "This request has expired."
+    expect scene.buyer.send(Server.harvests.one(first.value.id)).standing.status is :expired
+    week = scene.buyer.send(Server.intake.by_week())[0]
+    expect week.monday == march(1) and week.waiting == 0 and week.confirmed == 0
+    expect scene.buyer.send(Server.harvests.waiting_count())
+      == (if move is :ask_again { 1 } else { 0 })
+    if move is :ask_again {
+      scene.buyer.send(Server.deals.confirm(scene.seen(), 6.4, ""))
+    }
+  })
+}
