@@ -213,10 +213,9 @@ pub State is saved_state.Stored {
     kept_is_current = tx.keeps_rule("a request is for the crop that's in its pond", is_current)
     proved require kept_is_current
 
-    is_there = requests.all_changes(before.requests, (_, was, now) => {
+    is_there = requests.all_changes(before.requests, (_, _, now) => {
       asked = inside(now) else return true
       asked.status is not :confirmed
-        or inside(was)?.status.has_weight != true
         or inside(ponds.get((now?.owner else "", asked.pond_id)))?.crop == asked.crop
     })
 
@@ -250,6 +249,24 @@ pub State is saved_state.Stored {
 
     kept_crop_stays = tx.keeps_rule("a crop stays in its pond while it's expected", crop_stays)
     proved require kept_crop_stays
+
+    // These two don't go by the clock, so no request comes back to life if that's set back.
+    leaves_none = ponds.all_changes(before.ponds, ((farm_id, id), was, now) => {
+      crop = inside(was)?.crop else return true
+      inside(now)?.crop == crop or not after.has_open_request(farm_id, id, crop, except: none)
+    })
+
+    kept_leaves_none = tx.keeps_rule("a crop that has gone leaves no request open", leaves_none)
+    proved require kept_leaves_none
+
+    is_alone = requests.all_changes(before.requests, (id, was, now) => {
+      asked = inside(now) else return true
+      was is not none
+        or not after.has_open_request(tx.user_id, asked.pond_id, asked.crop, except: id)
+    })
+
+    kept_is_alone = tx.keeps_rule("a new request leaves no other open for its crop", is_alone)
+    proved require kept_is_alone
 
     is_growing = ponds.all_changes(before.ponds, ((farm_id, id), was, now) => {
       crop = inside(was)?.crop else return true
@@ -294,6 +311,20 @@ fn State.expecting(self, farm_id: Str, pond_id: Str, crop: Int, at: Moment) -> T
   }
 
   none
+}
+
+// Whether a request for this crop is saved as waiting or confirmed, however long ago its week was.
+fn State.has_open_request(self, farm_id: Str, pond_id: Str, crop: Int, except: Text?) -> Bool {
+  claim if result {
+    any id: Text {
+      id != except and @crop_request(id, farm_id, pond_id, crop)?.status.is_open() == true
+    }
+  }
+
+  @requests
+    .all_with_key(it => it.open_crop, (pond_id, crop))
+    .keys()
+    .any(id => { id != except and @requests.get(id)?.owner == farm_id })
 }
 
 // The id of the request that has a weight for this crop, whether or not the farm has accepted it.

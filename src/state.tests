@@ -383,6 +383,8 @@ fn broken_by_selling_nothing(user_id: Str, status: Status, is_removed: Bool) -> 
 }
 
 test "a price is confirmed for a crop that's in its pond" {
-  expect broken_by_selling_nothing("ann", each(:awaiting, :disputed), each(false, true))
+  (user_id, status) =
+    each(("bea", Status.waiting), ("ann", Status.awaiting), ("ann", Status.disputed))
+  expect broken_by_selling_nothing(user_id, status, each(false, true))
     == "a price is confirmed for a crop that's in its pond"
 }
