@@ -25,6 +25,7 @@ The rules:
 12. A buyer can't call off a confirmed harvest before its week ends, or confirm a request after that.
 13. A weight is final only when its own farm has accepted that very weight, and then it never changes.
 14. Once a weight is recorded, nothing that buyers do alone can call the harvest off or undo the delivery.
+15. A price is only ever confirmed for a crop that's still in its pond.
 
 ## Other rules
 Farms:
@@ -57,7 +58,7 @@ Requests:
 - There's no limit on a farm's requests, and nothing is erased. Each 100,000 add up to about 0.2 s to a buyer's lists.
 - A buyer may confirm any price. It's one price per kilogram for the whole harvest, even if the shrimp land in another grade.
 - Until a weight is recorded, even if the shrimp have arrived, the farm can call a confirmed harvest off, and so can a buyer once its week has passed.
-- A request that has no answer when its week ends has expired. If the server's clock or TZ is set back into that week, it waits again. A crop can then have two that are waiting, and only one can be confirmed.
+- A request that has no answer when its week ends has expired. Once the farm has removed the pond, restocked it or requested that crop again, it stays expired. Until then, it waits again if the server's clock or TZ is set back into that week. Expiry isn't a step in the history.
 - The list of harvests comes a page at a time, and is sorted by up to two columns. Its search covers every page, and knows months only in English.
 - Anyone can take any name, so each step in a history also says whether it was the farm's or the packing house's. Buyers also see which buyer's address it was. Steps that an earlier release saved have only the name.
 - Declining and calling off need a reason. The farm is mailed a link when a buyer confirms, declines, calls off, or records or corrects a weight. Buyers aren't mailed.

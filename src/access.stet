@@ -131,8 +131,8 @@ pub fn sale(db: State, user: User, pond_id: Str, crop: Int) -> FarmRequest? {
   if stored.owner == user.id { read_request(user, id, stored) } else { none }
 }
 
-// The user's newest request that's waiting or confirmed for one of their crops. It needn't be their
-// latest, since one that has expired waits again if the clock or the time zone is set back.
+// The user's newest request that's waiting or confirmed for one of their crops. In an earlier
+// release's data, it needn't be their latest.
 pub fn open_request(
   db: State,
   user: User,
@@ -260,19 +260,20 @@ pub spec fn is_allowed(user: User, found: FarmRequest, action: Action, current: 
 // The first row that matches wins. A request that isn't the user's own is one that they see as a
 // buyer.
 table reason_against(action: Action, is_own: Bool, status: Status, timing: Timing) -> Str? {
-  :withdraw                             | false | _                                    | _      => "Only the farm can withdraw it."
-  :deny_delivery or :dispute or :accept | false | _                                    | _      => "Only the farm can answer a weight."
-  :confirm or :decline or :weigh        | true  | _                                    | _      => "You can't answer your own request."
-  :withdraw or :confirm or :decline     | _     | :waiting                             | _      => none
-  :weigh                                | _     | :confirmed                           | :ahead => "Its week hasn't begun yet."
-  :weigh                                | _     | :confirmed or :awaiting or :disputed | _      => none
-  :dispute                              | _     | :awaiting                            | _      => none
-  :deny_delivery or :accept             | _     | :awaiting or :disputed               | _      => none
-  :deny_delivery or :dispute or :accept | _     | :confirmed                           | _      => "There's no weight to answer."
-  :call_off                             | true  | :confirmed                           | _      => none
-  :call_off                             | false | :confirmed                           | :past  => none
-  :call_off                             | false | :confirmed                           | _      => "The price holds until its week ends."
-  _                                     | _     | _                                    | _      => too_late_or_soon(status)
+  :withdraw                             | false | _                                    | _                    => "Only the farm can withdraw it."
+  :deny_delivery or :dispute or :accept | false | _                                    | _                    => "Only the farm can answer a weight."
+  :confirm or :decline or :weigh        | true  | _                                    | _                    => "You can't answer your own request."
+  :withdraw or :confirm or :decline     | _     | :waiting                             | _                    => none
+  :weigh                                | _     | :confirmed                           | :ahead               => "Its week hasn't begun yet."
+  :weigh                                | _     | :confirmed or :awaiting or :disputed | _                    => none
+  :dispute                              | _     | :awaiting                            | _                    => none
+  :deny_delivery or :accept             | _     | :awaiting or :disputed               | _                    => none
+  :deny_delivery or :dispute or :accept | _     | :confirmed                           | _                    => "There's no weight to answer."
+  :call_off                             | true  | :confirmed                           | _                    => none
+  :call_off                             | false | :confirmed                           | :past                => none
+  :call_off                             | false | :confirmed                           | _                    => "The price holds until its week ends."
+  _                                     | _     | :expired                             | :ahead or :this_week => "This request has expired."
+  _                                     | _     | _                                    | _                    => too_late_or_soon(status)
 }
 
 // A buyer can't get out of a confirmed price while the farm could still deliver.

@@ -7,6 +7,7 @@ import ../share/units { Kilos, Price }
 import ./access { Action, FarmRequest }
 import ./account
 import ./calendar { local_date, monday_number }
+import ./expiry
 import ./forecast { Projection }
 import ./growth { recent_growth }
 import ./harvests { Standing }
@@ -29,9 +30,14 @@ export mutation ask(
 ) -> Text {
   claim succeeds == may_ask(old db, user, pond_id, seen.value, local_date(tx.now, zone))
 
-  // One request is all that's saved, and nothing in it comes from a feed cost.
+  // It saves one request, and the expiry of earlier ones. None of that comes from a feed cost.
   claim identical(db, State { ..old db, requests: db.requests })
-  claim if succeeds { db.requests.differs_only_at(old db.requests, result) }
+  claim if succeeds {
+    (old db).pond(user.id, pond_id) is some(pond) and every id: Text {
+      id == result or expiry.has_moved_on(old db, db, id, user.id, pond_id, pond.crop)
+    }
+  }
+
   claim if succeeds {
     (old db).pond(user.id, pond_id) is some(pond)
       and db.crop_request(result, user.id, pond_id, pond.crop) is some(saved)
@@ -53,6 +59,7 @@ export mutation ask(
   terms = terms_for(db, farm_email, pond, seen, today)
   history: List<Step> = [step(db, user, :waiting, tx.now, note)]
   id = tx.new_id()
+  expiry.move_on(edit db, user, pond_id, pond.crop)
   insert(edit db, id, user.id, Request { pond_id, crop: pond.crop, terms, history })
   id
 }
@@ -157,14 +164,26 @@ export mutation confirm(
   price: Price,
   note: Note,
 ) {
-  claim succeeds == may_decide(old db, user, seen, :confirm, local_date(now, zone))
+  claim succeeds
+    == (may_decide(old db, user, seen, :confirm, local_date(now, zone))
+      and may_sell(old db, seen.value.id))
   claim if succeeds { db.request(seen.value.id)?.price == price }
 
   access.check_buyer(user)
   found = to_decide(db, user, seen, :confirm, calendar.today(now, zone))
+  if not access.is_in_pond(db, found) {
+    fail calls.forbidden("That crop is no longer in its pond.")
+  }
+
   history = found.request.history + [step(db, user, :confirmed, now, note)]
   save(edit db, found, Request { ..found.request, status: :confirmed, price, history })
   notices.tell_farm(edit tx, found, :answer)
+}
+
+spec fn may_sell(db: State, id: Str) -> Bool {
+  stored = db.requests.row(id) else return false
+  saved = db.request(id) else return false
+  db.pond(stored.owner, saved.pond_id)?.crop == saved.crop
 }
 
 export mutation decline(

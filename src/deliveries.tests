@@ -197,54 +197,3 @@ test "a confirmed harvest whose week has passed keeps its price, and says what t
     expect scene.latest().standing.price == 6.4
   })
 }
-
-// Ann's request expires and she asks again. The server is then moved from UTC to Ecuador's time,
-// where it's still Sunday, so both requests are waiting. Returns the first one.
-fn revive_request(scene: Cast) -> Text {
-  first = scene.ask(0)
-  wait(161h)
-  _ = scene.ask(0)
-  kill()
-  start(["TZ=ECT5"])
-  first
-}
-
-fn seen_by_id(scene: Cast, id: Str) -> Seen<Standing> {
-  Seen.of(scene.buyer.send(Server.harvests.one(id)).standing)
-}
-
-test "a request holds its crop even if it isn't the latest, as when the clock goes back" {
-  play(() => {
-    scene = cast()
-    Cast { buyer, ann, pond_id } = scene
-    first = revive_request(scene)
-    ann.send(Server.deals.withdraw(scene.seen()))
-    if each(false, true) {
-      buyer.send(Server.deals.confirm(seen_by_id(scene, first), 6.4, ""))
-    }
-
-    pond = Seen.of(own_pond(ann, pond_id))
-    emptying = each(Server.ponds.remove(pond), Server.ponds.restock(pond, details_for("North")))
-    expect ann.send(emptying) fails e and e.message.starts_with("The buyer is expecting")
-    expect ann.send(asking(ann, pond_id, 1)) fails e
-      and e.message.contains("already been requested")
-  })
-}
-
-test "of two requests that are waiting for one crop, one is sold, and the pond goes by that one" {
-  play(() => {
-    scene = cast()
-    Cast { buyer, ann, pond_id } = scene
-    first = revive_request(scene)
-    second = scene.seen()
-    buyer.send(Server.deals.confirm(seen_by_id(scene, first), 6.4, ""))
-    expect buyer.post_call(Server.deals.confirm(second, 7, "")).status() == 409
-
-    :ready(ready) = ann.send(Server.ponds.one(pond_id)).outlook else panic("there's no forecast")
-    expect ready.weeks[0].price == 6.4 and scene.latest().standing.id == first
-    buyer.send(Server.deals.weigh(seen_by_id(scene, first), 1_650))
-    expect ann.send(Server.ponds.one(pond_id)).outlook is :harvested
-    expect ann.send(Server.samples.add(pond_id, sample(2, 18))) fails e
-      and e.message.starts_with("This pond has been harvested.")
-  })
-}

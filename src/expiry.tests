@@ -1,7 +1,7 @@
 // What becomes of an expired request when the clock or the time zone goes back.
 import calls { Seen }
 import server/scenarios { kill, start, wait }
-import ./deals { Cast, cast }
+import ./deals { Cast, asking, cast }
 import ./growth { march }
 import ./harvests { Standing }
 import ./intake
@@ -45,5 +45,32 @@ test "an expired request stays expired once the farm has moved on" {
     if move is :ask_again {
       scene.buyer.send(Server.deals.confirm(scene.seen(), 6.4, ""))
     }
+  })
+}
+
+test "otherwise it waits again, holds its crop, and can be confirmed" {
+  play(() => {
+    scene = cast()
+    Cast { buyer, ann, pond_id } = scene
+    first = expire_and_go_back(scene, none)
+    expect scene.latest().standing.status is :waiting
+    if each(false, true) { buyer.send(Server.deals.confirm(first, 6.4, "")) }
+
+    pond = Seen.of(own_pond(ann, pond_id))
+    emptying = each(Server.ponds.remove(pond), Server.ponds.restock(pond, details_for("North")))
+    expect ann.send(emptying) fails e and e.message.starts_with("The buyer is expecting")
+    expect ann.send(asking(ann, pond_id, 1)) fails e
+      and e.message.contains("already been requested")
+  })
+}
+
+test "withdrawing the new request doesn't bring the first one back, and frees the crop" {
+  play(() => {
+    scene = cast()
+    first = expire_and_go_back(scene, :ask_again)
+    scene.ann.send(Server.deals.withdraw(scene.seen()))
+    shown = scene.buyer.send(Server.harvests.one(first.value.id))
+    expect shown.standing.status is :expired and shown.history.size == 1
+    scene.ann.send(Server.ponds.remove(Seen.of(own_pond(scene.ann, scene.pond_id))))
   })
 }

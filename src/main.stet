@@ -14,6 +14,7 @@ import server/private_rows
 import server/saved_state
 import ./access
 import ./deals
+import ./expiry
 import ./people
 import ./ponds
 import ./privacy
@@ -26,12 +27,13 @@ claim never uses private_rows.read_as except [
   access.read_pond,
   access.read_request,
   access.is_in_pond,
+  expiry.save_as_expired,
   state.State.rules,
 ]
 
 // Only these can open a pond, and so reach a feed cost. Before you add one, prove where that can
-// go: privacy.stet covers the two queries, `ask` claims all that it saves, and the rest save only
-// ponds.
+// go: privacy.stet covers the two queries, `ask`, `restock` and `remove` claim all that they
+// save, and the rest save only ponds.
 claim never uses access.read_pond except [
   ponds.list,
   ponds.one,

@@ -7,6 +7,7 @@ import server/private_rows { Private }
 import ../share/crop { Estimates, PondName, Sample }
 import ./access { FarmRequest }
 import ./calendar { local_date, monday_number }
+import ./expiry
 import ./forecast { Deal, Facts, Outlook }
 import ./harvests { Harvest }
 import ./insights { Insights }
@@ -145,7 +146,7 @@ export mutation restock(
   seen: Seen<OwnPond>,
   details: Details,
 ) {
-  claim db.differs_only_in_ponds(old db)
+  claim saves_only_expiry(old db, db, user.id, seen.value.id)
   claim if succeeds {
     is_unexpected(old db, user.id, seen.value.id, local_date(now, zone))
   }
@@ -155,6 +156,7 @@ export mutation restock(
   check_no_open_request(db, user, id, pond, today)
   seen.check_unchanged(shown(id, pond))
   check_details(db, user, id, details, today)
+  expiry.move_on(edit db, user, id, pond.crop)
   save(edit db, user, id, Pond {
     name: details.name,
     estimates: details.estimates,
@@ -169,7 +171,7 @@ export mutation remove(
   zone: ServerZone,
   seen: Seen<OwnPond>,
 ) {
-  claim db.differs_only_in_ponds(old db)
+  claim saves_only_expiry(old db, db, user.id, seen.value.id)
   claim if succeeds {
     is_unexpected(old db, user.id, seen.value.id, local_date(now, zone))
   }
@@ -178,6 +180,7 @@ export mutation remove(
   pond = access.pond(db, user, id)
   check_no_open_request(db, user, id, pond, calendar.today(now, zone))
   seen.check_unchanged(shown(id, pond))
+  expiry.move_on(edit db, user, id, pond.crop)
   db.ponds.remove((user.id, id))
 }
 
@@ -195,6 +198,16 @@ fn check_no_open_request(db: State, user: User, id: Str, pond: Pond, today: time
   if access.open_request(db, user, id, pond.crop, today) is not none {
     fail calls.invalid("The buyer is expecting this crop. Withdraw it or call it off first.")
   }
+}
+
+// Apart from ponds, all that can have changed is that requests for this pond's crop have expired.
+spec fn saves_only_expiry(was: State, now: State, farm_id: Str, pond_id: Str) -> Bool {
+  now.differs_only_in_ponds(was)
+    or (was.pond(farm_id, pond_id) is some(pond)
+      and identical(now, State { ..was, ponds: now.ponds, requests: now.requests })
+      and every id: Text {
+        expiry.has_moved_on(was, now, id, farm_id, pond_id, pond.crop)
+      })
 }
 
 // No request for the crop that's in this pond is open today.

@@ -33,11 +33,11 @@ pub fn Status.is_open(self) -> Bool { self is :waiting | :confirmed }
 pub fn Status.is_sold(self) -> Bool { self is :confirmed or @has_weight }
 
 pub table may_follow(earlier: Status, later: Status) -> Bool {
-  :waiting   | :confirmed or :declined or :withdrawn => true
-  :confirmed | :awaiting or :canceled                => true
-  :awaiting  | :confirmed or :disputed or :accepted  => true
-  :disputed  | :confirmed or :awaiting or :accepted  => true
-  _          | _                                     => false
+  :waiting   | :confirmed or :declined or :withdrawn or :expired => true
+  :confirmed | :awaiting or :canceled               => true
+  :awaiting  | :confirmed or :disputed or :accepted => true
+  :disputed  | :confirmed or :awaiting or :accepted => true
+  _          | _                                    => false
 }
 
 // All that the buyer learns about a pond. It's copied when the farmer asks, and never changes.
@@ -68,8 +68,8 @@ pub data Request {
 
 pub fn Request.week(self) -> time.Date { @terms.projection.week }
 
-// A request expires if its week ends with no answer. Nothing is saved when that happens, so this
-// is the status to go by.
+// A request expires if its week ends with no answer. That isn't saved until the farm moves on, so
+// this is the status to go by.
 pub fn Request.status_on(self, today: time.Date) -> Status {
   if @status is :waiting and @week() < today.monday() { :expired } else { @status }
 }

@@ -25,6 +25,7 @@ pub fn keeps_history(was: Request?, now: Request?) -> Bool {
 // other step does.
 pub fn records_step(was: Request?, now: Request?, by: Str, by_id: Str, at: Moment) -> Bool {
   later = now else return true
+  if later.status is :expired { return later.history == was?.history }  // That's nobody's step.
   step = later.history.last() else return false
   later.history.size == (was?.history.size else 0) + 1
     and step.status == later.status
@@ -49,7 +50,7 @@ pub fn moves_in_order(was: Request?, now: Request?) -> Bool {
 // deals.stet have the exact day.
 pub fn is_answered_in_time(was: Request?, now: Request?, at: Moment) -> Bool {
   later = now else return true
-  was?.status != :waiting or later.status is :waiting or days_until(later, at - 12h) >= 0
+  was?.status != :waiting or later.status is :waiting | :expired or days_until(later, at - 12h) >= 0
 }
 
 pub fn binds_buyer(was: Request?, now: Request?, is_own: Bool, at: Moment) -> Bool {
@@ -93,8 +94,9 @@ fn days_until(asked: Request, clock: Moment) -> Int {
 // Who may take a request from the `earlier` status to this one. A farm only goes back to a price
 // that was confirmed, by saying that nothing was delivered.
 pub table may_set(earlier: Status?, status: Status, is_own: Bool, is_buyer: Bool) -> Bool {
-  some(:awaiting) or some(:disputed) | :confirmed | _ | _ => is_own
+  some(:waiting)                     | :expired   | true | _ => true
+  some(:awaiting) or some(:disputed) | :confirmed | _    | _ => is_own
   _                                  | :waiting or :withdrawn or :canceled or :disputed or :accepted | true | _ => true
   _                                  | :confirmed or :declined or :awaiting or :canceled | false | true => true
-  _                                  | _          | _ | _ => false
+  _                                  | _          | _    | _ => false
 }

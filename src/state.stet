@@ -176,6 +176,13 @@ pub State is saved_state.Stored {
     kept_in_time = tx.keeps_rule("a request isn't answered once its week has ended", in_time)
     proved require kept_in_time
 
+    has_ended = requests.all_changes(before.requests, (_, was, now) => {
+      inside(now)?.status != :expired or not rules.is_surely_open(inside(was), tx.now)
+    })
+
+    kept_has_ended = tx.keeps_rule("a request doesn't expire early", has_ended)
+    proved require kept_has_ended
+
     is_bound = requests.all_changes(before.requests, (_, was, now) => {
       rules.binds_buyer(inside(was), inside(now), is_own: now?.owner == tx.user_id, at: tx.now)
     })
@@ -244,7 +251,7 @@ pub State is saved_state.Stored {
 
     crop_stays = ponds.all_changes(before.ponds, ((farm_id, id), was, now) => {
       crop = inside(was)?.crop else return true
-      inside(now)?.crop == crop or after.expecting(farm_id, id, crop, tx.now) is none
+      inside(now)?.crop == crop or before.expecting(farm_id, id, crop, tx.now) is none
     })
 
     kept_crop_stays = tx.keeps_rule("a crop stays in its pond while it's expected", crop_stays)
@@ -315,10 +322,8 @@ fn State.expecting(self, farm_id: Str, pond_id: Str, crop: Int, at: Moment) -> T
 
 // Whether a request for this crop is saved as waiting or confirmed, however long ago its week was.
 fn State.has_open_request(self, farm_id: Str, pond_id: Str, crop: Int, except: Text?) -> Bool {
-  claim if result {
-    any id: Text {
-      id != except and @crop_request(id, farm_id, pond_id, crop)?.status.is_open() == true
-    }
+  claim result == any id: Text {
+    id != except and @crop_request(id, farm_id, pond_id, crop)?.status.is_open() == true
   }
 
   @requests

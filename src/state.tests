@@ -300,12 +300,37 @@ test "a buyer can't call a harvest off before its week ends, or weigh it before 
   expect broken_by("bea", :confirmed, delivered, at: first_begins) is none
 }
 
+// Saves Ann's first request as expired.
+fn expire(edit db: State) {
+  db.requests.put("first", Private("ann", Request {
+    ..opened(request_of("ann", :waiting)),
+    status: :expired,
+  }))
+}
+
+test "a request doesn't expire early, or by anyone else's doing" {
+  expect broken_rule("ann", at: first_ends, db => expire(edit db)) is none
+  expect broken_rule("ann", at: first_ends - 1s, db => expire(edit db))
+    == "a request doesn't expire early"
+  expect broken_rule(each("bo", "bea"), at: last_ends, db => expire(edit db)) is not none
+  expect broken_by("ann", :waiting, request_of("ann", :expired), at: last_ends)
+    == "each step is added to the history"
+}
+
 // The rule that's broken if Ann asks for this crop of her pond, when her first request has this
 // status.
-fn broken_by_asking(crop: Int, status: Status, at: Moment = monday_morning) -> Text? {
+fn broken_by_asking(
+  crop: Int,
+  status: Status,
+  at: Moment = monday_morning,
+  saves_expiry: Bool = false,
+) -> Text? {
   history: List<Step> = [Step { ..step_of("ann", :waiting), at }]
   asked = Request { ..opened(request_of("ann", :waiting, week: 1)), crop, history }
-  broken_rule("ann", status, at, db => db.requests.put("new", Private("ann", asked)))
+  broken_rule("ann", status, at, db => {
+    if saves_expiry { expire(edit db) }
+    db.requests.put("new", Private("ann", asked))
+  })
 }
 
 test "a request is for the crop that's in its pond" {
@@ -316,7 +341,7 @@ test "a request is for the crop that's in its pond" {
 test "a crop that's spoken for isn't requested again" {
   rule = "a crop that's spoken for isn't requested again"
   expect broken_by_asking(1, each(:declined, :withdrawn, :canceled)) is none
-  expect broken_by_asking(1, :waiting, at: first_ends) is none
+  expect broken_by_asking(1, :waiting, at: first_ends, saves_expiry: true) is none
   expect broken_by_asking(1, :waiting, at: first_ends - 1s) == rule
   expect broken_by_asking(1, each(:confirmed, :awaiting, :disputed, :accepted), at: last_ends)
     == rule
@@ -340,8 +365,14 @@ test "a new crop has the next number and no samples" {
 }
 
 // The rule that's broken if Ann restocks her pond, or removes it.
-fn broken_by_emptying(status: Status, at: Moment, is_removed: Bool) -> Text? {
+fn broken_by_emptying(
+  status: Status,
+  at: Moment,
+  is_removed: Bool,
+  saves_expiry: Bool = false,
+) -> Text? {
   broken_rule("ann", status, at, db => {
+    if saves_expiry { expire(edit db) }
     if is_removed { db.ponds.remove(north) } else { db.ponds.put(north, stocked(2, 0)) }
   })
 }
@@ -350,9 +381,16 @@ test "a crop stays in its pond while it's expected" {
   (rule, is_removed) = ("a crop stays in its pond while it's expected", each(false, true))
   expect broken_by_emptying(:waiting, first_ends - 1s, is_removed) == rule
   expect broken_by_emptying(:confirmed, last_ends, is_removed) == rule
-  expect broken_by_emptying(:waiting, first_ends, is_removed) is none
+  expect broken_by_emptying(:waiting, first_ends, is_removed, saves_expiry: true) is none
   closed: Status = each(:declined, :withdrawn, :canceled, :awaiting, :disputed, :accepted)
   expect broken_by_emptying(closed, monday_morning, is_removed) is none
+}
+
+test "a farm that moves on leaves no request that could wait again" {
+  expect broken_by_emptying(:waiting, last_ends, each(false, true))
+    == "a crop that has gone leaves no request open"
+  expect broken_by_asking(1, :waiting, at: last_ends)
+    == "a new request leaves no other open for its crop"
 }
 
 test "a crop that has been delivered isn't edited" {
