@@ -6,9 +6,10 @@
 //   requested Again again. She left Idle alone.
 import calls { Seen }
 import extra/data_table { Query }
-import server/scenarios { TestClient, checkpoint, wait }
+import server/scenarios { TestClient, checkpoint, kill, start, wait }
 import ./account { signed_in }
 import ./harvests { Harvest }
+import ./intake
 import ./main { play_with }
 import ./deals
 
@@ -49,5 +50,26 @@ test "a delivery that was already saved awaits the farm, and sends no mail" {
     ann.send(Server.deals.accept(seen(ann, "North")))
     closed = buyer.send(Server.harvests.list(:closed, Query { search: "accepted" })).rows
     expect closed.map(it => it.total) == [10_240, 10_560]
+  })
+}
+
+// A scene starts on March 1, so the clock has gone back a week since those files were saved.
+test "a request whose farm had already moved on stays expired" {
+  play_on_earlier_data(() => {
+    (buyer, ann) = (signed_in("admin"), signed_in("ann"))
+    for _ in 0..2 {
+      statuses =
+        ["Idle", "Removed", "Restocked", "Again"].map(name => harvest_of(ann, name).standing.status)
+      expect statuses == [:waiting, :expired, :expired, :expired]
+      expect buyer.send(Server.intake.by_week())[0].waiting == 1_700
+      expect buyer.send(Server.harvests.waiting_count()) == 2
+      kill()
+      start([])
+    }
+
+    for name in ["Removed", "Restocked", "Again"] {
+      expect buyer.send(Server.deals.confirm(seen(ann, name), 6.4, "")) fails e
+        and e.message == "This request has expired."
+    }
   })
 }

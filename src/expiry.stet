@@ -2,8 +2,9 @@
 // its farm has moved on, the expiry is saved.
 import server/backend { User }
 import server/private_rows { Private }
+import server/rules
 import ./request { Request }
-import ./state { State }
+import ./state { database, State }
 
 // Call this when the farm removes a pond, restocks it or requests its crop again, after checking
 // that none of the crop's requests is open today.
@@ -26,6 +27,38 @@ pub fn move_on(edit db: State, user: User, pond_id: Str, crop: Int) {
     }
 
     if db.requests.get(id)?.owner == user.id { save_as_expired(edit db, id) }
+  }
+}
+
+// Saves the expiries that an earlier release didn't, before the server takes any call. There's no
+// limit to how many there are, so each change takes only some.
+pub fn catch_up() {
+  saved = database.state()
+  ids = saved.requests
+    .all_with_key(it => it.is_settled, false)
+    .keys()
+    .filter(id => saved.is_left_behind(id))
+  for some_ids in ids.chunks(1_000) {
+    database.change(rules.no_caller(), (db, _) => expire_left_behind(edit db, some_ids))
+  }
+}
+
+fn expire_left_behind(edit db: State, ids: [Text]) {
+  claim identical(db, State { ..old db, requests: db.requests })
+  claim every id: Text {
+    identical(db.requests.row(id), (old db).requests.row(id))
+      or ((old db).is_left_behind(id) and expired_if_waiting(old db, db, id))
+  }
+
+  was = copy db
+  for id in ids {
+    invariant identical(db, State { ..was, requests: db.requests })
+    invariant every other: Text {
+      identical(db.requests.row(other), was.requests.row(other))
+        or (was.is_left_behind(other) and expired_if_waiting(was, db, other))
+    }
+
+    if was.is_left_behind(id) { save_as_expired(edit db, id) }
   }
 }
 

@@ -28,6 +28,7 @@ claim never uses private_rows.read_as except [
   access.read_request,
   access.is_in_pond,
   expiry.save_as_expired,
+  state.State.is_left_behind,
   state.State.rules,
 ]
 
@@ -56,6 +57,7 @@ fn main() {
     // After a deploy, a returning visitor then downloads only what has changed in the scripts.
     earlier_pages.remember(edit page, database.upload_folder().path)
     people.add_first_admin()
+    expiry.catch_up()
 
     // Up to four cores serve requests. They share what's provided above, and each has its own
     // copy of anything that's created inside this call (stet doc SERVICE.cores).

@@ -92,11 +92,11 @@ fn days_until(asked: Request, clock: Moment) -> Int {
 }
 
 // Who may take a request from the `earlier` status to this one. A farm only goes back to a price
-// that was confirmed, by saying that nothing was delivered.
+// that was confirmed, by saying that nothing was delivered. Expiry has a rule of its own.
 pub table may_set(earlier: Status?, status: Status, is_own: Bool, is_buyer: Bool) -> Bool {
-  some(:waiting)                     | :expired   | true | _ => true
-  some(:awaiting) or some(:disputed) | :confirmed | _    | _ => is_own
+  some(:waiting)                     | :expired   | _ | _ => true
+  some(:awaiting) or some(:disputed) | :confirmed | _ | _ => is_own
   _                                  | :waiting or :withdrawn or :canceled or :disputed or :accepted | true | _ => true
   _                                  | :confirmed or :declined or :awaiting or :canceled | false | true => true
-  _                                  | _          | _    | _ => false
+  _                                  | _          | _ | _ => false
 }

@@ -176,8 +176,10 @@ pub State is saved_state.Stored {
     kept_in_time = tx.keeps_rule("a request isn't answered once its week has ended", in_time)
     proved require kept_in_time
 
-    has_ended = requests.all_changes(before.requests, (_, was, now) => {
-      inside(now)?.status != :expired or not rules.is_surely_open(inside(was), tx.now)
+    has_ended = requests.all_changes(before.requests, (id, was, now) => {
+      inside(now)?.status != :expired
+        or (now?.owner == tx.user_id and not rules.is_surely_open(inside(was), tx.now))
+        or before.is_left_behind(id)
     })
 
     kept_has_ended = tx.keeps_rule("a request doesn't expire early", has_ended)
@@ -320,6 +322,16 @@ fn State.expecting(self, farm_id: Str, pond_id: Str, crop: Int, at: Moment) -> T
   none
 }
 
+// Whether this request is saved as waiting, though its crop has gone or has been requested again.
+pub fn State.is_left_behind(self, id: Str) -> Bool {
+  stored = @requests.get(id)
+  asked = inside(stored) else return false
+  if asked.status is not :waiting { return false }
+  newest_first = @requests.all_with_key(it => it.crop, (asked.pond_id, asked.crop)).reversed()
+  inside(@ponds.get((stored?.owner else "", asked.pond_id)))?.crop != asked.crop
+    or newest_first.limit(1).keys().first() != id
+}
+
 // Whether a request for this crop is saved as waiting or confirmed, however long ago its week was.
 fn State.has_open_request(self, farm_id: Str, pond_id: Str, crop: Int, except: Text?) -> Bool {
   claim result == any id: Text {
@@ -342,7 +354,7 @@ fn State.delivery(self, farm_id: Str, pond_id: Str, crop: Int) -> Text? {
   if stored.owner == farm_id and inside(stored)?.status.has_weight == true { id } else { none }
 }
 
-// Only the rules may use this, which a claim in main.stet checks.
+// Only the rules and `is_left_behind` may use this, which a claim in main.stet checks.
 fn inside<T: Copy + Owned>(stored: Private<T>?) -> T? {
   row = try stored
   row.read(private_rows.read_as(row.owner))

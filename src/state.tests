@@ -312,7 +312,8 @@ test "a request doesn't expire early, or by anyone else's doing" {
   expect broken_rule("ann", at: first_ends, db => expire(edit db)) is none
   expect broken_rule("ann", at: first_ends - 1s, db => expire(edit db))
     == "a request doesn't expire early"
-  expect broken_rule(each("bo", "bea"), at: last_ends, db => expire(edit db)) is not none
+  expect broken_rule(each("bo", "bea"), at: last_ends, db => expire(edit db))
+    == "a request doesn't expire early"
   expect broken_by("ann", :waiting, request_of("ann", :expired), at: last_ends)
     == "each step is added to the history"
 }
