@@ -1,9 +1,13 @@
 // What becomes of a disabled farm's requests.
 import test_tabs { css }
 import server/scenarios
-import ./deals { cast }
+import ./account { joined }
+import ./deals { Cast, cast }
+import ./intake
 import ./main { play }
 import ./people { id_of }
+import ./ponds { add_sampled_pond, details_for }
+import ./harvests
 
 with scenarios
 
@@ -24,5 +28,42 @@ test "a disabled farm's waiting request counts nowhere and can't be confirmed, u
     expect scenarios.becomes_true(15s, () => office.texts(css(".waiting-count")) == ["1"])
     expect office.texts(css(".intake li span"))[0] == "1,700 kg waiting"
     buyer.send(confirming)
+  })
+}
+
+// One pond's request, which is for this week's 1,700 kg or for next week's 1,813.
+data Offer { is_bos: Bool, is_for_next_week: Bool, is_confirmed: Bool }
+
+type Offers = List<Offer> where it.size <= 4
+
+test "the plan has every confirmed harvest, and just the enabled farms' waiting requests" (
+  offers: Offers,
+) {
+  set_time_limit(5m)
+  play(() => {
+    (Cast { buyer, ann, .. }, bo) = (cast(), joined("bo"))
+    for number, offer in offers {
+      farm = if offer.is_bos { bo } else { ann }
+      one = Cast { buyer, ann: farm, pond_id: add_sampled_pond(farm, details_for("{number}")) }
+      ahead: Size = if offer.is_for_next_week { 1 } else { 0 }
+      _ = if offer.is_confirmed { one.agree(ahead) } else { one.ask(ahead) }
+    }
+
+    for (is_ann_disabled, is_bo_disabled) in [
+      (true, false), (true, true), (false, true), (false, false),
+    ] {
+      buyer.send(Server.people.set_disabled(id_of(buyer, "ann"), is_ann_disabled))
+      buyer.send(Server.people.set_disabled(id_of(buyer, "bo"), is_bo_disabled))
+      waiting = offers.filter(
+        it => not it.is_confirmed and not (if it.is_bos { is_bo_disabled } else { is_ann_disabled })
+      )
+      expect buyer.send(Server.harvests.waiting_count()) == waiting.size
+      weeks = buyer.send(Server.intake.by_week())
+      for (week, is_next, kilos) in [(weeks[0], false, 1_700), (weeks[1], true, 1_813)] {
+        expect week.waiting == kilos * waiting.count(it => it.is_for_next_week == is_next)
+        expect week.confirmed
+          == kilos * offers.count(it => it.is_confirmed and it.is_for_next_week == is_next)
+      }
+    }
   })
 }

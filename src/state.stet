@@ -231,6 +231,13 @@ pub State is saved_state.Stored {
     kept_is_there = tx.keeps_rule("a price is confirmed for a crop that's in its pond", is_there)
     proved require kept_is_there
 
+    is_enabled = requests.all_changes(before.requests, (_, was, now) => {
+      inside(was)?.status != :waiting or inside(now)?.status != :confirmed or tx.members.get(now?.owner else "")?.disabled != true
+    })
+
+    kept_is_enabled = tx.keeps_rule("a disabled farm's request isn't confirmed", is_enabled)
+    proved require kept_is_enabled
+
     is_free = requests.all_changes(before.requests, (_, was, now) => {
       asked = inside(now) else return true
       was is not none
