@@ -30,6 +30,7 @@ The rules:
 ## Other rules
 Farms:
 - One account is one farm, and anyone may join as a farm.
+- While a farm is disabled, its waiting requests aren't in the weekly totals or the header's count, and can't be confirmed. They stay on the Open tab and can be declined, and they count again if it's enabled. Its confirmed harvests are unaffected.
 - Two farms may have one name, and a farm that renames a pond can have two requests open under its old name. A request's own screen has the farm's email address.
 
 Prices:

@@ -3,6 +3,7 @@
 import calls
 import time
 import server/backend { User }
+import server/members { Members }
 import server/private_rows { Private }
 import ./calendar { day_number, monday_number }
 import ./request { is_open_in, Request, Status }
@@ -202,6 +203,15 @@ pub fn is_in_pond(db: State, found: FarmRequest) -> Bool {
   stored.read(private_rows.read_as(stored.owner))?.crop == found.request.crop
 }
 
+fn is_farm_disabled(accounts: Members, found: FarmRequest) -> Bool {
+  accounts.get(found.farm_id)?.disabled == true
+}
+
+// Whether the buyers' plans should count this request as waiting for a price.
+pub fn counts_as_waiting(accounts: Members, found: FarmRequest, today: time.Date) -> Bool {
+  found.request.status_on(today) is :waiting and not is_farm_disabled(accounts, found)
+}
+
 pub fn is_own(user: User, found: FarmRequest) -> Bool { found.farm_id == user.id }
 
 pub fn own_pond_id(user: User, found: FarmRequest) -> Text? {
@@ -211,10 +221,20 @@ pub fn own_pond_id(user: User, found: FarmRequest) -> Text? {
 pub type Action = withdraw | decline | call_off | confirm | weigh | deny_delivery | dispute | accept
 
 // What a step depends on, apart from the user and the request itself.
-pub data Situation { today: time.Date, is_own_crop_in_pond: Bool }
+pub data Situation { today: time.Date, is_own_crop_in_pond: Bool, is_farm_disabled: Bool }
 
-pub fn situation(db: State, user: User, found: FarmRequest, today: time.Date) -> Situation {
-  Situation { today, is_own_crop_in_pond: found.farm_id == user.id and is_in_pond(db, found) }
+pub fn situation(
+  db: State,
+  accounts: Members,
+  user: User,
+  found: FarmRequest,
+  today: time.Date,
+) -> Situation {
+  Situation {
+    today,
+    is_own_crop_in_pond: found.farm_id == user.id and is_in_pond(db, found),
+    is_farm_disabled: is_farm_disabled(accounts, found),
+  }
 }
 
 pub fn actions(user: User, found: FarmRequest, current: Situation) -> List<Action> {
@@ -237,6 +257,10 @@ pub fn refusal(user: User, found: FarmRequest, action: Action, current: Situatio
     return "This pond has since been restocked or removed. You can still dispute the weight."
   }
 
+  if reason is none and action is :confirm and current.is_farm_disabled {
+    return "This farm is disabled."
+  }
+
   reason
 }
 
@@ -248,7 +272,8 @@ pub spec fn is_allowed(user: User, found: FarmRequest, action: Action, current: 
   is_unsettled = status is :awaiting | :disputed
   match action {
     :withdraw => is_own and status is :waiting and not has_ended
-    :confirm | :decline => not is_own and status is :waiting and not has_ended
+    :decline => not is_own and status is :waiting and not has_ended
+    :confirm => not is_own and status is :waiting and not has_ended and not current.is_farm_disabled
     :call_off => status is :confirmed and (is_own or has_ended)
     :weigh => not is_own and (is_unsettled or (status is :confirmed and has_begun))
     :dispute => is_own and status is :awaiting

@@ -2,6 +2,7 @@
 import calls { Seen }
 import time
 import server/backend { Now, ServerZone, Tx, User }
+import server/members { Members }
 import server/private_rows { Private }
 import ../share/units { Kilos, Price }
 import ./access { Action, FarmRequest }
@@ -143,13 +144,14 @@ spec fn are_terms_of(terms: Terms, pond: Pond, offer: Projection) -> Bool {
 export mutation withdraw(
   user: User,
   edit db: State,
+  edit tx: Tx,
   now: Now,
   zone: ServerZone,
   seen: Seen<Standing>,
 ) {
-  claim succeeds == may_decide(old db, user, seen, :withdraw, local_date(now, zone))
+  claim succeeds == may_decide(old db, old tx.members, user, seen, :withdraw, local_date(now, zone))
 
-  found = to_decide(db, user, seen, :withdraw, calendar.today(now, zone))
+  found = to_decide(db, tx.members, user, seen, :withdraw, calendar.today(now, zone))
   save(edit db, found, found.request.after(step(db, user, :withdrawn, now)))
 }
 
@@ -165,12 +167,12 @@ export mutation confirm(
   note: Note,
 ) {
   claim succeeds
-    == (may_decide(old db, user, seen, :confirm, local_date(now, zone))
+    == (may_decide(old db, old tx.members, user, seen, :confirm, local_date(now, zone))
       and may_sell(old db, seen.value.id))
   claim if succeeds { db.request(seen.value.id)?.price == price }
 
   access.check_buyer(user)
-  found = to_decide(db, user, seen, :confirm, calendar.today(now, zone))
+  found = to_decide(db, tx.members, user, seen, :confirm, calendar.today(now, zone))
   if not access.is_in_pond(db, found) {
     fail calls.forbidden("That crop is no longer in its pond.")
   }
@@ -195,10 +197,10 @@ export mutation decline(
   seen: Seen<Standing>,
   reason: Reason,
 ) {
-  claim succeeds == may_decide(old db, user, seen, :decline, local_date(now, zone))
+  claim succeeds == may_decide(old db, old tx.members, user, seen, :decline, local_date(now, zone))
 
   access.check_buyer(user)
-  found = to_decide(db, user, seen, :decline, calendar.today(now, zone))
+  found = to_decide(db, tx.members, user, seen, :decline, calendar.today(now, zone))
   save(edit db, found, found.request.after(step(db, user, :declined, now, reason)))
   notices.tell_farm(edit tx, found, :answer)
 }
@@ -213,11 +215,12 @@ export mutation weigh(
   seen: Seen<Standing>,
   kilos: Kilos,
 ) {
-  claim succeeds == (kilos > 0 and may_decide(old db, user, seen, :weigh, local_date(now, zone)))
+  claim succeeds
+    == (kilos > 0 and may_decide(old db, old tx.members, user, seen, :weigh, local_date(now, zone)))
   claim if succeeds { db.request(seen.value.id)?.delivered() == kilos }
 
   access.check_buyer(user)
-  found = to_decide(db, user, seen, :weigh, calendar.today(now, zone))
+  found = to_decide(db, tx.members, user, seen, :weigh, calendar.today(now, zone))
   if kilos == 0 { fail calls.invalid("Enter at least 1 kg.", field: "kilos") }
   save(edit db, found, found.request.after(Step { ..step(db, user, :awaiting, now), kilos }))
   notices.tell_farm(edit tx, found, :weight)
@@ -226,11 +229,12 @@ export mutation weigh(
 export mutation accept(
   user: User,
   edit db: State,
+  edit tx: Tx,
   now: Now,
   zone: ServerZone,
   seen: Seen<Standing>,
 ) {
-  claim succeeds == may_decide(old db, user, seen, :accept, local_date(now, zone))
+  claim succeeds == may_decide(old db, old tx.members, user, seen, :accept, local_date(now, zone))
 
   // A farm is only ever held to the weight and the price that its screen showed.
   claim if succeeds {
@@ -240,7 +244,7 @@ export mutation accept(
       and saved.price == seen.value.price
   }
 
-  found = to_decide(db, user, seen, :accept, calendar.today(now, zone))
+  found = to_decide(db, tx.members, user, seen, :accept, calendar.today(now, zone))
   kilos = found.request.delivered()
   save(edit db, found, found.request.after(Step { ..step(db, user, :accepted, now), kilos }))
 }
@@ -248,14 +252,15 @@ export mutation accept(
 export mutation dispute(
   user: User,
   edit db: State,
+  edit tx: Tx,
   now: Now,
   zone: ServerZone,
   seen: Seen<Standing>,
   reason: Reason,
 ) {
-  claim succeeds == may_decide(old db, user, seen, :dispute, local_date(now, zone))
+  claim succeeds == may_decide(old db, old tx.members, user, seen, :dispute, local_date(now, zone))
 
-  found = to_decide(db, user, seen, :dispute, calendar.today(now, zone))
+  found = to_decide(db, tx.members, user, seen, :dispute, calendar.today(now, zone))
   kilos = found.request.delivered()
   save(edit db, found, found.request.after(Step {
     ..step(db, user, :disputed, now, reason),
@@ -268,15 +273,17 @@ export mutation dispute(
 export mutation deny_delivery(
   user: User,
   edit db: State,
+  edit tx: Tx,
   now: Now,
   zone: ServerZone,
   seen: Seen<Standing>,
   reason: Reason,
 ) {
-  claim succeeds == may_decide(old db, user, seen, :deny_delivery, local_date(now, zone))
+  claim succeeds
+    == may_decide(old db, old tx.members, user, seen, :deny_delivery, local_date(now, zone))
   claim if succeeds { db.request(seen.value.id)?.status == :confirmed }
 
-  found = to_decide(db, user, seen, :deny_delivery, calendar.today(now, zone))
+  found = to_decide(db, tx.members, user, seen, :deny_delivery, calendar.today(now, zone))
   save(edit db, found, found.request.after(step(db, user, :confirmed, now, reason)))
 }
 
@@ -289,9 +296,9 @@ export mutation call_off(
   seen: Seen<Standing>,
   reason: Reason,
 ) {
-  claim succeeds == may_decide(old db, user, seen, :call_off, local_date(now, zone))
+  claim succeeds == may_decide(old db, old tx.members, user, seen, :call_off, local_date(now, zone))
 
-  found = to_decide(db, user, seen, :call_off, calendar.today(now, zone))
+  found = to_decide(db, tx.members, user, seen, :call_off, calendar.today(now, zone))
   save(edit db, found, found.request.after(step(db, user, :canceled, now, reason)))
   if not access.is_own(user, found) { notices.tell_farm(edit tx, found, :call_off) }
 }
@@ -299,21 +306,28 @@ export mutation call_off(
 // Finds the request that the user saw, if they may do this to it and it's still as they saw it.
 fn to_decide(
   db: State,
+  accounts: Members,
   user: User,
   seen: Seen<Standing>,
   action: Action,
   today: time.Date,
 ) -> FarmRequest {
-  claim succeeds == may_decide(db, user, seen, action, today)
+  claim succeeds == may_decide(db, accounts, user, seen, action, today)
   claim if succeeds {
     result.id == seen.value.id
       and identical(db.requests.row(result.id), some(Private(result.farm_id, result.request)))
       and (result.farm_id == user.id or access.is_buyer(user))
-      and access.is_allowed(user, result, action, access.situation(db, user, result, today))
+      and access.is_allowed(
+        user,
+        result,
+        action,
+        access.situation(db, accounts, user, result, today),
+      )
   }
 
   found = access.request(db, user, seen.value.id)
-  if access.refusal(user, found, action, access.situation(db, user, found, today)) is some(reason) {
+  if access.refusal(user, found, action, access.situation(db, accounts, user, found, today))
+      is some(reason) {
     fail calls.forbidden(reason)
   }
 
@@ -325,6 +339,7 @@ fn to_decide(
 // it's taken: the user may see the request and do this to it today, and it's still as they saw it.
 spec fn may_decide(
   db: State,
+  accounts: Members,
   user: User,
   seen: Seen<Standing>,
   action: Action,
@@ -337,7 +352,7 @@ spec fn may_decide(
   saved = db.request(id) else return false
   found = FarmRequest { id, farm_id: stored.owner, request: saved }
   (stored.owner == user.id or access.is_buyer(user))
-    and access.is_allowed(user, found, action, access.situation(db, user, found, today))
+    and access.is_allowed(user, found, action, access.situation(db, accounts, user, found, today))
     and seen.value == harvests.standing_of(found, today)
 }
 

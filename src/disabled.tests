@@ -67,3 +67,26 @@ test "the plan has every confirmed harvest, and just the enabled farms' waiting 
     }
   })
 }
+
+test "a disabled farm's request can be declined, and its confirmed harvest weighed" with test_tabs {
+  play(() => {
+    offered = cast()
+    Cast { buyer, ann, .. } = offered
+    sold = Cast { buyer, ann, pond_id: add_sampled_pond(ann, details_for("South")) }
+    _ = (offered.ask(0), sold.agree(0))
+    weighing = Server.deals.weigh(sold.seen(), 1_650)
+    buyer.send(Server.people.set_disabled(id_of(buyer, "ann"), true))
+    buyer.send(weighing)
+
+    office = buyer.open_tab("/harvests")
+    office.click("North")
+    expect office.is_visible(
+      "This farm is disabled, so its request isn't counted and can't be confirmed."
+    )
+    expect not office.is_visible("Confirm a price")
+    office.click("Decline")
+    office.type("Reason", "Made up")
+    office.click("Decline it")
+    expect office.is_visible("Declined") and not office.screen().contains("This farm is disabled")
+  })
+}

@@ -2,6 +2,7 @@
 import time
 import extra/data_table { Query, ServerPage }
 import server/backend { Now, ServerZone, User }
+import server/members { Members }
 import ../share/shelf { Shelf }
 import ../share/units { Kilos, Money, Price }
 import ./access { Action, FarmRequest }
@@ -10,7 +11,7 @@ import ./calendar { local_date }
 import ./prices
 import ./request { Request, Status, Step, Terms }
 import ./shelves
-import ./state { State }
+import ./state { database, State }
 
 // The part of a request that can change, and so what a decision about it depends on. A weight can
 // be changed and changed back, which only `step_count` shows.
@@ -95,7 +96,31 @@ export query list(
   ServerPage { rows, total: page.total, query: page.query }
 }
 
-export query one(user: User, db: State, now: Now, zone: ServerZone, id: Text) -> Harvest {
+// A query that takes the State can't look at accounts, so these two read it themselves.
+export query one(
+  user: User,
+  call: backend.Request,
+  now: Now,
+  zone: ServerZone,
+  id: Text,
+) -> Harvest {
+  accounts = database.members()
+  database.read(call, db => one_in(db, accounts, user, now, zone, id))
+}
+
+export query waiting_count(user: User, call: backend.Request, now: Now, zone: ServerZone) -> Int {
+  accounts = database.members()
+  database.read(call, db => waiting_count_in(db, accounts, user, now, zone))
+}
+
+pub fn one_in(
+  db: State,
+  accounts: Members,
+  user: User,
+  now: Now,
+  zone: ServerZone,
+  id: Str,
+) -> Harvest {
   claim succeeds == may_see(db, user, id)
   claim if succeeds {
     result.standing.id == id and may_be_sent(result, db, user, local_date(now, zone))
@@ -107,14 +132,22 @@ export query one(user: User, db: State, now: Now, zone: ServerZone, id: Text) ->
     user,
     found,
     today,
-    access.actions(user, found, access.situation(db, user, found, today)),
+    access.actions(user, found, access.situation(db, accounts, user, found, today)),
   )
 }
 
-export query waiting_count(user: User, db: State, now: Now, zone: ServerZone) -> Int {
+pub fn waiting_count_in(
+  db: State,
+  accounts: Members,
+  user: User,
+  now: Now,
+  zone: ServerZone,
+) -> Int {
   today = calendar.today(now, zone)
-  access.request_ids(db, user, unsettled_only: true)
-    .count(id => access.find_request(db, user, id)?.request.status_on(today) == :waiting)
+  access.request_ids(db, user, unsettled_only: true).count(
+    id => access.find_request(db, user, id) is some(found)
+      and access.counts_as_waiting(accounts, found, today)
+  )
 }
 
 // ## What a reply has to say

@@ -1,24 +1,45 @@
 // How much shrimp the packing house can expect in each of the coming weeks.
 import time
 import server/backend { Now, ServerZone, User }
+import server/members { Members }
 import ../share/units { Money }
 import ./access
 import ./calendar
 import ./forecast { harvest_day, week_count }
 import ./request { Request }
-import ./state { State }
+import ./state { database, State }
 
 // `cost` is what the confirmed kilograms come to at their confirmed prices.
 pub data IntakeWeek { key monday: time.Date, confirmed: Int = 0, waiting: Int = 0, cost: Money = 0 }
 
-export query by_week(user: User, db: State, now: Now, zone: ServerZone) -> List<IntakeWeek> {
+export query by_week(
+  user: User,
+  call: backend.Request,
+  now: Now,
+  zone: ServerZone,
+) -> List<IntakeWeek> {
+  accounts = database.members()
+  database.read(call, db => by_week_in(db, accounts, user, now, zone))
+}
+
+pub fn by_week_in(
+  db: State,
+  accounts: Members,
+  user: User,
+  now: Now,
+  zone: ServerZone,
+) -> List<IntakeWeek> {
   access.check_buyer(user)
   today = calendar.today(now, zone)
   var weeks =
     List.filled_by(week_count, ahead => IntakeWeek { monday: harvest_day(today, ahead).monday() })
   for id in access.request_ids(db, user, unsettled_only: true) {
     found = access.find_request(db, user, id) else continue
-    if not found.request.status.is_open() { continue }
+    if found.request.status is not :confirmed
+        and not access.counts_as_waiting(accounts, found, today) {
+      continue
+    }
+
     for edit week in weeks {
       if week.monday == found.request.week() { week.add(found.request) }
     }

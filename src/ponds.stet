@@ -51,7 +51,7 @@ fn report(db: State, user: User, id: Str, pond: Pond, today: time.Date) -> PondR
   is_harvested = sale?.request.status.has_weight == true
   outlook: Outlook = if is_harvested { :harvested } else { forecast.outlook(facts) }
   prove is_harvested or is_outlook_of(outlook, db, pond, facts.deal, today)
-  situation = access.Situation { today, is_own_crop_in_pond: true }
+  situation = access.Situation { today, is_own_crop_in_pond: true, is_farm_disabled: false }
   PondReport {
     pond: shown(id, pond),
     today,

@@ -4,6 +4,7 @@ import calls { CallError }
 import error
 import extra/data_table
 import server/backend { Now, ServerZone, User }
+import server/members { Members }
 import server/private_rows { Private }
 import ../share/shelf { Shelf }
 import ./account { Me }
@@ -13,7 +14,8 @@ import ./ponds { Farm, PondReport }
 import ./prices { Prices, Sheet }
 import ./state { Pond, State }
 
-// Every query that takes the State, with its parameters. Add a case for each new one.
+// Every query that takes the State or reads it by `database.read`, with its parameters. Add a case
+// for each new one.
 pub type Query =
   | me
   | prices
@@ -38,15 +40,22 @@ type Reply =
   | refused(CallError)
   | failed(error.Error)
 
-fn reply_to(query: Query, user: User, db: State, now: Now, zone: ServerZone) -> Reply {
+fn reply_to(
+  query: Query,
+  user: User,
+  db: State,
+  accounts: Members,
+  now: Now,
+  zone: ServerZone,
+) -> Reply {
   match query {
     :me => :me(account.me(user, db))
     :prices => :prices(prices.current(user, db))
     :prices_to_edit => :sheet(prices.to_edit(user, db))
     :harvests(shelf, wanted) => :harvests(harvests.list(user, db, now, zone, shelf, wanted))
-    :harvest(id) => :harvest(harvests.one(user, db, now, zone, id))
-    :waiting_count => :count(harvests.waiting_count(user, db, now, zone))
-    :intake => :intake(intake.by_week(user, db, now, zone))
+    :harvest(id) => :harvest(harvests.one_in(db, accounts, user, now, zone, id))
+    :waiting_count => :count(harvests.waiting_count_in(db, accounts, user, now, zone))
+    :intake => :intake(intake.by_week_in(db, accounts, user, now, zone))
     :ponds => :farm(ponds.list(user, db, now, zone))
     :pond(id) => :pond(ponds.one(user, db, now, zone, id))
   } catch failure {
@@ -62,6 +71,7 @@ fn reply_to(query: Query, user: User, db: State, now: Now, zone: ServerZone) -> 
 // list of ponds, which claims instead that each report in it is on one of theirs.
 pub fn hidden_pond_changes_no_reply(
   edit db: State,
+  accounts: Members,
   user: User,
   now: Now,
   zone: ServerZone,
@@ -80,20 +90,21 @@ pub fn hidden_pond_changes_no_reply(
   // whether its crop is still in their pond. The next claim covers that.
   if farm_id == user.id and query is :harvest(_) { return proof_only(true) }
 
-  before = reply_to(query, user, db, now, zone)
+  before = reply_to(query, user, db, accounts, now, zone)
   if other is some(pond) {
     db.ponds.put((farm_id, pond_id), Private(farm_id, pond))
   } else {
     db.ponds.remove((farm_id, pond_id))
   }
 
-  after = reply_to(query, user, db, now, zone)
+  after = reply_to(query, user, db, accounts, now, zone)
   proof_only(identical(before, after))
 }
 
 // A request's own screen goes by nothing in a pond but the number of its crop.
 pub fn same_crop_changes_no_harvest(
   edit db: State,
+  accounts: Members,
   user: User,
   now: Now,
   zone: ServerZone,
@@ -104,7 +115,7 @@ pub fn same_crop_changes_no_harvest(
   claim result
 
   spec was = db
-  before = reply_to(:harvest(id), user, db, now, zone)
+  before = reply_to(:harvest(id), user, db, accounts, now, zone)
   ponds.save(edit db, user, pond_id, other)
   spec is_same_crop = was.pond(user.id, pond_id)?.crop == other.crop
   prove every own_id: Text {
@@ -113,6 +124,6 @@ pub fn same_crop_changes_no_harvest(
     }
   }
 
-  after = reply_to(:harvest(id), user, db, now, zone)
+  after = reply_to(:harvest(id), user, db, accounts, now, zone)
   proof_only(not is_same_crop or identical(before, after))
 }

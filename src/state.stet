@@ -232,7 +232,9 @@ pub State is saved_state.Stored {
     proved require kept_is_there
 
     is_enabled = requests.all_changes(before.requests, (_, was, now) => {
-      inside(was)?.status != :waiting or inside(now)?.status != :confirmed or tx.members.get(now?.owner else "")?.disabled != true
+      inside(was)?.status != :waiting
+        or inside(now)?.status != :confirmed
+        or tx.members.get(now?.owner else "")?.disabled != true
     })
 
     kept_is_enabled = tx.keeps_rule("a disabled farm's request isn't confirmed", is_enabled)

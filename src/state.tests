@@ -427,3 +427,21 @@ test "a price is confirmed for a crop that's in its pond" {
   expect broken_by_selling_nothing(user_id, status, each(false, true))
     == "a price is confirmed for a crop that's in its pond"
 }
+
+test "a disabled farm's request isn't confirmed" {
+  var tx = saved_state.fake_tx("bea", monday_morning, Role.buyer.rank())
+  farm_id = copy members.add_account(edit tx, "cy@example.com", members.no_password(), database).id
+  members.disable(edit tx, farm_id, members.allowed_by_app(), database)
+  var before = sample_state(:declined)
+  before.ponds.insert((farm_id, "north"), pond_of(farm_id))
+  before.requests.insert("second", request_of(farm_id, :waiting))
+
+  answer: Status = each(:confirmed, :declined)
+  history: List<Step> = [step_of(farm_id, :waiting), step_of("bea", answer)]
+  var after = copy before
+  after.requests.put("second", with_history(request_of(farm_id, answer), history))
+  saved_state.run_rules(before, after, edit tx)
+  broken = tx.broken_rule.map(rule => Text(rule.text()))
+  expect broken
+    == (if answer is :confirmed { some("a disabled farm's request isn't confirmed") } else { none })
+}

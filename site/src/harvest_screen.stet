@@ -28,6 +28,11 @@ view HarvestScreen(id: Text) at "/harvests/{id}" in Shell {
       <HarvestActions harvest={@harvest}/>
     </div>
   </header>
+  if @harvest.actions.has(:decline) and not @harvest.actions.has(:confirm) {
+    <p class="alert warning">
+      "This farm is disabled, so its request isn't counted and can't be confirmed."
+    </p>
+  }
   <Figures harvest={@harvest}/>
   <div class="panels">
     <Requested terms={@terms}/>
