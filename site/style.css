@@ -87,8 +87,7 @@ tr:has(.best-week) { --row-background: var(--coral-soft) }
 .harvest-banner { display: flex; flex-wrap: wrap; align-items: center; gap: 0.75rem 1rem; background: var(--muted) }
 .harvest-banner > div:first-child { flex: 1 1 18rem; display: grid; gap: 0.35rem; justify-items: start; overflow-wrap: anywhere }
 .harvest-banner .badge { background: var(--card) }
-.harvest-banner:is(.status-waiting, .status-awaiting) { background: var(--warning-soft) }
-.harvest-banner.status-disputed { background: var(--danger-soft) }
+.harvest-banner:is(.status-waiting, .status-awaiting, .status-disputed) { background: var(--warning-soft) }
 .harvest-banner.status-confirmed { background: var(--success-soft) }
 .history { display: grid; gap: 1rem; margin: 0; padding: 0; list-style: none }
 .history li { display: grid; gap: 0.15rem; margin: 0; padding-inline-start: 0.85rem; border-inline-start: 3px solid var(--border); overflow-wrap: anywhere }
