@@ -9,7 +9,7 @@ import ./account { joined }
 import ./deals { Cast, asking, cast }
 import ./harvests { Standing, table_rows }
 import ./main { play }
-import ./people { invited }
+import ./people { id_of, invited }
 import ./ponds { details_for, own_pond }
 
 with scenarios
@@ -277,5 +277,17 @@ test "a new crop and a denied delivery at once never leave a price on a crop tha
       won = tasks.map_index(2, i => ann.post_call(racing[i]).status() < 300)
       expect won[0] != won[1]
     })
+  })
+}
+
+test "a farmer who is made a buyer still answers their own weight, and can't correct it" {
+  play(() => {
+    scene = cast()
+    id = weighed_at(scene, 1_650)
+    seen = scene.seen()
+    scene.buyer.send(Server.people.set_role(id_of(scene.buyer, "ann"), :buyer))
+    expect scene.ann.send(Server.harvests.one(id)).actions == [:deny_delivery, :dispute, :accept]
+    expect scene.ann.send(Server.deals.weigh(seen, 9_000)) fails e and e.kind is :forbidden
+    scene.ann.send(Server.deals.accept(seen))
   })
 }
