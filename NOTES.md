@@ -20,7 +20,7 @@ The rules:
 7. Only a buyer posts prices, and a list that has been posted is never rewritten.
 8. Only a buyer confirms a price, and never on a request of their own.
 9. What a farmer asked for is never changed or erased.
-10. A crop is never sold twice. A request is for the crop that's in its pond, which stays there while the request is open, and the next crop starts with no samples.
+10. A crop is never sold twice. A request is for the crop that's in its pond, which stays there while the request is waiting or confirmed, and the next crop starts with no samples.
 11. Each step of a request is added to its history, with who took it and when, and is never rewritten. Only a buyer records a weight.
 12. A buyer can't call off a confirmed harvest before its week ends, or confirm a request after that.
 13. A weight is final only when its own farm has accepted that very weight, and then it never changes.
