@@ -7,7 +7,7 @@ import server/private_rows { Private }
 import ../share/units { Kilos, Price }
 import ./access { Action, FarmRequest }
 import ./account
-import ./calendar { local_date, monday_number }
+import ./calendar { local_date, monday_number, monday_number_at }
 import ./expiry
 import ./forecast { Projection }
 import ./growth { recent_growth }
@@ -51,6 +51,16 @@ export mutation ask(
 
   claim if succeeds {
     db.request(result) is some(saved) and saved.history.size == 1 and saved.history[0].note == note
+  }
+
+  // The store's rule goes by the zone where a week ends first.
+  claim if succeeds {
+    (old db).pond(user.id, pond_id) is some(pond) and every id: Text {
+      not is_open_in(
+        (old db).crop_request(id, user.id, pond_id, pond.crop),
+        monday_number_at(tx.now + 14h),
+      )
+    }
   }
 
   today = calendar.today(tx.now, zone)
