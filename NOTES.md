@@ -1,12 +1,13 @@
 # Notes
 
 ## Open questions
-None.
+- Once a marked week is confirmed, should the advice still name an unmarked one? It doesn't, since that would invite the farm to call off its deal. The week keeps its mark.
+- Should a delivery that's weighed after its week count in the week that it came? It counts in the week that was requested, which has then left the buyer's six weeks.
 
 ## Rules that must always hold
 Who may see and do what:
-- A **farmer** sees and changes only their own ponds and samples, and sees only their own requests. They read the price list, request a harvest week, withdraw a request, call off a confirmed harvest and answer a weight.
-- A **buyer** posts the price list, sees every request, confirms a price or declines, and records the weight that was delivered. They invite and disable farmers. They have no ponds, and see of a farm's pond only what its request says.
+- A **farmer** sees and changes only their own ponds and samples, and sees only their own requests. They read the price list, request a harvest week, withdraw a request, call off a confirmed harvest and answer a statement.
+- A **buyer** posts the price list, sees every request, confirms prices or declines, and records a statement of what was delivered. They invite and disable farmers. They have no ponds, and see of a farm's pond only what its request says.
 - An **admin** is a buyer who also gives out roles.
 - A visitor sees nothing but the sign-in form.
 
@@ -16,16 +17,17 @@ The rules:
 3. No forecast is made from fewer than two samples, and no harvest is requested without a forecast.
 4. Farmers see only their own ponds, and nobody else can change them.
 5. The buyer never sees feed costs, or any figure that's worked out from them.
-6. A confirmed price never changes, whatever happens to the price list.
+6. A harvest's confirmed grades, sizes and prices never change, whatever happens to the price list.
 7. Only a buyer posts prices, and a list that has been posted is never rewritten.
 8. Only a buyer confirms a price, and never on a request of their own.
 9. What a farmer asked for is never changed or erased.
 10. A crop is never sold twice. A request is for the crop that's in its pond, which stays there while the request is waiting or confirmed, and the next crop starts with no samples.
 11. Each step of a request is added to its history, with who took it and when, and is never rewritten. Only a buyer records a weight.
 12. A buyer can't call off a confirmed harvest before its week ends, or confirm a request after that.
-13. A weight is final only when its own farm has accepted that very weight, and then it never changes.
+13. A statement is final only when its own farm has accepted that very statement, and then no line of it changes.
 14. Once a weight is recorded, nothing that buyers do alone can call the harvest off or undo the delivery.
 15. A price is only ever confirmed for a crop that's still in its pond.
+16. A weighed harvest's total is exactly each grade's kilograms times that grade's confirmed price, added up, and every delivered kilogram is in exactly one line.
 
 ## Other rules
 Farms:
@@ -49,15 +51,20 @@ Forecasts:
 - Growth is a straight line to the latest sample, from the newest one that's at least 14 days older, or else from the oldest. Shrimp never shrink, and stop at 200 g.
 - There's no forecast if the latest sample is over 28 days old. There's a caution if it's over 10 days old, if growth was measured over fewer than 5 days, or if it's nil or over 4 g a week.
 - Losses compound weekly from the day of the count, and part of a week loses its share.
-- Weeks begin on Monday. This week is valued today, and each of the next five on its Monday, at today's list prices. A confirmed week is valued at its confirmed price.
+- Weeks begin on Monday. This week is valued today, and each of the next five on its Monday, at today's list prices. A confirmed week is valued at the confirmed grade that holds the size now projected for it. The day of the next grade always goes by the list.
 - A week's value is its whole kilograms times the price, less the feed from today until then. Of two equal weeks, the earlier is advised.
+- A week is "close to the edge" if 95% of its projected size, not rounded, would fetch a lower price, by its confirmed grades or else by today's list. It then also shows its value at that price, on the same kilograms.
+- The mark doesn't change which week is best. If the advice is for a best week that's marked, it also names the most valuable unmarked one, the earlier of equals, or says that there's none. So does the pond's card.
 - The break-even loss is the least weekly loss, from today on, at which the best week is worth no more than today.
 
 Requests:
 - A request is for one of the forecast's six weeks. It tells the buyer the farm's name and email, the pond's name, the last sample, and that week's projected size, grade and weight. Later samples don't change it, so to update it the farmer withdraws and asks again.
 - A crop can't be requested again while a request for it is waiting or confirmed, or has a weight.
 - There's no limit on a farm's requests, and nothing is erased. Each 100,000 add up to about 0.2 s to a buyer's lists.
-- A buyer may confirm any price. It's one price per kilogram for the whole harvest, even if the shrimp land in another grade.
+- A buyer confirms a price for every grade of the list in force. They may be any prices, even equal ones, but a larger grade never has less.
+- Confirming is refused if another list has been posted since the form opened, even if a third has put the prices back. Posting the list unchanged doesn't count.
+- Until it's weighed, a confirmed harvest's grade, price and total go by the confirmed grade that holds the request's projected size.
+- A harvest that an earlier release confirmed has one grade, "Any size", which holds each weight that it saved.
 - Until a weight is recorded, even if the shrimp have arrived, the farm can call a confirmed harvest off, and so can a buyer once its week has passed.
 - A request that has no answer when its week ends has expired. Once the farm has removed the pond, restocked it or requested that crop again, it stays expired. Until then, it waits again if the server's clock or TZ is set back into that week. Expiry isn't a step in the history.
 - The list of harvests comes a page at a time, and is sorted by up to two columns. Its search covers every page, and knows months only in English.
@@ -65,11 +72,15 @@ Requests:
 - Declining and calling off need a reason. The farm is mailed a link when a buyer confirms, declines, calls off, or records or corrects a weight. Buyers aren't mailed.
 
 Weights:
-- A buyer can record a weight from the Monday of its week on, and can record it again, the same or another, until it's accepted. Each one awaits the farm afresh, and the history keeps them all.
-- Only that farm answers, even if its account has since been made a buyer. There's no deadline, and silence accepts nothing.
+- A weight is recorded as a statement: whole kilograms for each confirmed grade, and any that were rejected. A blank is 0, and at least 1 kg has to be in a grade. The delivered weight is all the lines added up, and is at most 20,000,000 kg.
+- Rejected kilograms are unpaid and need a reason. If there are none, no reason is saved.
+- Where a weighed harvest shows one price, it's the total over the paid kilograms, to the nearest cent with halves up, and is marked as an average even if there's one grade. Where it shows one grade, it's the one with most kilograms, or the larger of equals. The list is searched and sorted by those.
+- A buyer can record a statement from the Monday of its week on, and can record it again, the same or another, until it's accepted. The form for that starts at the last one. Each awaits the farm afresh, and the history keeps them all in full.
+- Only that farm answers, for the whole statement, even if its account has since been made a buyer. There's no deadline, and silence accepts nothing.
 - It can accept, dispute with a reason, or say with a reason that nothing was delivered. After a dispute it can still give either other answer.
-- If nothing was delivered, the harvest is confirmed again at the same price, and the pond has its samples and forecast back. That answer is refused once the pond has been restocked or removed.
+- If nothing was delivered, the harvest is confirmed again at the same prices, and the pond has its samples and forecast back. That answer is refused once the pond has been restocked or removed.
 - An answer is refused if any step has been taken since the screen showed the weight, even one that left it the same.
-- While a weight is awaiting or disputed, neither side can call the harvest off. It stays on both Open tabs, and isn't in the buyer's totals of what's still to come.
+- While a weight is awaiting or disputed, neither side can call the harvest off. It stays on both Open tabs.
+- Each of the buyer's weeks shows the delivered weight and total of its harvests, accepted or not, apart from what's still to come.
 - Each screen that shows it says whether it's awaiting, disputed or accepted, and none says "You delivered" until it's accepted.
 - A delivery that an earlier release saved is awaiting, and nobody is mailed about it.
