@@ -3,6 +3,7 @@ import time
 import extra/data_table { Query, ServerPage }
 import server/backend { Now, ServerZone, User }
 import server/members { Members }
+import server/saved_state { Database }
 import ../share/shelf { Shelf }
 import ../share/units { Kilos, Money, Price }
 import ./access { Action, FarmRequest }
@@ -97,15 +98,16 @@ export query list(
 }
 
 // A query that takes the State can't look at accounts, so these two read it themselves.
-export query one(
-  user: User,
-  call: backend.Request,
-  now: Now,
-  zone: ServerZone,
-  id: Text,
-) -> Harvest {
-  accounts = database.members()
-  database.read(call, db => one_in(db, accounts, user, now, zone, id))
+export query one(user: User, now: Now, zone: ServerZone, id: Text) -> Harvest {
+  // This is about the reply itself, and `db` is the saved State that the call read.
+  claim any Database<State>.state(_) returned db {
+    succeeds == may_see(db.value, user, id)
+      and (fails
+        or (result.standing.id == id
+          and may_be_sent(result, db.value, user, local_date(now, zone))))
+  }
+
+  one_in(database.state(), database.members(), user, now, zone, id)
 }
 
 export query waiting_count(user: User, call: backend.Request, now: Now, zone: ServerZone) -> Int {

@@ -14,8 +14,8 @@ import ./ponds { Farm, PondReport }
 import ./prices { Prices, Sheet }
 import ./state { Pond, State }
 
-// Every query that takes the State or reads it by `database.read`, with its parameters. Add a case
-// for each new one.
+// Every query that takes the State or gets it from `database`, with its parameters. Add a case for
+// each new one.
 pub type Query =
   | me
   | prices
