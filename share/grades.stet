@@ -11,21 +11,31 @@ pub type GradeName = Text
 pub data Grade { key id: Int, name: GradeName, from: Weight, price: Price }
 
 // The grades begin at 0 g and the last has no upper end, so they leave no gap and can't overlap.
+// A larger grade never pays less.
 pub data Ladder { grades: List<Grade> } where is_ladder(grades)
 
 pub fn is_ladder(grades: [Grade]) -> Bool {
   claim result
     == (1 <= grades.size <= max_grades and grades[0].from == 0 and every high in 0..grades.size {
       every low in 0..high {
-        grades[low].from < grades[high].from and grades[low].price < grades[high].price
+        grades[low].from < grades[high].from and grades[low].price <= grades[high].price
       }
     })
 
   if not (1 <= grades.size <= max_grades and grades[0].from == 0) { return false }
   for high, larger in grades {
-    if not grades[..high].all(it => it.from < larger.from and it.price < larger.price) {
+    if not grades[..high].all(it => it.from < larger.from and it.price <= larger.price) {
       return false
     }
+  }
+
+  true
+}
+
+// A price list has to, but the grades that are confirmed for a harvest may have equal prices.
+pub fn Ladder.rises_at_each_grade(self) -> Bool {
+  for larger in 1..@grades.size {
+    if @grades[larger - 1].price >= @grades[larger].price { return false }
   }
 
   true

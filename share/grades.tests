@@ -23,5 +23,12 @@ test "grades with a gap, an overlap or a falling price aren't a ladder" {
   expect not is_ladder([medium, large])
   expect not is_ladder([small, large, medium])
   expect not is_ladder([small, medium, Grade { ..large, from: 15 }])
-  expect not is_ladder([small, medium, Grade { ..large, price: 5 }])
+  expect not is_ladder([small, medium, Grade { ..large, price: 4.99 }])
+}
+
+test "a ladder may have equal prices, but then it doesn't rise at each grade" {
+  var level = copy three_grades().grades
+  level[each(0, 2)].price = 5
+  expect is_ladder(level) and not Ladder { grades: level }.rises_at_each_grade()
+  expect three_grades().rises_at_each_grade()
 }

@@ -15,7 +15,7 @@ import ./rules
 pub type UserName = Text
   where not it.is_blank() and it.char_count() <= 100, "Enter a name of up to 100 characters."
 
-pub data PriceList { ladder: Ladder, posted_at: Moment }
+pub data PriceList { ladder: Ladder, posted_at: Moment } where ladder.rises_at_each_grade()
 
 pub data Pond { name: PondName, estimates: Estimates, crop: Int = 1, samples: Samples = [] }
 
