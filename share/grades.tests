@@ -1,10 +1,10 @@
 // Small under 15 g at $4, Medium under 20 g at $5, and Large at $6.50.
-pub fn three_grades() -> Ladder {
+pub fn three_grades(medium: Price = 5, large: Price = 6.5) -> Ladder {
   Ladder {
     grades: [
       Grade { id: 1, name: "Small", from: 0, price: 4 },
-      Grade { id: 2, name: "Medium", from: 15, price: 5 },
-      Grade { id: 3, name: "Large", from: 20, price: 6.5 },
+      Grade { id: 2, name: "Medium", from: 15, price: medium },
+      Grade { id: 3, name: "Large", from: 20, price: large },
     ],
   }
 }

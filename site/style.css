@@ -44,6 +44,8 @@ fieldset[name=code] { display: contents }
 /* Forms */
 .field { display: grid; gap: 0.25rem; align-content: start }
 .field-pair { display: grid; grid-template-columns: repeat(auto-fit, minmax(11rem, 1fr)); gap: 1rem }
+.grade-fields { display: grid; grid-template-columns: repeat(auto-fill, minmax(8.5rem, 1fr)); gap: 0.75rem 1rem; overflow-wrap: anywhere }
+.grade-fields input { width: 100%; min-width: 0 }
 .form-dialog { width: 34rem }
 
 /* A farm's ponds */

@@ -46,7 +46,7 @@ try {
   const [farm, asks] = await newFarm("restless")
   await Promise.all(asks.map(async ask => {
     for (let round = 0; round < 250; round++) {
-      const seen = { id: await farm("deals/ask", ask), status: "waiting", price: null, delivered: null, step_count: 1 }
+      const seen = { id: await farm("deals/ask", ask), status: "waiting", confirmed: null, delivered: null, step_count: 1 }
       await farm("deals/withdraw", { seen })
     }
   }))

@@ -5,7 +5,7 @@ import test_tabs { css }
 import server/scenarios { becomes_true, kill, start, wait }
 import ../share/grades { Grade }
 import ./account { joined, signed_in }
-import ./deals { asking, cast }
+import ./deals { asking, cast, confirming }
 import ./harvests { table_rows }
 import ./main { play }
 import ./people { invited }
@@ -40,12 +40,11 @@ test "a price can't be confirmed twice, or declined afterward" {
     scene = cast()
     _ = scene.agree(1)
     message = "A price has already been confirmed."
-    expect scene.buyer.send(Server.deals.confirm(scene.seen(), 3, "")) fails e
-      and e.message == message
+    expect scene.buyer.send(confirming(scene.seen(), 3)) fails e and e.message == message
     expect scene.buyer.send(Server.deals.decline(scene.seen(), "Full")) fails e
       and e.message == message
     expect scene.ann.send(Server.deals.withdraw(scene.seen())) fails e and e.message == message
-    expect scene.latest().standing.price == 6.4
+    expect scene.latest().price == 6.4
   })
 }
 
@@ -55,15 +54,11 @@ test "when two buyers answer as the farmer withdraws, just one of them succeeds"
     _ = scene.ask(1)
     seen = scene.seen()
     callers = [copy scene.buyer, bea, copy scene.ann]
-    racing = [
-      Server.deals.confirm(seen, 5, ""),
-      Server.deals.confirm(seen, 5.5, ""),
-      Server.deals.withdraw(seen),
-    ]
+    racing = [confirming(seen, 5), confirming(seen, 5.5), Server.deals.withdraw(seen)]
     simulate(only: [], () => {
       won = tasks.map_index(3, i => callers[i].post_call(racing[i]).status() < 300)
       expect won.count(it => it) == 1
-      price = scene.latest().standing.price
+      price = scene.latest().price
       expect won == [price == 5, price == 5.5, price is none]
     })
   })
@@ -73,13 +68,11 @@ test "a price is confirmed once, even if the server crashes or its disk fails" {
   play(() => {
     scene = cast()
     _ = scene.ask(1)
-    (same_call, confirming) = (
-      scene.buyer.with_header("idempotency-key", "k1"),
-      Server.deals.confirm(scene.seen(), 5.1, ""),
-    )
-    _ = simulate(() => same_call.post_call(confirming))
-    same_call.send(confirming)
-    expect scene.latest().standing.price == 5.1 and scene.latest().history.size == 2
+    (same_call, confirmation) =
+      (scene.buyer.with_header("idempotency-key", "k1"), confirming(scene.seen(), 5.1))
+    _ = simulate(() => same_call.post_call(confirmation))
+    same_call.send(confirmation)
+    expect scene.latest().price == 5.1 and scene.latest().history.size == 2
   })
 }
 
@@ -87,8 +80,7 @@ test "no farmer can answer a request, and nobody can once its week has passed" {
   play(() => {
     scene = cast()
     _ = scene.ask(0)
-    answer =
-      each(Server.deals.confirm(scene.seen(), 9, ""), Server.deals.decline(scene.seen(), "No"))
+    answer = each(confirming(scene.seen(), 9), Server.deals.decline(scene.seen(), "No"))
     expect scene.ann.send(answer) fails e and e.kind is :forbidden
     expect joined("bo").send(answer) fails e and e.kind is :forbidden
     wait(168h)
@@ -104,8 +96,7 @@ test "a farmer who is made a buyer can't price their own request" {
     admin.send(Server.people.set_role(bo_id, :buyer))
     harvest = bo.send(Server.harvests.one(id))
     expect harvest.actions == [:withdraw]
-    expect bo.send(Server.deals.confirm(calls.Seen.of(harvest.standing), 99, "")) fails e
-      and e.kind is :forbidden
+    expect bo.send(confirming(calls.Seen.of(harvest.standing), 99)) fails e and e.kind is :forbidden
   })
 }
 
@@ -118,10 +109,12 @@ test "a buyer confirms a price, and the farmer's open screen shows it" with test
     post_prices(scene.buyer, large: 6.6)
     (farm, office) =
       (scene.ann.open_tab("/ponds/{scene.pond_id}"), scene.buyer.open_tab("/harvests/{id}"))
-    office.click("Confirm a price")
-    expect office.is_visible("That's today's list price, and about $12,672 in all.")
-    office.type("Price per kg ($)", "6.25")
-    expect office.is_visible("That's $0.35 below the list price, and about $12,000 in all.")
+    office.click("Confirm prices")
+    expect office.is_visible("As Large, that's the list price, and about $12,672 in all.")
+    office.type("Large ($ per kg)", "6.25")
+    expect office.is_visible(
+      "As Large, that's $0.35 below the list price, and about $12,000 in all."
+    )
     office.click("Confirm")
     expect office.texts(css(".history strong")) == ["Requested by ann", "Confirmed by Admin"]
     promise =
@@ -150,11 +143,11 @@ test "a buyer is told if the farmer withdraws while they're typing a price" with
   play(() => {
     scene = cast()
     office = scene.buyer.open_tab("/harvests/{scene.ask(2)}")
-    office.click("Confirm a price")
+    office.click("Confirm prices")
     office.set_network(:late_request(2s))
     office.click("Confirm")
     scene.ann.send(Server.deals.withdraw(scene.seen()))
     expect becomes_true(10s, () => office.is_visible("The farm has withdrawn this request."))
-    expect scene.latest().standing.price is none
+    expect scene.latest().price is none
   })
 }

@@ -4,6 +4,7 @@ import time
 import server/backend { Now, ServerZone, Tx, User }
 import server/members { Members }
 import server/private_rows { Private }
+import ../share/grades { Grade, Ladder }
 import ../share/units { Kilos, Price }
 import ./access { Action, FarmRequest }
 import ./account
@@ -165,7 +166,8 @@ export mutation withdraw(
   save(edit db, found, found.request.after(step(db, user, :withdrawn, now)))
 }
 
-// The price is saved in the request, and nothing reads it from the price list again.
+// `offered` has a price for each grade of the list with this number, smallest first. Those grades
+// are saved in the request, and nothing reads them from the price list again.
 export mutation confirm(
   user: User,
   edit db: State,
@@ -173,13 +175,17 @@ export mutation confirm(
   now: Now,
   zone: ServerZone,
   seen: Seen<Standing>,
-  price: Price,
+  list_number: Int,
+  offered: List<Price>,
   note: Note,
 ) {
   claim succeeds
     == (may_decide(old db, old tx.members, user, seen, :confirm, local_date(now, zone))
-      and may_sell(old db, seen.value.id))
-  claim if succeeds { db.request(seen.value.id)?.price == price }
+      and may_sell(old db, seen.value.id)
+      and may_price(old db, list_number, offered))
+  claim if succeeds {
+    db.request(seen.value.id)?.confirmed is some(saved) and is_list_at(saved, old db, offered)
+  }
 
   access.check_buyer(user)
   found = to_decide(db, tx.members, user, seen, :confirm, calendar.today(now, zone))
@@ -187,9 +193,53 @@ export mutation confirm(
     fail calls.forbidden("That crop is no longer in its pond.")
   }
 
+  confirmed = list_at(db, list_number, offered)
   history = found.request.history + [step(db, user, :confirmed, now, note)]
-  save(edit db, found, Request { ..found.request, status: :confirmed, price, history })
+  save(edit db, found, Request { ..found.request, status: :confirmed, confirmed, history })
   notices.tell_farm(edit tx, found, :answer)
+}
+
+// The grades of the list in force, at these prices.
+fn list_at(db: State, list_number: Int, offered: [Price]) -> Ladder {
+  claim succeeds == may_price(db, list_number, offered)
+  claim if succeeds { is_list_at(result, db, offered) }
+
+  listed = prices.ladder_in(db)?.grades else panic("a request needs a price list")
+  if list_number != db.price_lists.size() {
+    fail calls.invalid("Another price list has been posted. Check it, and confirm again.")
+  }
+
+  if offered.size != listed.size { fail calls.invalid("Enter one price for each grade.") }
+  for high, price in offered {
+    if offered[..high].find_last_where(it => it > price) is some(low) {
+      fail calls.invalid(
+        "{listed[high].name} is larger than {listed[low].name}, so it can't pay less."
+      )
+    }
+  }
+
+  Ladder { grades: List.filled_by(listed.size, i => Grade { ..listed[i], price: offered[i] }) }
+}
+
+spec fn may_price(db: State, list_number: Int, offered: [Price]) -> Bool {
+  opaque
+
+  list_number == db.price_lists.size()
+    and prices.ladder_in(db)?.grades.size == offered.size
+    and every high in 0..offered.size {
+      every low in 0..high { offered[low] <= offered[high] }
+    }
+}
+
+spec fn is_list_at(confirmed: Ladder, db: State, offered: [Price]) -> Bool {
+  opaque
+
+  listed = prices.ladder_in(db) else return false
+  confirmed.grades.size == listed.grades.size and every i, grade in confirmed.grades {
+    grade.name == listed.grades[i].name
+      and grade.from == listed.grades[i].from
+      and grade.price == offered[i]
+  }
 }
 
 spec fn may_sell(db: State, id: Str) -> Bool {
@@ -251,7 +301,7 @@ export mutation accept(
     db.request(seen.value.id) is some(saved)
       and saved.status is :accepted
       and saved.delivered() == seen.value.delivered
-      and saved.price == seen.value.price
+      and saved.confirmed == seen.value.confirmed
   }
 
   found = to_decide(db, tx.members, user, seen, :accept, calendar.today(now, zone))

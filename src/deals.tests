@@ -40,10 +40,22 @@ pub fn Cast.seen(self) -> Seen<Standing> { Seen.of(@latest().standing) }
 // Has Ann ask for a week, and returns the request's id.
 pub fn Cast.ask(self, weeks_ahead: Size) -> Text { @ann.send(asking(@ann, @pond_id, weeks_ahead)) }
 
-// Has Ann ask for a week and the buyer confirm $6.40, and returns the request's id.
+// Confirms one price for all three grades of the first list.
+pub fn confirming(seen: Seen<Standing>, price: Price) -> ExportCall<()> {
+  Server.deals.confirm(seen, 1, [price, price, price], "")
+}
+
+// Has Ann ask for March 15 and the buyer confirm $4.00, $5.20 and $6.40, and returns the id.
+pub fn Cast.make_the_deal(self) -> Text {
+  id = @ask(2)
+  @buyer.send(Server.deals.confirm(@seen(), 1, [4, 5.2, 6.4], ""))
+  id
+}
+
+// Has Ann ask for a week and the buyer confirm $6.40 for every grade, and returns the request's id.
 pub fn Cast.agree(self, weeks_ahead: Size) -> Text {
   id = @ask(weeks_ahead)
-  @buyer.send(Server.deals.confirm(@seen(), 6.4, ""))
+  @buyer.send(confirming(@seen(), 6.4))
   id
 }
 
@@ -106,7 +118,7 @@ test "a request that nobody answers expires when its week ends, and frees the cr
     _ = scene.ask(0)
     expect scene.latest().terms.projection.week == march(8)
     too_late = Seen.of(scene.buyer.send(Server.harvests.one(first)).standing)
-    expect scene.buyer.send(Server.deals.confirm(too_late, 5, "")) fails e and e.kind is :forbidden
+    expect scene.buyer.send(confirming(too_late, 5)) fails e and e.kind is :forbidden
   })
 }
 

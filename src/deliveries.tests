@@ -3,7 +3,7 @@ import calls { Edit, Seen }
 import test_tabs { css }
 import server/scenarios { kill, start, wait }
 import ./account { joined }
-import ./deals { Cast, asking, cast }
+import ./deals { Cast, asking, cast, confirming }
 import ./growth { march, sample }
 import ./harvests { table_rows }
 import ./harvests { Standing }
@@ -21,7 +21,7 @@ test "only a buyer records a delivery, once there's a price and its week has beg
     _ = scene.ask(1)
     expect scene.buyer.send(Server.deals.weigh(scene.seen(), 1_800)) fails e
       and e.message == "No price has been confirmed yet."
-    scene.buyer.send(Server.deals.confirm(scene.seen(), 5, ""))
+    scene.buyer.send(confirming(scene.seen(), 5))
     weighing = Server.deals.weigh(scene.seen(), 1_800)
     expect scene.buyer.send(weighing) fails e and e.message == "Its week hasn't begun yet."
     wait(168h)
@@ -75,7 +75,7 @@ test "a week ends at the packing house's midnight, however far east or west that
     wait(march(8).start_of_day() - offset - 1m - Clock.now())
     calling_off = Server.deals.call_off(sold.seen(), "Nothing came.")
     expect sold.buyer.send(calling_off) fails e and e.kind is :forbidden
-    sold.buyer.send(Server.deals.confirm(offered.seen(), 5, ""))
+    sold.buyer.send(confirming(offered.seen(), 5))
     wait(2m)
     sold.buyer.send(calling_off)
   })
@@ -194,6 +194,6 @@ test "a confirmed harvest whose week has passed keeps its price, and says what t
     tab = scene.ann.open_tab("/ponds/{scene.pond_id}")
     expect tab.is_visible("The delivery hasn't been recorded yet") and not tab.is_visible("Agreed")
     scene.buyer.send(Server.deals.weigh(scene.seen(), 1_700))
-    expect scene.latest().standing.price == 6.4
+    expect scene.latest().price == 6.4
   })
 }

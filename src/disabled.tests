@@ -2,7 +2,7 @@
 import test_tabs { css }
 import server/scenarios
 import ./account { joined }
-import ./deals { Cast, cast }
+import ./deals { Cast, cast, confirming }
 import ./intake
 import ./main { play }
 import ./people { id_of }
@@ -16,18 +16,18 @@ test "a disabled farm's waiting request counts nowhere and can't be confirmed, u
   play(() => {
     scene = cast()
     _ = scene.ask(0)
-    (buyer, ann_id, confirming) =
-      (scene.buyer, id_of(scene.buyer, "ann"), Server.deals.confirm(scene.seen(), 6.4, ""))
+    (buyer, ann_id, confirmation) =
+      (scene.buyer, id_of(scene.buyer, "ann"), confirming(scene.seen(), 6.4))
     buyer.send(Server.people.set_disabled(ann_id, true))
     office = buyer.open_tab("/harvests")
     expect office.count(css(".waiting-count")) == 0
     expect office.texts(css(".intake li span"))[0] == "Nothing yet"
-    expect buyer.send(confirming) fails e and e.message == "This farm is disabled."
+    expect buyer.send(confirmation) fails e and e.message == "This farm is disabled."
 
     buyer.send(Server.people.set_disabled(ann_id, false))
     expect scenarios.becomes_true(15s, () => office.texts(css(".waiting-count")) == ["1"])
     expect office.texts(css(".intake li span"))[0] == "1,700 kg waiting"
-    buyer.send(confirming)
+    buyer.send(confirmation)
   })
 }
 
@@ -83,7 +83,7 @@ test "a disabled farm's request can be declined, and its confirmed harvest weigh
     expect office.is_visible(
       "This farm is disabled, so its request isn't counted and can't be confirmed."
     )
-    expect not office.is_visible("Confirm a price")
+    expect not office.is_visible("Confirm prices")
     office.click("Decline")
     office.type("Reason", "Made up")
     office.click("Decline it")

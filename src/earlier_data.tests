@@ -11,7 +11,7 @@ import ./account { signed_in }
 import ./harvests { Harvest }
 import ./intake
 import ./main { play_with }
-import ./deals
+import ./deals { confirming }
 
 with scenarios
 
@@ -68,7 +68,7 @@ test "a request whose farm had already moved on stays expired" {
     }
 
     for name in ["Removed", "Restocked", "Again"] {
-      expect buyer.send(Server.deals.confirm(seen(ann, name), 6.4, "")) fails e
+      expect buyer.send(confirming(seen(ann, name), 6.4)) fails e
         and e.message == "This request has expired."
     }
   })

@@ -1,7 +1,7 @@
 // What becomes of an expired request when the clock or the time zone goes back.
 import calls { Seen }
 import server/scenarios { kill, start, wait }
-import ./deals { Cast, asking, cast }
+import ./deals { Cast, asking, cast, confirming }
 import ./growth { march }
 import ./harvests { Standing }
 import ./intake
@@ -35,16 +35,14 @@ test "an expired request stays expired once the farm has moved on" {
   play(() => {
     (scene, move) = (cast(), each(Move.remove, :restock, :ask_again))
     first = expire_and_go_back(scene, move)
-    expect scene.buyer.send(Server.deals.confirm(first, 6.4, "")) fails e
+    expect scene.buyer.send(confirming(first, 6.4)) fails e
       and e.message == "This request has expired."
     expect scene.buyer.send(Server.harvests.one(first.value.id)).standing.status is :expired
     week = scene.buyer.send(Server.intake.by_week())[0]
     expect week.monday == march(1) and week.waiting == 0 and week.confirmed == 0
     expect scene.buyer.send(Server.harvests.waiting_count())
       == (if move is :ask_again { 1 } else { 0 })
-    if move is :ask_again {
-      scene.buyer.send(Server.deals.confirm(scene.seen(), 6.4, ""))
-    }
+    if move is :ask_again { scene.buyer.send(confirming(scene.seen(), 6.4)) }
   })
 }
 
@@ -54,7 +52,7 @@ test "otherwise it waits again, holds its crop, and can be confirmed" {
     Cast { buyer, ann, pond_id } = scene
     first = expire_and_go_back(scene, none)
     expect scene.latest().standing.status is :waiting
-    if each(false, true) { buyer.send(Server.deals.confirm(first, 6.4, "")) }
+    if each(false, true) { buyer.send(confirming(first, 6.4)) }
 
     pond = Seen.of(own_pond(ann, pond_id))
     emptying = each(Server.ponds.remove(pond), Server.ponds.restock(pond, details_for("North")))

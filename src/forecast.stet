@@ -23,8 +23,8 @@ pub data Projection {
   list_price: Price,
 }
 
-// A price that the buyer has confirmed for a week.
-pub data Deal { week: time.Date, price: Price }
+// The grades and prices that the buyer has confirmed for a week.
+pub data Deal { week: time.Date, ladder: Ladder }
 
 pub data Week {
   projection: Projection,
@@ -99,8 +99,8 @@ pub fn week_on(day: time.Date, facts: Facts, growth: Growth, ladder: Ladder) -> 
 
   Estimates { stock, daily_feed } = facts.estimates
   projection = project(day, growth, stock, ladder)
-  confirmed = if facts.deal?.week == projection.week { facts.deal?.price } else { none }
-  price = confirmed else projection.list_price
+  confirmed = if facts.deal?.week == projection.week { facts.deal?.ladder } else { none }
+  price = (confirmed else ladder).grade_of(projection.size).price
   feed = to_dollars(daily_feed * time.days_between(facts.today, day))
   Week {
     projection,
@@ -171,11 +171,11 @@ pub spec fn is_projected(shown: Projection, growth: Growth, stock: Stock, ladder
     and shown.list_price == ladder.grade_of(shown.size).price
 }
 
-// A confirmed week is valued at its confirmed price, whatever the list says.
+// A confirmed week is valued at the confirmed grade that holds its size, whatever the list says.
 spec fn is_valued(week: Week, facts: Facts) -> Bool {
-  Projection { day, kilos, list_price, .. } = week.projection
+  Projection { day, size, kilos, list_price, .. } = week.projection
   has_right_price = if facts.deal is some(deal) and deal.week == day.monday() {
-    week.is_confirmed and week.price == deal.price
+    week.is_confirmed and week.price == deal.ladder.grade_of(size).price
   } else {
     not week.is_confirmed and week.price == list_price
   }

@@ -55,7 +55,8 @@ test "a tie goes to the earlier week" {
 }
 
 test "only the confirmed week has the confirmed price" {
-  weeks = forecast_of(Facts { ..facts_with(), deal: Deal { week: march(8), price: 6 } }).weeks
+  deal = Deal { week: march(8), ladder: three_grades(medium: 6, large: 7) }
+  weeks = forecast_of(Facts { ..facts_with(), deal }).weeks
   expect weeks[..3].map(week => "{week.price} {week.is_confirmed}")
     == ["5.00 false", "6.00 true", "6.50 false"]
   expect weeks[1].value == 10_178

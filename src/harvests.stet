@@ -4,6 +4,7 @@ import extra/data_table { Query, ServerPage }
 import server/backend { Now, ServerZone, User }
 import server/members { Members }
 import server/saved_state { Database }
+import ../share/grades { Ladder }
 import ../share/shelf { Shelf }
 import ../share/units { Kilos, Money, Price }
 import ./access { Action, FarmRequest }
@@ -19,7 +20,7 @@ import ./state { database, State }
 pub data Standing {
   key id: Text,
   status: Status,
-  price: Price?,
+  confirmed: Ladder?,
   delivered: Kilos?,
   step_count: Int,
 }
@@ -35,7 +36,9 @@ pub data Harvest {
   actions: List<Action>,
   own_pond_id: Text?,
   list_price_now: Price,
+  grade: Text,
   kilos: Kilos,
+  price: Price?,
   total: Money?,
 }
 
@@ -43,7 +46,7 @@ pub fn standing_of(found: FarmRequest, today: time.Date) -> Standing {
   Standing {
     id: found.id,
     status: found.request.status_on(today),
-    price: found.request.price,
+    confirmed: found.request.confirmed,
     delivered: found.request.delivered(),
     step_count: found.request.history.size,
   }
@@ -69,7 +72,9 @@ pub fn shown(
     own_pond_id: access.own_pond_id(user, found),
     list_price_now: prices.ladder_in(db)?.grade_of(found.request.terms.projection.size).price
       else panic("a request needs a price list"),
+    grade: found.request.grade(),
     kilos: found.request.kilos(),
+    price: found.request.price(),
     total: found.request.total(),
   }
 }
@@ -173,7 +178,7 @@ spec fn tells_of(harvest: Harvest, saved: Request, today: time.Date) -> Bool {
 
   has_expired = saved.status is :waiting and saved.terms.projection.week < today.monday()
   harvest.standing.status == (if has_expired { :expired } else { saved.status })
-    and harvest.standing.price == saved.price
+    and harvest.standing.confirmed == saved.confirmed
     and harvest.standing.delivered == saved.history.last()?.kilos
     and harvest.terms == saved.terms
     and harvest.history == saved.history

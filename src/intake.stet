@@ -50,7 +50,7 @@ pub fn by_week_in(
 
 fn IntakeWeek.add(edit self, request: Request) {
   kilos = request.terms.projection.kilos
-  if request.price is some(price) {
+  if request.price() is some(price) {
     @confirmed += kilos
     @cost += price * kilos
   } else {

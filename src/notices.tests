@@ -1,5 +1,5 @@
 import server/scenarios { checkpoint, last_as_reply, wait }
-import ./deals { cast }
+import ./deals { cast, confirming }
 import ./main { play }
 
 test "a farm gets one mail, with a link, when a buyer confirms or declines" with scenarios {
@@ -7,8 +7,7 @@ test "a farm gets one mail, with a link, when a buyer confirms or declines" with
     (scene, to_ann) = (cast(), "MAIL ann@example.com")
     since = checkpoint()
     id = scene.ask(1)
-    answer =
-      each(Server.deals.confirm(scene.seen(), 5, ""), Server.deals.decline(scene.seen(), "Full"))
+    answer = each(confirming(scene.seen(), 5), Server.deals.decline(scene.seen(), "Full"))
     scene.buyer.send(answer)
     expect scene.buyer.send(answer) fails _
     wait(1m)

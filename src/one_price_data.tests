@@ -21,10 +21,10 @@ test "saved weights and totals don't change" {
     farm = signed_in("ann").open_tab("/harvests")
     expect table_rows(farm, 7) == [
       "North | Mar 1, 2027 | Medium | 1,700 kg | – | – | Waiting for a price",
-      "South | Mar 1, 2027 | Medium | 1,700 kg | $6.40 | $10,880.00 | Confirmed",
+      "South | Mar 1, 2027 | Any size | 1,700 kg | $6.40 | $10,880.00 | Confirmed",
     ]
     farm.click("Closed")
     expect table_rows(farm, 7)
-      == ["East | Mar 1, 2027 | Medium | 1,650 kg | $6.40 | $10,560.00 | Accepted"]
+      == ["East | Mar 1, 2027 | Any size | 1,650 kg | $6.40 | $10,560.00 | Accepted"]
   })
 }

@@ -240,8 +240,8 @@ pub fn save(edit db: State, user: User, id: Str, take pond: Pond) {
 
 // ## What a report has to say
 
-// A pond is valued from its own samples and estimates, today, by the list in force and by the price
-// that's confirmed for its crop. Once that crop is weighed, it has no forecast.
+// A pond is valued from its own samples and estimates, today, by the list in force and by the
+// grades that are confirmed for its crop. Once that crop is weighed, it has no forecast.
 spec fn is_report_on(
   report: PondReport,
   db: State,
@@ -259,12 +259,12 @@ spec fn is_report_on(
       if db.crop_request(id, farm_id, report.pond.id, pond.crop) is some(saved) {
         match saved.status {
           :awaiting | :disputed | :accepted => report.outlook is :harvested
-          :confirmed => saved.price is some(price)
+          :confirmed => saved.confirmed is some(ladder)
             and is_outlook_of(
               report.outlook,
               db,
               pond,
-              Deal { week: saved.terms.projection.week, price },
+              Deal { week: saved.terms.projection.week, ladder },
               today,
             )
           else => true

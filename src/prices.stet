@@ -6,8 +6,8 @@ import ../share/grades { Grade, Ladder, max_grades }
 import ./access
 import ./state { PriceList, State }
 
-// `previous` is the list that this one replaced.
-pub data Prices { ladder: Ladder, posted_at: Moment, previous: Ladder? }
+// Lists are numbered from 1, and `previous` is the list that this one replaced.
+pub data Prices { number: Int, ladder: Ladder, posted_at: Moment, previous: Ladder? }
 
 // Gives none until the first list is posted.
 export query current(_user: User, db: State) -> Prices? {
@@ -15,7 +15,7 @@ export query current(_user: User, db: State) -> Prices? {
 
   count = db.price_lists.size()
   PriceList { ladder, posted_at } = try db.price_lists.get(count)
-  Prices { ladder, posted_at, previous: db.price_lists.get(count - 1)?.ladder }
+  Prices { number: count, ladder, posted_at, previous: db.price_lists.get(count - 1)?.ladder }
 }
 
 // The grades as a buyer types them, in any order.

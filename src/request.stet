@@ -2,6 +2,7 @@
 import time
 import server/store
 import ../share/crop { Sample }
+import ../share/grades { Grade, Ladder }
 import ../share/units { Kilos, Money, Price }
 import ./calendar { day_number }
 import ./forecast { Deal, Projection }
@@ -56,15 +57,30 @@ pub data Step {
   by_id: Text? = none,
 }
 
-// A pond's crops are numbered from 1.
+// A pond's crops are numbered from 1. `confirmed` has the grades that the harvest is paid by.
 pub data Request {
   pond_id: Text,
   crop: Int,
   terms: Terms,
   status: Status = :waiting,
-  price: Price? = none,
+  confirmed: Ladder? = none,
   history: List<Step>,
-} where (price is not none) == status.has_price
+} where (confirmed is not none) == status.has_price
+
+pub Request is store.Row {
+  version = 2
+
+  fn upgrade(take old: RequestV1) -> Request {
+    Request {
+      pond_id: old.pond_id,
+      crop: old.crop,
+      terms: old.terms,
+      status: old.status,
+      confirmed: old.price.map(any_size),
+      history: old.history,
+    }
+  }
+}
 
 pub fn Request.week(self) -> time.Date { @terms.projection.week }
 
@@ -87,16 +103,44 @@ pub fn Request.delivered(self) -> Kilos? { @history.last()?.kilos }
 // What was delivered, or until then what's projected.
 pub fn Request.kilos(self) -> Kilos { @delivered() else @terms.projection.kilos }
 
+// The confirmed grade that holds the projected size.
+fn Request.confirmed_grade(self) -> Grade? { @confirmed?.grade_of(@terms.projection.size) }
+
+// The one grade and the one price that a list shows.
+pub fn Request.grade(self) -> Text { @confirmed_grade()?.name else @terms.projection.grade }
+
+pub fn Request.price(self) -> Price? { @confirmed_grade()?.price }
+
 // What that comes to at the confirmed price, unless the harvest was called off.
 pub fn Request.total(self) -> Money? {
-  if @status is :canceled { none } else { (try @price) * @kilos() }
+  if @status is :canceled { none } else { (try @price()) * @kilos() }
 }
 
 pub fn Request.deal(self) -> Deal? {
-  if @status is :confirmed { Deal { week: @week(), price: try @price } } else { none }
+  if @status is :confirmed { Deal { week: @week(), ladder: try @confirmed } } else { none }
 }
 
-// The request after a step that leaves its price alone.
+// The request after a step that leaves its prices alone.
 pub fn Request.after(self, step: Step) -> Request {
   Request { ..self, status: step.status, history: @history + [step] }
+}
+
+// ## What earlier releases saved
+
+// A harvest had one price, whatever grade it landed in.
+data RequestV1 {
+  pond_id: Text,
+  crop: Int,
+  terms: Terms,
+  status: Status = :waiting,
+  price: Price? = none,
+  history: List<Step>,
+} where (price is not none) == status.has_price
+
+pub RequestV1 is store.Row
+
+fn any_size(price: Price) -> Ladder {
+  claim result.grades.size == 1 and result.grades[0].price == price
+
+  Ladder { grades: [Grade { id: 1, name: "Any size", from: 0, price }] }
 }

@@ -4,8 +4,8 @@ import time
 import ./calendar { day_number, monday_number_at }
 import ./request { is_open_in, may_follow, Request, Status }
 
-pub fn keeps_confirmed_price(was: Request?, now: Request?) -> Bool {
-  was?.price is none or now?.price == was?.price
+pub fn keeps_confirmed_grades(was: Request?, now: Request?) -> Bool {
+  was?.confirmed is none or now?.confirmed == was?.confirmed
 }
 
 pub fn keeps_terms(was: Request?, now: Request?) -> Bool {

@@ -6,7 +6,7 @@ import tasks
 import extra/data_table { Query }
 import server/scenarios { kill, start, wait }
 import ../share/units { Money }
-import ./deals { Cast, asking, cast }
+import ./deals { Cast, asking, cast, confirming }
 import ./growth { march, sample }
 import ./harvests { Standing }
 import ./main { play }
@@ -130,7 +130,10 @@ fn perform(scene: Cast, event: Event, step: Size) -> Bool {
 fn decide(scene: Cast, event: Event, seen: Seen<Standing>) -> Bool {
   reply = match event {
     :withdraw => scene.ann.post_call(Server.deals.withdraw(seen))
-    :confirm => scene.buyer.post_call(Server.deals.confirm(seen, 6.4, ""))
+    :confirm => {
+      posted = scene.buyer.send(Server.prices.current()) else panic("there's a list")
+      scene.buyer.post_call(Server.deals.confirm(seen, posted.number, [4, 5.2, 6.4], ""))
+    }
     :decline => scene.buyer.post_call(Server.deals.decline(seen, "Full"))
     :weigh => scene.buyer.post_call(Server.deals.weigh(seen, 1_650))
     :deny_delivery => scene.ann.post_call(Server.deals.deny_delivery(seen, "No truck"))
@@ -144,6 +147,10 @@ fn decide(scene: Cast, event: Event, seen: Seen<Standing>) -> Bool {
   reply.status() == 200
 }
 
+fn has_the_prices(standing: Standing) -> Bool {
+  standing.confirmed is some(ladder) and ladder.grades.map(it => it.price) == [4, 5.2, 6.4]
+}
+
 fn check_season(events: [Event]) {
   play(() => {
     scene = cast()
@@ -152,7 +159,7 @@ fn check_season(events: [Event]) {
       expect perform(scene, event, step) == model.apply(event)
       shown = standings(scene)
       expect shown.map(it => it.status) == model.asked.map(it => it.status)
-      expect shown.map(it => it.price == 6.4) == model.asked.map(it => it.has_price)
+      expect shown.map(it => has_the_prices(it)) == model.asked.map(it => it.has_price)
       expect scene.buyer.send(Server.harvests.list(:open, Query {})).total
         == model.asked.count(it => it.status is :waiting | :confirmed | :awaiting | :disputed)
       expect scene.buyer.send(Server.harvests.list(:closed, Query {})).total

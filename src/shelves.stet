@@ -48,9 +48,9 @@ fn has_words(db: State, found: FarmRequest, today: time.Date, words: [Text]) -> 
     account.name_of(db, found.farm_id),
     asked.terms.pond_name,
     "{asked.week()} {zone.format("%b %-d, %Y", asked.week().start_of_day())}",
-    asked.terms.projection.grade,
+    asked.grade(),
     "{asked.kilos()}",
-    asked.price.map(price => "{price}") else "",
+    asked.price().map(price => "{price}") else "",
     asked.total().map(total => "{total}") else "",
     asked.status_on(today).name,
   ]
@@ -64,9 +64,9 @@ fn sort_key(db: State, found: FarmRequest, today: time.Date, field: Str) -> Sort
   match field {
     "farm" => (0, text_order.sort_key(account.name_of(db, found.farm_id)))
     "pond" => (0, text_order.sort_key(asked.terms.pond_name))
-    "grade" => (0, text_order.sort_key(asked.terms.projection.grade))
+    "grade" => (0, text_order.sort_key(asked.grade()))
     "kilos" => (asked.kilos(), "")
-    "price" => (asked.price?.units else 0, "")
+    "price" => (asked.price()?.units else 0, "")
     "total" => (asked.total()?.units else 0, "")
     "status" => (Int(asked.status_on(today)), "")
     else => (asked.week().day_number(), "")

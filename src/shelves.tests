@@ -2,7 +2,7 @@ import test_tabs { css }
 import server/scenarios { becomes_true }
 import ../share/units { Money }
 import ./account { joined }
-import ./deals { Cast, cast }
+import ./deals { Cast, cast, confirming }
 import ./harvests { table_rows }
 import ./main { play }
 import ./ponds { add_sampled_pond, details_for }
@@ -51,9 +51,7 @@ fn three_requests() -> Cast {
   ] {
     one = Cast { buyer: scene.buyer, ann: farm, pond_id: add_sampled_pond(farm, details_for(name)) }
     _ = one.ask(weeks_ahead)
-    if cents > 0 {
-      scene.buyer.send(Server.deals.confirm(one.seen(), Money.units(cents), ""))
-    }
+    if cents > 0 { scene.buyer.send(confirming(one.seen(), Money.units(cents))) }
   }
 
   scene

@@ -107,10 +107,10 @@ pub State is saved_state.Stored {
     proved require kept_only_own_ponds
 
     prices_stay = requests.all_changes(before.requests, (_, was, now) => {
-      rules.keeps_confirmed_price(inside(was), inside(now))
+      rules.keeps_confirmed_grades(inside(was), inside(now))
     })
 
-    kept_prices_stay = tx.keeps_rule("a confirmed price never changes", prices_stay)
+    kept_prices_stay = tx.keeps_rule("confirmed grades and prices never change", prices_stay)
     proved require kept_prices_stay
 
     terms_stay = requests.all_changes(before.requests, (_, was, now) => {

@@ -1,6 +1,6 @@
 // These tests break each rule in `State.rules` on purpose. The mutations never do, so nothing else
 // would notice if a rule were weakened or removed.
-import ../share/grades { three_grades }
+import ../share/grades { Grade, three_grades }
 import ../share/units { Price }
 import ./forecast { Facts, facts_with, forecast_of }
 import ./growth { march }
@@ -38,13 +38,13 @@ fn request_of(farm_id: Str, status: Status, price: Price = 5, week: Size = 0) ->
     last_sample: forecast.growth.latest,
   }
 
-  confirmed = if status.has_price { some(price) } else { none }
+  confirmed = if status.has_price { some(three_grades(medium: price)) } else { none }
   Private(farm_id, Request {
     pond_id: "north",
     crop: 1,
     terms,
     status,
-    price: confirmed,
+    confirmed,
     history: [step_of(farm_id, status)],
   })
 }
@@ -134,14 +134,33 @@ fn broken_by(
   )
 }
 
-test "a confirmed price never changes" {
-  rule = "a confirmed price never changes"
+test "confirmed grades and prices never change" {
+  rule = "confirmed grades and prices never change"
   later: Status = each(:confirmed, :awaiting, :canceled)
   at = march(8).start_of_day()  // A buyer may call it off once its week has ended.
   expect broken_by("bea", :confirmed, request_of("ann", later), at) is none
   expect broken_by("bea", :confirmed, request_of("ann", later, price: 4.99)) == rule
   expect broken_by("bea", :confirmed, request_of("ann", :declined)) == rule
   expect broken_rule("bea", later, db => db.requests.remove("first")) == rule
+}
+
+test "nor does a confirmed grade's name or size, and none is added or dropped" {
+  [small, medium, large] = three_grades().grades else panic("there are three")
+  alterations: List<List<Grade>> = [
+    [small, medium, Grade { ..large, name: "Jumbo" }],
+    [small, medium, Grade { ..large, from: 21 }],
+    [small, medium],
+    [small, medium, large, Grade { id: 4, name: "Jumbo", from: 30, price: 8 }],
+  ]
+  for altered in alterations {
+    changed = Request {
+      ..opened(request_of("ann", :awaiting)),
+      confirmed: Ladder { grades: altered },
+    }
+
+    expect broken_by("bea", :confirmed, Private("ann", changed))
+      == "confirmed grades and prices never change"
+  }
 }
 
 test "what was asked for is never changed or erased" {

@@ -34,9 +34,10 @@ try {
     await farm("deals/ask", { pond_id: pond.id, seen: week.projection, note: "" })
   }
 
+  const offered = grades.map(grade => grade.price)
   const { rows } = await buyer("harvests/list", { shelf: "open", query: { page_size: 200 } })
   for (const { standing } of rows) {
-    await buyer("deals/confirm", { seen: standing, price: 1_000, note: "" })
+    await buyer("deals/confirm", { seen: standing, list_number: 1, offered, note: "" })
   }
 
   const intake = await buyer("intake/by_week")
@@ -48,7 +49,7 @@ try {
     const seen = async () => (await farm("ponds/one", { id: pond.id })).harvest.standing
     await farm("deals/call_off", { seen: await seen(), reason })
     await farm("deals/ask", { pond_id: pond.id, seen: outlook.ready.weeks[0].projection, note: "" })
-    await buyer("deals/confirm", { seen: await seen(), price: 1_000, note: "" })
+    await buyer("deals/confirm", { seen: await seen(), list_number: 1, offered, note: "" })
     for (const answer of ["dispute", "deny_delivery", "accept"]) {
       await buyer("deals/weigh", { seen: await seen(), kilos })
       await farm(`deals/${answer}`, { seen: await seen(), ...(answer !== "accept" && { reason }) })

@@ -1,51 +1,10 @@
 // The forms in which a request is answered.
 import calls { Seen }
-import ../../share/units { Kilos, Price }
+import ../../share/units { Kilos }
 import ../../src/deals
 import ../../src/harvests { Harvest, Standing }
 import ./format
 import ./layout { Field }
-
-pub view PriceForm(harvest: Harvest, seen: Seen<Standing>, on.close) {
-  var offered: Price? = harvest.list_price_now
-  live projection = harvest.terms.projection
-
-  // allow(unchecked-edit): The list price is only a suggestion, and `seen` guards the request.
-  <form
-    on.submit={
-      await Server.deals.confirm(seen, form)
-      await on.close()
-    }
-  >
-    <hgroup>
-      <h2>"Confirm a price"</h2>
-      <p>
-        "About {format.kilos(@projection.kilos)} of {@projection.grade}, in the week of {format.day(@projection.week)}"
-      </p>
-    </hgroup>
-    <Field
-      label="Price per kg ($)"
-      name="price"
-      inputmode="decimal"
-      value={edit @offered}
-      required
-      autofocus
-    />
-    if @offered is some(price) {
-      <p class="alert" class.warning={price != harvest.list_price_now} role="status">
-        "That's {against_list(price, harvest.list_price_now)}, and about {format.whole_money(price * @projection.kilos)} in all."
-      </p>
-    }
-    <label>"Note to the farm (optional)" <textarea name="note" rows="2"></textarea></label>
-    <p class="muted">"Once it's confirmed, this price can't be changed."</p>
-    <Buttons submit="Confirm" on.cancel={on.close()}/>
-  </form>
-}
-
-fn against_list(price: Price, listed: Price) -> Text {
-  if price == listed { return "today's list price" }
-  "{format.money((price - listed).abs())} {if price > listed { "above" } else { "below" }} the list price"
-}
 
 pub view DeclineForm(seen: Seen<Standing>, on.close) {
   <form
@@ -81,7 +40,7 @@ pub view CallOffForm(seen: Seen<Standing>, on.close) {
   >
     <hgroup>
       <h2>"Call off this harvest?"</h2>
-      <p>"That gives up the confirmed price, and can't be undone."</p>
+      <p>"That gives up the confirmed prices, and can't be undone."</p>
     </hgroup>
     <ReasonField hint="The farm and the buyer can both read this."/>
     <Buttons submit="Call it off" on.cancel={on.close()}/>
@@ -109,7 +68,7 @@ pub view WeighForm(harvest: Harvest, seen: Seen<Standing>, on.close) {
       required
       autofocus
     />
-    if @weighed is some(kilos) and harvest.standing.price is some(price) {
+    if @weighed is some(kilos) and harvest.price is some(price) {
       <p class="alert" role="status">
         "At {format.money(price)} a kg, that comes to {format.money(price * kilos)}."
       </p>
@@ -162,7 +121,7 @@ pub view DenyDeliveryForm(seen: Seen<Standing>, on.close) {
     <hgroup>
       <h2>"Was nothing delivered?"</h2>
       <p>
-        "The harvest goes back to its confirmed price with no weight, and the pond has its forecast again."
+        "The harvest goes back to its confirmed prices with no weight, and the pond has its forecast again."
       </p>
     </hgroup>
     <ReasonField hint="The buyer will read this."/>
@@ -171,7 +130,7 @@ pub view DenyDeliveryForm(seen: Seen<Standing>, on.close) {
 }
 
 view RecordedWeight(harvest: Harvest) {
-  if harvest.standing.delivered is some(kilos) and harvest.standing.price is some(price) {
+  if harvest.standing.delivered is some(kilos) and harvest.price is some(price) {
     <p class="alert" role="status">
       "{format.kilos(kilos)} at {format.money(price)} a kg comes to {format.money(price * kilos)}."
     </p>
@@ -185,7 +144,7 @@ view ReasonField(hint: Str) {
   </div>
 }
 
-view Buttons(submit: Str, on.cancel) {
+pub view Buttons(submit: Str, on.cancel) {
   <footer>
     <button type="button" on.click={on.cancel()}>"Cancel"</button>
     <button class="primary">{submit}</button>

@@ -1,11 +1,17 @@
 // How the page writes each kind of quantity.
 import locale
 import time
-import ../../share/units { currency, Grams, Money, Percent }
+import ../../share/units { currency, Grams, Money, Percent, Weight }
 
 pub fn money(amount: Money) -> Text { locale.money(amount, currency) }
 
 pub fn grams(weight: Grams) -> Text { "{locale.number(weight, decimals: 1)} g" }
+
+pub fn size_range(from: Weight, end: Weight?) -> Text {
+  next = end else return "{grams(from)} and over"
+  if from == 0 { return "Under {grams(next)}" }
+  "{grams(from)} to {grams(next - 0.1)}"
+}
 
 // A forecast is an estimate, so it's shown without cents.
 pub fn whole_money(amount: Money) -> Text { locale.money(amount, currency, decimals: 0) }

@@ -5,15 +5,15 @@ import ../../src/access { Action }
 import ../../src/deals
 import ../../src/harvests { Harvest }
 import ./answer_forms {
-  AcceptForm, CallOffForm, DeclineForm, DenyDeliveryForm, DisputeForm, PriceForm, WeighForm,
-  WithdrawForm,
+  AcceptForm, CallOffForm, DeclineForm, DenyDeliveryForm, DisputeForm, WeighForm, WithdrawForm,
 }
+import ./price_form { PriceForm }
 
 table label(action: Action, is_weighed: Bool) -> Str {
   :withdraw      | _     => "Withdraw"
   :decline       | _     => "Decline"
   :call_off      | _     => "Call off"
-  :confirm       | _     => "Confirm a price"
+  :confirm       | _     => "Confirm prices"
   :weigh         | false => "Record the delivery"
   :weigh         | true  => "Correct the weight"
   :deny_delivery | _     => "Nothing was delivered"

@@ -25,7 +25,7 @@ pub view HarvestBanner(harvest: Harvest) {
 fn summary(harvest: Harvest) -> Text {
   projection = harvest.terms.projection
   week = "the week of {format.day(projection.week)}"
-  (per_kilo, delivered) = (harvest.standing.price else 0, harvest.standing.delivered else 0)
+  (per_kilo, delivered) = (harvest.price else 0, harvest.standing.delivered else 0)
   (price, total) = (format.money(per_kilo), format.money(per_kilo * delivered))
   match harvest.standing.status {
     :confirmed => "The buyer will pay {price} a kg in {week}, whatever happens to the price list."

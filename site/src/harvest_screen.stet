@@ -61,7 +61,7 @@ view Figures(harvest: Harvest) {
     else => "Projected"
   }
 
-  confirmed = harvest.standing.price
+  confirmed = harvest.price
   price = confirmed else harvest.list_price_now
 
   <dl class="stats">

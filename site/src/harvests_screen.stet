@@ -100,15 +100,14 @@ data HarvestRow {
 HarvestRow is fields.Fields
 
 fn row_of(harvest: Harvest) -> HarvestRow {
-  projection = harvest.terms.projection
   HarvestRow {
     id: harvest.standing.id,
     farm: harvest.farm,
     pond: harvest.terms.pond_name,
-    week: projection.week,
-    grade: projection.grade,
+    week: harvest.terms.projection.week,
+    grade: harvest.grade,
     kilos: harvest.kilos,
-    price: harvest.standing.price,
+    price: harvest.price,
     total: harvest.total,
     status: harvest.standing.status,
   }

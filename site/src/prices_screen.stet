@@ -73,18 +73,12 @@ view PriceTable(posted: Prices) {
     view cell(row, field) {
       match field {
         "name" => <strong>{row.name}</strong>
-        "from" => "{size_range(row.from, row.end)}"
+        "from" => "{format.size_range(row.from, row.end)}"
         "price" => <strong>{format.money(row.price)}</strong>
         else => <PriceChange change={row.change}/>
       }
     }
   </data_table.Table>
-}
-
-fn size_range(from: Weight, end: Weight?) -> Text {
-  next = end else return "{format.grams(from)} and over"
-  if from == 0 { return "Under {format.grams(next)}" }
-  "{format.grams(from)} to {format.grams(next - 0.1)}"
 }
 
 view PriceChange(change: Change) {

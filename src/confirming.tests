@@ -1,0 +1,129 @@
+// A buyer confirms a price for each grade, in deals.stet.
+import calls { Edit, ExportCall }
+import tasks
+import test_tabs { BrowserTab, css }
+import server/scenarios { TestClient, becomes_true }
+import ../share/grades { Grade, three_grades }
+import ./deals { cast }
+import ./harvests { table_rows }
+import ./main { play }
+import ./people { invited }
+import ./prices { Sheet, post_prices }
+
+with scenarios
+
+pub fn posting(buyer: TestClient, grades: List<Grade>) -> ExportCall<Sheet> {
+  Server.prices.post(Edit.of(buyer.send(Server.prices.to_edit()), Sheet { grades }))
+}
+
+fn large_from_21() -> List<Grade> {
+  var moved = copy three_grades().grades
+  moved[2].from = 21
+  moved
+}
+
+fn typed_prices(tab: BrowserTab) -> List<Text> {
+  ["Small", "Medium", "Large"].map(name => tab.value("{name} ($ per kg)"))
+}
+
+test "the form starts at the list's prices, and refuses one that falls or is left out"
+    with test_tabs {
+  play(() => {
+    scene = cast()
+    office = scene.buyer.open_tab("/harvests/{scene.ask(2)}")
+    office.click("Confirm prices")
+    expect typed_prices(office) == ["4.00", "5.00", "6.50"]
+    office.type("Medium ($ per kg)", "6.50")
+    office.type("Large ($ per kg)", "6.40")
+    office.click("Confirm")
+    expect office.is_visible("Large is larger than Medium, so it can't pay less.")
+    office.type("Medium ($ per kg)", "")
+    office.click("Confirm")
+    expect office.count(css(".field-error")) == 1 and scene.latest().standing.status is :waiting
+
+    office.type("Medium ($ per kg)", "5.20")
+    office.click("Confirm")
+    expect scene.latest().standing.confirmed == three_grades(medium: 5.2, large: 6.4)
+    office.visit("/harvests")
+    expect office.texts(css(".intake li span"))[2] == "1,920 kg for $12,288"
+  })
+}
+
+test "the server needs just one price for each grade, and they may be equal" {
+  play(() => {
+    scene = cast()
+    _ = scene.ask(2)
+    expect scene.buyer.send(
+      Server.deals.confirm(scene.seen(), 1, List.filled(each(0, 2, 4), 6.4), "")
+    ) fails e and e.message == "Enter one price for each grade."
+    scene.buyer.send(Server.deals.confirm(scene.seen(), 1, [4, 4, 4], ""))
+    expect scene.latest().standing.confirmed == three_grades(medium: 4, large: 4)
+  })
+}
+
+test "confirming is refused if another list was posted since the form opened" with test_tabs {
+  play(() => {
+    (scene, (bea, _)) = (cast(), invited("bea", :buyer))
+    office = scene.buyer.open_tab("/harvests/{scene.ask(2)}")
+    office.click("Confirm prices")
+    office.type("Medium ($ per kg)", "5.20")
+    _ = bea.send(posting(bea, large_from_21()))
+    if each(false, true) {
+      expect becomes_true(15s, () => office.is_visible("Start from the new list"))
+    }
+
+    for _ in 0..2 {
+      office.click("Confirm")
+      expect office.is_visible("Another price list has been posted. Check it, and confirm again.")
+    }
+
+    match each("link", "cancel", "reload") {
+      "link" => office.click("Start from the new list")
+      way => {
+        if way == "cancel" { office.click("Cancel") } else { office.reload() }
+        office.click("Confirm prices")
+      }
+    }
+
+    expect typed_prices(office) == ["4.00", "5.00", "6.50"]
+    office.click("Confirm")
+    expect office.texts(css(".facts dd"))[4..] == ["Large", "$6.50 a kg"]
+    office.visit("/harvests?search=medium")
+    expect table_rows(office, 8)
+      == ["ann | North | Mar 15, 2027 | Medium | 1,920 kg | $5.00 | $9,600.00 | Confirmed"]
+    expect office.texts(css(".intake li span"))[2] == "1,920 kg for $9,600"
+  })
+}
+
+test "it's refused even if the list was changed back, but not if it was posted unchanged" {
+  play(() => {
+    scene = cast()
+    _ = scene.ask(2)
+    post_prices(scene.buyer, large: 7)
+    for _ in 0..2 { post_prices(scene.buyer) }
+    expect scene.buyer.send(Server.deals.confirm(scene.seen(), 1, [4, 5, 6.5], "")) fails e
+      and e.message.starts_with("Another price list")
+    scene.buyer.send(Server.deals.confirm(scene.seen(), 3, [4, 5, 6.5], ""))
+  })
+}
+
+test "a confirmation and a new list at once never save the new list's sizes" {
+  play(() => {
+    scene = cast()
+    _ = scene.ask(2)
+    confirmation = Server.deals.confirm(scene.seen(), 1, [4, 5, 6.5], "")
+    new_list = posting(scene.buyer, large_from_21())
+    simulate(only: [], () => {
+      won = tasks.map_index(2, i => {
+        (if i == 0 {
+          scene.buyer.post_call(confirmation)
+        } else {
+          scene.buyer.post_call(new_list)
+        }).status() == 200
+      })
+
+      expect won[1]
+      expect scene.latest().standing.confirmed == (if won[0] { some(three_grades()) } else { none })
+    })
+  })
+}
