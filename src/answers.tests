@@ -117,9 +117,9 @@ test "a buyer confirms a price, and the farmer's open screen shows it" with test
     )
     office.click("Confirm")
     expect office.texts(css(".history strong")) == ["Requested by ann", "Confirmed by Admin"]
-    promise =
-      "The buyer will pay $6.25 a kg in the week of Mar 15, whatever happens to the price list."
+    promise = "The buyer will pay for each grade that lands in the week of Mar 15 at its confirmed price, whatever happens to the price list."
     expect becomes_true(15s, () => farm.is_visible(promise))
+    expect farm.screen().contains("That week is valued as Large, at your confirmed $6.25 a kg.")
   })
 }
 

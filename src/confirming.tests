@@ -1,19 +1,28 @@
 // A buyer confirms a price for each grade, in deals.stet.
-import calls { Edit, ExportCall }
+import calls { Edit, ExportCall, Seen }
 import tasks
 import test_tabs { BrowserTab, css }
 import server/scenarios { TestClient, becomes_true }
 import ../share/grades { Grade, three_grades }
 import ./deals { cast }
+import ./growth { sample }
 import ./harvests { table_rows }
 import ./main { play }
 import ./people { invited }
 import ./prices { Sheet, post_prices }
+import ./samples
 
 with scenarios
 
 pub fn posting(buyer: TestClient, grades: List<Grade>) -> ExportCall<Sheet> {
   Server.prices.post(Edit.of(buyer.send(Server.prices.to_edit()), Sheet { grades }))
+}
+
+pub fn two_grades() -> List<Grade> {
+  [
+    Grade { id: 8, name: "Little", from: 0, price: 3 },
+    Grade { id: 9, name: "Big", from: 18, price: 4.5 },
+  ]
 }
 
 fn large_from_21() -> List<Grade> {
@@ -125,5 +134,41 @@ test "a confirmation and a new list at once never save the new list's sizes" {
       expect won[1]
       expect scene.latest().standing.confirmed == (if won[0] { some(three_grades()) } else { none })
     })
+  })
+}
+
+test "both sides see the confirmed grades, whatever list is posted" with test_tabs {
+  play(() => {
+    scene = cast()
+    id = scene.make_the_deal()
+    _ = scene.buyer.send(posting(scene.buyer, two_grades()))
+    for side in [copy scene.ann, copy scene.buyer] {
+      expect table_rows(side.open_tab("/harvests/{id}"), 3) == [
+        "Small | Under 15.0 g | $4.00",
+        "Medium | 15.0 g to 19.9 g | $5.20",
+        "Large | 20.0 g and over | $6.40",
+      ]
+    }
+
+    farm = scene.ann.open_tab("/ponds/{scene.pond_id}")
+    expect farm.texts(css(".band b")) == ["Little", "Big", "Large", "Big"]
+    expect farm.texts(css(".band small")) == ["$3.00/kg", "$4.50/kg", "$6.40/kg", "$4.50/kg"]
+    expect farm.texts(css(".band.step-up b")) == ["Big", "Large"]
+    expect farm.texts(css(".week .wide-only"))[2] == "$10,888"
+  })
+}
+
+test "a new sample moves a confirmed week to another confirmed price" with test_tabs {
+  play(() => {
+    scene = cast()
+    _ = scene.make_the_deal()
+    scene.ann.send(Server.samples.remove(scene.pond_id, Seen.of(sample(1, 17))))
+    scene.ann.send(Server.samples.add(scene.pond_id, sample(1, 16.8)))
+    farm = scene.ann.open_tab("/ponds/{scene.pond_id}")
+    expect table_rows(farm, 9)[2]
+      == "Mar 15 | Medium | 19.4 g | 96,040 | 1,863 kg | $5.20 | $1,400 | $8,288 | −$112"
+    expect farm.screen().contains("That week is valued as Medium, at your confirmed $5.20 a kg.")
+    expect scene.buyer.open_tab("/harvests").texts(css(".intake li span"))[2]
+      == "1,920 kg for $12,288"
   })
 }

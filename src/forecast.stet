@@ -26,9 +26,11 @@ pub data Projection {
 // The grades and prices that the buyer has confirmed for a week.
 pub data Deal { week: time.Date, ladder: Ladder }
 
+// `grade` and `price` are what the week is valued at. Its projection always goes by the list.
 pub data Week {
   projection: Projection,
   alive: Headcount,
+  grade: Text,
   price: Price,
   is_confirmed: Bool,
   feed: Money,
@@ -100,15 +102,16 @@ pub fn week_on(day: time.Date, facts: Facts, growth: Growth, ladder: Ladder) -> 
   Estimates { stock, daily_feed } = facts.estimates
   projection = project(day, growth, stock, ladder)
   confirmed = if facts.deal?.week == projection.week { facts.deal?.ladder } else { none }
-  price = (confirmed else ladder).grade_of(projection.size).price
+  grade = (confirmed else ladder).grade_of(projection.size)
   feed = to_dollars(daily_feed * time.days_between(facts.today, day))
   Week {
     projection,
     alive: alive_on(stock, day),
-    price,
+    grade: grade.name,
+    price: grade.price,
     is_confirmed: confirmed is not none,
     feed,
-    value: to_dollars(price * projection.kilos) - feed,
+    value: to_dollars(grade.price * projection.kilos) - feed,
   }
 }
 
@@ -173,11 +176,12 @@ pub spec fn is_projected(shown: Projection, growth: Growth, stock: Stock, ladder
 
 // A confirmed week is valued at the confirmed grade that holds its size, whatever the list says.
 spec fn is_valued(week: Week, facts: Facts) -> Bool {
-  Projection { day, size, kilos, list_price, .. } = week.projection
+  Projection { day, size, kilos, grade, list_price, .. } = week.projection
   has_right_price = if facts.deal is some(deal) and deal.week == day.monday() {
-    week.is_confirmed and week.price == deal.ladder.grade_of(size).price
+    held = deal.ladder.grade_of(size)
+    week.is_confirmed and week.grade == held.name and week.price == held.price
   } else {
-    not week.is_confirmed and week.price == list_price
+    not week.is_confirmed and week.grade == grade and week.price == list_price
   }
 
   has_right_price

@@ -68,7 +68,7 @@ test "a weight awaits the farm, and is final once that farm accepts it" with tes
     expect farm.is_visible("1,650 kg at $6.40 a kg comes to $10,560.00.")
     farm.click("Accept it")
     expect farm.texts(css(".stats dt"))
-      == ["Delivered weight", "Confirmed price", "Delivered total"]
+      == ["Delivered weight", "Confirmed for Medium", "Delivered total"]
     farm.visit("/harvests?shelf=closed")
     expect table_rows(farm, 7) == ["{row} | Accepted"]
     expect scene.buyer.send(Server.harvests.list(:open, Query {})).total == 0

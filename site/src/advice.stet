@@ -48,8 +48,7 @@ pub fn explanation(report: PondReport) -> Text {
     :too_few_samples => "Add one more sample, so that there's some growth to go by."
     :samples_too_old => "The last sample is over four weeks old, which is too long ago to go by."
     :no_prices => "The forecast will appear as soon as the packing house posts its prices."
-    :ready(ready) if ready.weeks.any(week => week.is_confirmed) =>
-      "That week has your confirmed price. The others have today's list prices."
+    :ready(ready) if ready.weeks.first_where(it => it.is_confirmed) is some(week) => "That week is valued as {week.grade}, at your confirmed {format.money(week.price)} a kg. The others have today's list prices."
     :ready(_) if confirmed_week(report) is not none =>
       "If the shrimp are still in the pond, call that harvest off and request a new week."
     :ready(ready) => why_best(ready)

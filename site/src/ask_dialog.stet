@@ -30,7 +30,7 @@ pub view AskDialog(pond: OwnPond, projection: Projection, on.close) {
       </dl>
       <label>"Note to the buyer (optional)" <textarea name="note" rows="2"></textarea></label>
       <p class="muted">
-        "The buyer sees these and your last sample, and answers with a price. Your feed cost stays private."
+        "The buyer sees these and your last sample, and answers with a price for each grade. Your feed cost stays private."
       </p>
       <footer>
         <button type="button" on.click={on.close()}>"Cancel"</button>

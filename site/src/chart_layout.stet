@@ -1,16 +1,19 @@
 // Where things go on the chart of a pond's value. Positions are percentages of the plot.
 import ../../src/forecast { Week }
 
-// A run of weeks that are in the same grade. `first` is the position of its first week.
-pub data Band { key first: Size, week_count: Size }
+// A run of weeks that have the same grade and price. `first` is the position of its first week, and
+// `is_step_up` says that it's another grade than the last run's, and pays more.
+pub data Band { key first: Size, week_count: Size, is_step_up: Bool }
 
 pub fn bands(weeks: [Week]) -> List<Band> {
   var found = List<Band>()
   for position, week in weeks {
-    if position > 0 and weeks[position - 1].projection.grade == week.projection.grade {
+    earlier = weeks[if position > 0 { position - 1 } else { 0 }]
+    if position > 0 and earlier.grade == week.grade and earlier.price == week.price {
       found[found.size - 1].week_count += 1
     } else {
-      found.push(Band { first: position, week_count: 1 })
+      is_step_up = earlier.grade != week.grade and earlier.price < week.price
+      found.push(Band { first: position, week_count: 1, is_step_up })
     }
   }
 

@@ -47,7 +47,7 @@ view PondCard(report: PondReport) {
       <div>
         <p class="figure">{format.whole_money(now.value)}</p>
         <p class="muted">
-          "Today: {format.kilos(now.projection.kilos)} at {format.grams(now.projection.size)}, grade {now.projection.grade}"
+          "Today: {format.kilos(now.projection.kilos)} at {format.grams(now.projection.size)}, grade {now.grade}"
         </p>
       </div>
       <Sparkline forecast={ready}/>

@@ -28,7 +28,7 @@ fn summary(harvest: Harvest) -> Text {
   (per_kilo, delivered) = (harvest.price else 0, harvest.standing.delivered else 0)
   (price, total) = (format.money(per_kilo), format.money(per_kilo * delivered))
   match harvest.standing.status {
-    :confirmed => "The buyer will pay {price} a kg in {week}, whatever happens to the price list."
+    :confirmed => "The buyer will pay for each grade that lands in {week} at its confirmed price, whatever happens to the price list."
     :awaiting => "The buyer recorded {format.kilos(delivered)} at {price} a kg, which comes to {total}. It isn't final until you accept it."
     :disputed => "You disputed {format.kilos(delivered)} at {price} a kg. The buyer can record the weight again, or you can still accept this one."
     :accepted => "You delivered {format.kilos(delivered)} at {price} a kg, which comes to {total}."

@@ -4,6 +4,7 @@ import ../../src/account
 import ../../src/harvests { Harvest }
 import ../../src/people
 import ../../src/request { Step, Terms }
+import ./confirmed_grades { ConfirmedGrades }
 import ./format
 import ./harvest_actions { HarvestActions }
 import ./layout { Shell }
@@ -35,7 +36,10 @@ view HarvestScreen(id: Text) at "/harvests/{id}" in Shell {
   }
   <Figures harvest={@harvest}/>
   <div class="panels">
-    <Requested terms={@terms}/>
+    <div class="stack">
+      if @harvest.standing.confirmed is some(ladder) { <ConfirmedGrades ladder={ladder}/> }
+      <Requested terms={@terms}/>
+    </div>
     <div class="card stack">
       <h2>"History"</h2>
       <ol class="history">
@@ -68,7 +72,7 @@ view Figures(harvest: Harvest) {
     <div><dt>"{kind} weight"</dt><dd>{format.kilos(kilos)}</dd></div>
     <div>
       <dt>
-        if confirmed is none { "List price today" } else { "Confirmed price" }
+        if confirmed is none { "List price today" } else { "Confirmed for {harvest.grade}" }
       </dt>
       <dd>"{format.money(price)} a kg"</dd>
     </div>

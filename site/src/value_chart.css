@@ -6,6 +6,7 @@
 .band { flex-basis: 0; min-width: 0; background: color-mix(in oklab, var(--chart-1) 6%, transparent) }
 .band:nth-child(2) { background: color-mix(in oklab, var(--chart-1) 12%, transparent) }
 .band:nth-child(n + 3) { background: color-mix(in oklab, var(--chart-1) 18%, transparent) }
+.band + .band { box-shadow: inset 1px 0 var(--card) }
 .band.step-up { box-shadow: inset 2px 0 var(--chart-1) }
 .band > * { display: block; margin-inline: 0.6rem 0.1rem; overflow: hidden; text-overflow: ellipsis; white-space: nowrap }
 .band b { margin-top: 0.45rem; color: var(--primary-text) }

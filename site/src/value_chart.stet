@@ -53,12 +53,12 @@ pub view ValueChart(forecast: Forecast, chosen: Size?, may_choose: Bool, on.choo
 }
 
 view GradeBand(band: Band, week: Week) {
-  <div class="band" class.step-up={band.first > 0} style.flex-grow="{band.week_count}">
+  <div class="band" class.step-up={band.is_step_up} style.flex-grow="{band.week_count}">
     <b>
-      if band.first > 0 { <Icon name={icons.arrow_up}/> }
-      {week.projection.grade}
+      if band.is_step_up { <Icon name={icons.arrow_up}/> }
+      {week.grade}
     </b>
-    <small>"{format.money(week.projection.list_price)}/kg"</small>
+    <small>"{format.money(week.price)}/kg"</small>
   </div>
 }
 

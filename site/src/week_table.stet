@@ -27,7 +27,7 @@ fn rows_of(forecast: Forecast) -> List<WeekRow> {
 pub view WeekTable(forecast: Forecast) {
   live columns = [
     data_table.column("name", "Harvest", sortable: false),
-    data_table.column("week.projection.grade", "Grade", sortable: false),
+    data_table.column("week.grade", "Grade", sortable: false),
     data_table.column("week.projection.size", "Size", sortable: false),
     data_table.column("week.alive", "Alive", sortable: false),
     data_table.column("week.projection.kilos", "Weight", sortable: false),
@@ -43,7 +43,7 @@ pub view WeekTable(forecast: Forecast) {
       week = row.week
       match field {
         "name" => <strong class.best-week={row.is_best}>{row.name}</strong>
-        "week.projection.grade" => "{week.projection.grade}"
+        "week.grade" => "{week.grade}"
         "week.projection.size" => "{format.grams(week.projection.size)}"
         "week.alive" => "{locale.number(week.alive)}"
         "week.projection.kilos" => "{format.kilos(week.projection.kilos)}"
