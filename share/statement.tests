@@ -1,5 +1,8 @@
 import ./grades { three_grades }
 
+// For three grades.
+pub fn all_medium(kilos: Kilos) -> Statement { Statement { graded: [0, kilos, 0] } }
+
 fn the_deal() -> Ladder { three_grades(medium: 5.2, large: 6.4) }
 
 test "each grade is paid at its own price, and what's rejected is delivered but unpaid" {

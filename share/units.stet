@@ -14,6 +14,6 @@ pub type Weight = Grams where 0 <= it <= 200, "Enter a weight from 0 to 200 gram
 
 pub const heaviest: Weight = 200
 
-pub type Kilos = Int where 0 <= it <= 20_000_000, "Enter a weight of up to 20,000,000 kg."
+pub type Kilos = Int where 0 <= it <= 20_000_000, "Enter a weight from 0 to 20,000,000 kg."
 
 pub type Percent = Decimal(1)

@@ -4,6 +4,7 @@ import server/scenarios { Reply, TestClient, anonymous }
 import server/two_worlds
 import ../share/crop { SampleWeight }
 import ../share/grades { three_grades }
+import ../share/statement { all_medium }
 import ./account { joined, signed_in }
 import ./deals { Cast, asking, cast }
 import ./growth { sample }
@@ -48,7 +49,7 @@ test "nothing tells the buyer a feed cost, from the request to the delivery" wit
     change_feed(edit worlds, scene)
     _ = scene.agree(0)
     post_prices(scene.buyer, large: 7)
-    scene.buyer.send(Server.deals.weigh(scene.seen(), 1_600))
+    scene.buyer.send(Server.deals.weigh(scene.seen(), all_medium(1_600)))
 
     // two_worlds can't make these calls up by itself.
     _ = scene.buyer.send(Server.account.rename(Edit.of("bea", "Bea")))
@@ -149,11 +150,14 @@ fn add_ponds(buyer: TestClient, farm: TestClient, name: Str) {
 
   _ = (offered.ask(0), sold.agree(0), dropped.agree(0), weighed.agree(0), delivered.agree(0))
   farm.send(Server.deals.call_off(dropped.seen(), "Called off by {name}"))
-  for one in [copy weighed, copy delivered] { buyer.send(Server.deals.weigh(one.seen(), 1_600)) }
+  for one in [copy weighed, copy delivered] {
+    buyer.send(Server.deals.weigh(one.seen(), all_medium(1_600)))
+  }
+
   farm.send(Server.deals.dispute(delivered.seen(), "Disputed by {name}"))
   farm.send(Server.deals.accept(delivered.seen()))
   farm.send(Server.deals.deny_delivery(weighed.seen(), "Denied by {name}"))
-  buyer.send(Server.deals.weigh(weighed.seen(), 1_500))
+  buyer.send(Server.deals.weigh(weighed.seen(), all_medium(1_500)))
   emptied = Seen.of(own_pond(farm, delivered.pond_id))
   farm.send(Server.ponds.restock(emptied, details_for("Restocked pond of {name}")))
 }

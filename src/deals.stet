@@ -5,6 +5,7 @@ import server/backend { Now, ServerZone, Tx, User }
 import server/members { Members }
 import server/private_rows { Private }
 import ../share/grades { Grade, Ladder }
+import ../share/statement { Statement }
 import ../share/units { Kilos, Price }
 import ./access { Action, FarmRequest }
 import ./account
@@ -265,7 +266,7 @@ export mutation decline(
   notices.tell_farm(edit tx, found, :answer)
 }
 
-// Records what was delivered, or corrects that. Either way, the weight then awaits the farm.
+// Records what was delivered, or corrects that. Either way, the statement then awaits the farm.
 export mutation weigh(
   user: User,
   edit db: State,
@@ -273,17 +274,49 @@ export mutation weigh(
   now: Now,
   zone: ServerZone,
   seen: Seen<Standing>,
-  kilos: Kilos,
+  landed: Statement,
 ) {
   claim succeeds
-    == (kilos > 0 and may_decide(old db, old tx.members, user, seen, :weigh, local_date(now, zone)))
-  claim if succeeds { db.request(seen.value.id)?.delivered() == kilos }
+    == (may_record(landed, seen.value.confirmed)
+      and may_decide(old db, old tx.members, user, seen, :weigh, local_date(now, zone)))
+  claim if succeeds {
+    db.request(seen.value.id)?.statement() is some(saved)
+      and saved.graded == landed.graded
+      and saved.rejected == landed.rejected
+      and (landed.rejected == 0 or saved.reason == landed.reason)
+  }
 
   access.check_buyer(user)
   found = to_decide(db, tx.members, user, seen, :weigh, calendar.today(now, zone))
-  if kilos == 0 { fail calls.invalid("Enter at least 1 kg.", field: "kilos") }
-  save(edit db, found, found.request.after(Step { ..step(db, user, :awaiting, now), kilos }))
+  check_statement(landed, seen.value.confirmed)
+  statement = if landed.rejected > 0 { landed } else { Statement { ..landed, reason: "" } }
+  save(edit db, found, found.request.after(Step { ..step(db, user, :awaiting, now), statement }))
   notices.tell_farm(edit tx, found, :weight)
+}
+
+fn check_statement(landed: Statement, confirmed: Ladder?) {
+  claim succeeds == may_record(landed, confirmed)
+
+  if confirmed?.grades.size != landed.graded.size {
+    fail calls.invalid("A statement has one line for each confirmed grade.")
+  }
+
+  if landed.paid_kilos() < 1 { fail calls.invalid("Enter at least 1 kg in a grade.") }
+  if Kilos.of(landed.delivered()) is none {
+    fail calls.invalid("The lines add up to more than 20,000,000 kg.")
+  }
+
+  if landed.rejected > 0 and landed.reason.is_blank() {
+    fail calls.invalid("Say why those kilograms were rejected.", field: "reason")
+  }
+}
+
+spec fn may_record(landed: Statement, confirmed: Ladder?) -> Bool {
+  paid = landed.graded.sum(kilos => Int(kilos))
+  confirmed?.grades.size == landed.graded.size
+    and paid >= 1
+    and paid + landed.rejected <= 20_000_000
+    and (landed.rejected == 0 or not landed.reason.is_blank())
 }
 
 export mutation accept(
@@ -296,17 +329,17 @@ export mutation accept(
 ) {
   claim succeeds == may_decide(old db, old tx.members, user, seen, :accept, local_date(now, zone))
 
-  // A farm is only ever held to the weight and the price that its screen showed.
+  // A farm is only ever held to the statement and the prices that its screen showed.
   claim if succeeds {
     db.request(seen.value.id) is some(saved)
       and saved.status is :accepted
-      and saved.delivered() == seen.value.delivered
+      and saved.statement() == seen.value.statement
       and saved.confirmed == seen.value.confirmed
   }
 
   found = to_decide(db, tx.members, user, seen, :accept, calendar.today(now, zone))
-  kilos = found.request.delivered()
-  save(edit db, found, found.request.after(Step { ..step(db, user, :accepted, now), kilos }))
+  statement = found.request.statement()
+  save(edit db, found, found.request.after(Step { ..step(db, user, :accepted, now), statement }))
 }
 
 export mutation dispute(
@@ -321,10 +354,10 @@ export mutation dispute(
   claim succeeds == may_decide(old db, old tx.members, user, seen, :dispute, local_date(now, zone))
 
   found = to_decide(db, tx.members, user, seen, :dispute, calendar.today(now, zone))
-  kilos = found.request.delivered()
+  statement = found.request.statement()
   save(edit db, found, found.request.after(Step {
     ..step(db, user, :disputed, now, reason),
-    kilos,
+    statement,
   }))
 }
 

@@ -2,6 +2,7 @@
 import calls { Edit, Seen }
 import test_tabs { css }
 import server/scenarios { kill, start, wait }
+import ../share/statement { all_medium }
 import ./account { joined }
 import ./deals { Cast, asking, cast, confirming }
 import ./growth { march, sample }
@@ -19,14 +20,15 @@ test "only a buyer records a delivery, once there's a price and its week has beg
   play(() => {
     scene = cast()
     _ = scene.ask(1)
-    expect scene.buyer.send(Server.deals.weigh(scene.seen(), 1_800)) fails e
+    expect scene.buyer.send(Server.deals.weigh(scene.seen(), all_medium(1_800))) fails e
       and e.message == "No price has been confirmed yet."
     scene.buyer.send(confirming(scene.seen(), 5))
-    weighing = Server.deals.weigh(scene.seen(), 1_800)
+    weighing = Server.deals.weigh(scene.seen(), all_medium(1_800))
     expect scene.buyer.send(weighing) fails e and e.message == "Its week hasn't begun yet."
     wait(168h)
     expect scene.ann.send(weighing) fails e and e.kind is :forbidden
-    expect scene.buyer.send(Server.deals.weigh(scene.seen(), 0)) fails e and e.kind is :invalid
+    expect scene.buyer.send(Server.deals.weigh(scene.seen(), all_medium(0))) fails e
+      and e.kind is :invalid
     scene.buyer.send(weighing)
 
     // A second buyer, whose screen doesn't have that weight yet, can't replace it unawares.
@@ -39,7 +41,7 @@ test "a crop that has been delivered can't be offered again, or called off" {
     scene = cast()
     again = asking(scene.ann, scene.pond_id, 1)
     _ = scene.agree(0)
-    scene.buyer.send(Server.deals.weigh(scene.seen(), 1_650))
+    scene.buyer.send(Server.deals.weigh(scene.seen(), all_medium(1_650)))
     expect scene.ann.send(again) fails e and e.message.contains("already been requested")
     expect scene.ann.send(Server.deals.call_off(scene.seen(), "Oops")) fails e
       and e.message == "A weight has been recorded, and awaits the farm."
@@ -116,7 +118,7 @@ test "a buyer can't pass as a colleague or as the farm, and farms aren't told ad
     (scene, (bea, _)) = (cast(), invited("bea", :buyer))
     id = scene.agree(0)
     _ = bea.send(Server.account.rename(Edit.of("bea", each("Admin", "ann"))))
-    bea.send(Server.deals.weigh(scene.seen(), 1))
+    bea.send(Server.deals.weigh(scene.seen(), all_medium(1)))
     expect scene.buyer.open_tab("/harvests/{id}").texts(css(".history .side")) == [
       "For the farm",
       "For the packing house, admin@example.com",
@@ -133,13 +135,13 @@ test "a delivery is paid at the confirmed price, and its weight can be corrected
     office = scene.buyer.open_tab("/harvests/{scene.agree(0)}")
     post_prices(scene.buyer, medium: 4.1)
     entries = [
-      ("Record the delivery", "165", "$1,056.00"),
-      ("Correct the weight", "1651", "$10,566.40"),
+      ("Record the delivery", "165", "165 kg in all, and comes to $1,056.00"),
+      ("Correct the weight", "1651", "1,651 kg in all, and comes to $10,566.40"),
     ]
-    for (button, kilos, total) in entries {
+    for (button, kilos, sums) in entries {
       office.click(button)
-      office.type("Weight (kg)", kilos)
-      expect office.is_visible("At $6.40 a kg, that comes to {total}.")
+      office.type("Medium (kg)", kilos)
+      expect office.is_visible("That's {sums}.")
       office.click("Record it")
     }
 
@@ -149,10 +151,10 @@ test "a delivery is paid at the confirmed price, and its weight can be corrected
     farm = scene.ann.open_tab("/ponds/{scene.pond_id}")
     farm.click("Accept the weight")
     farm.click("Accept it")
-    expect farm.is_visible("You delivered 1,651 kg at $6.40 a kg, which comes to $10,566.40.")
+    expect farm.is_visible("You delivered 1,651 kg for $10,566.40, an average of $6.40 a kg.")
     farm.visit("/harvests?shelf=closed")
     expect table_rows(farm, 7)
-      == ["North | Mar 1, 2027 | Medium | 1,651 kg | $6.40 | $10,566.40 | Accepted"]
+      == ["North | Mar 1, 2027 | Medium | 1,651 kg | $6.40 average | $10,566.40 | Accepted"]
   })
 }
 
@@ -163,7 +165,7 @@ test "a harvested pond has no forecast until a new crop has its own two samples"
     first = scene.agree(0)
     restocking = Server.ponds.restock(Seen.of(own_pond(ann, pond_id)), details_for("North"))
     expect ann.send(restocking) fails e and e.message.starts_with("The buyer is expecting")
-    buyer.send(Server.deals.weigh(scene.seen(), 1_650))
+    buyer.send(Server.deals.weigh(scene.seen(), all_medium(1_650)))
     expect ann.send(Server.samples.add(pond_id, sample(0, 2))) fails e
       and e.message == "This pond has been harvested. Start a new crop first."
 
@@ -181,7 +183,7 @@ test "a harvested pond has no forecast until a new crop has its own two samples"
     for small in [sample(-6, 1), sample(1, 2)] { ann.send(Server.samples.add(pond_id, small)) }
     _ = scene.ask(0)
     expect scene.latest().terms.projection.kilos == 300
-    expect ann.send(Server.harvests.one(first)).standing.delivered == 1_650
+    expect ann.send(Server.harvests.one(first)).standing.statement == all_medium(1_650)
   })
 }
 
@@ -193,7 +195,7 @@ test "a confirmed harvest whose week has passed keeps its price, and says what t
     wait(168h)
     tab = scene.ann.open_tab("/ponds/{scene.pond_id}")
     expect tab.is_visible("The delivery hasn't been recorded yet") and not tab.is_visible("Agreed")
-    scene.buyer.send(Server.deals.weigh(scene.seen(), 1_700))
+    scene.buyer.send(Server.deals.weigh(scene.seen(), all_medium(1_700)))
     expect scene.latest().price == 6.4
   })
 }

@@ -1,6 +1,7 @@
 // What becomes of a disabled farm's requests.
 import test_tabs { css }
 import server/scenarios
+import ../share/statement { all_medium }
 import ./account { joined }
 import ./deals { Cast, cast, confirming }
 import ./intake
@@ -74,7 +75,7 @@ test "a disabled farm's request can be declined, and its confirmed harvest weigh
     Cast { buyer, ann, .. } = offered
     sold = Cast { buyer, ann, pond_id: add_sampled_pond(ann, details_for("South")) }
     _ = (offered.ask(0), sold.agree(0))
-    weighing = Server.deals.weigh(sold.seen(), 1_650)
+    weighing = Server.deals.weigh(sold.seen(), all_medium(1_650))
     buyer.send(Server.people.set_disabled(id_of(buyer, "ann"), true))
     buyer.send(weighing)
 

@@ -7,6 +7,7 @@
 import calls { Seen }
 import extra/data_table { Query }
 import server/scenarios { TestClient, checkpoint, kill, start, wait }
+import ../share/statement { Statement }
 import ./account { signed_in }
 import ./harvests { Harvest }
 import ./intake
@@ -46,7 +47,7 @@ test "a delivery that was already saved awaits the farm, and sends no mail" {
     expect ann.send(Server.deals.deny_delivery(seen(ann, "South"), "No truck")) fails e
       and e.message.starts_with("This pond has since been restocked")
     ann.send(Server.deals.accept(seen(ann, "South")))
-    buyer.send(Server.deals.weigh(seen(ann, "North"), 1_600))
+    buyer.send(Server.deals.weigh(seen(ann, "North"), Statement { graded: [1_600] }))
     ann.send(Server.deals.accept(seen(ann, "North")))
     closed = buyer.send(Server.harvests.list(:closed, Query { search: "accepted" })).rows
     expect closed.map(it => it.total) == [10_240, 10_560]

@@ -6,7 +6,8 @@ import server/members { Members }
 import server/saved_state { Database }
 import ../share/grades { Ladder }
 import ../share/shelf { Shelf }
-import ../share/units { Kilos, Money, Price }
+import ../share/statement { cents_for, Statement }
+import ../share/units { Money, Price }
 import ./access { Action, FarmRequest }
 import ./account
 import ./calendar { local_date }
@@ -15,18 +16,19 @@ import ./request { Request, Status, Step, Terms }
 import ./shelves
 import ./state { database, State }
 
-// The part of a request that can change, and so what a decision about it depends on. A weight can
-// be changed and changed back, which only `step_count` shows.
+// The part of a request that can change, and so what a decision about it depends on. A statement
+// can be changed and changed back, which only `step_count` shows.
 pub data Standing {
   key id: Text,
   status: Status,
   confirmed: Ladder?,
-  delivered: Kilos?,
+  statement: Statement?,
   step_count: Int,
 }
 
 // `actions` are those that the screen offers the user, and a row of the list offers none.
-// `list_price_now` is what the list in force pays for the projected size.
+// `list_price_now` is what the list in force pays for the projected size. Once there's a statement,
+// `price` is an average.
 pub data Harvest {
   standing: Standing,
   farm: Text,
@@ -37,8 +39,8 @@ pub data Harvest {
   own_pond_id: Text?,
   list_price_now: Price,
   grade: Text,
-  kilos: Kilos,
-  price: Price?,
+  kilos: Int,
+  price: Money?,
   total: Money?,
 }
 
@@ -47,7 +49,7 @@ pub fn standing_of(found: FarmRequest, today: time.Date) -> Standing {
     id: found.id,
     status: found.request.status_on(today),
     confirmed: found.request.confirmed,
-    delivered: found.request.delivered(),
+    statement: found.request.statement(),
     step_count: found.request.history.size,
   }
 }
@@ -179,7 +181,23 @@ spec fn tells_of(harvest: Harvest, saved: Request, today: time.Date) -> Bool {
   has_expired = saved.status is :waiting and saved.terms.projection.week < today.monday()
   harvest.standing.status == (if has_expired { :expired } else { saved.status })
     and harvest.standing.confirmed == saved.confirmed
-    and harvest.standing.delivered == saved.history.last()?.kilos
+    and harvest.standing.statement == saved.history.last()?.statement
     and harvest.terms == saved.terms
     and harvest.history == saved.history
+    and adds_up(harvest, saved)
+}
+
+// A weighed harvest is paid by its lines, and a confirmed one is valued by its projected size.
+spec fn adds_up(harvest: Harvest, saved: Request) -> Bool {
+  ladder = saved.confirmed else return harvest.total is none
+  if saved.status is :canceled { return harvest.total is none }
+  if saved.history.last()?.statement is some(landed) {
+    return harvest.total?.units == cents_for(landed, ladder, landed.graded.size)
+      and harvest.kilos == landed.graded.sum(kilos => Int(kilos)) + landed.rejected
+  }
+
+  held = ladder.grade_of(saved.terms.projection.size)
+  harvest.grade == held.name
+    and harvest.price == held.price
+    and harvest.total?.units == held.price.units * saved.terms.projection.kilos
 }

@@ -25,6 +25,6 @@ test "saved weights and totals don't change" {
     ]
     farm.click("Closed")
     expect table_rows(farm, 7)
-      == ["East | Mar 1, 2027 | Any size | 1,650 kg | $6.40 | $10,560.00 | Accepted"]
+      == ["East | Mar 1, 2027 | Any size | 1,650 kg | $6.40 average | $10,560.00 | Accepted"]
   })
 }

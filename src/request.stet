@@ -3,6 +3,7 @@ import time
 import server/store
 import ../share/crop { Sample }
 import ../share/grades { Grade, Ladder }
+import ../share/statement { Statement }
 import ../share/units { Kilos, Money, Price }
 import ./calendar { day_number }
 import ./forecast { Deal, Projection }
@@ -45,7 +46,7 @@ pub table may_follow(earlier: Status, later: Status) -> Bool {
 // Anyone can give their farm any name, so the email address says whose it is.
 pub data Terms { farm_email: Text, pond_name: Text, projection: Projection, last_sample: Sample }
 
-// One line of a request's history. `by` is a name, and `kilos` is the weight that was recorded or
+// One line of a request's history. `by` is a name, and `statement` is the one that was recorded or
 // answered. Anyone can take any name, so `by_id` says whose account it was. An earlier release's
 // steps don't have that.
 pub data Step {
@@ -53,8 +54,23 @@ pub data Step {
   by: Text,
   at: Moment,
   note: Note = "",
-  kilos: Kilos? = none,
+  statement: Statement? = none,
   by_id: Text? = none,
+}
+
+pub Step is store.Row {
+  version = 2
+
+  fn upgrade(take old: StepV1) -> Step {
+    Step {
+      status: old.status,
+      by: old.by,
+      at: old.at,
+      note: old.note,
+      statement: old.kilos.map(kilos => Statement { graded: [kilos] }),
+      by_id: old.by_id,
+    }
+  }
 }
 
 // A pond's crops are numbered from 1. `confirmed` has the grades that the harvest is paid by.
@@ -97,23 +113,30 @@ pub spec fn is_open_in(saved: Request?, monday: Int) -> Bool {
     or (asked.status is :waiting and day_number(asked.terms.projection.week) >= monday)
 }
 
-// A weight can be corrected, so the last one counts.
-pub fn Request.delivered(self) -> Kilos? { @history.last()?.kilos }
+// A statement can be corrected, so the last one counts.
+pub fn Request.statement(self) -> Statement? { @history.last()?.statement }
 
 // What was delivered, or until then what's projected.
-pub fn Request.kilos(self) -> Kilos { @delivered() else @terms.projection.kilos }
+pub fn Request.kilos(self) -> Int { @statement()?.delivered() else @terms.projection.kilos }
 
-// The confirmed grade that holds the projected size.
-fn Request.confirmed_grade(self) -> Grade? { @confirmed?.grade_of(@terms.projection.size) }
+// The one grade that a list shows.
+pub fn Request.grade(self) -> Text {
+  ladder = @confirmed else return @terms.projection.grade
+  ladder.grades[@statement()?.main_position() else ladder.position_of(@terms.projection.size)].name
+}
 
-// The one grade and the one price that a list shows.
-pub fn Request.grade(self) -> Text { @confirmed_grade()?.name else @terms.projection.grade }
+// The one price that a list shows.
+pub fn Request.price(self) -> Money? {
+  ladder = try @confirmed
+  @statement()?.average_price(ladder) else ladder.grade_of(@terms.projection.size).price
+}
 
-pub fn Request.price(self) -> Price? { @confirmed_grade()?.price }
-
-// What that comes to at the confirmed price, unless the harvest was called off.
+// What the harvest comes to at its confirmed prices, unless it was called off.
 pub fn Request.total(self) -> Money? {
-  if @status is :canceled { none } else { (try @price()) * @kilos() }
+  if @status is :canceled { return none }
+  ladder = try @confirmed
+  if @statement() is some(landed) { return landed.total(ladder) }
+  ladder.grade_of(@terms.projection.size).price * @terms.projection.kilos
 }
 
 pub fn Request.deal(self) -> Deal? {
@@ -138,6 +161,18 @@ data RequestV1 {
 } where (price is not none) == status.has_price
 
 pub RequestV1 is store.Row
+
+// A weight was one figure.
+data StepV1 {
+  status: Status,
+  by: Text,
+  at: Moment,
+  note: Note = "",
+  kilos: Kilos? = none,
+  by_id: Text? = none,
+}
+
+pub StepV1 is store.Row
 
 fn any_size(price: Price) -> Ladder {
   claim result.grades.size == 1 and result.grades[0].price == price

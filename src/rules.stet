@@ -21,8 +21,8 @@ pub fn keeps_history(was: Request?, now: Request?) -> Bool {
     and later.history[..earlier.history.size] == earlier.history
 }
 
-// A farm is paid by the weight in the last step, so a weighing or an answer to it has one, and no
-// other step does.
+// A farm is paid by the statement in the last step, so a weighing or an answer to it has one, and
+// no other step does.
 pub fn records_step(was: Request?, now: Request?, by: Str, by_id: Str, at: Moment) -> Bool {
   later = now else return true
   if later.status is :expired { return later.history == was?.history }  // That's nobody's step.
@@ -33,9 +33,9 @@ pub fn records_step(was: Request?, now: Request?, by: Str, by_id: Str, at: Momen
     and step.by_id == by_id
     and step.at == at
     and match later.status {
-      :awaiting => (step.kilos else 0) > 0
-      :disputed | :accepted => true  // `answers_recorded_weight` covers these.
-      else => step.kilos is none
+      :awaiting => step.statement is some(landed) and landed.paid_kilos() > 0
+      :disputed | :accepted => true  // `answers_recorded_statement` covers these.
+      else => step.statement is none
     }
 }
 
@@ -67,9 +67,18 @@ pub fn leaves_weight_to_farm(was: Request?, now: Request?, is_own: Bool) -> Bool
   is_own or not is_weighed or (later.status.has_weight and not later.status.is_settled)
 }
 
-// A farm answers the very weight that a buyer recorded.
-pub fn answers_recorded_weight(was: Request?, now: Request?) -> Bool {
-  now?.status is not some(:disputed | :accepted) or now?.delivered() == was?.delivered()
+// No kilogram is in a grade that has no price, or goes unpaid with no reason.
+pub fn accounts_for_each_kilo(now: Request?) -> Bool {
+  later = now else return true
+  if later.status is not :awaiting { return true }
+  later.statement() is some(landed)
+    and later.confirmed?.grades.size == landed.graded.size
+    and (landed.rejected == 0 or not landed.reason.is_blank())
+}
+
+// A farm answers the very statement that a buyer recorded.
+pub fn answers_recorded_statement(was: Request?, now: Request?) -> Bool {
+  now?.status is not some(:disputed | :accepted) or now?.statement() == was?.statement()
 }
 
 pub fn keeps_accepted(was: Request?, now: Request?) -> Bool {

@@ -6,6 +6,7 @@ import tasks
 import extra/data_table { Query }
 import server/scenarios { kill, start, wait }
 import ../share/units { Money }
+import ../share/statement { all_medium }
 import ./deals { Cast, asking, cast, confirming }
 import ./growth { march, sample }
 import ./harvests { Standing }
@@ -135,7 +136,7 @@ fn decide(scene: Cast, event: Event, seen: Seen<Standing>) -> Bool {
       scene.buyer.post_call(Server.deals.confirm(seen, posted.number, [4, 5.2, 6.4], ""))
     }
     :decline => scene.buyer.post_call(Server.deals.decline(seen, "Full"))
-    :weigh => scene.buyer.post_call(Server.deals.weigh(seen, 1_650))
+    :weigh => scene.buyer.post_call(Server.deals.weigh(seen, all_medium(1_650)))
     :deny_delivery => scene.ann.post_call(Server.deals.deny_delivery(seen, "No truck"))
     :dispute => scene.ann.post_call(Server.deals.dispute(seen, "Too light"))
     :accept => scene.ann.post_call(Server.deals.accept(seen))

@@ -1,6 +1,7 @@
 import test_tabs { css }
 import server/scenarios { becomes_true }
 import ../share/units { Money }
+import ../share/statement { all_medium }
 import ./account { joined }
 import ./deals { Cast, cast, confirming }
 import ./harvests { table_rows }
@@ -18,9 +19,10 @@ test "a buyer pages through the closed requests, and searches all of them" {
     }
 
     _ = scene.agree(0)
-    scene.buyer.send(Server.deals.weigh(scene.seen(), 1_650))
+    scene.buyer.send(Server.deals.weigh(scene.seen(), all_medium(1_650)))
     scene.ann.send(Server.deals.accept(scene.seen()))
-    delivered = "ann | North | Mar 1, 2027 | Medium | 1,650 kg | $6.40 | $10,560.00 | Accepted"
+    delivered =
+      "ann | North | Mar 1, 2027 | Medium | 1,650 kg | $6.40 average | $10,560.00 | Accepted"
 
     tab = scene.buyer.open_tab("/harvests?shelf=closed")
     expect table_rows(tab, 8).size == 25 and not table_rows(tab, 8).has(delivered)

@@ -199,18 +199,26 @@ pub State is saved_state.Stored {
     kept_needs_farm = tx.keeps_rule("only its farm settles or undoes a weight", needs_farm)
     proved require kept_needs_farm
 
-    same_weight = requests.all_changes(before.requests, (_, was, now) => {
-      rules.answers_recorded_weight(inside(was), inside(now))
+    is_whole = requests.all_changes(before.requests, (_, _, now) => {
+      rules.accounts_for_each_kilo(inside(now))
     })
 
-    kept_same_weight = tx.keeps_rule("a farm answers the weight that was recorded", same_weight)
-    proved require kept_same_weight
+    kept_is_whole = tx.keeps_rule("each kilogram has a confirmed grade or a reason", is_whole)
+    proved require kept_is_whole
+
+    same_statement = requests.all_changes(before.requests, (_, was, now) => {
+      rules.answers_recorded_statement(inside(was), inside(now))
+    })
+
+    kept_same_statement =
+      tx.keeps_rule("a farm answers the statement that was recorded", same_statement)
+    proved require kept_same_statement
 
     is_final = requests.all_changes(before.requests, (_, was, now) => {
       rules.keeps_accepted(inside(was), inside(now))
     })
 
-    kept_is_final = tx.keeps_rule("an accepted weight never changes", is_final)
+    kept_is_final = tx.keeps_rule("an accepted statement never changes", is_final)
     proved require kept_is_final
 
     // The index `sold_crop` goes by crop numbers, so the rest keep those true to the pond.

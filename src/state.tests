@@ -1,6 +1,7 @@
 // These tests break each rule in `State.rules` on purpose. The mutations never do, so nothing else
 // would notice if a rule were weakened or removed.
 import ../share/grades { Grade, three_grades }
+import ../share/statement { Statement, all_medium }
 import ../share/units { Price }
 import ./forecast { Facts, facts_with, forecast_of }
 import ./growth { march }
@@ -24,7 +25,7 @@ fn step_of(by: Str, status: Status) -> Step {
     by,
     by_id: by,
     at: monday_morning,
-    kilos: if status.has_weight { some(1_650) } else { none },
+    statement: if status.has_weight { some(all_medium(1_650)) } else { none },
   }
 }
 
@@ -220,13 +221,14 @@ fn broken_history(status: Status, later: Status, history: List<Step>) -> Text? {
 
 test "a request's history is never rewritten" {
   rule = "a request's history is never rewritten"
-  (weighed, corrected) = (step_of("ann", :awaiting), Step { ..step_of("bea", :awaiting), kilos: 9 })
+  (weighed, corrected) =
+    (step_of("ann", :awaiting), Step { ..step_of("bea", :awaiting), statement: all_medium(9) })
   expect broken_history(:awaiting, :awaiting, [weighed, corrected]) is none
   expect broken_history(:awaiting, :awaiting, []) == rule
   expect broken_history(:awaiting, :awaiting, [corrected]) == rule
   expect broken_history(:awaiting, :awaiting, [corrected, weighed]) == rule
   altered = each(
-    Step { ..weighed, kilos: 9 },
+    Step { ..weighed, statement: all_medium(9) },
     Step { ..weighed, note: "Spoiled" },
     Step { ..weighed, by: "bo" },
     Step { ..weighed, at: monday_morning - 1h },
@@ -246,13 +248,18 @@ test "each step is added to the history, with its own status, name, account and 
     Step { ..confirmed, by_id: "ann" },
     Step { ..confirmed, by_id: none },
     Step { ..confirmed, at: monday_morning - 1h },
-    Step { ..confirmed, kilos: 1_650 },
+    Step { ..confirmed, statement: all_medium(1_650) },
   )
   expect broken_history(:waiting, :confirmed, [asked, untrue]) == rule
 }
 
 test "only a buyer can change what a delivery weighed, and never to nothing" {
-  unweighed = Step { ..step_of("bea", :awaiting), kilos: each(none, some(0)) }
+  all_rejected = Statement { graded: [0, 0, 0], rejected: 30, reason: "Soft" }
+  unweighed = Step {
+    ..step_of("bea", :awaiting),
+    statement: each(none, some(all_medium(0)), some(all_rejected)),
+  }
+
   expect broken_history(:awaiting, :awaiting, [step_of("ann", :awaiting), unweighed])
     == "each step is added to the history"
   expect broken_by(each("ann", "bo"), :awaiting, request_of("ann", :awaiting))
@@ -279,16 +286,33 @@ test "only its farm settles or undoes a weight" {
   )
 }
 
-test "a farm answers the weight that was recorded" {
-  answer = Step { ..step_of("ann", each(:disputed, :accepted)), kilos: each(1_649, 1_651) }
-  answered = with_history(request_of("ann", answer.status), [step_of("ann", :awaiting), answer])
-  expect broken_rule("ann", :awaiting, db => db.requests.put("first", answered))
-    == "a farm answers the weight that was recorded"
+test "each kilogram has a confirmed grade or a reason" {
+  landed = each(
+    Statement { graded: [0, 1_650] },
+    Statement { graded: [0, 0, 0, 1_650] },
+    Statement { graded: [0, 1_650, 0], rejected: 30, reason: " " },
+  )
+  corrected = Step { ..step_of("bea", :awaiting), statement: landed }
+  expect broken_history(:awaiting, :awaiting, [step_of("ann", :awaiting), corrected])
+    == "each kilogram has a confirmed grade or a reason"
 }
 
-test "an accepted weight never changes" {
+test "a farm answers the statement that was recorded" {
+  other = each(
+    all_medium(1_649),
+    all_medium(1_651),
+    Statement { graded: [0, 1_649, 1] },
+    Statement { graded: [0, 1_649, 0], rejected: 1, reason: "Soft" },
+  )
+  answer = Step { ..step_of("ann", each(:disputed, :accepted)), statement: other }
+  answered = with_history(request_of("ann", answer.status), [step_of("ann", :awaiting), answer])
+  expect broken_rule("ann", :awaiting, db => db.requests.put("first", answered))
+    == "a farm answers the statement that was recorded"
+}
+
+test "an accepted statement never changes" {
   expect broken_by("ann", :accepted, request_of("ann", :accepted))
-    == "an accepted weight never changes"
+    == "an accepted statement never changes"
   for later in Status.all {
     expect broken_by(each("ann", "bea"), :accepted, request_of("ann", later)) is not none
   }

@@ -5,6 +5,7 @@ import test_tabs { css }
 import extra/data_table { Query }
 import server/scenarios { becomes_true, checkpoint, kill, last_as_reply, start, wait }
 import ../share/units { Kilos }
+import ../share/statement { all_medium }
 import ./account { joined }
 import ./deals { Cast, asking, cast }
 import ./harvests { Standing, table_rows }
@@ -19,7 +20,7 @@ const to_ann = "MAIL ann@example.com"
 // Has the buyer confirm this week at $6.40 and record a weight, and returns the request's id.
 fn weighed_at(scene: Cast, kilos: Kilos) -> Text {
   id = scene.agree(0)
-  scene.buyer.send(Server.deals.weigh(scene.seen(), kilos))
+  scene.buyer.send(Server.deals.weigh(scene.seen(), all_medium(kilos)))
   id
 }
 
@@ -28,13 +29,13 @@ test "a buyer can't settle a harvest at 1 kg without the farm" {
     scene = cast()
     _ = scene.agree(0)
     if each(false, true) {
-      scene.buyer.send(Server.deals.weigh(scene.seen(), 1_650))
+      scene.buyer.send(Server.deals.weigh(scene.seen(), all_medium(1_650)))
       wait(168h)
     }
 
     wait(1m)
     since = checkpoint()
-    scene.buyer.send(Server.deals.weigh(scene.seen(), 1))
+    scene.buyer.send(Server.deals.weigh(scene.seen(), all_medium(1)))
     wait(1m)
     expect scene.ann.send(Server.harvests.list(:open, Query {})).total == 1
     expect not scene.latest().actions.is_empty()
@@ -48,11 +49,11 @@ test "a weight awaits the farm, and is final once that farm accepts it" with tes
     id = scene.agree(0)
     wait(1m)
     since = checkpoint()
-    bea.send(Server.deals.weigh(scene.seen(), 1_650))
+    bea.send(Server.deals.weigh(scene.seen(), all_medium(1_650)))
     wait(1m)
     expect last_as_reply(since.outgoing_calls(to_ann)).body.lines()[0]
       == "https://app.example/harvests/{id}"
-    row = "North | Mar 1, 2027 | Medium | 1,650 kg | $6.40 | $10,560.00"
+    row = "North | Mar 1, 2027 | Medium | 1,650 kg | $6.40 average | $10,560.00"
     (office, farm) = (bea.open_tab("/harvests"), scene.ann.open_tab("/harvests"))
     expect table_rows(office, 8) == ["ann | {row} | Awaiting the farm"]
     expect table_rows(farm, 7) == ["{row} | Awaiting the farm"]
@@ -65,17 +66,17 @@ test "a weight awaits the farm, and is final once that farm accepts it" with tes
 
     expect joined("bo").send(accepting) fails e and e.kind is :not_found
     for step in ["North", "Accept the weight"] { farm.click(step) }
-    expect farm.is_visible("1,650 kg at $6.40 a kg comes to $10,560.00.")
+    expect farm.is_visible("1,650 kg comes to $10,560.00.")
     farm.click("Accept it")
-    expect farm.texts(css(".stats dt"))
-      == ["Delivered weight", "Confirmed for Medium", "Delivered total"]
+    expect farm.texts(css(".stats dt")) == ["Delivered weight", "Average price", "Delivered total"]
     farm.visit("/harvests?shelf=closed")
     expect table_rows(farm, 7) == ["{row} | Accepted"]
     expect scene.buyer.send(Server.harvests.list(:open, Query {})).total == 0
 
     for _ in 0..2 {
       final = "The farm has accepted the weight, so it's final."
-      expect scene.buyer.send(Server.deals.weigh(scene.seen(), 1)) fails e and e.message == final
+      expect scene.buyer.send(Server.deals.weigh(scene.seen(), all_medium(1))) fails e
+        and e.message == final
       expect scene.ann.send(Server.deals.dispute(scene.seen(), "No")) fails e and e.message == final
       expect scene.ann.send(Server.deals.deny_delivery(scene.seen(), "No")) fails e
         and e.message == final
@@ -112,11 +113,11 @@ test "an answer is refused if the weight has changed since it was shown" with te
     farm = scene.ann.open_tab("/harvests/{weighed_at(scene, 1_650)}")
     farm.click("Accept the weight")
     stale = Server.deals.accept(scene.seen())
-    scene.buyer.send(Server.deals.weigh(scene.seen(), 1_600))
+    scene.buyer.send(Server.deals.weigh(scene.seen(), all_medium(1_600)))
     expect scene.ann.send(stale) fails e and e.code == "changed_elsewhere"
 
     // The new weight reaches the open dialog, where she may not have noticed it.
-    expect becomes_true(15s, () => farm.is_visible("1,600 kg at $6.40 a kg comes to $10,240.00."))
+    expect becomes_true(15s, () => farm.is_visible("1,600 kg comes to $10,240.00."))
     farm.click("Accept it")
     expect scene.latest().standing.status is :awaiting
     farm.click("Accept it")
@@ -129,7 +130,10 @@ test "an answer is refused if the weight was changed and changed back" {
     scene = cast()
     _ = weighed_at(scene, 1_650)
     stale = Server.deals.accept(scene.seen())
-    for kilos in [1_600, 1_650] { scene.buyer.send(Server.deals.weigh(scene.seen(), kilos)) }
+    for kilos in [1_600, 1_650] {
+      scene.buyer.send(Server.deals.weigh(scene.seen(), all_medium(kilos)))
+    }
+
     expect scene.ann.send(stale) fails e and e.code == "changed_elsewhere"
   })
 }
@@ -145,7 +149,7 @@ test "a farm disputes a weight, and accepts the next" with test_tabs {
     expect farm.is_visible("Say why, in up to 500 characters.")
     farm.type("Reason", "Our scale said 1,650")
     farm.click("Dispute it")
-    row = "North | Mar 1, 2027 | Medium | 1 kg | $6.40 | $6.40 | Disputed"
+    row = "North | Mar 1, 2027 | Medium | 1 kg | $6.40 average | $6.40 | Disputed"
     expect table_rows(scene.ann.open_tab("/harvests"), 7) == [row]
     expect table_rows(scene.buyer.open_tab("/harvests"), 8) == ["ann | {row}"]
 
@@ -159,7 +163,7 @@ test "a farm disputes a weight, and accepts the next" with test_tabs {
     office = scene.buyer.open_tab("/harvests/{id}")
     expect office.is_visible("“Our scale said 1,650”")
     office.click("Correct the weight")
-    office.type("Weight (kg)", "1650")
+    office.type("Medium (kg)", "1650")
     office.click("Record it")
     wait(1m)
     expect since.outgoing_calls(to_ann).size == 1
@@ -183,7 +187,7 @@ test "a farm says that nothing was delivered, and has its price and forecast bac
     Cast { buyer, ann, pond_id } = scene
     id = scene.agree(0)
     before = ann.send(Server.ponds.one(pond_id))
-    buyer.send(Server.deals.weigh(scene.seen(), 1_650))
+    buyer.send(Server.deals.weigh(scene.seen(), all_medium(1_650)))
     if each(false, true) { ann.send(Server.deals.dispute(scene.seen(), "Too heavy")) }
     expect buyer.send(Server.deals.deny_delivery(scene.seen(), "Oops")) fails e
       and e.kind is :forbidden
@@ -246,18 +250,18 @@ test "of a correction and the farm's three answers at once, just one succeeds" {
       seen = scene.seen()
       callers = [copy scene.buyer, copy scene.ann, copy scene.ann, copy scene.ann]
       racing = [
-        Server.deals.weigh(seen, 1),
+        Server.deals.weigh(seen, all_medium(1)),
         Server.deals.accept(seen),
         Server.deals.dispute(seen, "Too light"),
         Server.deals.deny_delivery(seen, "No truck"),
       ]
       won = tasks.map_index(4, i => callers[i].post_call(racing[i]).status() < 300)
-      Standing { status, delivered, .. } = scene.latest().standing
+      Standing { status, statement: landed, .. } = scene.latest().standing
       expect won == [
-        status is :awaiting and delivered == 1,
-        status is :accepted and delivered == 1_650,
-        status is :disputed and delivered == 1_650,
-        status is :confirmed and delivered is none,
+        status is :awaiting and landed == all_medium(1),
+        status is :accepted and landed == all_medium(1_650),
+        status is :disputed and landed == all_medium(1_650),
+        status is :confirmed and landed is none,
       ]
       expect won.count(it => it) == 1
     })
@@ -287,7 +291,8 @@ test "a farmer who is made a buyer still answers their own weight, and can't cor
     seen = scene.seen()
     scene.buyer.send(Server.people.set_role(id_of(scene.buyer, "ann"), :buyer))
     expect scene.ann.send(Server.harvests.one(id)).actions == [:deny_delivery, :dispute, :accept]
-    expect scene.ann.send(Server.deals.weigh(seen, 9_000)) fails e and e.kind is :forbidden
+    expect scene.ann.send(Server.deals.weigh(seen, all_medium(9_000))) fails e
+      and e.kind is :forbidden
     scene.ann.send(Server.deals.accept(seen))
   })
 }

@@ -43,21 +43,23 @@ try {
   const intake = await buyer("intake/by_week")
   assert.equal(intake.reduce((sum, week) => sum + week.cost, 0), 4_000_000_000_000)
 
-  // Each harvest is moved to this week, and goes through every answer to the largest weight.
-  const [reason, kilos] = ["🦐".repeat(500), 20_000_000]
+  // Each harvest is moved to this week, and goes through every answer to the largest statement.
+  const reason = "🦐".repeat(500)
+  const landed = { graded: grades.map(() => 999_000), rejected: 20_000, reason }
   for (const { pond, outlook } of reports) {
     const seen = async () => (await farm("ponds/one", { id: pond.id })).harvest.standing
     await farm("deals/call_off", { seen: await seen(), reason })
     await farm("deals/ask", { pond_id: pond.id, seen: outlook.ready.weeks[0].projection, note: "" })
     await buyer("deals/confirm", { seen: await seen(), list_number: 1, offered, note: "" })
     for (const answer of ["dispute", "deny_delivery", "accept"]) {
-      await buyer("deals/weigh", { seen: await seen(), kilos })
+      await buyer("deals/weigh", { seen: await seen(), landed })
       await farm(`deals/${answer}`, { seen: await seen(), ...(answer !== "accept" && { reason }) })
     }
   }
 
   const accepted = await buyer("harvests/list", { shelf: "closed", query: { search: "accepted", page_size: 200 } })
-  assert.equal(accepted.rows.reduce((sum, harvest) => sum + harvest.total, 0), 4_000_000_000_000)
+  const paid = 200 * 999_000 * 10_500 // The twenty prices add up to $10,500.
+  assert.equal(accepted.rows.reduce((sum, harvest) => sum + harvest.total, 0), paid)
 } finally {
   server.kill()
 }

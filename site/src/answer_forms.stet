@@ -1,10 +1,8 @@
 // The forms in which a request is answered.
 import calls { Seen }
-import ../../share/units { Kilos }
 import ../../src/deals
 import ../../src/harvests { Harvest, Standing }
 import ./format
-import ./layout { Field }
 
 pub view DeclineForm(seen: Seen<Standing>, on.close) {
   <form
@@ -44,37 +42,6 @@ pub view CallOffForm(seen: Seen<Standing>, on.close) {
     </hgroup>
     <ReasonField hint="The farm and the buyer can both read this."/>
     <Buttons submit="Call it off" on.cancel={on.close()}/>
-  </form>
-}
-
-pub view WeighForm(harvest: Harvest, seen: Seen<Standing>, on.close) {
-  var weighed: Kilos? = none
-
-  <form
-    on.submit={
-      await Server.deals.weigh(seen, form)
-      await on.close()
-    }
-  >
-    <hgroup>
-      <h2>"What was delivered?"</h2>
-      <p>"The farm projected {format.kilos(harvest.terms.projection.kilos)}."</p>
-    </hgroup>
-    <Field
-      label="Weight (kg)"
-      name="kilos"
-      inputmode="numeric"
-      value={edit @weighed}
-      required
-      autofocus
-    />
-    if @weighed is some(kilos) and harvest.price is some(price) {
-      <p class="alert" role="status">
-        "At {format.money(price)} a kg, that comes to {format.money(price * kilos)}."
-      </p>
-    }
-    <p class="muted">"The farm will be mailed. The weight isn't final until they accept it."</p>
-    <Buttons submit="Record it" on.cancel={on.close()}/>
   </form>
 }
 
@@ -130,9 +97,9 @@ pub view DenyDeliveryForm(seen: Seen<Standing>, on.close) {
 }
 
 view RecordedWeight(harvest: Harvest) {
-  if harvest.standing.delivered is some(kilos) and harvest.price is some(price) {
+  if harvest.standing.statement is not none and harvest.total is some(total) {
     <p class="alert" role="status">
-      "{format.kilos(kilos)} at {format.money(price)} a kg comes to {format.money(price * kilos)}."
+      "{format.kilos(harvest.kilos)} comes to {format.money(total)}."
     </p>
   }
 }

@@ -5,9 +5,10 @@ import ../../src/access { Action }
 import ../../src/deals
 import ../../src/harvests { Harvest }
 import ./answer_forms {
-  AcceptForm, CallOffForm, DeclineForm, DenyDeliveryForm, DisputeForm, WeighForm, WithdrawForm,
+  AcceptForm, CallOffForm, DeclineForm, DenyDeliveryForm, DisputeForm, WithdrawForm,
 }
 import ./price_form { PriceForm }
+import ./weigh_form { WeighForm }
 
 table label(action: Action, is_weighed: Bool) -> Str {
   :withdraw      | _     => "Withdraw"
@@ -23,7 +24,7 @@ table label(action: Action, is_weighed: Bool) -> Str {
 
 pub view HarvestActions(harvest: Harvest) {
   live decision = calls.deciding_on(harvest.standing)
-  live is_weighed = harvest.standing.delivered is not none
+  live is_weighed = harvest.standing.statement is not none
   var chosen: Action? = none
 
   fn close() { @chosen = none }
@@ -48,7 +49,15 @@ pub view HarvestActions(harvest: Harvest) {
         :deny_delivery => <DenyDeliveryForm seen={@decision.seen} on.close={close()}/>
         :dispute => <DisputeForm harvest={harvest} seen={@decision.seen} on.close={close()}/>
         :accept => <AcceptForm harvest={harvest} seen={@decision.seen} on.close={close()}/>
-        :weigh => <WeighForm harvest={harvest} seen={@decision.seen} on.close={close()}/>
+        :weigh => {
+          confirmed = harvest.standing.confirmed else panic("only a confirmed harvest is weighed")
+          <WeighForm
+            harvest={harvest}
+            confirmed={confirmed}
+            seen={@decision.seen}
+            on.close={close()}
+          />
+        }
       }
     </dialog.Dialog>
   }

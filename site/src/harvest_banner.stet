@@ -25,13 +25,15 @@ pub view HarvestBanner(harvest: Harvest) {
 fn summary(harvest: Harvest) -> Text {
   projection = harvest.terms.projection
   week = "the week of {format.day(projection.week)}"
-  (per_kilo, delivered) = (harvest.price else 0, harvest.standing.delivered else 0)
-  (price, total) = (format.money(per_kilo), format.money(per_kilo * delivered))
+  (price, total) = (format.money(harvest.price else 0), format.money(harvest.total else 0))
+  rejected = harvest.standing.statement?.rejected else 0
+  unpaid = if rejected > 0 { ", less {format.kilos(rejected)} rejected," } else { "" }
+  weighed = "{format.kilos(harvest.kilos)}{unpaid} for {total}, an average of {price} a kg"
   match harvest.standing.status {
     :confirmed => "The buyer will pay for each grade that lands in {week} at its confirmed price, whatever happens to the price list."
-    :awaiting => "The buyer recorded {format.kilos(delivered)} at {price} a kg, which comes to {total}. It isn't final until you accept it."
-    :disputed => "You disputed {format.kilos(delivered)} at {price} a kg. The buyer can record the weight again, or you can still accept this one."
-    :accepted => "You delivered {format.kilos(delivered)} at {price} a kg, which comes to {total}."
+    :awaiting => "The buyer recorded {weighed}. It isn't final until you accept it."
+    :disputed => "You disputed {weighed}. The buyer can record the weight again, or you can still accept this one."
+    :accepted => "You delivered {weighed}."
     :canceled => "The harvest in {week} was called off. You can ask for another."
     :declined => "The buyer declined {week}. You can ask for another."
     :expired => "There was no answer before {week} ended. You can ask again."

@@ -65,18 +65,23 @@ view Figures(harvest: Harvest) {
     else => "Projected"
   }
 
-  confirmed = harvest.price
-  price = confirmed else harvest.list_price_now
+  price = harvest.price else harvest.list_price_now
 
   <dl class="stats">
     <div><dt>"{kind} weight"</dt><dd>{format.kilos(kilos)}</dd></div>
     <div>
       <dt>
-        if confirmed is none { "List price today" } else { "Confirmed for {harvest.grade}" }
+        if harvest.standing.statement is not none {
+          "Average price"
+        } else if harvest.standing.confirmed is not none {
+          "Confirmed for {harvest.grade}"
+        } else {
+          "List price today"
+        }
       </dt>
       <dd>"{format.money(price)} a kg"</dd>
     </div>
-    <div><dt>"{kind} total"</dt><dd>{format.money(price * kilos)}</dd></div>
+    <div><dt>"{kind} total"</dt><dd>{format.money(harvest.total else (price * kilos))}</dd></div>
   </dl>
 }
 
@@ -104,8 +109,8 @@ view Requested(terms: Terms) {
 
 fn title_of(history: [Step], position: Size) -> Text {
   step = history[position]
-  was_weighed = position > 0 and history[position - 1].kilos is not none
-  weight = step.kilos.map(kilos => " at {format.kilos(kilos)}") else ""
+  was_weighed = position > 0 and history[position - 1].statement is not none
+  weight = step.statement.map(landed => " at {format.kilos(landed.delivered())}") else ""
   match step.status {
     :waiting => "Requested by {step.by}"
     :confirmed if was_weighed => "Reported as not delivered by {step.by}"

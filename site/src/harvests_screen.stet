@@ -5,7 +5,7 @@ import time
 import extra/data_table { Query, ServerPage }
 import widgets/tabs
 import ../../share/shelf { max_sorts, Shelf }
-import ../../share/units { Kilos, Money, Price }
+import ../../share/units { Money }
 import ../../src/account
 import ../../src/harvests { Harvest }
 import ../../src/prices
@@ -91,8 +91,9 @@ data HarvestRow {
   pond: Text,
   week: time.Date,
   grade: Text,
-  kilos: Kilos,
-  price: Price?,
+  kilos: Int,
+  price: Money?,
+  is_average: Bool,
   total: Money?,
   status: Status,
 }
@@ -108,6 +109,7 @@ fn row_of(harvest: Harvest) -> HarvestRow {
     grade: harvest.grade,
     kilos: harvest.kilos,
     price: harvest.price,
+    is_average: harvest.standing.statement is not none,
     total: harvest.total,
     status: harvest.standing.status,
   }
@@ -160,7 +162,10 @@ view Cell(row: HarvestRow, field: Str) {
     "week" => "{locale.date(row.week)}"
     "grade" => "{row.grade}"
     "kilos" => "{format.kilos(row.kilos)}"
-    "price" => "{row.price.map(price => format.money(price)) else "–"}"
+    "price" => {
+      "{row.price.map(format.money) else "–"}"
+      if row.is_average { <small class="muted">" average"</small> }
+    }
     "total" => "{row.total.map(format.money) else "–"}"
     else => <StatusBadge status={row.status}/>
   }
