@@ -44,8 +44,12 @@ fieldset[name=code] { display: contents }
 /* Forms */
 .field { display: grid; gap: 0.25rem; align-content: start }
 .field-pair { display: grid; grid-template-columns: repeat(auto-fit, minmax(11rem, 1fr)); gap: 1rem }
-.grade-fields { display: grid; grid-template-columns: repeat(auto-fill, minmax(8.5rem, 1fr)); gap: 0.75rem 1rem; overflow-wrap: anywhere }
-.grade-fields input { width: 100%; min-width: 0 }
+.grade-fields { display: grid; gap: 0.75rem; overflow-wrap: anywhere }
+.grade-fields .field { grid-template-columns: minmax(0, 1fr) 7rem; align-items: center; gap: 0 0.75rem }
+.grade-fields label { display: contents }
+.grade-fields input { grid-area: 1 / 2 / 3; width: 100%; min-width: 0; text-align: end }
+.grade-fields .muted { grid-area: 2 / 1 }
+.grade-fields .field-error { grid-column: 1 / -1 }
 .form-dialog { width: 34rem }
 
 /* A farm's ponds */
@@ -95,6 +99,18 @@ tr:has(.best-week) { --row-background: var(--coral-soft) }
 .history li { display: grid; gap: 0.15rem; margin: 0; padding-inline-start: 0.85rem; border-inline-start: 3px solid var(--border); overflow-wrap: anywhere }
 .history li:last-child { border-color: var(--chart-1) }
 .history p { margin: 0; white-space: pre-line }
+.statement { display: grid; grid-template-columns: minmax(0, 1fr); gap: 0.5rem; min-width: 0 }
+.statement p { margin: 0; overflow-wrap: anywhere; white-space: pre-line }
+.statement tbody tr:last-child { font-weight: 650 }
+.history .statement { margin-block: 0.25rem }
+
+/* A grade's name gives way, so that no figure is cut off on a phone. */
+:is(.statement, .confirmed-grades) td.wrap { min-width: 0; overflow-wrap: anywhere }
+:is(.statement, .confirmed-grades) :is(th, td) { padding-inline: 0.25rem }
+
+@media (max-width: 40rem) {
+  :is(.statement, .confirmed-grades) table { font-size: 0.8rem }
+}
 
 /* On a phone, the table of weeks keeps only the columns that the chart doesn't show. */
 @media (max-width: 40rem) {

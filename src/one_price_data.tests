@@ -6,6 +6,7 @@ import server/scenarios
 import ./account { signed_in }
 import ./harvests { table_rows }
 import ./main { play_with }
+import ./statements { statement_lines }
 
 with scenarios, test_tabs
 
@@ -26,5 +27,37 @@ test "saved weights and totals don't change" {
     farm.click("Closed")
     expect table_rows(farm, 7)
       == ["East | Mar 1, 2027 | Any size | 1,650 kg | $6.40 average | $10,560.00 | Accepted"]
+    farm.click("East")
+    expect statement_lines(farm, each(".latest-statement", ".history")) == [
+      "Any size | 1,650 kg | $6.40 | $10,560.00",
+      "Rejected | 0 kg | – | Unpaid",
+      "In all | 1,650 kg | – | $10,560.00",
+    ]
+  })
+}
+
+test "a request that was waiting is confirmed with a price for each grade" {
+  play_on_one_price_data(() => {
+    office = signed_in("admin").open_tab("/harvests")
+    for step in ["North", "Confirm prices", "Confirm"] { office.click(step) }
+    expect table_rows(office, 3) == [
+      "Small | Under 15.0 g | $4.00",
+      "Medium | 15.0 g to 19.9 g | $5.00",
+      "Large | 20.0 g and over | $6.50",
+    ]
+  })
+}
+
+test "a harvest that was confirmed is weighed in its one grade" {
+  play_on_one_price_data(() => {
+    office = signed_in("admin").open_tab("/harvests")
+    office.click("South")
+    expect table_rows(office, 3) == ["Any size | 0.0 g and over | $6.40"]
+    office.click("Record the delivery")
+    office.type("Any size (kg)", "1600")
+    office.type("Rejected (kg)", "50")
+    office.type("Reason for rejecting", "Soft shell")
+    office.click("Record it")
+    expect statement_lines(office).last() == "In all | 1,650 kg | – | $10,240.00"
   })
 }

@@ -3,6 +3,7 @@ import calls { Seen }
 import ../../src/deals
 import ../../src/harvests { Harvest, Standing }
 import ./format
+import ./statement_table { StatementTable }
 
 pub view DeclineForm(seen: Seen<Standing>, on.close) {
   <form
@@ -53,10 +54,11 @@ pub view AcceptForm(harvest: Harvest, seen: Seen<Standing>, on.close) {
     }
   >
     <hgroup>
-      <h2>"Accept this weight?"</h2>
-      <p>"The weight and the total are then final, and nobody can change them."</p>
+      // With the focus here, a long statement opens at its top.
+      <h2 tabindex="-1" autofocus>"Accept this statement?"</h2>
+      <p>"Every line and the total are then final, and nobody can change them."</p>
     </hgroup>
-    <RecordedWeight harvest={harvest}/>
+    <Recorded standing={harvest.standing}/>
     <Buttons submit="Accept it" on.cancel={on.close()}/>
   </form>
 }
@@ -69,11 +71,11 @@ pub view DisputeForm(harvest: Harvest, seen: Seen<Standing>, on.close) {
     }
   >
     <hgroup>
-      <h2>"Dispute this weight"</h2>
+      <h2>"Dispute this statement"</h2>
       <p>"The buyer can then record it again. Until they do, you can still accept it."</p>
     </hgroup>
-    <RecordedWeight harvest={harvest}/>
-    <ReasonField hint="The buyer will read this, so give your own weight if you have one."/>
+    <Recorded standing={harvest.standing}/>
+    <ReasonField hint="The buyer will read this, so give your own weights if you have them."/>
     <Buttons submit="Dispute it" on.cancel={on.close()}/>
   </form>
 }
@@ -96,10 +98,11 @@ pub view DenyDeliveryForm(seen: Seen<Standing>, on.close) {
   </form>
 }
 
-view RecordedWeight(harvest: Harvest) {
-  if harvest.standing.statement is not none and harvest.total is some(total) {
+view Recorded(standing: Standing) {
+  if standing.statement is some(landed) and standing.confirmed is some(confirmed) {
+    <StatementTable landed={landed} confirmed={confirmed}/>
     <p class="alert" role="status">
-      "{format.kilos(harvest.kilos)} comes to {format.money(total)}."
+      "{format.kilos(landed.delivered())} comes to {format.money(landed.total(confirmed))}."
     </p>
   }
 }

@@ -1,5 +1,6 @@
 // One request, which its farmer and the buyers see alike.
 import locale
+import ../../share/grades { Ladder }
 import ../../src/account
 import ../../src/harvests { Harvest }
 import ../../src/people
@@ -8,6 +9,7 @@ import ./confirmed_grades { ConfirmedGrades }
 import ./format
 import ./harvest_actions { HarvestActions }
 import ./layout { Shell }
+import ./statement_table { StatementTable }
 import ./status { StatusBadge }
 
 view HarvestScreen(id: Text) at "/harvests/{id}" in Shell {
@@ -37,7 +39,15 @@ view HarvestScreen(id: Text) at "/harvests/{id}" in Shell {
   <Figures harvest={@harvest}/>
   <div class="panels">
     <div class="stack">
-      if @harvest.standing.confirmed is some(ladder) { <ConfirmedGrades ladder={ladder}/> }
+      if @harvest.standing.confirmed is some(confirmed) {
+        if @harvest.standing.statement is some(landed) {
+          <div class="card stack latest-statement">
+            <h2>"Statement"</h2>
+            <StatementTable landed={landed} confirmed={confirmed}/>
+          </div>
+        }
+        <ConfirmedGrades ladder={confirmed}/>
+      }
       <Requested terms={@terms}/>
     </div>
     <div class="card stack">
@@ -47,6 +57,7 @@ view HarvestScreen(id: Text) at "/harvests/{id}" in Shell {
           <HistoryLine
             title={title_of(@harvest.history, i)}
             step={step}
+            confirmed={@harvest.standing.confirmed}
             farm_id={@harvest.farm_id}
             is_for_buyer={@me.is_buyer}
           />
@@ -119,10 +130,15 @@ fn title_of(history: [Step], position: Size) -> Text {
   }
 }
 
-view HistoryLine(title: Str, step: Step, farm_id: Str, is_for_buyer: Bool) {
+view HistoryLine(title: Str, step: Step, confirmed: Ladder?, farm_id: Str, is_for_buyer: Bool) {
   <li>
     <strong>{title}</strong>
     if not step.note.is_blank() { <p>"“{step.note}”"</p> }
+
+    // An answer is to the statement above it, so that isn't repeated.
+    if step.status is :awaiting and step.statement is some(landed) and confirmed is some(ladder) {
+      <StatementTable landed={landed} confirmed={ladder}/>
+    }
 
     // Anyone can take any name, so this goes by the account.
     if step.by_id is some(by_id) {
