@@ -116,6 +116,12 @@ pub fn request_ids(db: State, user: User, unsettled_only: Bool) -> List<Text> {
   }
 }
 
+// Every farm's requests for this week that have a statement, accepted or not.
+pub fn weighed_ids(db: State, user: User, monday: time.Date) -> List<Text> {
+  check_buyer(user)
+  db.requests.all_with_key(it => it.weighed_week, monday).keys()
+}
+
 // The user's request that's confirmed or weighed for one of their crops.
 pub fn sale(db: State, user: User, pond_id: Str, crop: Int) -> FarmRequest? {
   claim if result is some(found) {

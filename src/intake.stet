@@ -1,4 +1,4 @@
-// How much shrimp the packing house can expect in each of the coming weeks.
+// How much shrimp the packing house can expect in each of the coming weeks, and how much has come.
 import time
 import server/backend { Now, ServerZone, User }
 import server/members { Members }
@@ -9,8 +9,16 @@ import ./forecast { harvest_day, week_count }
 import ./request { Request }
 import ./state { database, State }
 
-// `cost` is what the confirmed kilograms come to at their confirmed prices.
-pub data IntakeWeek { key monday: time.Date, confirmed: Int = 0, waiting: Int = 0, cost: Money = 0 }
+// `confirmed` and `waiting` are the kilograms that are still to come, and `cost` is what the
+// confirmed ones come to.
+pub data IntakeWeek {
+  key monday: time.Date,
+  confirmed: Int = 0,
+  waiting: Int = 0,
+  cost: Money = 0,
+  delivered: Int = 0,
+  delivered_total: Money = 0,
+}
 
 export query by_week(
   user: User,
@@ -42,6 +50,14 @@ pub fn by_week_in(
 
     for edit week in weeks {
       if week.monday == found.request.week() { week.add(found.request) }
+    }
+  }
+
+  for edit week in weeks {
+    for id in access.weighed_ids(db, user, week.monday) {
+      weighed = access.request(db, user, id).request
+      week.delivered += weighed.kilos()
+      week.delivered_total += weighed.total() else panic("a weighed harvest has prices")
     }
   }
 

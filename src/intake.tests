@@ -1,8 +1,10 @@
 import test_tabs { css }
 import server/scenarios
+import ../share/statement { Statement, all_medium }
 import ./account { joined }
 import ./deals { Cast, cast }
 import ./main { play }
+import ./people { id_of }
 import ./ponds { add_sampled_pond, details_for }
 
 with scenarios, test_tabs
@@ -33,5 +35,35 @@ test "a buyer sees each week's confirmed and waiting weight, without what's with
 
     expect bo.open_tab("/harvests").count(css(".intake")) == 0
     expect bo.send(Server.intake.by_week()) fails e and e.kind is :forbidden
+  })
+}
+
+test "a week has each delivery's last statement, accepted or not, apart from what's to come" {
+  play(() => {
+    scene = cast()
+    ponds = ["A", "B", "C", "D"].map(name => {
+      Cast { ..scene, pond_id: add_sampled_pond(scene.ann, details_for(name)) }
+    })
+
+    _ = scene.ask(0)
+    for pond in ponds { _ = pond.agree(0) }
+    for pond in ponds[..3] {
+      scene.buyer.send(Server.deals.weigh(pond.seen(), all_medium(1_000)))
+    }
+
+    corrected = Statement { graded: [100, 0, 200], rejected: 7, reason: "Soft shell" }
+    scene.buyer.send(Server.deals.weigh(ponds[0].seen(), corrected))
+    scene.ann.send(Server.deals.dispute(ponds[1].seen(), "Too light"))
+    scene.ann.send(Server.deals.accept(ponds[2].seen()))
+
+    tab = scene.buyer.open_tab("/harvests")
+    expect tab.texts(css(".intake li p")) == ["2,307 kg delivered for $14,720"]
+    expect tab.texts(css(".intake li span"))[..2]
+      == ["Still to come: 1,700 kg for $10,880, 1,700 kg waiting", "Nothing yet"]
+    expect tab.attribute(css(".intake li:nth-child(1) rect.delivered"), "width") == "40"
+    expect tab.attribute(css(".intake li:nth-child(1) rect.confirmed"), "width") == "70"
+
+    scene.buyer.send(Server.people.set_disabled(id_of(scene.buyer, "ann"), true))
+    expect scene.buyer.send(Server.intake.by_week())[0].delivered == 2_307
   })
 }

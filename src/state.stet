@@ -1,5 +1,6 @@
 // What the server saves, and the rules that it follows. Rows are held in memory, and each change is
 // synced to a log on disk before the reply is sent.
+import time
 import server/members
 import server/private_rows { Private }
 import server/saved_state
@@ -22,6 +23,7 @@ pub data Pond { name: PondName, estimates: Estimates, crop: Int = 1, samples: Sa
 pub data RequestIndexes {
   farm: store.Index<Text>,
   is_settled: store.Index<Bool>,
+  weighed_week: store.Index<time.Date>,
   crop: store.Index<(Text, Int)>,
   open_crop: store.Index<(Text, Int)>,
   sold_crop: store.Index<(Text, Int)>,
@@ -32,6 +34,7 @@ pub RequestIndexes is store.Indexes<Text, Private<Request>> {
     @farm.add(stored.owner)
     saved = stored.read_for_index(@crop)
     @is_settled.add(saved.status.is_settled)
+    if saved.status.has_weight { @weighed_week.add(saved.week()) }
     @crop.add((saved.pond_id, saved.crop))
     if saved.status.is_open() { @open_crop.add((saved.pond_id, saved.crop)) }
 

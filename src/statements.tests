@@ -55,6 +55,8 @@ test "both sides see what each grade came to, at prices that a new list doesn't 
     expect table_rows(office, 8) == [
       "ann | North | Mar 15, 2027 | Medium | 1,880 kg | $5.62 average | $10,400.00 | Awaiting the farm",
     ]
+    expect office.texts(css(".intake li span"))[0] == "Nothing still to come"
+    expect office.texts(css(".intake li p")) == ["1,880 kg delivered for $10,400"]
     expect scene.ann.open_tab("/ponds/{scene.pond_id}")
       .screen()
       .contains(
@@ -210,5 +212,6 @@ test "equal grades are listed as the larger, and a denied delivery has its price
     expect table_rows(office, 8)
       == ["ann | North | Mar 15, 2027 | Large | 1,920 kg | $6.40 | $12,288.00 | Confirmed"]
     expect office.texts(css(".intake li span"))[..2] == ["1,920 kg for $12,288", "Nothing yet"]
+    expect office.count(css(".intake li p")) == 0
   })
 }

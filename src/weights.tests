@@ -57,7 +57,7 @@ test "a weight awaits the farm, and is final once that farm accepts it" with tes
     (office, farm) = (bea.open_tab("/harvests"), scene.ann.open_tab("/harvests"))
     expect table_rows(office, 8) == ["ann | {row} | Awaiting the farm"]
     expect table_rows(farm, 7) == ["{row} | Awaiting the farm"]
-    expect office.texts(css(".intake li span"))[0] == "Nothing yet"
+    expect office.texts(css(".intake li span"))[0] == "Nothing still to come"
 
     accepting = Server.deals.accept(scene.seen())
     for staff in [bea, copy scene.buyer] {
