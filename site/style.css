@@ -70,6 +70,7 @@ h1 { overflow-wrap: anywhere }
 .footnote { max-width: none; margin-block: 0; font-size: 0.85rem }
 tr:has(.best-week) { --row-background: var(--coral-soft) }
 .week-table { min-width: 0 }
+.edge-mark { font-size: 0.75rem; line-height: 1.3 }
 .panel-top { display: flex; align-items: center; justify-content: space-between; gap: 1rem }
 .card h2 { margin: 0 }
 .sample-form { display: grid; grid-template-columns: 1fr 1fr auto; gap: 0.75rem; align-items: start }
@@ -115,4 +116,5 @@ tr:has(.best-week) { --row-background: var(--coral-soft) }
 /* On a phone, the table of weeks keeps only the columns that the chart doesn't show. */
 @media (max-width: 40rem) {
   .week-table tr > :is(:nth-child(-n + 4):not(:first-child), :nth-child(6), :nth-child(8)) { display: none }
+  .edge-mark { white-space: normal }
 }

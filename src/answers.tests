@@ -31,7 +31,7 @@ test "a confirmed price survives new prices, new grades and a restart" with test
     expect tab.texts(css(".stats dd")) == ["1,920 kg", "$6.40 a kg", "$12,288.00"]
     tab.click("Open the pond")
     expect tab.is_visible("Harvest in the week of Mar 15")
-    expect tab.texts(css(".week .wide-only"))[..4] == ["$5,100", "$4,739", "$10,888", "$3,969"]
+    expect tab.texts(css(".tag .wide-only"))[..4] == ["$5,100", "$4,739", "$10,888", "$3,969"]
   })
 }
 

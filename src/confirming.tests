@@ -154,7 +154,8 @@ test "both sides see the confirmed grades, whatever list is posted" with test_ta
     expect farm.texts(css(".band b")) == ["Little", "Big", "Large", "Big"]
     expect farm.texts(css(".band small")) == ["$3.00/kg", "$4.50/kg", "$6.40/kg", "$4.50/kg"]
     expect farm.texts(css(".band.step-up b")) == ["Big", "Large"]
-    expect farm.texts(css(".week .wide-only"))[2] == "$10,888"
+    expect farm.texts(css(".tag .wide-only"))[2] == "$10,888"
+    expect farm.is_visible("Mar 15: $10,888, close to the edge, $8,584 at $5.20")
   })
 }
 

@@ -94,7 +94,8 @@ test "a farmer calls off a harvest, and the pond is valued at list prices again"
     expect tab.is_visible(
       "The harvest in the week of Mar 15 was called off. You can ask for another."
     )
-    expect tab.is_enabled("Mar 15: $11,080") and tab.is_enabled("Request this harvest")
+    expect tab.is_enabled("Mar 15: $11,080, close to the edge, $8,200 at $5.00")
+      and tab.is_enabled("Request this harvest")
     expect table_rows(scene.buyer.open_tab("/harvests?shelf=closed"), 8)
       == ["ann | North | Mar 15, 2027 | Large | 1,920 kg | $6.40 | – | Called off"]
   })

@@ -12,6 +12,9 @@ pub const week_count = 6
 // A straight line says little about shrimp that haven't been weighed for longer than this.
 const max_sample_age = 28
 
+// A week is close to the edge if this share of its projected size would fetch a lower price.
+const edge_percent = 95
+
 // What a harvest would bring in. `week` is its Monday, and `day` is the day that it's valued on.
 // The buyer is shown this, so nothing in it may depend on feed costs.
 pub data Projection {
@@ -26,6 +29,9 @@ pub data Projection {
 // The grades and prices that the buyer has confirmed for a week.
 pub data Deal { week: time.Date, ladder: Ladder }
 
+// The lower price that a week is close to, and its value after feed at that price.
+pub data Edge { price: Price, value: Money }
+
 // `grade` and `price` are what the week is valued at. Its projection always goes by the list.
 pub data Week {
   projection: Projection,
@@ -35,6 +41,7 @@ pub data Week {
   is_confirmed: Bool,
   feed: Money,
   value: Money,
+  edge: Edge?,
 }
 
 // `best` is the position of the week that's worth most.
@@ -98,11 +105,13 @@ pub fn week_on(day: time.Date, facts: Facts, growth: Growth, ladder: Ladder) -> 
   claim result.projection.day == day
   claim is_projected(result.projection, growth, facts.estimates.stock, ladder)
   claim is_valued(result, facts)
+  claim is_marked(result, facts, ladder)
 
   Estimates { stock, daily_feed } = facts.estimates
   projection = project(day, growth, stock, ladder)
   confirmed = if facts.deal?.week == projection.week { facts.deal?.ladder } else { none }
-  grade = (confirmed else ladder).grade_of(projection.size)
+  paid_by = confirmed else ladder
+  grade = paid_by.grade_of(projection.size)
   feed = to_dollars(daily_feed * time.days_between(facts.today, day))
   Week {
     projection,
@@ -112,7 +121,18 @@ pub fn week_on(day: time.Date, facts: Facts, growth: Growth, ladder: Ladder) -> 
     is_confirmed: confirmed is not none,
     feed,
     value: to_dollars(grade.price * projection.kilos) - feed,
+    edge: price_past_edge(paid_by, projection.size)
+      .map(price => Edge { price, value: to_dollars(price * projection.kilos) - feed }),
   }
+}
+
+fn price_past_edge(ladder: Ladder, size: Weight) -> Price? {
+  claim is_price_past_edge(result, ladder, size)
+
+  // Each grade starts at a whole tenth of a gram, so rounding down never changes the grade.
+  smaller = ladder.position_of((size * edge_percent).div(100, :down))
+  lower = ladder.grades[smaller].price
+  if lower < ladder.grades[ladder.position_of(size)].price { lower } else { none }
 }
 
 // The page shows no cents. Rounding here keeps the differences between its figures exact.
@@ -153,6 +173,7 @@ pub spec fn is_forecast_of(ready: Forecast, facts: Facts) -> Bool {
       is_valued_on(week.projection.day, facts.today, ahead)
         and is_projected(week.projection, ready.growth, facts.estimates.stock, ladder)
         and is_valued(week, facts)
+        and is_marked(week, facts, ladder)
     }
 }
 
@@ -188,6 +209,32 @@ spec fn is_valued(week: Week, facts: Facts) -> Bool {
     and week.alive == alive_on(facts.estimates.stock, day)
     and is_rounded(week.feed, facts.estimates.daily_feed * time.days_between(facts.today, day))
     and is_rounded(week.value + week.feed, week.price * kilos)
+}
+
+// A confirmed week goes by its confirmed grades, and the others by the list.
+spec fn is_marked(week: Week, facts: Facts, listed: Ladder) -> Bool {
+  opaque
+
+  Projection { day, size, kilos, .. } = week.projection
+  ladder = if facts.deal is some(deal) and deal.week == day.monday() { deal.ladder } else { listed }
+  is_price_past_edge(week.edge?.price, ladder, size)
+    and (week.edge is not some(edge) or is_rounded(edge.value + week.feed, edge.price * kilos))
+}
+
+// `lower` is what exactly 95% of the size fetches, or none if that's no less than the size does.
+spec fn is_price_past_edge(lower: Price?, ladder: Ladder, size: Weight) -> Bool {
+  opaque
+
+  any position, grade in ladder.grades {
+    100 * grade.from.units <= 95 * size.units
+      and (position == ladder.grades.size - 1
+        or 95 * size.units < 100 * ladder.grades[position + 1].from.units)
+      and (if grade.price < ladder.grade_of(size).price {
+        lower == grade.price
+      } else {
+        lower is none
+      })
+  }
 }
 
 spec fn is_rounded(shown: Money, exact: Money) -> Bool { exact - 0.5 <= shown <= exact + 0.5 }

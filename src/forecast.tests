@@ -1,4 +1,4 @@
-import ../share/crop { Loss }
+import ../share/crop { Loss, SampleWeight }
 import ../share/grades { three_grades }
 import ./growth { march, sample }
 
@@ -60,6 +60,40 @@ test "only the confirmed week has the confirmed price" {
   expect weeks[..3].map(week => "{week.price} {week.is_confirmed}")
     == ["5.00 false", "6.00 true", "6.50 false"]
   expect weeks[1].value == 10_178
+}
+
+fn marks(facts: Facts) -> List<Text> {
+  forecast_of(facts).weeks.filter_map(week => {
+    week.edge.map(edge => "{week.projection.week} {week.value} {edge.value} {edge.price}")
+  })
+}
+
+fn stalled_at(weight: SampleWeight) -> Facts {
+  Facts { ..facts_with(), samples: [sample(-6, weight), sample(1, weight)] }
+}
+
+test "a week is marked if 95% of its size, not rounded, would fetch less" {
+  expect marks(facts_with()) == ["2027-03-15 11080.00 8200.00 5.00"]
+  expect marks(stalled_at(21)).size == 6
+  expect marks(stalled_at(each(0.1, 19.9, 21.1, 200))).is_empty()
+}
+
+test "the lower price is that of 95% of the size, even two grades down" {
+  var narrow = copy three_grades().grades
+  narrow[1].from = 19.1
+  expect marks(Facts { ..facts_with(), ladder: Ladder { grades: narrow } })
+    == ["2027-03-15 11080.00 6280.00 4.00"]
+  narrow[1].from = 19
+  expect marks(Facts { ..facts_with(), ladder: Ladder { grades: narrow } }) == marks(facts_with())
+}
+
+test "a confirmed week is marked by its confirmed prices" {
+  var facts = facts_with()
+  facts.deal = Deal { week: march(15), ladder: three_grades(medium: 5.2, large: 6.4) }
+  expect marks(facts) == ["2027-03-15 10888.00 8584.00 5.20"]
+  level = three_grades().grades.map(grade => grades.Grade { ..grade, price: 6.4 })
+  facts.deal = Deal { week: march(15), ladder: Ladder { grades: level } }
+  expect marks(facts).is_empty() and forecast_of(facts).weeks[2].value == 10_888
 }
 
 test "there's no forecast without two samples, a recent one and a price list" {

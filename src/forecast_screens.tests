@@ -22,7 +22,7 @@ test "the chart has each week's value, and shows where the grade changes" {
     tab = open_pond()
     expect tab.texts(css(".week .when"))
       == ["This week", "Mar 8", "Mar 15", "Mar 22", "Mar 29", "Apr 5"]
-    expect tab.texts(css(".week .wide-only"))
+    expect tab.texts(css(".tag .wide-only"))
       == ["$8,500", "$8,365", "$11,080", "$11,050", "$10,987", "$10,891"]
     expect tab.texts(css(".best .when")) == ["Mar 15"]
 
@@ -42,8 +42,23 @@ test "the table has the sums behind each week" {
     expect rows[..3] == [
       "This week | Medium | 17.0 g | 100,000 | 1,700 kg | $5.00 | $0 | $8,500 | –",
       "Mar 8 | Medium | 18.5 g | 98,000 | 1,813 kg | $5.00 | $700 | $8,365 | −$135",
-      "Mar 15 | Large | 20.0 g | 96,040 | 1,920 kg | $6.50 | $1,400 | $11,080 | +$2,580",
+      "Mar 15 Close to the edge $8,200 at $5.00 | Large | 20.0 g | 96,040 | 1,920 kg | $6.50 | $1,400 | $11,080 | +$2,580",
     ]
+  })
+}
+
+test "a week that's close to the edge is marked on the chart and in its form" {
+  play(() => {
+    tab = open_pond()
+    expect tab.count(css(".edge")) == 1
+    expect tab.texts(css(".week:nth-child(3) .edge span:not(.narrow-only)"))
+      == ["$8,200", "at $5.00"]
+    tab.click("Request this harvest")
+    expect tab.texts(css("dialog .alert")) == [
+      "This week is close to the edge. If the shrimp are 5% smaller, it's worth $8,200 at $5.00 a kg, after feed. Only you see this.",
+    ]
+    for step in ["Cancel", "Mar 22: $11,050", "Request this harvest"] { tab.click(step) }
+    expect tab.count(css("dialog .alert")) == 0
   })
 }
 
@@ -61,7 +76,7 @@ test "the chart fits a phone, with shorter amounts" {
   play(() => {
     tab = open_pond()
     tab.resize(390, 800)
-    expect tab.texts(css(".week .narrow-only"))[..3] == ["$8,500", "$8,365", "$11.1k"]
+    expect tab.texts(css(".tag .narrow-only"))[..3] == ["$8,500", "$8,365", "$11.1k"]
     expect not tab.overflows_horizontally(each(css("html"), css(".week-table")))
   })
 }
@@ -71,9 +86,9 @@ test "a phone's shorter amount is the nearest one" {
     var details = details_for("North")
     details.estimates.stock.alive = 129_942
     tab = open_pond(details)
-    expect tab.texts(css(".week .wide-only"))[0] == "$11,045"
+    expect tab.texts(css(".tag .wide-only"))[0] == "$11,045"
     tab.resize(390, 800)
-    expect tab.texts(css(".week .narrow-only"))[0] == "$11.0k"
+    expect tab.texts(css(".tag .narrow-only"))[0] == "$11.0k"
   })
 }
 

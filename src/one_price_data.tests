@@ -1,9 +1,11 @@
 // Runs the server on files that were saved when a harvest had one price. In them, Ann requested the
 // week of March 1 for three ponds, at 1,700 kg each. North is waiting, South is confirmed at $6.40,
 // and East is accepted at 1,650 kg and $6.40.
-import test_tabs
+import test_tabs { css }
 import server/scenarios
+import ../share/grades { three_grades }
 import ./account { signed_in }
+import ./confirming { posting }
 import ./harvests { table_rows }
 import ./main { play_with }
 import ./statements { statement_lines }
@@ -59,5 +61,22 @@ test "a harvest that was confirmed is weighed in its one grade" {
     office.type("Reason for rejecting", "Soft shell")
     office.click("Record it")
     expect statement_lines(office).last() == "In all | 1,650 kg | – | $10,240.00"
+  })
+}
+
+test "its week isn't marked, even where the list would mark it" {
+  play_on_one_price_data(() => {
+    (buyer, ann) = (signed_in("admin"), signed_in("ann"))
+    var moved = copy three_grades().grades
+    moved[1].from = 17
+
+    // Each scene makes the same keys, and these files have those of the scene that saved them.
+    _ = buyer.with_header("idempotency-key", "new-list").send(posting(buyer, moved))
+    farm = ann.open_tab("/ponds")
+    farm.click("North")
+    expect farm.count(css(".week:nth-child(1) .edge")) == 1
+    for step in ["Ponds", "South"] { farm.click(step) }
+    expect farm.count(css(".week:nth-child(1) .edge")) == 0
+    expect farm.screen().contains("That week is valued as Any size, at your confirmed $6.40 a kg.")
   })
 }

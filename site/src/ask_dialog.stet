@@ -3,11 +3,11 @@ import calls
 import widgets/dialog
 import widgets/toasts
 import ../../src/deals
-import ../../src/forecast { Projection }
+import ../../src/forecast { Edge, Projection }
 import ../../src/ponds { OwnPond }
 import ./format
 
-pub view AskDialog(pond: OwnPond, projection: Projection, on.close) {
+pub view AskDialog(pond: OwnPond, projection: Projection, edge: Edge?, on.close) {
   live decision = calls.deciding_on(projection)
 
   <dialog.Dialog class="form-dialog" aria-label="Request a harvest" on.close={on.close()}>
@@ -32,6 +32,11 @@ pub view AskDialog(pond: OwnPond, projection: Projection, on.close) {
       <p class="muted">
         "The buyer sees these and your last sample, and answers with a price for each grade. Your feed cost stays private."
       </p>
+      if edge is some(lower) {
+        <p class="alert warning">
+          "This week is close to the edge. If the shrimp are 5% smaller, it's worth {format.at_edge(lower)} a kg, after feed. Only you see this."
+        </p>
+      }
       <footer>
         <button type="button" on.click={on.close()}>"Cancel"</button>
         <button class="primary">"Send request"</button>

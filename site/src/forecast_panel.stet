@@ -66,6 +66,11 @@ view Choices(report: PondReport, ready: Forecast) {
     }
   </div>
   if @is_asking {
-    <AskDialog pond={report.pond} projection={@week.projection} on.close={@is_asking = false}/>
+    <AskDialog
+      pond={report.pond}
+      projection={@week.projection}
+      edge={@week.edge}
+      on.close={@is_asking = false}
+    />
   }
 }

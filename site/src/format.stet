@@ -2,6 +2,7 @@
 import locale
 import time
 import ../../share/units { currency, Grams, Money, Percent, Weight }
+import ../../src/forecast { Edge }
 
 pub fn money(amount: Money) -> Text { locale.money(amount, currency) }
 
@@ -33,6 +34,8 @@ pub fn change(amount: Money) -> Text {
 }
 
 pub fn kilos(weight: Int) -> Text { "{locale.number(weight)} kg" }
+
+pub fn at_edge(edge: Edge) -> Text { "{whole_money(edge.value)} at {money(edge.price)}" }
 
 pub fn week_name(weeks_ahead: Int, monday: time.Date) -> Text {
   if weeks_ahead == 0 { "This week" } else { day(monday) }

@@ -28,6 +28,7 @@ polyline, line { fill: none; stroke: var(--chart-1); stroke-width: 2.5; stroke-l
 .best .tag { color: var(--coral); background: var(--coral-soft) }
 .when { font-weight: 550; white-space: nowrap }
 .size { color: var(--muted-foreground) }
+.edge { display: grid; justify-items: center; margin-top: 0.3rem; line-height: 1.3; font-variant-numeric: tabular-nums }
 
 .sparkline { width: 100%; height: 2.75rem; margin-block: 0.5rem; overflow: visible }
 .sparkline line { stroke: var(--coral); stroke-width: 11 }

@@ -28,7 +28,7 @@ pub view ValueChart(forecast: Forecast, chosen: Size?, may_choose: Bool, on.choo
           class.best={position == forecast.best}
           disabled={not may_choose}
           aria-pressed={chosen == position}
-          aria-label="{format.week_name(position, week.projection.week)}: {format.whole_money(week.value)}"
+          aria-label="{format.week_name(position, week.projection.week)}: {format.whole_money(week.value)}{edge_words(week)}"
           on.click={on.choose(position)}
         >
           <span class="plot">
@@ -46,10 +46,28 @@ pub view ValueChart(forecast: Forecast, chosen: Size?, may_choose: Bool, on.choo
           </span>
           <span class="when">{format.week_name(position, week.projection.week)}</span>
           <small class="size">{format.grams(week.projection.size)}</small>
+          if week.edge is some(edge) {
+            <small class="edge warning">
+              <Icon name={icons.triangle_alert}/>
+              <span class="wide-only">{format.whole_money(edge.value)}</span>
+              <span class="narrow-only">{format.short_money(edge.value)}</span>
+              <span>"at {format.money(edge.price)}"</span>
+            </small>
+          }
         </button>
       }
     </div>
   </div>
+  if @weeks.any(week => week.edge is not none) {
+    <p class="muted footnote">
+      <span class="warning"><Icon name={icons.triangle_alert}/>" Close to the edge: "</span>
+      "shrimp that are 5% smaller would fetch a lower price. The mark has the week's value at that price."
+    </p>
+  }
+}
+
+fn edge_words(week: Week) -> Text {
+  week.edge.map(edge => ", close to the edge, {format.at_edge(edge)}") else ""
 }
 
 view GradeBand(band: Band, week: Week) {

@@ -42,7 +42,14 @@ pub view WeekTable(forecast: Forecast) {
     view cell(row, field) {
       week = row.week
       match field {
-        "name" => <strong class.best-week={row.is_best}>{row.name}</strong>
+        "name" => {
+          <strong class.best-week={row.is_best}>{row.name}</strong>
+          if week.edge is some(edge) {
+            <div class="edge-mark warning">
+              <div>"Close to the edge"</div><div>{format.at_edge(edge)}</div>
+            </div>
+          }
+        }
         "week.grade" => "{week.grade}"
         "week.projection.size" => "{format.grams(week.projection.size)}"
         "week.alive" => "{locale.number(week.alive)}"
