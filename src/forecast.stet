@@ -44,8 +44,15 @@ pub data Week {
   edge: Edge?,
 }
 
-// `best` is the position of the week that's worth most.
-pub data Forecast { growth: Growth, weekly_gain: Grams, weeks: List<Week>, best: Size }
+// `best` is the position of the week that's worth most, and `best_unmarked` the same among those
+// that aren't close to the edge.
+pub data Forecast {
+  growth: Growth,
+  weekly_gain: Grams,
+  weeks: List<Week>,
+  best: Size,
+  best_unmarked: Size?,
+}
 
 pub type Outlook = harvested | too_few_samples | samples_too_old | no_prices | ready(Forecast)
 
@@ -82,6 +89,8 @@ pub fn outlook(facts: Facts) -> Outlook {
       and every week in ready.weeks { week.value <= ready.weeks[ready.best].value }
   }
 
+  claim if result is :ready(ready) { is_best_unmarked(ready.best_unmarked, ready.weeks, 6) }
+
   growth = recent_growth(facts.samples) else return :too_few_samples
   if time.days_between(growth.latest.day, facts.today) > max_sample_age { return :samples_too_old }
   ladder = facts.ladder else return :no_prices
@@ -89,7 +98,13 @@ pub fn outlook(facts: Facts) -> Outlook {
     week_on(harvest_day(facts.today, ahead), facts, growth, ladder)
   })
 
-  :ready(Forecast { growth, weekly_gain: growth.per_week(), weeks, best: best_of(weeks) })
+  :ready(Forecast {
+    growth,
+    weekly_gain: growth.per_week(),
+    weeks,
+    best: best_of(weeks),
+    best_unmarked: best_unmarked_of(weeks),
+  })
 }
 
 // This week is valued today, and each later one on its Monday. The shrimp have then reached their
@@ -157,6 +172,21 @@ fn best_of(weeks: [Week]) -> Size {
   var best: Size = 0
   for position, week in weeks {
     if week.value > weeks[best].value { best = position }
+  }
+
+  best
+}
+
+fn best_unmarked_of(weeks: [Week]) -> Size? {
+  claim is_best_unmarked(result, weeks, weeks.size)
+
+  var best: Size? = none
+  for position, week in weeks {
+    invariant is_best_unmarked(best, weeks, position)
+
+    if week.edge is none and (best is not some(so_far) or week.value > weeks[so_far].value) {
+      best = position
+    }
   }
 
   best
@@ -234,6 +264,17 @@ spec fn is_price_past_edge(lower: Price?, ladder: Ladder, size: Weight) -> Bool 
       } else {
         lower is none
       })
+  }
+}
+
+// Of the first `count` weeks, this is the unmarked one that's worth most, or the earliest of
+// equals.
+spec fn is_best_unmarked(found: Size?, weeks: [Week], count: Int) -> Bool {
+  best = found else return every other in 0..count { weeks[other].edge is not none }
+  best < count and weeks[best].edge is none and every other in 0..count {
+    weeks[other].edge is not none
+      or weeks[other].value < weeks[best].value
+      or (weeks[other].value == weeks[best].value and best <= other)
   }
 }
 

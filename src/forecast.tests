@@ -78,6 +78,16 @@ test "a week is marked if 95% of its size, not rounded, would fetch less" {
   expect marks(stalled_at(each(0.1, 19.9, 21.1, 200))).is_empty()
 }
 
+test "the best unmarked week is the most valuable one, or the earlier of equals" {
+  expect forecast_of(facts_with()).best_unmarked == 3
+  expect forecast_of(stalled_at(21)).best_unmarked is none
+
+  // Each week adds 150 kg at $7.00, which just pays for its feed.
+  level = forecast_of(Facts { ..facts_with(0, 150), ladder: three_grades(large: 7) })
+  expect level.weeks[2..].all(week => week.value == 11_900)
+  expect level.best == 2 and level.best_unmarked == 3
+}
+
 test "the lower price is that of 95% of the size, even two grades down" {
   var narrow = copy three_grades().grades
   narrow[1].from = 19.1

@@ -3,6 +3,7 @@ import test_tabs { BrowserTab, css }
 import server/scenarios { becomes_true, wait }
 import ../share/units
 import ./account { joined, signed_in }
+import ./deals { cast }
 import ./growth { sample }
 import ./main { play }
 import ./ponds { add_sampled_pond, details_for }
@@ -111,6 +112,39 @@ test "the advice says which week is best, and why" {
     tab.click("Ponds")
     expect tab.texts(css(".pond-card p"))
       == ["$8,500", "Today: 1,700 kg at 17.0 g, grade Medium", headline]
+  })
+}
+
+test "advice for a marked week names the best unmarked one, until a week is confirmed" {
+  play(() => {
+    scene = cast()
+    tab = scene.ann.open_tab("/ponds")
+    safer = "That's close to the edge. The best week that isn't is Mar 22, at $11,050."
+    expect tab.is_visible(safer)
+    tab.click("North")
+    expect tab.is_visible("Wait until Mar 15 for $2,580 more") and tab.is_visible(safer)
+    _ = scene.make_the_deal()
+    tab.reload()
+    expect not tab.screen().contains("That's close to the edge")
+  })
+}
+
+test "the advice says if every week is marked, and adds nothing if none is" {
+  play(() => {
+    ann = cast().ann
+    id = ann.send(Server.ponds.add(details_for("Stalled")))
+    (tenths, marked) = each((210, 6), (211, 0))
+    for day in [-6, 1] {
+      ann.send(Server.samples.add(id, sample(day, units.Grams.units(tenths))))
+    }
+
+    tab = ann.open_tab("/ponds/{id}")
+    expect tab.count(css(".edge")) == marked and tab.count(css(".edge-mark")) == marked
+    if marked > 0 {
+      expect tab.is_visible("That's close to the edge, and there's no week that isn't.")
+    } else {
+      expect not tab.screen().contains("the edge")
+    }
   })
 }
 

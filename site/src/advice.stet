@@ -66,3 +66,14 @@ fn why_best(ready: Forecast) -> Text {
   if best.projection.grade == now.projection.grade { return "{worth} and {later}." }
   "{worth} and {later}, as the shrimp move up from {now.projection.grade} to {best.projection.grade}."
 }
+
+// What to add if the headline is for a best week that's close to the edge.
+pub fn safer_choice(report: PondReport) -> Text? {
+  :ready(ready) = report.outlook else return none
+  if confirmed_week(report) is not none or ready.weeks[ready.best].edge is none { return none }
+  position =
+    ready.best_unmarked else return "That's close to the edge, and there's no week that isn't."
+  safer = ready.weeks[position]
+  name = if position == 0 { "this week" } else { format.day(safer.projection.week) }
+  "That's close to the edge. The best week that isn't is {name}, at {format.whole_money(safer.value)}."
+}

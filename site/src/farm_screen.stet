@@ -55,5 +55,6 @@ view PondCard(report: PondReport) {
       <p class="muted">{advice.explanation(report)}</p>
     }
     <p class="verdict">{advice.headline(report)}</p>
+    if advice.safer_choice(report) is some(safer) { <small class="warning">{safer}</small> }
   </li>
 }

@@ -44,6 +44,7 @@ view Choices(report: PondReport, ready: Forecast) {
     <hgroup>
       <h2>{advice.headline(report)}</h2>
       <p>{advice.explanation(report)}</p>
+      if advice.safer_choice(report) is some(safer) { <p class="warning">{safer}</p> }
     </hgroup>
     <p class="muted footnote">
       <strong>"Value after feed, by harvest week."</strong>
