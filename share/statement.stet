@@ -24,6 +24,7 @@ pub fn Statement.amount(self, confirmed: Ladder, position: Size) -> Money {
 }
 
 pub fn Statement.total(self, confirmed: Ladder) -> Money {
+  require @graded.size == confirmed.grades.size
   claim result.units == cents_for(self, confirmed, @graded.size)
 
   var total: Money = 0
@@ -38,12 +39,35 @@ pub fn Statement.total(self, confirmed: Ladder) -> Money {
 
 // Each of the first `count` grades' kilograms times its price, added up.
 pub spec fn cents_for(statement: Statement, confirmed: Ladder, count: Int) -> Int {
+  require count <= statement.graded.size and count <= confirmed.grades.size
+
   if count <= 0 { return 0 }
   cents_for(statement, confirmed, count - 1)
     + statement.graded[count - 1] * confirmed.grades[count - 1].price.units
 }
 
+// However a harvest is graded, no kilogram in a grade fetches less than the lowest confirmed price,
+// and the packing house pays no more than the highest for those, and nothing for the rest.
+pub proof fn stays_within_confirmed_prices(statement: Statement, confirmed: Ladder, count: Size) {
+  require count <= statement.graded.size and count <= confirmed.grades.size
+
+  spec paid = statement.graded[..count].sum(kilos => Int(kilos))
+  claim cents_for(statement, confirmed, count) >= paid * confirmed.grades[0].price.units
+  claim cents_for(statement, confirmed, count)
+    <= paid * confirmed.grades[confirmed.grades.size - 1].price.units
+
+  if count > 0 {
+    stays_within_confirmed_prices(statement, confirmed, count - 1)
+  }
+}
+
 pub fn Statement.average_price(self, confirmed: Ladder) -> Money {
+  // It's the nearest cent, and a half goes up.
+  claim @graded.size == confirmed.grades.size
+    and (2 * result.units - 1) * @paid_kilos()
+      <= 2 * cents_for(self, confirmed, @graded.size)
+      < (2 * result.units + 1) * @paid_kilos()
+
   @total(confirmed).div(@paid_kilos(), :half_up)
 }
 

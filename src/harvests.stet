@@ -192,7 +192,8 @@ spec fn adds_up(harvest: Harvest, saved: Request) -> Bool {
   ladder = saved.confirmed else return harvest.total is none
   if saved.status is :canceled { return harvest.total is none }
   if saved.history.last()?.statement is some(landed) {
-    return harvest.total?.units == cents_for(landed, ladder, landed.graded.size)
+    return landed.graded.size == ladder.grades.size
+      and harvest.total?.units == cents_for(landed, ladder, landed.graded.size)
       and harvest.kilos == landed.graded.sum(kilos => Int(kilos)) + landed.rejected
   }
 

@@ -358,10 +358,13 @@ fn State.has_open_request(self, farm_id: Str, pond_id: Str, crop: Int, except: T
     id != except and @crop_request(id, farm_id, pond_id, crop)?.status.is_open() == true
   }
 
-  @requests
-    .all_with_key(it => it.open_crop, (pond_id, crop))
-    .keys()
-    .any(id => { id != except and @requests.get(id)?.owner == farm_id })
+  ids = @requests.all_with_key(it => it.open_crop, (pond_id, crop)).keys()
+  prove every id: Text {
+    (ids.has(id) and @requests.row(id)?.owner == farm_id)
+      == (@crop_request(id, farm_id, pond_id, crop)?.status.is_open() == true)
+  }
+
+  ids.any(id => id != except and @requests.get(id)?.owner == farm_id)
 }
 
 // The id of the request that has a weight for this crop, whether or not the farm has accepted it.
