@@ -1,15 +1,16 @@
 // Runs one pond through any order of events, beside a plain model that's written from NOTES.md.
-// This checks what the claims leave out: that the lists miss nothing, and when a pond can be
-// restocked.
+// This checks what the claims leave out: that the lists and this week's totals miss nothing, and
+// when a pond can be restocked.
 import calls { Seen }
 import tasks
 import extra/data_table { Query }
 import server/scenarios { kill, start, wait }
 import ../share/units { Money }
-import ../share/statement { all_medium }
+import ../share/statement { Statement }
 import ./deals { Cast, asking, cast, confirming }
 import ./growth { march, sample }
-import ./harvests { Standing }
+import ./harvests { Harvest, Standing }
+import ./intake
 import ./main { play }
 import ./ponds { details_for, own_pond }
 import ./prices { post_prices }
@@ -38,12 +39,13 @@ type Event =
 // Four weeks is as long as a sample lasts.
 type Season = List<Event> where it.size <= 14 and it.count(event => event is :week_passes) <= 3
 
-// `asked` has every request, oldest first. Weeks count from the start of the scene.
+// `asked` has every request, oldest first. Weeks count from the start of the scene. Each weighing
+// has 1,880 kg, and moves one more from Medium to Large for each event before it.
 data Model { week: Int = 0, crop: Int = 1, asked: List<Asked> = [] }
-data Asked { crop: Int, week: Int, status: Status, has_price: Bool = false }
+data Asked { crop: Int, week: Int, status: Status, has_price: Bool = false, cents: Int? = none }
 
 // Returns whether the event is allowed.
-fn Model.apply(edit self, event: Event) -> Bool {
+fn Model.apply(edit self, event: Event, step: Size) -> Bool {
   current = @asked.filter(it => it.crop == @crop).map(it => it.status)
   is_expected = current.has(:waiting) or current.has(:confirmed)
   match event {
@@ -72,6 +74,11 @@ fn Model.apply(edit self, event: Event) -> Bool {
         ..last,
         status,
         has_price: last.has_price or event is :confirm,
+        cents: match event {
+          :weigh => some(50 * 400 + (1_100 - step) * 520 + (700 + step) * 640)
+          :deny_delivery => none
+          else => last.cents
+        },
       }
     }
   }
@@ -95,11 +102,13 @@ fn status_after(event: Event, status: Status, weeks_until: Int) -> Status? {
 }
 
 // What's on both of the farm's shelves, oldest first.
-fn standings(scene: Cast) -> List<Standing> {
+fn listed(scene: Cast) -> List<Harvest> {
   harvests = scene.ann.send(Server.harvests.list(:open, Query {})).rows
     + scene.ann.send(Server.harvests.list(:closed, Query {})).rows
-  harvests.map(it => it.standing).sorted_by(it => it.id[..])
+  harvests.sorted_by(it => it.standing.id[..])
 }
+
+fn standings(scene: Cast) -> List<Standing> { listed(scene).map(it => it.standing) }
 
 // Returns whether the server accepted the event.
 fn perform(scene: Cast, event: Event, step: Size) -> Bool {
@@ -122,13 +131,14 @@ fn perform(scene: Cast, event: Event, step: Size) -> Bool {
       kill()
       start([])
     }
-    else => return decide(scene, event, Seen.of(standings(scene).last() else return false))
+    else => return decide(scene, event, step, Seen.of(standings(scene).last() else return false))
   }
 
   true
 }
 
-fn decide(scene: Cast, event: Event, seen: Seen<Standing>) -> Bool {
+fn decide(scene: Cast, event: Event, step: Size, seen: Seen<Standing>) -> Bool {
+  landed = Statement { graded: [50, 1_100 - step, 700 + step], rejected: 30, reason: "Soft shell" }
   reply = match event {
     :withdraw => scene.ann.post_call(Server.deals.withdraw(seen))
     :confirm => {
@@ -136,7 +146,7 @@ fn decide(scene: Cast, event: Event, seen: Seen<Standing>) -> Bool {
       scene.buyer.post_call(Server.deals.confirm(seen, posted.number, [4, 5.2, 6.4], ""))
     }
     :decline => scene.buyer.post_call(Server.deals.decline(seen, "Full"))
-    :weigh => scene.buyer.post_call(Server.deals.weigh(seen, all_medium(1_650)))
+    :weigh => scene.buyer.post_call(Server.deals.weigh(seen, landed))
     :deny_delivery => scene.ann.post_call(Server.deals.deny_delivery(seen, "No truck"))
     :dispute => scene.ann.post_call(Server.deals.dispute(seen, "Too light"))
     :accept => scene.ann.post_call(Server.deals.accept(seen))
@@ -152,12 +162,22 @@ fn has_the_prices(standing: Standing) -> Bool {
   standing.confirmed is some(ladder) and ladder.grades.map(it => it.price) == [4, 5.2, 6.4]
 }
 
+fn check_deliveries(scene: Cast, model: Model) {
+  totals =
+    listed(scene).map(it => if it.standing.statement is none { none } else { it.total?.units })
+  expect totals == model.asked.map(it => it.cents)
+  this_week = model.asked.filter(it => it.week == model.week).filter_map(it => it.cents)
+  shown = scene.buyer.send(Server.intake.by_week())[0]
+  expect shown.delivered == 1_880 * this_week.size
+    and shown.delivered_total.units == this_week.sum()
+}
+
 fn check_season(events: [Event]) {
   play(() => {
     scene = cast()
     var model = Model {}
     for step, event in events {
-      expect perform(scene, event, step) == model.apply(event)
+      expect perform(scene, event, step) == model.apply(event, step)
       shown = standings(scene)
       expect shown.map(it => it.status) == model.asked.map(it => it.status)
       expect shown.map(it => has_the_prices(it)) == model.asked.map(it => it.has_price)
@@ -167,6 +187,7 @@ fn check_season(events: [Event]) {
         == model.asked.count(it => it.status is not :waiting | :confirmed | :awaiting | :disputed)
       expect scene.buyer.send(Server.harvests.waiting_count())
         == model.asked.count(it => it.status is :waiting)
+      check_deliveries(scene, model)
     }
   })
 }
