@@ -58,6 +58,18 @@ test "the form starts at the list's prices, and refuses one that falls or is lef
   })
 }
 
+test "the form can be left if the list can't be loaded, and appears once it can" with test_tabs {
+  play(() => {
+    scene = cast()
+    office = scene.buyer.open_tab("/harvests/{scene.ask(2)}")
+    office.set_network(:offline)
+    office.click("Confirm prices")
+    expect office.is_visible("Cancel") and office.is_visible("Loading the price list…")
+    office.set_network(:ok)
+    expect becomes_true(30s, () => office.is_visible("Large ($ per kg)"))
+  })
+}
+
 test "the server needs just one price for each grade, and they may be equal" {
   play(() => {
     scene = cast()

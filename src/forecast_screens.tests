@@ -56,7 +56,7 @@ test "a week that's close to the edge is marked on the chart and in its form" {
       == ["$8,200", "at $5.00"]
     tab.click("Request this harvest")
     expect tab.texts(css("dialog .alert")) == [
-      "This week is close to the edge. If the shrimp are 5% smaller, it's worth $8,200 at $5.00 a kg, after feed. Only you see this.",
+      "This week is close to the edge. If the shrimp are 5% smaller, the same weight is worth $8,200 at $5.00 a kg, after feed. Only you see this.",
     ]
     for step in ["Cancel", "Mar 22: $11,050", "Request this harvest"] { tab.click(step) }
     expect tab.count(css("dialog .alert")) == 0

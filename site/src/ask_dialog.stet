@@ -34,7 +34,7 @@ pub view AskDialog(pond: OwnPond, projection: Projection, edge: Edge?, on.close)
       </p>
       if edge is some(lower) {
         <p class="alert warning">
-          "This week is close to the edge. If the shrimp are 5% smaller, it's worth {format.at_edge(lower)} a kg, after feed. Only you see this."
+          "This week is close to the edge. If the shrimp are 5% smaller, the same weight is worth {format.at_edge(lower)} a kg, after feed. Only you see this."
         </p>
       }
       <footer>

@@ -14,6 +14,11 @@ pub view PriceForm(harvest: Harvest, seen: Seen<Standing>, on.close) {
 
   if @current is some(some(posted)) {
     <PriceFields harvest={harvest} seen={seen} posted={posted} on.close={on.close()}/>
+  } else {
+    <div class="stack">
+      <p role="status">{@current.failure?.message else "Loading the price list…"}</p>
+      <footer><button type="button" on.click={on.close()}>"Cancel"</button></footer>
+    </div>
   }
 }
 
