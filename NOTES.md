@@ -60,7 +60,7 @@ Forecasts:
 Requests:
 - A request is for one of the forecast's six weeks. It tells the buyer the farm's name and email, the pond's name, the last sample, and that week's projected size, grade and weight. Later samples don't change it, so to update it the farmer withdraws and asks again.
 - A crop can't be requested again while a request for it is waiting or confirmed, or has a weight.
-- There's no limit on a farm's requests, and nothing is erased. Each 100,000 add up to about 0.2 s to a buyer's lists.
+- There's no limit on a farm's requests, and nothing is erased. Each 100,000 add up to about 0.2 s to a buyer's lists, and more if they have many confirmed grades.
 - A buyer confirms a price for every grade of the list in force. They may be any prices, even equal ones, but a larger grade never has less.
 - Confirming is refused if another list has been posted since the form opened, even if a third has put the prices back. Posting the list unchanged doesn't count.
 - Until it's weighed, a confirmed harvest's grade, price and total go by the confirmed grade that holds the request's projected size.

@@ -10,7 +10,7 @@ const buyer = newClient()
 const refused = []
 
 // Returns a farm that has 200 ponds, and for each pond the input that requests it.
-async function newFarm(name) {
+async function newFarm(name, weeksAhead = 2) {
   const [farm, email] = [newClient(), `${name}@example.com`]
   await buyer("people/invite", { name, email, role: "farmer" })
   const [, code] = await logged(new RegExp(`${email}[^#]*#([\\w-]+)`))
@@ -23,7 +23,7 @@ async function newFarm(name) {
   }))
 
   const { reports } = await farm("ponds/list")
-  const asks = reports.map(it => ({ pond_id: it.pond.id, seen: it.outlook.ready.weeks[2].projection, note }))
+  const asks = reports.map(it => ({ pond_id: it.pond.id, seen: it.outlook.ready.weeks[weeksAhead].projection, note }))
   return [farm, asks]
 }
 
@@ -39,14 +39,14 @@ async function timed(path, input) {
 try {
   await logged(/^ready/m)
   await buyer("account/sign_in", { email: settings.ADMIN_EMAIL, password })
-  const grades = [{ id: 1, name: "Any", from: 0, price: 5 }]
+  const grades = Array.from({ length: 20 }, (_, i) => ({ id: i, name: `Grade ${i}`, from: i * 10, price: i + 1 }))
   await buyer("prices/post", { change: { was: { grades: [] }, now: { grades } } })
 
   // One farm asks and withdraws 50,000 times.
   const [farm, asks] = await newFarm("restless")
   await Promise.all(asks.map(async ask => {
     for (let round = 0; round < 250; round++) {
-      const seen = { id: await farm("deals/ask", ask), status: "waiting", confirmed: null, delivered: null, step_count: 1 }
+      const seen = { id: await farm("deals/ask", ask), status: "waiting", confirmed: null, statement: null, step_count: 1 }
       await farm("deals/withdraw", { seen })
     }
   }))
@@ -67,6 +67,25 @@ try {
   assert.deepEqual([closed.total, open.total, waiting], [50_000, 60_000, 60_000])
   assert.deepEqual([found.total, found.rows[0].terms.pond_name], [200, "Pond 199"])
   assert.equal(intake.reduce((sum, week) => sum + week.waiting, 0), 600_000)
+
+  // Then 50 farms deliver 10,000 harvests this week, in every grade, and accept them.
+  const landed = { graded: grades.map(() => 10), rejected: 1, reason: note }
+  for (let number = 0; number < 50; number++) {
+    const [farm, asks] = await newFarm(`seller-${number}`, 0)
+    await Promise.all(asks.map(async ask => {
+      const id = await farm("deals/ask", ask)
+      const seen = async () => (await farm("harvests/one", { id })).standing
+      await buyer("deals/confirm", { seen: await seen(), list_number: 1, offered: grades.map(it => it.price), note })
+      await buyer("deals/weigh", { seen: await seen(), landed })
+      await farm("deals/accept", { seen: await seen() })
+    }))
+  }
+
+  const accepted = await timed("harvests/list", { shelf: "closed", query: { search: "accepted", sort: "price,grade", page_size: 1e9 } })
+  const delivered = await timed("intake/by_week")
+  assert.deepEqual(refused, [])
+  assert.deepEqual([accepted.total, accepted.rows.length], [10_000, 1_000])
+  assert.deepEqual([delivered[0].delivered, delivered[0].delivered_total], [2_010_000, 21_000_000])
 } finally {
   server.kill()
 }
