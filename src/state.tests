@@ -266,6 +266,16 @@ test "only a buyer can change what a delivery weighed, and never to nothing" {
     == "only its farmer asks, and only a buyer answers"
 }
 
+test "no statement's lines add up to more than 20,000,000 kg" {
+  corrected = Step {
+    ..step_of("bea", :awaiting),
+    statement: Statement { graded: [1, 0, 20_000_000] },
+  }
+
+  expect broken_history(:awaiting, :awaiting, [step_of("ann", :awaiting), corrected])
+    == "each step is added to the history"
+}
+
 test "only its farm settles or undoes a weight" {
   answered = request_of("ann", each(:confirmed, :disputed, :accepted))
   expect broken_by("ann", :awaiting, answered) is none
