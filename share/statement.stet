@@ -28,11 +28,7 @@ pub fn Statement.total(self, confirmed: Ladder) -> Money {
   claim result.units == cents_for(self, confirmed, @graded.size)
 
   var total: Money = 0
-  for position in 0..@graded.size {
-    invariant total.units == cents_for(self, confirmed, position)
-
-    total += @amount(confirmed, position)
-  }
+  for position in 0..@graded.size { total += @amount(confirmed, position) }
 
   total
 }

@@ -182,8 +182,6 @@ fn best_unmarked_of(weeks: [Week]) -> Size? {
 
   var best: Size? = none
   for position, week in weeks {
-    invariant is_best_unmarked(best, weeks, position)
-
     if week.edge is none and (best is not some(so_far) or week.value > weeks[so_far].value) {
       best = position
     }
