@@ -33,7 +33,9 @@ pub fn records_step(was: Request?, now: Request?, by: Str, by_id: Str, at: Momen
     and step.by_id == by_id
     and step.at == at
     and match later.status {
-      :awaiting => step.statement is some(landed) and landed.paid_kilos() > 0 and landed.delivered() <= 20_000_000
+      :awaiting => step.statement is some(landed)
+        and landed.paid_kilos() > 0
+        and landed.delivered() <= 20_000_000
       :disputed | :accepted => true  // `answers_recorded_statement` covers these.
       else => step.statement is none
     }
