@@ -1,8 +1,8 @@
 # Notes
 
 ## Open questions
-- Once a marked week is confirmed, should the advice still name an unmarked one? It doesn't, since that would invite the farm to call off its deal. The week keeps its mark.
-- Should a delivery that's weighed after its week count in the week that it came? It counts in the week that was requested, which has then left the buyer's six weeks.
+- Is it right that a new crop can't be undone while a request for it is waiting or confirmed? The ticket makes no such exception, but rule 10 keeps that crop in its pond. So the farmer is told to withdraw it or call it off first, and the 14 days keep running.
+- Should a new crop that has been weighed still be undone? It can be, since neither the ticket nor a rule forbids it, and its statement stands. But if the farmer had retyped the same shrimp as that new crop, the earlier one comes back unsold and can be requested.
 
 ## Rules that must always hold
 Who may see and do what:
@@ -21,13 +21,15 @@ The rules:
 7. Only a buyer posts prices, and a list that has been posted is never rewritten.
 8. Only a buyer confirms a price, and never on a request of their own.
 9. What a farmer asked for is never changed or erased.
-10. A crop is never sold twice. A request is for the crop that's in its pond, which stays there while the request is waiting or confirmed, and the next crop starts with no samples.
+10. A crop is never sold twice. A request is for the crop that's in its pond, which stays there while the request is waiting or confirmed, and a new crop starts with no samples and no requests.
 11. Each step of a request is added to its history, with who took it and when, and is never rewritten. Only a buyer records a weight.
 12. A buyer can't call off a confirmed harvest before its week ends, or confirm a request after that.
 13. A statement is final only when its own farm has accepted that very statement, and then no line of it changes.
 14. Once a weight is recorded, nothing that buyers do alone can call the harvest off or undo the delivery.
 15. A price is only ever confirmed for a crop that's still in its pond.
 16. A weighed harvest's total is exactly each grade's kilograms times that grade's confirmed price, added up, and every delivered kilogram is in exactly one line.
+17. Undoing a new crop brings back exactly the samples and estimates that the pond had just before it was started.
+18. Undoing a new crop changes no other pond.
 
 ## Other rules
 Farms:
@@ -41,11 +43,18 @@ Prices:
 - Each grade shows its change since the last list. If its sizes have changed by different amounts, as when a boundary moves, it shows the range.
 
 Ponds:
-- A farm has up to 200 ponds with different names. One can't be removed or restocked while a request for it is waiting or confirmed.
+- A farm has up to 200 ponds with different names. One can't be removed or restocked, or have its new crop undone, while a request for it is waiting or confirmed.
 - Weights are in tenths of a gram. A day has at most one sample. A sample or a count can't be dated in the future, or over a year ago.
 - Changing the number alive dates the count today, unless the farmer enters a date in the same form.
 - While a crop has a weight, accepted or not, its pond has no forecast and takes no samples. Starting a new crop clears the old samples.
 - A farmer who is made a buyer can't open their ponds until they're made a farmer again.
+
+Undoing a new crop:
+- The pond's menu offers it until the end of the 14th day after the day that the crop was started, by the packing house's calendar.
+- It asks first, and says how many samples will come back and how many will be lost. It's refused if the pond is no longer as it was when that was asked: if it has another name, other estimates or samples, or another crop, even one that looks the same, or if its crop has gained or lost a weight.
+- The earlier crop comes back with its samples, estimates and requests, and so with its forecast or harvest. The pond keeps the name that it has now. Nobody is mailed.
+- The new crop's samples and estimates go. Its requests stay in the list of harvests, and no later crop takes them over. If it has a weight, the question warns that the farm can then no longer say that nothing was delivered.
+- Only the latest new crop can be undone, with no second step back and no redo. A pond's first crop can't be, and nor can one that an earlier release started.
 
 Forecasts:
 - Growth is a straight line to the latest sample, from the newest one that's at least 14 days older, or else from the oldest. Shrimp never shrink, and stop at 200 g.
@@ -54,7 +63,7 @@ Forecasts:
 - Weeks begin on Monday. This week is valued today, and each of the next five on its Monday, at today's list prices. A confirmed week is valued at the confirmed grade that holds the size now projected for it. The day of the next grade always goes by the list.
 - A week's value is its whole kilograms times the price, less the feed from today until then. Of two equal weeks, the earlier is advised.
 - A week is "close to the edge" if 95% of its projected size, not rounded, would fetch a lower price, by its confirmed grades or else by today's list. It then also shows its value at that price, on the same kilograms.
-- The mark doesn't change which week is best. If the advice is for a best week that's marked, it also names the most valuable unmarked one, the earlier of equals, or says that there's none. So does the pond's card.
+- The mark doesn't change which week is best. If the advice is for a best week that's marked, it also names the most valuable unmarked one, the earlier of equals, or says that there's none. So does the pond's card. Once a week is confirmed, it keeps its mark and the advice names no other.
 - The break-even loss is the least weekly loss, from today on, at which the best week is worth no more than today.
 
 Requests:
@@ -66,7 +75,7 @@ Requests:
 - Until it's weighed, a confirmed harvest's grade, price and total go by the confirmed grade that holds the request's projected size.
 - A harvest that an earlier release confirmed has one grade, "Any size", which holds each weight that it saved.
 - Until a weight is recorded, even if the shrimp have arrived, the farm can call a confirmed harvest off, and so can a buyer once its week has passed.
-- A request that has no answer when its week ends has expired. Once the farm has removed the pond, restocked it or requested that crop again, it stays expired. Until then, it waits again if the server's clock or TZ is set back into that week. Expiry isn't a step in the history.
+- A request that has no answer when its week ends has expired. Once the farm has removed the pond, restocked it, undone that crop or requested it again, it stays expired, even if the crop comes back. Until then, it waits again if the server's clock or TZ is set back into that week. Expiry isn't a step in the history.
 - The list of harvests comes a page at a time, and is sorted by up to two columns. Its search covers every page, and knows months only in English.
 - Anyone can take any name, so each step in a history also says whether it was the farm's or the packing house's. Buyers also see which buyer's address it was. Steps that an earlier release saved have only the name.
 - Declining and calling off need a reason. The farm is mailed a link when a buyer confirms, declines, calls off, or records or corrects a weight. Buyers aren't mailed.
@@ -78,9 +87,9 @@ Weights:
 - A buyer can record a statement from the Monday of its week on, and can record it again, the same or another, until it's accepted. The form for that starts at the last one. Each awaits the farm afresh, and the history keeps them all in full.
 - Only that farm answers, for the whole statement, even if its account has since been made a buyer. There's no deadline, and silence accepts nothing.
 - It can accept, dispute with a reason, or say with a reason that nothing was delivered. After a dispute it can still give either other answer.
-- If nothing was delivered, the harvest is confirmed again at the same prices, and the pond has its samples and forecast back. That answer is refused once the pond has been restocked or removed.
+- If nothing was delivered, the harvest is confirmed again at the same prices, and the pond has its samples and forecast back. That answer is refused while the crop isn't in its pond, so undoing the new crop that replaced it allows it again.
 - An answer is refused if any step has been taken since the screen showed the weight, even one that left it the same.
 - While a weight is awaiting or disputed, neither side can call the harvest off. It stays on both Open tabs.
-- Each of the buyer's weeks shows the delivered weight and total of its harvests, accepted or not, apart from what's still to come.
+- Each of the buyer's weeks shows the delivered weight and total of its harvests, accepted or not, apart from what's still to come. A late delivery counts in the week that was requested.
 - Each screen that shows it says whether it's awaiting, disputed or accepted, and none says "You delivered" until it's accepted.
 - A delivery that an earlier release saved is awaiting, and nobody is mailed about it.
