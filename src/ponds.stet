@@ -13,7 +13,7 @@ import ./harvests { Harvest }
 import ./insights { Insights }
 import ./prices
 import ./request { is_open_in }
-import ./state { Pond, State }
+import ./state { EarlierCrop, Pond, State }
 
 const max_ponds = 200
 
@@ -137,7 +137,8 @@ export mutation update(
   details
 }
 
-// Starts the pond's next crop. Its samples go, and its requests stay in the list of harvests.
+// Starts the pond's next crop. The last one is set aside, and its requests stay in the list of
+// harvests.
 export mutation restock(
   user: User,
   edit db: State,
@@ -157,10 +158,12 @@ export mutation restock(
   seen.check_unchanged(shown(id, pond))
   check_details(db, user, id, details, today)
   expiry.move_on(edit db, user, id, pond.crop)
+  Pond { crop, estimates, samples, .. } = pond
   save(edit db, user, id, Pond {
     name: details.name,
     estimates: details.estimates,
-    crop: pond.crop + 1,
+    crop: crop + 1,
+    earlier: EarlierCrop { crop, estimates, samples, replaced_on: today },
   })
 }
 

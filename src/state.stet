@@ -18,7 +18,17 @@ pub type UserName = Text
 
 pub data PriceList { ladder: Ladder, posted_at: Moment } where ladder.rises_at_each_grade()
 
-pub data Pond { name: PondName, estimates: Estimates, crop: Int = 1, samples: Samples = [] }
+// `earlier` is there for as long as the crop that replaced it is, so that this can be undone.
+pub data Pond {
+  name: PondName,
+  estimates: Estimates,
+  crop: Int = 1,
+  samples: Samples = [],
+  earlier: EarlierCrop? = none,
+} where earlier is none or (earlier?.crop else 0) < crop
+
+// What a pond had just before a new crop was started in it.
+pub data EarlierCrop { crop: Int, estimates: Estimates, samples: Samples, replaced_on: time.Date }
 
 pub data RequestIndexes {
   farm: store.Index<Text>,
@@ -271,6 +281,13 @@ pub State is saved_state.Stored {
       tx.keeps_rule("a new crop has the next number and no samples", starts_afresh)
     proved require kept_starts_afresh
 
+    sets_aside = ponds.all_changes(before.ponds, (_, was, now) => {
+      keeps_earlier_crop(inside(was), inside(now))
+    })
+
+    kept_sets_aside = tx.keeps_rule("the crop before a new one is kept as it was", sets_aside)
+    proved require kept_sets_aside
+
     crop_stays = ponds.all_changes(before.ponds, ((farm_id, id), was, now) => {
       crop = inside(was)?.crop else return true
       inside(now)?.crop == crop or before.expecting(farm_id, id, crop, tx.now) is none
@@ -305,6 +322,16 @@ pub State is saved_state.Stored {
     kept_is_growing = tx.keeps_rule("a crop that has been delivered isn't edited", is_growing)
     proved require kept_is_growing
   }
+}
+
+fn keeps_earlier_crop(was: Pond?, now: Pond?) -> Bool {
+  pond = now else return true
+  previous = was else return pond.earlier is none
+  if pond.crop == previous.crop { return pond.earlier == previous.earlier }
+  pond.earlier is some(kept)
+    and kept.crop == previous.crop
+    and kept.estimates == previous.estimates
+    and kept.samples == previous.samples
 }
 
 // The id of a request for this crop that's open in every time zone. The rules don't use access.stet

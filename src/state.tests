@@ -401,10 +401,28 @@ test "a crop that's spoken for isn't requested again" {
     == rule
 }
 
-// Ann's pond with this crop, and this many of the first crop's samples.
-fn stocked(crop: Int, sample_count: Size) -> Private<Pond> {
+fn first_crop() -> EarlierCrop {
   Facts { estimates, samples, .. } = facts_with()
-  Private("ann", Pond { name: "North", estimates, crop, samples: samples[..sample_count] })
+  EarlierCrop { crop: 1, estimates, samples, replaced_on: march(1) }
+}
+
+// Ann's pond with this crop, and this many of the first crop's samples. A later crop has replaced
+// the first.
+fn pond_with(crop: Int, sample_count: Size) -> Pond {
+  Facts { estimates, samples, .. } = facts_with()
+  earlier = if crop > 1 { some(first_crop()) } else { none }
+  Pond { name: "North", estimates, crop, samples: samples[..sample_count], earlier }
+}
+
+fn stocked(crop: Int, sample_count: Size) -> Private<Pond> {
+  Private("ann", pond_with(crop, sample_count))
+}
+
+// The rule that's broken if Ann's pond goes from one of these to the other.
+fn broken_by_saving(was: Pond, now: Pond) -> Text? {
+  var before = sample_state(:declined)
+  before.ponds.put(north, Private("ann", was))
+  broken_from(before, "ann", monday_morning, db => db.ponds.put(north, Private("ann", now)))
 }
 
 test "a new crop has the next number and no samples" {
@@ -416,6 +434,26 @@ test "a new crop has the next number and no samples" {
   // Nor can the samples go by way of a new pond.
   expect broken_rule("ann", db => db.ponds.put(("ann", "south"), stocked(1, 0))) is none
   expect broken_rule("ann", db => db.ponds.put(("ann", "south"), stocked(1, 2))) == rule
+}
+
+test "the crop before a new one is kept as it was" {
+  // She starts the second crop, or takes its first sample.
+  (was, now) = each((pond_with(1, 2), pond_with(2, 0)), (pond_with(2, 0), pond_with(2, 1)))
+  expect broken_by_saving(was, now) is none
+  earlier = each(
+    none,
+    some(EarlierCrop { ..first_crop(), crop: 0 }),
+    some(EarlierCrop { ..first_crop(), samples: first_crop().samples[..1] }),
+    some(EarlierCrop { ..first_crop(), estimates: facts_with(daily_feed: 99).estimates }),
+  )
+  expect broken_by_saving(was, Pond { ..now, earlier })
+    == "the crop before a new one is kept as it was"
+}
+
+test "a new pond has no earlier crop" {
+  south = Pond { ..pond_with(1, 0), earlier: EarlierCrop { ..first_crop(), crop: 0 } }
+  expect broken_rule("ann", db => db.ponds.put(("ann", "south"), Private("ann", south)))
+    == "the crop before a new one is kept as it was"
 }
 
 // The rule that's broken if Ann restocks her pond, or removes it.
