@@ -13,6 +13,7 @@ import ./main { play }
 import ./people { id_of, invited }
 import ./ponds { add_sampled_pond, details_for, own_pond }
 import ./prices { Sheet, post_prices }
+import ./undo { restocking, undoing }
 
 // This fails if a user can see or change what's another's, or use what's only for staff. It finds
 // each export by itself. What the app is meant to share is listed here.
@@ -50,6 +51,8 @@ test "nothing tells the buyer a feed cost, from the request to the delivery" wit
     _ = scene.agree(0)
     post_prices(scene.buyer, large: 7)
     scene.buyer.send(Server.deals.weigh(scene.seen(), all_medium(1_600)))
+    scene.ann.send(restocking(scene))
+    scene.ann.send(undoing(scene))
 
     // two_worlds can't make these calls up by itself.
     _ = scene.buyer.send(Server.account.rename(Edit.of("bea", "Bea")))
@@ -158,6 +161,8 @@ fn add_ponds(buyer: TestClient, farm: TestClient, name: Str) {
   farm.send(Server.deals.accept(delivered.seen()))
   farm.send(Server.deals.deny_delivery(weighed.seen(), "Denied by {name}"))
   buyer.send(Server.deals.weigh(weighed.seen(), all_medium(1_500)))
+  farm.send(restocking(delivered))
+  farm.send(undoing(delivered))
   emptied = Seen.of(own_pond(farm, delivered.pond_id))
   farm.send(Server.ponds.restock(emptied, details_for("Restocked pond of {name}")))
 }

@@ -33,8 +33,8 @@ claim never uses private_rows.read_as except [
 ]
 
 // Only these can open a pond, and so reach a feed cost. Before you add one, prove where that can
-// go: privacy.stet covers the two queries, `ask`, `restock` and `remove` claim all that they
-// save, and the rest save only ponds.
+// go: privacy.stet covers the two queries, `ask`, `restock`, `undo_restock` and `remove` claim all
+// that they save, and the rest save only ponds.
 claim never uses access.read_pond except [
   ponds.list,
   ponds.one,
@@ -42,6 +42,7 @@ claim never uses access.read_pond except [
   ponds.add,
   ponds.update,
   ponds.restock,
+  ponds.undo_restock,
   ponds.remove,
   samples.add,
   samples.remove,

@@ -16,11 +16,15 @@ import ./request { is_open_in }
 import ./state { EarlierCrop, Pond, State }
 
 const max_ponds = 200
+const days_to_undo = 14
 
 // What the form for a pond has.
 pub data Details { name: PondName, estimates: Estimates }
 
 pub data OwnPond { key id: Text, details: Details, samples: List<Sample> }
+
+// What a farmer is told before undoing a new crop. `crop` tells it from one that looks the same.
+pub data UndoOffer { crop: Int, returning_samples: Int, is_harvested: Bool }
 
 // `harvest` is the request that holds the crop that's in the pond, or else the latest one for it.
 pub data PondReport {
@@ -29,6 +33,7 @@ pub data PondReport {
   outlook: Outlook,
   insights: Insights,
   harvest: Harvest?,
+  undo: UndoOffer?,
 }
 
 pub data Farm { today: time.Date, reports: List<PondReport> }
@@ -59,7 +64,14 @@ fn report(db: State, user: User, id: Str, pond: Pond, today: time.Date) -> PondR
     insights: if outlook is :ready(ready) { insights.about(ready, facts) } else { Insights {} },
     harvest: current_request(db, user, id, pond, today)
       .map(found => harvests.shown(db, user, found, today, access.actions(user, found, situation))),
+    undo: undo_offer(pond, today, is_harvested),
   }
+}
+
+fn undo_offer(pond: Pond, today: time.Date, is_harvested: Bool) -> UndoOffer? {
+  earlier = try pond.earlier
+  if time.days_between(earlier.replaced_on, today) > days_to_undo { return none }
+  UndoOffer { crop: pond.crop, returning_samples: earlier.samples.size, is_harvested }
 }
 
 fn current_request(db: State, user: User, id: Str, pond: Pond, today: time.Date) -> FarmRequest? {
@@ -158,13 +170,42 @@ export mutation restock(
   seen.check_unchanged(shown(id, pond))
   check_details(db, user, id, details, today)
   expiry.move_on(edit db, user, id, pond.crop)
-  Pond { crop, estimates, samples, .. } = pond
+  Pond { crop, estimates, samples, last_undone, .. } = pond
   save(edit db, user, id, Pond {
     name: details.name,
     estimates: details.estimates,
-    crop: crop + 1,
+    crop: max(crop, last_undone) + 1,
     earlier: EarlierCrop { crop, estimates, samples, replaced_on: today },
+    last_undone,
   })
+}
+
+// Puts back the crop that `restock` set aside. It has its old number, and so its requests.
+export mutation undo_restock(
+  user: User,
+  edit db: State,
+  now: Now,
+  zone: ServerZone,
+  seen: Seen<OwnPond>,
+  offered: Seen<UndoOffer>,
+) {
+  claim saves_only_expiry(old db, db, user.id, seen.value.id)
+  claim if succeeds {
+    is_unexpected(old db, user.id, seen.value.id, local_date(now, zone))
+  }
+
+  (id, today) = (seen.value.id, calendar.today(now, zone))
+  pond = access.pond(db, user, id)
+  earlier = pond.earlier else fail calls.invalid("This pond has no new crop to undo.")
+  offer = undo_offer(pond, today, has_weight(db, user, id, pond))
+    else fail calls.invalid("It's too late. A new crop can only be undone for {days_to_undo} days.")
+  check_no_open_request(db, user, id, pond, today)
+  changed = "This pond has changed, so nothing was undone. Check it, and try again."
+  seen.check_unchanged(shown(id, pond), changed)
+  offered.check_unchanged(offer, changed)
+  expiry.move_on(edit db, user, id, pond.crop)
+  EarlierCrop { crop, estimates, samples, .. } = earlier
+  save(edit db, user, id, Pond { name: pond.name, estimates, crop, samples, last_undone: pond.crop })
 }
 
 export mutation remove(
@@ -190,11 +231,15 @@ export mutation remove(
 // The user's pond, for a change that only makes sense while there are shrimp in it.
 pub fn growing(db: State, user: User, id: Str) -> Pond {
   pond = access.pond(db, user, id)
-  if access.sale(db, user, id, pond.crop)?.request.status.has_weight == true {
+  if has_weight(db, user, id, pond) {
     fail calls.invalid("This pond has been harvested. Start a new crop first.")
   }
 
   pond
+}
+
+fn has_weight(db: State, user: User, id: Str, pond: Pond) -> Bool {
+  access.sale(db, user, id, pond.crop)?.request.status.has_weight == true
 }
 
 fn check_no_open_request(db: State, user: User, id: Str, pond: Pond, today: time.Date) {

@@ -18,14 +18,16 @@ pub type UserName = Text
 
 pub data PriceList { ladder: Ladder, posted_at: Moment } where ladder.rises_at_each_grade()
 
-// `earlier` is there for as long as the crop that replaced it is, so that this can be undone.
+// `earlier` is the crop that an undo would bring back, and `last_undone` is the number of the last
+// one that an undo took away.
 pub data Pond {
   name: PondName,
   estimates: Estimates,
   crop: Int = 1,
   samples: Samples = [],
   earlier: EarlierCrop? = none,
-} where earlier is none or (earlier?.crop else 0) < crop
+  last_undone: Int = 0,
+} where earlier is none or ((earlier?.crop else 0) < crop and last_undone < crop)
 
 // What a pond had just before a new crop was started in it.
 pub data EarlierCrop { crop: Int, estimates: Estimates, samples: Samples, replaced_on: time.Date }
@@ -272,9 +274,7 @@ pub State is saved_state.Stored {
     proved require kept_is_free
 
     starts_afresh = ponds.all_changes(before.ponds, (_, was, now) => {
-      pond = inside(now) else return true
-      earlier = inside(was)?.crop
-      earlier == pond.crop or (pond.crop == (earlier else 0) + 1 and pond.samples.is_empty())
+      numbers_new_crop(inside(was), inside(now))
     })
 
     kept_starts_afresh =
@@ -287,6 +287,13 @@ pub State is saved_state.Stored {
 
     kept_sets_aside = tx.keeps_rule("the crop before a new one is kept as it was", sets_aside)
     proved require kept_sets_aside
+
+    comes_back = ponds.all_changes(before.ponds, (_, was, now) => {
+      restores_earlier_crop(inside(was), inside(now))
+    })
+
+    kept_comes_back = tx.keeps_rule("an undo brings back just what was kept", comes_back)
+    proved require kept_comes_back
 
     crop_stays = ponds.all_changes(before.ponds, ((farm_id, id), was, now) => {
       crop = inside(was)?.crop else return true
@@ -324,14 +331,36 @@ pub State is saved_state.Stored {
   }
 }
 
+fn is_undo(was: Pond, now: Pond) -> Bool { was.earlier?.crop == now.crop }
+
+// Requests go by their crop's number, so an undone crop's is never given to another.
+fn numbers_new_crop(was: Pond?, now: Pond?) -> Bool {
+  pond = now else return true
+  previous = was else return pond.crop == 1 and pond.samples.is_empty()
+  if is_undo(previous, pond) { return pond.last_undone == previous.crop }
+  is_next = pond.crop == max(previous.crop, previous.last_undone) + 1
+  pond.last_undone == previous.last_undone
+    and (pond.crop == previous.crop or (is_next and pond.samples.is_empty()))
+}
+
 fn keeps_earlier_crop(was: Pond?, now: Pond?) -> Bool {
   pond = now else return true
   previous = was else return pond.earlier is none
   if pond.crop == previous.crop { return pond.earlier == previous.earlier }
+  if is_undo(previous, pond) { return pond.earlier is none }
   pond.earlier is some(kept)
     and kept.crop == previous.crop
     and kept.estimates == previous.estimates
     and kept.samples == previous.samples
+}
+
+fn restores_earlier_crop(was: Pond?, now: Pond?) -> Bool {
+  pond = now else return true
+  previous = was else return true
+  not is_undo(previous, pond)
+    or (pond.estimates == previous.earlier?.estimates
+      and pond.samples == previous.earlier?.samples
+      and pond.name == previous.name)
 }
 
 // The id of a request for this crop that's open in every time zone. The rules don't use access.stet

@@ -450,6 +450,39 @@ test "the crop before a new one is kept as it was" {
     == "the crop before a new one is kept as it was"
 }
 
+// Ann's pond once its second crop has been undone.
+fn undone() -> Pond { Pond { ..pond_with(1, 2), last_undone: 2 } }
+
+test "an undo brings back just what was kept" {
+  was = Pond { ..pond_with(2, 1), estimates: facts_with(3, 40).estimates }
+  expect broken_by_saving(was, undone()) is none
+  untrue = each(
+    Pond { ..undone(), samples: was.samples },
+    Pond { ..undone(), estimates: was.estimates },
+    Pond { ..undone(), name: "South" },
+  )
+  expect broken_by_saving(was, untrue) == "an undo brings back just what was kept"
+}
+
+test "an undo leaves no second step back" {
+  was = Pond { ..pond_with(3, 0), earlier: EarlierCrop { ..first_crop(), crop: 2 } }
+  now = Pond { ..pond_with(2, 2), earlier: none, last_undone: 3 }
+  expect broken_by_saving(was, now) is none
+  expect broken_by_saving(now, Pond { ..pond_with(1, 2), last_undone: each(2, 3) })
+    == "a new crop has the next number and no samples"
+}
+
+test "an undone crop's number isn't used again, or forgotten" {
+  expect broken_by_saving(undone(), Pond { ..pond_with(3, 0), last_undone: 2 }) is none
+  (was, now) = each(
+    (undone(), pond_with(2, 0)),
+    (undone(), Pond { ..pond_with(2, 0), earlier: none, last_undone: 2 }),
+    (undone(), pond_with(1, 2)),
+    (pond_with(2, 0), pond_with(1, 2)),
+  )
+  expect broken_by_saving(was, now) == "a new crop has the next number and no samples"
+}
+
 test "a new pond has no earlier crop" {
   south = Pond { ..pond_with(1, 0), earlier: EarlierCrop { ..first_crop(), crop: 0 } }
   expect broken_rule("ann", db => db.ponds.put(("ann", "south"), Private("ann", south)))
