@@ -1,6 +1,6 @@
 // Runs one pond through any order of events, beside a plain model that's written from NOTES.md.
 // This checks what the claims leave out: that the lists and this week's totals miss nothing, and
-// when a pond can be restocked.
+// when a pond can be restocked or have that undone.
 import calls { Seen }
 import tasks
 import extra/data_table { Query }
@@ -16,6 +16,7 @@ import ./ponds { details_for, own_pond }
 import ./prices { post_prices }
 import ./request { Status }
 import ./samples
+import ./undo { report, undoing }
 
 with scenarios
 
@@ -32,6 +33,7 @@ type Event =
   | farm_calls_off
   | buyer_calls_off
   | restock
+  | undo
   | new_prices
   | week_passes
   | restart
@@ -41,7 +43,15 @@ type Season = List<Event> where it.size <= 14 and it.count(event => event is :we
 
 // `asked` has every request, oldest first. Weeks count from the start of the scene. Each weighing
 // has 1,880 kg, and moves one more from Medium to Large for each event before it.
-data Model { week: Int = 0, crop: Int = 1, asked: List<Asked> = [] }
+data Model {
+  week: Int = 0,
+  crop: Int = 1,
+  crops_started: Int = 1,
+  replaced: Replaced? = none,
+  asked: List<Asked> = [],
+}
+
+data Replaced { crop: Int, week: Int }
 data Asked { crop: Int, week: Int, status: Status, has_price: Bool = false, cents: Int? = none }
 
 // Returns whether the event is allowed.
@@ -56,7 +66,15 @@ fn Model.apply(edit self, event: Event, step: Size) -> Bool {
     }
     :restock => {
       if is_expected { return false }
-      @crop += 1
+      @replaced = Replaced { crop: @crop, week: @week }
+      @crops_started += 1
+      @crop = @crops_started
+    }
+    :undo => {
+      earlier = @replaced else return false
+      if is_expected or @week > earlier.week + 2 { return false }
+      @crop = earlier.crop
+      @replaced = none
     }
     :week_passes => {
       @week += 1
@@ -125,6 +143,7 @@ fn perform(scene: Cast, event: Event, step: Size) -> Bool {
       if ann.post_call(restocking).status() != 200 { return false }
       for it in [sample(-6, 15.5), sample(1, 17)] { ann.send(Server.samples.add(pond_id, it)) }
     }
+    :undo => return report(scene).undo is not none and ann.post_call(undoing(scene)).status() == 200
     :new_prices => post_prices(buyer, medium: 4.5, large: Money.units(700 + step))
     :week_passes => wait(168h)
     :restart => {
@@ -187,6 +206,8 @@ fn check_season(events: [Event]) {
         == model.asked.count(it => it.status is not :waiting | :confirmed | :awaiting | :disputed)
       expect scene.buyer.send(Server.harvests.waiting_count())
         == model.asked.count(it => it.status is :waiting)
+      expect report(scene).harvest?.standing.id
+        == model.asked.find_last_where(it => it.crop == model.crop).map(i => copy shown[i].id)
       check_deliveries(scene, model)
     }
   })
@@ -206,6 +227,21 @@ test "the server agrees with the model, whatever follows a confirmed price" (eve
 test "the server agrees with the model, whatever follows a weight" (events: Season) {
   set_time_limit(5m)
   check_season([Event.ask_for_this_week, :confirm, :weigh] + events)
+}
+
+test "the server agrees with the model, whatever follows an undo" (events: Season) {
+  set_time_limit(5m)
+  check_season([Event.restock, :ask_for_this_week, :confirm, :weigh, :undo] + events)
+}
+
+test "the server agrees with the model over crops that are undone" {
+  check_season([
+    :undo, :ask_for_this_week, :confirm, :weigh, :restock, :deny_delivery, :undo, :deny_delivery,
+    :farm_calls_off, :restock, :ask_for_this_week, :undo, :week_passes, :week_passes, :restart,
+    :undo, :undo, :restock, :ask_for_this_week, :confirm, :undo, :weigh, :undo, :deny_delivery,
+    :restock, :deny_delivery, :ask_for_next_week,
+  ])
+  check_season([:restock, :week_passes, :week_passes, :week_passes, :undo])
 }
 
 test "the server agrees with the model over three crops" {

@@ -1,13 +1,16 @@
 // Undoing a new crop, which is in ponds.stet.
 import calls { Edit, ExportCall, Seen }
+import tasks
 import server/scenarios { checkpoint, kill, start, wait }
 import ../share/crop { Headcount }
+import ../share/statement { all_medium }
 import ./account { joined }
-import ./deals { Cast, cast }
+import ./deals { Cast, asking, cast, confirming }
 import ./growth { sample }
 import ./main { play }
 import ./ponds { Details, PondReport, add_sampled_pond, details_for, own_pond }
 import ./samples
+import ./harvests
 
 with scenarios
 
@@ -118,5 +121,107 @@ test "nobody else can undo a farm's new crop" {
     scene.ann.send(restocking(scene))
     expect joined("bo").send(undoing(scene)) fails e and e.kind is :not_found
     expect scene.buyer.send(undoing(scene)) fails e and e.kind is :forbidden
+  })
+}
+
+// ## A new crop that has been requested
+
+// Starts a new crop in North, with enough samples for a forecast.
+pub fn start_sampled_crop(scene: Cast) {
+  scene.ann.send(restocking(scene))
+  for it in [sample(-6, 14), sample(1, 16)] {
+    scene.ann.send(Server.samples.add(scene.pond_id, it))
+  }
+}
+
+test "a new crop that the buyer is expecting stays until that's withdrawn or called off" {
+  play(() => {
+    (scene, is_confirmed) = (cast(), each(false, true))
+    before = report(scene)
+    start_sampled_crop(scene)
+    _ = if is_confirmed { scene.agree(1) } else { scene.ask(1) }
+    expect scene.ann.send(undoing(scene)) fails e
+      and e.message == "The buyer is expecting this crop. Withdraw it or call it off first."
+    seen = scene.seen()
+    scene.ann.send(
+      if is_confirmed { Server.deals.call_off(seen, "Oops") } else { Server.deals.withdraw(seen) }
+    )
+    scene.ann.send(undoing(scene))
+    expect report(scene) == before
+  })
+}
+
+test "an undone crop's statement stands, and isn't the earlier crop's or the next one's" {
+  play(() => {
+    scene = cast()
+    Cast { buyer, ann, .. } = scene
+    before = report(scene)
+    start_sampled_crop(scene)
+    stale = undoing(scene)
+    id = scene.agree(0)
+    buyer.send(Server.deals.weigh(scene.seen(), all_medium(1_650)))
+    weighed = buyer.send(Server.harvests.one(id))
+    expect ann.send(stale) fails e and e.message == has_changed
+    ann.send(undoing(scene))
+    expect report(scene) == before
+
+    start_sampled_crop(scene)
+    expect report(scene).harvest is none and report(scene).outlook is :ready(_)
+    expect buyer.send(Server.harvests.one(id)) == weighed
+    expect ann.send(Server.harvests.one(id)).actions == [:dispute, :accept]
+    _ = scene.agree(0)
+  })
+}
+
+test "either crop's expired request stays expired after an undo, even if the clock goes back" {
+  play(() => {
+    (scene, is_for_new_crop) = (cast(), each(false, true))
+    if is_for_new_crop { start_sampled_crop(scene) }
+    id = scene.ask(0)
+    waiting = scene.seen()
+    wait(160h)  // It's 01:00 on March 8, which is still Sunday in Ecuador.
+    if not is_for_new_crop { scene.ann.send(restocking(scene)) }
+    scene.ann.send(undoing(scene))
+    kill()
+    start(["TZ=ECT5"])
+    expect scene.buyer.send(Server.harvests.one(id)).standing.status is :expired
+    expect scene.buyer.send(confirming(waiting, 6.4)) fails e
+      and e.message == "This request has expired."
+    expect report(scene).harvest?.standing.id == (if is_for_new_crop { none } else { some(id) })
+  })
+}
+
+// Sends both calls at once, and returns which of them succeeded.
+fn race<T: Owned>(scene: Cast, undo: ExportCall<()>, rival: ExportCall<T>) -> List<Bool> {
+  tasks.map_index(2, i => {
+    (if i == 0 { scene.ann.post_call(undo) } else { scene.ann.post_call(rival) }).status() == 200
+  })
+}
+
+test "of an undo and a request or another new crop at once, just one succeeds" {
+  play(() => {
+    scene = cast()
+    before = report(scene)
+    start_sampled_crop(scene)
+    (undo, asked, next) = (undoing(scene), asking(scene.ann, scene.pond_id, 1), restocking(scene))
+    is_request = each(false, true)
+    simulate(only: [], () => {
+      won = if is_request { race(scene, undo, asked) } else { race(scene, undo, next) }
+      expect won[0] != won[1] and won[0] == (report(scene) == before)
+    })
+  })
+}
+
+test "an undo never takes away a sample that's added at the same time" {
+  play(() => {
+    scene = cast()
+    scene.ann.send(restocking(scene))
+    undo = undoing(scene)
+    simulate(only: [], () => {
+      won = race(scene, undo, Server.samples.add(scene.pond_id, sample(0, 16)))
+      pond = report(scene).pond
+      expect won[1] and pond.samples.has(sample(0, 16))
+      expect won[0] == (pond.details == details_for("North"))
+    })
   })
 }
