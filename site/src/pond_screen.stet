@@ -1,12 +1,12 @@
 // One pond, as its farmer sees it.
-import calls
+import calls { Seen }
 import icons { Icon }
 import locale
 import router
 import time
 import widgets/dialog
 import widgets/menus
-import ../../src/ponds { OwnPond }
+import ../../src/ponds { OwnPond, UndoOffer }
 import ./forecast_panel { ForecastPanel }
 import ./format
 import ./harvest_banner { HarvestBanner }
@@ -36,7 +36,7 @@ view PondScreen(id: Text) at "/ponds/{id}" in Shell {
           <Icon name={icons.scale}/>"New sample"
         </button>
       }
-      <PondMenu pond={@pond} on.restock={@is_restocking = true}/>
+      <PondMenu pond={@pond} undo={@report.undo} on.restock={@is_restocking = true}/>
     </div>
   </header>
   if @report.harvest is some(harvest) {
@@ -54,7 +54,7 @@ view PondScreen(id: Text) at "/ponds/{id}" in Shell {
   }
 }
 
-view PondMenu(pond: OwnPond, on.restock) {
+view PondMenu(pond: OwnPond, undo: UndoOffer?, on.restock) {
   live decision = calls.deciding_on(pond)
 
   action remove() {
@@ -71,11 +71,36 @@ view PondMenu(pond: OwnPond, on.restock) {
     router.replace("/ponds")
   }
 
+  // The question doesn't follow the screen, so the server is sent the pond that it was asked about.
+  action undo_restock(shown: OwnPond, offer: UndoOffer) {
+    skip if running
+
+    is_sure = await dialog.confirm(
+      "Undo the new crop in {shown.details.name}?",
+      detail: what_undo_does(shown, offer),
+      accept: "Undo it",
+      is_destructive: true,
+    )
+    if is_sure { await Server.ponds.undo_restock(Seen.of(shown), Seen.of(offer)) }
+  }
+
   <menus.Menu class="ghost icon" aria-label="More for this pond">
     view label() { <Icon name={icons.ellipsis}/> }
     <menus.MenuItem on.click={on.restock()}>"Start a new crop"</menus.MenuItem>
+    if undo is some(offer) {
+      <menus.MenuItem on.click={undo_restock(pond, offer)}>"Undo new crop"</menus.MenuItem>
+    }
     <menus.MenuItem on.click={remove()}>"Remove this pond"</menus.MenuItem>
   </menus.Menu>
+}
+
+fn what_undo_does(pond: OwnPond, offer: UndoOffer) -> Text {
+  returning = offer.returning_samples.with_noun("sample", "samples")
+  lost = pond.samples.size.with_noun("sample", "samples")
+  counts =
+    "{returning} will come back, with the earlier crop's estimates. {lost} will be lost, with the new crop's."
+  if not offer.is_harvested { return counts }
+  "{counts} Its harvest stays in your list, but you can no longer say that nothing was delivered."
 }
 
 view EstimatesPanel(pond: OwnPond, today: time.Date) {

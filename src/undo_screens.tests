@@ -1,0 +1,199 @@
+// Undoes a new crop through the page.
+import test_tabs { BrowserTab, css }
+import server/scenarios { becomes_true, kill, start, wait }
+import ../share/statement { all_medium }
+import ./deals { Cast, cast }
+import ./main { play }
+import ./ponds { add_sampled_pond, details_for }
+import ./undo { report, start_sampled_crop }
+import ./harvests
+
+with scenarios, test_tabs
+
+const first_estimates: List<Text> = ["100,000 on Mar 1", "2.0% a week", "$100.00 a day"]
+const first_samples: List<Text> = ["Mar 1 | 17.0 g", "Feb 22 | 15.5 g"]
+
+fn open_north(scene: Cast) -> BrowserTab { scene.ann.open_tab("/ponds/{scene.pond_id}") }
+
+pub fn start_crop(tab: BrowserTab, alive: Int = 200_000) {
+  tab.click("More for this pond")
+  tab.click(css("[role=menuitem]", text: "Start a new crop"))
+  tab.type("Shrimp alive", "{alive}")
+  tab.type("Losses per week (%)", "3")
+  tab.type("Feed per day ($)", "40")
+  tab.click("Start")
+}
+
+pub fn offers_undo(tab: BrowserTab) -> Bool {
+  tab.click("More for this pond")
+  expect tab.is_visible("Remove this pond")
+  is_offered = tab.is_visible("Undo new crop")
+  tab.press("escape")
+  is_offered
+}
+
+// Opens the question, and returns what it says will happen.
+fn ask_to_undo(tab: BrowserTab) -> Text {
+  for step in ["More for this pond", "Undo new crop"] { tab.click(step) }
+  tab.texts(css("dialog p")).join(" ")
+}
+
+pub fn undo_crop(tab: BrowserTab) {
+  _ = ask_to_undo(tab)
+  tab.click("Undo it")
+}
+
+pub fn estimates(tab: BrowserTab) -> List<Text> { tab.texts(css(".estimates dd")) }
+
+fn sample_rows(tab: BrowserTab) -> List<Text> {
+  tab.texts(css(".samples tbody td")).chunks(4).map(row => row[..2].join(" | "))
+}
+
+fn add_small_sample(tab: BrowserTab) {
+  tab.type("Average weight (g)", "1.0")
+  tab.click("Add sample")
+}
+
+test "an undo gives a pond its forecast back, and it can be requested" {
+  play(() => {
+    scene = cast()
+    (tab, cards) = (open_north(scene), scene.ann.open_tab("/ponds"))
+    card = cards.texts(css(".pond-card"))
+    expect not offers_undo(tab)
+    start_crop(tab)
+    expect tab.has_text(css("main"), "A forecast needs two samples")
+    undo_crop(tab)
+    expect estimates(tab) == first_estimates and sample_rows(tab) == first_samples
+    expect tab.texts(css(".best .when")) == ["Mar 15"]
+    expect tab.texts(css(".best .tag .wide-only")) == ["$11,080"] and not offers_undo(tab)
+    cards.reload()
+    expect cards.texts(css(".pond-card")) == card
+
+    terms = scene.buyer.send(Server.harvests.one(scene.ask(2))).terms
+    expect terms.projection.kilos == 1_920 and terms.projection.size == 20
+  })
+}
+
+test "the question counts the samples, and the pond keeps its new name" {
+  play(() => {
+    scene = cast()
+    tab = open_north(scene)
+    start_crop(tab)
+    add_small_sample(tab)
+    tab.click("Edit")
+    tab.type("Pond name", "North A")
+    tab.click("Save")
+    before = report(scene)
+    expect ask_to_undo(tab)
+      == "2 samples will come back, with the earlier crop's estimates. 1 sample will be lost, with the new crop's."
+    tab.click("Cancel")
+    expect report(scene) == before
+
+    for _ in 0..2 {
+      undo_crop(tab)
+      expect tab.texts(css("h1")) == ["North A"] and sample_rows(tab) == first_samples
+      start_crop(tab)
+      expect sample_rows(tab).is_empty()
+    }
+  })
+}
+
+test "after a restart, a new crop is undone late on its 14th day" {
+  play(() => {
+    scene = cast()
+    start_crop(open_north(scene))
+    kill()
+    start([])
+    wait(350h + 55m)  // until 23:55 on March 15
+    tab = open_north(scene)
+    undo_crop(tab)
+    expect estimates(tab) == first_estimates
+    expect tab.texts(css(".week-table tbody td"))[2..8]
+      == ["20.0 g", "96,040", "1,920 kg", "$6.50", "$0", "$12,480"]
+  })
+}
+
+test "the day after, it isn't offered, and a screen that was left open is refused" {
+  play(() => {
+    scene = cast()
+    start_crop(open_north(scene))
+    wait(350h + 55m)
+    tab = open_north(scene)
+    _ = ask_to_undo(tab)
+    wait(10m)
+    tab.click("Undo it")
+    expect tab.is_visible("It's too late. A new crop can only be undone for 14 days.")
+    fresh = open_north(scene)
+    expect not offers_undo(fresh) and estimates(fresh)[0] == "200,000 on Mar 1"
+  })
+}
+
+test "after an undo, a farm can again say that nothing was delivered" {
+  play(() => {
+    scene = cast()
+    id = scene.ask(0)
+    scene.buyer.send(Server.deals.confirm(scene.seen(), 1, [4, 5, 6.5], ""))
+    scene.buyer.send(Server.deals.weigh(scene.seen(), all_medium(1_650)))
+    tab = open_north(scene)
+    start_crop(tab)
+    expect scene.ann.send(Server.harvests.one(id)).actions == [:dispute, :accept]
+
+    undo_crop(tab)
+    expect tab.is_visible("Ready for a new crop") and tab.count(css(".week")) == 0
+    expect tab.is_visible("Awaiting the farm")
+    expect tab.has_text(css(".harvest-banner"), "1,650 kg for $8,250.00")
+    tab.click("Nothing was delivered")
+    tab.type("Reason", "No truck has come.")
+    tab.click("Remove the weight")
+    expect tab.is_visible("Confirmed") and tab.texts(css(".tag .wide-only"))[0] == "$8,500"
+  })
+}
+
+test "the question warns a farm whose new crop has a weight" {
+  play(() => {
+    scene = cast()
+    start_sampled_crop(scene)
+    _ = scene.agree(0)
+    scene.buyer.send(Server.deals.weigh(scene.seen(), all_medium(1_650)))
+    tab = open_north(scene)
+    expect ask_to_undo(tab).ends_with("but you can no longer say that nothing was delivered.")
+    tab.click("Undo it")
+    expect estimates(tab) == first_estimates and tab.count(css(".harvest-banner")) == 0
+  })
+}
+
+test "of two new crops, the menu only undoes the second, whatever the network does" {
+  play(() => {
+    tab = open_north(cast())
+    start_crop(tab)
+    start_crop(tab, alive: 300_000)
+    expect ask_to_undo(tab).starts_with("0 samples will come back")
+    tab.set_network(each(:ok, :lost_request(1), :lost_reply(1)))
+    tab.click("Undo it")
+    wait(45s)
+    expect estimates(tab) == ["200,000 on Mar 1", "3.0% a week", "$40.00 a day"]
+    expect sample_rows(tab).is_empty() and not offers_undo(tab)
+    expect not tab.screen().contains("no new crop to undo")
+  })
+}
+
+test "a sample from another tab stops the undo, until the farmer has looked again" {
+  play(() => {
+    scene = cast()
+    south = Cast { ..scene, pond_id: add_sampled_pond(scene.ann, details_for("South")) }
+    (tab, south_before) = (open_north(scene), report(south))
+    start_crop(tab)
+    expect ask_to_undo(tab).contains("0 samples will be lost")
+    add_small_sample(open_north(scene))
+
+    // The sample may have reached the screen behind the question.
+    if each(false, true) { expect becomes_true(15s, () => sample_rows(tab).size == 1) }
+    tab.click("Undo it")
+    expect tab.is_visible("This pond has changed, so nothing was undone. Check it, and try again.")
+    expect sample_rows(tab) == ["Mar 1 | 1.0 g"] and report(south) == south_before
+
+    expect ask_to_undo(tab).contains("1 sample will be lost")
+    tab.click("Undo it")
+    expect sample_rows(tab) == first_samples and report(south) == south_before
+  })
+}
