@@ -60,6 +60,30 @@ try {
   const accepted = await buyer("harvests/list", { shelf: "closed", query: { search: "accepted", page_size: 200 } })
   const paid = 200 * 999_000 * 10_500 // The twenty prices add up to $10,500.
   assert.equal(accepted.rows.reduce((sum, harvest) => sum + harvest.total, 0), paid)
+
+  // Every pond is restocked, and then gets its harvest back. The last has a year of daily samples
+  // in both its earlier crop and its new one.
+  const one = id => farm("ponds/one", { id })
+  const restock = async id => {
+    const { pond } = await one(id)
+    await farm("ponds/restock", { seen: pond, details: pond.details })
+  }
+  const undo = async id => {
+    const shown = await one(id)
+    await farm("ponds/undo_restock", { seen: shown.pond, offered: shown.undo })
+  }
+  const sampleDaily = async (pond_id, weight) => {
+    for (let days = 0; days < 365; days++) await farm("samples/add", { pond_id, sample: { day: daysAgo(days), weight } })
+  }
+  const crops = async () => (await farm("ponds/list")).reports.map(it => [it.pond, it.harvest?.standing])
+  const last = reports.at(-1).pond.id
+  await restock(last)
+  await sampleDaily(last, 200)
+  const before = await crops()
+  for (const { pond } of reports) await restock(pond.id)
+  await sampleDaily(last, 0.1)
+  for (const { pond } of reports) await undo(pond.id)
+  assert.deepEqual(await crops(), before)
 } finally {
   server.kill()
 }
