@@ -6,8 +6,8 @@ import server/rules
 import ./request { Request }
 import ./state { database, State }
 
-// Call this when the farm removes a pond, restocks it, undoes its crop or requests that again, after
-// checking that none of the crop's requests is open today.
+// Call this when the farm removes a pond, restocks it, undoes its crop or requests that again,
+// after checking that none of the crop's requests is open today.
 pub fn move_on(edit db: State, user: User, pond_id: Str, crop: Int) {
   claim identical(db, State { ..old db, requests: db.requests })
   claim every id: Text { has_moved_on(old db, db, id, user.id, pond_id, crop) }

@@ -6,7 +6,7 @@ import server/backend { Now, ServerZone, Tx, User }
 import server/private_rows { Private }
 import ../share/crop { Estimates, PondName, Sample }
 import ./access { FarmRequest }
-import ./calendar { local_date, monday_number }
+import ./calendar { day_number, local_date, monday_number }
 import ./expiry
 import ./forecast { Deal, Facts, Outlook }
 import ./harvests { Harvest }
@@ -120,6 +120,12 @@ export mutation add(
   details: Details,
 ) -> Text {
   claim db.differs_only_in_ponds(old db)
+  claim if succeeds {
+    (old db).pond(user.id, result) is none
+      and db.ponds.differs_only_at(old db.ponds, (user.id, result))
+      and db.pond(user.id, result) is some(pond)
+      and identical(pond, Pond { name: details.name, estimates: details.estimates })
+  }
 
   if access.ponds(db, user).size >= max_ponds {
     fail calls.invalid("A farm can have up to {max_ponds} ponds.")
@@ -164,6 +170,10 @@ export mutation restock(
     is_unexpected(old db, user.id, seen.value.id, local_date(now, zone))
   }
 
+  claim if succeeds {
+    db.pond(user.id, seen.value.id)?.earlier?.replaced_on == local_date(now, zone)
+  }
+
   (id, today) = (seen.value.id, calendar.today(now, zone))
   pond = access.pond(db, user, id)
   check_no_open_request(db, user, id, pond, today)
@@ -190,8 +200,14 @@ export mutation undo_restock(
   offered: Seen<UndoOffer>,
 ) {
   claim saves_only_expiry(old db, db, user.id, seen.value.id)
+  claim succeeds == may_undo(old db, user, seen.value, offered.value, local_date(now, zone))
+  claim db.ponds.differs_only_at(old db.ponds, (user.id, seen.value.id))
+
+  // The store's rules then hold the rest of the pond to what it was before the new crop.
   claim if succeeds {
-    is_unexpected(old db, user.id, seen.value.id, local_date(now, zone))
+    db.pond(user.id, seen.value.id) is some(pond)
+      and pond.crop == (old db).pond(user.id, seen.value.id)?.earlier?.crop
+      and pond.samples.size == offered.value.returning_samples
   }
 
   (id, today) = (seen.value.id, calendar.today(now, zone))
@@ -205,7 +221,14 @@ export mutation undo_restock(
   offered.check_unchanged(offer, changed)
   expiry.move_on(edit db, user, id, pond.crop)
   EarlierCrop { crop, estimates, samples, .. } = earlier
-  save(edit db, user, id, Pond { name: pond.name, estimates, crop, samples, last_undone: pond.crop })
+  save(edit db, user, id, Pond {
+    name: pond.name,
+    estimates,
+    crop,
+    samples,
+    earlier: none,
+    last_undone: pond.crop,
+  })
 }
 
 export mutation remove(
@@ -267,6 +290,27 @@ spec fn is_unexpected(db: State, farm_id: Str, pond_id: Str, today: time.Date) -
   }
 }
 
+// It's the farmer's own pond, the buyer isn't expecting its crop, and it's as they were shown it.
+spec fn may_undo(db: State, user: User, seen: OwnPond, offer: UndoOffer, today: time.Date) -> Bool {
+  pond = db.pond(user.id, seen.id) else return false
+  not access.is_buyer(user)
+    and db.ponds.row((user.id, seen.id))?.owner == user.id
+    and is_unexpected(db, user.id, seen.id, today)
+    and seen.details == Details { name: pond.name, estimates: pond.estimates }
+    and seen.samples == pond.samples
+    and is_offer_on(offer, pond, today)
+    and offer.is_harvested == any id: Text {
+      db.crop_request(id, user.id, seen.id, pond.crop)?.status.has_weight == true
+    }
+}
+
+// An undo is offered up to the 14th day after a new crop was started, and not otherwise.
+spec fn is_offer_on(offer: UndoOffer?, pond: Pond, today: time.Date) -> Bool {
+  earlier = pond.earlier else return offer is none
+  if day_number(today) > day_number(earlier.replaced_on) + 14 { return offer is none }
+  offer?.crop == pond.crop and offer?.returning_samples == earlier.samples.size
+}
+
 fn check_details(db: State, user: User, id: Str, details: Details, today: time.Date) {
   // The buyer tells a farm's ponds apart by their names.
   is_taken = access.ponds(db, user).any((other_id, other) => {
@@ -303,6 +347,7 @@ spec fn is_report_on(
   report.today == today
     and report.pond.details == Details { name, estimates }
     and report.pond.samples == samples
+    and is_offer_on(report.undo, pond, today)
     and every id: Text {
       if db.crop_request(id, farm_id, report.pond.id, pond.crop) is some(saved) {
         match saved.status {

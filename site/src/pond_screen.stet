@@ -71,7 +71,6 @@ view PondMenu(pond: OwnPond, undo: UndoOffer?, on.restock) {
     router.replace("/ponds")
   }
 
-  // The question doesn't follow the screen, so the server is sent the pond that it was asked about.
   action undo_restock(shown: OwnPond, offer: UndoOffer) {
     skip if running
 
@@ -81,7 +80,10 @@ view PondMenu(pond: OwnPond, undo: UndoOffer?, on.restock) {
       accept: "Undo it",
       is_destructive: true,
     )
-    if is_sure { await Server.ponds.undo_restock(Seen.of(shown), Seen.of(offer)) }
+    if is_sure {
+      // allow(unchecked-edit): These are the values in the question, which a refresh doesn't change.
+      await Server.ponds.undo_restock(Seen.of(shown), Seen.of(offer))
+    }
   }
 
   <menus.Menu class="ghost icon" aria-label="More for this pond">
@@ -97,8 +99,7 @@ view PondMenu(pond: OwnPond, undo: UndoOffer?, on.restock) {
 fn what_undo_does(pond: OwnPond, offer: UndoOffer) -> Text {
   returning = offer.returning_samples.with_noun("sample", "samples")
   lost = pond.samples.size.with_noun("sample", "samples")
-  counts =
-    "{returning} will come back, with the earlier crop's estimates. {lost} will be lost, with the new crop's."
+  counts = "{returning} will come back, with the earlier crop's estimates. {lost} will be lost, with the new crop's."
   if not offer.is_harvested { return counts }
   "{counts} Its harvest stays in your list, but you can no longer say that nothing was delivered."
 }
