@@ -81,7 +81,7 @@ view PondMenu(pond: OwnPond, undo: UndoOffer?, on.restock) {
       is_destructive: true,
     )
     if is_sure {
-      // allow(unchecked-edit): These are the values in the question, which a refresh doesn't change.
+      // allow(unchecked-edit): The question was about these, and a refresh doesn't change them.
       await Server.ponds.undo_restock(Seen.of(shown), Seen.of(offer))
     }
   }
