@@ -211,6 +211,9 @@ test "a farm says that nothing was delivered, and has its price and forecast bac
     expect ann.send(asking(ann, pond_id, 1)) fails e
       and e.message.contains("already been requested")
 
+    // A week of these tabs' polling would be taken for a page that sends requests in a loop.
+    farm.close()
+    office.close()
     wait(158h)  // until Sunday night
     calling_off = Server.deals.call_off(scene.seen(), "Nothing came.")
     expect buyer.send(calling_off) fails e and e.message == "The price holds until its week ends."
