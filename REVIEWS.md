@@ -30,3 +30,35 @@ Each of these follows NOTES.md or README.md, or isn't ruled out there. I saw eac
 6. **The same shrimp can be sold twice.** Ann started a new crop, gave it samples, sold it and accepted its weight, undid it, and sold the earlier crop too. The buyer's week showed 3,300 kg delivered from the one pond. This is NOTES.md's second open question.
 7. **An undo is offered, and asks its question, when it will be refused** because the new crop has a waiting request. The ticket has no such refusal. This is NOTES.md's first open question.
 8. **A confirmed harvest that's a day late is valued at list prices.** With $6.40 confirmed for the week of Mar 1 and Medium since cut to $4.10, on Mar 8 the pond shows $7,433 and suggests calling the harvest off if the shrimp are still there. That gives up the $6.40, at which a buyer could still record it. The buyer's weeks no longer show that harvest at all.
+
+## 2027-01-09, again, at 0c8fd4b
+One small bug was found. The code hasn't changed since the review above, so its two bugs stand. Nothing that I tried lost a saved sample or harvest, showed a feed cost or another farm's data, or gave a wrong total.
+
+**Tried.** I read the server and the page, and then went where that review didn't.
+- *Browsers.* Four other languages with their own ways to type numbers, time zones a day apart, long names and large sums on a phone, and Back after signing out. An ambiguous number such as "1.650" was always refused.
+- *Mail,* through a small SMTP server of my own. Addresses that bounce, defer or hang among good ones, a kill while the relay was down, accented addresses and five forms of SITE_URL. All good mail arrived, once, except that an invitation was still unsent after five minutes behind twelve that hung.
+- *Accounts.* Two admins demoting each other at once, a demotion or the end of a session under an open screen, joining when invited, and a changed ADMIN_EMAIL.
+- *Forms.* Changing an entry and changing it back, removing price rows, correcting a statement, midnight with a form open, a full disk and a power cut.
+- *Size.* 200 ponds with a year of daily samples each, and 3,000 accounts. Each screen opened within a second.
+- *Upgrades.* From the release at 3241e54 with a form open, and back again. That release refuses the data once a new crop has been started. Until then it opens it, with nothing lost, so README.md's "refuses any pond that this one has saved" says too much.
+- *Not tried.* A relay with TLS or a login, and the Dockerfile and out/backup, since `stet deploy docker` needs a tool that wasn't installed.
+
+The cases start as they do above.
+
+### Bugs
+**1. A count that hasn't changed is dated today, so its lost shrimp come back.**
+- *Input.* On Mar 29, Ann samples North at 23.0 g and presses "Edit". She types 90000 in "Shrimp alive", tabs out, thinks again and puts back 100000. She presses "Save", without having touched the date.
+- *Right answer.* Nothing changes, since NOTES.md dates the count today only for "changing the number alive". It's still 100,000 on Mar 1, so 92,238 are alive, which is 2,121 kg and $13,787.
+- *What it did.* It saved "100,000 on Mar 29", and said that the pond is worth $14,950. Her request then told the buyer 2,300 kg. The only sign before saving is that the date field has moved, and the old date isn't kept anywhere.
+- *It can also happen with no sign.* Typing "100,000" over 100000 and pressing Enter does the same, though typing "100000" keeps Mar 1. Both ways also happen in Chromium, on the built server.
+
+### For the owner to decide
+These are in addition to the eight above. Each follows NOTES.md or README.md, or isn't ruled out there. I saw each happen.
+1. **A farm has no way to say that it delivered.** If no weight is recorded, a buyer can call the harvest off as soon as its week ends. It then has no total, the farm has no answer to give, and no buyer can weigh it, even if it was called off by mistake. Before that, a farm that restocks the emptied pond is told "Withdraw it or call it off first", which would give up its confirmed prices.
+2. **A buyer can stop a farm from disputing.** A buyer disabled Ann and corrected her 165 kg to 16 kg. She was mailed to check it, but couldn't sign in. It stays awaiting, and the buyer's week counts 16 kg as delivered.
+3. **A disabled admin's invitations still work.** An admin invited a second address as an admin, and was then disabled. That link still set a password and gave a full admin. Whoever removes an admin has to look for invitations under People too.
+4. **A pond's card gives advice without its cautions.** With 71 g typed for 17 g, the card says "Wait until Mar 22 for $74,106 more". With 1.7 g it says "Harvest this week", at $680. Only the pond's own screen warns of either.
+5. **A stranger's requests look like a real farm's.** A new account named itself "ann" and requested a pond "North", and the buyer's list had two identical rows. Only the address on the request's own screen tells them apart. A stranger's pond also put "1,850,000 kg waiting" in the buyer's week.
+6. **A numbered pond can't always be picked out by searching.** With a request each from "Pond 1" to "Pond 12", "Pond 5" finds one, but "Pond 2", "Pond 3" and "Pond 7" each find all twelve. This belongs with bug 2 above.
+7. **A confirmed price doesn't bind the farm.** Ann called off her confirmed harvest the day before its week, and requested the same week again. So a farm can do that whenever the list rises, though a buyer has no such way out.
+8. **An early harvest can't be weighed when it lands.** For a harvest that's confirmed for the week of Mar 15, a weight on Mar 13 is refused until the Monday.
