@@ -225,3 +225,18 @@ test "an undo never takes away a sample that's added at the same time" {
     })
   })
 }
+
+test "the same shrimp can't be sold as a new crop, and again once that's undone" {
+  play(() => {
+    scene = cast()
+    Cast { buyer, ann, .. } = scene
+    start_sampled_crop(scene)
+    _ = scene.agree(0)
+    buyer.send(Server.deals.weigh(scene.seen(), all_medium(1_650)))
+    ann.send(Server.deals.accept(scene.seen()))
+    sold = report(scene)
+    expect ann.send(undoing(scene)) fails e
+      and e.message == "The new crop has been weighed, so it can't be undone."
+    expect report(scene) == sold and sold.outlook is :harvested
+  })
+}
