@@ -328,6 +328,16 @@ pub State is saved_state.Stored {
 
     kept_is_growing = tx.keeps_rule("a crop that has been delivered isn't edited", is_growing)
     proved require kept_is_growing
+
+    // The new crop may be the earlier one's shrimp typed in again, which would come back unsold.
+    stays_sold = ponds.all_changes(before.ponds, ((farm_id, id), was, now) => {
+      previous = inside(was) else return true
+      pond = inside(now) else return true
+      not is_undo(previous, pond) or before.delivery(farm_id, id, previous.crop) is none
+    })
+
+    kept_stays_sold = tx.keeps_rule("a crop that has a weight isn't undone", stays_sold)
+    proved require kept_stays_sold
   }
 }
 

@@ -464,6 +464,25 @@ test "an undo brings back just what was kept" {
   expect broken_by_saving(was, untrue) == "an undo brings back just what was kept"
 }
 
+test "an undo never takes away a crop that's waiting, confirmed or weighed" {
+  (status, crop) = (each(Status.all), each(1, 2))
+  var before = sample_state(status)
+  before.ponds.put(north, stocked(2, 2))
+  before.requests.put("first", Private("ann", Request {
+    ..opened(request_of("ann", status)),
+    crop,
+  }))
+
+  broken =
+    broken_from(before, "ann", monday_morning, db => db.ponds.put(north, Private("ann", undone())))
+  match (crop, status) {
+    (2, :waiting | :confirmed) => expect broken == "a crop stays in its pond while it's expected"
+    (2, :awaiting | :disputed | :accepted) =>
+      expect broken == "a crop that has a weight isn't undone"
+    else => expect broken is none
+  }
+}
+
 test "an undo leaves no second step back" {
   was = Pond { ..pond_with(3, 0), earlier: EarlierCrop { ..first_crop(), crop: 2 } }
   now = Pond { ..pond_with(2, 2), earlier: none, last_undone: 3 }
