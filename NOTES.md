@@ -1,8 +1,7 @@
 # Notes
 
 ## Open questions
-- Is it right that a new crop can't be undone while a request for it is waiting or confirmed? The ticket makes no such exception, but rule 10 keeps that crop in its pond. So the farmer is told to withdraw it or call it off first, and the 14 days keep running.
-- Should a new crop that has been weighed still be undone? It can be, since neither the ticket nor a rule forbids it, and its statement stands. But if the farmer had retyped the same shrimp as that new crop, the earlier one comes back unsold and can be requested.
+None.
 
 ## Rules that must always hold
 Who may see and do what:
@@ -30,6 +29,7 @@ The rules:
 16. A weighed harvest's total is exactly each grade's kilograms times that grade's confirmed price, added up, and every delivered kilogram is in exactly one line.
 17. Undoing a new crop brings back exactly the samples and estimates that the pond had just before it was started.
 18. Undoing a new crop changes no other pond.
+19. An undo never takes away a crop that's waiting, confirmed or weighed.
 
 ## Other rules
 Farms:
@@ -43,7 +43,7 @@ Prices:
 - Each grade shows its change since the last list. If its sizes have changed by different amounts, as when a boundary moves, it shows the range.
 
 Ponds:
-- A farm has up to 200 ponds with different names. One can't be removed or restocked, or have its new crop undone, while a request for it is waiting or confirmed.
+- A farm has up to 200 ponds with different names. One can't be removed or restocked while a request for it is waiting or confirmed.
 - Weights are in tenths of a gram. A day has at most one sample. A sample or a count can't be dated in the future, or over a year ago.
 - Changing the number alive dates the count today, unless the farmer enters a date in the same form.
 - While a crop has a weight, accepted or not, its pond has no forecast and takes no samples. Starting a new crop clears the old samples.
@@ -51,9 +51,10 @@ Ponds:
 
 Undoing a new crop:
 - The pond's menu offers it until the end of the 14th day after the day that the crop was started, by the packing house's calendar.
-- It asks first, and says how many samples will come back and how many will be lost. It's refused if the pond is no longer as it was when that was asked: if it has another name, other estimates or samples, or another crop, even one that looks the same, or if its crop has gained or lost a weight.
+- While the new crop's request is waiting or confirmed, or it has a weight, accepted or not, choosing it says why it can't be undone, and asks nothing. The 14 days keep running.
+- Otherwise it asks first, and says how many samples will come back and how many will be lost. It's refused if the pond is no longer as it was when that was asked: if it has another name, other estimates or samples, or another crop, even one that looks the same.
 - The earlier crop comes back with its samples, estimates and requests, and so with its forecast or harvest. The pond keeps the name that it has now. Nobody is mailed.
-- The new crop's samples and estimates go. Its requests stay in the list of harvests, and no later crop takes them over. If it has a weight, the question warns that the farm can then no longer say that nothing was delivered.
+- The new crop's samples and estimates go. Its requests stay in the list of harvests, and no later crop takes them over.
 - Only the latest new crop can be undone, with no second step back and no redo. A pond's first crop can't be, and nor can one that an earlier release started.
 
 Forecasts:

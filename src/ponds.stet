@@ -17,14 +17,16 @@ import ./state { EarlierCrop, Pond, State }
 
 const max_ponds = 200
 const days_to_undo = 14
+const still_expected = "The buyer is expecting this crop. Withdraw it or call it off first."
 
 // What the form for a pond has.
 pub data Details { name: PondName, estimates: Estimates }
 
 pub data OwnPond { key id: Text, details: Details, samples: List<Sample> }
 
-// What a farmer is told before undoing a new crop. `crop` tells it from one that looks the same.
-pub data UndoOffer { crop: Int, returning_samples: Int, is_harvested: Bool }
+// What a farmer is told before undoing a new crop. `crop` tells it from one that looks the same,
+// and `refusal` says why it can't be undone as things stand.
+pub data UndoOffer { crop: Int, returning_samples: Int, refusal: Text? }
 
 // `harvest` is the request that holds the crop that's in the pond, or else the latest one for it.
 pub data PondReport {
@@ -64,14 +66,24 @@ fn report(db: State, user: User, id: Str, pond: Pond, today: time.Date) -> PondR
     insights: if outlook is :ready(ready) { insights.about(ready, facts) } else { Insights {} },
     harvest: current_request(db, user, id, pond, today)
       .map(found => harvests.shown(db, user, found, today, access.actions(user, found, situation))),
-    undo: undo_offer(pond, today, is_harvested),
+    undo: undo_offer(db, user, id, pond, today),
   }
 }
 
-fn undo_offer(pond: Pond, today: time.Date, is_harvested: Bool) -> UndoOffer? {
+fn undo_offer(db: State, user: User, id: Str, pond: Pond, today: time.Date) -> UndoOffer? {
+  claim is_offer_on(result, db, user.id, id, pond, today)
+
   earlier = try pond.earlier
   if time.days_between(earlier.replaced_on, today) > days_to_undo { return none }
-  UndoOffer { crop: pond.crop, returning_samples: earlier.samples.size, is_harvested }
+  refusal: Text? = if has_weight(db, user, id, pond) {
+    "The new crop has been weighed, so it can't be undone."
+  } else if access.open_request(db, user, id, pond.crop, today) is not none {
+    still_expected
+  } else {
+    none
+  }
+
+  UndoOffer { crop: pond.crop, returning_samples: earlier.samples.size, refusal }
 }
 
 fn current_request(db: State, user: User, id: Str, pond: Pond, today: time.Date) -> FarmRequest? {
@@ -213,9 +225,9 @@ export mutation undo_restock(
   (id, today) = (seen.value.id, calendar.today(now, zone))
   pond = access.pond(db, user, id)
   earlier = pond.earlier else fail calls.invalid("This pond has no new crop to undo.")
-  offer = undo_offer(pond, today, has_weight(db, user, id, pond))
+  offer = undo_offer(db, user, id, pond, today)
     else fail calls.invalid("It's too late. A new crop can only be undone for {days_to_undo} days.")
-  check_no_open_request(db, user, id, pond, today)
+  if offer.refusal is some(reason) { fail calls.invalid(reason) }
   changed = "This pond has changed, so nothing was undone. Check it, and try again."
   seen.check_unchanged(shown(id, pond), changed)
   offered.check_unchanged(offer, changed)
@@ -267,7 +279,7 @@ fn has_weight(db: State, user: User, id: Str, pond: Pond) -> Bool {
 
 fn check_no_open_request(db: State, user: User, id: Str, pond: Pond, today: time.Date) {
   if access.open_request(db, user, id, pond.crop, today) is not none {
-    fail calls.invalid("The buyer is expecting this crop. Withdraw it or call it off first.")
+    fail calls.invalid(still_expected)
   }
 }
 
@@ -290,25 +302,36 @@ spec fn is_unexpected(db: State, farm_id: Str, pond_id: Str, today: time.Date) -
   }
 }
 
-// It's the farmer's own pond, the buyer isn't expecting its crop, and it's as they were shown it.
+// It's the farmer's own pond, it's as they were shown it, and nothing stands in the way.
 spec fn may_undo(db: State, user: User, seen: OwnPond, offer: UndoOffer, today: time.Date) -> Bool {
   pond = db.pond(user.id, seen.id) else return false
   not access.is_buyer(user)
     and db.ponds.row((user.id, seen.id))?.owner == user.id
-    and is_unexpected(db, user.id, seen.id, today)
     and seen.details == Details { name: pond.name, estimates: pond.estimates }
     and seen.samples == pond.samples
-    and is_offer_on(offer, pond, today)
-    and offer.is_harvested == any id: Text {
-      db.crop_request(id, user.id, seen.id, pond.crop)?.status.has_weight == true
-    }
+    and is_offer_on(offer, db, user.id, seen.id, pond, today)
+    and offer.refusal is none
 }
 
-// An undo is offered up to the 14th day after a new crop was started, and not otherwise.
-spec fn is_offer_on(offer: UndoOffer?, pond: Pond, today: time.Date) -> Bool {
+// An undo is offered up to the 14th day after a new crop was started, and not otherwise. It comes
+// with a refusal just when that crop is waiting, confirmed or weighed.
+spec fn is_offer_on(
+  offer: UndoOffer?,
+  db: State,
+  farm_id: Str,
+  pond_id: Str,
+  pond: Pond,
+  today: time.Date,
+) -> Bool {
   earlier = pond.earlier else return offer is none
   if day_number(today) > day_number(earlier.replaced_on) + 14 { return offer is none }
-  offer?.crop == pond.crop and offer?.returning_samples == earlier.samples.size
+  offer is some(it)
+    and it.crop == pond.crop
+    and it.returning_samples == earlier.samples.size
+    and (it.refusal is none) == every id: Text {
+      not is_open_in(db.crop_request(id, farm_id, pond_id, pond.crop), monday_number(today))
+        and db.crop_request(id, farm_id, pond_id, pond.crop)?.status.has_weight != true
+    }
 }
 
 fn check_details(db: State, user: User, id: Str, details: Details, today: time.Date) {
@@ -347,7 +370,7 @@ spec fn is_report_on(
   report.today == today
     and report.pond.details == Details { name, estimates }
     and report.pond.samples == samples
-    and is_offer_on(report.undo, pond, today)
+    and is_offer_on(report.undo, db, farm_id, report.pond.id, pond, today)
     and every id: Text {
       if db.crop_request(id, farm_id, report.pond.id, pond.crop) is some(saved) {
         match saved.status {

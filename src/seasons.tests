@@ -58,9 +58,10 @@ data Asked { crop: Int, week: Int, status: Status, has_price: Bool = false, cent
 fn Model.apply(edit self, event: Event, step: Size) -> Bool {
   current = @asked.filter(it => it.crop == @crop).map(it => it.status)
   is_expected = current.has(:waiting) or current.has(:confirmed)
+  is_weighed = current.any(it => it is :awaiting | :disputed | :accepted)
   match event {
     :ask_for_this_week | :ask_for_next_week => {
-      if is_expected or current.any(it => it is :awaiting | :disputed | :accepted) { return false }
+      if is_expected or is_weighed { return false }
       week = if event is :ask_for_this_week { @week } else { @week + 1 }
       @asked.push(Asked { crop: @crop, week, status: :waiting })
     }
@@ -72,7 +73,7 @@ fn Model.apply(edit self, event: Event, step: Size) -> Bool {
     }
     :undo => {
       earlier = @replaced else return false
-      if is_expected or @week > earlier.week + 2 { return false }
+      if is_expected or is_weighed or @week > earlier.week + 2 { return false }
       @crop = earlier.crop
       @replaced = none
     }
@@ -231,6 +232,11 @@ test "the server agrees with the model, whatever follows a weight" (events: Seas
 
 test "the server agrees with the model, whatever follows an undo" (events: Season) {
   set_time_limit(5m)
+  check_season([Event.restock, :ask_for_this_week, :confirm, :farm_calls_off, :undo] + events)
+}
+
+test "the server agrees with the model, whatever follows a new crop's weight" (events: Season) {
+  set_time_limit(5m)
   check_season([Event.restock, :ask_for_this_week, :confirm, :weigh, :undo] + events)
 }
 
@@ -242,6 +248,12 @@ test "the server agrees with the model over crops that are undone" {
     :restock, :deny_delivery, :ask_for_next_week,
   ])
   check_season([:restock, :week_passes, :week_passes, :week_passes, :undo])
+
+  // The 14 days keep running while an undo is refused.
+  check_season([
+    :restock, :ask_for_this_week, :confirm, :weigh, :week_passes, :week_passes, :undo, :week_passes,
+    :deny_delivery, :farm_calls_off, :undo,
+  ])
 }
 
 test "the server agrees with the model over three crops" {

@@ -126,6 +126,13 @@ test "nobody else can undo a farm's new crop" {
 
 // ## A new crop that has been requested
 
+// Starts a new crop in North, with the first one's estimates and samples.
+pub fn retype_crop(scene: Cast) {
+  first = report(scene).pond
+  scene.ann.send(Server.ponds.restock(Seen.of(first), first.details))
+  for it in first.samples { scene.ann.send(Server.samples.add(scene.pond_id, it)) }
+}
+
 // Starts a new crop in North, with enough samples for a forecast.
 pub fn start_sampled_crop(scene: Cast) {
   scene.ann.send(restocking(scene))
@@ -151,24 +158,24 @@ test "a new crop that the buyer is expecting stays until that's withdrawn or cal
   })
 }
 
-test "an undone crop's statement stands, and isn't the earlier crop's or the next one's" {
+test "an undone crop's requests stand, and aren't the earlier crop's or the next one's" {
   play(() => {
     scene = cast()
     Cast { buyer, ann, .. } = scene
     before = report(scene)
     start_sampled_crop(scene)
-    stale = undoing(scene)
     id = scene.agree(0)
     buyer.send(Server.deals.weigh(scene.seen(), all_medium(1_650)))
-    weighed = buyer.send(Server.harvests.one(id))
-    expect ann.send(stale) fails e and e.message == has_changed
+    ann.send(Server.deals.deny_delivery(scene.seen(), "No truck"))
+    ann.send(Server.deals.call_off(scene.seen(), "Oops"))
+    called_off = buyer.send(Server.harvests.one(id))
     ann.send(undoing(scene))
     expect report(scene) == before
 
     start_sampled_crop(scene)
     expect report(scene).harvest is none and report(scene).outlook is :ready(_)
-    expect buyer.send(Server.harvests.one(id)) == weighed
-    expect ann.send(Server.harvests.one(id)).actions == [:dispute, :accept]
+    expect buyer.send(Server.harvests.one(id)) == called_off
+    expect ann.send(Server.harvests.one(id)).actions.is_empty()
     _ = scene.agree(0)
   })
 }

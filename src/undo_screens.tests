@@ -5,7 +5,9 @@ import ../share/statement { all_medium }
 import ./deals { Cast, cast }
 import ./main { play }
 import ./ponds { add_sampled_pond, details_for }
-import ./undo { report, start_sampled_crop }
+import ./request { Status }
+import ./undo { report, retype_crop }
+import ./intake
 import ./harvests
 
 with scenarios, test_tabs
@@ -149,16 +151,62 @@ test "after an undo, a farm can again say that nothing was delivered" {
   })
 }
 
-test "the question warns a farm whose new crop has a weight" {
+// Takes a request for this week, at the list's prices, as far as this status.
+fn sell_until(scene: Cast, last: Status) {
+  for status in [Status.waiting, :confirmed, :awaiting, :disputed, :accepted] {
+    match status {
+      :waiting => _ = scene.ask(0)
+      :confirmed => scene.buyer.send(Server.deals.confirm(scene.seen(), 1, [4, 5, 6.5], ""))
+      :awaiting => scene.buyer.send(Server.deals.weigh(scene.seen(), all_medium(1_650)))
+      :disputed => scene.ann.send(Server.deals.dispute(scene.seen(), "Too light"))
+      else => scene.ann.send(Server.deals.accept(scene.seen()))
+    }
+
+    if status == last { return }
+  }
+}
+
+test "a farm is told why its new crop can't be undone, and an earlier question is refused" {
   play(() => {
     scene = cast()
-    start_sampled_crop(scene)
-    _ = scene.agree(0)
-    scene.buyer.send(Server.deals.weigh(scene.seen(), all_medium(1_650)))
+    retype_crop(scene)
+    earlier = open_north(scene)
+    _ = ask_to_undo(earlier)
+    status: Status = each(:waiting, :confirmed, :awaiting, :disputed, :accepted)
+    sell_until(scene, status)
+    reason = if status is :waiting | :confirmed {
+      "The buyer is expecting this crop. Withdraw it or call it off first."
+    } else {
+      "The new crop has been weighed, so it can't be undone."
+    }
+
+    before = report(scene)
+    if each(false, true) { wait(15s) }  // The screen behind the question refreshes.
+    earlier.click("Undo it")
+    expect earlier.is_visible(reason) and report(scene) == before
+    earlier.close()
+
     tab = open_north(scene)
-    expect ask_to_undo(tab).ends_with("but you can no longer say that nothing was delivered.")
-    tab.click("Undo it")
-    expect estimates(tab) == first_estimates and tab.count(css(".harvest-banner")) == 0
+    _ = ask_to_undo(tab)
+    expect tab.is_visible(reason) and not tab.is_visible("Undo it") and report(scene) == before
+    if status is :accepted {
+      week = scene.buyer.send(Server.intake.by_week())[0]
+      expect week.delivered == 1_650 and week.delivered_total == 8_250
+    }
+  })
+}
+
+test "a new crop can be undone again once nothing was delivered and it's called off" {
+  play(() => {
+    scene = cast()
+    retype_crop(scene)
+    sell_until(scene, :awaiting)
+    scene.ann.send(Server.deals.deny_delivery(scene.seen(), "No truck has come."))
+    scene.ann.send(Server.deals.call_off(scene.seen(), "Wrong crop"))
+    tab = open_north(scene)
+    undo_crop(tab)
+    expect not offers_undo(tab) and tab.texts(css(".best .when")) == ["Mar 15"]
+    expect tab.texts(css(".best .tag .wide-only")) == ["$11,080"]
   })
 }
 

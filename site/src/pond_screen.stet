@@ -6,6 +6,7 @@ import router
 import time
 import widgets/dialog
 import widgets/menus
+import widgets/toasts
 import ../../src/ponds { OwnPond, UndoOffer }
 import ./forecast_panel { ForecastPanel }
 import ./format
@@ -74,6 +75,7 @@ view PondMenu(pond: OwnPond, undo: UndoOffer?, on.restock) {
   action undo_restock(shown: OwnPond, offer: UndoOffer) {
     skip if running
 
+    if offer.refusal is some(reason) { return toasts.show(reason, kind: :warning, duration: 10s) }
     is_sure = await dialog.confirm(
       "Undo the new crop in {shown.details.name}?",
       detail: what_undo_does(shown, offer),
@@ -99,9 +101,7 @@ view PondMenu(pond: OwnPond, undo: UndoOffer?, on.restock) {
 fn what_undo_does(pond: OwnPond, offer: UndoOffer) -> Text {
   returning = offer.returning_samples.with_noun("sample", "samples")
   lost = pond.samples.size.with_noun("sample", "samples")
-  counts = "{returning} will come back, with the earlier crop's estimates. {lost} will be lost, with the new crop's."
-  if not offer.is_harvested { return counts }
-  "{counts} Its harvest stays in your list, but you can no longer say that nothing was delivered."
+  "{returning} will come back, with the earlier crop's estimates. {lost} will be lost, with the new crop's."
 }
 
 view EstimatesPanel(pond: OwnPond, today: time.Date) {
