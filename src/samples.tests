@@ -1,9 +1,13 @@
+import calls { Edit }
 import test_tabs { BrowserTab, css }
-import server/scenarios
+import server/scenarios { becomes_true, wait }
 import ./account { joined }
+import ./deals { Cast, cast }
 import ./growth { march, sample }
 import ./main { play }
-import ./ponds { add_sampled_pond, details_for, own_pond }
+import ./ponds { Details, add_sampled_pond, details_for, own_pond }
+import ./undo { report, restocking, undoing }
+import ./undo_screens { estimates, open_north }
 
 fn add_by_form(tab: BrowserTab, day: Int, weight: Str) {
   tab.type("Sampled on", "{march(day)}")
@@ -58,5 +62,80 @@ test "a late removal doesn't take the sample that replaced the one it saw" with 
     ann.send(Server.samples.add(id, sample(1, 17.4)))
     expect ann.send(removal) fails e and e.code == "changed_elsewhere"
     expect own_pond(ann, id).samples == [sample(-6, 15.5), sample(1, 17.4)]
+  })
+}
+
+// ## A crop that changes meanwhile
+
+const not_added =
+  "This pond's crop has changed, so the sample wasn't added. Check the pond, and enter it again."
+
+const not_removed = "This pond's crop has changed, so nothing was removed. Check it, and try again."
+
+// Waits until the screen shows the crop that's in the pond.
+fn refresh(tab: BrowserTab, scene: Cast) {
+  alive = report(scene).pond.details.estimates.stock.alive.with_commas()
+  expect becomes_true(30s, () => estimates(tab)[0].starts_with(alive))
+}
+
+fn rename(scene: Cast, name: Str) {
+  details = report(scene).pond.details
+  _ = scene.ann.send(Server.ponds.update(scene.pond_id, Edit.of(details, Details {
+    ..details,
+    name,
+  })))
+}
+
+test "a sample that was typed for a crop isn't added to the one that an undo brings back"
+    with scenarios, test_tabs {
+  play(() => {
+    scene = cast()
+    scene.ann.send(restocking(scene))
+    wait(168h)
+    tab = open_north(scene)
+    tab.type("Average weight (g)", "1.0")
+    scene.ann.send(undoing(scene))
+    if each(false, true) { refresh(tab, scene) }
+    tab.click("Add sample")
+    expect report(scene).pond.samples == [sample(-6, 15.5), sample(1, 17)]
+    expect tab.is_visible(not_added) and tab.value("Average weight (g)") == ""
+    expect listed(tab).size == 2 and tab.texts(css(".tag .wide-only"))[0] == "$9,065"
+
+    tab.type("Average weight (g)", "18.5")
+    rename(scene, "North A")
+    if each(false, true) {
+      expect becomes_true(30s, () => tab.texts(css("h1")) == ["North A"])
+    }
+
+    tab.click("Add sample")
+    expect listed(tab)[0] == "Mar 8 | 18.5 g | 1.5 g" and not tab.is_visible(not_added)
+  })
+}
+
+test "a sample that was typed for a crop isn't added to a new one" with scenarios, test_tabs {
+  play(() => {
+    scene = cast()
+    wait(168h)
+    tab = open_north(scene)
+    tab.type("Average weight (g)", "18.5")
+    scene.ann.send(restocking(scene))
+    if each(false, true) { refresh(tab, scene) }
+    tab.click("Add sample")
+    expect report(scene).pond.samples.is_empty() and tab.is_visible(not_added)
+  })
+}
+
+test "a question about one crop's sample doesn't remove another's" with scenarios, test_tabs {
+  play(() => {
+    scene = cast()
+    scene.ann.send(restocking(scene))
+    tab = open_north(scene)
+    add_by_form(tab, 1, "17.0")
+    tab.click("Remove the sample of Mar 1")
+    scene.ann.send(undoing(scene))
+    if each(false, true) { refresh(tab, scene) }
+    tab.click("Remove")
+    expect report(scene).pond.samples == [sample(-6, 15.5), sample(1, 17)]
+    expect tab.is_visible(not_removed) and listed(tab).size == 2
   })
 }

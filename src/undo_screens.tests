@@ -15,7 +15,7 @@ with scenarios, test_tabs
 const first_estimates: List<Text> = ["100,000 on Mar 1", "2.0% a week", "$100.00 a day"]
 const first_samples: List<Text> = ["Mar 1 | 17.0 g", "Feb 22 | 15.5 g"]
 
-fn open_north(scene: Cast) -> BrowserTab { scene.ann.open_tab("/ponds/{scene.pond_id}") }
+pub fn open_north(scene: Cast) -> BrowserTab { scene.ann.open_tab("/ponds/{scene.pond_id}") }
 
 pub fn start_crop(tab: BrowserTab, alive: Int = 200_000) {
   tab.click("More for this pond")
