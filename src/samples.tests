@@ -1,12 +1,13 @@
 import calls { Edit }
 import test_tabs { BrowserTab, css }
+import zone
 import server/scenarios { becomes_true, wait }
 import ./account { joined }
 import ./deals { Cast, cast }
 import ./growth { march, sample }
 import ./main { play }
 import ./ponds { Details, add_sampled_pond, details_for, own_pond }
-import ./undo { report, restocking, undoing }
+import ./undo { report, restocking, retype_crop, undoing }
 import ./undo_screens { estimates, open_north }
 
 fn add_by_form(tab: BrowserTab, day: Int, weight: Str) {
@@ -138,4 +139,80 @@ test "a question about one crop's sample doesn't remove another's" with scenario
     expect report(scene).pond.samples == [sample(-6, 15.5), sample(1, 17)]
     expect tab.is_visible(not_removed) and listed(tab).size == 2
   })
+}
+
+// What happens between starting on a sample and pressing the button.
+type Meanwhile = new_crop | lookalike_crop | undo | new_name | other_sample | screen_refreshes
+
+data Errand { is_removal: Bool, meanwhile: List<Meanwhile> } where meanwhile.size <= 4
+type Errands = List<Errand> where it.size <= 3
+
+// Crops are told apart by the order in which they were started, whatever they look like.
+data Crops { current: Int = 1, earlier: Int? = none, started: Int = 1 }
+
+fn Crops.follow(edit self, scene: Cast, event: Meanwhile, step: Size) {
+  match event {
+    :new_crop | :lookalike_crop => {
+      if event is :new_crop { scene.ann.send(restocking(scene)) } else { retype_crop(scene) }
+      self = Crops { current: @started + 1, earlier: @current, started: @started + 1 }
+    }
+    :undo => {
+      current = @earlier else return
+      scene.ann.send(undoing(scene))
+      self = Crops { ..self, current, earlier: none }
+    }
+    :new_name => rename(scene, "North {step}")
+    :other_sample => scene.ann.send(Server.samples.add(scene.pond_id, sample(-100 - step, 2)))
+    :screen_refreshes => wait(15s)
+  }
+}
+
+fn check_errands(errands: [Errand]) {
+  play(() => {
+    scene = cast()
+    retype_crop(scene)
+    tab = open_north(scene)
+    var crops = Crops { current: 2, earlier: 1, started: 2 }
+    for round, errand in errands {
+      (meant, shown) = (crops.current, report(scene).pond.samples)
+      removed = if errand.is_removal { shown.last() } else { none }
+      typed = sample(-10 - round, 9)
+      if removed is some(it) {
+        tab.click("Remove the sample of {zone.format("%b %-d", it.day.start_of_day())}")
+      } else {
+        tab.type("Sampled on", "{typed.day}")
+        tab.type("Average weight (g)", "9")
+      }
+
+      for step, event in errand.meanwhile { crops.follow(scene, event, 4 * round + step) }
+      before = report(scene).pond.samples
+      tab.click(if removed is none { "Add sample" } else { "Remove" })
+      after = report(scene).pond.samples
+      if crops.current != meant {
+        expect after == before
+          and tab.is_visible(if removed is none { not_added } else { not_removed })
+      } else if removed is some(gone) {
+        expect after == before.filter(it => it != gone)
+      } else {
+        expect after == (before + [typed]).sorted_by(it => it.day)
+      }
+
+      wait(15s)
+    }
+  })
+}
+
+test "a sample changes the crop that was shown when it was begun, or else is refused" (
+  errands: Errands,
+) with scenarios, test_tabs {
+  set_time_limit(5m)
+  check_errands(errands)
+}
+
+test "the same goes for each change that's then undone or shown, and for the next sample"
+    with scenarios, test_tabs {
+  set_time_limit(5m)
+  is_removal = each(false, true)
+  meanwhile: List<Meanwhile> = [each(Meanwhile.all), each(:undo, :screen_refreshes)]
+  check_errands([Errand { is_removal, meanwhile }, Errand { is_removal, meanwhile: [] }])
 }
