@@ -30,6 +30,7 @@ The rules:
 17. Undoing a new crop brings back exactly the samples and estimates that the pond had just before it was started.
 18. Undoing a new crop changes no other pond.
 19. An undo never takes away a crop that's waiting, confirmed or weighed.
+20. A sample is only added to, or removed from, the crop that the farmer meant.
 
 ## Other rules
 Farms:
@@ -45,6 +46,8 @@ Prices:
 Ponds:
 - A farm has up to 200 ponds with different names. One can't be removed or restocked while a request for it is waiting or confirmed.
 - Weights are in tenths of a gram. A day has at most one sample. A sample or a count can't be dated in the future, or over a year ago.
+- A sample is for the crop that was shown when the farmer began to enter it, or opened the question about removing it. If the pond has another by the time they press, even one that looks the same, it's refused, they're told that the crop has changed, and the form is emptied. A crop that has gone and come back is the same crop.
+- No other change refuses a sample, except that a removal never takes one that has since replaced it on that day.
 - Changing the number alive dates the count today, unless the farmer enters a date in the same form.
 - While a crop has a weight, accepted or not, its pond has no forecast and takes no samples. Starting a new crop clears the old samples.
 - A farmer who is made a buyer can't open their ponds until they're made a farmer again.

@@ -19,7 +19,7 @@ async function newFarm(name, weeksAhead = 2) {
   const estimates = { stock: { alive: 1_000, counted_on: daysAgo(1), weekly_loss: 0 }, daily_feed: 1 }
   await Promise.all(Array.from({ length: 200 }, async (_, number) => {
     const pond_id = await farm("ponds/add", { details: { name: `Pond ${number}`, estimates } })
-    for (const age of [8, 1]) await farm("samples/add", { pond_id, sample: { day: daysAgo(age), weight: 10 } })
+    for (const age of [8, 1]) await farm("samples/add", { pond_id, crop: 1, sample: { day: daysAgo(age), weight: 10 } })
   }))
 
   const { reports } = await farm("ponds/list")

@@ -8,10 +8,9 @@ import ../share/statement { all_medium }
 import ./account { joined, signed_in }
 import ./deals { Cast, asking, cast }
 import ./growth { sample }
-import ./samples
 import ./main { play }
 import ./people { id_of, invited }
-import ./ponds { add_sampled_pond, details_for, own_pond }
+import ./ponds { add_sample, add_sampled_pond, details_for, own_pond }
 import ./prices { Sheet, post_prices }
 import ./undo { restocking, undoing }
 
@@ -95,7 +94,7 @@ fn sample_and_ask(
   weight: SampleWeight,
   weeks_ahead: Size,
 ) -> Reply {
-  farm.send(Server.samples.add(pond_id, sample(0, weight)))
+  add_sample(farm, pond_id, sample(0, weight))
   farm.post_call(asking(farm, pond_id, weeks_ahead))
 }
 

@@ -9,6 +9,7 @@ import ./growth { sample }
 import ./harvests { table_rows }
 import ./main { play }
 import ./people { invited }
+import ./ponds { add_sample }
 import ./prices { Sheet, post_prices }
 import ./samples
 
@@ -175,8 +176,8 @@ test "a new sample moves a confirmed week to another confirmed price" with test_
   play(() => {
     scene = cast()
     _ = scene.make_the_deal()
-    scene.ann.send(Server.samples.remove(scene.pond_id, Seen.of(sample(1, 17))))
-    scene.ann.send(Server.samples.add(scene.pond_id, sample(1, 16.8)))
+    scene.ann.send(Server.samples.remove(scene.pond_id, Seen.of(1), Seen.of(sample(1, 17))))
+    add_sample(scene.ann, scene.pond_id, sample(1, 16.8))
     farm = scene.ann.open_tab("/ponds/{scene.pond_id}")
     expect table_rows(farm, 9)[2]
       == "Mar 15 | Medium | 19.4 g | 96,040 | 1,863 kg | $5.20 | $1,400 | $8,288 | −$112"

@@ -93,7 +93,7 @@ test "a request needs the farm's own pond, a forecast, and a week that hasn't pa
     wait(168h)
     expect ann.send(first_week) fails e and e.message.starts_with("That week has passed")
     second_week = asking(ann, pond_id, 0)
-    ann.send(Server.samples.remove(pond_id, Seen.of(sample(1, 17))))
+    ann.send(Server.samples.remove(pond_id, Seen.of(1), Seen.of(sample(1, 17))))
     expect ann.send(second_week) fails e and e.message.starts_with("This pond has no forecast")
   })
 }

@@ -10,8 +10,7 @@ import ./harvests { table_rows }
 import ./harvests { Standing }
 import ./main { play }
 import ./people { invited }
-import ./ponds { add_sampled_pond, details_for, own_pond }
-import ./samples
+import ./ponds { add_sample, add_sampled_pond, details_for, own_pond }
 import ./prices { post_prices }
 
 with scenarios
@@ -167,7 +166,7 @@ test "a harvested pond has no forecast until a new crop has its own two samples"
     restocking = Server.ponds.restock(Seen.of(own_pond(ann, pond_id)), details_for("North"))
     expect ann.send(restocking) fails e and e.message.starts_with("The buyer is expecting")
     buyer.send(Server.deals.weigh(scene.seen(), all_medium(1_650)))
-    expect ann.send(Server.samples.add(pond_id, sample(0, 2))) fails e
+    expect add_sample(ann, pond_id, sample(0, 2)) fails e
       and e.message == "This pond has been harvested. Start a new crop first."
 
     tab = ann.open_tab("/ponds/{pond_id}")
@@ -181,7 +180,7 @@ test "a harvested pond has no forecast until a new crop has its own two samples"
       and not tab.is_visible("Awaiting the farm")
     expect ann.send(restocking) fails e and e.code == "changed_elsewhere"
 
-    for small in [sample(-6, 1), sample(1, 2)] { ann.send(Server.samples.add(pond_id, small)) }
+    for small in [sample(-6, 1), sample(1, 2)] { add_sample(ann, pond_id, small) }
     _ = scene.ask(0)
     expect scene.latest().terms.projection.kilos == 300
     expect ann.send(Server.harvests.one(first)).standing.statement == all_medium(1_650)

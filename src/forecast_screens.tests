@@ -6,9 +6,8 @@ import ./account { joined, signed_in }
 import ./deals { cast }
 import ./growth { sample }
 import ./main { play }
-import ./ponds { add_sampled_pond, details_for }
+import ./ponds { add_sample, add_sampled_pond, details_for }
 import ./prices { post_prices }
-import ./samples
 
 with scenarios, test_tabs
 
@@ -134,9 +133,7 @@ test "the advice says if every week is marked, and adds nothing if none is" {
     ann = cast().ann
     id = ann.send(Server.ponds.add(details_for("Stalled")))
     (tenths, marked) = each((210, 6), (211, 0))
-    for day in [-6, 1] {
-      ann.send(Server.samples.add(id, sample(day, units.Grams.units(tenths))))
-    }
+    for day in [-6, 1] { add_sample(ann, id, sample(day, units.Grams.units(tenths))) }
 
     tab = ann.open_tab("/ponds/{id}")
     expect tab.count(css(".edge")) == marked and tab.count(css(".edge-mark")) == marked
@@ -154,9 +151,7 @@ test "the advice tells next week, and a peak that's out of sight, from other wai
     ann = joined("ann")
     _ = add_sampled_pond(ann, details_for("Cheap", 0, 0))
     large = ann.send(Server.ponds.add(details_for("Large", 0, 150)))
-    for weighed in [sample(-6, 18.5), sample(1, 19.5)] {
-      ann.send(Server.samples.add(large, weighed))
-    }
+    for weighed in [sample(-6, 18.5), sample(1, 19.5)] { add_sample(ann, large, weighed) }
 
     // Cheap goes from 1,700 kg at $5 to 2,450 kg at $6.50. Large goes from 1,950 kg at $5 to
     // 2,050 kg at $6.50, and then gains $650 a week but eats $1,050.
@@ -172,10 +167,10 @@ test "there's no chart without two samples, prices and a recent sample" {
   play(() => {
     ann = joined("ann")
     id = ann.send(Server.ponds.add(details_for("North")))
-    ann.send(Server.samples.add(id, sample(-27, 15)))
+    add_sample(ann, id, sample(-27, 15))
     tab = ann.open_tab("/ponds/{id}")
     expect tab.is_visible("A forecast needs two samples") and tab.count(css(".chart")) == 0
-    ann.send(Server.samples.add(id, sample(-27 - 7, 14)))
+    add_sample(ann, id, sample(-27 - 7, 14))
     expect becomes_true(15s, () => tab.is_visible("Waiting for the price list"))
     post_prices(signed_in("admin"))
     expect becomes_true(15s, () => tab.count(css(".chart")) == 1)

@@ -22,11 +22,11 @@ const still_expected = "The buyer is expecting this crop. Withdraw it or call it
 // What the form for a pond has.
 pub data Details { name: PondName, estimates: Estimates }
 
-pub data OwnPond { key id: Text, details: Details, samples: List<Sample> }
+// `crop` is its crop's number, which tells that from one that looks the same.
+pub data OwnPond { key id: Text, crop: Int, details: Details, samples: List<Sample> }
 
-// What a farmer is told before undoing a new crop. `crop` tells it from one that looks the same,
-// and `refusal` says why it can't be undone as things stand.
-pub data UndoOffer { crop: Int, returning_samples: Int, refusal: Text? }
+// What a farmer is told before undoing a new crop. `refusal` says why it can't be, as things stand.
+pub data UndoOffer { returning_samples: Int, refusal: Text? }
 
 // `harvest` is the request that holds the crop that's in the pond, or else the latest one for it.
 pub data PondReport {
@@ -43,7 +43,7 @@ pub data Farm { today: time.Date, reports: List<PondReport> }
 fn details_of(pond: Pond) -> Details { Details { name: pond.name, estimates: pond.estimates } }
 
 fn shown(id: Str, pond: Pond) -> OwnPond {
-  OwnPond { id, details: details_of(pond), samples: pond.samples }
+  OwnPond { id, crop: pond.crop, details: details_of(pond), samples: pond.samples }
 }
 
 pub fn facts_of(db: State, pond: Pond, today: time.Date) -> Facts {
@@ -83,7 +83,7 @@ fn undo_offer(db: State, user: User, id: Str, pond: Pond, today: time.Date) -> U
     none
   }
 
-  UndoOffer { crop: pond.crop, returning_samples: earlier.samples.size, refusal }
+  UndoOffer { returning_samples: earlier.samples.size, refusal }
 }
 
 fn current_request(db: State, user: User, id: Str, pond: Pond, today: time.Date) -> FarmRequest? {
@@ -307,6 +307,7 @@ spec fn may_undo(db: State, user: User, seen: OwnPond, offer: UndoOffer, today: 
   pond = db.pond(user.id, seen.id) else return false
   not access.is_buyer(user)
     and db.ponds.row((user.id, seen.id))?.owner == user.id
+    and seen.crop == pond.crop
     and seen.details == Details { name: pond.name, estimates: pond.estimates }
     and seen.samples == pond.samples
     and is_offer_on(offer, db, user.id, seen.id, pond, today)
@@ -326,7 +327,6 @@ spec fn is_offer_on(
   earlier = pond.earlier else return offer is none
   if day_number(today) > day_number(earlier.replaced_on) + 14 { return offer is none }
   offer is some(it)
-    and it.crop == pond.crop
     and it.returning_samples == earlier.samples.size
     and (it.refusal is none) == every id: Text {
       not is_open_in(db.crop_request(id, farm_id, pond_id, pond.crop), monday_number(today))
@@ -368,6 +368,7 @@ spec fn is_report_on(
 
   Pond { name, estimates, samples, .. } = pond
   report.today == today
+    and report.pond.crop == pond.crop
     and report.pond.details == Details { name, estimates }
     and report.pond.samples == samples
     and is_offer_on(report.undo, db, farm_id, report.pond.id, pond, today)

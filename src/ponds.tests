@@ -16,11 +16,16 @@ pub fn details_for(name: Str, weekly_loss: Loss = 2, daily_feed: FeedCost = 100)
 // Adds the pond of forecast.tests, whose shrimp weighed 15.5 g last week and weigh 17 g today.
 pub fn add_sampled_pond(farm: TestClient, details: Details = details_for("North")) -> Text {
   id = farm.send(Server.ponds.add(details))
-  for each_sample in facts_with().samples { farm.send(Server.samples.add(id, each_sample)) }
+  for each_sample in facts_with().samples { add_sample(farm, id, each_sample) }
   id
 }
 
 pub fn own_pond(farm: TestClient, id: Str) -> OwnPond { farm.send(Server.ponds.one(id)).pond }
+
+// Adds a sample to the crop that's in the pond now.
+pub fn add_sample(farm: TestClient, id: Str, taken: Sample) {
+  farm.send(Server.samples.add(id, Seen.of(own_pond(farm, id).crop), taken))
+}
 
 test "nobody else can open, edit or remove a farm's pond" with scenarios {
   play(() => {
@@ -35,9 +40,11 @@ test "nobody else can open, edit or remove a farm's pond" with scenarios {
       expect other.send(Server.ponds.one(id)) fails e and e.kind == kind
       expect other.send(Server.ponds.update(id, change)) fails e and e.kind == kind
       expect other.send(Server.ponds.remove(Seen.of(pond))) fails e and e.kind == kind
-      expect other.send(Server.samples.add(id, sample(0, 9))) fails e and e.kind == kind
-      expect other.send(Server.samples.remove(id, Seen.of(pond.samples[0]))) fails e
+      expect other.send(Server.samples.add(id, Seen.of(pond.crop), sample(0, 9))) fails e
         and e.kind == kind
+      expect other.send(
+        Server.samples.remove(id, Seen.of(pond.crop), Seen.of(pond.samples[0]))
+      ) fails e and e.kind == kind
     }
 
     expect own_pond(ann, id) == pond

@@ -1,12 +1,14 @@
 import calls { Edit }
+import test_server { NetworkMode }
 import test_tabs { BrowserTab, css }
 import zone
 import server/scenarios { becomes_true, wait }
+import ../share/statement { all_medium }
 import ./account { joined }
 import ./deals { Cast, cast }
 import ./growth { march, sample }
 import ./main { play }
-import ./ponds { Details, add_sampled_pond, details_for, own_pond }
+import ./ponds { Details, add_sample, add_sampled_pond, details_for, own_pond }
 import ./undo { report, restocking, retype_crop, undoing }
 import ./undo_screens { estimates, open_north }
 
@@ -40,6 +42,24 @@ test "samples are listed newest first with their gains, however they were entere
   })
 }
 
+test "a sample is added and removed once, whatever the network does" with scenarios, test_tabs {
+  play(() => {
+    (tab, fault) = (open_north(cast()), each(NetworkMode.lost_request(1), :lost_reply(1)))
+    tab.set_network(fault)
+    add_by_form(tab, 0, "16.8")
+    wait(45s)
+    expect listed(tab).size == 3 and tab.value("Average weight (g)") == ""
+    for step in ["Remove the sample of Feb 28", "Cancel", "Remove the sample of Feb 22"] {
+      tab.click(step)
+    }
+
+    tab.set_network(fault)
+    tab.click("Remove")
+    wait(45s)
+    expect listed(tab) == ["Mar 1 | 17.0 g | 1.4 g", "Feb 28 | 16.8 g | –"]
+  })
+}
+
 test "each mistake in a sample is explained" with scenarios, test_tabs {
   play(() => {
     ann = joined("ann")
@@ -58,9 +78,9 @@ test "a late removal doesn't take the sample that replaced the one it saw" with 
   play(() => {
     ann = joined("ann")
     id = add_sampled_pond(ann)
-    removal = Server.samples.remove(id, Seen.of(sample(1, 17)))
+    removal = Server.samples.remove(id, Seen.of(1), Seen.of(sample(1, 17)))
     ann.send(removal)
-    ann.send(Server.samples.add(id, sample(1, 17.4)))
+    add_sample(ann, id, sample(1, 17.4))
     expect ann.send(removal) fails e and e.code == "changed_elsewhere"
     expect own_pond(ann, id).samples == [sample(-6, 15.5), sample(1, 17.4)]
   })
@@ -141,6 +161,68 @@ test "a question about one crop's sample doesn't remove another's" with scenario
   })
 }
 
+test "the farmer is told that the crop has changed, even if the one that's back has been weighed"
+    with scenarios, test_tabs {
+  play(() => {
+    scene = cast()
+    _ = scene.agree(0)
+    scene.buyer.send(Server.deals.weigh(scene.seen(), all_medium(1_650)))
+    weighed = report(scene)
+    retype_crop(scene)
+    tab = open_north(scene)
+    (is_removal, has_refreshed) = each((false, false), (true, false), (true, true))
+    if is_removal {
+      tab.click("Remove the sample of Mar 1")
+    } else {
+      tab.type("Average weight (g)", "1.0")
+    }
+
+    scene.ann.send(undoing(scene))
+    if has_refreshed {
+      expect becomes_true(30s, () => tab.count(css(".samples")) == 0)
+    }
+
+    tab.click(if is_removal { "Remove" } else { "Add sample" })
+    expect report(scene) == weighed and becomes_true(30s, () => tab.count(css(".samples")) == 0)
+    expect tab.is_visible(if is_removal { not_removed } else { not_added })
+  })
+}
+
+test "a reload only puts a sample's typing back for the crop that it was for"
+    with scenarios, test_tabs {
+  play(() => {
+    scene = cast()
+    (tab, has_changed) = (open_north(scene), each(false, true))
+    tab.type("Average weight (g)", "18.5")
+    if has_changed { retype_crop(scene) }
+    if each(false, true) { wait(15s) }
+    tab.reload()
+    expect tab.value("Average weight (g)") == (if has_changed { "" } else { "18.5" })
+
+    // What's put back is still for that crop.
+    if not has_changed {
+      scene.ann.send(restocking(scene))
+      refresh(tab, scene)
+      tab.click("Add sample")
+      expect report(scene).pond.samples.is_empty() and tab.is_visible(not_added)
+    }
+  })
+}
+
+test "typing that was erased before the crop changed doesn't stop the next sample"
+    with scenarios, test_tabs {
+  play(() => {
+    scene = cast()
+    tab = open_north(scene)
+    for typed in ["18.5", ""] { tab.type("Average weight (g)", typed) }
+    scene.ann.send(restocking(scene))
+    refresh(tab, scene)
+    tab.type("Average weight (g)", "1.0")
+    tab.click("Add sample")
+    expect listed(tab) == ["Mar 1 | 1.0 g | –"]
+  })
+}
+
 // What happens between starting on a sample and pressing the button.
 type Meanwhile = new_crop | lookalike_crop | undo | new_name | other_sample | screen_refreshes
 
@@ -162,7 +244,7 @@ fn Crops.follow(edit self, scene: Cast, event: Meanwhile, step: Size) {
       self = Crops { ..self, current, earlier: none }
     }
     :new_name => rename(scene, "North {step}")
-    :other_sample => scene.ann.send(Server.samples.add(scene.pond_id, sample(-100 - step, 2)))
+    :other_sample => add_sample(scene.ann, scene.pond_id, sample(-100 - step, 2))
     :screen_refreshes => wait(15s)
   }
 }

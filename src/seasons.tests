@@ -12,10 +12,9 @@ import ./growth { march, sample }
 import ./harvests { Harvest, Standing }
 import ./intake
 import ./main { play }
-import ./ponds { details_for, own_pond }
+import ./ponds { add_sample, details_for, own_pond }
 import ./prices { post_prices }
 import ./request { Status }
-import ./samples
 import ./undo { report, undoing }
 
 with scenarios
@@ -142,7 +141,7 @@ fn perform(scene: Cast, event: Event, step: Size) -> Bool {
     :restock => {
       restocking = Server.ponds.restock(Seen.of(own_pond(ann, pond_id)), details_for("North"))
       if ann.post_call(restocking).status() != 200 { return false }
-      for it in [sample(-6, 15.5), sample(1, 17)] { ann.send(Server.samples.add(pond_id, it)) }
+      for it in [sample(-6, 15.5), sample(1, 17)] { add_sample(ann, pond_id, it) }
     }
     :undo => return report(scene).undo is not none and ann.post_call(undoing(scene)).status() == 200
     :new_prices => post_prices(buyer, medium: 4.5, large: Money.units(700 + step))

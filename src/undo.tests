@@ -8,7 +8,7 @@ import ./account { joined }
 import ./deals { Cast, asking, cast, confirming }
 import ./growth { sample }
 import ./main { play }
-import ./ponds { Details, PondReport, add_sampled_pond, details_for, own_pond }
+import ./ponds { Details, PondReport, add_sample, add_sampled_pond, details_for, own_pond }
 import ./samples
 import ./harvests
 
@@ -43,7 +43,7 @@ test "after an undo, the farm is sent just what it was before, and nobody is mai
     wait(1m)
     (before, since) = (ann.send(Server.ponds.list()), checkpoint())
     ann.send(restocking(scene))
-    ann.send(Server.samples.add(pond_id, sample(1, 1)))
+    add_sample(ann, pond_id, sample(1, 1))
     _ = ann.send(Server.ponds.update(pond_id, Edit.of(new_crop(), new_crop(150_000))))
     ann.send(undoing(scene))
     wait(1m)
@@ -95,7 +95,7 @@ test "an undo is refused if the pond has changed since it was shown" {
     ann.send(restocking(scene))
     stale = undoing(scene)
     match each(Change.all) {
-      :new_sample => ann.send(Server.samples.add(pond_id, sample(1, 1)))
+      :new_sample => add_sample(ann, pond_id, sample(1, 1))
       :new_name => {
         renamed = Details { ..new_crop(), name: "North A" }
         _ = ann.send(Server.ponds.update(pond_id, Edit.of(new_crop(), renamed)))
@@ -130,15 +130,13 @@ test "nobody else can undo a farm's new crop" {
 pub fn retype_crop(scene: Cast) {
   first = report(scene).pond
   scene.ann.send(Server.ponds.restock(Seen.of(first), first.details))
-  for it in first.samples { scene.ann.send(Server.samples.add(scene.pond_id, it)) }
+  for it in first.samples { add_sample(scene.ann, scene.pond_id, it) }
 }
 
 // Starts a new crop in North, with enough samples for a forecast.
 pub fn start_sampled_crop(scene: Cast) {
   scene.ann.send(restocking(scene))
-  for it in [sample(-6, 14), sample(1, 16)] {
-    scene.ann.send(Server.samples.add(scene.pond_id, it))
-  }
+  for it in [sample(-6, 14), sample(1, 16)] { add_sample(scene.ann, scene.pond_id, it) }
 }
 
 test "a new crop that the buyer is expecting stays until that's withdrawn or called off" {
@@ -219,16 +217,18 @@ test "of an undo and a request or another new crop at once, just one succeeds" {
   })
 }
 
-test "an undo never takes away a sample that's added at the same time" {
+test "of an undo and a sample for the new crop at once, just one succeeds" {
   play(() => {
     scene = cast()
+    before = report(scene)
     scene.ann.send(restocking(scene))
     undo = undoing(scene)
+    adding = Server.samples.add(scene.pond_id, Seen.of(report(scene).pond.crop), sample(0, 16))
     simulate(only: [], () => {
-      won = race(scene, undo, Server.samples.add(scene.pond_id, sample(0, 16)))
-      pond = report(scene).pond
-      expect won[1] and pond.samples.has(sample(0, 16))
-      expect won[0] == (pond.details == details_for("North"))
+      won = race(scene, undo, adding)
+      after = report(scene)
+      expect won[0] != won[1] and won[0] == (after == before)
+      expect won[1] == (after.pond.samples == [sample(0, 16)] and after.pond.details == new_crop())
     })
   })
 }

@@ -7,7 +7,7 @@ async function addPond(farm, name) {
   const stock = { alive: 100_000_000, counted_on: daysAgo(360), weekly_loss: 0 }
   const pond_id = await farm("ponds/add", { details: { name, estimates: { stock, daily_feed: 0 } } })
   const samples = [{ day: daysAgo(8), weight: 190 }, { day: daysAgo(1), weight: 200 }]
-  for (const sample of samples) await farm("samples/add", { pond_id, sample })
+  for (const sample of samples) await farm("samples/add", { pond_id, crop: 1, sample })
 }
 
 try {
@@ -73,7 +73,8 @@ try {
     await farm("ponds/undo_restock", { seen: shown.pond, offered: shown.undo })
   }
   const sampleDaily = async (pond_id, weight) => {
-    for (let days = 0; days < 365; days++) await farm("samples/add", { pond_id, sample: { day: daysAgo(days), weight } })
+    const { crop } = (await one(pond_id)).pond
+    for (let days = 0; days < 365; days++) await farm("samples/add", { pond_id, crop, sample: { day: daysAgo(days), weight } })
   }
   const crops = async () => (await farm("ponds/list")).reports.map(it => [it.pond, it.harvest?.standing])
   const last = reports.at(-1).pond.id

@@ -7,19 +7,21 @@ import time
 import widgets/dialog
 import widgets/menus
 import widgets/toasts
+import ../../share/crop { Sample }
 import ../../src/ponds { OwnPond, UndoOffer }
 import ./forecast_panel { ForecastPanel }
 import ./format
 import ./harvest_banner { HarvestBanner }
 import ./layout { Shell }
 import ./pond_forms { EditPondDialog, NewCropDialog }
-import ./samples_panel { SamplesPanel }
+import ./samples_panel { RemoveSampleDialog, SamplesPanel }
 
 view PondScreen(id: Text) at "/ponds/{id}" in Shell {
   live report = await Server.ponds.one(id)
   live pond = @report.pond
   live is_harvested = @report.outlook is :harvested
   var is_restocking = false
+  var removing: (Int, Sample)? = none  // with the crop that it was shown in
 
   <title>{@pond.details.name}</title>
   <header>
@@ -46,9 +48,12 @@ view PondScreen(id: Text) at "/ponds/{id}" in Shell {
   <ForecastPanel report={@report}/>
   if not @is_harvested {
     <div class="panels">
-      <SamplesPanel pond={@pond} today={@report.today}/>
+      <SamplesPanel pond={@pond} today={@report.today} on.remove={@removing = (@pond.crop, value)}/>
       <EstimatesPanel pond={@pond} today={@report.today}/>
     </div>
+  }
+  if @removing is some((crop, sample)) {
+    <RemoveSampleDialog pond_id={id} crop={crop} sample={sample} on.close={@removing = none}/>
   }
   if @is_restocking {
     <NewCropDialog key={id} pond={@pond} today={@report.today} on.close={@is_restocking = false}/>
