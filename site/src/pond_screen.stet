@@ -6,7 +6,6 @@ import router
 import time
 import widgets/dialog
 import widgets/menus
-import widgets/toasts
 import ../../share/crop { Sample }
 import ../../src/ponds { OwnPond, UndoOffer }
 import ./forecast_panel { ForecastPanel }
@@ -80,7 +79,7 @@ view PondMenu(pond: OwnPond, undo: UndoOffer?, on.restock) {
   action undo_restock(shown: OwnPond, offer: UndoOffer) {
     skip if running
 
-    if offer.refusal is some(reason) { return toasts.show(reason, kind: :warning, duration: 10s) }
+    if offer.refusal is some(reason) { fail calls.invalid(reason) }
     is_sure = await dialog.confirm(
       "Undo the new crop in {shown.details.name}?",
       detail: what_undo_does(shown, offer),
