@@ -3,6 +3,7 @@ import server/scenarios { TestClient, anonymous }
 import ../share/crop { FeedCost, Loss }
 import ../share/units { Money, Percent }
 import ./account { joined, signed_in }
+import ./deals { Cast, cast }
 import ./forecast { facts_with }
 import ./growth { march, sample }
 import ./main { play }
@@ -158,6 +159,52 @@ test "a count keeps the date that the farmer gave it, when its number is correct
     tab.type("Shrimp alive", "800000")
     tab.press("enter")
     expect tab.texts(css(".estimates dd"))[0] == "800,000 on Dec 7"
+  })
+}
+
+// Opens North on March 29, when its shrimp weigh 23 g and its count is four weeks old.
+fn four_weeks_on() -> BrowserTab {
+  Cast { ann, pond_id, .. } = cast()
+  scenarios.wait(672h)
+  add_sample(ann, pond_id, sample(29, 23))
+  ann.open_tab("/ponds/{pond_id}")
+}
+
+// The count, and this week's weight and value.
+fn count_and_worth(tab: BrowserTab) -> Text {
+  this_week = tab.texts(css(".week-table tbody td"))
+  "{tab.texts(css(".estimates dd"))[0]} | {this_week[4]} | {this_week[7]}"
+}
+
+test "a count that's put back, or typed another way, keeps its day" with scenarios, test_tabs {
+  play(() => {
+    tab = four_weeks_on()
+    tab.click("Edit")
+    tab.type("Shrimp alive", "90000")
+    tab.press("tab")
+    tab.type("Shrimp alive", "100000")
+    tab.click("Save")
+    expect count_and_worth(tab) == "100,000 on Mar 1 | 2,121 kg | $13,787"
+
+    tab.click("Edit")
+    tab.type("Shrimp alive", "100,000")
+    tab.press("enter")
+    expect count_and_worth(tab) == "100,000 on Mar 1 | 2,121 kg | $13,787"
+    expect not tab.is_visible("Save")
+  })
+}
+
+test "a date or a number that's entered alone makes it today's count" with scenarios, test_tabs {
+  play(() => {
+    tab = four_weeks_on()
+    (field, typed, shown) = each(
+      ("Estimated on", "2027-03-29", "100,000 on Mar 29 | 2,300 kg | $14,950"),
+      ("Shrimp alive", "90000", "90,000 on Mar 29 | 2,070 kg | $13,455"),
+    )
+    tab.click("Edit")
+    tab.type(field, typed)
+    tab.click("Save")
+    expect count_and_worth(tab) == shown
   })
 }
 
