@@ -262,6 +262,57 @@ test "each form for a pond saves what was typed, in whatever order" with scenari
   })
 }
 
+table Typing      | field: Str         | text: Str    | alive: Int? | day: Int? {
+  same_count      | "Shrimp alive"     | "100000"     | 100_000     | none
+  same_with_comma | "Shrimp alive"     | "100,000"    | 100_000     | none
+  same_with_space | "Shrimp alive"     | " 100000 "   | 100_000     | none
+  other_count     | "Shrimp alive"     | "90000"      | 90_000      | none
+  no_count        | "Shrimp alive"     | ""           | none        | none
+  same_day        | "Estimated on"     | "2027-03-01" | none        | 1
+  other_day       | "Estimated on"     | "2027-03-02" | none        | 2
+  today           | "Estimated on"     | "2027-03-04" | none        | 4
+  feed            | "Feed per day ($)" | "110"        | none        | none
+}
+
+// What's typed in the Edit form on March 4. The count isn't left blank, which stops the form.
+type Typings = List<Typing>
+  where it.size <= 5 and it.last_where(typing => typing.field == "Shrimp alive") != :no_count
+
+fn check_count_day(typings: [Typing], presses_enter: Bool) {
+  play(() => {
+    ann = joined("ann")
+    id = add_sampled_pond(ann)
+    scenarios.wait(72h)
+    tab = ann.open_tab("/ponds/{id}")
+    tab.click("Edit")
+    for position, typing in typings {
+      if position > 0 { tab.focus("Pond name") }
+      tab.type(typing.field, typing.text)
+    }
+
+    if presses_enter and not typings.is_empty() { tab.press("enter") } else { tab.click("Save") }
+    alive = typings.filter_map(it => it.alive).last() else 100_000
+    day = typings.filter_map(it => it.day).last() else (if alive == 100_000 { 1 } else { 4 })
+    saved = own_pond(ann, id).details.estimates.stock
+    expect not tab.is_visible("Save") and saved.alive == alive and saved.counted_on == march(day)
+  })
+}
+
+test "a count's day goes by the number and any date that were last entered" (
+  typings: Typings,
+  presses_enter: Bool,
+) with scenarios, test_tabs {
+  set_time_limit(5m)
+  check_count_day(typings, presses_enter)
+}
+
+test "the same goes for whatever is typed between two counts" with scenarios, test_tabs {
+  set_time_limit(5m)
+  (first, last) =
+    each((Typing.other_count, Typing.same_with_comma), (:same_with_comma, :other_count))
+  check_count_day([first, each(Typing.all), last], presses_enter: true)
+}
+
 test "a farmer removes a pond once they've said that they're sure" with scenarios, test_tabs {
   play(() => {
     ann = joined("ann")
