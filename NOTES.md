@@ -48,7 +48,7 @@ Ponds:
 - Weights are in tenths of a gram. A day has at most one sample. A sample or a count can't be dated in the future, or over a year ago.
 - A sample is for the crop that was shown when the farmer began to enter it, or opened the question about removing it. If the pond has another by the time they press, even one that looks the same, it's refused, they're told that the crop has changed, and the form is emptied. A crop that has gone and come back is the same crop.
 - No other change refuses a sample, except that a removal never takes one that has since replaced it on that day.
-- Changing the number alive dates the count today, unless the farmer enters a date in the same form.
+- A date that the farmer enters in a pond's form is the count's day. Otherwise a number alive that differs from the saved one is dated today, and the same number keeps its day, however it was typed or put back.
 - While a crop has a weight, accepted or not, its pond has no forecast and takes no samples. Starting a new crop clears the old samples.
 - A farmer who is made a buyer can't open their ponds until they're made a farmer again.
 

@@ -4,7 +4,7 @@ import editing { Draft }
 import router
 import time
 import widgets/dialog
-import ../../share/crop { Estimates }
+import ../../share/crop { Estimates, Stock }
 import ../../src/ponds { Details, OwnPond }
 import ./layout { Field }
 
@@ -45,7 +45,11 @@ pub view EditPondDialog(pond: OwnPond, today: time.Date, on.close) {
     >
       <h2>"Edit this pond"</h2>
       <Field label="Pond name" value={edit @draft.name} required/>
-      <EstimateFields estimates={edit @draft.estimates} today={today}/>
+      <EstimateFields
+        estimates={edit @draft.estimates}
+        today={today}
+        saved={pond.details.estimates.stock}
+      />
       <footer>
         <button type="button" on.click={on.close()}>"Cancel"</button>
         <button class="primary">"Save"</button>
@@ -84,18 +88,26 @@ pub view NewCropDialog(pond: OwnPond, today: time.Date, on.close) {
   </dialog.Dialog>
 }
 
-view EstimateFields(edit estimates: Draft<Estimates>, today: time.Date) {
+// `saved` is the count that's being edited, which a new pond or crop doesn't have.
+view EstimateFields(edit estimates: Draft<Estimates>, today: time.Date, saved: Stock? = none) {
   var has_own_date = false
 
+  // A new count with the old date would have its losses taken off twice, and the old count with a
+  // new date would get them back.
+  fn date_the_count() {
+    if @has_own_date { return }
+    alive = @estimates.stock.alive.value()
+    day = if saved is some(stock) and alive == stock.alive { stock.counted_on } else { today }
+    @estimates.stock.counted_on.set(day)
+  }
+
   <div class="field-pair">
-    // A new count with the old date would have its losses taken off twice. So it's dated today,
-    // unless the farmer has said when it's from.
     <Field
       label="Shrimp alive"
       hint="Your best estimate."
       inputmode="numeric"
       value={edit @estimates.stock.alive}
-      on.change={if not @has_own_date { @estimates.stock.counted_on.set(today) }}
+      on.change={date_the_count()}
       required
     />
     <Field
