@@ -78,3 +78,102 @@ test "changing an admin who is only invited withdraws nothing" with test_tabs {
     for _, code in codes { expect link_works(code) }
   })
 }
+
+// ## A plain model of the accounts
+
+type Who = cy | dee | eve
+type Act = invite(Role) | accept | give(Role) | disable | enable
+data Move { who: Who, act: Act }
+type Moves = List<Move> where it.size <= 8
+
+// `code` is the one in their link, until that's used or ended.
+data Account { name: Text, role: Role, is_invited: Bool, is_disabled: Bool = false, code: Text? }
+
+fn Account.is_offered_power(self) -> Bool { @is_invited and @role is not :farmer }
+
+// Has the first admin make the move, or its subject accept, if that makes sense.
+fn make_move(edit accounts: List<Account>, admin: TestClient, move: Move) {
+  name = move.who.name
+  position = accounts.find_where(it => it.name == name) else {
+    if move.act is :invite(role) {
+      accounts.push(Account { name, role, is_invited: true, code: invite(admin, name, role) })
+    }
+
+    return
+  }
+
+  (was, id) = (copy accounts[position], id_of(admin, name))
+  var now = copy was
+  match move.act {
+    :invite(role) => {
+      if not was.is_invited or was.is_disabled { return }
+      now = Account { ..was, role, code: invite(admin, name, role) }
+    }
+    :accept => {
+      expect link_works(was.code else return)
+      now = Account { ..was, is_invited: false, code: none }
+    }
+    :give(role) => {
+      _ = admin.send(Server.people.set_role(id, role))
+      now.role = role
+    }
+    :disable => {
+      _ = admin.send(Server.people.set_disabled(id, true))
+      now = Account { ..was, is_disabled: true, code: none }
+    }
+    :enable => {
+      _ = admin.send(Server.people.set_disabled(id, false))
+      now.is_disabled = false
+    }
+  }
+
+  accounts[position] = now
+  was_admin = was.role is :admin and not was.is_invited
+  if was_admin and (now.role is not :admin or (now.is_disabled and not was.is_disabled)) {
+    for code in accounts.filter(it => it.is_offered_power()).filter_map(it => it.code) {
+      expect not link_works(code)
+    }
+
+    accounts.retain(it => not it.is_offered_power())
+  }
+}
+
+fn check_moves(moves: [Move]) {
+  play(() => {
+    admin = signed_in("admin")
+    var accounts = List<Account>()
+    for move in [Move { who: :cy, act: :invite(:admin) }, Move { who: :cy, act: :accept }] + moves {
+      make_move(edit accounts, admin, move)
+      others = admin.send(Server.people.list()).filter(it => it.name != "Admin")
+      expect others.map(it => (it.name, it.role, it.is_invited, it.is_disabled))
+        == accounts.map(it => (it.name, it.role, it.is_invited, it.is_disabled))
+    }
+
+    for code in accounts.filter_map(it => it.code) { expect link_works(code) }
+  })
+}
+
+test "the accounts and their links agree with a plain model" (moves: Moves) {
+  set_time_limit(5m)
+  check_moves(moves)
+}
+
+const changes: List<Act> = [:give(:farmer), :give(:buyer), :give(:admin), :disable, :enable]
+
+// A generated run seldom removes an admin while an invitation is open.
+test "they agree for any invitation, whatever is done to it and then to an admin" {
+  set_time_limit(5m)
+  check_moves([
+    Move { who: :dee, act: :invite(each(Role.all)) },
+    Move { who: :dee, act: each(changes + [:accept]) },
+    Move { who: :cy, act: each(changes) },
+  ])
+}
+
+test "they agree whatever is done to an admin who is already disabled" {
+  check_moves([
+    Move { who: :cy, act: :disable },
+    Move { who: :dee, act: :invite(:admin) },
+    Move { who: :cy, act: each(changes) },
+  ])
+}
