@@ -1,7 +1,8 @@
 # Notes
 
 ## Open questions
-None.
+- May an admin promote someone whose farm invitation was open when another admin was removed? They may, before or after it's accepted, since the ticket keeps farms' invitations and the role is then that admin's own gift. But the removed admin could hold that link, and nothing warns of it.
+- Should an upgrade withdraw the invitations that were open when an earlier release removed an admin? It doesn't, since nothing saved says which those were. Their links end within a week of being sent, and they can be withdrawn under People.
 
 ## Rules that must always hold
 Who may see and do what:
@@ -31,12 +32,18 @@ The rules:
 18. Undoing a new crop changes no other pond.
 19. An undo never takes away a crop that's waiting, confirmed or weighed.
 20. A sample is only added to, or removed from, the crop that the farmer meant.
+21. Once an admin is removed, no invitation that was open then can make a buyer or an admin.
 
 ## Other rules
 Farms:
 - One account is one farm, and anyone may join as a farm.
 - While a farm is disabled, its waiting requests aren't in the weekly totals or the header's count, and can't be confirmed. They stay on the Open tab and can be declined, and they count again if it's enabled. Its confirmed harvests are unaffected.
 - Two farms may have one name, and a farm that renames a pond can have two requests open under its old name. A request's own screen has the farm's email address.
+
+Admins:
+- Disabling an admin, or giving one a lower role even while they're disabled, withdraws every unaccepted invitation to be a buyer or an admin, whoever sent it. That goes by the role that it has now, and includes one that's expired or disabled.
+- Whoever made the change is told those addresses, until they dismiss that or reload. Nobody is mailed. Enabling the admin again brings none back, and each can be invited afresh.
+- Farms' invitations and accepted accounts stay. Nothing is withdrawn by changing someone who is still only invited, or by disabling an admin who already is disabled.
 
 Prices:
 - Money is in US dollars.

@@ -93,7 +93,7 @@ test "a farmer who is made a buyer can't price their own request" {
     (admin, (bo, bo_id)) = (signed_in("admin"), invited("bo"))
     post_prices(admin)
     id = bo.send(asking(bo, add_sampled_pond(bo), 1))
-    admin.send(Server.people.set_role(bo_id, :buyer))
+    _ = admin.send(Server.people.set_role(bo_id, :buyer))
     harvest = bo.send(Server.harvests.one(id))
     expect harvest.actions == [:withdraw]
     expect bo.send(confirming(calls.Seen.of(harvest.standing), 99)) fails e and e.kind is :forbidden

@@ -19,13 +19,13 @@ test "a disabled farm's waiting request counts nowhere and can't be confirmed, u
     _ = scene.ask(0)
     (buyer, ann_id, confirmation) =
       (scene.buyer, id_of(scene.buyer, "ann"), confirming(scene.seen(), 6.4))
-    buyer.send(Server.people.set_disabled(ann_id, true))
+    _ = buyer.send(Server.people.set_disabled(ann_id, true))
     office = buyer.open_tab("/harvests")
     expect office.count(css(".waiting-count")) == 0
     expect office.texts(css(".intake li span"))[0] == "Nothing yet"
     expect buyer.send(confirmation) fails e and e.message == "This farm is disabled."
 
-    buyer.send(Server.people.set_disabled(ann_id, false))
+    _ = buyer.send(Server.people.set_disabled(ann_id, false))
     expect scenarios.becomes_true(15s, () => office.texts(css(".waiting-count")) == ["1"])
     expect office.texts(css(".intake li span"))[0] == "1,700 kg waiting"
     buyer.send(confirmation)
@@ -53,8 +53,8 @@ test "the plan has every confirmed harvest, and just the enabled farms' waiting 
     for (is_ann_disabled, is_bo_disabled) in [
       (true, false), (true, true), (false, true), (false, false),
     ] {
-      buyer.send(Server.people.set_disabled(id_of(buyer, "ann"), is_ann_disabled))
-      buyer.send(Server.people.set_disabled(id_of(buyer, "bo"), is_bo_disabled))
+      _ = buyer.send(Server.people.set_disabled(id_of(buyer, "ann"), is_ann_disabled))
+      _ = buyer.send(Server.people.set_disabled(id_of(buyer, "bo"), is_bo_disabled))
       waiting = offers.filter(
         it => not it.is_confirmed and not (if it.is_bos { is_bo_disabled } else { is_ann_disabled })
       )
@@ -76,7 +76,7 @@ test "a disabled farm's request can be declined, and its confirmed harvest weigh
     sold = Cast { buyer, ann, pond_id: add_sampled_pond(ann, details_for("South")) }
     _ = (offered.ask(0), sold.agree(0))
     weighing = Server.deals.weigh(sold.seen(), all_medium(1_650))
-    buyer.send(Server.people.set_disabled(id_of(buyer, "ann"), true))
+    _ = buyer.send(Server.people.set_disabled(id_of(buyer, "ann"), true))
     buyer.send(weighing)
 
     office = buyer.open_tab("/harvests")

@@ -63,7 +63,7 @@ test "a week has each delivery's last statement, accepted or not, apart from wha
     expect tab.attribute(css(".intake li:nth-child(1) rect.delivered"), "width") == "40"
     expect tab.attribute(css(".intake li:nth-child(1) rect.confirmed"), "width") == "70"
 
-    scene.buyer.send(Server.people.set_disabled(id_of(scene.buyer, "ann"), true))
+    _ = scene.buyer.send(Server.people.set_disabled(id_of(scene.buyer, "ann"), true))
     expect scene.buyer.send(Server.intake.by_week())[0].delivered == 2_307
   })
 }

@@ -5,7 +5,7 @@
 // Nothing here sets a password or an address, since whoever can do that can sign in as anyone, and
 // read what's private to them. People choose their own passwords, by a link that's mailed to them.
 import server/backend { After, Staff, Tx }
-import server/members
+import server/members { Member }
 import server/password_reset
 import ./account
 import ./account { UserName }
@@ -77,22 +77,47 @@ export mutation withdraw(staff: Staff, edit db: State, edit tx: Tx, id: Text) {
   db.names.remove(id)
 }
 
-export mutation set_role(staff: Staff, edit _db: State, edit tx: Tx, id: Text, role: Role) {
+// This and the next return the addresses whose invitations they've withdrawn.
+export mutation set_role(
+  staff: Staff,
+  edit db: State,
+  edit tx: Tx,
+  id: Text,
+  role: Role,
+) -> List<Text> {
   roles.check_at_least(staff.role, :admin)
+  removes_admin = is_accepted_admin(tx.members.get(id)) and role is not :admin
   members.set_role(edit tx, id, role.rank(), members.as_staff(staff), database)
+  if removes_admin { withdraw_staff_invitations(staff, edit db, edit tx) } else { [] }
 }
 
 // For someone who has left. They're signed out and can't sign in, and their rows stay.
 export mutation set_disabled(
   staff: Staff,
-  edit _db: State,
+  edit db: State,
   edit tx: Tx,
   id: Text,
   is_disabled: Bool,
-) {
-  if is_disabled {
-    members.disable(edit tx, id, members.as_staff(staff), database)
-  } else {
+) -> List<Text> {
+  if not is_disabled {
     members.enable(edit tx, id, members.as_staff(staff), database)
+    return []
   }
+
+  was = tx.members.get(id)
+  removes_admin = is_accepted_admin(was) and was?.disabled == false
+  members.disable(edit tx, id, members.as_staff(staff), database)
+  if removes_admin { withdraw_staff_invitations(staff, edit db, edit tx) } else { [] }
+}
+
+fn is_accepted_admin(member: Member?) -> Bool {
+  member is some(it) and it.role >= Role.admin.rank() and not it.invited
+}
+
+// An admin who is removed may hold the link of any invitation to be a buyer or an admin. Who sent
+// it is no guide, since they could have given it that role afterward.
+fn withdraw_staff_invitations(staff: Staff, edit db: State, edit tx: Tx) -> List<Text> {
+  open = tx.members.list().items.filter(it => it.invited and it.role >= Role.buyer.rank())
+  for member in open { withdraw(staff, edit db, edit tx, member.id) }
+  open.map(member => member.name)
 }

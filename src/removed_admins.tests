@@ -1,4 +1,6 @@
 // What becomes of open invitations when an admin is disabled or demoted, which is in people.stet.
+import calls { ExportCall }
+import tasks
 import test_tabs { BrowserTab, css }
 import server/scenarios { TestClient, anonymous, checkpoint, wait }
 import ./account { mailed_code, signed_in }
@@ -79,6 +81,87 @@ test "changing an admin who is only invited withdraws nothing" with test_tabs {
   })
 }
 
+test "a link from 'Forgot your password?' is withdrawn too, unless it has been used" {
+  play(() => {
+    ((cy, cy_id), admin) = (invited("cy", :admin), signed_in("admin"))
+    _ = invite(cy, "dee", :admin)
+    wait(15m)  // A member is mailed at most one link in ten minutes.
+    since = checkpoint()
+    anonymous().send(Server.reset.send_link("dee@example.com"))
+    (code, is_used) = (mailed_code("dee", since), each(false, true))
+    if is_used { expect link_works(code) }
+    expect admin.send(Server.people.set_disabled(cy_id, true)).is_empty() == is_used
+    expect not link_works(code)
+    expect admin.send(Server.people.list()).any(it => it.name == "dee") == is_used
+  })
+}
+
+test "the addresses are told even if the reply is lost" with test_tabs {
+  play(() => {
+    (_, office) = (four_invitations(), signed_in("admin").open_tab("/people"))
+    office.set_network(:lost_reply(1))
+    change(office, "cy", "Disable")
+    wait(45s)
+    expect office.screen().contains("withdrawn: dee@example.com, flo@example.com, gus@example.com.")
+  })
+}
+
+test "a buyer's attempt to disable an admin withdraws nothing, and nor does disabling a buyer" {
+  play(() => {
+    ((bea, bea_id), codes, admin) = (invited("bea", :buyer), four_invitations(), signed_in("admin"))
+    expect bea.send(Server.people.set_disabled(id_of(bea, "cy"), true)) fails e
+      and e.kind is :forbidden
+    expect admin.send(Server.people.set_disabled(bea_id, true)).is_empty()
+    for _, code in codes { expect link_works(code) }
+  })
+}
+
+fn removing(id: Str, is_demotion: Bool) -> ExportCall<List<Text>> {
+  if is_demotion {
+    Server.people.set_role(id, :buyer)
+  } else {
+    Server.people.set_disabled(id, true)
+  }
+}
+
+test "an admin can't slip an invitation in while they're being removed" {
+  play(() => {
+    ((cy, cy_id), admin) = (invited("cy", :admin), signed_in("admin"))
+    _ = invite(cy, "flo", :farmer)
+    removal = removing(cy_id, is_demotion: each(false, true))
+    promotion = Server.people.set_role(id_of(cy, "flo"), :admin)
+    simulate(only: [], () => {
+      statuses = tasks.map_index(3, i => match i {
+        0 => cy.post_call(Server.people.invite("dee", "dee@example.com", :admin)).status()
+        1 => admin.post_call(removal).status()
+        else => cy.post_call(promotion).status()
+      })
+
+      expect statuses[1] == 200
+      expect admin.send(Server.people.list()).all(it => not it.is_invited or it.role is :farmer)
+    })
+  })
+}
+
+test "an invitation that's accepted as an admin is removed is either accepted or withdrawn" {
+  play(() => {
+    ((cy, cy_id), admin) = (invited("cy", :admin), signed_in("admin"))
+    code = invite(cy, "dee", :admin)
+    simulate(only: [], () => {
+      [is_accepted, is_withdrawn] = tasks.map_index(2, i => {
+        if i == 0 {
+          link_works(code)
+        } else {
+          admin.post_call(removing(cy_id, false)).contains("dee@")
+        }
+      }) else panic("there are two")
+
+      expect is_accepted != is_withdrawn
+      expect is_accepted == admin.send(Server.people.list()).any(it => it.name == "dee")
+    })
+  })
+}
+
 // ## A plain model of the accounts
 
 type Who = cy | dee | eve
@@ -103,7 +186,7 @@ fn make_move(edit accounts: List<Account>, admin: TestClient, move: Move) {
   }
 
   (was, id) = (copy accounts[position], id_of(admin, name))
-  var now = copy was
+  var now = copy was, told = List<Text>()
   match move.act {
     :invite(role) => {
       if not was.is_invited or was.is_disabled { return }
@@ -114,28 +197,26 @@ fn make_move(edit accounts: List<Account>, admin: TestClient, move: Move) {
       now = Account { ..was, is_invited: false, code: none }
     }
     :give(role) => {
-      _ = admin.send(Server.people.set_role(id, role))
+      told = admin.send(Server.people.set_role(id, role))
       now.role = role
     }
     :disable => {
-      _ = admin.send(Server.people.set_disabled(id, true))
+      told = admin.send(Server.people.set_disabled(id, true))
       now = Account { ..was, is_disabled: true, code: none }
     }
     :enable => {
-      _ = admin.send(Server.people.set_disabled(id, false))
+      told = admin.send(Server.people.set_disabled(id, false))
       now.is_disabled = false
     }
   }
 
   accounts[position] = now
   was_admin = was.role is :admin and not was.is_invited
-  if was_admin and (now.role is not :admin or (now.is_disabled and not was.is_disabled)) {
-    for code in accounts.filter(it => it.is_offered_power()).filter_map(it => it.code) {
-      expect not link_works(code)
-    }
-
-    accounts.retain(it => not it.is_offered_power())
-  }
+  is_removed = was_admin and (now.role is not :admin or (now.is_disabled and not was.is_disabled))
+  withdrawn = accounts.filter(it => is_removed and it.is_offered_power())
+  expect told == withdrawn.map(it => "{it.name}@example.com")
+  for code in withdrawn.filter_map(it => it.code) { expect not link_works(code) }
+  accounts.retain(it => not withdrawn.has(it))
 }
 
 fn check_moves(moves: [Move]) {

@@ -292,7 +292,7 @@ test "a farmer who is made a buyer still answers their own weight, and can't cor
     scene = cast()
     id = weighed_at(scene, 1_650)
     seen = scene.seen()
-    scene.buyer.send(Server.people.set_role(id_of(scene.buyer, "ann"), :buyer))
+    _ = scene.buyer.send(Server.people.set_role(id_of(scene.buyer, "ann"), :buyer))
     expect scene.ann.send(Server.harvests.one(id)).actions == [:deny_delivery, :dispute, :accept]
     expect scene.ann.send(Server.deals.weigh(seen, all_medium(9_000))) fails e
       and e.kind is :forbidden

@@ -3,6 +3,7 @@ import avatar { Avatar }
 import icons { Icon }
 import widgets/dialog
 import widgets/menus
+import widgets/toasts
 import ../../src/account
 import ../../src/people { Person }
 import ../../src/roles { Role }
@@ -71,6 +72,15 @@ table consequence(role: Role) -> Str {
   :admin  => "They'll be a buyer who can also change anyone's role, including yours."
 }
 
+// This stays until it's dismissed, since those people may have to be invited again.
+fn tell_of_withdrawn(addresses: [Text]) {
+  if addresses.is_empty() { return }
+  toasts.show(
+    "Since an admin was removed, the invitations to these addresses were withdrawn: {addresses.join(", ")}.",
+    duration: 0s,
+  )
+}
+
 view PersonMenu(person: Person, is_admin: Bool) {
   action give(role: Role) {
     skip if running
@@ -80,7 +90,7 @@ view PersonMenu(person: Person, is_admin: Bool) {
       detail: consequence(role),
       accept: "Change role",
     ) {
-      await Server.people.set_role(person.id, role)
+      tell_of_withdrawn(await Server.people.set_role(person.id, role))
     }
   }
 
@@ -89,7 +99,11 @@ view PersonMenu(person: Person, is_admin: Bool) {
     for role in Role.all.filter(it => is_admin and it != person.role) key role {
       <menus.MenuItem on.click={give(role)}>"Make {role.name}"</menus.MenuItem>
     }
-    <menus.MenuItem on.click={Server.people.set_disabled(person.id, not person.is_disabled)}>
+    <menus.MenuItem
+      on.click={tell_of_withdrawn(
+        await Server.people.set_disabled(person.id, not person.is_disabled)
+      )}
+    >
       if person.is_disabled { "Enable" } else { "Disable" }
     </menus.MenuItem>
     if person.is_invited {
