@@ -1,5 +1,5 @@
-import test_tabs { css }
-import server/scenarios { becomes_true }
+import test_tabs { BrowserTab, css }
+import server/scenarios { becomes_true, wait }
 import ../share/units { Money }
 import ../share/statement { all_medium }
 import ./account { joined }
@@ -94,6 +94,59 @@ test "a search finds any column, and a farm's finds only its own requests" {
 
     expect scene.ann.send(Server.harvests.list(:open, Query { search: "bo" })).total == 0
     expect scene.ann.send(Server.harvests.list(:open, Query {})).total == 2
+  })
+}
+
+// Types in the search box, and returns this column of the rows that are then listed.
+fn found_by(office: BrowserTab, search: Str, column: Size) -> List<Text> {
+  office.type(css("input[type=search]"), search)
+  wait(2s)
+  office.texts(css("tbody td")).chunks(8).filter_map(row => row.get(column))
+}
+
+test "a buyer finds closed harvests by the words and figures that their rows show" {
+  play(() => {
+    scene = cast()
+    for _ in 0..9 {
+      _ = scene.agree(0)
+      scene.ann.send(Server.deals.call_off(scene.seen(), "Molting"))
+    }
+
+    _ = scene.agree(0)
+    scene.buyer.send(Server.deals.weigh(scene.seen(), all_medium(1_650)))
+    scene.ann.send(Server.deals.accept(scene.seen()))
+    office = scene.buyer.open_tab("/harvests?shelf=closed")
+    for (search, called_off, accepted) in [
+      ("Called off", 9, 0), ("1,650", 0, 1), ("called", 9, 0), ("1650 kg", 0, 1), ("1700 kg", 9, 0),
+      ("10,560", 0, 1), ("$6.40", 9, 1), ("10560", 0, 1), ("canceled", 0, 0), ("$10,560.00", 0, 1),
+      ("orth", 9, 1), ("NORTH accep", 0, 1),
+    ] {
+      statuses = found_by(office, search, 7)
+      expect (
+        search,
+        statuses.count(it => it == "Called off"),
+        statuses.count(it => it == "Accepted"),
+      ) == (search, called_off, accepted)
+    }
+  })
+}
+
+test "a buyer picks out a numbered pond, and tells waiting from awaiting" {
+  play(() => {
+    scene = cast()
+    names = List.filled_by(12, i => "Pond {i + 1}")
+    ponds =
+      names.map(name => Cast { ..scene, pond_id: add_sampled_pond(scene.ann, details_for(name)) })
+    for pond in ponds { _ = pond.ask(0) }
+
+    scene.buyer.send(Server.deals.confirm(ponds[11].seen(), 1, [4, 5, 6.5], ""))
+    scene.buyer.send(Server.deals.weigh(ponds[11].seen(), all_medium(1_650)))
+    office = scene.buyer.open_tab("/harvests")
+    for name in ["Pond 1", "Pond 2", "Pond 7"] { expect found_by(office, name, 1) == [name] }
+
+    expect found_by(office, "pond", 1) == names
+    expect found_by(office, "waiting", 1) == names[..11]
+    expect found_by(office, "Awaiting the farm", 1) == ["Pond 12"]
   })
 }
 
