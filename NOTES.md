@@ -87,7 +87,7 @@ Requests:
 - A harvest that an earlier release confirmed has one grade, "Any size", which holds each weight that it saved.
 - Until a weight is recorded, even if the shrimp have arrived, the farm can call a confirmed harvest off, and so can a buyer once its week has passed.
 - A request that has no answer when its week ends has expired. Once the farm has removed the pond, restocked it, undone that crop or requested it again, it stays expired, even if the crop comes back. Until then, it waits again if the server's clock or TZ is set back into that week. Expiry isn't a step in the history.
-- The list of harvests comes a page at a time, and is sorted by up to two columns. Its search covers every page, and knows months only in English.
+- The list of harvests comes a page at a time, and is sorted by up to two columns. Its search covers every page. A farm's rows don't show its name, so its searches don't find that.
 - Anyone can take any name, so each step in a history also says whether it was the farm's or the packing house's. Buyers also see which buyer's address it was. Steps that an earlier release saved have only the name.
 - Declining and calling off need a reason. The farm is mailed a link when a buyer confirms, declines, calls off, or records or corrects a weight. Buyers aren't mailed.
 

@@ -14,17 +14,17 @@ pub type Reason = Text
   where not it.is_blank() and it.char_count() <= 500, "Say why, in up to 500 characters."
 
 // A request is `waiting` for a price, and later a weight is `awaiting` the farm. The Closed tab has
-// the requests that are settled.
-pub table Status | has_price: Bool | has_weight: Bool | is_settled: Bool {
-  waiting        | false           | false            | false
-  confirmed      | true            | false            | false
-  awaiting       | true            | true             | false
-  disputed       | true            | true             | false
-  accepted       | true            | true             | true
-  declined       | false           | false            | true
-  withdrawn      | false           | false            | true
-  expired        | false           | false            | true
-  canceled       | true            | false            | true
+// the requests that are settled. The page shows `label`, and the search goes by it.
+pub table Status | has_price: Bool | has_weight: Bool | is_settled: Bool | label: Str {
+  waiting        | false           | false            | false            | "Waiting for a price"
+  confirmed      | true            | false            | false            | "Confirmed"
+  awaiting       | true            | true             | false            | "Awaiting the farm"
+  disputed       | true            | true             | false            | "Disputed"
+  accepted       | true            | true             | true             | "Accepted"
+  declined       | false           | false            | true             | "Declined"
+  withdrawn      | false           | false            | true             | "Withdrawn"
+  expired        | false           | false            | true             | "Expired"
+  canceled       | true            | false            | true             | "Called off"
 }
 
 pub Status is store.Row { awaiting as "delivered" }

@@ -1,20 +1,21 @@
 // Searches and sorts a user's requests, for the list of harvests. There's no limit to how many
 // there are, so this opens one at a time and keeps only what it's sorted by.
-import text_search
 import time
 import zone
 import extra/data_table { Query, Sort }
 import extra/text_order
 import server/backend { User }
 import ../share/shelf { max_sorts, Shelf }
+import ../share/units { Money }
 import ./access { FarmRequest }
 import ./account
+import ./search { Fit, Search }
 import ./state { State }
 
 // A column sorts either as a number or as text, and leaves the other part blank.
 type SortKey = (Int, Text)
 
-data Entry { id: Text, keys: List<SortKey> }
+data Entry { id: Text, is_together: Bool, keys: List<SortKey> }
 
 // The ids of the requests on this shelf that match the query, in its order. Of those that tie, the
 // older comes first.
@@ -25,37 +26,44 @@ pub fn matching_ids(
   shelf: Shelf,
   query: Query,
 ) -> List<Text> {
-  (words, wants_open) = (query.search_words(), shelf is :open)
+  (wanted, wants_open) = (Search(query.search), shelf is :open)
   var sorts = query.orders(shelf.default_sort)
   sorts.truncate(max_sorts)
   var entries = List<Entry>()
   for id in access.request_ids(db, user, unsettled_only: wants_open) {
     found = access.find_request(db, user, id) else continue
-    if found.request.status_on(today).is_settled != wants_open
-        and has_words(db, found, today, words) {
-      entries.push(Entry { id, keys: sorts.map(sort => sort_key(db, found, today, sort.field)) })
-    }
+    if found.request.status_on(today).is_settled == wants_open { continue }
+    fit = fit_of(db, user, found, today, wanted)
+    if fit is :missing { continue }
+    keys = sorts.map(sort => sort_key(db, found, today, sort.field))
+    entries.push(Entry { id, is_together: fit is :together, keys })
   }
 
+  if entries.any(entry => entry.is_together) { entries.retain(entry => entry.is_together) }
   entries.sort_with((first, second) => comes_before(first, second, sorts))
   entries.map(entry => entry.id)
 }
 
-fn has_words(db: State, found: FarmRequest, today: time.Date, words: [Text]) -> Bool {
-  if words.is_empty() { return true }
+// These are the cells of harvests_screen.stet, as it writes them in English.
+fn fit_of(db: State, user: User, found: FarmRequest, today: time.Date, wanted: Search) -> Fit {
+  if wanted.is_empty() { return :in_parts }
   asked = found.request
-  columns: List<Text> = [
-    account.name_of(db, found.farm_id),
+  cells: List<Text> = [
+    if access.is_buyer(user) { account.name_of(db, found.farm_id) } else { "" },
     asked.terms.pond_name,
-    "{asked.week()} {zone.format("%b %-d, %Y", asked.week().start_of_day())}",
+    zone.format("%b %-d, %Y", asked.week().start_of_day()),
     asked.grade(),
-    "{asked.kilos()}",
-    asked.price().map(price => "{price}") else "",
-    asked.total().map(total => "{total}") else "",
-    asked.status_on(today).name,
+    "{asked.kilos().with_commas()} kg",
+    dollars(asked.price()),
+    if asked.statement() is none { "" } else { "average" },
+    dollars(asked.total()),
   ]
-  text = text_search.fold(columns.join(" "))
-  words.all(word => text.contains(word))
+  wanted.fit(cells.join(" "), asked.status_on(today).label)
+}
+
+fn dollars(amount: Money?) -> Text {
+  cents = amount?.units else return "–"
+  "${(cents / 100).with_commas()}.{(cents % 100).zero_pad(2)}"
 }
 
 // The field's name comes from the address, so it may be anything.

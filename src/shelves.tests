@@ -86,7 +86,7 @@ test "a search finds any column, and a farm's finds only its own requests" {
   play(() => {
     scene = three_requests()
     for (search, found) in [
-      ("bo", "9"), ("ann large", "11 10"), ("mar 15", "10"), ("2027-03-22", "11"), ("1700", "9"),
+      ("bo", "9"), ("ann large", "11 10"), ("mar 15", "10"), ("mar 22, 2027", "11"), ("1700", "9"),
       ("3.00", "9"), ("5100", "9"), ("waiting", "11"), ("ann medium", ""),
     ] {
       expect (search, ponds_listed(scene, Query { search })) == (search, found)

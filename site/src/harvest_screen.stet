@@ -126,7 +126,7 @@ fn title_of(history: [Step], position: Size) -> Text {
     :waiting => "Requested by {step.by}"
     :confirmed if was_weighed => "Reported as not delivered by {step.by}"
     :awaiting => "Weighed{weight} by {step.by}"
-    else => "{status.label(step.status)}{weight} by {step.by}"
+    else => "{step.status.label}{weight} by {step.by}"
   }
 }
 

@@ -1,17 +1,5 @@
-// How a request's status is worded and colored.
+// How a request's status is colored.
 import ../../src/request { Status }
-
-pub table label(status: Status) -> Str {
-  :waiting   => "Waiting for a price"
-  :confirmed => "Confirmed"
-  :awaiting  => "Awaiting the farm"
-  :disputed  => "Disputed"
-  :accepted  => "Accepted"
-  :declined  => "Declined"
-  :withdrawn => "Withdrawn"
-  :expired   => "Expired"
-  :canceled  => "Called off"
-}
 
 table tone(status: Status) -> Literal {
   :waiting or :awaiting               => "warning"
@@ -21,4 +9,4 @@ table tone(status: Status) -> Literal {
   :withdrawn or :expired              => ""
 }
 
-pub view StatusBadge(status: Status) { <span class="badge {tone(status)}">{label(status)}</span> }
+pub view StatusBadge(status: Status) { <span class="badge {tone(status)}">{status.label}</span> }
