@@ -1,5 +1,6 @@
 #!/usr/bin/env node
-// Fills the built server with the largest farm that it allows, and checks the answers at that size.
+// Fills the built server with the largest farm that it allows and with many invitations, and checks
+// the answers at that size.
 import assert from "node:assert/strict"
 import { daysAgo, logged, newClient, password, server, settings } from "./support/server.mjs"
 
@@ -60,6 +61,11 @@ try {
   const accepted = await buyer("harvests/list", { shelf: "closed", query: { search: "accepted", page_size: 200 } })
   const paid = 200 * 999_000 * 10_500 // The twenty prices add up to $10,500.
   assert.equal(accepted.rows.reduce((sum, harvest) => sum + harvest.total, 0), paid)
+  // Each pond has one harvest that was called off, and one that was accepted.
+  const totals = { "20,000,000 kg": 400, "$10,489,500,000.00": 200, "10489500000": 200, "Pond 1": 2 }
+  for (const [search, total] of Object.entries(totals)) {
+    assert.equal((await buyer("harvests/list", { shelf: "closed", query: { search } })).total, total, search)
+  }
 
   // Every pond is restocked, and then gets its harvest back. The last has a year of daily samples
   // in both its earlier crop and its new one.
@@ -85,6 +91,20 @@ try {
   await sampleDaily(last, 0.1)
   for (const { pond } of reports) await undo(pond.id)
   assert.deepEqual(await crops(), before)
+
+  // A second admin leaves 2,000 invitations open, and is disabled.
+  const leaver = newClient()
+  await buyer("people/invite", { name: "Cy", email: "cy@example.com", role: "admin" })
+  await leaver("reset/set_password", { code: (await logged(/cy@example.com[^#]*#([\w-]+)/))[1], password })
+  await leaver("account/sign_in", { email: "cy@example.com", password })
+  const emails = Array.from({ length: 2_000 }, (_, i) => `guest-${i}@example.com`)
+  for (const email of emails) await leaver("people/invite", { name: "Guest", email, role: "admin" })
+  const { id } = (await buyer("people/list")).find(person => person.name === "Cy")
+  console.time("withdrawing 2,000 invitations")
+  const withdrawn = await buyer("people/set_disabled", { id, is_disabled: true })
+  console.timeEnd("withdrawing 2,000 invitations")
+  assert.deepEqual(withdrawn.sort(), emails.sort()) // Those of one millisecond are in no order.
+  assert.equal((await buyer("people/list")).length, 3)
 } finally {
   server.kill()
 }
