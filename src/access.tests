@@ -5,14 +5,17 @@ import server/two_worlds
 import ../share/crop { SampleWeight }
 import ../share/grades { three_grades }
 import ../share/statement { all_medium }
-import ./account { joined, signed_in }
-import ./deals { Cast, asking, cast }
-import ./growth { sample }
+import ./account
+import ./deals
 import ./main { play }
-import ./people { id_of, invited }
-import ./ponds { add_sample, add_sampled_pond, details_for, own_pond }
-import ./prices { Sheet, post_prices }
-import ./undo { restocking, undoing }
+import ./people
+import ./ponds
+import ./prices { Sheet }
+import ./testing/accounts { id_of, invited, joined, signed_in }
+import ./testing/farms {
+  Cast, add_sample, add_sampled_pond, asking, cast, own_pond, post_prices, restocking, undoing,
+}
+import ./testing/values { details_for, sample }
 
 // This fails if a user can see or change what's another's, or use what's only for staff. It finds
 // each export by itself. What the app is meant to share is listed here.

@@ -4,13 +4,14 @@ import tasks
 import test_tabs { css }
 import server/scenarios { becomes_true, kill, start, wait }
 import ../share/grades { Grade }
-import ./account { joined, signed_in }
-import ./deals { asking, cast, confirming }
-import ./harvests { table_rows }
+import ./deals
+import ./harvests
 import ./main { play }
-import ./people { invited }
-import ./ponds { add_sampled_pond }
-import ./prices { Sheet, post_prices }
+import ./people
+import ./prices { Sheet }
+import ./testing/accounts { invited, joined, signed_in }
+import ./testing/farms { add_sampled_pond, asking, cast, confirming, post_prices }
+import ./testing/screens { table_rows }
 
 with scenarios
 

@@ -4,27 +4,15 @@ import tasks
 import test_tabs { BrowserTab, css }
 import server/scenarios { TestClient, becomes_true }
 import ../share/grades { Grade, three_grades }
-import ./deals { cast }
-import ./growth { sample }
-import ./harvests { table_rows }
+import ./deals
 import ./main { play }
-import ./people { invited }
-import ./ponds { add_sample }
-import ./prices { Sheet, post_prices }
 import ./samples
+import ./testing/accounts { invited }
+import ./testing/farms { add_sample, cast, post_prices, posting }
+import ./testing/screens { table_rows }
+import ./testing/values { sample, two_grades }
 
 with scenarios
-
-pub fn posting(buyer: TestClient, grades: List<Grade>) -> ExportCall<Sheet> {
-  Server.prices.post(Edit.of(buyer.send(Server.prices.to_edit()), Sheet { grades }))
-}
-
-pub fn two_grades() -> List<Grade> {
-  [
-    Grade { id: 8, name: "Little", from: 0, price: 3 },
-    Grade { id: 9, name: "Big", from: 18, price: 4.5 },
-  ]
-}
 
 fn large_from_21() -> List<Grade> {
   var moved = copy three_grades().grades

@@ -2,62 +2,17 @@ import calls { ExportCall }
 import tasks
 import test_tabs { css }
 import server/scenarios { TestClient, wait }
-import ./account { joined, signed_in }
-import ./growth { march, sample }
 import ./harvests { Harvest }
 import ./main { play }
-import ./ponds { add_sampled_pond, details_for, own_pond }
-import ./prices { post_prices }
+import ./ponds
 import ./samples
+import ./testing/accounts { joined }
+import ./testing/farms {
+  Cast, add_sampled_pond, asking, cast, confirming, own_pond, post_prices, projection_of,
+}
+import ./testing/values { details_for, march, sample }
 
 with scenarios
-
-// A buyer who has posted prices, and Ann with the pond of forecast.tests.
-pub data Cast { buyer: TestClient, ann: TestClient, pond_id: Text }
-
-pub fn cast() -> Cast {
-  (buyer, ann) = (signed_in("admin"), joined("ann"))
-  post_prices(buyer)
-  pond_id = add_sampled_pond(ann)
-  Cast { buyer, ann, pond_id }
-}
-
-fn projection_of(farm: TestClient, pond_id: Str, weeks_ahead: Size) -> Projection {
-  :ready(ready) = farm.send(Server.ponds.one(pond_id)).outlook else panic("there's no forecast")
-  ready.weeks[weeks_ahead].projection
-}
-
-pub fn asking(farm: TestClient, pond_id: Str, weeks_ahead: Size) -> ExportCall<Text> {
-  Server.deals.ask(pond_id, Seen.of(projection_of(farm, pond_id, weeks_ahead)), "")
-}
-
-pub fn Cast.latest(self) -> Harvest {
-  @ann.send(Server.ponds.one(@pond_id)).harvest else panic("nothing was requested")
-}
-
-pub fn Cast.seen(self) -> Seen<Standing> { Seen.of(@latest().standing) }
-
-// Has Ann ask for a week, and returns the request's id.
-pub fn Cast.ask(self, weeks_ahead: Size) -> Text { @ann.send(asking(@ann, @pond_id, weeks_ahead)) }
-
-// Confirms one price for all three grades of the first list.
-pub fn confirming(seen: Seen<Standing>, price: Price) -> ExportCall<()> {
-  Server.deals.confirm(seen, 1, [price, price, price], "")
-}
-
-// Has Ann ask for March 15 and the buyer confirm $4.00, $5.20 and $6.40, and returns the id.
-pub fn Cast.make_the_deal(self) -> Text {
-  id = @ask(2)
-  @buyer.send(Server.deals.confirm(@seen(), 1, [4, 5.2, 6.4], ""))
-  id
-}
-
-// Has Ann ask for a week and the buyer confirm $6.40 for every grade, and returns the request's id.
-pub fn Cast.agree(self, weeks_ahead: Size) -> Text {
-  id = @ask(weeks_ahead)
-  @buyer.send(confirming(@seen(), 6.4))
-  id
-}
 
 test "of several requests for one crop at once, exactly one is saved" {
   play(() => {

@@ -3,15 +3,18 @@ import calls { Edit, Seen }
 import test_tabs { css }
 import server/scenarios { kill, start, wait }
 import ../share/statement { all_medium }
-import ./account { joined }
-import ./deals { Cast, asking, cast, confirming }
-import ./growth { march, sample }
-import ./harvests { table_rows }
+import ./account
+import ./deals
+import ./harvests
 import ./harvests { Standing }
 import ./main { play }
-import ./people { invited }
-import ./ponds { add_sample, add_sampled_pond, details_for, own_pond }
-import ./prices { post_prices }
+import ./ponds
+import ./testing/accounts { invited, joined }
+import ./testing/farms {
+  Cast, add_sample, add_sampled_pond, asking, cast, confirming, own_pond, post_prices,
+}
+import ./testing/screens { table_rows }
+import ./testing/values { details_for, march, sample }
 
 with scenarios
 

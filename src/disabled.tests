@@ -2,13 +2,14 @@
 import test_tabs { css }
 import server/scenarios
 import ../share/statement { all_medium }
-import ./account { joined }
-import ./deals { Cast, cast, confirming }
+import ./deals
 import ./intake
 import ./main { play }
-import ./people { id_of }
-import ./ponds { add_sampled_pond, details_for }
+import ./people
 import ./harvests
+import ./testing/accounts { id_of, joined }
+import ./testing/farms { Cast, add_sampled_pond, cast, confirming }
+import ./testing/values { details_for }
 
 with scenarios
 

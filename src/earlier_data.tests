@@ -8,11 +8,12 @@ import calls { Seen }
 import extra/data_table { Query }
 import server/scenarios { TestClient, checkpoint, kill, start, wait }
 import ../share/statement { Statement }
-import ./account { signed_in }
 import ./harvests { Harvest }
 import ./intake
 import ./main { play_with }
-import ./deals { confirming }
+import ./deals
+import ./testing/accounts { signed_in }
+import ./testing/farms { confirming }
 
 with scenarios
 

@@ -1,12 +1,13 @@
 // What becomes of an expired request when the clock or the time zone goes back.
 import calls { Seen }
 import server/scenarios { kill, start, wait }
-import ./deals { Cast, asking, cast, confirming }
-import ./growth { march }
+import ./deals
 import ./harvests { Standing }
 import ./intake
 import ./main { play }
-import ./ponds { details_for, own_pond }
+import ./ponds
+import ./testing/farms { Cast, asking, cast, confirming, own_pond }
+import ./testing/values { details_for, march }
 
 with scenarios
 

@@ -1,22 +1,6 @@
 import ../share/crop { Loss, SampleWeight }
 import ../share/grades { three_grades }
-import ./growth { march, sample }
-
-// On March 1 there are 100,000 shrimp of 17 g, which gain 1.5 g a week.
-pub fn facts_with(weekly_loss: Loss = 2, daily_feed: FeedCost = 100) -> Facts {
-  stock = Stock { alive: 100_000, counted_on: march(1), weekly_loss }
-  Facts {
-    samples: [sample(-6, 15.5), sample(1, 17)],
-    estimates: Estimates { stock, daily_feed },
-    ladder: three_grades(),
-    today: march(1),
-  }
-}
-
-pub fn forecast_of(facts: Facts) -> Forecast {
-  :ready(forecast) = outlook(facts) else panic("there's no forecast")
-  forecast
-}
+import ./testing/values { facts_with, forecast_of, march, sample }
 
 test "each week is worth its kilograms at its grade's price, less the feed until then" {
   forecast = forecast_of(facts_with())

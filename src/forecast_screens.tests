@@ -2,12 +2,11 @@
 import test_tabs { BrowserTab, css }
 import server/scenarios { becomes_true, wait }
 import ../share/units
-import ./account { joined, signed_in }
-import ./deals { cast }
-import ./growth { sample }
 import ./main { play }
-import ./ponds { add_sample, add_sampled_pond, details_for }
-import ./prices { post_prices }
+import ./ponds
+import ./testing/accounts { joined, signed_in }
+import ./testing/farms { add_sample, add_sampled_pond, cast, post_prices }
+import ./testing/values { details_for, sample }
 
 with scenarios, test_tabs
 

@@ -1,11 +1,5 @@
 import ../share/crop { SampleWeight }
-
-// Day 1 is Monday, March 1, 2027, when a scene starts. Day 0 is the last of February.
-pub fn march(day: Int) -> time.Date {
-  time.Date { year: 2027, month: 3, day: 1 }.plus_days(day - 1) else panic("that's near 2027")
-}
-
-pub fn sample(day: Int, weight: SampleWeight) -> Sample { Sample { day: march(day), weight } }
+import ./testing/values { march, sample }
 
 fn growth_of(samples: [Sample]) -> Growth { recent_growth(samples) else panic("too few samples") }
 

@@ -1,16 +1,14 @@
 import calls { Seen }
 import test_tabs { BrowserTab, css }
 import server/scenarios { anonymous, wait }
-import ./account { joined }
-import ./deals { asking, cast }
+import ./deals
 import ./main { play }
-import ./ponds { add_sampled_pond, details_for }
+import ./testing/accounts { joined }
+import ./testing/farms { add_sampled_pond, asking, cast }
+import ./testing/screens { table_rows }
+import ./testing/values { details_for }
 
 with scenarios, test_tabs
-
-pub fn table_rows(tab: BrowserTab, columns: Size) -> List<Text> {
-  tab.texts(css("tbody td")).chunks(columns).map(row => row.join(" | "))
-}
 
 test "a buyer sees every farm's requests, soonest first, and a farmer only their own" {
   play(() => {

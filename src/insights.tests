@@ -1,6 +1,5 @@
 import ../share/crop { FeedCost, Sample, Stock }
-import ./forecast { facts_with, forecast_of }
-import ./growth { march, sample }
+import ./testing/values { facts_with, forecast_of, march, sample }
 
 fn insights_of(facts: Facts) -> Insights { about(forecast_of(facts), facts) }
 

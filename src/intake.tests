@@ -1,11 +1,12 @@
 import test_tabs { css }
 import server/scenarios
 import ../share/statement { Statement, all_medium }
-import ./account { joined }
-import ./deals { Cast, cast }
+import ./deals
 import ./main { play }
-import ./people { id_of }
-import ./ponds { add_sampled_pond, details_for }
+import ./people
+import ./testing/accounts { id_of, joined }
+import ./testing/farms { Cast, add_sampled_pond, cast }
+import ./testing/values { details_for }
 
 with scenarios, test_tabs
 

@@ -1,6 +1,7 @@
 import server/scenarios { checkpoint, last_as_reply, wait }
-import ./deals { cast, confirming }
+import ./deals
 import ./main { play }
+import ./testing/farms { cast, confirming }
 
 test "a farm gets one mail, with a link, when a buyer confirms or declines" with scenarios {
   play(() => {

@@ -4,11 +4,10 @@
 import test_tabs { css }
 import server/scenarios
 import ../share/grades { three_grades }
-import ./account { signed_in }
-import ./confirming { posting }
-import ./harvests { table_rows }
 import ./main { play_with }
-import ./statements { statement_lines }
+import ./testing/accounts { signed_in }
+import ./testing/farms { posting }
+import ./testing/screens { statement_lines, table_rows }
 
 with scenarios, test_tabs
 

@@ -2,31 +2,11 @@ import test_tabs { BrowserTab, css }
 import server/scenarios { TestClient, anonymous }
 import ../share/crop { FeedCost, Loss }
 import ../share/units { Money, Percent }
-import ./account { joined, signed_in }
-import ./deals { Cast, cast }
-import ./forecast { facts_with }
-import ./growth { march, sample }
 import ./main { play }
 import ./samples
-
-// 100,000 shrimp, counted on March 1.
-pub fn details_for(name: Str, weekly_loss: Loss = 2, daily_feed: FeedCost = 100) -> Details {
-  Details { name, estimates: facts_with(weekly_loss, daily_feed).estimates }
-}
-
-// Adds the pond of forecast.tests, whose shrimp weighed 15.5 g last week and weigh 17 g today.
-pub fn add_sampled_pond(farm: TestClient, details: Details = details_for("North")) -> Text {
-  id = farm.send(Server.ponds.add(details))
-  for each_sample in facts_with().samples { add_sample(farm, id, each_sample) }
-  id
-}
-
-pub fn own_pond(farm: TestClient, id: Str) -> OwnPond { farm.send(Server.ponds.one(id)).pond }
-
-// Adds a sample to the crop that's in the pond now.
-pub fn add_sample(farm: TestClient, id: Str, taken: Sample) {
-  farm.send(Server.samples.add(id, Seen.of(own_pond(farm, id).crop), taken))
-}
+import ./testing/accounts { joined, signed_in }
+import ./testing/farms { Cast, add_sample, add_sampled_pond, cast, own_pond }
+import ./testing/values { details_for, march, sample }
 
 test "nobody else can open, edit or remove a farm's pond" with scenarios {
   play(() => {

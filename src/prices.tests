@@ -2,17 +2,9 @@ import test_tabs { BrowserTab, css, open_tab }
 import server/scenarios { TestClient, anonymous, becomes_true }
 import ../share/grades { three_grades }
 import ../share/units { Grams, Money, Price }
-import ./account { join_by_form, joined, signed_in }
 import ./main { play }
-import ./people { invited }
-
-// Posts Small, Medium and Large, which start at 0, 15 and 20 g.
-pub fn post_prices(buyer: TestClient, medium: Price = 5, large: Price = 6.5) {
-  var sheet = Sheet { grades: three_grades().grades }
-  sheet.grades[1].price = medium
-  sheet.grades[2].price = large
-  _ = buyer.send(Server.prices.post(Edit.of(buyer.send(Server.prices.to_edit()), sheet)))
-}
+import ./testing/accounts { invited, join_by_form, joined, signed_in }
+import ./testing/farms { post_prices }
 
 fn refusal_of(grades: List<Grade>) -> Text {
   _ = to_ladder(Sheet { grades }) catch refusal { return refusal.message }

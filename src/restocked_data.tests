@@ -2,9 +2,9 @@
 // started one in North, on March 1.
 import test_tabs
 import server/scenarios
-import ./account { signed_in }
 import ./main { play_with }
-import ./undo_screens { estimates, offers_undo, start_crop, undo_crop }
+import ./testing/accounts { signed_in }
+import ./testing/screens { estimates, offers_undo, start_crop, undo_crop }
 
 with scenarios, test_tabs
 

@@ -4,13 +4,15 @@ import test_tabs { BrowserTab, css }
 import zone
 import server/scenarios { becomes_true, wait }
 import ../share/statement { all_medium }
-import ./account { joined }
-import ./deals { Cast, cast }
-import ./growth { march, sample }
+import ./deals
 import ./main { play }
-import ./ponds { Details, add_sample, add_sampled_pond, details_for, own_pond }
-import ./undo { report, restocking, retype_crop, undoing }
-import ./undo_screens { estimates, open_north }
+import ./ponds { Details }
+import ./testing/accounts { joined }
+import ./testing/farms {
+  Cast, add_sample, add_sampled_pond, cast, own_pond, report, restocking, retype_crop, undoing,
+}
+import ./testing/screens { estimates, open_north }
+import ./testing/values { details_for, march, sample }
 
 fn add_by_form(tab: BrowserTab, day: Int, weight: Str) {
   tab.type("Sampled on", "{march(day)}")

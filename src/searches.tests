@@ -5,12 +5,13 @@ import extra/data_table { Query }
 import server/scenarios { wait }
 import ../share/shelf { Shelf }
 import ../share/statement { all_medium }
-import ./account { joined }
-import ./deals { Cast, cast }
+import ./deals
 import ./harvests
 import ./main { play }
-import ./ponds { add_sampled_pond, details_for }
 import ./request { Status }
+import ./testing/accounts { joined }
+import ./testing/farms { Cast, add_sampled_pond, cast }
+import ./testing/values { details_for }
 
 with scenarios, test_tabs
 

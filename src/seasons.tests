@@ -7,15 +7,15 @@ import extra/data_table { Query }
 import server/scenarios { kill, start, wait }
 import ../share/units { Money }
 import ../share/statement { Statement }
-import ./deals { Cast, asking, cast, confirming }
-import ./growth { march, sample }
+import ./deals
 import ./harvests { Harvest, Standing }
 import ./intake
 import ./main { play }
-import ./ponds { add_sample, details_for, own_pond }
-import ./prices { post_prices }
+import ./ponds
+import ./prices
 import ./request { Status }
-import ./undo { report, undoing }
+import ./testing/farms { Cast, add_sample, asking, cast, own_pond, post_prices, report, undoing }
+import ./testing/values { details_for, sample }
 
 with scenarios
 

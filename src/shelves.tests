@@ -2,11 +2,13 @@ import test_tabs { BrowserTab, css }
 import server/scenarios { becomes_true, wait }
 import ../share/units { Money }
 import ../share/statement { all_medium }
-import ./account { joined }
-import ./deals { Cast, cast, confirming }
-import ./harvests { table_rows }
+import ./deals
+import ./harvests
 import ./main { play }
-import ./ponds { add_sampled_pond, details_for }
+import ./testing/accounts { joined }
+import ./testing/farms { Cast, add_sampled_pond, cast, confirming }
+import ./testing/screens { table_rows }
+import ./testing/values { details_for }
 
 with scenarios, test_tabs
 

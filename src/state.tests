@@ -3,9 +3,9 @@
 import ../share/grades { Grade, three_grades }
 import ../share/statement { Statement, all_medium }
 import ../share/units { Price }
-import ./forecast { Facts, facts_with, forecast_of }
-import ./growth { march }
+import ./forecast { Facts }
 import ./request { Status, Step, Terms }
+import ./testing/values { facts_with, forecast_of, march }
 
 const north: (Text, Text) = ("ann", "north")
 const monday_morning: Moment = march(1).start_of_day() + 9h

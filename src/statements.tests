@@ -4,11 +4,12 @@ import server/scenarios { becomes_true, checkpoint, kill, start, wait }
 import ../share/grades { Grade, three_grades }
 import ../share/statement { Statement }
 import ../share/units { Grams, Money }
-import ./account { joined }
-import ./confirming { posting, two_grades }
-import ./deals { Cast, cast }
-import ./harvests { table_rows }
+import ./deals
 import ./main { play }
+import ./testing/accounts { joined }
+import ./testing/farms { Cast, cast, posting }
+import ./testing/screens { statement_lines, table_rows }
+import ./testing/values { two_grades }
 
 with scenarios, test_tabs
 
@@ -24,10 +25,6 @@ fn record(office: BrowserTab, entries: [Str]) {
   labels = ["Small (kg)", "Medium (kg)", "Large (kg)", "Rejected (kg)", "Reason for rejecting"]
   for position, label in labels { office.type(label, entries[position]) }
   office.click("Record it")
-}
-
-pub fn statement_lines(tab: BrowserTab, place: Str = ".latest-statement") -> List<Text> {
-  tab.texts(css("{place} .statement tbody td")).chunks(4).map(line => line.join(" | "))
 }
 
 test "both sides see what each grade came to, at prices that a new list doesn't change" {

@@ -2,35 +2,19 @@
 import calls { Edit, ExportCall, Seen }
 import tasks
 import server/scenarios { checkpoint, kill, start, wait }
-import ../share/crop { Headcount }
 import ../share/statement { all_medium }
-import ./account { joined }
-import ./deals { Cast, asking, cast, confirming }
-import ./growth { sample }
+import ./deals
 import ./main { play }
-import ./ponds { Details, PondReport, add_sample, add_sampled_pond, details_for, own_pond }
+import ./ponds { Details, PondReport }
 import ./samples
 import ./harvests
+import ./testing/accounts { joined }
+import ./testing/farms {
+  Cast, add_sample, add_sampled_pond, asking, cast, confirming, report, restocking, undoing,
+}
+import ./testing/values { details_for, new_crop, sample }
 
 with scenarios
-
-pub fn new_crop(alive: Headcount = 200_000) -> Details {
-  var details = details_for("North", 3, 40)
-  details.estimates.stock.alive = alive
-  details
-}
-
-pub fn report(scene: Cast) -> PondReport { scene.ann.send(Server.ponds.one(scene.pond_id)) }
-
-pub fn restocking(scene: Cast, alive: Headcount = 200_000) -> ExportCall<()> {
-  Server.ponds.restock(Seen.of(report(scene).pond), new_crop(alive))
-}
-
-// The undo that the pond's screen offers now.
-pub fn undoing(scene: Cast) -> ExportCall<()> {
-  shown = report(scene)
-  Server.ponds.undo_restock(Seen.of(shown.pond), Seen.of(shown.undo else panic("it isn't offered")))
-}
 
 const has_changed = "This pond has changed, so nothing was undone. Check it, and try again."
 
@@ -126,15 +110,8 @@ test "nobody else can undo a farm's new crop" {
 
 // ## A new crop that has been requested
 
-// Starts a new crop in North, with the first one's estimates and samples.
-pub fn retype_crop(scene: Cast) {
-  first = report(scene).pond
-  scene.ann.send(Server.ponds.restock(Seen.of(first), first.details))
-  for it in first.samples { add_sample(scene.ann, scene.pond_id, it) }
-}
-
 // Starts a new crop in North, with enough samples for a forecast.
-pub fn start_sampled_crop(scene: Cast) {
+fn start_sampled_crop(scene: Cast) {
   scene.ann.send(restocking(scene))
   for it in [sample(-6, 14), sample(1, 16)] { add_sample(scene.ann, scene.pond_id, it) }
 }

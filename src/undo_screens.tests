@@ -2,50 +2,19 @@
 import test_tabs { BrowserTab, css }
 import server/scenarios { becomes_true, kill, start, wait }
 import ../share/statement { all_medium }
-import ./deals { Cast, cast }
+import ./deals
 import ./main { play }
-import ./ponds { add_sampled_pond, details_for }
 import ./request { Status }
-import ./undo { report, retype_crop }
 import ./intake
 import ./harvests
+import ./testing/farms { Cast, add_sampled_pond, cast, report, retype_crop }
+import ./testing/screens { ask_to_undo, estimates, offers_undo, open_north, start_crop, undo_crop }
+import ./testing/values { details_for }
 
 with scenarios, test_tabs
 
 const first_estimates: List<Text> = ["100,000 on Mar 1", "2.0% a week", "$100.00 a day"]
 const first_samples: List<Text> = ["Mar 1 | 17.0 g", "Feb 22 | 15.5 g"]
-
-pub fn open_north(scene: Cast) -> BrowserTab { scene.ann.open_tab("/ponds/{scene.pond_id}") }
-
-pub fn start_crop(tab: BrowserTab, alive: Int = 200_000) {
-  tab.click("More for this pond")
-  tab.click(css("[role=menuitem]", text: "Start a new crop"))
-  tab.type("Shrimp alive", "{alive}")
-  tab.type("Losses per week (%)", "3")
-  tab.type("Feed per day ($)", "40")
-  tab.click("Start")
-}
-
-pub fn offers_undo(tab: BrowserTab) -> Bool {
-  tab.click("More for this pond")
-  expect tab.is_visible("Remove this pond")
-  is_offered = tab.is_visible("Undo new crop")
-  tab.press("escape")
-  is_offered
-}
-
-// Opens the question, and returns what it says will happen.
-fn ask_to_undo(tab: BrowserTab) -> Text {
-  for step in ["More for this pond", "Undo new crop"] { tab.click(step) }
-  tab.texts(css("dialog p")).join(" ")
-}
-
-pub fn undo_crop(tab: BrowserTab) {
-  _ = ask_to_undo(tab)
-  tab.click("Undo it")
-}
-
-pub fn estimates(tab: BrowserTab) -> List<Text> { tab.texts(css(".estimates dd")) }
 
 fn sample_rows(tab: BrowserTab) -> List<Text> {
   tab.texts(css(".samples tbody td")).chunks(4).map(row => row[..2].join(" | "))

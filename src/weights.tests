@@ -6,12 +6,15 @@ import extra/data_table { Query }
 import server/scenarios { becomes_true, checkpoint, kill, last_as_reply, start, wait }
 import ../share/units { Kilos }
 import ../share/statement { all_medium }
-import ./account { joined }
-import ./deals { Cast, asking, cast }
-import ./harvests { Standing, table_rows }
+import ./deals
+import ./harvests { Standing }
 import ./main { play }
-import ./people { id_of, invited }
-import ./ponds { details_for, own_pond }
+import ./people
+import ./ponds
+import ./testing/accounts { id_of, invited, joined }
+import ./testing/farms { Cast, asking, cast, own_pond }
+import ./testing/screens { table_rows }
+import ./testing/values { details_for }
 
 with scenarios
 

@@ -1,0 +1,45 @@
+// Reads the page, and takes the steps on it that several tests share.
+import test_tabs { BrowserTab, css }
+import ./farms { Cast }
+
+pub fn table_rows(tab: BrowserTab, columns: Size) -> List<Text> {
+  tab.texts(css("tbody td")).chunks(columns).map(row => row.join(" | "))
+}
+
+pub fn statement_lines(tab: BrowserTab, place: Str = ".latest-statement") -> List<Text> {
+  tab.texts(css("{place} .statement tbody td")).chunks(4).map(line => line.join(" | "))
+}
+
+// ## A pond's screen
+
+pub fn open_north(scene: Cast) -> BrowserTab { scene.ann.open_tab("/ponds/{scene.pond_id}") }
+
+pub fn estimates(tab: BrowserTab) -> List<Text> { tab.texts(css(".estimates dd")) }
+
+pub fn start_crop(tab: BrowserTab, alive: Int = 200_000) {
+  tab.click("More for this pond")
+  tab.click(css("[role=menuitem]", text: "Start a new crop"))
+  tab.type("Shrimp alive", "{alive}")
+  tab.type("Losses per week (%)", "3")
+  tab.type("Feed per day ($)", "40")
+  tab.click("Start")
+}
+
+pub fn offers_undo(tab: BrowserTab) -> Bool {
+  tab.click("More for this pond")
+  expect tab.is_visible("Remove this pond")
+  is_offered = tab.is_visible("Undo new crop")
+  tab.press("escape")
+  is_offered
+}
+
+// Opens the question, and returns what it says will happen.
+pub fn ask_to_undo(tab: BrowserTab) -> Text {
+  for step in ["More for this pond", "Undo new crop"] { tab.click(step) }
+  tab.texts(css("dialog p")).join(" ")
+}
+
+pub fn undo_crop(tab: BrowserTab) {
+  _ = ask_to_undo(tab)
+  tab.click("Undo it")
+}
