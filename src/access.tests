@@ -12,9 +12,7 @@ import ./people
 import ./ponds
 import ./prices { Sheet }
 import ./testing/accounts { id_of, invited, joined, signed_in }
-import ./testing/farms {
-  Cast, add_sample, add_sampled_pond, asking, cast, own_pond, post_prices, restocking, undoing,
-}
+import ./testing/farms { Cast, add_sample, asking, cast, own_pond, post_prices }
 import ./testing/values { details_for, sample }
 
 // This fails if a user can see or change what's another's, or use what's only for staff. It finds
@@ -50,11 +48,11 @@ test "nothing tells the buyer a feed cost, from the request to the delivery" wit
     scene = Cast { ..cast(), buyer: invited("bea", :admin).0 }
 
     change_feed(edit worlds, scene)
-    _ = scene.agree(0)
+    _ = scene.agree_one_price(0)
     post_prices(scene.buyer, large: 7)
     scene.buyer.send(Server.deals.weigh(scene.seen(), all_medium(1_600)))
-    scene.ann.send(restocking(scene))
-    scene.ann.send(undoing(scene))
+    scene.farmer.send(scene.restocking())
+    scene.farmer.send(scene.undoing())
 
     // two_worlds can't make these calls up by itself.
     _ = scene.buyer.send(Server.account.rename(Edit.of("bea", "Bea")))
@@ -70,17 +68,17 @@ fn change_feed(edit worlds: two_worlds.Worlds, scene: Cast) {
     Edit.of(details_for("North"), details_for("North", 2, 900)),
   ]
   _ = worlds.secretly_either(
-    owner: scene.ann,
+    owner: scene.farmer,
     outsiders: [copy scene.buyer],
-    () => scene.ann.post_call(Server.ponds.update(scene.pond_id, changes[0])),
-    () => scene.ann.post_call(Server.ponds.update(scene.pond_id, changes[1])),
+    () => scene.farmer.post_call(Server.ponds.update(scene.pond_id, changes[0])),
+    () => scene.farmer.post_call(Server.ponds.update(scene.pond_id, changes[1])),
   )
 }
 
 test "nothing tells one farm what another has sampled or requested" with scenarios {
   set_time_limit(5m)
   two_worlds.run(play, worlds => {
-    (Cast { ann, pond_id, .. }, bo) = (cast(), invited("bo").0)
+    (Cast { farmer: ann, pond_id, .. }, bo) = (cast(), invited("bo").0)
     _ = worlds.secretly_either(
       owner: ann,
       outsiders: [copy bo, anonymous()],
@@ -145,26 +143,18 @@ fn set_up_users(name: Str) -> Customer {
 // Gives a farm a pond at each stage, so that every export has something to work on.
 fn add_ponds(buyer: TestClient, farm: TestClient, name: Str) {
   stages = ["Idle", "Offered", "Sold", "Dropped", "Weighed", "Delivered"]
-  [_, offered, sold, dropped, weighed, delivered] = stages.map(stage => {
-    Cast {
-      buyer,
-      ann: farm,
-      pond_id: add_sampled_pond(farm, details_for("{stage} pond of {name}")),
-    }
-  }) else panic("there are six")
+  [_, offered, sold, dropped, weighed, delivered] =
+    stages.map(stage => Cast(buyer, farm, "{stage} pond of {name}")) else panic("there are six")
 
-  _ = (offered.ask(0), sold.agree(0), dropped.agree(0), weighed.agree(0), delivered.agree(0))
+  _ = (offered.ask(0), sold.agree_one_price(0), dropped.agree_one_price(0))
   farm.send(Server.deals.call_off(dropped.seen(), "Called off by {name}"))
-  for one in [copy weighed, copy delivered] {
-    buyer.send(Server.deals.weigh(one.seen(), all_medium(1_600)))
-  }
-
+  _ = (weighed.take_to(:awaiting, kilos: 1_600), delivered.take_to(:awaiting, kilos: 1_600))
   farm.send(Server.deals.dispute(delivered.seen(), "Disputed by {name}"))
   farm.send(Server.deals.accept(delivered.seen()))
   farm.send(Server.deals.deny_delivery(weighed.seen(), "Denied by {name}"))
   buyer.send(Server.deals.weigh(weighed.seen(), all_medium(1_500)))
-  farm.send(restocking(delivered))
-  farm.send(undoing(delivered))
+  farm.send(delivered.restocking())
+  farm.send(delivered.undoing())
   emptied = Seen.of(own_pond(farm, delivered.pond_id))
   farm.send(Server.ponds.restock(emptied, details_for("Restocked pond of {name}")))
 }

@@ -18,7 +18,7 @@ with scenarios
 test "a confirmed price survives new prices, new grades and a restart" with test_tabs {
   play(() => {
     scene = cast()
-    id = scene.agree(2)
+    id = scene.agree_one_price(2)
     one_grade = Sheet { grades: [Grade { id: 9, name: "Any", from: 0, price: 3 }] }
     _ = scene.buyer.send(
       Server.prices.post(Edit.of(scene.buyer.send(Server.prices.to_edit()), one_grade))
@@ -28,7 +28,7 @@ test "a confirmed price survives new prices, new grades and a restart" with test
 
     expect table_rows(scene.buyer.open_tab("/harvests"), 8)
       == ["ann | North | Mar 15, 2027 | Large | 1,920 kg | $6.40 | $12,288.00 | Confirmed"]
-    tab = scene.ann.open_tab("/harvests/{id}")
+    tab = scene.farmer.open_tab("/harvests/{id}")
     expect tab.texts(css(".stats dd")) == ["1,920 kg", "$6.40 a kg", "$12,288.00"]
     tab.click("Open the pond")
     expect tab.is_visible("Harvest in the week of Mar 15")
@@ -39,12 +39,12 @@ test "a confirmed price survives new prices, new grades and a restart" with test
 test "a price can't be confirmed twice, or declined afterward" {
   play(() => {
     scene = cast()
-    _ = scene.agree(1)
+    _ = scene.agree_one_price(1)
     message = "A price has already been confirmed."
     expect scene.buyer.send(confirming(scene.seen(), 3)) fails e and e.message == message
     expect scene.buyer.send(Server.deals.decline(scene.seen(), "Full")) fails e
       and e.message == message
-    expect scene.ann.send(Server.deals.withdraw(scene.seen())) fails e and e.message == message
+    expect scene.farmer.send(Server.deals.withdraw(scene.seen())) fails e and e.message == message
     expect scene.latest().price == 6.4
   })
 }
@@ -54,7 +54,7 @@ test "when two buyers answer as the farmer withdraws, just one of them succeeds"
     (scene, (bea, _)) = (cast(), invited("bea", :buyer))
     _ = scene.ask(1)
     seen = scene.seen()
-    callers = [copy scene.buyer, bea, copy scene.ann]
+    callers = [copy scene.buyer, bea, copy scene.farmer]
     racing = [confirming(seen, 5), confirming(seen, 5.5), Server.deals.withdraw(seen)]
     simulate(only: [], () => {
       won = tasks.map_index(3, i => callers[i].post_call(racing[i]).status() < 300)
@@ -82,7 +82,7 @@ test "no farmer can answer a request, and nobody can once its week has passed" {
     scene = cast()
     _ = scene.ask(0)
     answer = each(confirming(scene.seen(), 9), Server.deals.decline(scene.seen(), "No"))
-    expect scene.ann.send(answer) fails e and e.kind is :forbidden
+    expect scene.farmer.send(answer) fails e and e.kind is :forbidden
     expect joined("bo").send(answer) fails e and e.kind is :forbidden
     wait(168h)
     expect scene.buyer.send(answer) fails e and e.message == "The week of this request has passed."
@@ -109,7 +109,7 @@ test "a buyer confirms a price, and the farmer's open screen shows it" with test
     id = scene.ask(2)
     post_prices(scene.buyer, large: 6.6)
     (farm, office) =
-      (scene.ann.open_tab("/ponds/{scene.pond_id}"), scene.buyer.open_tab("/harvests/{id}"))
+      (scene.farmer.open_tab("/ponds/{scene.pond_id}"), scene.buyer.open_tab("/harvests/{id}"))
     office.click("Confirm prices")
     expect office.is_visible("As Large, that's the list price, and about $12,672 in all.")
     office.type("Large ($ per kg)", "6.25")
@@ -134,7 +134,7 @@ test "a buyer declines with a reason, and the farmer can ask again" with test_ta
     expect office.is_visible("Say why, in up to 500 characters.")
     office.type("Reason", "We're full. Try Mar 22.")
     office.click("Decline it")
-    farm = scene.ann.open_tab("/ponds/{scene.pond_id}")
+    farm = scene.farmer.open_tab("/ponds/{scene.pond_id}")
     expect farm.is_visible("Admin: “We're full. Try Mar 22.”")
       and farm.is_enabled("Request this harvest")
   })
@@ -147,7 +147,7 @@ test "a buyer is told if the farmer withdraws while they're typing a price" with
     office.click("Confirm prices")
     office.set_network(:late_request(2s))
     office.click("Confirm")
-    scene.ann.send(Server.deals.withdraw(scene.seen()))
+    scene.farmer.send(Server.deals.withdraw(scene.seen()))
     expect becomes_true(10s, () => office.is_visible("The farm has withdrawn this request."))
     expect scene.latest().price is none
   })

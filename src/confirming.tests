@@ -141,9 +141,9 @@ test "a confirmation and a new list at once never save the new list's sizes" {
 test "both sides see the confirmed grades, whatever list is posted" with test_tabs {
   play(() => {
     scene = cast()
-    id = scene.make_the_deal()
+    id = scene.agree_graded_prices(2)
     _ = scene.buyer.send(posting(scene.buyer, two_grades()))
-    for side in [copy scene.ann, copy scene.buyer] {
+    for side in [copy scene.farmer, copy scene.buyer] {
       expect table_rows(side.open_tab("/harvests/{id}"), 3) == [
         "Small | Under 15.0 g | $4.00",
         "Medium | 15.0 g to 19.9 g | $5.20",
@@ -151,7 +151,7 @@ test "both sides see the confirmed grades, whatever list is posted" with test_ta
       ]
     }
 
-    farm = scene.ann.open_tab("/ponds/{scene.pond_id}")
+    farm = scene.farmer.open_tab("/ponds/{scene.pond_id}")
     expect farm.texts(css(".band b")) == ["Little", "Big", "Large", "Big"]
     expect farm.texts(css(".band small")) == ["$3.00/kg", "$4.50/kg", "$6.40/kg", "$4.50/kg"]
     expect farm.texts(css(".band.step-up b")) == ["Big", "Large"]
@@ -163,10 +163,10 @@ test "both sides see the confirmed grades, whatever list is posted" with test_ta
 test "a new sample moves a confirmed week to another confirmed price" with test_tabs {
   play(() => {
     scene = cast()
-    _ = scene.make_the_deal()
-    scene.ann.send(Server.samples.remove(scene.pond_id, Seen.of(1), Seen.of(sample(1, 17))))
-    add_sample(scene.ann, scene.pond_id, sample(1, 16.8))
-    farm = scene.ann.open_tab("/ponds/{scene.pond_id}")
+    _ = scene.agree_graded_prices(2)
+    scene.farmer.send(Server.samples.remove(scene.pond_id, Seen.of(1), Seen.of(sample(1, 17))))
+    add_sample(scene.farmer, scene.pond_id, sample(1, 16.8))
+    farm = scene.farmer.open_tab("/ponds/{scene.pond_id}")
     expect table_rows(farm, 9)[2]
       == "Mar 15 | Medium | 19.4 g | 96,040 | 1,863 kg | $5.20 | $1,400 | $8,288 | −$112"
     expect farm.screen().contains("That week is valued as Medium, at your confirmed $5.20 a kg.")

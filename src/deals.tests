@@ -17,7 +17,7 @@ with scenarios
 test "of several requests for one crop at once, exactly one is saved" {
   play(() => {
     simulate(only: [], () => {
-      Cast { ann, pond_id, .. } = cast()
+      Cast { farmer: ann, pond_id, .. } = cast()
       racing = [0, 1, 2].map(week => asking(ann, pond_id, week))
       replies = tasks.map_index(racing.size, i => ann.post_call(racing[i]))
       expect replies.count(reply => reply.status() == 200) == 1
@@ -28,7 +28,7 @@ test "of several requests for one crop at once, exactly one is saved" {
 
 test "a request is refused if its figures are made up, or out of date" {
   play(() => {
-    Cast { buyer, ann, pond_id } = cast()
+    Cast { buyer, farmer: ann, pond_id } = cast()
     seen = projection_of(ann, pond_id, 1)
     inflated = Seen.of(Projection { ..seen, kilos: 9_000 })
     expect ann.send(Server.deals.ask(pond_id, inflated, "")) fails e
@@ -41,7 +41,7 @@ test "a request is refused if its figures are made up, or out of date" {
 
 test "a request needs the farm's own pond, a forecast, and a week that hasn't passed" {
   play(() => {
-    Cast { buyer, ann, pond_id } = cast()
+    Cast { buyer, farmer: ann, pond_id } = cast()
     first_week = asking(ann, pond_id, 0)
     expect joined("bo").send(first_week) fails e and e.kind is :not_found
     expect buyer.send(first_week) fails e and e.kind is :forbidden
@@ -55,7 +55,7 @@ test "a request needs the farm's own pond, a forecast, and a week that hasn't pa
 
 test "a week with no shrimp left can't be requested" {
   play(() => {
-    ann = cast().ann
+    ann = cast().farmer
     doomed = add_sampled_pond(ann, details_for("Doomed", 100))
     expect ann.send(asking(ann, doomed, 1)) fails e
       and e.message == "There would be nothing to harvest then."
@@ -81,20 +81,20 @@ test "only its farm can withdraw a request, and the pond can't be removed until 
   play(() => {
     scene = cast()
     _ = scene.ask(1)
-    removal = Server.ponds.remove(Seen.of(own_pond(scene.ann, scene.pond_id)))
+    removal = Server.ponds.remove(Seen.of(own_pond(scene.farmer, scene.pond_id)))
     withdrawal = Server.deals.withdraw(scene.seen())
-    expect scene.ann.send(removal) fails e and e.message.starts_with("The buyer is expecting")
+    expect scene.farmer.send(removal) fails e and e.message.starts_with("The buyer is expecting")
     expect joined("bo").send(withdrawal) fails e and e.kind is :not_found
     expect scene.buyer.send(withdrawal) fails e and e.kind is :forbidden
-    scene.ann.send(withdrawal)
-    scene.ann.send(removal)
+    scene.farmer.send(withdrawal)
+    scene.farmer.send(removal)
   })
 }
 
 test "a farmer requests the best week, withdraws, and requests another" with test_tabs {
   play(() => {
     scene = cast()
-    tab = scene.ann.open_tab("/ponds/{scene.pond_id}")
+    tab = scene.farmer.open_tab("/ponds/{scene.pond_id}")
     expect tab.is_visible("Week of Mar 15: about 1,920 kg of Large at $6.50 a kg")
     tab.click("Request this harvest")
     expect tab.texts(css("dialog dd"))

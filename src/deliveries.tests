@@ -10,9 +10,7 @@ import ./harvests { Standing }
 import ./main { play }
 import ./ponds
 import ./testing/accounts { invited, joined }
-import ./testing/farms {
-  Cast, add_sample, add_sampled_pond, asking, cast, confirming, own_pond, post_prices,
-}
+import ./testing/farms { Cast, add_sample, asking, cast, confirming, own_pond, post_prices }
 import ./testing/screens { table_rows }
 import ./testing/values { details_for, march, sample }
 
@@ -28,7 +26,7 @@ test "only a buyer records a delivery, once there's a price and its week has beg
     weighing = Server.deals.weigh(scene.seen(), all_medium(1_800))
     expect scene.buyer.send(weighing) fails e and e.message == "Its week hasn't begun yet."
     wait(168h)
-    expect scene.ann.send(weighing) fails e and e.kind is :forbidden
+    expect scene.farmer.send(weighing) fails e and e.kind is :forbidden
     expect scene.buyer.send(Server.deals.weigh(scene.seen(), all_medium(0))) fails e
       and e.kind is :invalid
     scene.buyer.send(weighing)
@@ -41,11 +39,10 @@ test "only a buyer records a delivery, once there's a price and its week has beg
 test "a crop that has been delivered can't be offered again, or called off" {
   play(() => {
     scene = cast()
-    again = asking(scene.ann, scene.pond_id, 1)
-    _ = scene.agree(0)
-    scene.buyer.send(Server.deals.weigh(scene.seen(), all_medium(1_650)))
-    expect scene.ann.send(again) fails e and e.message.contains("already been requested")
-    expect scene.ann.send(Server.deals.call_off(scene.seen(), "Oops")) fails e
+    again = asking(scene.farmer, scene.pond_id, 1)
+    _ = scene.take_to(:awaiting)
+    expect scene.farmer.send(again) fails e and e.message.contains("already been requested")
+    expect scene.farmer.send(Server.deals.call_off(scene.seen(), "Oops")) fails e
       and e.message == "A weight has been recorded, and awaits the farm."
   })
 }
@@ -53,7 +50,7 @@ test "a crop that has been delivered can't be offered again, or called off" {
 test "a buyer can only call off a harvest once its week has passed" {
   play(() => {
     scene = cast()
-    _ = scene.agree(1)
+    _ = scene.agree_one_price(1)
     calling_off = Server.deals.call_off(scene.seen(), "Nothing came.")
     expect joined("bo").send(calling_off) fails e and e.kind is :not_found
     for _ in 0..2 {
@@ -70,8 +67,8 @@ test "a buyer can only call off a harvest once its week has passed" {
 test "a week ends at the packing house's midnight, however far east or west that is" {
   play(() => {
     sold = cast()
-    offered = Cast { ..sold, pond_id: add_sampled_pond(sold.ann, details_for("South")) }
-    _ = (sold.agree(0), offered.ask(0))
+    offered = sold.with_pond("South")
+    _ = (sold.agree_one_price(0), offered.ask(0))
     (zone, offset) = each(("TZ=LINT-14", 14h), ("TZ=AOE12", -12h))
     kill()
     start([zone])
@@ -88,8 +85,8 @@ test "a week ends at the packing house's midnight, however far east or west that
 test "a farmer calls off a harvest, and the pond is valued at list prices again" with test_tabs {
   play(() => {
     scene = cast()
-    _ = scene.agree(2)
-    tab = scene.ann.open_tab("/ponds/{scene.pond_id}")
+    _ = scene.agree_one_price(2)
+    tab = scene.farmer.open_tab("/ponds/{scene.pond_id}")
     tab.click("Call off")
     tab.type("Reason", "They're molting.")
     tab.click("Call it off")
@@ -106,10 +103,10 @@ test "a farmer calls off a harvest, and the pond is valued at list prices again"
 test "a farm can't call a harvest off in the buyer's name" with test_tabs {
   play(() => {
     scene = cast()
-    id = scene.agree(0)
-    _ = scene.ann.send(Server.account.rename(Edit.of("ann", "Admin")))
-    scene.ann.send(Server.deals.call_off(scene.seen(), "We're full."))
-    _ = scene.ann.send(Server.account.rename(Edit.of("Admin", "ann")))
+    id = scene.agree_one_price(0)
+    _ = scene.farmer.send(Server.account.rename(Edit.of("ann", "Admin")))
+    scene.farmer.send(Server.deals.call_off(scene.seen(), "We're full."))
+    _ = scene.farmer.send(Server.account.rename(Edit.of("Admin", "ann")))
     office = scene.buyer.open_tab("/harvests/{id}")
     expect office.texts(css(".history li"))[2].contains("For the farm")
   })
@@ -119,7 +116,7 @@ test "a buyer can't pass as a colleague or as the farm, and farms aren't told ad
     with test_tabs {
   play(() => {
     (scene, (bea, _)) = (cast(), invited("bea", :buyer))
-    id = scene.agree(0)
+    id = scene.agree_one_price(0)
     _ = bea.send(Server.account.rename(Edit.of("bea", each("Admin", "ann"))))
     bea.send(Server.deals.weigh(scene.seen(), all_medium(1)))
     expect scene.buyer.open_tab("/harvests/{id}").texts(css(".history .side")) == [
@@ -127,7 +124,7 @@ test "a buyer can't pass as a colleague or as the farm, and farms aren't told ad
       "For the packing house, admin@example.com",
       "For the packing house, bea@example.com",
     ]
-    expect scene.ann.open_tab("/harvests/{id}").texts(css(".history .side"))
+    expect scene.farmer.open_tab("/harvests/{id}").texts(css(".history .side"))
       == ["For the farm", "For the packing house", "For the packing house"]
   })
 }
@@ -135,7 +132,7 @@ test "a buyer can't pass as a colleague or as the farm, and farms aren't told ad
 test "a delivery is paid at the confirmed price, and its weight can be corrected" with test_tabs {
   play(() => {
     scene = cast()
-    office = scene.buyer.open_tab("/harvests/{scene.agree(0)}")
+    office = scene.buyer.open_tab("/harvests/{scene.agree_one_price(0)}")
     post_prices(scene.buyer, medium: 4.1)
     entries = [
       ("Record the delivery", "165", "165 kg in all, and comes to $1,056.00"),
@@ -151,7 +148,7 @@ test "a delivery is paid at the confirmed price, and its weight can be corrected
     expect office.texts(css(".stats dd")) == ["1,651 kg", "$6.40 a kg", "$10,566.40"]
     expect office.texts(css(".history strong"))[2..]
       == ["Weighed at 165 kg by Admin", "Weighed at 1,651 kg by Admin"]
-    farm = scene.ann.open_tab("/ponds/{scene.pond_id}")
+    farm = scene.farmer.open_tab("/ponds/{scene.pond_id}")
     farm.click("Accept the weight")
     farm.click("Accept it")
     expect farm.is_visible("You delivered 1,651 kg for $10,566.40, an average of $6.40 a kg.")
@@ -164,8 +161,8 @@ test "a delivery is paid at the confirmed price, and its weight can be corrected
 test "a harvested pond has no forecast until a new crop has its own two samples" with test_tabs {
   play(() => {
     scene = cast()
-    Cast { buyer, ann, pond_id } = scene
-    first = scene.agree(0)
+    Cast { buyer, farmer: ann, pond_id } = scene
+    first = scene.agree_one_price(0)
     restocking = Server.ponds.restock(Seen.of(own_pond(ann, pond_id)), details_for("North"))
     expect ann.send(restocking) fails e and e.message.starts_with("The buyer is expecting")
     buyer.send(Server.deals.weigh(scene.seen(), all_medium(1_650)))
@@ -194,9 +191,9 @@ test "a confirmed harvest whose week has passed keeps its price, and says what t
     with test_tabs {
   play(() => {
     scene = cast()
-    _ = scene.agree(0)
+    _ = scene.agree_one_price(0)
     wait(168h)
-    tab = scene.ann.open_tab("/ponds/{scene.pond_id}")
+    tab = scene.farmer.open_tab("/ponds/{scene.pond_id}")
     expect tab.is_visible("The delivery hasn't been recorded yet") and not tab.is_visible("Agreed")
     scene.buyer.send(Server.deals.weigh(scene.seen(), all_medium(1_700)))
     expect scene.latest().price == 6.4

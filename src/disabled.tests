@@ -8,8 +8,7 @@ import ./main { play }
 import ./people
 import ./harvests
 import ./testing/accounts { id_of, joined }
-import ./testing/farms { Cast, add_sampled_pond, cast, confirming }
-import ./testing/values { details_for }
+import ./testing/farms { Cast, cast, confirming }
 
 with scenarios
 
@@ -43,12 +42,12 @@ test "the plan has every confirmed harvest, and just the enabled farms' waiting 
 ) {
   set_time_limit(5m)
   play(() => {
-    (Cast { buyer, ann, .. }, bo) = (cast(), joined("bo"))
+    (scene, bo) = (cast(), joined("bo"))
+    Cast { buyer, farmer: ann, .. } = scene
     for number, offer in offers {
-      farm = if offer.is_bos { bo } else { ann }
-      one = Cast { buyer, ann: farm, pond_id: add_sampled_pond(farm, details_for("{number}")) }
+      one = scene.with_pond("{number}", farmer: if offer.is_bos { bo } else { ann })
       ahead: Size = if offer.is_for_next_week { 1 } else { 0 }
-      _ = if offer.is_confirmed { one.agree(ahead) } else { one.ask(ahead) }
+      _ = if offer.is_confirmed { one.agree_one_price(ahead) } else { one.ask(ahead) }
     }
 
     for (is_ann_disabled, is_bo_disabled) in [
@@ -73,9 +72,8 @@ test "the plan has every confirmed harvest, and just the enabled farms' waiting 
 test "a disabled farm's request can be declined, and its confirmed harvest weighed" with test_tabs {
   play(() => {
     offered = cast()
-    Cast { buyer, ann, .. } = offered
-    sold = Cast { buyer, ann, pond_id: add_sampled_pond(ann, details_for("South")) }
-    _ = (offered.ask(0), sold.agree(0))
+    (buyer, sold) = (offered.buyer, offered.with_pond("South"))
+    _ = (offered.ask(0), sold.agree_one_price(0))
     weighing = Server.deals.weigh(sold.seen(), all_medium(1_650))
     _ = buyer.send(Server.people.set_disabled(id_of(buyer, "ann"), true))
     buyer.send(weighing)

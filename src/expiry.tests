@@ -18,11 +18,11 @@ type Move = remove | restock | ask_again
 // it was when it was waiting.
 fn expire_and_go_back(scene: Cast, move: Move?) -> Seen<Standing> {
   _ = scene.ask(0)
-  (waiting, pond) = (scene.seen(), Seen.of(own_pond(scene.ann, scene.pond_id)))
+  (waiting, pond) = (scene.seen(), Seen.of(own_pond(scene.farmer, scene.pond_id)))
   wait(160h)
   match move {
-    some(:remove) => scene.ann.send(Server.ponds.remove(pond))
-    some(:restock) => scene.ann.send(Server.ponds.restock(pond, details_for("North")))
+    some(:remove) => scene.farmer.send(Server.ponds.remove(pond))
+    some(:restock) => scene.farmer.send(Server.ponds.restock(pond, details_for("North")))
     some(:ask_again) => _ = scene.ask(0)
     none => {}
   }
@@ -50,7 +50,7 @@ test "an expired request stays expired once the farm has moved on" {
 test "otherwise it waits again, holds its crop, and can be confirmed" {
   play(() => {
     scene = cast()
-    Cast { buyer, ann, pond_id } = scene
+    Cast { buyer, farmer: ann, pond_id } = scene
     first = expire_and_go_back(scene, none)
     expect scene.latest().standing.status is :waiting
     if each(false, true) { buyer.send(confirming(first, 6.4)) }
@@ -67,9 +67,9 @@ test "withdrawing the new request doesn't bring the first one back, and frees th
   play(() => {
     scene = cast()
     first = expire_and_go_back(scene, :ask_again)
-    scene.ann.send(Server.deals.withdraw(scene.seen()))
+    scene.farmer.send(Server.deals.withdraw(scene.seen()))
     shown = scene.buyer.send(Server.harvests.one(first.value.id))
     expect shown.standing.status is :expired and shown.history.size == 1
-    scene.ann.send(Server.ponds.remove(Seen.of(own_pond(scene.ann, scene.pond_id))))
+    scene.farmer.send(Server.ponds.remove(Seen.of(own_pond(scene.farmer, scene.pond_id))))
   })
 }

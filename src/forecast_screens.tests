@@ -116,12 +116,12 @@ test "the advice says which week is best, and why" {
 test "advice for a marked week names the best unmarked one, until a week is confirmed" {
   play(() => {
     scene = cast()
-    tab = scene.ann.open_tab("/ponds")
+    tab = scene.farmer.open_tab("/ponds")
     safer = "That's close to the edge. The best week that isn't is Mar 22, at $11,050."
     expect tab.is_visible(safer)
     tab.click("North")
     expect tab.is_visible("Wait until Mar 15 for $2,580 more") and tab.is_visible(safer)
-    _ = scene.make_the_deal()
+    _ = scene.agree_graded_prices(2)
     tab.reload()
     expect not tab.screen().contains("That's close to the edge")
   })
@@ -129,7 +129,7 @@ test "advice for a marked week names the best unmarked one, until a week is conf
 
 test "the advice says if every week is marked, and adds nothing if none is" {
   play(() => {
-    ann = cast().ann
+    ann = cast().farmer
     id = ann.send(Server.ponds.add(details_for("Stalled")))
     (tenths, marked) = each((210, 6), (211, 0))
     for day in [-6, 1] { add_sample(ann, id, sample(day, units.Grams.units(tenths))) }

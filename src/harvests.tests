@@ -1,12 +1,10 @@
 import calls { Seen }
 import test_tabs { BrowserTab, css }
 import server/scenarios { anonymous, wait }
-import ./deals
 import ./main { play }
 import ./testing/accounts { joined }
-import ./testing/farms { add_sampled_pond, asking, cast }
+import ./testing/farms { cast }
 import ./testing/screens { table_rows }
-import ./testing/values { details_for }
 
 with scenarios, test_tabs
 
@@ -14,7 +12,7 @@ test "a buyer sees every farm's requests, soonest first, and a farmer only their
   play(() => {
     (scene, bo) = (cast(), joined("bo"))
     anns = scene.ask(2)
-    _ = bo.send(asking(bo, add_sampled_pond(bo, details_for("Lagoon")), 1))
+    _ = scene.with_pond("Lagoon", farmer: bo).ask(1)
 
     office = scene.buyer.open_tab("/")
     expect table_rows(office, 8) == [
@@ -32,8 +30,7 @@ test "a buyer sees every farm's requests, soonest first, and a farmer only their
 test "a request that's withdrawn or has expired is listed as closed" {
   play(() => {
     scene = cast()
-    _ = scene.ask(1)
-    scene.ann.send(Server.deals.withdraw(scene.seen()))
+    _ = scene.take_to(:withdrawn, weeks_ahead: 1)
     _ = scene.ask(0)
     wait(168h)
     office = scene.buyer.open_tab("/harvests")
@@ -50,7 +47,7 @@ test "a request that's withdrawn or has expired is listed as closed" {
 test "a buyer reads what was requested, which later samples don't change" {
   play(() => {
     scene = cast()
-    tab = scene.ann.open_tab("/ponds/{scene.pond_id}")
+    tab = scene.farmer.open_tab("/ponds/{scene.pond_id}")
     tab.click("Request this harvest")
     tab.type("Note to the buyer (optional)", "Trucks by the north gate.")
     tab.click("Send request")
@@ -75,7 +72,7 @@ test "no screen breaks, whatever a farmer or a buyer presses" {
     scene = cast()
     if each(false, true) { _ = scene.ask(0) }
     tab = if each(false, true) {
-      scene.ann.open_tab("/ponds/{scene.pond_id}")
+      scene.farmer.open_tab("/ponds/{scene.pond_id}")
     } else {
       scene.buyer.open_tab("/")
     }

@@ -5,19 +5,21 @@ import ./deals
 import ./main { play }
 import ./people
 import ./testing/accounts { id_of, joined }
-import ./testing/farms { Cast, add_sampled_pond, cast }
-import ./testing/values { details_for }
+import ./testing/farms { cast }
 
 with scenarios, test_tabs
 
 test "a buyer sees each week's confirmed and waiting weight, without what's withdrawn" {
   play(() => {
     (anns, bo) = (cast(), joined("bo"))
-    bos = ["A", "B", "C", "D"].map(name => {
-      Cast { buyer: anns.buyer, ann: bo, pond_id: add_sampled_pond(bo, details_for(name)) }
-    })
-
-    _ = (anns.agree(2), bos[0].agree(2), bos[1].ask(2), bos[2].ask(0), bos[3].ask(1))
+    bos = ["A", "B", "C", "D"].map(name => anns.with_pond(name, farmer: bo))
+    _ = (
+      anns.agree_one_price(2),
+      bos[0].agree_one_price(2),
+      bos[1].ask(2),
+      bos[2].ask(0),
+      bos[3].ask(1),
+    )
     bo.send(Server.deals.withdraw(bos[3].seen()))
 
     tab = anns.buyer.open_tab("/harvests")
@@ -42,20 +44,17 @@ test "a buyer sees each week's confirmed and waiting weight, without what's with
 test "a week has each delivery's last statement, accepted or not, apart from what's to come" {
   play(() => {
     scene = cast()
-    ponds = ["A", "B", "C", "D"].map(name => {
-      Cast { ..scene, pond_id: add_sampled_pond(scene.ann, details_for(name)) }
-    })
-
+    ponds = ["A", "B", "C", "D"].map(name => scene.with_pond(name))
     _ = scene.ask(0)
-    for pond in ponds { _ = pond.agree(0) }
+    for pond in ponds { _ = pond.agree_one_price(0) }
     for pond in ponds[..3] {
       scene.buyer.send(Server.deals.weigh(pond.seen(), all_medium(1_000)))
     }
 
     corrected = Statement { graded: [100, 0, 200], rejected: 7, reason: "Soft shell" }
     scene.buyer.send(Server.deals.weigh(ponds[0].seen(), corrected))
-    scene.ann.send(Server.deals.dispute(ponds[1].seen(), "Too light"))
-    scene.ann.send(Server.deals.accept(ponds[2].seen()))
+    scene.farmer.send(Server.deals.dispute(ponds[1].seen(), "Too light"))
+    scene.farmer.send(Server.deals.accept(ponds[2].seen()))
 
     tab = scene.buyer.open_tab("/harvests")
     expect tab.texts(css(".intake li p")) == ["2,307 kg delivered for $14,720"]

@@ -21,10 +21,10 @@ test "a farm gets one mail, with a link, when a buyer confirms or declines" with
 test "a farm gets a link when a buyer calls a harvest off, but not when it does" with scenarios {
   play(() => {
     (scene, is_by_buyer) = (cast(), each(false, true))
-    id = scene.agree(0)
+    id = scene.agree_one_price(0)
     wait(168h)
     since = checkpoint()
-    caller = if is_by_buyer { scene.buyer } else { scene.ann }
+    caller = if is_by_buyer { scene.buyer } else { scene.farmer }
     caller.send(Server.deals.call_off(scene.seen(), "Nothing came."))
     wait(1m)
     mails = since.outgoing_calls("MAIL ann@example.com")

@@ -144,7 +144,7 @@ test "a count keeps the date that the farmer gave it, when its number is correct
 
 // Opens North on March 29, when its shrimp weigh 23 g and its count is four weeks old.
 fn four_weeks_on() -> BrowserTab {
-  Cast { ann, pond_id, .. } = cast()
+  Cast { farmer: ann, pond_id, .. } = cast()
   scenarios.wait(672h)
   add_sample(ann, pond_id, sample(29, 23))
   ann.open_tab("/ponds/{pond_id}")

@@ -3,14 +3,10 @@ import test_server { NetworkMode }
 import test_tabs { BrowserTab, css }
 import zone
 import server/scenarios { becomes_true, wait }
-import ../share/statement { all_medium }
-import ./deals
 import ./main { play }
 import ./ponds { Details }
 import ./testing/accounts { joined }
-import ./testing/farms {
-  Cast, add_sample, add_sampled_pond, cast, own_pond, report, restocking, retype_crop, undoing,
-}
+import ./testing/farms { Cast, add_sample, add_sampled_pond, cast, own_pond }
 import ./testing/screens { estimates, open_north }
 import ./testing/values { details_for, march, sample }
 
@@ -97,13 +93,13 @@ const not_removed = "This pond's crop has changed, so nothing was removed. Check
 
 // Waits until the screen shows the crop that's in the pond.
 fn refresh(tab: BrowserTab, scene: Cast) {
-  alive = report(scene).pond.details.estimates.stock.alive.with_commas()
+  alive = scene.report().pond.details.estimates.stock.alive.with_commas()
   expect becomes_true(30s, () => estimates(tab)[0].starts_with(alive))
 }
 
 fn rename(scene: Cast, name: Str) {
-  details = report(scene).pond.details
-  _ = scene.ann.send(Server.ponds.update(scene.pond_id, Edit.of(details, Details {
+  details = scene.report().pond.details
+  _ = scene.farmer.send(Server.ponds.update(scene.pond_id, Edit.of(details, Details {
     ..details,
     name,
   })))
@@ -113,14 +109,14 @@ test "a sample that was typed for a crop isn't added to the one that an undo bri
     with scenarios, test_tabs {
   play(() => {
     scene = cast()
-    scene.ann.send(restocking(scene))
+    scene.farmer.send(scene.restocking())
     wait(168h)
     tab = open_north(scene)
     tab.type("Average weight (g)", "1.0")
-    scene.ann.send(undoing(scene))
+    scene.farmer.send(scene.undoing())
     if each(false, true) { refresh(tab, scene) }
     tab.click("Add sample")
-    expect report(scene).pond.samples == [sample(-6, 15.5), sample(1, 17)]
+    expect scene.report().pond.samples == [sample(-6, 15.5), sample(1, 17)]
     expect tab.is_visible(not_added) and tab.value("Average weight (g)") == ""
     expect listed(tab).size == 2 and tab.texts(css(".tag .wide-only"))[0] == "$9,065"
 
@@ -141,24 +137,24 @@ test "a sample that was typed for a crop isn't added to a new one" with scenario
     wait(168h)
     tab = open_north(scene)
     tab.type("Average weight (g)", "18.5")
-    scene.ann.send(restocking(scene))
+    scene.farmer.send(scene.restocking())
     if each(false, true) { refresh(tab, scene) }
     tab.click("Add sample")
-    expect report(scene).pond.samples.is_empty() and tab.is_visible(not_added)
+    expect scene.report().pond.samples.is_empty() and tab.is_visible(not_added)
   })
 }
 
 test "a question about one crop's sample doesn't remove another's" with scenarios, test_tabs {
   play(() => {
     scene = cast()
-    scene.ann.send(restocking(scene))
+    scene.farmer.send(scene.restocking())
     tab = open_north(scene)
     add_by_form(tab, 1, "17.0")
     tab.click("Remove the sample of Mar 1")
-    scene.ann.send(undoing(scene))
+    scene.farmer.send(scene.undoing())
     if each(false, true) { refresh(tab, scene) }
     tab.click("Remove")
-    expect report(scene).pond.samples == [sample(-6, 15.5), sample(1, 17)]
+    expect scene.report().pond.samples == [sample(-6, 15.5), sample(1, 17)]
     expect tab.is_visible(not_removed) and listed(tab).size == 2
   })
 }
@@ -167,10 +163,9 @@ test "the farmer is told that the crop has changed, even if the one that's back 
     with scenarios, test_tabs {
   play(() => {
     scene = cast()
-    _ = scene.agree(0)
-    scene.buyer.send(Server.deals.weigh(scene.seen(), all_medium(1_650)))
-    weighed = report(scene)
-    retype_crop(scene)
+    _ = scene.take_to(:awaiting)
+    weighed = scene.report()
+    scene.retype_crop()
     tab = open_north(scene)
     (is_removal, has_refreshed) = each((false, false), (true, false), (true, true))
     if is_removal {
@@ -179,13 +174,13 @@ test "the farmer is told that the crop has changed, even if the one that's back 
       tab.type("Average weight (g)", "1.0")
     }
 
-    scene.ann.send(undoing(scene))
+    scene.farmer.send(scene.undoing())
     if has_refreshed {
       expect becomes_true(30s, () => tab.count(css(".samples")) == 0)
     }
 
     tab.click(if is_removal { "Remove" } else { "Add sample" })
-    expect report(scene) == weighed and becomes_true(30s, () => tab.count(css(".samples")) == 0)
+    expect scene.report() == weighed and becomes_true(30s, () => tab.count(css(".samples")) == 0)
     expect tab.is_visible(if is_removal { not_removed } else { not_added })
   })
 }
@@ -196,17 +191,17 @@ test "a reload only puts a sample's typing back for the crop that it was for"
     scene = cast()
     (tab, has_changed) = (open_north(scene), each(false, true))
     tab.type("Average weight (g)", "18.5")
-    if has_changed { retype_crop(scene) }
+    if has_changed { scene.retype_crop() }
     if each(false, true) { wait(15s) }
     tab.reload()
     expect tab.value("Average weight (g)") == (if has_changed { "" } else { "18.5" })
 
     // What's put back is still for that crop.
     if not has_changed {
-      scene.ann.send(restocking(scene))
+      scene.farmer.send(scene.restocking())
       refresh(tab, scene)
       tab.click("Add sample")
-      expect report(scene).pond.samples.is_empty() and tab.is_visible(not_added)
+      expect scene.report().pond.samples.is_empty() and tab.is_visible(not_added)
     }
   })
 }
@@ -217,7 +212,7 @@ test "typing that was erased before the crop changed doesn't stop the next sampl
     scene = cast()
     tab = open_north(scene)
     for typed in ["18.5", ""] { tab.type("Average weight (g)", typed) }
-    scene.ann.send(restocking(scene))
+    scene.farmer.send(scene.restocking())
     refresh(tab, scene)
     tab.type("Average weight (g)", "1.0")
     tab.click("Add sample")
@@ -237,16 +232,16 @@ data Crops { current: Int = 1, earlier: Int? = none, started: Int = 1 }
 fn Crops.follow(edit self, scene: Cast, event: Meanwhile, step: Size) {
   match event {
     :new_crop | :lookalike_crop => {
-      if event is :new_crop { scene.ann.send(restocking(scene)) } else { retype_crop(scene) }
+      if event is :new_crop { scene.farmer.send(scene.restocking()) } else { scene.retype_crop() }
       self = Crops { current: @started + 1, earlier: @current, started: @started + 1 }
     }
     :undo => {
       current = @earlier else return
-      scene.ann.send(undoing(scene))
+      scene.farmer.send(scene.undoing())
       self = Crops { ..self, current, earlier: none }
     }
     :new_name => rename(scene, "North {step}")
-    :other_sample => add_sample(scene.ann, scene.pond_id, sample(-100 - step, 2))
+    :other_sample => add_sample(scene.farmer, scene.pond_id, sample(-100 - step, 2))
     :screen_refreshes => wait(15s)
   }
 }
@@ -254,11 +249,11 @@ fn Crops.follow(edit self, scene: Cast, event: Meanwhile, step: Size) {
 fn check_errands(errands: [Errand]) {
   play(() => {
     scene = cast()
-    retype_crop(scene)
+    scene.retype_crop()
     tab = open_north(scene)
     var crops = Crops { current: 2, earlier: 1, started: 2 }
     for round, errand in errands {
-      (meant, shown) = (crops.current, report(scene).pond.samples)
+      (meant, shown) = (crops.current, scene.report().pond.samples)
       removed = if errand.is_removal { shown.last() } else { none }
       typed = sample(-10 - round, 9)
       if removed is some(it) {
@@ -269,9 +264,9 @@ fn check_errands(errands: [Errand]) {
       }
 
       for step, event in errand.meanwhile { crops.follow(scene, event, 4 * round + step) }
-      before = report(scene).pond.samples
+      before = scene.report().pond.samples
       tab.click(if removed is none { "Add sample" } else { "Remove" })
-      after = report(scene).pond.samples
+      after = scene.report().pond.samples
       if crops.current != meant {
         expect after == before
           and tab.is_visible(if removed is none { not_added } else { not_removed })

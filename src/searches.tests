@@ -4,19 +4,16 @@ import test_tabs { css }
 import extra/data_table { Query }
 import server/scenarios { wait }
 import ../share/shelf { Shelf }
-import ../share/statement { all_medium }
-import ./deals
 import ./harvests
 import ./main { play }
 import ./request { Status }
 import ./testing/accounts { joined }
-import ./testing/farms { Cast, add_sampled_pond, cast }
-import ./testing/values { details_for }
+import ./testing/farms { Cast, cast }
 
 with scenarios, test_tabs
 
-// Makes a request of each status. Some names and figures are parts of others, or of a status.
-fn one_of_each() -> Cast {
+// Some names and figures are parts of others, or of a status.
+fn request_of_each_status() -> Cast {
   scene = cast()
   _ = scene.ask(0)
   wait(168h)
@@ -32,23 +29,8 @@ fn one_of_each() -> Cast {
     (true, "Pond 12", 1, Status.withdrawn),
     (false, "Pond 2", 0, Status.canceled),
   ] {
-    farm = if is_anns { scene.ann } else { bo }
-    one = Cast { buyer: scene.buyer, ann: farm, pond_id: add_sampled_pond(farm, details_for(name)) }
-    _ = if status.has_price { one.agree(weeks_ahead) } else { one.ask(weeks_ahead) }
-    if status.has_weight {
-      scene.buyer.send(
-        Server.deals.weigh(one.seen(), all_medium(if is_anns { 1_650 } else { 650 }))
-      )
-    }
-
-    match status {
-      :disputed => farm.send(Server.deals.dispute(one.seen(), "Too light"))
-      :accepted => farm.send(Server.deals.accept(one.seen()))
-      :declined => scene.buyer.send(Server.deals.decline(one.seen(), "Full"))
-      :withdrawn => farm.send(Server.deals.withdraw(one.seen()))
-      :canceled => farm.send(Server.deals.call_off(one.seen(), "Molting"))
-      else => {}
-    }
+    (farmer, kilos) = if is_anns { (copy scene.farmer, 1_650) } else { (copy bo, 650) }
+    _ = scene.with_pond(name, farmer: farmer).take_to(status, weeks_ahead, kilos: kilos)
   }
 
   scene
@@ -105,8 +87,8 @@ fn ways_to_type(words: [Text]) -> List<Text> {
 test "a search finds just the rows that the model does, for a buyer or a farm on either tab" {
   set_time_limit(5m)
   play(() => {
-    scene = one_of_each()
-    (viewer, columns) = each((copy scene.buyer, 8), (copy scene.ann, 7))
+    scene = request_of_each_status()
+    (viewer, columns) = each((copy scene.buyer, 8), (copy scene.farmer, 7))
     shelf = each(Shelf.all)
     tab = viewer.open_tab("/harvests?shelf={shelf.name}")
     cells = tab.texts(css("tbody td")).chunks(columns).map(row => row.map(cell => copy cell))

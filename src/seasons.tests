@@ -14,7 +14,7 @@ import ./main { play }
 import ./ponds
 import ./prices
 import ./request { Status }
-import ./testing/farms { Cast, add_sample, asking, cast, own_pond, post_prices, report, undoing }
+import ./testing/farms { Cast, add_sample, asking, cast, own_pond, post_prices }
 import ./testing/values { details_for, sample }
 
 with scenarios
@@ -121,8 +121,8 @@ fn status_after(event: Event, status: Status, weeks_until: Int) -> Status? {
 
 // What's on both of the farm's shelves, oldest first.
 fn listed(scene: Cast) -> List<Harvest> {
-  harvests = scene.ann.send(Server.harvests.list(:open, Query {})).rows
-    + scene.ann.send(Server.harvests.list(:closed, Query {})).rows
+  harvests = scene.farmer.send(Server.harvests.list(:open, Query {})).rows
+    + scene.farmer.send(Server.harvests.list(:closed, Query {})).rows
   harvests.sorted_by(it => it.standing.id[..])
 }
 
@@ -130,7 +130,7 @@ fn standings(scene: Cast) -> List<Standing> { listed(scene).map(it => it.standin
 
 // Returns whether the server accepted the event.
 fn perform(scene: Cast, event: Event, step: Size) -> Bool {
-  Cast { buyer, ann, pond_id } = scene
+  Cast { buyer, farmer: ann, pond_id } = scene
   match event {
     :ask_for_this_week | :ask_for_next_week => {
       if ann.send(Server.ponds.one(pond_id)).outlook is :harvested { return false }
@@ -143,7 +143,8 @@ fn perform(scene: Cast, event: Event, step: Size) -> Bool {
       if ann.post_call(restocking).status() != 200 { return false }
       for it in [sample(-6, 15.5), sample(1, 17)] { add_sample(ann, pond_id, it) }
     }
-    :undo => return report(scene).undo is not none and ann.post_call(undoing(scene)).status() == 200
+    :undo =>
+      return scene.report().undo is not none and ann.post_call(scene.undoing()).status() == 200
     :new_prices => post_prices(buyer, medium: 4.5, large: Money.units(700 + step))
     :week_passes => wait(168h)
     :restart => {
@@ -159,17 +160,17 @@ fn perform(scene: Cast, event: Event, step: Size) -> Bool {
 fn decide(scene: Cast, event: Event, step: Size, seen: Seen<Standing>) -> Bool {
   landed = Statement { graded: [50, 1_100 - step, 700 + step], rejected: 30, reason: "Soft shell" }
   reply = match event {
-    :withdraw => scene.ann.post_call(Server.deals.withdraw(seen))
+    :withdraw => scene.farmer.post_call(Server.deals.withdraw(seen))
     :confirm => {
       posted = scene.buyer.send(Server.prices.current()) else panic("there's a list")
       scene.buyer.post_call(Server.deals.confirm(seen, posted.number, [4, 5.2, 6.4], ""))
     }
     :decline => scene.buyer.post_call(Server.deals.decline(seen, "Full"))
     :weigh => scene.buyer.post_call(Server.deals.weigh(seen, landed))
-    :deny_delivery => scene.ann.post_call(Server.deals.deny_delivery(seen, "No truck"))
-    :dispute => scene.ann.post_call(Server.deals.dispute(seen, "Too light"))
-    :accept => scene.ann.post_call(Server.deals.accept(seen))
-    :farm_calls_off => scene.ann.post_call(Server.deals.call_off(seen, "Molting"))
+    :deny_delivery => scene.farmer.post_call(Server.deals.deny_delivery(seen, "No truck"))
+    :dispute => scene.farmer.post_call(Server.deals.dispute(seen, "Too light"))
+    :accept => scene.farmer.post_call(Server.deals.accept(seen))
+    :farm_calls_off => scene.farmer.post_call(Server.deals.call_off(seen, "Molting"))
     else => scene.buyer.post_call(Server.deals.call_off(seen, "Nothing came"))
   }
 
@@ -206,7 +207,7 @@ fn check_season(events: [Event]) {
         == model.asked.count(it => it.status is not :waiting | :confirmed | :awaiting | :disputed)
       expect scene.buyer.send(Server.harvests.waiting_count())
         == model.asked.count(it => it.status is :waiting)
-      expect report(scene).harvest?.standing.id
+      expect scene.report().harvest?.standing.id
         == model.asked.find_last_where(it => it.crop == model.crop).map(i => copy shown[i].id)
       check_deliveries(scene, model)
     }
@@ -266,7 +267,7 @@ test "the server agrees with the model over three crops" {
 test "a request and a new crop at once never leave the buyer expecting a crop that has gone" {
   play(() => {
     scene = cast()
-    Cast { ann, pond_id, .. } = scene
+    Cast { farmer: ann, pond_id, .. } = scene
     asked = asking(ann, pond_id, 1)
     restocking = Server.ponds.restock(Seen.of(own_pond(ann, pond_id)), details_for("North"))
     simulate(only: [], () => {

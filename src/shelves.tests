@@ -1,28 +1,18 @@
 import test_tabs { BrowserTab, css }
 import server/scenarios { becomes_true, wait }
-import ../share/units { Money }
-import ../share/statement { all_medium }
-import ./deals
 import ./harvests
 import ./main { play }
 import ./testing/accounts { joined }
-import ./testing/farms { Cast, add_sampled_pond, cast, confirming }
+import ./testing/farms { Cast, cast, list_prices }
 import ./testing/screens { table_rows }
-import ./testing/values { details_for }
 
 with scenarios, test_tabs
 
 test "a buyer pages through the closed requests, and searches all of them" {
   play(() => {
     scene = cast()
-    for _ in 0..26 {
-      _ = scene.ask(1)
-      scene.ann.send(Server.deals.withdraw(scene.seen()))
-    }
-
-    _ = scene.agree(0)
-    scene.buyer.send(Server.deals.weigh(scene.seen(), all_medium(1_650)))
-    scene.ann.send(Server.deals.accept(scene.seen()))
+    for _ in 0..26 { _ = scene.take_to(:withdrawn, weeks_ahead: 1) }
+    _ = scene.take_to(:accepted)
     delivered =
       "ann | North | Mar 1, 2027 | Medium | 1,650 kg | $6.40 average | $10,560.00 | Accepted"
 
@@ -34,7 +24,7 @@ test "a buyer pages through the closed requests, and searches all of them" {
     expect becomes_true(5s, () => table_rows(tab, 8) == [delivered])
 
     // The search doesn't follow them to the other tab.
-    _ = Cast { ..scene, pond_id: add_sampled_pond(scene.ann, details_for("South")) }.ask(0)
+    _ = scene.with_pond("South").ask(0)
     tab.click("Open")
     expect tab.texts(css("tbody .row-link")) == ["South"]
   })
@@ -47,17 +37,9 @@ test "a buyer pages through the closed requests, and searches all of them" {
 //   ann  Pond 11  Mar 22  Large   2,023 kg                 waiting
 fn three_requests() -> Cast {
   scene = cast()
-  bo = joined("Bo")
-  for (farm, name, weeks_ahead, cents) in [
-    (copy scene.ann, "Pond 10", 2, 100),
-    (bo, "Pond 9", 0, 300),
-    (copy scene.ann, "Pond 11", 3, 0),
-  ] {
-    one = Cast { buyer: scene.buyer, ann: farm, pond_id: add_sampled_pond(farm, details_for(name)) }
-    _ = one.ask(weeks_ahead)
-    if cents > 0 { scene.buyer.send(confirming(one.seen(), Money.units(cents))) }
-  }
-
+  _ = scene.with_pond("Pond 10").take_to(:confirmed, weeks_ahead: 2, prices: [1, 1, 1])
+  _ = scene.with_pond("Pond 9", farmer: joined("Bo")).take_to(:confirmed, prices: [3, 3, 3])
+  _ = scene.with_pond("Pond 11").ask(3)
   scene
 }
 
@@ -94,8 +76,8 @@ test "a search finds any column, and a farm's finds only its own requests" {
       expect (search, ponds_listed(scene, Query { search })) == (search, found)
     }
 
-    expect scene.ann.send(Server.harvests.list(:open, Query { search: "bo" })).total == 0
-    expect scene.ann.send(Server.harvests.list(:open, Query {})).total == 2
+    expect scene.farmer.send(Server.harvests.list(:open, Query { search: "bo" })).total == 0
+    expect scene.farmer.send(Server.harvests.list(:open, Query {})).total == 2
   })
 }
 
@@ -109,14 +91,8 @@ fn found_by(office: BrowserTab, search: Str, column: Size) -> List<Text> {
 test "a buyer finds closed harvests by the words and figures that their rows show" {
   play(() => {
     scene = cast()
-    for _ in 0..9 {
-      _ = scene.agree(0)
-      scene.ann.send(Server.deals.call_off(scene.seen(), "Molting"))
-    }
-
-    _ = scene.agree(0)
-    scene.buyer.send(Server.deals.weigh(scene.seen(), all_medium(1_650)))
-    scene.ann.send(Server.deals.accept(scene.seen()))
+    for _ in 0..9 { _ = scene.take_to(:canceled) }
+    _ = scene.take_to(:accepted)
     office = scene.buyer.open_tab("/harvests?shelf=closed")
     for (search, called_off, accepted) in [
       ("Called off", 9, 0), ("1,650", 0, 1), ("called", 9, 0), ("1650 kg", 0, 1), ("1700 kg", 9, 0),
@@ -137,12 +113,8 @@ test "a buyer picks out a numbered pond, and tells waiting from awaiting" {
   play(() => {
     scene = cast()
     names = List.filled_by(12, i => "Pond {i + 1}")
-    ponds =
-      names.map(name => Cast { ..scene, pond_id: add_sampled_pond(scene.ann, details_for(name)) })
-    for pond in ponds { _ = pond.ask(0) }
-
-    scene.buyer.send(Server.deals.confirm(ponds[11].seen(), 1, [4, 5, 6.5], ""))
-    scene.buyer.send(Server.deals.weigh(ponds[11].seen(), all_medium(1_650)))
+    for name in names[..11] { _ = scene.with_pond(name).ask(0) }
+    _ = scene.with_pond("Pond 12").take_to(:awaiting, prices: list_prices)
     office = scene.buyer.open_tab("/harvests")
     for name in ["Pond 1", "Pond 2", "Pond 7"] { expect found_by(office, name, 1) == [name] }
 

@@ -15,7 +15,7 @@ with scenarios, test_tabs
 
 // Makes the deal and waits until its week. Returns the address of its screen.
 fn deal_on_march_15(scene: Cast) -> Text {
-  id = scene.make_the_deal()
+  id = scene.agree_graded_prices(2)
   wait(336h)
   "/harvests/{id}"
 }
@@ -35,7 +35,7 @@ test "both sides see what each grade came to, at prices that a new list doesn't 
     office = scene.buyer.open_tab(address)
     office.click("Record the delivery")
     record(office, ["50", "1100", "700", "30", "Soft shell"])
-    for tab in [copy office, scene.ann.open_tab(address)] {
+    for tab in [copy office, scene.farmer.open_tab(address)] {
       expect statement_lines(tab) == [
         "Small | 50 kg | $4.00 | $200.00",
         "Medium | 1,100 kg | $5.20 | $5,720.00",
@@ -54,7 +54,7 @@ test "both sides see what each grade came to, at prices that a new list doesn't 
     ]
     expect office.texts(css(".intake li span"))[0] == "Nothing still to come"
     expect office.texts(css(".intake li p")) == ["1,880 kg delivered for $10,400"]
-    expect scene.ann.open_tab("/ponds/{scene.pond_id}")
+    expect scene.farmer.open_tab("/ponds/{scene.pond_id}")
       .screen()
       .contains(
         "The buyer recorded 1,880 kg, less 30 kg rejected, for $10,400.00, an average of $5.62 a kg."
@@ -69,7 +69,7 @@ test "moving kilograms between lines is a correction, and the history keeps each
     first = Statement { graded: [50, 1_100, 700], rejected: 30, reason: "Soft shell" }
     scene.buyer.send(Server.deals.weigh(scene.seen(), first))
     wait(1m)
-    (farm, office) = (scene.ann.open_tab(address), scene.buyer.open_tab(address))
+    (farm, office) = (scene.farmer.open_tab(address), scene.buyer.open_tab(address))
     (stale, since) = (Server.deals.accept(scene.seen()), checkpoint())
     farm.click("Accept the weight")
     office.click("Correct the weight")
@@ -78,7 +78,7 @@ test "moving kilograms between lines is a correction, and the history keeps each
     office.click("Record it")
     wait(1m)
     expect since.outgoing_calls("MAIL ann@example.com").size == 1
-    expect scene.ann.send(stale) fails e and e.code == "changed_elsewhere"
+    expect scene.farmer.send(stale) fails e and e.code == "changed_elsewhere"
     farm.click("Accept it")
     expect scene.latest().standing.status is :awaiting
     expect statement_lines(farm, "dialog").last() == "In all | 1,880 kg | – | $10,280.00"
@@ -203,7 +203,7 @@ test "equal grades are listed as the larger, and a denied delivery has its price
       "ann | North | Mar 15, 2027 | Large | 1,800 kg | $5.80 average | $10,440.00 | Awaiting the farm",
     ]
 
-    scene.ann.send(Server.deals.deny_delivery(scene.seen(), "No truck"))
+    scene.farmer.send(Server.deals.deny_delivery(scene.seen(), "No truck"))
     expect scene.latest().standing.confirmed == three_grades(medium: 5.2, large: 6.4)
     office.visit("/harvests")
     expect table_rows(office, 8)

@@ -1,15 +1,13 @@
 // Undoes a new crop through the page.
 import test_tabs { BrowserTab, css }
 import server/scenarios { becomes_true, kill, start, wait }
-import ../share/statement { all_medium }
 import ./deals
 import ./main { play }
 import ./request { Status }
 import ./intake
 import ./harvests
-import ./testing/farms { Cast, add_sampled_pond, cast, report, retype_crop }
+import ./testing/farms { cast, list_prices }
 import ./testing/screens { ask_to_undo, estimates, offers_undo, open_north, start_crop, undo_crop }
-import ./testing/values { details_for }
 
 with scenarios, test_tabs
 
@@ -28,7 +26,7 @@ fn add_small_sample(tab: BrowserTab) {
 test "an undo gives a pond its forecast back, and it can be requested" {
   play(() => {
     scene = cast()
-    (tab, cards) = (open_north(scene), scene.ann.open_tab("/ponds"))
+    (tab, cards) = (open_north(scene), scene.farmer.open_tab("/ponds"))
     card = cards.texts(css(".pond-card"))
     expect not offers_undo(tab)
     start_crop(tab)
@@ -54,11 +52,11 @@ test "the question counts the samples, and the pond keeps its new name" {
     tab.click("Edit")
     tab.type("Pond name", "North A")
     tab.click("Save")
-    before = report(scene)
+    before = scene.report()
     expect ask_to_undo(tab)
       == "2 samples will come back, with the earlier crop's estimates. 1 sample will be lost, with the new crop's."
     tab.click("Cancel")
-    expect report(scene) == before
+    expect scene.report() == before
 
     for _ in 0..2 {
       undo_crop(tab)
@@ -102,12 +100,10 @@ test "the day after, it isn't offered, and a screen that was left open is refuse
 test "after an undo, a farm can again say that nothing was delivered" {
   play(() => {
     scene = cast()
-    id = scene.ask(0)
-    scene.buyer.send(Server.deals.confirm(scene.seen(), 1, [4, 5, 6.5], ""))
-    scene.buyer.send(Server.deals.weigh(scene.seen(), all_medium(1_650)))
+    id = scene.take_to(:awaiting, prices: list_prices)
     tab = open_north(scene)
     start_crop(tab)
-    expect scene.ann.send(Server.harvests.one(id)).actions == [:dispute, :accept]
+    expect scene.farmer.send(Server.harvests.one(id)).actions == [:dispute, :accept]
 
     undo_crop(tab)
     expect tab.is_visible("Ready for a new crop") and tab.count(css(".week")) == 0
@@ -120,44 +116,30 @@ test "after an undo, a farm can again say that nothing was delivered" {
   })
 }
 
-// Takes a request for this week, at the list's prices, as far as this status.
-fn sell_until(scene: Cast, last: Status) {
-  for status in [Status.waiting, :confirmed, :awaiting, :disputed, :accepted] {
-    match status {
-      :waiting => _ = scene.ask(0)
-      :confirmed => scene.buyer.send(Server.deals.confirm(scene.seen(), 1, [4, 5, 6.5], ""))
-      :awaiting => scene.buyer.send(Server.deals.weigh(scene.seen(), all_medium(1_650)))
-      :disputed => scene.ann.send(Server.deals.dispute(scene.seen(), "Too light"))
-      else => scene.ann.send(Server.deals.accept(scene.seen()))
-    }
-
-    if status == last { return }
-  }
-}
-
 test "a farm is told why its new crop can't be undone, and an earlier question is refused" {
   play(() => {
     scene = cast()
-    retype_crop(scene)
+    scene.retype_crop()
     earlier = open_north(scene)
     _ = ask_to_undo(earlier)
     status: Status = each(:waiting, :confirmed, :awaiting, :disputed, :accepted)
-    sell_until(scene, status)
+    _ = scene.take_to(if status is :accepted { :disputed } else { status }, prices: list_prices)
+    if status is :accepted { scene.farmer.send(Server.deals.accept(scene.seen())) }
     reason = if status is :waiting | :confirmed {
       "The buyer is expecting this crop. Withdraw it or call it off first."
     } else {
       "The new crop has been weighed, so it can't be undone."
     }
 
-    before = report(scene)
+    before = scene.report()
     if each(false, true) { wait(15s) }  // The screen behind the question refreshes.
     earlier.click("Undo it")
-    expect earlier.is_visible(reason) and report(scene) == before
+    expect earlier.is_visible(reason) and scene.report() == before
     earlier.close()
 
     tab = open_north(scene)
     _ = ask_to_undo(tab)
-    expect tab.is_visible(reason) and not tab.is_visible("Undo it") and report(scene) == before
+    expect tab.is_visible(reason) and not tab.is_visible("Undo it") and scene.report() == before
     if status is :accepted {
       week = scene.buyer.send(Server.intake.by_week())[0]
       expect week.delivered == 1_650 and week.delivered_total == 8_250
@@ -168,10 +150,10 @@ test "a farm is told why its new crop can't be undone, and an earlier question i
 test "a new crop can be undone again once nothing was delivered and it's called off" {
   play(() => {
     scene = cast()
-    retype_crop(scene)
-    sell_until(scene, :awaiting)
-    scene.ann.send(Server.deals.deny_delivery(scene.seen(), "No truck has come."))
-    scene.ann.send(Server.deals.call_off(scene.seen(), "Wrong crop"))
+    scene.retype_crop()
+    _ = scene.take_to(:awaiting, prices: list_prices)
+    scene.farmer.send(Server.deals.deny_delivery(scene.seen(), "No truck has come."))
+    scene.farmer.send(Server.deals.call_off(scene.seen(), "Wrong crop"))
     tab = open_north(scene)
     undo_crop(tab)
     expect not offers_undo(tab) and tab.texts(css(".best .when")) == ["Mar 15"]
@@ -197,8 +179,8 @@ test "of two new crops, the menu only undoes the second, whatever the network do
 test "a sample from another tab stops the undo, until the farmer has looked again" {
   play(() => {
     scene = cast()
-    south = Cast { ..scene, pond_id: add_sampled_pond(scene.ann, details_for("South")) }
-    (tab, south_before) = (open_north(scene), report(south))
+    south = scene.with_pond("South")
+    (tab, south_before) = (open_north(scene), south.report())
     start_crop(tab)
     expect ask_to_undo(tab).contains("0 samples will be lost")
     add_small_sample(open_north(scene))
@@ -207,10 +189,10 @@ test "a sample from another tab stops the undo, until the farmer has looked agai
     if each(false, true) { expect becomes_true(15s, () => sample_rows(tab).size == 1) }
     tab.click("Undo it")
     expect tab.is_visible("This pond has changed, so nothing was undone. Check it, and try again.")
-    expect sample_rows(tab) == ["Mar 1 | 1.0 g"] and report(south) == south_before
+    expect sample_rows(tab) == ["Mar 1 | 1.0 g"] and south.report() == south_before
 
     expect ask_to_undo(tab).contains("1 sample will be lost")
     tab.click("Undo it")
-    expect sample_rows(tab) == first_samples and report(south) == south_before
+    expect sample_rows(tab) == first_samples and south.report() == south_before
   })
 }

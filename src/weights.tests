@@ -4,7 +4,6 @@ import tasks
 import test_tabs { css }
 import extra/data_table { Query }
 import server/scenarios { becomes_true, checkpoint, kill, last_as_reply, start, wait }
-import ../share/units { Kilos }
 import ../share/statement { all_medium }
 import ./deals
 import ./harvests { Standing }
@@ -20,17 +19,10 @@ with scenarios
 
 const to_ann = "MAIL ann@example.com"
 
-// Has the buyer confirm this week at $6.40 and record a weight, and returns the request's id.
-fn weighed_at(scene: Cast, kilos: Kilos) -> Text {
-  id = scene.agree(0)
-  scene.buyer.send(Server.deals.weigh(scene.seen(), all_medium(kilos)))
-  id
-}
-
 test "a buyer can't settle a harvest at 1 kg without the farm" {
   play(() => {
     scene = cast()
-    _ = scene.agree(0)
+    _ = scene.agree_one_price(0)
     if each(false, true) {
       scene.buyer.send(Server.deals.weigh(scene.seen(), all_medium(1_650)))
       wait(168h)
@@ -40,7 +32,7 @@ test "a buyer can't settle a harvest at 1 kg without the farm" {
     since = checkpoint()
     scene.buyer.send(Server.deals.weigh(scene.seen(), all_medium(1)))
     wait(1m)
-    expect scene.ann.send(Server.harvests.list(:open, Query {})).total == 1
+    expect scene.farmer.send(Server.harvests.list(:open, Query {})).total == 1
     expect not scene.latest().actions.is_empty()
     expect since.outgoing_calls(to_ann).size == 1
   })
@@ -49,7 +41,7 @@ test "a buyer can't settle a harvest at 1 kg without the farm" {
 test "a weight awaits the farm, and is final once that farm accepts it" with test_tabs {
   play(() => {
     (scene, (bea, _)) = (cast(), invited("bea", :buyer))
-    id = scene.agree(0)
+    id = scene.agree_one_price(0)
     wait(1m)
     since = checkpoint()
     bea.send(Server.deals.weigh(scene.seen(), all_medium(1_650)))
@@ -57,7 +49,7 @@ test "a weight awaits the farm, and is final once that farm accepts it" with tes
     expect last_as_reply(since.outgoing_calls(to_ann)).body.lines()[0]
       == "https://app.example/harvests/{id}"
     row = "North | Mar 1, 2027 | Medium | 1,650 kg | $6.40 average | $10,560.00"
-    (office, farm) = (bea.open_tab("/harvests"), scene.ann.open_tab("/harvests"))
+    (office, farm) = (bea.open_tab("/harvests"), scene.farmer.open_tab("/harvests"))
     expect table_rows(office, 8) == ["ann | {row} | Awaiting the farm"]
     expect table_rows(farm, 7) == ["{row} | Awaiting the farm"]
     expect office.texts(css(".intake li span"))[0] == "Nothing still to come"
@@ -80,8 +72,9 @@ test "a weight awaits the farm, and is final once that farm accepts it" with tes
       final = "The farm has accepted the weight, so it's final."
       expect scene.buyer.send(Server.deals.weigh(scene.seen(), all_medium(1))) fails e
         and e.message == final
-      expect scene.ann.send(Server.deals.dispute(scene.seen(), "No")) fails e and e.message == final
-      expect scene.ann.send(Server.deals.deny_delivery(scene.seen(), "No")) fails e
+      expect scene.farmer.send(Server.deals.dispute(scene.seen(), "No")) fails e
+        and e.message == final
+      expect scene.farmer.send(Server.deals.deny_delivery(scene.seen(), "No")) fails e
         and e.message == final
       kill()
       start([])
@@ -92,14 +85,10 @@ test "a weight awaits the farm, and is final once that farm accepts it" with tes
 test "silence accepts nothing, and no screen says that the farm has delivered" with test_tabs {
   play(() => {
     scene = cast()
-    id = weighed_at(scene, 1_650)
     is_disputed = each(false, true)
-    if is_disputed {
-      scene.ann.send(Server.deals.dispute(scene.seen(), "Too light"))
-    }
-
+    id = scene.take_to(if is_disputed { :disputed } else { :awaiting })
     wait(336h)
-    farm = scene.ann.open_tab("/")
+    farm = scene.farmer.open_tab("/")
     for address in ["/ponds", "/ponds/{scene.pond_id}", "/harvests", "/harvests/{id}"] {
       farm.visit(address)
       expect farm.is_visible(if is_disputed { "Disputed" } else { "Awaiting the farm" })
@@ -113,11 +102,11 @@ test "silence accepts nothing, and no screen says that the farm has delivered" w
 test "an answer is refused if the weight has changed since it was shown" with test_tabs {
   play(() => {
     scene = cast()
-    farm = scene.ann.open_tab("/harvests/{weighed_at(scene, 1_650)}")
+    farm = scene.farmer.open_tab("/harvests/{scene.take_to(:awaiting)}")
     farm.click("Accept the weight")
     stale = Server.deals.accept(scene.seen())
     scene.buyer.send(Server.deals.weigh(scene.seen(), all_medium(1_600)))
-    expect scene.ann.send(stale) fails e and e.code == "changed_elsewhere"
+    expect scene.farmer.send(stale) fails e and e.code == "changed_elsewhere"
 
     // The new weight reaches the open dialog, where she may not have noticed it.
     expect becomes_true(15s, () => farm.is_visible("1,600 kg comes to $10,240.00."))
@@ -131,21 +120,21 @@ test "an answer is refused if the weight has changed since it was shown" with te
 test "an answer is refused if the weight was changed and changed back" {
   play(() => {
     scene = cast()
-    _ = weighed_at(scene, 1_650)
+    _ = scene.take_to(:awaiting)
     stale = Server.deals.accept(scene.seen())
     for kilos in [1_600, 1_650] {
       scene.buyer.send(Server.deals.weigh(scene.seen(), all_medium(kilos)))
     }
 
-    expect scene.ann.send(stale) fails e and e.code == "changed_elsewhere"
+    expect scene.farmer.send(stale) fails e and e.code == "changed_elsewhere"
   })
 }
 
 test "a farm disputes a weight, and accepts the next" with test_tabs {
   play(() => {
     scene = cast()
-    id = weighed_at(scene, 1)
-    farm = scene.ann.open_tab("/harvests/{id}")
+    id = scene.take_to(:awaiting, kilos: 1)
+    farm = scene.farmer.open_tab("/harvests/{id}")
     farm.click("Dispute")
     farm.type("Reason", " ")
     farm.click("Dispute it")
@@ -153,11 +142,11 @@ test "a farm disputes a weight, and accepts the next" with test_tabs {
     farm.type("Reason", "Our scale said 1,650")
     farm.click("Dispute it")
     row = "North | Mar 1, 2027 | Medium | 1 kg | $6.40 average | $6.40 | Disputed"
-    expect table_rows(scene.ann.open_tab("/harvests"), 7) == [row]
+    expect table_rows(scene.farmer.open_tab("/harvests"), 7) == [row]
     expect table_rows(scene.buyer.open_tab("/harvests"), 8) == ["ann | {row}"]
 
     wait(336h)
-    for side in [copy scene.ann, copy scene.buyer] {
+    for side in [copy scene.farmer, copy scene.buyer] {
       expect side.send(Server.deals.call_off(scene.seen(), "Enough")) fails e
         and e.message == "The farm has disputed the weight."
     }
@@ -170,7 +159,7 @@ test "a farm disputes a weight, and accepts the next" with test_tabs {
     office.click("Record it")
     wait(1m)
     expect since.outgoing_calls(to_ann).size == 1
-    scene.ann.send(Server.deals.accept(scene.seen()))
+    scene.farmer.send(Server.deals.accept(scene.seen()))
     farm.reload()
     expect farm.texts(css(".stats dd")) == ["1,650 kg", "$6.40 a kg", "$10,560.00"]
     expect farm.texts(css(".history strong")) == [
@@ -187,8 +176,8 @@ test "a farm disputes a weight, and accepts the next" with test_tabs {
 test "a farm says that nothing was delivered, and has its price and forecast back" with test_tabs {
   play(() => {
     scene = cast()
-    Cast { buyer, ann, pond_id } = scene
-    id = scene.agree(0)
+    Cast { buyer, farmer: ann, pond_id } = scene
+    id = scene.agree_one_price(0)
     before = ann.send(Server.ponds.one(pond_id))
     buyer.send(Server.deals.weigh(scene.seen(), all_medium(1_650)))
     if each(false, true) { ann.send(Server.deals.dispute(scene.seen(), "Too heavy")) }
@@ -231,8 +220,8 @@ test "a farm says that nothing was delivered, and has its price and forecast bac
 test "once its pond is restocked or removed, a farm can only dispute or accept" with test_tabs {
   play(() => {
     scene = cast()
-    Cast { ann, pond_id, .. } = scene
-    id = weighed_at(scene, 1_650)
+    Cast { farmer: ann, pond_id, .. } = scene
+    id = scene.take_to(:awaiting)
     (seen, pond) = (scene.seen(), Seen.of(own_pond(ann, pond_id)))
     ann.send(each(Server.ponds.restock(pond, details_for("North")), Server.ponds.remove(pond)))
     before = ann.send(Server.ponds.list())
@@ -252,9 +241,9 @@ test "of a correction and the farm's three answers at once, just one succeeds" {
   play(() => {
     simulate(only: [], () => {
       scene = cast()
-      _ = weighed_at(scene, 1_650)
+      _ = scene.take_to(:awaiting)
       seen = scene.seen()
-      callers = [copy scene.buyer, copy scene.ann, copy scene.ann, copy scene.ann]
+      callers = [copy scene.buyer, copy scene.farmer, copy scene.farmer, copy scene.farmer]
       racing = [
         Server.deals.weigh(seen, all_medium(1)),
         Server.deals.accept(seen),
@@ -278,8 +267,8 @@ test "a new crop and a denied delivery at once never leave a price on a crop tha
   play(() => {
     simulate(only: [], () => {
       scene = cast()
-      Cast { ann, pond_id, .. } = scene
-      _ = weighed_at(scene, 1_650)
+      Cast { farmer: ann, pond_id, .. } = scene
+      _ = scene.take_to(:awaiting)
       racing = [
         Server.deals.deny_delivery(scene.seen(), "No truck"),
         Server.ponds.restock(Seen.of(own_pond(ann, pond_id)), details_for("North")),
@@ -293,12 +282,12 @@ test "a new crop and a denied delivery at once never leave a price on a crop tha
 test "a farmer who is made a buyer still answers their own weight, and can't correct it" {
   play(() => {
     scene = cast()
-    id = weighed_at(scene, 1_650)
+    id = scene.take_to(:awaiting)
     seen = scene.seen()
     _ = scene.buyer.send(Server.people.set_role(id_of(scene.buyer, "ann"), :buyer))
-    expect scene.ann.send(Server.harvests.one(id)).actions == [:deny_delivery, :dispute, :accept]
-    expect scene.ann.send(Server.deals.weigh(seen, all_medium(9_000))) fails e
+    expect scene.farmer.send(Server.harvests.one(id)).actions == [:deny_delivery, :dispute, :accept]
+    expect scene.farmer.send(Server.deals.weigh(seen, all_medium(9_000))) fails e
       and e.kind is :forbidden
-    scene.ann.send(Server.deals.accept(seen))
+    scene.farmer.send(Server.deals.accept(seen))
   })
 }

@@ -1,14 +1,17 @@
-// Sets up prices, ponds and requests, by the calls that the page would make.
+// Sets up prices, ponds and requests, by the calls that the page would make. A helper whose name
+// ends in "ing" only builds a call, for the test to send.
 import calls { Edit, ExportCall, Seen }
 import server/scenarios { TestClient }
 import ../../share/crop { Headcount, Sample }
 import ../../share/grades { Grade, three_grades }
-import ../../share/units { Price }
+import ../../share/statement { all_medium }
+import ../../share/units { Kilos, Price }
 import ../deals
 import ../forecast { Projection }
 import ../harvests { Harvest, Standing }
 import ../ponds { Details, OwnPond, PondReport }
 import ../prices { Sheet }
+import ../request { Status }
 import ../samples
 import ./accounts { joined, signed_in }
 import ./values { details_for, facts_with, new_crop }
@@ -43,33 +46,43 @@ pub fn add_sample(farm: TestClient, id: Str, taken: Sample) {
   farm.send(Server.samples.add(id, Seen.of(own_pond(farm, id).crop), taken))
 }
 
-// A buyer who has posted prices, and Ann with the pond North.
-pub data Cast { buyer: TestClient, ann: TestClient, pond_id: Text }
+// A buyer, a farmer and one of that farmer's ponds.
+pub data Cast { buyer: TestClient, farmer: TestClient, pond_id: Text }
 
+// Gives the farmer a sampled pond with this name.
+pub fn Cast.new(buyer: TestClient, farmer: TestClient, pond_name: Str) -> Cast {
+  Cast { buyer, farmer, pond_id: add_sampled_pond(farmer, details_for(pond_name)) }
+}
+
+// Where most scenes begin: the admin has posted prices, and Ann has the pond North.
 pub fn cast() -> Cast {
   (buyer, ann) = (signed_in("admin"), joined("ann"))
   post_prices(buyer)
-  pond_id = add_sampled_pond(ann)
-  Cast { buyer, ann, pond_id }
+  Cast(buyer, ann, "North")
 }
 
-pub fn report(scene: Cast) -> PondReport { scene.ann.send(Server.ponds.one(scene.pond_id)) }
+// The cast for another pond, which is the same farmer's unless one is given.
+pub fn Cast.with_pond(self, name: Str, farmer: TestClient? = none) -> Cast {
+  Cast(@buyer, farmer else @farmer, name)
+}
 
-pub fn restocking(scene: Cast, alive: Headcount = 200_000) -> ExportCall<()> {
-  Server.ponds.restock(Seen.of(report(scene).pond), new_crop(alive))
+pub fn Cast.report(self) -> PondReport { @farmer.send(Server.ponds.one(@pond_id)) }
+
+pub fn Cast.restocking(self, alive: Headcount = 200_000) -> ExportCall<()> {
+  Server.ponds.restock(Seen.of(@report().pond), new_crop(alive))
 }
 
 // The undo that the pond's screen offers now.
-pub fn undoing(scene: Cast) -> ExportCall<()> {
-  shown = report(scene)
+pub fn Cast.undoing(self) -> ExportCall<()> {
+  shown = @report()
   Server.ponds.undo_restock(Seen.of(shown.pond), Seen.of(shown.undo else panic("it isn't offered")))
 }
 
-// Starts a new crop in North, with the first one's estimates and samples.
-pub fn retype_crop(scene: Cast) {
-  first = report(scene).pond
-  scene.ann.send(Server.ponds.restock(Seen.of(first), first.details))
-  for it in first.samples { add_sample(scene.ann, scene.pond_id, it) }
+// Starts a new crop, with the last one's name, estimates and samples.
+pub fn Cast.retype_crop(self) {
+  last = @report().pond
+  @farmer.send(Server.ponds.restock(Seen.of(last), last.details))
+  for it in last.samples { add_sample(@farmer, @pond_id, it) }
 }
 
 // ## Requests
@@ -83,30 +96,51 @@ pub fn asking(farm: TestClient, pond_id: Str, weeks_ahead: Size) -> ExportCall<T
   Server.deals.ask(pond_id, Seen.of(projection_of(farm, pond_id, weeks_ahead)), "")
 }
 
-pub fn Cast.latest(self) -> Harvest {
-  @ann.send(Server.ponds.one(@pond_id)).harvest else panic("nothing was requested")
-}
-
-pub fn Cast.seen(self) -> Seen<Standing> { Seen.of(@latest().standing) }
-
-// Has Ann ask for a week, and returns the request's id.
-pub fn Cast.ask(self, weeks_ahead: Size) -> Text { @ann.send(asking(@ann, @pond_id, weeks_ahead)) }
-
 // Confirms one price for all three grades of the first list.
 pub fn confirming(seen: Seen<Standing>, price: Price) -> ExportCall<()> {
   Server.deals.confirm(seen, 1, [price, price, price], "")
 }
 
-// Has Ann ask for March 15 and the buyer confirm $4.00, $5.20 and $6.40, and returns the id.
-pub fn Cast.make_the_deal(self) -> Text {
-  id = @ask(2)
-  @buyer.send(Server.deals.confirm(@seen(), 1, [4, 5.2, 6.4], ""))
-  id
+// The request that the pond's screen shows.
+pub fn Cast.latest(self) -> Harvest { @report().harvest else panic("nothing was requested") }
+
+pub fn Cast.seen(self) -> Seen<Standing> { Seen.of(@latest().standing) }
+
+// This and the next three each make a request, and return its id.
+pub fn Cast.ask(self, weeks_ahead: Size) -> Text {
+  @farmer.send(asking(@farmer, @pond_id, weeks_ahead))
 }
 
-// Has Ann ask for a week and the buyer confirm $6.40 for every grade, and returns the request's id.
-pub fn Cast.agree(self, weeks_ahead: Size) -> Text {
+// The buyer confirms $6.40 for every grade.
+pub fn Cast.agree_one_price(self, weeks_ahead: Size) -> Text { @take_to(:confirmed, weeks_ahead) }
+
+// The buyer confirms $4.00 for Small, $5.20 for Medium and $6.40 for Large.
+pub fn Cast.agree_graded_prices(self, weeks_ahead: Size) -> Text {
+  @take_to(:confirmed, weeks_ahead, prices: [4, 5.2, 6.4])
+}
+
+pub const list_prices: List<Price> = [4, 5, 6.5]
+
+// Takes the fewest steps that lead to this status. Any weight is all Medium.
+pub fn Cast.take_to(
+  self,
+  status: Status,
+  weeks_ahead: Size = 0,
+  prices: List<Price> = [6.4, 6.4, 6.4],
+  kilos: Kilos = 1_650,
+) -> Text {
   id = @ask(weeks_ahead)
-  @buyer.send(confirming(@seen(), 6.4))
+  if status.has_price { @buyer.send(Server.deals.confirm(@seen(), 1, prices, "")) }
+  if status.has_weight { @buyer.send(Server.deals.weigh(@seen(), all_medium(kilos))) }
+  match status {
+    :waiting | :confirmed | :awaiting => {}
+    :disputed => @farmer.send(Server.deals.dispute(@seen(), "Too light"))
+    :accepted => @farmer.send(Server.deals.accept(@seen()))
+    :declined => @buyer.send(Server.deals.decline(@seen(), "Full"))
+    :withdrawn => @farmer.send(Server.deals.withdraw(@seen()))
+    :canceled => @farmer.send(Server.deals.call_off(@seen(), "Molting"))
+    :expired => panic("no step expires a request, so wait for its week to end")
+  }
+
   id
 }

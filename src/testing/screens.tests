@@ -12,7 +12,7 @@ pub fn statement_lines(tab: BrowserTab, place: Str = ".latest-statement") -> Lis
 
 // ## A pond's screen
 
-pub fn open_north(scene: Cast) -> BrowserTab { scene.ann.open_tab("/ponds/{scene.pond_id}") }
+pub fn open_north(scene: Cast) -> BrowserTab { scene.farmer.open_tab("/ponds/{scene.pond_id}") }
 
 pub fn estimates(tab: BrowserTab) -> List<Text> { tab.texts(css(".estimates dd")) }
 
