@@ -11,7 +11,7 @@ import ./main { play }
 import ./people
 import ./ponds
 import ./prices { Sheet }
-import ./testing/accounts { id_of, invited, joined, signed_in }
+import ./testing/accounts { id_of, joined, joined_as, signed_in }
 import ./testing/farms { Cast, add_sample, asking, cast, own_pond, post_prices }
 import ./testing/values { details_for, sample }
 
@@ -31,7 +31,7 @@ test "each route keeps users apart" with scenarios {
 test "only buyers can tell what a member's email address is" with scenarios {
   set_time_limit(5m)
   two_worlds.run(play, worlds => {
-    (admin, (bo, _)) = (signed_in("admin"), invited("bo"))
+    (admin, (bo, _)) = (signed_in("admin"), joined_as("bo", :farmer))
     _ = worlds.secretly_either(
       owner: admin,
       outsiders: [bo, anonymous()],
@@ -45,11 +45,11 @@ test "only buyers can tell what a member's email address is" with scenarios {
 test "nothing tells the buyer a feed cost, from the request to the delivery" with scenarios {
   set_time_limit(5m)
   two_worlds.run(play, worlds => {
-    scene = Cast { ..cast(), buyer: invited("bea", :admin).0 }
+    scene = Cast { ..cast(), buyer: joined_as("bea", :admin).0 }
 
     change_feed(edit worlds, scene)
     _ = scene.agree_one_price(0)
-    post_prices(scene.buyer, large: 7)
+    post_prices(scene.buyer, three_grades(large: 7))
     scene.buyer.send(Server.deals.weigh(scene.seen(), all_medium(1_600)))
     scene.farmer.send(scene.restocking())
     scene.farmer.send(scene.undoing())
@@ -78,7 +78,7 @@ fn change_feed(edit worlds: two_worlds.Worlds, scene: Cast) {
 test "nothing tells one farm what another has sampled or requested" with scenarios {
   set_time_limit(5m)
   two_worlds.run(play, worlds => {
-    (Cast { farmer: ann, pond_id, .. }, bo) = (cast(), invited("bo").0)
+    (Cast { farmer: ann, pond_id, .. }, bo) = (cast(), joined_as("bo", :farmer).0)
     _ = worlds.secretly_either(
       owner: ann,
       outsiders: [copy bo, anonymous()],
@@ -125,7 +125,7 @@ fn set_up_users(name: Str) -> Customer {
   (user, signed_out, admin) = (joined(name), joined("old-{name}"), signed_in("admin"))
   expect signed_out.post("/_calls/sign_out", "").status() == 204
   ((clerk, _), (leaver, leaver_id)) =
-    (invited("clerk-{name}", :buyer), invited("left-{name}", :buyer))
+    (joined_as("clerk-{name}", :buyer), joined_as("left-{name}", :buyer))
   post_prices(admin)
   add_ponds(admin, user, name)
   Customer {

@@ -1,16 +1,15 @@
 // A buyer's answers to a request, which are in deals.stet.
-import calls { Edit }
-import tasks
+import calls
 import test_tabs { css }
 import server/scenarios { becomes_true, kill, start, wait }
-import ../share/grades { Grade }
+import ../share/grades { Grade, Ladder, three_grades }
 import ./deals
 import ./harvests
 import ./main { play }
 import ./people
-import ./prices { Sheet }
-import ./testing/accounts { invited, joined, signed_in }
+import ./testing/accounts { joined, joined_as, signed_in }
 import ./testing/farms { add_sampled_pond, asking, cast, confirming, post_prices }
+import ./testing/races { winners }
 import ./testing/screens { table_rows }
 
 with scenarios
@@ -19,14 +18,11 @@ test "a confirmed price survives new prices, new grades and a restart" with test
   play(() => {
     scene = cast()
     id = scene.agree_one_price(2)
-    one_grade = Sheet { grades: [Grade { id: 9, name: "Any", from: 0, price: 3 }] }
-    _ = scene.buyer.send(
-      Server.prices.post(Edit.of(scene.buyer.send(Server.prices.to_edit()), one_grade))
-    )
+    post_prices(scene.buyer, Ladder { grades: [Grade { id: 9, name: "Any", from: 0, price: 3 }] })
     kill()
     start([])
 
-    expect table_rows(scene.buyer.open_tab("/harvests"), 8)
+    expect table_rows(scene.buyer.open_tab("/harvests"))
       == ["ann | North | Mar 15, 2027 | Large | 1,920 kg | $6.40 | $12,288.00 | Confirmed"]
     tab = scene.farmer.open_tab("/harvests/{id}")
     expect tab.texts(css(".stats dd")) == ["1,920 kg", "$6.40 a kg", "$12,288.00"]
@@ -51,13 +47,15 @@ test "a price can't be confirmed twice, or declined afterward" {
 
 test "when two buyers answer as the farmer withdraws, just one of them succeeds" {
   play(() => {
-    (scene, (bea, _)) = (cast(), invited("bea", :buyer))
+    (scene, (bea, _)) = (cast(), joined_as("bea", :buyer))
     _ = scene.ask(1)
     seen = scene.seen()
-    callers = [copy scene.buyer, bea, copy scene.farmer]
-    racing = [confirming(seen, 5), confirming(seen, 5.5), Server.deals.withdraw(seen)]
     simulate(only: [], () => {
-      won = tasks.map_index(3, i => callers[i].post_call(racing[i]).status() < 300)
+      won = winners([
+        scene.buyer.new_call(confirming(seen, 5)),
+        bea.new_call(confirming(seen, 5.5)),
+        scene.farmer.new_call(Server.deals.withdraw(seen)),
+      ])
       expect won.count(it => it) == 1
       price = scene.latest().price
       expect won == [price == 5, price == 5.5, price is none]
@@ -91,7 +89,7 @@ test "no farmer can answer a request, and nobody can once its week has passed" {
 
 test "a farmer who is made a buyer can't price their own request" {
   play(() => {
-    (admin, (bo, bo_id)) = (signed_in("admin"), invited("bo"))
+    (admin, (bo, bo_id)) = (signed_in("admin"), joined_as("bo", :farmer))
     post_prices(admin)
     id = bo.send(asking(bo, add_sampled_pond(bo), 1))
     _ = admin.send(Server.people.set_role(bo_id, :buyer))
@@ -107,7 +105,7 @@ test "a buyer confirms a price, and the farmer's open screen shows it" with test
   play(() => {
     scene = cast()
     id = scene.ask(2)
-    post_prices(scene.buyer, large: 6.6)
+    post_prices(scene.buyer, three_grades(large: 6.6))
     (farm, office) =
       (scene.farmer.open_tab("/ponds/{scene.pond_id}"), scene.buyer.open_tab("/harvests/{id}"))
     office.click("Confirm prices")

@@ -1,23 +1,23 @@
 // A buyer confirms a price for each grade, in deals.stet.
-import calls { Edit, ExportCall, Seen }
-import tasks
+import calls { Seen }
 import test_tabs { BrowserTab, css }
-import server/scenarios { TestClient, becomes_true }
-import ../share/grades { Grade, three_grades }
+import server/scenarios { becomes_true }
+import ../share/grades { Ladder, three_grades }
 import ./deals
 import ./main { play }
 import ./samples
-import ./testing/accounts { invited }
+import ./testing/accounts { joined_as }
 import ./testing/farms { add_sample, cast, post_prices, posting }
+import ./testing/races { winners }
 import ./testing/screens { table_rows }
 import ./testing/values { sample, two_grades }
 
 with scenarios
 
-fn large_from_21() -> List<Grade> {
+fn large_from_21() -> Ladder {
   var moved = copy three_grades().grades
   moved[2].from = 21
-  moved
+  Ladder { grades: moved }
 }
 
 fn typed_prices(tab: BrowserTab) -> List<Text> {
@@ -73,11 +73,11 @@ test "the server needs just one price for each grade, and they may be equal" {
 
 test "confirming is refused if another list was posted since the form opened" with test_tabs {
   play(() => {
-    (scene, (bea, _)) = (cast(), invited("bea", :buyer))
+    (scene, (bea, _)) = (cast(), joined_as("bea", :buyer))
     office = scene.buyer.open_tab("/harvests/{scene.ask(2)}")
     office.click("Confirm prices")
     office.type("Medium ($ per kg)", "5.20")
-    _ = bea.send(posting(bea, large_from_21()))
+    post_prices(bea, large_from_21())
     if each(false, true) {
       expect becomes_true(15s, () => office.is_visible("Start from the new list"))
     }
@@ -99,7 +99,7 @@ test "confirming is refused if another list was posted since the form opened" wi
     office.click("Confirm")
     expect office.texts(css(".facts dd"))[4..] == ["Large", "$6.50 a kg"]
     office.visit("/harvests?search=medium")
-    expect table_rows(office, 8)
+    expect table_rows(office)
       == ["ann | North | Mar 15, 2027 | Medium | 1,920 kg | $5.00 | $9,600.00 | Confirmed"]
     expect office.texts(css(".intake li span"))[2] == "1,920 kg for $9,600"
   })
@@ -109,7 +109,7 @@ test "it's refused even if the list was changed back, but not if it was posted u
   play(() => {
     scene = cast()
     _ = scene.ask(2)
-    post_prices(scene.buyer, large: 7)
+    post_prices(scene.buyer, three_grades(large: 7))
     for _ in 0..2 { post_prices(scene.buyer) }
     expect scene.buyer.send(Server.deals.confirm(scene.seen(), 1, [4, 5, 6.5], "")) fails e
       and e.message.starts_with("Another price list")
@@ -124,14 +124,7 @@ test "a confirmation and a new list at once never save the new list's sizes" {
     confirmation = Server.deals.confirm(scene.seen(), 1, [4, 5, 6.5], "")
     new_list = posting(scene.buyer, large_from_21())
     simulate(only: [], () => {
-      won = tasks.map_index(2, i => {
-        (if i == 0 {
-          scene.buyer.post_call(confirmation)
-        } else {
-          scene.buyer.post_call(new_list)
-        }).status() == 200
-      })
-
+      won = winners([scene.buyer.new_call(confirmation), scene.buyer.new_call(new_list)])
       expect won[1]
       expect scene.latest().standing.confirmed == (if won[0] { some(three_grades()) } else { none })
     })
@@ -142,9 +135,9 @@ test "both sides see the confirmed grades, whatever list is posted" with test_ta
   play(() => {
     scene = cast()
     id = scene.agree_graded_prices(2)
-    _ = scene.buyer.send(posting(scene.buyer, two_grades()))
+    post_prices(scene.buyer, two_grades())
     for side in [copy scene.farmer, copy scene.buyer] {
-      expect table_rows(side.open_tab("/harvests/{id}"), 3) == [
+      expect table_rows(side.open_tab("/harvests/{id}")) == [
         "Small | Under 15.0 g | $4.00",
         "Medium | 15.0 g to 19.9 g | $5.20",
         "Large | 20.0 g and over | $6.40",
@@ -167,7 +160,7 @@ test "a new sample moves a confirmed week to another confirmed price" with test_
     scene.farmer.send(Server.samples.remove(scene.pond_id, Seen.of(1), Seen.of(sample(1, 17))))
     add_sample(scene.farmer, scene.pond_id, sample(1, 16.8))
     farm = scene.farmer.open_tab("/ponds/{scene.pond_id}")
-    expect table_rows(farm, 9)[2]
+    expect table_rows(farm, ".week-table")[2]
       == "Mar 15 | Medium | 19.4 g | 96,040 | 1,863 kg | $5.20 | $1,400 | $8,288 | −$112"
     expect farm.screen().contains("That week is valued as Medium, at your confirmed $5.20 a kg.")
     expect scene.buyer.open_tab("/harvests").texts(css(".intake li span"))[2]

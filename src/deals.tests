@@ -1,8 +1,7 @@
-import calls { ExportCall }
-import tasks
 import test_tabs { css }
-import server/scenarios { TestClient, wait }
-import ./harvests { Harvest }
+import server/scenarios { wait }
+import ../share/grades { three_grades }
+import ./harvests
 import ./main { play }
 import ./ponds
 import ./samples
@@ -10,6 +9,7 @@ import ./testing/accounts { joined }
 import ./testing/farms {
   Cast, add_sampled_pond, asking, cast, confirming, own_pond, post_prices, projection_of,
 }
+import ./testing/races { race }
 import ./testing/values { details_for, march, sample }
 
 with scenarios
@@ -18,8 +18,7 @@ test "of several requests for one crop at once, exactly one is saved" {
   play(() => {
     simulate(only: [], () => {
       Cast { farmer: ann, pond_id, .. } = cast()
-      racing = [0, 1, 2].map(week => asking(ann, pond_id, week))
-      replies = tasks.map_index(racing.size, i => ann.post_call(racing[i]))
+      replies = race([0, 1, 2].map(week => ann.new_call(asking(ann, pond_id, week))))
       expect replies.count(reply => reply.status() == 200) == 1
       expect replies.count(reply => reply.contains("already been requested")) == 2
     })
@@ -33,7 +32,7 @@ test "a request is refused if its figures are made up, or out of date" {
     inflated = Seen.of(Projection { ..seen, kilos: 9_000 })
     expect ann.send(Server.deals.ask(pond_id, inflated, "")) fails e
       and e.code == "changed_elsewhere"
-    post_prices(buyer, medium: 4.5)
+    post_prices(buyer, three_grades(medium: 4.5))
     expect ann.send(Server.deals.ask(pond_id, Seen.of(seen), "")) fails e
       and e.message == "The forecast has changed. Check it, and ask again."
   })

@@ -2,14 +2,15 @@
 import calls { Edit, Seen }
 import test_tabs { css }
 import server/scenarios { kill, start, wait }
+import ../share/grades { three_grades }
 import ../share/statement { all_medium }
 import ./account
 import ./deals
 import ./harvests
-import ./harvests { Standing }
+import ./harvests
 import ./main { play }
 import ./ponds
-import ./testing/accounts { invited, joined }
+import ./testing/accounts { joined, joined_as }
 import ./testing/farms { Cast, add_sample, asking, cast, confirming, own_pond, post_prices }
 import ./testing/screens { table_rows }
 import ./testing/values { details_for, march, sample }
@@ -95,7 +96,7 @@ test "a farmer calls off a harvest, and the pond is valued at list prices again"
     )
     expect tab.is_enabled("Mar 15: $11,080, close to the edge, $8,200 at $5.00")
       and tab.is_enabled("Request this harvest")
-    expect table_rows(scene.buyer.open_tab("/harvests?shelf=closed"), 8)
+    expect table_rows(scene.buyer.open_tab("/harvests?shelf=closed"))
       == ["ann | North | Mar 15, 2027 | Large | 1,920 kg | $6.40 | – | Called off"]
   })
 }
@@ -115,7 +116,7 @@ test "a farm can't call a harvest off in the buyer's name" with test_tabs {
 test "a buyer can't pass as a colleague or as the farm, and farms aren't told addresses"
     with test_tabs {
   play(() => {
-    (scene, (bea, _)) = (cast(), invited("bea", :buyer))
+    (scene, (bea, _)) = (cast(), joined_as("bea", :buyer))
     id = scene.agree_one_price(0)
     _ = bea.send(Server.account.rename(Edit.of("bea", each("Admin", "ann"))))
     bea.send(Server.deals.weigh(scene.seen(), all_medium(1)))
@@ -133,7 +134,7 @@ test "a delivery is paid at the confirmed price, and its weight can be corrected
   play(() => {
     scene = cast()
     office = scene.buyer.open_tab("/harvests/{scene.agree_one_price(0)}")
-    post_prices(scene.buyer, medium: 4.1)
+    post_prices(scene.buyer, three_grades(medium: 4.1))
     entries = [
       ("Record the delivery", "165", "165 kg in all, and comes to $1,056.00"),
       ("Correct the weight", "1651", "1,651 kg in all, and comes to $10,566.40"),
@@ -153,7 +154,7 @@ test "a delivery is paid at the confirmed price, and its weight can be corrected
     farm.click("Accept it")
     expect farm.is_visible("You delivered 1,651 kg for $10,566.40, an average of $6.40 a kg.")
     farm.visit("/harvests?shelf=closed")
-    expect table_rows(farm, 7)
+    expect table_rows(farm)
       == ["North | Mar 1, 2027 | Medium | 1,651 kg | $6.40 average | $10,566.40 | Accepted"]
   })
 }

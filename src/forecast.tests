@@ -1,4 +1,4 @@
-import ../share/crop { Loss, SampleWeight }
+import ../share/crop { SampleWeight }
 import ../share/grades { three_grades }
 import ./testing/values { facts_with, forecast_of, march, sample }
 

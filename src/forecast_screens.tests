@@ -6,6 +6,7 @@ import ./main { play }
 import ./ponds
 import ./testing/accounts { joined, signed_in }
 import ./testing/farms { add_sample, add_sampled_pond, cast, post_prices }
+import ./testing/screens { table_rows }
 import ./testing/values { details_for, sample }
 
 with scenarios, test_tabs
@@ -37,8 +38,7 @@ test "the chart has each week's value, and shows where the grade changes" {
 
 test "the table has the sums behind each week" {
   play(() => {
-    rows = open_pond().texts(css(".week-table tbody td")).chunks(9).map(row => row.join(" | "))
-    expect rows[..3] == [
+    expect table_rows(open_pond(), ".week-table")[..3] == [
       "This week | Medium | 17.0 g | 100,000 | 1,700 kg | $5.00 | $0 | $8,500 | –",
       "Mar 8 | Medium | 18.5 g | 98,000 | 1,813 kg | $5.00 | $700 | $8,365 | −$135",
       "Mar 15 Close to the edge $8,200 at $5.00 | Large | 20.0 g | 96,040 | 1,920 kg | $6.50 | $1,400 | $11,080 | +$2,580",

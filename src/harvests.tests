@@ -1,5 +1,4 @@
-import calls { Seen }
-import test_tabs { BrowserTab, css }
+import test_tabs { css }
 import server/scenarios { anonymous, wait }
 import ./main { play }
 import ./testing/accounts { joined }
@@ -15,12 +14,12 @@ test "a buyer sees every farm's requests, soonest first, and a farmer only their
     _ = scene.with_pond("Lagoon", farmer: bo).ask(1)
 
     office = scene.buyer.open_tab("/")
-    expect table_rows(office, 8) == [
+    expect table_rows(office) == [
       "bo | Lagoon | Mar 8, 2027 | Medium | 1,813 kg | – | – | Waiting for a price",
       "ann | North | Mar 15, 2027 | Large | 1,920 kg | – | – | Waiting for a price",
     ]
     expect office.texts(css(".waiting-count")) == ["2"]
-    expect table_rows(bo.open_tab("/harvests"), 7)
+    expect table_rows(bo.open_tab("/harvests"))
       == ["Lagoon | Mar 8, 2027 | Medium | 1,813 kg | – | – | Waiting for a price"]
     expect bo.send(Server.harvests.one(anns)) fails e and e.kind is :not_found
     expect anonymous().send(Server.harvests.one(anns)) fails e and e.kind is :signed_out
@@ -37,7 +36,7 @@ test "a request that's withdrawn or has expired is listed as closed" {
     expect office.is_visible("There are no open requests.")
       and office.count(css(".waiting-count")) == 0
     office.click("Closed")
-    expect table_rows(office, 8) == [
+    expect table_rows(office) == [
       "ann | North | Mar 8, 2027 | Medium | 1,813 kg | – | – | Withdrawn",
       "ann | North | Mar 1, 2027 | Medium | 1,700 kg | – | – | Expired",
     ]

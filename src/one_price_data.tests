@@ -3,11 +3,11 @@
 // and East is accepted at 1,650 kg and $6.40.
 import test_tabs { css }
 import server/scenarios
-import ../share/grades { three_grades }
+import ../share/grades { Ladder, three_grades }
 import ./main { play_with }
 import ./testing/accounts { signed_in }
 import ./testing/farms { posting }
-import ./testing/screens { statement_lines, table_rows }
+import ./testing/screens { table_rows }
 
 with scenarios, test_tabs
 
@@ -21,15 +21,15 @@ fn play_on_one_price_data(scene: fn()) {
 test "saved weights and totals don't change" {
   play_on_one_price_data(() => {
     farm = signed_in("ann").open_tab("/harvests")
-    expect table_rows(farm, 7) == [
+    expect table_rows(farm) == [
       "North | Mar 1, 2027 | Medium | 1,700 kg | – | – | Waiting for a price",
       "South | Mar 1, 2027 | Any size | 1,700 kg | $6.40 | $10,880.00 | Confirmed",
     ]
     farm.click("Closed")
-    expect table_rows(farm, 7)
+    expect table_rows(farm)
       == ["East | Mar 1, 2027 | Any size | 1,650 kg | $6.40 average | $10,560.00 | Accepted"]
     farm.click("East")
-    expect statement_lines(farm, each(".latest-statement", ".history")) == [
+    expect table_rows(farm, each(".latest-statement", ".history")) == [
       "Any size | 1,650 kg | $6.40 | $10,560.00",
       "Rejected | 0 kg | – | Unpaid",
       "In all | 1,650 kg | – | $10,560.00",
@@ -41,7 +41,7 @@ test "a request that was waiting is confirmed with a price for each grade" {
   play_on_one_price_data(() => {
     office = signed_in("admin").open_tab("/harvests")
     for step in ["North", "Confirm prices", "Confirm"] { office.click(step) }
-    expect table_rows(office, 3) == [
+    expect table_rows(office) == [
       "Small | Under 15.0 g | $4.00",
       "Medium | 15.0 g to 19.9 g | $5.00",
       "Large | 20.0 g and over | $6.50",
@@ -53,13 +53,13 @@ test "a harvest that was confirmed is weighed in its one grade" {
   play_on_one_price_data(() => {
     office = signed_in("admin").open_tab("/harvests")
     office.click("South")
-    expect table_rows(office, 3) == ["Any size | 0.0 g and over | $6.40"]
+    expect table_rows(office) == ["Any size | 0.0 g and over | $6.40"]
     office.click("Record the delivery")
     office.type("Any size (kg)", "1600")
     office.type("Rejected (kg)", "50")
     office.type("Reason for rejecting", "Soft shell")
     office.click("Record it")
-    expect statement_lines(office).last() == "In all | 1,650 kg | – | $10,240.00"
+    expect table_rows(office, ".latest-statement").last() == "In all | 1,650 kg | – | $10,240.00"
   })
 }
 
@@ -70,7 +70,8 @@ test "its week isn't marked, even where the list would mark it" {
     moved[1].from = 17
 
     // Each scene makes the same keys, and these files have those of the scene that saved them.
-    _ = buyer.with_header("idempotency-key", "new-list").send(posting(buyer, moved))
+    new_list = posting(buyer, Ladder { grades: moved })
+    _ = buyer.with_header("idempotency-key", "new-list").send(new_list)
     farm = ann.open_tab("/ponds")
     farm.click("North")
     expect farm.count(css(".week:nth-child(1) .edge")) == 1

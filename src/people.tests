@@ -1,9 +1,9 @@
-import test_tabs { open_tab }
-import server/scenarios { TestClient, anonymous, checkpoint }
+import test_tabs
+import server/scenarios { anonymous, checkpoint }
 import ./main { play }
 import ./people
 import ./reset
-import ./testing/accounts { id_of, invited, mailed_code, signed_in }
+import ./testing/accounts { id_of, joined_as, mailed_code, signed_in }
 
 test "an admin invites someone as a buyer, demotes them, and disables them"
     with scenarios, test_tabs {
@@ -27,7 +27,7 @@ test "an admin invites someone as a buyer, demotes them, and disables them"
 
 test "a buyer can't give a role, or change their equals or an admin" with scenarios {
   play(() => {
-    ((ann, _), _) = (invited("ann", :buyer), invited("bo", :buyer))
+    ((ann, _), _) = (joined_as("ann", :buyer), joined_as("bo", :buyer))
     inviting = Server.people.invite("cy", "cy@example.com", :buyer)
     expect ann.send(inviting) fails e and e.kind is :forbidden
     for person in ann.send(Server.people.list()) {
@@ -38,7 +38,7 @@ test "a buyer can't give a role, or change their equals or an admin" with scenar
 
 test "an admin can disable another, even the first, but not themselves" with scenarios {
   play(() => {
-    ((ann, ann_id), first) = (invited("ann", :admin), signed_in("admin"))
+    ((ann, ann_id), first) = (joined_as("ann", :admin), signed_in("admin"))
     _ = ann.send(Server.people.set_disabled(id_of(ann, "admin"), true))
     expect first.send(Server.people.list()) fails e and e.kind is :signed_out
     expect ann.send(Server.people.set_disabled(ann_id, true)) fails e and e.kind is :forbidden

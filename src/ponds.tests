@@ -1,6 +1,5 @@
 import test_tabs { BrowserTab, css }
-import server/scenarios { TestClient, anonymous }
-import ../share/crop { FeedCost, Loss }
+import server/scenarios { anonymous }
 import ../share/units { Money, Percent }
 import ./main { play }
 import ./samples

@@ -1,10 +1,11 @@
 import test_tabs { BrowserTab, css, open_tab }
-import server/scenarios { TestClient, anonymous, becomes_true }
+import server/scenarios { anonymous, becomes_true }
 import ../share/grades { three_grades }
 import ../share/units { Grams, Money, Price }
 import ./main { play }
-import ./testing/accounts { invited, join_by_form, joined, signed_in }
+import ./testing/accounts { join_by_form, joined, joined_as, signed_in }
 import ./testing/farms { post_prices }
+import ./testing/screens { table_rows }
 
 fn refusal_of(grades: List<Grade>) -> Text {
   _ = to_ladder(Sheet { grades }) catch refusal { return refusal.message }
@@ -37,10 +38,10 @@ test "a farmer can't post prices, and isn't offered the editor" with scenarios, 
 
 test "a buyer can't overwrite prices that they haven't seen" with scenarios {
   play(() => {
-    (admin, (bea, _)) = (signed_in("admin"), invited("bea", :buyer))
+    (admin, (bea, _)) = (signed_in("admin"), joined_as("bea", :buyer))
     post_prices(admin)
     seen = bea.send(Server.prices.to_edit())
-    post_prices(admin, large: 7)
+    post_prices(admin, three_grades(large: 7))
     expect bea.send(Server.prices.post(Edit.of(seen, seen))) fails e
       and e.code == "changed_elsewhere"
   })
@@ -90,10 +91,10 @@ test "a farmer's open screen shows new prices, and how each has moved" with scen
     admin = signed_in("admin")
     post_prices(admin)
     tab = joined("ann").open_tab("/prices")
-    post_prices(admin, medium: 4.8, large: 7)
-    post_prices(admin, medium: 4.8, large: 7)  // The same list again isn't a new one.
+    post_prices(admin, three_grades(medium: 4.8, large: 7))
+    post_prices(admin, three_grades(medium: 4.8, large: 7))  // The same list again isn't a new one.
     expect becomes_true(15s, () => tab.is_visible("$7.00"))
-    expect tab.texts(css("tbody td")).chunks(4).map(row => row.join(" | ")) == [
+    expect table_rows(tab) == [
       "Large | 20.0 g and over | $7.00 | Up $0.50",
       "Medium | 15.0 g to 19.9 g | $4.80 | Down $0.20",
       "Small | Under 15.0 g | $4.00 | No change",
@@ -106,7 +107,7 @@ test "a farmer's open screen shows new prices, and how each has moved" with scen
 fn changes_shown(grades: List<Grade>) -> List<Text> {
   admin = signed_in("admin")
   post_prices(admin)
-  _ = admin.send(Server.prices.post(Edit.of(admin.send(Server.prices.to_edit()), Sheet { grades })))
+  post_prices(admin, Ladder { grades })
   admin.open_tab("/prices").texts(css("tbody td:last-child")).reversed()
 }
 

@@ -1,6 +1,5 @@
 // What becomes of open invitations when an admin is disabled or demoted, which is in people.stet.
 import calls { ExportCall }
-import tasks
 import test_tabs { BrowserTab, css }
 import server/scenarios { TestClient, anonymous, checkpoint, wait }
 import ./account
@@ -8,30 +7,20 @@ import ./main { play }
 import ./people
 import ./reset
 import ./roles { Role }
-import ./testing/accounts { id_of, invited, mailed_code, signed_in }
+import ./testing/accounts { id_of, joined_as, link_works, mailed_code, send_invitation, signed_in }
+import ./testing/races { race, winners }
 
 with scenarios
 
-// Returns the code in their link.
-fn invite(sender: TestClient, name: Str, role: Role) -> Text {
-  since = checkpoint()
-  sender.send(Server.people.invite(name, "{name}@example.com", role))
-  mailed_code(name, since)
-}
-
-fn link_works(code: Str) -> Bool {
-  anonymous().post_call(Server.reset.set_password(code, "a-password")).status() == 200
-}
-
 // Cy is a second admin, and these four haven't accepted. Returns their codes, by name.
 fn four_invitations() -> Map<Text, Text> {
-  (cy, _) = invited("cy", :admin)
+  (cy, _) = joined_as("cy", :admin)
   var codes = Map<Text, Text>()
-  codes["dee"] = invite(cy, "dee", :admin)
-  codes["eve"] = invite(cy, "eve", :farmer)
-  codes["flo"] = invite(cy, "flo", :farmer)
+  codes["dee"] = send_invitation(cy, "dee", :admin)
+  codes["eve"] = send_invitation(cy, "eve", :farmer)
+  codes["flo"] = send_invitation(cy, "flo", :farmer)
   _ = cy.send(Server.people.set_role(id_of(cy, "flo"), :buyer))
-  codes["gus"] = invite(signed_in("admin"), "gus", :buyer)
+  codes["gus"] = send_invitation(signed_in("admin"), "gus", :buyer)
   codes
 }
 
@@ -67,7 +56,7 @@ test "removing an admin withdraws the invitations to the packing house, and says
 
     wait(1m)
     expect since.outgoing_calls("MAIL").is_empty() and link_works(codes["eve"])
-    second_code = invite(admin, "gus", :buyer)
+    second_code = send_invitation(admin, "gus", :buyer)
     expect not link_works(codes["gus"]) and link_works(second_code)
     expect signed_in("gus").send(Server.account.me()).is_buyer
   })
@@ -84,8 +73,8 @@ test "changing an admin who is only invited withdraws nothing" with test_tabs {
 
 test "a link from 'Forgot your password?' is withdrawn too, unless it has been used" {
   play(() => {
-    ((cy, cy_id), admin) = (invited("cy", :admin), signed_in("admin"))
-    _ = invite(cy, "dee", :admin)
+    ((cy, cy_id), admin) = (joined_as("cy", :admin), signed_in("admin"))
+    _ = send_invitation(cy, "dee", :admin)
     wait(15m)  // A member is mailed at most one link in ten minutes.
     since = checkpoint()
     anonymous().send(Server.reset.send_link("dee@example.com"))
@@ -109,7 +98,8 @@ test "the addresses are told even if the reply is lost" with test_tabs {
 
 test "a buyer's attempt to disable an admin withdraws nothing, and nor does disabling a buyer" {
   play(() => {
-    ((bea, bea_id), codes, admin) = (invited("bea", :buyer), four_invitations(), signed_in("admin"))
+    ((bea, bea_id), codes, admin) =
+      (joined_as("bea", :buyer), four_invitations(), signed_in("admin"))
     expect bea.send(Server.people.set_disabled(id_of(bea, "cy"), true)) fails e
       and e.kind is :forbidden
     expect admin.send(Server.people.set_disabled(bea_id, true)).is_empty()
@@ -127,18 +117,17 @@ fn removing(id: Str, is_demotion: Bool) -> ExportCall<List<Text>> {
 
 test "an admin can't slip an invitation in while they're being removed" {
   play(() => {
-    ((cy, cy_id), admin) = (invited("cy", :admin), signed_in("admin"))
-    _ = invite(cy, "flo", :farmer)
+    ((cy, cy_id), admin) = (joined_as("cy", :admin), signed_in("admin"))
+    _ = send_invitation(cy, "flo", :farmer)
     removal = removing(cy_id, is_demotion: each(false, true))
     promotion = Server.people.set_role(id_of(cy, "flo"), :admin)
     simulate(only: [], () => {
-      statuses = tasks.map_index(3, i => match i {
-        0 => cy.post_call(Server.people.invite("dee", "dee@example.com", :admin)).status()
-        1 => admin.post_call(removal).status()
-        else => cy.post_call(promotion).status()
-      })
-
-      expect statuses[1] == 200
+      won = winners([
+        cy.new_call(Server.people.invite("dee", "dee@example.com", :admin)),
+        admin.new_call(removal),
+        cy.new_call(promotion),
+      ])
+      expect won[1]
       expect admin.send(Server.people.list()).all(it => not it.is_invited or it.role is :farmer)
     })
   })
@@ -146,17 +135,14 @@ test "an admin can't slip an invitation in while they're being removed" {
 
 test "an invitation that's accepted as an admin is removed is either accepted or withdrawn" {
   play(() => {
-    ((cy, cy_id), admin) = (invited("cy", :admin), signed_in("admin"))
-    code = invite(cy, "dee", :admin)
+    ((cy, cy_id), admin) = (joined_as("cy", :admin), signed_in("admin"))
+    code = send_invitation(cy, "dee", :admin)
     simulate(only: [], () => {
-      [is_accepted, is_withdrawn] = tasks.map_index(2, i => {
-        if i == 0 {
-          link_works(code)
-        } else {
-          admin.post_call(removing(cy_id, false)).contains("dee@")
-        }
-      }) else panic("there are two")
-
+      replies = race([
+        anonymous().new_call(Server.reset.set_password(code, "a-password")),
+        admin.new_call(removing(cy_id, false)),
+      ])
+      (is_accepted, is_withdrawn) = (replies[0].status() == 200, replies[1].contains("dee@"))
       expect is_accepted != is_withdrawn
       expect is_accepted == admin.send(Server.people.list()).any(it => it.name == "dee")
     })
@@ -180,7 +166,12 @@ fn make_move(edit accounts: List<Account>, admin: TestClient, move: Move) {
   name = move.who.name
   position = accounts.find_where(it => it.name == name) else {
     if move.act is :invite(role) {
-      accounts.push(Account { name, role, is_invited: true, code: invite(admin, name, role) })
+      accounts.push(Account {
+        name,
+        role,
+        is_invited: true,
+        code: send_invitation(admin, name, role),
+      })
     }
 
     return
@@ -191,7 +182,7 @@ fn make_move(edit accounts: List<Account>, admin: TestClient, move: Move) {
   match move.act {
     :invite(role) => {
       if not was.is_invited or was.is_disabled { return }
-      now = Account { ..was, role, code: invite(admin, name, role) }
+      now = Account { ..was, role, code: send_invitation(admin, name, role) }
     }
     :accept => {
       expect link_works(was.code else return)

@@ -7,17 +7,13 @@ import ./main { play }
 import ./ponds { Details }
 import ./testing/accounts { joined }
 import ./testing/farms { Cast, add_sample, add_sampled_pond, cast, own_pond }
-import ./testing/screens { estimates, open_north }
+import ./testing/screens { estimates, open_north, table_rows }
 import ./testing/values { details_for, march, sample }
 
 fn add_by_form(tab: BrowserTab, day: Int, weight: Str) {
   tab.type("Sampled on", "{march(day)}")
   tab.type("Average weight (g)", weight)
   tab.click("Add sample")
-}
-
-fn listed(tab: BrowserTab) -> List<Text> {
-  tab.texts(css(".samples tbody td")).chunks(4).map(row => row[..3].join(" | "))
 }
 
 test "samples are listed newest first with their gains, however they were entered"
@@ -31,12 +27,12 @@ test "samples are listed newest first with their gains, however they were entere
     add_by_form(tab, 1, "13.8")
     add_by_form(tab, -20, "11")
     add_by_form(tab, -6, "14")
-    expect listed(tab)
+    expect table_rows(tab, ".samples")
       == ["Mar 1 | 13.8 g | -0.2 g", "Feb 22 | 14.0 g | 1.5 g", "Feb 8 | 11.0 g | –"]
 
     tab.click("Remove the sample of Feb 22")
     tab.click("Remove")
-    expect listed(tab) == ["Mar 1 | 13.8 g | 0.9 g", "Feb 8 | 11.0 g | –"]
+    expect table_rows(tab, ".samples") == ["Mar 1 | 13.8 g | 0.9 g", "Feb 8 | 11.0 g | –"]
   })
 }
 
@@ -46,7 +42,7 @@ test "a sample is added and removed once, whatever the network does" with scenar
     tab.set_network(fault)
     add_by_form(tab, 0, "16.8")
     wait(45s)
-    expect listed(tab).size == 3 and tab.value("Average weight (g)") == ""
+    expect table_rows(tab, ".samples").size == 3 and tab.value("Average weight (g)") == ""
     for step in ["Remove the sample of Feb 28", "Cancel", "Remove the sample of Feb 22"] {
       tab.click(step)
     }
@@ -54,7 +50,7 @@ test "a sample is added and removed once, whatever the network does" with scenar
     tab.set_network(fault)
     tab.click("Remove")
     wait(45s)
-    expect listed(tab) == ["Mar 1 | 17.0 g | 1.4 g", "Feb 28 | 16.8 g | –"]
+    expect table_rows(tab, ".samples") == ["Mar 1 | 17.0 g | 1.4 g", "Feb 28 | 16.8 g | –"]
   })
 }
 
@@ -68,7 +64,7 @@ test "each mistake in a sample is explained" with scenarios, test_tabs {
       (0, "0", "Enter a weight from 0.1 to 200 grams."),
     )
     add_by_form(tab, day, weight)
-    expect tab.is_visible(message) and listed(tab).size == 2
+    expect tab.is_visible(message) and table_rows(tab, ".samples").size == 2
   })
 }
 
@@ -118,7 +114,8 @@ test "a sample that was typed for a crop isn't added to the one that an undo bri
     tab.click("Add sample")
     expect scene.report().pond.samples == [sample(-6, 15.5), sample(1, 17)]
     expect tab.is_visible(not_added) and tab.value("Average weight (g)") == ""
-    expect listed(tab).size == 2 and tab.texts(css(".tag .wide-only"))[0] == "$9,065"
+    expect table_rows(tab, ".samples").size == 2
+      and tab.texts(css(".tag .wide-only"))[0] == "$9,065"
 
     tab.type("Average weight (g)", "18.5")
     rename(scene, "North A")
@@ -127,7 +124,8 @@ test "a sample that was typed for a crop isn't added to the one that an undo bri
     }
 
     tab.click("Add sample")
-    expect listed(tab)[0] == "Mar 8 | 18.5 g | 1.5 g" and not tab.is_visible(not_added)
+    expect table_rows(tab, ".samples")[0] == "Mar 8 | 18.5 g | 1.5 g"
+      and not tab.is_visible(not_added)
   })
 }
 
@@ -155,7 +153,7 @@ test "a question about one crop's sample doesn't remove another's" with scenario
     if each(false, true) { refresh(tab, scene) }
     tab.click("Remove")
     expect scene.report().pond.samples == [sample(-6, 15.5), sample(1, 17)]
-    expect tab.is_visible(not_removed) and listed(tab).size == 2
+    expect tab.is_visible(not_removed) and table_rows(tab, ".samples").size == 2
   })
 }
 
@@ -216,7 +214,7 @@ test "typing that was erased before the crop changed doesn't stop the next sampl
     refresh(tab, scene)
     tab.type("Average weight (g)", "1.0")
     tab.click("Add sample")
-    expect listed(tab) == ["Mar 1 | 1.0 g | –"]
+    expect table_rows(tab, ".samples") == ["Mar 1 | 1.0 g | –"]
   })
 }
 

@@ -1,6 +1,6 @@
 // Reads the list of harvests from the page, and searches it for every short run of the words that
 // it shows, beside a plain model that's written from README.md.
-import test_tabs { css }
+import test_tabs
 import extra/data_table { Query }
 import server/scenarios { wait }
 import ../share/shelf { Shelf }
@@ -9,6 +9,7 @@ import ./main { play }
 import ./request { Status }
 import ./testing/accounts { joined }
 import ./testing/farms { Cast, cast }
+import ./testing/screens { table_cells }
 
 with scenarios, test_tabs
 
@@ -88,16 +89,16 @@ test "a search finds just the rows that the model does, for a buyer or a farm on
   set_time_limit(5m)
   play(() => {
     scene = request_of_each_status()
-    (viewer, columns) = each((copy scene.buyer, 8), (copy scene.farmer, 7))
+    viewer = each(copy scene.buyer, copy scene.farmer)
     shelf = each(Shelf.all)
     tab = viewer.open_tab("/harvests?shelf={shelf.name}")
-    cells = tab.texts(css("tbody td")).chunks(columns).map(row => row.map(cell => copy cell))
+    cells = table_cells(tab)
     listed = viewer.send(Server.harvests.list(shelf, Query {})).rows
     expect cells.size == listed.size and listed.size >= 3
     rows = List.filled_by(listed.size, i => ShownRow {
       id: listed[i].standing.id,
       words: words_in(cells[i].join(" ")),
-      status_size: words_in(cells[i][columns - 1]).size,
+      status_size: words_in(cells[i][cells[i].size - 1]).size,
     })
 
     // Not every row shows these, or in this way.

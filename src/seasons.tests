@@ -2,9 +2,9 @@
 // This checks what the claims leave out: that the lists and this week's totals miss nothing, and
 // when a pond can be restocked or have that undone.
 import calls { Seen }
-import tasks
 import extra/data_table { Query }
 import server/scenarios { kill, start, wait }
+import ../share/grades { three_grades }
 import ../share/units { Money }
 import ../share/statement { Statement }
 import ./deals
@@ -15,6 +15,7 @@ import ./ponds
 import ./prices
 import ./request { Status }
 import ./testing/farms { Cast, add_sample, asking, cast, own_pond, post_prices }
+import ./testing/races { winners }
 import ./testing/values { details_for, sample }
 
 with scenarios
@@ -145,7 +146,7 @@ fn perform(scene: Cast, event: Event, step: Size) -> Bool {
     }
     :undo =>
       return scene.report().undo is not none and ann.post_call(scene.undoing()).status() == 200
-    :new_prices => post_prices(buyer, medium: 4.5, large: Money.units(700 + step))
+    :new_prices => post_prices(buyer, three_grades(medium: 4.5, large: Money.units(700 + step)))
     :week_passes => wait(168h)
     :restart => {
       kill()
@@ -271,10 +272,7 @@ test "a request and a new crop at once never leave the buyer expecting a crop th
     asked = asking(ann, pond_id, 1)
     restocking = Server.ponds.restock(Seen.of(own_pond(ann, pond_id)), details_for("North"))
     simulate(only: [], () => {
-      won = tasks.map_index(2, i => {
-        (if i == 0 { ann.post_call(asked) } else { ann.post_call(restocking) }).status() == 200
-      })
-
+      won = winners([ann.new_call(asked), ann.new_call(restocking)])
       expect won == [standings(scene).size == 1, own_pond(ann, pond_id).samples.is_empty()]
       expect won[0] != won[1]
     })

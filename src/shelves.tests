@@ -4,7 +4,7 @@ import ./harvests
 import ./main { play }
 import ./testing/accounts { joined }
 import ./testing/farms { Cast, cast, list_prices }
-import ./testing/screens { table_rows }
+import ./testing/screens { table_cells, table_rows }
 
 with scenarios, test_tabs
 
@@ -17,11 +17,11 @@ test "a buyer pages through the closed requests, and searches all of them" {
       "ann | North | Mar 1, 2027 | Medium | 1,650 kg | $6.40 average | $10,560.00 | Accepted"
 
     tab = scene.buyer.open_tab("/harvests?shelf=closed")
-    expect table_rows(tab, 8).size == 25 and not table_rows(tab, 8).has(delivered)
+    expect table_rows(tab).size == 25 and not table_rows(tab).has(delivered)
     tab.click("Next page")
-    expect table_rows(tab, 8).size == 2 and table_rows(tab, 8)[1] == delivered
+    expect table_rows(tab).size == 2 and table_rows(tab)[1] == delivered
     tab.type(css("input[type=search]"), "NORTH accep")
-    expect becomes_true(5s, () => table_rows(tab, 8) == [delivered])
+    expect becomes_true(5s, () => table_rows(tab) == [delivered])
 
     // The search doesn't follow them to the other tab.
     _ = scene.with_pond("South").ask(0)
@@ -85,7 +85,7 @@ test "a search finds any column, and a farm's finds only its own requests" {
 fn found_by(office: BrowserTab, search: Str, column: Size) -> List<Text> {
   office.type(css("input[type=search]"), search)
   wait(2s)
-  office.texts(css("tbody td")).chunks(8).filter_map(row => row.get(column))
+  table_cells(office).filter_map(row => row.get(column))
 }
 
 test "a buyer finds closed harvests by the words and figures that their rows show" {

@@ -1,14 +1,14 @@
 // A harvest is weighed and paid by grade, in deals.stet. The sums are in share/statement.tests.
 import test_tabs { BrowserTab, css }
-import server/scenarios { becomes_true, checkpoint, kill, start, wait }
-import ../share/grades { Grade, three_grades }
+import server/scenarios { checkpoint, kill, start, wait }
+import ../share/grades { Grade, Ladder, three_grades }
 import ../share/statement { Statement }
 import ../share/units { Grams, Money }
 import ./deals
 import ./main { play }
 import ./testing/accounts { joined }
-import ./testing/farms { Cast, cast, posting }
-import ./testing/screens { statement_lines, table_rows }
+import ./testing/farms { Cast, cast, post_prices }
+import ./testing/screens { table_rows }
 import ./testing/values { two_grades }
 
 with scenarios, test_tabs
@@ -31,12 +31,12 @@ test "both sides see what each grade came to, at prices that a new list doesn't 
   play(() => {
     scene = cast()
     address = deal_on_march_15(scene)
-    _ = scene.buyer.send(posting(scene.buyer, two_grades()))
+    post_prices(scene.buyer, two_grades())
     office = scene.buyer.open_tab(address)
     office.click("Record the delivery")
     record(office, ["50", "1100", "700", "30", "Soft shell"])
     for tab in [copy office, scene.farmer.open_tab(address)] {
-      expect statement_lines(tab) == [
+      expect table_rows(tab, ".latest-statement") == [
         "Small | 50 kg | $4.00 | $200.00",
         "Medium | 1,100 kg | $5.20 | $5,720.00",
         "Large | 700 kg | $6.40 | $4,480.00",
@@ -49,7 +49,7 @@ test "both sides see what each grade came to, at prices that a new list doesn't 
     }
 
     office.visit("/harvests")
-    expect table_rows(office, 8) == [
+    expect table_rows(office) == [
       "ann | North | Mar 15, 2027 | Medium | 1,880 kg | $5.62 average | $10,400.00 | Awaiting the farm",
     ]
     expect office.texts(css(".intake li span"))[0] == "Nothing still to come"
@@ -81,7 +81,7 @@ test "moving kilograms between lines is a correction, and the history keeps each
     expect scene.farmer.send(stale) fails e and e.code == "changed_elsewhere"
     farm.click("Accept it")
     expect scene.latest().standing.status is :awaiting
-    expect statement_lines(farm, "dialog").last() == "In all | 1,880 kg | – | $10,280.00"
+    expect table_rows(farm, "dialog").last() == "In all | 1,880 kg | – | $10,280.00"
 
     for step in ["Cancel", "Dispute"] { farm.click(step) }
     farm.type("Reason", "More were Large.")
@@ -102,7 +102,7 @@ test "moving kilograms between lines is a correction, and the history keeps each
     farm.reload()
     expect farm.texts(css(".stats dd")) == ["1,880 kg", "$5.69 a kg", "$10,520.00"]
     (small, rejected) = ("Small | 50 kg | $4.00 | $200.00", "Rejected | 30 kg | – | Unpaid")
-    expect statement_lines(farm, ".history") == [
+    expect table_rows(farm, ".history") == [
       small,
       "Medium | 1,100 kg | $5.20 | $5,720.00",
       "Large | 700 kg | $6.40 | $4,480.00",
@@ -136,7 +136,7 @@ test "twenty grades can be confirmed, weighed and read on a phone" {
       price: Money.units(100 * (i + 1)),
     })
 
-    _ = scene.buyer.send(posting(scene.buyer, twenty))
+    post_prices(scene.buyer, Ladder { grades: twenty })
     office = scene.buyer.open_tab("/harvests/{scene.ask(0)}")
     office.resize(360, 740)
     office.click("Confirm prices")
@@ -147,7 +147,7 @@ test "twenty grades can be confirmed, weighed and read on a phone" {
     office.click("Record it")
 
     expect office.texts(css(".stats dd")) == ["200 kg", "$10.50 a kg", "$2,100.00"]
-    expect statement_lines(office)[19..] == [
+    expect table_rows(office, ".latest-statement")[19..] == [
       "Extra-jumbo 20 | 10 kg | $20.00 | $200.00",
       "Rejected | 0 kg | – | Unpaid",
       "In all | 200 kg | – | $2,100.00",
@@ -199,14 +199,14 @@ test "equal grades are listed as the larger, and a denied delivery has its price
     office.click("Record the delivery")
     record(office, ["", "900", "900", "", ""])
     office.visit("/harvests?search=5.80")
-    expect table_rows(office, 8) == [
+    expect table_rows(office) == [
       "ann | North | Mar 15, 2027 | Large | 1,800 kg | $5.80 average | $10,440.00 | Awaiting the farm",
     ]
 
     scene.farmer.send(Server.deals.deny_delivery(scene.seen(), "No truck"))
     expect scene.latest().standing.confirmed == three_grades(medium: 5.2, large: 6.4)
     office.visit("/harvests")
-    expect table_rows(office, 8)
+    expect table_rows(office)
       == ["ann | North | Mar 15, 2027 | Large | 1,920 kg | $6.40 | $12,288.00 | Confirmed"]
     expect office.texts(css(".intake li span"))[..2] == ["1,920 kg for $12,288", "Nothing yet"]
     expect office.count(css(".intake li p")) == 0

@@ -1,14 +1,14 @@
 // Undoing a new crop, which is in ponds.stet.
-import calls { Edit, ExportCall, Seen }
-import tasks
+import calls { Edit, Seen }
 import server/scenarios { checkpoint, kill, start, wait }
 import ./deals
 import ./main { play }
-import ./ponds { Details, PondReport }
+import ./ponds { Details }
 import ./samples
 import ./harvests
 import ./testing/accounts { joined }
 import ./testing/farms { Cast, add_sample, asking, cast, confirming }
+import ./testing/races { winners }
 import ./testing/values { details_for, new_crop, sample }
 
 with scenarios
@@ -169,14 +169,6 @@ test "either crop's expired request stays expired after an undo, even if the clo
   })
 }
 
-// Sends both calls at once, and returns which of them succeeded.
-fn race<T: Owned>(scene: Cast, undo: ExportCall<()>, rival: ExportCall<T>) -> List<Bool> {
-  tasks.map_index(2, i => {
-    (if i == 0 { scene.farmer.post_call(undo) } else { scene.farmer.post_call(rival) }).status()
-      == 200
-  })
-}
-
 test "of an undo and a request or another new crop at once, just one succeeds" {
   play(() => {
     scene = cast()
@@ -186,7 +178,8 @@ test "of an undo and a request or another new crop at once, just one succeeds" {
       (scene.undoing(), asking(scene.farmer, scene.pond_id, 1), scene.restocking())
     is_request = each(false, true)
     simulate(only: [], () => {
-      won = if is_request { race(scene, undo, asked) } else { race(scene, undo, next) }
+      rival = if is_request { scene.farmer.new_call(asked) } else { scene.farmer.new_call(next) }
+      won = winners([scene.farmer.new_call(undo), rival])
       expect won[0] != won[1] and won[0] == (scene.report() == before)
     })
   })
@@ -200,7 +193,7 @@ test "of an undo and a sample for the new crop at once, just one succeeds" {
     undo = scene.undoing()
     adding = Server.samples.add(scene.pond_id, Seen.of(scene.report().pond.crop), sample(0, 16))
     simulate(only: [], () => {
-      won = race(scene, undo, adding)
+      won = winners([scene.farmer.new_call(undo), scene.farmer.new_call(adding)])
       after = scene.report()
       expect won[0] != won[1] and won[0] == (after == before)
       expect won[1] == (after.pond.samples == [sample(0, 16)] and after.pond.details == new_crop())

@@ -7,16 +7,14 @@ import ./request { Status }
 import ./intake
 import ./harvests
 import ./testing/farms { cast, list_prices }
-import ./testing/screens { ask_to_undo, estimates, offers_undo, open_north, start_crop, undo_crop }
+import ./testing/screens {
+  ask_to_undo, estimates, offers_undo, open_north, start_crop, table_rows, undo_crop,
+}
 
 with scenarios, test_tabs
 
 const first_estimates: List<Text> = ["100,000 on Mar 1", "2.0% a week", "$100.00 a day"]
-const first_samples: List<Text> = ["Mar 1 | 17.0 g", "Feb 22 | 15.5 g"]
-
-fn sample_rows(tab: BrowserTab) -> List<Text> {
-  tab.texts(css(".samples tbody td")).chunks(4).map(row => row[..2].join(" | "))
-}
+const first_samples: List<Text> = ["Mar 1 | 17.0 g | 1.5 g", "Feb 22 | 15.5 g | –"]
 
 fn add_small_sample(tab: BrowserTab) {
   tab.type("Average weight (g)", "1.0")
@@ -32,7 +30,7 @@ test "an undo gives a pond its forecast back, and it can be requested" {
     start_crop(tab)
     expect tab.has_text(css("main"), "A forecast needs two samples")
     undo_crop(tab)
-    expect estimates(tab) == first_estimates and sample_rows(tab) == first_samples
+    expect estimates(tab) == first_estimates and table_rows(tab, ".samples") == first_samples
     expect tab.texts(css(".best .when")) == ["Mar 15"]
     expect tab.texts(css(".best .tag .wide-only")) == ["$11,080"] and not offers_undo(tab)
     cards.reload()
@@ -60,9 +58,9 @@ test "the question counts the samples, and the pond keeps its new name" {
 
     for _ in 0..2 {
       undo_crop(tab)
-      expect tab.texts(css("h1")) == ["North A"] and sample_rows(tab) == first_samples
+      expect tab.texts(css("h1")) == ["North A"] and table_rows(tab, ".samples") == first_samples
       start_crop(tab)
-      expect sample_rows(tab).is_empty()
+      expect table_rows(tab, ".samples").is_empty()
     }
   })
 }
@@ -171,7 +169,7 @@ test "of two new crops, the menu only undoes the second, whatever the network do
     tab.click("Undo it")
     wait(45s)
     expect estimates(tab) == ["200,000 on Mar 1", "3.0% a week", "$40.00 a day"]
-    expect sample_rows(tab).is_empty() and not offers_undo(tab)
+    expect table_rows(tab, ".samples").is_empty() and not offers_undo(tab)
     expect not tab.screen().contains("no new crop to undo")
   })
 }
@@ -186,13 +184,16 @@ test "a sample from another tab stops the undo, until the farmer has looked agai
     add_small_sample(open_north(scene))
 
     // The sample may have reached the screen behind the question.
-    if each(false, true) { expect becomes_true(15s, () => sample_rows(tab).size == 1) }
+    if each(false, true) {
+      expect becomes_true(15s, () => table_rows(tab, ".samples").size == 1)
+    }
+
     tab.click("Undo it")
     expect tab.is_visible("This pond has changed, so nothing was undone. Check it, and try again.")
-    expect sample_rows(tab) == ["Mar 1 | 1.0 g"] and south.report() == south_before
+    expect table_rows(tab, ".samples") == ["Mar 1 | 1.0 g | –"] and south.report() == south_before
 
     expect ask_to_undo(tab).contains("1 sample will be lost")
     tab.click("Undo it")
-    expect sample_rows(tab) == first_samples and south.report() == south_before
+    expect table_rows(tab, ".samples") == first_samples and south.report() == south_before
   })
 }

@@ -1,6 +1,5 @@
 // A farm's answers to a weight, which are in deals.stet.
 import calls { Seen }
-import tasks
 import test_tabs { css }
 import extra/data_table { Query }
 import server/scenarios { becomes_true, checkpoint, kill, last_as_reply, start, wait }
@@ -10,8 +9,9 @@ import ./harvests { Standing }
 import ./main { play }
 import ./people
 import ./ponds
-import ./testing/accounts { id_of, invited, joined }
+import ./testing/accounts { id_of, joined, joined_as }
 import ./testing/farms { Cast, asking, cast, own_pond }
+import ./testing/races { winners }
 import ./testing/screens { table_rows }
 import ./testing/values { details_for }
 
@@ -40,7 +40,7 @@ test "a buyer can't settle a harvest at 1 kg without the farm" {
 
 test "a weight awaits the farm, and is final once that farm accepts it" with test_tabs {
   play(() => {
-    (scene, (bea, _)) = (cast(), invited("bea", :buyer))
+    (scene, (bea, _)) = (cast(), joined_as("bea", :buyer))
     id = scene.agree_one_price(0)
     wait(1m)
     since = checkpoint()
@@ -50,8 +50,8 @@ test "a weight awaits the farm, and is final once that farm accepts it" with tes
       == "https://app.example/harvests/{id}"
     row = "North | Mar 1, 2027 | Medium | 1,650 kg | $6.40 average | $10,560.00"
     (office, farm) = (bea.open_tab("/harvests"), scene.farmer.open_tab("/harvests"))
-    expect table_rows(office, 8) == ["ann | {row} | Awaiting the farm"]
-    expect table_rows(farm, 7) == ["{row} | Awaiting the farm"]
+    expect table_rows(office) == ["ann | {row} | Awaiting the farm"]
+    expect table_rows(farm) == ["{row} | Awaiting the farm"]
     expect office.texts(css(".intake li span"))[0] == "Nothing still to come"
 
     accepting = Server.deals.accept(scene.seen())
@@ -65,7 +65,7 @@ test "a weight awaits the farm, and is final once that farm accepts it" with tes
     farm.click("Accept it")
     expect farm.texts(css(".stats dt")) == ["Delivered weight", "Average price", "Delivered total"]
     farm.visit("/harvests?shelf=closed")
-    expect table_rows(farm, 7) == ["{row} | Accepted"]
+    expect table_rows(farm) == ["{row} | Accepted"]
     expect scene.buyer.send(Server.harvests.list(:open, Query {})).total == 0
 
     for _ in 0..2 {
@@ -142,8 +142,8 @@ test "a farm disputes a weight, and accepts the next" with test_tabs {
     farm.type("Reason", "Our scale said 1,650")
     farm.click("Dispute it")
     row = "North | Mar 1, 2027 | Medium | 1 kg | $6.40 average | $6.40 | Disputed"
-    expect table_rows(scene.farmer.open_tab("/harvests"), 7) == [row]
-    expect table_rows(scene.buyer.open_tab("/harvests"), 8) == ["ann | {row}"]
+    expect table_rows(scene.farmer.open_tab("/harvests")) == [row]
+    expect table_rows(scene.buyer.open_tab("/harvests")) == ["ann | {row}"]
 
     wait(336h)
     for side in [copy scene.farmer, copy scene.buyer] {
@@ -193,7 +193,7 @@ test "a farm says that nothing was delivered, and has its price and forecast bac
     expect after.pond == before.pond and after.outlook == before.outlook
 
     office = buyer.open_tab("/harvests")
-    expect table_rows(office, 8)
+    expect table_rows(office)
       == ["ann | North | Mar 1, 2027 | Medium | 1,700 kg | $6.40 | $10,880.00 | Confirmed"]
     expect office.texts(css(".intake li span"))[0] == "1,700 kg for $10,880"
     office.visit("/harvests/{id}")
@@ -243,14 +243,12 @@ test "of a correction and the farm's three answers at once, just one succeeds" {
       scene = cast()
       _ = scene.take_to(:awaiting)
       seen = scene.seen()
-      callers = [copy scene.buyer, copy scene.farmer, copy scene.farmer, copy scene.farmer]
-      racing = [
-        Server.deals.weigh(seen, all_medium(1)),
-        Server.deals.accept(seen),
-        Server.deals.dispute(seen, "Too light"),
-        Server.deals.deny_delivery(seen, "No truck"),
-      ]
-      won = tasks.map_index(4, i => callers[i].post_call(racing[i]).status() < 300)
+      won = winners([
+        scene.buyer.new_call(Server.deals.weigh(seen, all_medium(1))),
+        scene.farmer.new_call(Server.deals.accept(seen)),
+        scene.farmer.new_call(Server.deals.dispute(seen, "Too light")),
+        scene.farmer.new_call(Server.deals.deny_delivery(seen, "No truck")),
+      ])
       Standing { status, statement: landed, .. } = scene.latest().standing
       expect won == [
         status is :awaiting and landed == all_medium(1),
@@ -269,11 +267,10 @@ test "a new crop and a denied delivery at once never leave a price on a crop tha
       scene = cast()
       Cast { farmer: ann, pond_id, .. } = scene
       _ = scene.take_to(:awaiting)
-      racing = [
-        Server.deals.deny_delivery(scene.seen(), "No truck"),
-        Server.ponds.restock(Seen.of(own_pond(ann, pond_id)), details_for("North")),
-      ]
-      won = tasks.map_index(2, i => ann.post_call(racing[i]).status() < 300)
+      won = winners([
+        ann.new_call(Server.deals.deny_delivery(scene.seen(), "No truck")),
+        ann.new_call(Server.ponds.restock(Seen.of(own_pond(ann, pond_id)), details_for("North"))),
+      ])
       expect won[0] != won[1]
     })
   })

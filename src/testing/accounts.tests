@@ -12,7 +12,7 @@ import ../roles { Role }
 // `Server.FILE.NAME(…)` makes the call that the page would. A client's `send` sends it and returns
 // the result, or fails as it would on the page. `post_call` returns the whole reply.
 pub fn joined(name: Str) -> TestClient {
-  if not anyone_may_join { return invited(name).0 }
+  if not anyone_may_join { return joined_as(name, :farmer).0 }
   since = checkpoint()
   _ = post_join(name, none)
   as_user(name).with_login(post_join(name, mailed_code(name, since)))
@@ -39,7 +39,7 @@ pub fn signed_in(name: Str) -> TestClient {
 
 pub fn join_by_form(tab: BrowserTab, name: Str) {
   if not anyone_may_join {
-    _ = invited(name)
+    _ = joined_as(name, :farmer)
     return sign_in_by_form(tab, name, "a-password")
   }
 
@@ -59,11 +59,22 @@ pub fn sign_in_by_form(tab: BrowserTab, name: Str, password: Str) {
   tab.click("Sign in")
 }
 
-// Returns someone whom the admin has invited, and their account's id.
-pub fn invited(name: Str, role: Role = :farmer) -> (TestClient, Text) {
-  (admin, since) = (signed_in("admin"), checkpoint())
-  admin.send(Server.people.invite(name, "{name}@example.com", role))
-  anonymous().send(Server.reset.set_password(mailed_code(name, since), "a-password"))
+// Returns the code in their link.
+pub fn send_invitation(sender: TestClient, name: Str, role: Role) -> Text {
+  since = checkpoint()
+  sender.send(Server.people.invite(name, "{name}@example.com", role))
+  mailed_code(name, since)
+}
+
+// Tries to set a password by the link that has this code, which uses it up.
+pub fn link_works(code: Str) -> Bool {
+  anonymous().post_call(Server.reset.set_password(code, "a-password")).status() == 200
+}
+
+// Returns someone who has accepted the admin's invitation, and their account's id.
+pub fn joined_as(name: Str, role: Role) -> (TestClient, Text) {
+  admin = signed_in("admin")
+  expect link_works(send_invitation(admin, name, role))
   (signed_in(name), id_of(admin, name))
 }
 

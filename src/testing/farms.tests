@@ -3,7 +3,7 @@
 import calls { Edit, ExportCall, Seen }
 import server/scenarios { TestClient }
 import ../../share/crop { Headcount, Sample }
-import ../../share/grades { Grade, three_grades }
+import ../../share/grades { Ladder, three_grades }
 import ../../share/statement { all_medium }
 import ../../share/units { Kilos, Price }
 import ../deals
@@ -18,16 +18,12 @@ import ./values { details_for, facts_with, new_crop }
 
 // ## Prices
 
-pub fn posting(buyer: TestClient, grades: List<Grade>) -> ExportCall<Sheet> {
-  Server.prices.post(Edit.of(buyer.send(Server.prices.to_edit()), Sheet { grades }))
+pub fn posting(buyer: TestClient, ladder: Ladder) -> ExportCall<Sheet> {
+  Server.prices.post(Edit.of(buyer.send(Server.prices.to_edit()), Sheet { grades: ladder.grades }))
 }
 
-// Posts Small, Medium and Large, which start at 0, 15 and 20 g.
-pub fn post_prices(buyer: TestClient, medium: Price = 5, large: Price = 6.5) {
-  var sheet = Sheet { grades: three_grades().grades }
-  sheet.grades[1].price = medium
-  sheet.grades[2].price = large
-  _ = buyer.send(Server.prices.post(Edit.of(buyer.send(Server.prices.to_edit()), sheet)))
+pub fn post_prices(buyer: TestClient, ladder: Ladder = three_grades()) {
+  _ = buyer.send(posting(buyer, ladder))
 }
 
 // ## Ponds

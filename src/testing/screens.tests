@@ -2,12 +2,16 @@
 import test_tabs { BrowserTab, css }
 import ./farms { Cast }
 
-pub fn table_rows(tab: BrowserTab, columns: Size) -> List<Text> {
-  tab.texts(css("tbody td")).chunks(columns).map(row => row.join(" | "))
+// The cells of each row in `place`. One that has no text, such as a button's, is left out.
+pub fn table_cells(tab: BrowserTab, place: Str = "main") -> List<List<Text>> {
+  row_count = tab.count(css("{place} tbody tr"))
+  if row_count == 0 { return [] }
+  cells = tab.texts(css("{place} tbody td"))
+  cells.chunks(cells.size / row_count).map(row => row.filter(cell => not cell.is_empty()))
 }
 
-pub fn statement_lines(tab: BrowserTab, place: Str = ".latest-statement") -> List<Text> {
-  tab.texts(css("{place} .statement tbody td")).chunks(4).map(line => line.join(" | "))
+pub fn table_rows(tab: BrowserTab, place: Str = "main") -> List<Text> {
+  table_cells(tab, place).map(row => row.join(" | "))
 }
 
 // ## A pond's screen

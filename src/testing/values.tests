@@ -1,7 +1,7 @@
 // The dates and the pond that most tests start from. The price list is in share/grades.tests.
 import time
 import ../../share/crop { Estimates, FeedCost, Headcount, Loss, Sample, SampleWeight, Stock }
-import ../../share/grades { Grade, three_grades }
+import ../../share/grades { Grade, Ladder, three_grades }
 import ../forecast { Facts, Forecast, outlook }
 import ../ponds { Details }
 
@@ -39,9 +39,11 @@ pub fn new_crop(alive: Headcount = 200_000) -> Details {
   details
 }
 
-pub fn two_grades() -> List<Grade> {
-  [
-    Grade { id: 8, name: "Little", from: 0, price: 3 },
-    Grade { id: 9, name: "Big", from: 18, price: 4.5 },
-  ]
+pub fn two_grades() -> Ladder {
+  Ladder {
+    grades: [
+      Grade { id: 8, name: "Little", from: 0, price: 3 },
+      Grade { id: 9, name: "Big", from: 18, price: 4.5 },
+    ],
+  }
 }
