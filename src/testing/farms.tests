@@ -1,6 +1,7 @@
 // Sets up prices, ponds and requests, by the calls that the page would make. A helper whose name
 // ends in "ing" only builds a call, for the test to send.
 import calls { Edit, ExportCall, Seen }
+import extra/data_table { Query }
 import server/scenarios { TestClient }
 import ../../share/crop { Headcount, Sample }
 import ../../share/grades { Ladder, three_grades }
@@ -139,4 +140,23 @@ pub fn Cast.take_to(
   }
 
   id
+}
+
+// Makes these requests, in this order:
+//
+//   ann  Pond 10  Mar 15  Large   1,920 kg  $1.00  $1,920  confirmed
+//   Bo   Pond 9   Mar 1   Medium  1,700 kg  $3.00  $5,100  confirmed
+//   ann  Pond 11  Mar 22  Large   2,023 kg                 waiting
+pub fn three_requests() -> Cast {
+  scene = cast()
+  _ = scene.with_pond("Pond 10").take_to(:confirmed, weeks_ahead: 2, prices: [1, 1, 1])
+  _ = scene.with_pond("Pond 9", farmer: joined("Bo")).take_to(:confirmed, prices: [3, 3, 3])
+  _ = scene.with_pond("Pond 11").ask(3)
+  scene
+}
+
+// The numbers of the ponds on the buyer's Open tab, as in "11 9 10".
+pub fn Cast.pond_numbers(self, query: Query) -> Text {
+  listed = @buyer.send(Server.harvests.list(:open, query))
+  listed.rows.map(it => it.terms.pond_name.replace("Pond ", "")).join(" ")
 }

@@ -11,15 +11,15 @@ import ./testing/screens { table_rows }
 
 with scenarios, test_tabs
 
-const first_file: [u8] = embed "../test/one_price_data/state.0"
-const second_file: [u8] = embed "../test/one_price_data/state.1"
+const first_file: [u8] = embed "../test/saved_before_grade_prices/state.0"
+const second_file: [u8] = embed "../test/saved_before_grade_prices/state.1"
 
-fn play_on_one_price_data(scene: fn()) {
+fn play_on_saved_files(scene: fn()) {
   play_with([("data/state.0", first_file), ("data/state.1", second_file)], scene)
 }
 
 test "saved weights and totals don't change" {
-  play_on_one_price_data(() => {
+  play_on_saved_files(() => {
     farm = signed_in("ann").open_tab("/harvests")
     expect table_rows(farm) == [
       "North | Mar 1, 2027 | Medium | 1,700 kg | – | – | Waiting for a price",
@@ -38,7 +38,7 @@ test "saved weights and totals don't change" {
 }
 
 test "a request that was waiting is confirmed with a price for each grade" {
-  play_on_one_price_data(() => {
+  play_on_saved_files(() => {
     office = signed_in("admin").open_tab("/harvests")
     for step in ["North", "Confirm prices", "Confirm"] { office.click(step) }
     expect table_rows(office) == [
@@ -50,7 +50,7 @@ test "a request that was waiting is confirmed with a price for each grade" {
 }
 
 test "a harvest that was confirmed is weighed in its one grade" {
-  play_on_one_price_data(() => {
+  play_on_saved_files(() => {
     office = signed_in("admin").open_tab("/harvests")
     office.click("South")
     expect table_rows(office) == ["Any size | 0.0 g and over | $6.40"]
@@ -64,7 +64,7 @@ test "a harvest that was confirmed is weighed in its one grade" {
 }
 
 test "its week isn't marked, even where the list would mark it" {
-  play_on_one_price_data(() => {
+  play_on_saved_files(() => {
     (buyer, ann) = (signed_in("admin"), signed_in("ann"))
     var moved = copy three_grades().grades
     moved[1].from = 17

@@ -8,8 +8,8 @@ import ./testing/screens { estimates, offers_undo, start_crop, undo_crop }
 
 with scenarios, test_tabs
 
-const first_file: [u8] = embed "../test/restocked_data/state.0"
-const second_file: [u8] = embed "../test/restocked_data/state.1"
+const first_file: [u8] = embed "../test/saved_before_undo/state.0"
+const second_file: [u8] = embed "../test/saved_before_undo/state.1"
 
 test "a crop that an earlier release started opens with no undo, and the next one has it" {
   play_with([("data/state.0", first_file), ("data/state.1", second_file)], () => {

@@ -17,11 +17,11 @@ import ./testing/farms { confirming }
 
 with scenarios
 
-const header: [u8] = embed "../test/earlier_data/state.0"
-const journal: [u8] = embed "../test/earlier_data/state.1"
+const first_file: [u8] = embed "../test/saved_before_answers/state.0"
+const second_file: [u8] = embed "../test/saved_before_answers/state.1"
 
-fn play_on_earlier_data(scene: fn()) {
-  play_with([("data/state.0", header), ("data/state.1", journal)], scene)
+fn play_on_saved_files(scene: fn()) {
+  play_with([("data/state.0", first_file), ("data/state.1", second_file)], scene)
 }
 
 // The first request for the pond with this name.
@@ -37,7 +37,7 @@ fn seen(farm: TestClient, pond_name: Str) -> Seen<harvests.Standing> {
 }
 
 test "a delivery that was already saved awaits the farm, and sends no mail" {
-  play_on_earlier_data(() => {
+  play_on_saved_files(() => {
     since = checkpoint()
     wait(168h)
     (buyer, ann) = (signed_in("admin"), signed_in("ann"))
@@ -57,7 +57,7 @@ test "a delivery that was already saved awaits the farm, and sends no mail" {
 
 // A scene starts on March 1, so the clock has gone back a week since those files were saved.
 test "a request whose farm had already moved on stays expired" {
-  play_on_earlier_data(() => {
+  play_on_saved_files(() => {
     (buyer, ann) = (signed_in("admin"), signed_in("ann"))
     for _ in 0..2 {
       statuses =
