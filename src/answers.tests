@@ -1,10 +1,11 @@
 // A buyer's answers to a request, which are in deals.stet.
-import calls
+import calls { Seen }
 import test_tabs { css }
 import server/scenarios { becomes_true, kill, start, wait }
 import ../share/grades { Grade, Ladder, three_grades }
+import ../share/statement { all_medium }
 import ./deals
-import ./harvests
+import ./harvests { Standing }
 import ./main { play }
 import ./people
 import ./testing/accounts { joined, joined_as, signed_in }
@@ -87,6 +88,24 @@ test "no farmer can answer a request, and nobody can once its week has passed" {
   })
 }
 
+test "a farmer who tries a buyer's step is told the same, whoever's request it is" {
+  play(() => {
+    scene = cast()
+    _ = scene.ask(0)
+    seen = each(scene.seen(), Seen.of(Standing { ..scene.seen().value, id: "missing" }))
+    for farm in [copy scene.farmer, joined("bo")] {
+      for step in [
+        confirming(seen, 9),
+        Server.deals.decline(seen, "No"),
+        Server.deals.weigh(seen, all_medium(1)),
+      ] {
+        expect farm.send(step) fails e
+          and e.message == "Only the packing house's buyers can do that."
+      }
+    }
+  })
+}
+
 test "a farmer who is made a buyer can't price their own request" {
   play(() => {
     (admin, (bo, bo_id)) = (signed_in("admin"), joined_as("bo", :farmer))
@@ -95,7 +114,7 @@ test "a farmer who is made a buyer can't price their own request" {
     _ = admin.send(Server.people.set_role(bo_id, :buyer))
     harvest = bo.send(Server.harvests.one(id))
     expect harvest.actions == [:withdraw]
-    expect bo.send(confirming(calls.Seen.of(harvest.standing), 99)) fails e and e.kind is :forbidden
+    expect bo.send(confirming(Seen.of(harvest.standing), 99)) fails e and e.kind is :forbidden
   })
 }
 

@@ -1,6 +1,7 @@
 // Reads the forecast back from the page. Its sums are worked out in forecast.tests.
 import test_tabs { BrowserTab, css }
 import server/scenarios { becomes_true, wait }
+import ../share/crop { Sample }
 import ../share/units
 import ./main { play }
 import ./ponds
@@ -71,6 +72,36 @@ test "the key figures give the growth, the next grade and the losses that waitin
   })
 }
 
+// Opens a pond that's like North, but for its samples.
+fn open_pond_with(taken: [Sample]) -> BrowserTab {
+  ann = cast().farmer
+  id = ann.send(Server.ponds.add(details_for("South")))
+  for it in taken { add_sample(ann, id, it) }
+  ann.open_tab("/ponds/{id}")
+}
+
+test "fast growth between close samples has both cautions" {
+  play(() => {
+    tab = open_pond_with([sample(-1, 15), sample(1, 17)])
+    expect tab.texts(css(".key-figures dd"))[..3]
+      == ["7.0 g a week", "From Feb 27 to Mar 1", "Around Mar 4"]
+    expect tab.texts(css(".alert")) == [
+      "The samples are only a few days apart, so the growth is a rough guess.",
+      "That's unusually fast growth. Check the samples for a slip.",
+    ]
+  })
+}
+
+test "shrimp that haven't grown have one caution, no next grade and no break-even figure" {
+  play(() => {
+    tab = open_pond_with([sample(-6, 17), sample(1, 16.5)])
+    expect tab.texts(css(".alert")) == ["The samples show no growth, so the forecast assumes none."]
+    expect tab.texts(css(".key-figures dd"))
+      == ["0.0 g a week", "From Feb 22 to Mar 1", "Not in sight", "They stay in Medium"]
+    expect tab.is_visible("Harvest this week") and tab.texts(css(".tag .wide-only"))[0] == "$8,250"
+  })
+}
+
 test "the chart fits a phone, with shorter amounts" {
   play(() => {
     tab = open_pond()
@@ -124,6 +155,16 @@ test "advice for a marked week names the best unmarked one, until a week is conf
     _ = scene.agree_graded_prices(2)
     tab.reload()
     expect not tab.screen().contains("That's close to the edge")
+  })
+}
+
+test "the best unmarked week may be this one" {
+  play(() => {
+    tab = open_pond(details_for("North", daily_feed: 250))
+    expect tab.is_visible("Wait until Mar 15 for $480 more")
+    expect tab.is_visible(
+      "That's close to the edge. The best week that isn't is this week, at $8,500."
+    )
   })
 }
 

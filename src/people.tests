@@ -1,9 +1,12 @@
-import test_tabs
+import test_tabs { css }
 import server/scenarios { anonymous, checkpoint }
+import ./account
 import ./main { play }
 import ./people
 import ./reset
-import ./testing/accounts { id_of, joined_as, mailed_code, signed_in }
+import ./testing/accounts {
+  id_of, joined, joined_as, link_works, mailed_code, send_invitation, signed_in,
+}
 
 test "an admin invites someone as a buyer, demotes them, and disables them"
     with scenarios, test_tabs {
@@ -22,6 +25,20 @@ test "an admin invites someone as a buyer, demotes them, and disables them"
     expect ann.send(Server.people.list()) fails e and e.kind is :forbidden
     for step in ["Change ann@example.com", "Disable"] { office.click(step) }
     expect ann.send(Server.people.list()) fails e and e.kind is :signed_out
+  })
+}
+
+test "a buyer withdraws one farm's invitation, which frees its address" with scenarios, test_tabs {
+  play(() => {
+    (bea, _) = joined_as("bea", :buyer)
+    [eves_code, _] =
+      ["eve", "flo"].map(name => send_invitation(bea, name, :farmer)) else panic("there are two")
+    office = bea.open_tab("/people")
+    for step in ["Change eve@example.com", "Withdraw the invitation"] { office.click(step) }
+    expect office.texts(css(".list small"))
+      == ["admin@example.com", "bea@example.com", "flo@example.com"]
+    expect not link_works(eves_code)
+    expect not joined("eve").send(Server.account.me()).is_buyer
   })
 }
 

@@ -2,10 +2,12 @@ import test_tabs { BrowserTab, css }
 import server/scenarios { anonymous }
 import ../share/units { Money, Percent }
 import ./main { play }
+import ./people
 import ./samples
-import ./testing/accounts { joined, signed_in }
+import ./testing/accounts { id_of, joined, signed_in }
 import ./testing/farms { Cast, add_sample, add_sampled_pond, cast, own_pond }
-import ./testing/values { details_for, march, sample }
+import ./testing/screens { open_north }
+import ./testing/values { details_for, march, new_crop, sample }
 
 test "nobody else can open, edit or remove a farm's pond" with scenarios {
   play(() => {
@@ -43,6 +45,20 @@ test "a screen that's out of date can't overwrite or remove a pond" with scenari
   })
 }
 
+test "nor can it restock or remove a new crop that looks the same" with scenarios {
+  play(() => {
+    scene = cast()
+    seen = scene.report().pond
+    scene.retype_crop()
+    before = scene.report()
+    expect before.pond.details == seen.details and before.pond.samples == seen.samples
+    stale =
+      each(Server.ponds.restock(Seen.of(seen), new_crop()), Server.ponds.remove(Seen.of(seen)))
+    expect scene.farmer.send(stale) fails e and e.code == "changed_elsewhere"
+    expect scene.report() == before
+  })
+}
+
 test "a farm's list has only its own ponds, and a buyer has none" with scenarios {
   play(() => {
     (ann, bo, admin) = (joined("ann"), joined("bo"), signed_in("admin"))
@@ -54,6 +70,18 @@ test "a farm's list has only its own ponds, and a buyer has none" with scenarios
     expect admin.send(Server.ponds.list()) fails e and e.kind is :forbidden
     expect admin.send(Server.ponds.add(details_for("West"))) fails e and e.kind is :forbidden
     expect anonymous().send(Server.ponds.list()) fails e and e.kind is :signed_out
+  })
+}
+
+test "a farmer who is made a buyer can't open their ponds until they're a farmer again"
+    with scenarios, test_tabs {
+  play(() => {
+    scene = cast()
+    (before, ann_id) = (scene.farmer.send(Server.ponds.list()), id_of(scene.buyer, "ann"))
+    _ = scene.buyer.send(Server.people.set_role(ann_id, :buyer))
+    expect open_north(scene).is_visible("Ponds are private to the farms that have them.")
+    _ = scene.buyer.send(Server.people.set_role(ann_id, :farmer))
+    expect scene.farmer.send(Server.ponds.list()) == before
   })
 }
 

@@ -12,7 +12,7 @@ import ./ponds
 import ./testing/accounts { id_of, joined, joined_as }
 import ./testing/farms { Cast, asking, cast, own_pond }
 import ./testing/races { winners }
-import ./testing/screens { table_rows }
+import ./testing/screens { open_north, table_rows }
 import ./testing/values { details_for }
 
 with scenarios
@@ -170,6 +170,25 @@ test "a farm disputes a weight, and accepts the next" with test_tabs {
       "Weighed at 1,650 kg by Admin",
       "Accepted at 1,650 kg by ann",
     ]
+  })
+}
+
+test "a pond says that a request has expired, and that the next is disputed and then delivered"
+    with test_tabs {
+  play(() => {
+    scene = cast()
+    _ = scene.ask(0)
+    wait(168h)
+    tab = open_north(scene)
+    expect tab.is_visible("There was no answer before the week of Mar 1 ended. You can ask again.")
+
+    _ = scene.take_to(:disputed)
+    tab.reload()
+    expect tab.screen().contains("You disputed 1,650 kg for $10,560.00, an average of $6.40 a kg.")
+    expect tab.screen().contains("If nothing was delivered, say so before you start a new one.")
+    scene.farmer.send(Server.deals.accept(scene.seen()))
+    tab.reload()
+    expect tab.screen().contains("This crop has been delivered.")
   })
 }
 
