@@ -6,7 +6,9 @@ import ./main { play }
 import ./ponds
 import ./samples
 import ./testing/accounts { joined }
-import ./testing/farms { Cast, add_sampled_pond, asking, cast, confirming, own_pond, post_prices, projection_of }
+import ./testing/farms {
+  Cast, add_sampled_pond, asking, cast, confirming, own_pond, post_prices, projection_of,
+}
 import ./testing/races { race }
 import ./testing/values { details_for, march, sample }
 

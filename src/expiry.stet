@@ -4,6 +4,7 @@ import server/backend { User }
 import server/private_rows { Private }
 import server/rules
 import ./request { Request }
+import ./rules/lookups { is_left_behind }
 import ./state { database, State }
 
 // Call this when the farm removes a pond, restocks it, undoes its crop or requests that again,
@@ -37,7 +38,7 @@ pub fn catch_up() {
   ids = saved.requests
     .all_with_key(it => it.is_settled, false)
     .keys()
-    .filter(id => saved.is_left_behind(id))
+    .filter(id => is_left_behind(saved, id))
   for some_ids in ids.chunks(1_000) {
     database.change(rules.no_caller(), (db, _) => expire_left_behind(edit db, some_ids))
   }
@@ -47,7 +48,7 @@ fn expire_left_behind(edit db: State, ids: [Text]) {
   claim identical(db, State { ..old db, requests: db.requests })
   claim every id: Text {
     identical(db.requests.row(id), (old db).requests.row(id))
-      or ((old db).is_left_behind(id) and expired_if_waiting(old db, db, id))
+      or (is_left_behind(old db, id) and expired_if_waiting(old db, db, id))
   }
 
   was = copy db
@@ -55,10 +56,10 @@ fn expire_left_behind(edit db: State, ids: [Text]) {
     invariant identical(db, State { ..was, requests: db.requests })
     invariant every other: Text {
       identical(db.requests.row(other), was.requests.row(other))
-        or (was.is_left_behind(other) and expired_if_waiting(was, db, other))
+        or (is_left_behind(was, other) and expired_if_waiting(was, db, other))
     }
 
-    if was.is_left_behind(id) { save_as_expired(edit db, id) }
+    if is_left_behind(was, id) { save_as_expired(edit db, id) }
   }
 }
 

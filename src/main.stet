@@ -19,6 +19,7 @@ import ./people
 import ./ponds
 import ./privacy
 import ./routes
+import ./rules/lookups
 import ./samples
 import ./state { database }
 
@@ -28,7 +29,7 @@ claim never uses private_rows.read_as except [
   access.read_request,
   access.is_in_pond,
   expiry.save_as_expired,
-  state.State.is_left_behind,
+  lookups.is_left_behind,
   state.State.rules,
 ]
 

@@ -7,7 +7,9 @@ import ./request { Status }
 import ./intake
 import ./harvests
 import ./testing/farms { cast, list_prices }
-import ./testing/screens { ask_to_undo, estimates, offers_undo, open_north, start_crop, table_rows, undo_crop }
+import ./testing/screens {
+  ask_to_undo, estimates, offers_undo, open_north, start_crop, table_rows, undo_crop,
+}
 
 with scenarios, test_tabs
 
