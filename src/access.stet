@@ -243,6 +243,12 @@ pub fn situation(
   }
 }
 
+// The situation of a request for the crop that's in the user's own pond. It needs no lookup, since
+// that crop is there, and a farm that's disabled can't sign in.
+pub fn situation_in_own_pond(today: time.Date) -> Situation {
+  Situation { today, is_own_crop_in_pond: true, is_farm_disabled: false }
+}
+
 pub fn actions(user: User, found: FarmRequest, current: Situation) -> List<Action> {
   Action.all.filter(action => refusal(user, found, action, current) is none)
 }

@@ -15,8 +15,8 @@ import ./forecast { Projection }
 import ./growth { recent_growth }
 import ./harvests { Standing }
 import ./notices
-import ./ponds
 import ./prices
+import ./reports
 import ./request { is_open_in, Note, Reason, Request, Status, Step, Terms }
 import ./state { Pond, State }
 
@@ -99,7 +99,7 @@ fn terms_for(
     result.farm_email == farm_email and are_terms_of(result, pond, seen.value)
   }
 
-  :ready(ready) = forecast.outlook(ponds.facts_of(db, pond, today))
+  :ready(ready) = forecast.outlook(reports.facts_of(db, pond, today))
     else fail calls.invalid("This pond has no forecast, so a harvest can't be requested yet.")
   week = ready.weeks.first_where(it => it.projection.week == seen.value.week)
     else fail calls.invalid("That week has passed, or is too far ahead. Choose another.")

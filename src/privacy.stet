@@ -10,8 +10,9 @@ import ../share/shelf { Shelf }
 import ./account { Me }
 import ./harvests { Harvest }
 import ./intake { IntakeWeek }
-import ./ponds { Farm, PondReport }
+import ./ponds
 import ./prices { Prices, Sheet }
+import ./reports { Farm, PondReport }
 import ./state { Pond, State }
 
 // Every query that takes the State or gets it from `database`, with its parameters. Add a case for

@@ -1,4 +1,4 @@
-// Undoing a new crop, which is in ponds.stet.
+// Undoing a new crop, which is in crops.stet.
 import calls { Edit, Seen }
 import server/scenarios { checkpoint, kill, start, wait }
 import ./deals

@@ -1,7 +1,7 @@
 // A forecast in a farmer's words.
 import time
 import ../../src/forecast { Forecast }
-import ../../src/ponds { PondReport }
+import ../../src/reports { PondReport }
 import ./format
 
 // What to do next, in a few words.

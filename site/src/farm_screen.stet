@@ -1,7 +1,8 @@
 // A farmer's first screen, with a card for each pond.
 import icons { Icon }
 import locale
-import ../../src/ponds { PondReport }
+import ../../src/ponds
+import ../../src/reports { PondReport }
 import ./advice
 import ./format
 import ./layout { Shell }

@@ -1,7 +1,7 @@
 // The top of a pond's screen, which says when to harvest.
 import icons { Icon }
 import ../../src/forecast { Forecast }
-import ../../src/ponds { PondReport }
+import ../../src/reports { PondReport }
 import ./advice
 import ./ask_dialog { AskDialog }
 import ./format

@@ -7,7 +7,8 @@ import time
 import widgets/dialog
 import widgets/menus
 import ../../share/crop { Sample }
-import ../../src/ponds { OwnPond, UndoOffer }
+import ../../src/crops { UndoOffer }
+import ../../src/ponds { OwnPond }
 import ./forecast_panel { ForecastPanel }
 import ./format
 import ./harvest_banner { HarvestBanner }

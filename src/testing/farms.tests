@@ -10,8 +10,9 @@ import ../../share/units { Kilos, Price }
 import ../deals
 import ../forecast { Projection }
 import ../harvests { Harvest, Standing }
-import ../ponds { Details, OwnPond, PondReport }
+import ../ponds { Details, OwnPond }
 import ../prices { Sheet }
+import ../reports { PondReport }
 import ../request { Status }
 import ../samples
 import ./accounts { joined, signed_in }
