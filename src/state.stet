@@ -11,7 +11,6 @@ import ./request { Request }
 import ./roles { Role }
 import ./rules/lookups { inside }
 import ./rules/pond_rules
-import ./rules/price_rules
 import ./rules/request_rules
 
 // A form shows the message that follows each `where`.
@@ -91,22 +90,36 @@ pub State is saved_state.Stored {
   keeps_jobs = true
   staff_role = Role.buyer.rank()  // The lowest rank for an export that takes `Staff`.
 
-  // This runs after every change, whichever mutation, job or sign-up made it. Each function that it
-  // calls is in src/rules/, and is named for the rule of NOTES.md that it guards.
+  // This runs after every change, whichever mutation, job or sign-up made it. The rules for ponds
+  // and requests are in src/rules/, where each function is named for its rule in NOTES.md.
   //
-  // The rules there each end in two lines. `keeps_rule` tests the rule as the server runs, and
-  // nothing is saved if it's broken. `proved require` never runs, but has `stet prove` show that no
-  // change could break it.
+  // A rule ends in two lines. `keeps_rule` tests it as the server runs, and nothing is saved if
+  // it's broken. `proved require` never runs, but has `stet prove` show that no change could break
+  // it. Stet only passes those in src/rules/ on to each change while this function has one too.
   fn rules(before: State, after: State, edit tx: saved_state.Tx) {
     // A new table won't compile until it's listed here. Give it a rule too.
-    State { names, price_lists: _, ponds: _, requests: _ } = after
+    State { names, price_lists, ponds: _, requests: _ } = after
 
     // This one is only tested as the server runs.
     only_own_name = names.all_changes(before.names, (member_id, _, _) => member_id == tx.user_id)
     is_buyer = tx.role >= Role.buyer.rank()
     tx.guard_rule("only a buyer can set someone else's name", only_own_name or is_buyer)
 
-    price_rules.price_lists(before, after, edit tx)
+    // Price lists
+    only_buyers_post = is_buyer or price_lists.all_changes(before.price_lists, (_, _, _) => false)
+    kept_only_buyers_post = tx.keeps_rule("only a buyer posts prices", only_buyers_post)
+    proved require kept_only_buyers_post
+
+    lists_stay = price_lists.all_old_rows(before.price_lists, _ => false)
+    kept_lists_stay = tx.keeps_rule("a posted price list is never rewritten", lists_stay)
+    proved require kept_lists_stay
+
+    is_next = price_lists.all_changes(before.price_lists, (number, _, _) => {
+      before.price_lists.size() < number <= price_lists.size()
+    })
+
+    kept_is_next = tx.keeps_rule("a new price list takes the next number", is_next)
+    proved require kept_is_next
 
     pond_rules.roles(before, after, edit tx)
     pond_rules.one_sale(before, after, edit tx)
