@@ -5,6 +5,10 @@ import ./units { Grams, Money, Percent }
 pub type PondName = Text
   where not it.is_blank() and it.char_count() <= 40, "Enter a name of up to 40 characters."
 
+// A pond's crops are numbered from 1, and no number is used twice. That tells a crop from another
+// that looks the same.
+pub type CropNumber = distinct Int
+
 pub type SampleWeight = Grams where 0.1 <= it <= 200, "Enter a weight from 0.1 to 200 grams."
 pub type Headcount = Int where 0 <= it <= 100_000_000, "Enter a number from 0 to 100,000,000."
 pub type Loss = Percent where 0 <= it <= 100, "Enter a percentage from 0 to 100."

@@ -5,6 +5,7 @@ import time
 import server/backend { User }
 import server/members { Members }
 import server/private_rows { Private }
+import ../share/crop { CropNumber }
 import ./calendar { day_number, monday_number }
 import ./request { is_open_in, Request, Status }
 import ./roles { Role }
@@ -123,7 +124,7 @@ pub fn weighed_ids(db: State, user: User, monday: time.Date) -> List<Text> {
 }
 
 // The user's request that's confirmed or weighed for one of their crops.
-pub fn sale(db: State, user: User, pond_id: Str, crop: Int) -> FarmRequest? {
+pub fn sale(db: State, user: User, pond_id: Str, crop: CropNumber) -> FarmRequest? {
   claim if result is some(found) {
     db.crop_request(found.id, user.id, pond_id, crop) is some(saved)
       and identical(saved, found.request)
@@ -144,7 +145,7 @@ pub fn open_request(
   db: State,
   user: User,
   pond_id: Str,
-  crop: Int,
+  crop: CropNumber,
   today: time.Date,
 ) -> FarmRequest? {
   claim if result is some(found) {
@@ -180,7 +181,7 @@ fn if_open(
   user: User,
   id: Str,
   pond_id: Str,
-  crop: Int,
+  crop: CropNumber,
   today: time.Date,
 ) -> FarmRequest? {
   claim (result is not none)
@@ -194,7 +195,7 @@ fn if_open(
 }
 
 // The user's latest request for one of their crops.
-pub fn latest_request(db: State, user: User, pond_id: Str, crop: Int) -> FarmRequest? {
+pub fn latest_request(db: State, user: User, pond_id: Str, crop: CropNumber) -> FarmRequest? {
   newest_first = db.requests.all_with_key(it => it.crop, (pond_id, crop)).reversed()
   id = try newest_first.limit(1).keys().first()
   found = try find_request(db, user, id)

@@ -4,6 +4,7 @@ import time
 import server/backend { Now, ServerZone, Tx, User }
 import server/members { Members }
 import server/private_rows { Private }
+import ../share/crop { CropNumber }
 import ../share/grades { Grade, Ladder }
 import ../share/statement { Statement }
 import ../share/units { Kilos, Price }
@@ -126,7 +127,7 @@ spec fn may_ask(db: State, user: User, pond_id: Str, offer: Projection, today: t
     and may_offer(db, pond, offer, today)
 }
 
-spec fn is_free(db: State, farm_id: Str, pond_id: Str, crop: Int, today: time.Date) -> Bool {
+spec fn is_free(db: State, farm_id: Str, pond_id: Str, crop: CropNumber, today: time.Date) -> Bool {
   opaque
 
   every id: Text {

@@ -3,13 +3,14 @@
 import server/backend { User }
 import server/private_rows { Private }
 import server/rules
+import ../share/crop { CropNumber }
 import ./request { Request }
 import ./rules/lookups { is_left_behind }
 import ./state { database, State }
 
 // Call this when the farm removes a pond, restocks it, undoes its crop or requests that again,
 // after checking that none of the crop's requests is open today.
-pub fn move_on(edit db: State, user: User, pond_id: Str, crop: Int) {
+pub fn move_on(edit db: State, user: User, pond_id: Str, crop: CropNumber) {
   claim identical(db, State { ..old db, requests: db.requests })
   claim every id: Text { has_moved_on(old db, db, id, user.id, pond_id, crop) }
 
@@ -82,7 +83,7 @@ pub spec fn has_moved_on(
   id: Str,
   farm_id: Str,
   pond_id: Str,
-  crop: Int,
+  crop: CropNumber,
 ) -> Bool {
   if was.crop_request(id, farm_id, pond_id, crop) is not none {
     expired_if_waiting(was, now, id)

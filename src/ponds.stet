@@ -6,7 +6,7 @@ import time
 import unicode
 import server/backend { Now, ServerZone, Tx, User }
 import server/private_rows { Private }
-import ../share/crop { Estimates, PondName, Sample }
+import ../share/crop { CropNumber, Estimates, PondName, Sample }
 import ./access
 import ./calendar { local_date }
 import ./crops { is_unexpected, may_undo, saves_only_expiry, UndoOffer }
@@ -19,8 +19,7 @@ const max_ponds = 200
 // What the form for a pond has.
 pub data Details { name: PondName, estimates: Estimates }
 
-// `crop` is its crop's number, which tells that from one that looks the same.
-pub data OwnPond { key id: Text, crop: Int, details: Details, samples: List<Sample> }
+pub data OwnPond { key id: Text, crop: CropNumber, details: Details, samples: List<Sample> }
 
 fn details_of(pond: Pond) -> Details { Details { name: pond.name, estimates: pond.estimates } }
 

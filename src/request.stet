@@ -1,7 +1,7 @@
 // A farmer's request to harvest in a certain week, and what becomes of it.
 import time
 import server/store
-import ../share/crop { Sample }
+import ../share/crop { CropNumber, Sample }
 import ../share/grades { Grade, Ladder }
 import ../share/statement { Statement }
 import ../share/units { Kilos, Money, Price }
@@ -73,10 +73,10 @@ pub Step is store.Row {
   }
 }
 
-// A pond's crops are numbered from 1. `confirmed` has the grades that the harvest is paid by.
+// `confirmed` has the grades that the harvest is paid by.
 pub data Request {
   pond_id: Text,
-  crop: Int,
+  crop: CropNumber,
   terms: Terms,
   status: Status = :waiting,
   confirmed: Ladder? = none,
@@ -89,7 +89,7 @@ pub Request is store.Row {
   fn upgrade(take old: RequestV1) -> Request {
     Request {
       pond_id: old.pond_id,
-      crop: old.crop,
+      crop: CropNumber(old.crop),
       terms: old.terms,
       status: old.status,
       confirmed: old.price.map(any_size),

@@ -2,7 +2,7 @@
 // screen when the farmer began, since another may have taken its place.
 import calls { Seen }
 import server/backend { Now, ServerZone, User }
-import ../share/crop { Sample }
+import ../share/crop { CropNumber, Sample }
 import ./access
 import ./calendar
 import ./ponds
@@ -15,7 +15,7 @@ export mutation add(
   now: Now,
   zone: ServerZone,
   pond_id: Text,
-  crop: Seen<Int>,
+  crop: Seen<CropNumber>,
   sample: Sample,
 ) {
   claim db.differs_only_in_ponds(old db)
@@ -39,7 +39,7 @@ export mutation remove(
   user: User,
   edit db: State,
   pond_id: Text,
-  crop: Seen<Int>,
+  crop: Seen<CropNumber>,
   seen: Seen<Sample>,
 ) {
   claim db.differs_only_in_ponds(old db)
@@ -57,7 +57,13 @@ export mutation remove(
 }
 
 // This crop is the one in the pond, and no pond has changed but for that crop's samples.
-spec fn changes_only_crop(was: State, now: State, farm_id: Text, pond_id: Text, crop: Int) -> Bool {
+spec fn changes_only_crop(
+  was: State,
+  now: State,
+  farm_id: Text,
+  pond_id: Text,
+  crop: CropNumber,
+) -> Bool {
   before = was.pond(farm_id, pond_id) else return false
   after = now.pond(farm_id, pond_id) else return false
   before.crop == crop

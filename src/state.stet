@@ -5,7 +5,7 @@ import server/members
 import server/private_rows { Private }
 import server/saved_state
 import server/store
-import ../share/crop { Estimates, PondName, Samples }
+import ../share/crop { CropNumber, Estimates, PondName, Samples }
 import ../share/grades { Ladder }
 import ./request { Request }
 import ./roles { Role }
@@ -24,22 +24,27 @@ pub data PriceList { ladder: Ladder, posted_at: Moment } where ladder.rises_at_e
 pub data Pond {
   name: PondName,
   estimates: Estimates,
-  crop: Int = 1,
+  crop: CropNumber = 1,
   samples: Samples = [],
   earlier: EarlierCrop? = none,
-  last_undone: Int = 0,
+  last_undone: CropNumber = 0,
 } where earlier is none or ((earlier?.crop else 0) < crop and last_undone < crop)
 
 // What a pond had just before a new crop was started in it.
-pub data EarlierCrop { crop: Int, estimates: Estimates, samples: Samples, replaced_on: time.Date }
+pub data EarlierCrop {
+  crop: CropNumber,
+  estimates: Estimates,
+  samples: Samples,
+  replaced_on: time.Date,
+}
 
 pub data RequestIndexes {
   farm: store.Index<Text>,
   is_settled: store.Index<Bool>,
   weighed_week: store.Index<time.Date>,
-  crop: store.Index<(Text, Int)>,
-  open_crop: store.Index<(Text, Int)>,
-  sold_crop: store.Index<(Text, Int)>,
+  crop: store.Index<(Text, CropNumber)>,
+  open_crop: store.Index<(Text, CropNumber)>,
+  sold_crop: store.Index<(Text, CropNumber)>,
 }
 
 pub RequestIndexes is store.Indexes<Text, Private<Request>> {
@@ -148,7 +153,13 @@ pub spec fn State.differs_only_in_ponds(self, was: State) -> Bool {
 }
 
 // The request with this id, if it's this farm's and for this crop.
-pub spec fn State.crop_request(self, id: Str, farm_id: Str, pond_id: Str, crop: Int) -> Request? {
+pub spec fn State.crop_request(
+  self,
+  id: Str,
+  farm_id: Str,
+  pond_id: Str,
+  crop: CropNumber,
+) -> Request? {
   saved = @request(id) else return none
   is_for_crop = saved.pond_id == pond_id and saved.crop == crop
   if @requests.row(id)?.owner == farm_id and is_for_crop { saved } else { none }

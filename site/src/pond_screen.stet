@@ -6,7 +6,7 @@ import router
 import time
 import widgets/dialog
 import widgets/menus
-import ../../share/crop { Sample }
+import ../../share/crop { CropNumber, Sample }
 import ../../src/crops { UndoOffer }
 import ../../src/ponds { OwnPond }
 import ./forecast_panel { ForecastPanel }
@@ -21,7 +21,7 @@ view PondScreen(id: Text) at "/ponds/{id}" in Shell {
   live pond = @report.pond
   live is_harvested = @report.outlook is :harvested
   var is_restocking = false
-  var removing: (Int, Sample)? = none  // with the crop that it was shown in
+  var removing: (CropNumber, Sample)? = none  // with the crop that it was shown in
 
   <title>{@pond.details.name}</title>
   <header>

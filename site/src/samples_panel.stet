@@ -6,7 +6,7 @@ import icons { Icon }
 import time
 import extra/data_table
 import widgets/dialog
-import ../../share/crop { Sample }
+import ../../share/crop { CropNumber, Sample }
 import ../../share/units { Grams }
 import ../../src/ponds { OwnPond }
 import ../../src/samples
@@ -16,7 +16,7 @@ import ./layout { Field }
 pub view SamplesPanel(pond: OwnPond, today: time.Date, on.remove: Sample) {
   // The crop that was shown when the farmer began to enter this sample. The form has it as its key,
   // so that a reload doesn't put one crop's typing back for another.
-  var begun_in: Int? = none
+  var begun_in: CropNumber? = none
   var refusal: Text? = none
   live crop = @begun_in else pond.crop
 
@@ -110,7 +110,7 @@ view RemoveButton(sample: Sample, on.click) {
 fn removal_label(sample: Sample) -> Text { "Remove the sample of {format.day(sample.day)}" }
 
 // A change of crop may take the sample's row away, and `dialog.confirm` would then go with it.
-pub view RemoveSampleDialog(pond_id: Str, crop: Int, sample: Sample, on.close) {
+pub view RemoveSampleDialog(pond_id: Str, crop: CropNumber, sample: Sample, on.close) {
   live question = "{removal_label(sample)}?"
 
   <dialog.AlertDialog aria-label={@question} on.close={on.close()}>

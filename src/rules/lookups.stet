@@ -2,6 +2,7 @@
 // them, since a mistake there would then be in the rules too.
 import time
 import server/private_rows { Private }
+import ../../share/crop { CropNumber }
 import ../calendar { day_number, monday_number_at }
 import ../request { is_open_in, Request }
 import ../state { Pond, State }
@@ -23,7 +24,13 @@ pub proof fn rules_see_every_pond(owner: Text, saved: Pond) {
 }
 
 // The id of a request for this crop that's open in every time zone.
-pub fn surely_open_request(db: State, farm_id: Str, pond_id: Str, crop: Int, at: Moment) -> Text? {
+pub fn surely_open_request(
+  db: State,
+  farm_id: Str,
+  pond_id: Str,
+  crop: CropNumber,
+  at: Moment,
+) -> Text? {
   claim if result is some(id) {
     is_open_in(db.crop_request(id, farm_id, pond_id, crop), monday_number_at(at + 14h))
   }
@@ -55,7 +62,13 @@ pub fn surely_open_request(db: State, farm_id: Str, pond_id: Str, crop: Int, at:
 }
 
 // Whether a request for this crop is saved as waiting or confirmed, however long ago its week was.
-pub fn has_open_request(db: State, farm_id: Str, pond_id: Str, crop: Int, except: Text?) -> Bool {
+pub fn has_open_request(
+  db: State,
+  farm_id: Str,
+  pond_id: Str,
+  crop: CropNumber,
+  except: Text?,
+) -> Bool {
   claim result == any id: Text {
     id != except and db.crop_request(id, farm_id, pond_id, crop)?.status.is_open() == true
   }
@@ -70,7 +83,7 @@ pub fn has_open_request(db: State, farm_id: Str, pond_id: Str, crop: Int, except
 }
 
 // The id of the request that has a weight for this crop, whether or not the farm has accepted it.
-pub fn weighed_request(db: State, farm_id: Str, pond_id: Str, crop: Int) -> Text? {
+pub fn weighed_request(db: State, farm_id: Str, pond_id: Str, crop: CropNumber) -> Text? {
   claim every id: Text {
     (result == id) == (db.crop_request(id, farm_id, pond_id, crop)?.status.has_weight == true)
   }

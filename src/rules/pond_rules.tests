@@ -1,4 +1,5 @@
 import server/private_rows { Private }
+import ../../share/crop { CropNumber }
 import ../request { Request, Status }
 import ../state { EarlierCrop }
 import ../testing/rule_breaking {
@@ -90,7 +91,7 @@ test "a crop that has a weight isn't edited" {
 }
 
 test "an undo never takes away a crop that's waiting, confirmed or weighed" {
-  (status, crop) = (each(Status.all), each(1, 2))
+  (status, crop) = (each(Status.all), each(CropNumber(1), 2))
   var before = sample_state(status)
   before.ponds.put(north, stocked(2, 2))
   before.requests.put("first", Private("ann", Request {

@@ -1,6 +1,7 @@
 import server/members
 import server/private_rows { Private }
 import server/saved_state
+import ../../share/crop { CropNumber }
 import ../../share/grades { Grade, Ladder, three_grades }
 import ../../share/statement { Statement, all_medium }
 import ../forecast { Facts }
@@ -289,7 +290,7 @@ test "each kilogram has a confirmed grade or a reason" {
 // The rule that's broken if Ann asks for this crop of her pond, when her first request has this
 // status.
 fn broken_by_asking(
-  crop: Int,
+  crop: CropNumber,
   status: Status,
   at: Moment = monday_morning,
   saves_expiry: Bool = false,

@@ -2,7 +2,7 @@
 // else would notice if a rule were weakened or removed.
 import server/private_rows { Private }
 import server/saved_state
-import ../../share/crop { PondName }
+import ../../share/crop { CropNumber, PondName }
 import ../../share/grades { three_grades }
 import ../../share/statement { all_medium }
 import ../../share/units { Price }
@@ -39,13 +39,13 @@ pub fn first_crop() -> EarlierCrop {
 
 // Ann's pond with this crop, and this many of the first crop's samples. A later crop has replaced
 // the first.
-pub fn pond_with(crop: Int, sample_count: Size) -> Pond {
+pub fn pond_with(crop: CropNumber, sample_count: Size) -> Pond {
   Facts { estimates, samples, .. } = facts_with()
   earlier = if crop > 1 { some(first_crop()) } else { none }
   Pond { name: "North", estimates, crop, samples: samples[..sample_count], earlier }
 }
 
-pub fn stocked(crop: Int, sample_count: Size) -> Private<Pond> {
+pub fn stocked(crop: CropNumber, sample_count: Size) -> Private<Pond> {
   Private("ann", pond_with(crop, sample_count))
 }
 
