@@ -225,6 +225,8 @@ pub fn own_pond_id(user: User, found: FarmRequest) -> Text? {
   if found.farm_id == user.id { found.request.pond_id } else { none }
 }
 
+// ## Steps
+
 pub type Action = withdraw | decline | call_off | confirm | weigh | deny_delivery | dispute | accept
 
 // What a step depends on, apart from the user and the request itself.
@@ -250,33 +252,108 @@ pub fn situation_in_own_pond(today: time.Date) -> Situation {
   Situation { today, is_own_crop_in_pond: true, is_farm_disabled: false }
 }
 
+// The request with this id, if the user may take this step in it today. All that deals.stet
+// checks after this is what was entered, and that the screen wasn't out of date.
+pub fn request_for_step(
+  db: State,
+  accounts: Members,
+  user: User,
+  id: Str,
+  action: Action,
+  today: time.Date,
+) -> FarmRequest {
+  // This comes first so that a farmer is told that the step is a buyer's, whatever id they send.
+  if action is :confirm | :decline | :weigh { check_buyer(user) }
+  found = request(db, user, id)
+  if refusal(user, found, action, situation(db, accounts, user, found, today)) is some(reason) {
+    fail calls.forbidden(reason)
+  }
+
+  // A request expires when its crop goes, so no buyer should get this. The proof of the store's
+  // rule needs it, and it can't be in `refusal`, since a buyer's page mustn't depend on a pond.
+  if action is :confirm and not is_in_pond(db, found) {
+    fail calls.forbidden("That crop is no longer in its pond.")
+  }
+
+  found
+}
+
+// The steps that the page offers.
 pub fn actions(user: User, found: FarmRequest, current: Situation) -> List<Action> {
   Action.all.filter(action => refusal(user, found, action, current) is none)
+}
+
+// Whether the request would be waiting for a price, if its farm weren't disabled.
+pub fn is_on_hold(found: FarmRequest, current: Situation) -> Bool {
+  found.request.status_on(current.today) is :waiting and current.is_farm_disabled
 }
 
 // Where a request's week is, compared with today.
 type Timing = ahead | this_week | past
 
-// Returns why the user may not do this, or none if they may. The page is sent the same answers, so
-// it offers only what the server would allow.
-pub fn refusal(user: User, found: FarmRequest, action: Action, current: Situation) -> Str? {
+// Returns why the user may not do this to a request that they can see, or none if they may.
+fn refusal(user: User, found: FarmRequest, action: Action, current: Situation) -> Str? {
   claim (result is none) == is_allowed(user, found, action, current)
 
-  today = current.today
+  Situation { today, is_own_crop_in_pond, is_farm_disabled: is_disabled } = current
   (week, monday) = (found.request.week(), today.monday())
   timing: Timing = if week > monday { :ahead } else if week == monday { :this_week } else { :past }
-  reason = reason_against(action, found.farm_id == user.id, found.request.status_on(today), timing)
-  if reason is none and action is :deny_delivery and not current.is_own_crop_in_pond {
-    return "This pond has since been restocked or removed. You can still dispute the weight."
-  }
-
-  if reason is none and action is :confirm and current.is_farm_disabled {
-    return "This farm is disabled."
-  }
-
-  reason
+  status = found.request.status_on(today)
+  reason_against(action, is_own(user, found), status, timing, is_own_crop_in_pond, is_disabled)
 }
 
+// The first row that matches wins. A request that isn't the user's own is one that they see as a
+// buyer.
+table reason_against(
+  action: Action,
+  is_own: Bool,
+  status: Status,
+  timing: Timing,
+  is_own_crop_in_pond: Bool,
+  is_farm_disabled: Bool,
+) -> Str? {
+  :withdraw                             | false | _                                    | _                    | _     | _    => "Only the farm can withdraw it."
+  :deny_delivery or :dispute or :accept | false | _                                    | _                    | _     | _    => "Only the farm can answer a weight."
+  :confirm or :decline or :weigh        | true  | _                                    | _                    | _     | _    => "You can't answer your own request."
+  :confirm                              | _     | :waiting                             | _                    | _     | true => "This farm is disabled."
+  :withdraw or :confirm or :decline     | _     | :waiting                             | _                    | _     | _    => none
+  :weigh                                | _     | :confirmed                           | :ahead               | _     | _    => "Its week hasn't begun yet."
+  :weigh                                | _     | :confirmed or :awaiting or :disputed | _                    | _     | _    => none
+  :dispute                              | _     | :awaiting                            | _                    | _     | _    => none
+  :deny_delivery                        | _     | :awaiting or :disputed               | _                    | false | _    => "This pond has since been restocked or removed. You can still dispute the weight."
+  :deny_delivery or :accept             | _     | :awaiting or :disputed               | _                    | _     | _    => none
+  :deny_delivery or :dispute or :accept | _     | :confirmed                           | _                    | _     | _    => "There's no weight to answer."
+  :call_off                             | true  | :confirmed                           | _                    | _     | _    => none
+  :call_off                             | false | :confirmed                           | :past                | _     | _    => none
+  :call_off                             | false | :confirmed                           | _                    | _     | _    => "The price holds until its week ends."
+  _                                     | _     | :expired                             | :ahead or :this_week | _     | _    => "This request has expired."
+  _                                     | _     | _                                    | _                    | _     | _    => too_late_or_soon(status)
+}
+
+// A buyer can't get out of a confirmed price while the farm could still deliver.
+claim every action: Action {
+  every timing: Timing {
+    action is :weigh or timing is :past or every is_in_pond: Bool {
+      every is_disabled: Bool {
+        reason_against(action, false, :confirmed, timing, is_in_pond, is_disabled) is not none
+      }
+    }
+  }
+}
+
+table too_late_or_soon(status: Status) -> Str {
+  :waiting   => "No price has been confirmed yet."
+  :confirmed => "A price has already been confirmed."
+  :awaiting  => "A weight has been recorded, and awaits the farm."
+  :disputed  => "The farm has disputed the weight."
+  :accepted  => "The farm has accepted the weight, so it's final."
+  :declined  => "This request has been declined."
+  :withdrawn => "The farm has withdrawn this request."
+  :expired   => "The week of this request has passed."
+  :canceled  => "This harvest has been called off."
+}
+
+// The claims go by this, which is written apart from the table so that they can't share a slip.
 pub spec fn is_allowed(user: User, found: FarmRequest, action: Action, current: Situation) -> Bool {
   today = current.today
   (is_own, status) = (found.farm_id == user.id, found.request.status)
@@ -293,44 +370,4 @@ pub spec fn is_allowed(user: User, found: FarmRequest, action: Action, current: 
     :accept => is_own and is_unsettled
     :deny_delivery => is_own and is_unsettled and current.is_own_crop_in_pond
   }
-}
-
-// The first row that matches wins. A request that isn't the user's own is one that they see as a
-// buyer.
-table reason_against(action: Action, is_own: Bool, status: Status, timing: Timing) -> Str? {
-  :withdraw                             | false | _                                    | _                    => "Only the farm can withdraw it."
-  :deny_delivery or :dispute or :accept | false | _                                    | _                    => "Only the farm can answer a weight."
-  :confirm or :decline or :weigh        | true  | _                                    | _                    => "You can't answer your own request."
-  :withdraw or :confirm or :decline     | _     | :waiting                             | _                    => none
-  :weigh                                | _     | :confirmed                           | :ahead               => "Its week hasn't begun yet."
-  :weigh                                | _     | :confirmed or :awaiting or :disputed | _                    => none
-  :dispute                              | _     | :awaiting                            | _                    => none
-  :deny_delivery or :accept             | _     | :awaiting or :disputed               | _                    => none
-  :deny_delivery or :dispute or :accept | _     | :confirmed                           | _                    => "There's no weight to answer."
-  :call_off                             | true  | :confirmed                           | _                    => none
-  :call_off                             | false | :confirmed                           | :past                => none
-  :call_off                             | false | :confirmed                           | _                    => "The price holds until its week ends."
-  _                                     | _     | :expired                             | :ahead or :this_week => "This request has expired."
-  _                                     | _     | _                                    | _                    => too_late_or_soon(status)
-}
-
-// A buyer can't get out of a confirmed price while the farm could still deliver.
-claim every action: Action {
-  every timing: Timing {
-    action is :weigh
-      or timing is :past
-      or reason_against(action, false, :confirmed, timing) is not none
-  }
-}
-
-table too_late_or_soon(status: Status) -> Str {
-  :waiting   => "No price has been confirmed yet."
-  :confirmed => "A price has already been confirmed."
-  :awaiting  => "A weight has been recorded, and awaits the farm."
-  :disputed  => "The farm has disputed the weight."
-  :accepted  => "The farm has accepted the weight, so it's final."
-  :declined  => "This request has been declined."
-  :withdrawn => "The farm has withdrawn this request."
-  :expired   => "The week of this request has passed."
-  :canceled  => "This harvest has been called off."
 }

@@ -189,12 +189,7 @@ export mutation confirm(
     db.request(seen.value.id)?.confirmed is some(saved) and is_list_at(saved, old db, offered)
   }
 
-  access.check_buyer(user)
   found = to_decide(db, tx.members, user, seen, :confirm, calendar.today(now, zone))
-  if not access.is_in_pond(db, found) {
-    fail calls.forbidden("That crop is no longer in its pond.")
-  }
-
   confirmed = list_at(db, list_number, offered)
   history = found.request.history + [step(db, user, :confirmed, now, note)]
   save(edit db, found, Request { ..found.request, status: :confirmed, confirmed, history })
@@ -261,7 +256,6 @@ export mutation decline(
 ) {
   claim succeeds == may_decide(old db, old tx.members, user, seen, :decline, local_date(now, zone))
 
-  access.check_buyer(user)
   found = to_decide(db, tx.members, user, seen, :decline, calendar.today(now, zone))
   save(edit db, found, found.request.after(step(db, user, :declined, now, reason)))
   notices.tell_farm(edit tx, found, :answer)
@@ -287,7 +281,6 @@ export mutation weigh(
       and (landed.rejected == 0 or saved.reason == landed.reason)
   }
 
-  access.check_buyer(user)
   found = to_decide(db, tx.members, user, seen, :weigh, calendar.today(now, zone))
   check_statement(landed, seen.value.confirmed)
   statement = if landed.rejected > 0 { landed } else { Statement { ..landed, reason: "" } }
@@ -406,7 +399,9 @@ fn to_decide(
   action: Action,
   today: time.Date,
 ) -> FarmRequest {
-  claim succeeds == may_decide(db, accounts, user, seen, action, today)
+  claim succeeds
+    == (may_decide(db, accounts, user, seen, action, today)
+      and (action is not :confirm or may_sell(db, seen.value.id)))
   claim if succeeds {
     result.id == seen.value.id
       and identical(db.requests.row(result.id), some(Private(result.farm_id, result.request)))
@@ -419,12 +414,7 @@ fn to_decide(
       )
   }
 
-  found = access.request(db, user, seen.value.id)
-  if access.refusal(user, found, action, access.situation(db, accounts, user, found, today))
-      is some(reason) {
-    fail calls.forbidden(reason)
-  }
-
+  found = access.request_for_step(db, accounts, user, seen.value.id, action, today)
   seen.check_unchanged(harvests.standing_of(found, today))
   found
 }

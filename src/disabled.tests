@@ -79,6 +79,9 @@ test "a disabled farm's request can be declined, and its confirmed harvest weigh
     buyer.send(weighing)
 
     office = buyer.open_tab("/harvests")
+    office.click("South")
+    expect office.is_visible("Awaiting the farm") and not office.screen().contains("is disabled")
+    office.back()
     office.click("North")
     expect office.is_visible(
       "This farm is disabled, so its request isn't counted and can't be confirmed."

@@ -8,7 +8,7 @@ import ../share/grades { Ladder }
 import ../share/shelf { Shelf }
 import ../share/statement { cents_for, Statement }
 import ../share/units { Money, Price }
-import ./access { Action, FarmRequest }
+import ./access { Action, FarmRequest, Situation }
 import ./account
 import ./calendar { local_date }
 import ./prices
@@ -26,7 +26,8 @@ pub data Standing {
   step_count: Int,
 }
 
-// `actions` are those that the screen offers the user, and a row of the list offers none.
+// `actions` are the steps that the screen offers the user, and `is_on_hold` says that the request
+// can't be confirmed because its farm is disabled. A row of the list has neither.
 // `list_price_now` is what the list in force pays for the projected size. Once there's a statement,
 // `price` is an average.
 pub data Harvest {
@@ -36,6 +37,7 @@ pub data Harvest {
   terms: Terms,
   history: List<Step>,
   actions: List<Action>,
+  is_on_hold: Bool,
   own_pond_id: Text?,
   list_price_now: Price,
   grade: Text,
@@ -54,12 +56,13 @@ pub fn standing_of(found: FarmRequest, today: time.Date) -> Standing {
   }
 }
 
+// `situation` is none for a row of the list.
 pub fn shown(
   db: State,
   user: User,
   found: FarmRequest,
   today: time.Date,
-  actions: [Action],
+  situation: Situation?,
 ) -> Harvest {
   claim result.standing.id == found.id and result.farm_id == found.farm_id
   claim tells_of(result, found.request, today)
@@ -70,7 +73,8 @@ pub fn shown(
     farm_id: found.farm_id,
     terms: found.request.terms,
     history: found.request.history,
-    actions,
+    actions: situation.map(current => access.actions(user, found, current)) else [],
+    is_on_hold: situation is some(current) and access.is_on_hold(found, current),
     own_pond_id: access.own_pond_id(user, found),
     list_price_now: prices.ladder_in(db)?.grade_of(found.request.terms.projection.size).price
       else panic("a request needs a price list"),
@@ -98,7 +102,7 @@ export query list(
   today = calendar.today(now, zone)
   page = query.page_of(shelves.matching_ids(db, user, today, shelf, query))
   rows = page.rows.filter_map(id => {
-    access.find_request(db, user, id).map(found => shown(db, user, found, today, []))
+    access.find_request(db, user, id).map(found => shown(db, user, found, today, none))
   })
 
   ServerPage { rows, total: page.total, query: page.query }
@@ -136,13 +140,7 @@ pub fn one_in(
   }
 
   (found, today) = (access.request(db, user, id), calendar.today(now, zone))
-  shown(
-    db,
-    user,
-    found,
-    today,
-    access.actions(user, found, access.situation(db, accounts, user, found, today)),
-  )
+  shown(db, user, found, today, access.situation(db, accounts, user, found, today))
 }
 
 pub fn waiting_count_in(

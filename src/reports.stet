@@ -40,7 +40,7 @@ pub fn report(db: State, user: User, id: Str, pond: Pond, today: time.Date) -> P
     outlook,
     insights: if outlook is :ready(ready) { insights.about(ready, facts) } else { Insights {} },
     harvest: (if sale is none { unsold_request(db, user, id, pond, today) } else { sale }).map(
-      found => harvests.shown(db, user, found, today, access.actions(user, found, situation))
+      found => harvests.shown(db, user, found, today, situation)
     ),
     undo: crops.undo_offer(db, user, id, pond, today),
   }

@@ -31,7 +31,7 @@ view HarvestScreen(id: Text) at "/harvests/{id}" in Shell {
       <HarvestActions harvest={@harvest}/>
     </div>
   </header>
-  if @harvest.actions.has(:decline) and not @harvest.actions.has(:confirm) {
+  if @harvest.is_on_hold {
     <p class="alert warning">
       "This farm is disabled, so its request isn't counted and can't be confirmed."
     </p>
