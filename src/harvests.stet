@@ -29,7 +29,8 @@ pub data Standing {
 // `actions` are the steps that the screen offers the user, and `is_on_hold` says that the request
 // can't be confirmed because its farm is disabled. A row of the list has neither.
 // `list_price_now` is what the list in force pays for the projected size. Once there's a statement,
-// `price` is an average.
+// `price` is an average. A harvest has no `total` until it's confirmed, or once it's called off,
+// so its own screen then shows `projected_total`, which is at `price` or else at `list_price_now`.
 pub data Harvest {
   standing: Standing,
   farm: Text,
@@ -44,6 +45,7 @@ pub data Harvest {
   kilos: Int,
   price: Money?,
   total: Money?,
+  projected_total: Money,
 }
 
 pub fn standing_of(found: FarmRequest, today: time.Date) -> Standing {
@@ -67,6 +69,9 @@ pub fn shown(
   claim result.standing.id == found.id and result.farm_id == found.farm_id
   claim tells_of(result, found.request, today)
 
+  list_price_now = prices.ladder_in(db)?.grade_of(found.request.terms.projection.size).price
+    else panic("a request needs a price list")
+  price = found.request.price()
   Harvest {
     standing: standing_of(found, today),
     farm: account.name_of(db, found.farm_id),
@@ -76,12 +81,12 @@ pub fn shown(
     actions: situation.map(current => access.actions(user, found, current)) else [],
     is_on_hold: situation is some(current) and access.is_on_hold(found, current),
     own_pond_id: access.own_pond_id(user, found),
-    list_price_now: prices.ladder_in(db)?.grade_of(found.request.terms.projection.size).price
-      else panic("a request needs a price list"),
+    list_price_now,
     grade: found.request.grade(),
     kilos: found.request.kilos(),
-    price: found.request.price(),
+    price,
     total: found.request.total(),
+    projected_total: found.request.projected_total(price else list_price_now),
   }
 }
 

@@ -1,4 +1,5 @@
 // How much shrimp the packing house can expect in each of the coming weeks, and how much has come.
+import json { Json }
 import time
 import server/backend { Now, ServerZone, User }
 import server/members { Members }
@@ -9,16 +10,18 @@ import ./forecast { harvest_day, week_count }
 import ./request { Request }
 import ./state { database, State }
 
-// `confirmed` and `waiting` are the kilograms that are still to come, and `cost` is what the
-// confirmed ones come to.
+// `confirmed`, `waiting` and `delivered` are kilograms, and each total is what those come to.
 pub data IntakeWeek {
   key monday: time.Date,
   confirmed: Int = 0,
   waiting: Int = 0,
-  cost: Money = 0,
+  confirmed_total: Money = 0,
   delivered: Int = 0,
   delivered_total: Money = 0,
 }
+
+// A page that's open across an upgrade still asks for the earlier name.
+pub IntakeWeek is Json { confirmed_total as "cost" }
 
 export query by_week(
   user: User,
@@ -55,9 +58,7 @@ pub fn by_week_in(
 
   for edit week in weeks {
     for id in access.weighed_ids(db, user, week.monday) {
-      weighed = access.request(db, user, id).request
-      week.delivered += weighed.kilos()
-      week.delivered_total += weighed.total() else panic("a weighed harvest has prices")
+      week.add(access.request(db, user, id).request)
     }
   }
 
@@ -65,11 +66,16 @@ pub fn by_week_in(
 }
 
 fn IntakeWeek.add(edit self, request: Request) {
-  kilos = request.terms.projection.kilos
-  if request.price() is some(price) {
-    @confirmed += kilos
-    @cost += price * kilos
-  } else {
-    @waiting += kilos
+  kilos = request.kilos()
+  match request.total() {
+    none => @waiting += kilos
+    some(total) if request.status.has_weight => {
+      @delivered += kilos
+      @delivered_total += total
+    }
+    some(total) => {
+      @confirmed += kilos
+      @confirmed_total += total
+    }
   }
 }

@@ -136,8 +136,10 @@ pub fn Request.total(self) -> Money? {
   if @status is :canceled { return none }
   ladder = try @confirmed
   if @statement() is some(landed) { return landed.total(ladder) }
-  ladder.grade_of(@terms.projection.size).price * @terms.projection.kilos
+  @projected_total(ladder.grade_of(@terms.projection.size).price)
 }
+
+pub fn Request.projected_total(self, price: Money) -> Money { price * @terms.projection.kilos }
 
 pub fn Request.deal(self) -> Deal? {
   if @status is :confirmed { Deal { week: @week(), ladder: try @confirmed } } else { none }

@@ -25,18 +25,23 @@ pub view HarvestBanner(harvest: Harvest) {
 fn summary(harvest: Harvest) -> Text {
   projection = harvest.terms.projection
   week = "the week of {format.day(projection.week)}"
-  (price, total) = (format.money(harvest.price else 0), format.money(harvest.total else 0))
-  rejected = harvest.standing.statement?.rejected else 0
-  unpaid = if rejected > 0 { ", less {format.kilos(rejected)} rejected," } else { "" }
-  weighed = "{format.kilos(harvest.kilos)}{unpaid} for {total}, an average of {price} a kg"
   match harvest.standing.status {
     :confirmed => "The buyer will pay for each grade that lands in {week} at its confirmed price, whatever happens to the price list."
-    :awaiting => "The buyer recorded {weighed}. It isn't final until you accept it."
-    :disputed => "You disputed {weighed}. The buyer can record the weight again, or you can still accept this one."
-    :accepted => "You delivered {weighed}."
+    :awaiting =>
+      "The buyer recorded {weight_and_total(harvest)}. It isn't final until you accept it."
+    :disputed => "You disputed {weight_and_total(harvest)}. The buyer can record the weight again, or you can still accept this one."
+    :accepted => "You delivered {weight_and_total(harvest)}."
     :canceled => "The harvest in {week} was called off. You can ask for another."
     :declined => "The buyer declined {week}. You can ask for another."
     :expired => "There was no answer before {week} ended. You can ask again."
     else => "You asked to harvest about {format.kilos(projection.kilos)} in {week}."
   }
+}
+
+fn weight_and_total(harvest: Harvest) -> Text {
+  total = format.money(harvest.total else panic("a weighed harvest has a total"))
+  price = format.money(harvest.price else panic("a weighed harvest has a price"))
+  rejected = harvest.standing.statement?.rejected else 0
+  unpaid = if rejected > 0 { ", less {format.kilos(rejected)} rejected," } else { "" }
+  "{format.kilos(harvest.kilos)}{unpaid} for {total}, an average of {price} a kg"
 }

@@ -68,7 +68,6 @@ view HarvestScreen(id: Text) at "/harvests/{id}" in Shell {
 }
 
 view Figures(harvest: Harvest) {
-  kilos = harvest.kilos
   kind = match harvest.standing.status {
     :awaiting => "Recorded"
     :disputed => "Disputed"
@@ -76,10 +75,12 @@ view Figures(harvest: Harvest) {
     else => "Projected"
   }
 
+  // A harvest that isn't confirmed, or is called off, has no total. This is what it would come to.
   price = harvest.price else harvest.list_price_now
+  total = harvest.total else harvest.projected_total
 
   <dl class="stats">
-    <div><dt>"{kind} weight"</dt><dd>{format.kilos(kilos)}</dd></div>
+    <div><dt>"{kind} weight"</dt><dd>{format.kilos(harvest.kilos)}</dd></div>
     <div>
       <dt>
         if harvest.standing.statement is not none {
@@ -92,7 +93,7 @@ view Figures(harvest: Harvest) {
       </dt>
       <dd>"{format.money(price)} a kg"</dd>
     </div>
-    <div><dt>"{kind} total"</dt><dd>{format.money(harvest.total else (price * kilos))}</dd></div>
+    <div><dt>"{kind} total"</dt><dd>{format.money(total)}</dd></div>
   </dl>
 }
 

@@ -47,7 +47,7 @@ view WeekBar(week: IntakeWeek, position: Size, scale: Int) {
 fn still_to_come(week: IntakeWeek) -> Text {
   var parts = List<Text>()
   if week.confirmed > 0 {
-    parts.push("{format.kilos(week.confirmed)} for {format.whole_money(week.cost)}")
+    parts.push("{format.kilos(week.confirmed)} for {format.whole_money(week.confirmed_total)}")
   }
 
   if week.waiting > 0 { parts.push("{format.kilos(week.waiting)} waiting") }
