@@ -2,6 +2,7 @@
 import calls { Seen }
 import ../../src/deals
 import ../../src/harvests { Harvest, Standing }
+import ./form_parts { Buttons }
 import ./format
 import ./statement_table { StatementTable }
 
@@ -112,11 +113,4 @@ view ReasonField(hint: Str) {
     <label>"Reason" <textarea name="reason" rows="2" required autofocus></textarea></label>
     <small class="muted">{hint}</small>
   </div>
-}
-
-pub view Buttons(submit: Str, on.cancel) {
-  <footer>
-    <button type="button" on.click={on.cancel()}>"Cancel"</button>
-    <button class="primary">{submit}</button>
-  </footer>
 }

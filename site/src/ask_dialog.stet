@@ -1,16 +1,16 @@
 // Shows a farmer just what the buyer will be told, and sends it.
 import calls
-import widgets/dialog
 import widgets/toasts
 import ../../src/deals
 import ../../src/forecast { Edge, Projection }
 import ../../src/ponds { OwnPond }
+import ./form_parts { Buttons, FormDialog }
 import ./format
 
 pub view AskDialog(pond: OwnPond, projection: Projection, edge: Edge?, on.close) {
   live decision = calls.deciding_on(projection)
 
-  <dialog.Dialog class="form-dialog" aria-label="Request a harvest" on.close={on.close()}>
+  <FormDialog label="Request a harvest" on.close={on.close()}>
     <form
       on.submit={
         _ = await Server.deals.ask(pond.id, @decision.seen, form)
@@ -37,10 +37,7 @@ pub view AskDialog(pond: OwnPond, projection: Projection, edge: Edge?, on.close)
           "This week is close to the edge. If the shrimp are 5% smaller, the same weight is worth {format.at_edge(lower)} a kg, after feed. Only you see this."
         </p>
       }
-      <footer>
-        <button type="button" on.click={on.close()}>"Cancel"</button>
-        <button class="primary">"Send request"</button>
-      </footer>
+      <Buttons submit="Send request" on.cancel={on.close()}/>
     </form>
-  </dialog.Dialog>
+  </FormDialog>
 }

@@ -1,12 +1,12 @@
 // The buttons for whatever the server says that this person may do to a request.
 import calls
-import widgets/dialog
 import ../../src/access { Action }
 import ../../src/deals
 import ../../src/harvests { Harvest }
 import ./answer_forms {
   AcceptForm, CallOffForm, DeclineForm, DenyDeliveryForm, DisputeForm, WithdrawForm,
 }
+import ./form_parts { FormDialog }
 import ./price_form { PriceForm }
 import ./weigh_form { WeighForm }
 
@@ -40,7 +40,7 @@ pub view HarvestActions(harvest: Harvest) {
 
   // The dialog stays if its action is no longer allowed, so that nothing typed just vanishes.
   if @chosen is some(begun) {
-    <dialog.Dialog class="form-dialog" aria-label={label(begun, @is_weighed)} on.close={close()}>
+    <FormDialog label={label(begun, @is_weighed)} on.close={close()}>
       match begun {
         :withdraw => <WithdrawForm seen={@decision.seen} on.close={close()}/>
         :decline => <DeclineForm seen={@decision.seen} on.close={close()}/>
@@ -59,6 +59,6 @@ pub view HarvestActions(harvest: Harvest) {
           />
         }
       }
-    </dialog.Dialog>
+    </FormDialog>
   }
 }

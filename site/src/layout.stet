@@ -67,12 +67,3 @@ view NavLink(section: Str, icon: icons.Drawing, children: view(), ...a) {
     children()
   </a>
 }
-
-// An input and its label. If what's typed is refused, Stet puts the reason after the label, inside
-// the div.
-pub view Field(label: Str, hint: Str = "", ...input) {
-  <div class="field">
-    <label>{label} <input .../></label>
-    if not hint.is_empty() { <small class="muted">{hint}</small> }
-  </div>
-}

@@ -1,17 +1,17 @@
-// The forms for a pond's name and estimates.
+// The forms for a pond's name and estimates. They share their fields, but each has its own form
+// tag, since Stet needs a draft to be in the view that has its form.
 import calls
 import editing { Draft }
 import router
 import time
-import widgets/dialog
-import ../../share/crop { Estimates, Stock }
+import ../../share/crop { Stock }
 import ../../src/ponds { Details, OwnPond }
-import ./layout { Field }
+import ./form_parts { Buttons, Field, FormDialog }
 
 pub view NewPondDialog(today: time.Date, on.close) {
   var draft = Draft<Details>.blank().preset((edit new) => new.estimates.stock.counted_on.set(today))
 
-  <dialog.Dialog class="form-dialog" aria-label="Add a pond" on.close={on.close()}>
+  <FormDialog label="Add a pond" on.close={on.close()}>
     <form
       edits={edit @draft}
       key={1}
@@ -21,20 +21,16 @@ pub view NewPondDialog(today: time.Date, on.close) {
       }
     >
       <h2>"Add a pond"</h2>
-      <Field label="Pond name" value={edit @draft.name} required autofocus/>
-      <EstimateFields estimates={edit @draft.estimates} today={today}/>
-      <footer>
-        <button type="button" on.click={on.close()}>"Cancel"</button>
-        <button class="primary">"Add"</button>
-      </footer>
+      <PondFields details={edit @draft} today={today} focuses_name={true}/>
+      <Buttons submit="Add" on.cancel={on.close()}/>
     </form>
-  </dialog.Dialog>
+  </FormDialog>
 }
 
 pub view EditPondDialog(pond: OwnPond, today: time.Date, on.close) {
   var draft = Draft.of(pond.details)
 
-  <dialog.Dialog class="form-dialog" aria-label="Edit this pond" on.close={on.close()}>
+  <FormDialog label="Edit this pond" on.close={on.close()}>
     <form
       edits={edit @draft}
       key={pond.id}
@@ -44,18 +40,10 @@ pub view EditPondDialog(pond: OwnPond, today: time.Date, on.close) {
       }
     >
       <h2>"Edit this pond"</h2>
-      <Field label="Pond name" value={edit @draft.name} required/>
-      <EstimateFields
-        estimates={edit @draft.estimates}
-        today={today}
-        saved={pond.details.estimates.stock}
-      />
-      <footer>
-        <button type="button" on.click={on.close()}>"Cancel"</button>
-        <button class="primary">"Save"</button>
-      </footer>
+      <PondFields details={edit @draft} today={today} saved={pond.details.estimates.stock}/>
+      <Buttons submit="Save" on.cancel={on.close()}/>
     </form>
-  </dialog.Dialog>
+  </FormDialog>
 }
 
 pub view NewCropDialog(pond: OwnPond, today: time.Date, on.close) {
@@ -65,7 +53,7 @@ pub view NewCropDialog(pond: OwnPond, today: time.Date, on.close) {
     new.estimates.stock.counted_on.set(today)
   })
 
-  <dialog.Dialog class="form-dialog" aria-label="Start a new crop" on.close={on.close()}>
+  <FormDialog label="Start a new crop" on.close={on.close()}>
     <form
       edits={edit @draft}
       key={pond.id}
@@ -78,35 +66,37 @@ pub view NewCropDialog(pond: OwnPond, today: time.Date, on.close) {
         <h2>"Start a new crop"</h2>
         <p>"The last crop's samples are cleared. Its harvest stays in your list."</p>
       </hgroup>
-      <Field label="Pond name" value={edit @draft.name} required/>
-      <EstimateFields estimates={edit @draft.estimates} today={today}/>
-      <footer>
-        <button type="button" on.click={on.close()}>"Cancel"</button>
-        <button class="primary">"Start"</button>
-      </footer>
+      <PondFields details={edit @draft} today={today}/>
+      <Buttons submit="Start" on.cancel={on.close()}/>
     </form>
-  </dialog.Dialog>
+  </FormDialog>
 }
 
 // `saved` is the count that's being edited, which a new pond or crop doesn't have.
-view EstimateFields(edit estimates: Draft<Estimates>, today: time.Date, saved: Stock? = none) {
+view PondFields(
+  edit details: Draft<Details>,
+  today: time.Date,
+  saved: Stock? = none,
+  focuses_name: Bool = false,
+) {
   var has_own_date = false
 
   // A new count with the old date would have its losses taken off twice, and the old count with a
   // new date would get them back.
   fn date_the_count() {
     if @has_own_date { return }
-    alive = @estimates.stock.alive.value()
+    alive = @details.estimates.stock.alive.value()
     day = if saved is some(stock) and alive == stock.alive { stock.counted_on } else { today }
-    @estimates.stock.counted_on.set(day)
+    @details.estimates.stock.counted_on.set(day)
   }
 
+  <Field label="Pond name" value={edit @details.name} required autofocus={focuses_name}/>
   <div class="field-pair">
     <Field
       label="Shrimp alive"
       hint="Your best estimate."
       inputmode="numeric"
-      value={edit @estimates.stock.alive}
+      value={edit @details.estimates.stock.alive}
       on.change={date_the_count()}
       required
     />
@@ -114,7 +104,7 @@ view EstimateFields(edit estimates: Draft<Estimates>, today: time.Date, saved: S
       label="Estimated on"
       hint="Losses are counted from this day."
       type="date"
-      value={edit @estimates.stock.counted_on}
+      value={edit @details.estimates.stock.counted_on}
       on.change={@has_own_date = true}
       required
     />
@@ -124,14 +114,14 @@ view EstimateFields(edit estimates: Draft<Estimates>, today: time.Date, saved: S
       label="Losses per week (%)"
       hint="The share that you expect to die."
       inputmode="decimal"
-      value={edit @estimates.stock.weekly_loss}
+      value={edit @details.estimates.stock.weekly_loss}
       required
     />
     <Field
       label="Feed per day ($)"
       hint="The buyer never sees this."
       inputmode="decimal"
-      value={edit @estimates.daily_feed}
+      value={edit @details.estimates.daily_feed}
       required
     />
   </div>

@@ -6,6 +6,7 @@ import widgets/toasts
 import ../../share/grades { Grade, max_grades }
 import ../../share/units { Weight }
 import ../../src/prices
+import ./form_parts { Buttons }
 import ./layout { Shell }
 
 // The trade names a grade by how many shrimp make a kilogram.
@@ -85,10 +86,7 @@ view PriceEditor() at "/prices/edit" in Shell {
       </button>
     </div>
     <p class="muted">"Every farm's forecasts change at once. Confirmed prices stay as they are."</p>
-    <footer>
-      <button type="button" on.click={router.push("/prices")}>"Cancel"</button>
-      <button class="primary">"Post prices"</button>
-    </footer>
+    <Buttons submit="Post prices" on.cancel={router.push("/prices")}/>
   </form>
 }
 

@@ -5,9 +5,8 @@ import ../../src/deals
 import ../../src/harvests { Harvest, Standing }
 import ../../src/prices { Prices }
 import ../../src/request { Note }
-import ./answer_forms { Buttons }
+import ./form_parts { Buttons, Field }
 import ./format
-import ./layout { Field }
 
 pub view PriceForm(harvest: Harvest, seen: Seen<Standing>, on.close) {
   live current = Server.prices.current()

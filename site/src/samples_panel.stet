@@ -10,8 +10,8 @@ import ../../share/crop { CropNumber, Sample }
 import ../../share/units { Grams }
 import ../../src/ponds { OwnPond }
 import ../../src/samples
+import ./form_parts { Field }
 import ./format
-import ./layout { Field }
 
 pub view SamplesPanel(pond: OwnPond, today: time.Date, on.remove: Sample) {
   // The crop that was shown when the farmer began to enter this sample. The form has it as its key,

@@ -5,9 +5,8 @@ import ../../share/statement { RejectionReason, Statement }
 import ../../share/units { Kilos }
 import ../../src/deals
 import ../../src/harvests { Harvest, Standing }
-import ./answer_forms { Buttons }
+import ./form_parts { Buttons, Field }
 import ./format
-import ./layout { Field }
 
 data Line { kilos: Kilos? }
 
