@@ -139,6 +139,7 @@ test "a sample that was typed for a crop isn't added to a new one" with scenario
     if each(false, true) { refresh(tab, scene) }
     tab.click("Add sample")
     expect scene.report().pond.samples.is_empty() and tab.is_visible(not_added)
+    expect tab.screen().lines().count(line => line.contains(not_added)) == 1
   })
 }
 

@@ -6,7 +6,6 @@ import router
 import time
 import widgets/dialog
 import widgets/menus
-import ../../share/crop { CropNumber, Sample }
 import ../../src/crops { UndoOffer }
 import ../../src/ponds { OwnPond }
 import ./forecast_panel { ForecastPanel }
@@ -14,14 +13,14 @@ import ./format
 import ./harvest_banner { HarvestBanner }
 import ./layout { Shell }
 import ./pond_forms { EditPondDialog, NewCropDialog }
-import ./samples_panel { RemoveSampleDialog, SamplesPanel }
+import ./samples_panel { CropSample, RemoveSampleDialog, SamplesPanel }
 
 view PondScreen(id: Text) at "/ponds/{id}" in Shell {
   live report = await Server.ponds.one(id)
   live pond = @report.pond
   live is_harvested = @report.outlook is :harvested
   var is_restocking = false
-  var removing: (CropNumber, Sample)? = none  // with the crop that it was shown in
+  var removing: CropSample? = none
 
   <title>{@pond.details.name}</title>
   <header>
@@ -48,12 +47,12 @@ view PondScreen(id: Text) at "/ponds/{id}" in Shell {
   <ForecastPanel report={@report}/>
   if not @is_harvested {
     <div class="panels">
-      <SamplesPanel pond={@pond} today={@report.today} on.remove={@removing = (@pond.crop, value)}/>
+      <SamplesPanel pond={@pond} today={@report.today} on.remove={@removing = value}/>
       <EstimatesPanel pond={@pond} today={@report.today}/>
     </div>
   }
-  if @removing is some((crop, sample)) {
-    <RemoveSampleDialog pond_id={id} crop={crop} sample={sample} on.close={@removing = none}/>
+  if @removing is some(chosen) {
+    <RemoveSampleDialog pond_id={id} chosen={chosen} on.close={@removing = none}/>
   }
   if @is_restocking {
     <NewCropDialog key={id} pond={@pond} today={@report.today} on.close={@is_restocking = false}/>

@@ -1,7 +1,6 @@
 // A pond's samples, and the form for the next one.
 import calls { Seen }
 import fields
-import form_state
 import icons { Icon }
 import time
 import extra/data_table
@@ -10,53 +9,19 @@ import ../../share/crop { CropNumber, Sample }
 import ../../share/units { Grams }
 import ../../src/ponds { OwnPond }
 import ../../src/samples
-import ./form_parts { Field }
 import ./format
+import ./sample_form { SampleForm }
 
-pub view SamplesPanel(pond: OwnPond, today: time.Date, on.remove: Sample) {
-  // The crop that was shown when the farmer began to enter this sample. The form has it as its key,
-  // so that a reload doesn't put one crop's typing back for another.
-  var begun_in: CropNumber? = none
-  var refusal: Text? = none
-  live crop = @begun_in else pond.crop
+// A sample, and the crop that it was shown in.
+pub data CropSample { crop: CropNumber, sample: Sample }
 
-  // A sample that was typed and erased again isn't one that they've begun.
-  task forget_erased {
-    restart on pond.crop
-
-    if not form_state.is_dirty("sample-form") { @begun_in = none }
-  }
-
+pub view SamplesPanel(pond: OwnPond, today: time.Date, on.remove: CropSample) {
   <div class="card stack samples">
     <h2>"Samples"</h2>
-    // allow(unchecked-edit): This only adds a sample, and suggests today's date for it.
-    <form
-      id="sample-form"
-      class="sample-form"
-      key={@crop}
-      on.input={(@begun_in, @refusal) = (@crop, none)}
-      on.reset={@begun_in = none}
-      on.submit={
-        await Server.samples.add(pond.id, Seen.of(@crop), form) catch e {
-          if e.code != "changed_elsewhere" { fail e }
-          @refusal = e.message
-        }
-        form.reset()
-      }
-    >
-      <Field label="Sampled on" name="day" type="date" value={today} required/>
-      <Field
-        label="Average weight (g)"
-        id="sample-weight"
-        name="weight"
-        inputmode="decimal"
-        autocomplete="off"
-        required
-      />
-      <button>"Add sample"</button>
-    </form>
-    if @refusal is some(reason) { <p class="alert warning" role="alert">{reason}</p> }
-    if not pond.samples.is_empty() { <SampleTable pond={pond} on.remove={on.remove(value)}/> }
+    <SampleForm pond={pond} today={today}/>
+    if not pond.samples.is_empty() {
+      <SampleTable pond={pond} on.remove={on.remove(CropSample { crop: pond.crop, sample: value })}/>
+    }
   </div>
 }
 
@@ -110,15 +75,15 @@ view RemoveButton(sample: Sample, on.click) {
 fn removal_label(sample: Sample) -> Text { "Remove the sample of {format.day(sample.day)}" }
 
 // A change of crop may take the sample's row away, and `dialog.confirm` would then go with it.
-pub view RemoveSampleDialog(pond_id: Str, crop: CropNumber, sample: Sample, on.close) {
-  live question = "{removal_label(sample)}?"
+pub view RemoveSampleDialog(pond_id: Str, chosen: CropSample, on.close) {
+  live question = "{removal_label(chosen.sample)}?"
 
   <dialog.AlertDialog aria-label={@question} on.close={on.close()}>
     <form
       on.submit={
         on.close()
         // allow(unchecked-edit): The question is about these, and a refresh doesn't change them.
-        await Server.samples.remove(pond_id, Seen.of(crop), Seen.of(sample))
+        await Server.samples.remove(pond_id, Seen.of(chosen.crop), Seen.of(chosen.sample))
       }
     >
       <h2>{@question}</h2>
