@@ -1,11 +1,11 @@
-import test_tabs { BrowserTab, css, open_tab }
+import test_tabs { css, open_tab }
 import server/scenarios { anonymous, becomes_true }
 import ../share/grades { three_grades }
 import ../share/units { Grams, Money, Price }
 import ./main { play }
 import ./testing/accounts { join_by_form, joined, joined_as, signed_in }
 import ./testing/farms { post_prices }
-import ./testing/screens { table_rows }
+import ./testing/screens { fill_grade, table_rows }
 
 fn refusal_of(grades: List<Grade>) -> Text {
   _ = to_ladder(Sheet { grades }) catch refusal { return refusal.message }
@@ -48,13 +48,6 @@ test "a buyer can't overwrite prices that they haven't seen" with scenarios {
 }
 
 // ## Through the page
-
-fn fill_grade(tab: BrowserTab, number: Int, name: Str, from: Str, price: Str) {
-  tab.click("Add a grade")
-  tab.type("Name of grade {number}", name)
-  tab.type("Starting weight of grade {number}", from)
-  tab.type("Price of grade {number}", price)
-}
 
 test "a buyer writes the first list, and mends a mistake in it" with scenarios, test_tabs {
   play(() => {

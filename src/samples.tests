@@ -7,14 +7,8 @@ import ./main { play }
 import ./ponds { Details }
 import ./testing/accounts { joined }
 import ./testing/farms { Cast, add_sample, add_sampled_pond, cast, own_pond }
-import ./testing/screens { estimates, open_north, table_rows }
-import ./testing/values { details_for, march, sample }
-
-fn add_by_form(tab: BrowserTab, day: Int, weight: Str) {
-  tab.type("Sampled on", "{march(day)}")
-  tab.type("Average weight (g)", weight)
-  tab.click("Add sample")
-}
+import ./testing/screens { add_sample_by_form, estimates, open_north, table_rows }
+import ./testing/values { details_for, sample }
 
 test "samples are listed newest first with their gains, however they were entered"
     with scenarios, test_tabs {
@@ -24,9 +18,9 @@ test "samples are listed newest first with their gains, however they were entere
     tab.click("New sample")
     expect tab.is_focused("Average weight (g)")
     expect tab.value("Sampled on") == "2027-03-01"
-    add_by_form(tab, 1, "13.8")
-    add_by_form(tab, -20, "11")
-    add_by_form(tab, -6, "14")
+    add_sample_by_form(tab, 1, "13.8")
+    add_sample_by_form(tab, -20, "11")
+    add_sample_by_form(tab, -6, "14")
     expect table_rows(tab, ".samples")
       == ["Mar 1 | 13.8 g | -0.2 g", "Feb 22 | 14.0 g | 1.5 g", "Feb 8 | 11.0 g | –"]
 
@@ -40,7 +34,7 @@ test "a sample is added and removed once, whatever the network does" with scenar
   play(() => {
     (tab, fault) = (open_north(cast()), each(NetworkMode.lost_request(1), :lost_reply(1)))
     tab.set_network(fault)
-    add_by_form(tab, 0, "16.8")
+    add_sample_by_form(tab, 0, "16.8")
     wait(45s)
     expect table_rows(tab, ".samples").size == 3 and tab.value("Average weight (g)") == ""
     for step in ["Remove the sample of Feb 28", "Cancel", "Remove the sample of Feb 22"] {
@@ -63,7 +57,7 @@ test "each mistake in a sample is explained" with scenarios, test_tabs {
       (2, "17.2", "That day hasn't come yet."),
       (0, "0", "Enter a weight from 0.1 to 200 grams."),
     )
-    add_by_form(tab, day, weight)
+    add_sample_by_form(tab, day, weight)
     expect tab.is_visible(message) and table_rows(tab, ".samples").size == 2
   })
 }
@@ -148,7 +142,7 @@ test "a question about one crop's sample doesn't remove another's" with scenario
     scene = cast()
     scene.farmer.send(scene.restocking())
     tab = open_north(scene)
-    add_by_form(tab, 1, "17.0")
+    add_sample_by_form(tab, 1, "17.0")
     tab.click("Remove the sample of Mar 1")
     scene.farmer.send(scene.undoing())
     if each(false, true) { refresh(tab, scene) }

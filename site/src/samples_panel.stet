@@ -20,7 +20,10 @@ pub view SamplesPanel(pond: OwnPond, today: time.Date, on.remove: CropSample) {
     <h2>"Samples"</h2>
     <SampleForm pond={pond} today={today}/>
     if not pond.samples.is_empty() {
-      <SampleTable pond={pond} on.remove={on.remove(CropSample { crop: pond.crop, sample: value })}/>
+      <SampleTable
+        pond={pond}
+        on.remove={on.remove(CropSample { crop: pond.crop, sample: value })}
+      />
     }
   </div>
 }
